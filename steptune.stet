@@ -3,6 +3,7 @@
 pub module
 
 import ./detector
+import ./recording
 
 pub type Sample = detector.Sample
 pub type Detector = detector.Detector
@@ -11,3 +12,7 @@ pub type Fraction = detector.Fraction
 pub type MilliG = detector.MilliG
 pub type Gap = detector.Gap
 pub type RunLength = detector.RunLength
+
+pub type Recording = recording.Recording
+pub type Activity = recording.Activity
+pub type RecordingError = recording.RecordingError

@@ -1,0 +1,98 @@
+// A wrist recording and its labels, which are checked once, as it's made.
+import unicode
+import ./detector { Sample }
+
+// What the wearer was doing from the sample at `start` until the next activity starts.
+pub data Activity { name: Text, start: Size }
+
+// Names are kept in lower case and without surrounding space. Otherwise "Ann" could be used for
+// tuning and "ann " for the final check.
+pub type Recording {
+  pub readonly person: Text,
+  pub readonly group: Text,
+  // In samples a second.
+  pub readonly sample_rate: Int,
+  pub readonly samples: List<Sample>,
+  // The position of each true step, in order.
+  pub readonly marks: List<Size>,
+  pub readonly activities: List<Activity>,
+}
+
+pub type RecordingError =
+  | blank_name
+  | bad_sample_rate(Int)
+  | no_samples
+  | mark_outside(Int)
+  | mark_repeated(Int)
+  | start_unlabeled
+  | activity_misplaced(Activity)
+
+RecordingError is Shown {
+  fn text(self) -> Text {
+    match self {
+      :blank_name => "a person, a group or an activity has no name"
+      :bad_sample_rate(rate) => "a sample rate has to be positive, and {rate} isn't"
+      :no_samples => "the recording has no samples"
+      :mark_outside(at) => "the step marked at sample {at} is outside the recording"
+      :mark_repeated(at) => "two steps are marked at sample {at}"
+      :start_unlabeled => "the first activity has to start at sample 0"
+      :activity_misplaced(activity) =>
+        "{activity.name} has to start inside the recording, and after the activity before it"
+    }
+  }
+}
+
+// The marks are positions in `samples`, and may come in any order.
+pub fn Recording.new(
+  person: Str,
+  group: Str,
+  sample_rate: Int,
+  take samples: List<Sample>,
+  marks: [Int],
+  activities: [Activity],
+) -> Recording fails RecordingError {
+  if sample_rate < 1 { fail :bad_sample_rate(sample_rate) }
+  if samples.is_empty() { fail :no_samples }
+  Recording {
+    person: checked_name(person),
+    group: checked_name(group),
+    sample_rate,
+    marks: checked_marks(marks, samples.size),
+    activities: checked_activities(activities, samples.size),
+    samples,
+  }
+}
+
+fn checked_name(name: Str) -> Text fails RecordingError {
+  key = unicode.name_key(name)
+  if key.is_empty() { fail :blank_name }
+  key
+}
+
+fn checked_marks(marks: [Int], sample_count: Size) -> List<Size> fails RecordingError {
+  var checked = List<Size>()
+  for mark in marks.sorted() {
+    if not (0 <= mark < sample_count) { fail :mark_outside(mark) }
+    if checked.last() == mark { fail :mark_repeated(mark) }
+    checked.push(mark)
+  }
+
+  checked
+}
+
+fn checked_activities(activities: [Activity], sample_count: Size) -> List<Activity>
+    fails RecordingError {
+  if activities.first()?.start != 0 { fail :start_unlabeled }
+  for i, activity in activities {
+    if activity.start >= sample_count or (i > 0 and activity.start <= activities[i - 1].start) {
+      fail :activity_misplaced(activity)
+    }
+  }
+
+  activities.map(activity => Activity { ..activity, name: checked_name(activity.name) })
+}
+
+// Returns the position just after the last sample of the activity at this index.
+internal fn Recording.activity_end(self, index: Size) -> Size {
+  @activities.get(index + 1)?.start else @samples.size
+}
