@@ -30,3 +30,8 @@ pub fn jolts_at(positions: [Size], size: Size, height: Int = 400) -> List<Sample
 pub fn evenly(first: Size, gap: Size, count: Size) -> List<Size> {
   List.filled_by(count, i => Size(first + i * gap))
 }
+
+// Turns generated numbers into positions that are distinct and in order.
+pub fn positions(numbers: [u8]) -> List<Size> {
+  Set.of(numbers).keys().sorted().map(number => Size(number))
+}
