@@ -1,0 +1,86 @@
+// Chooses among candidates by their worst group's error.
+
+pub type Positive = Size where it > 0
+
+// A group's missed and invented steps, as a fraction of its true steps.
+pub data ErrorRate { errors: Size, true_steps: Positive }
+
+// One candidate's error in each group.
+pub type GroupRates = List<ErrorRate> where it.size > 0
+
+// Returns the index of the candidate whose worst group has the lowest error. Among equals, it's the
+// one with the fewest errors in all, and then the earliest.
+pub fn best(candidates: [GroupRates]) -> Size {
+  require candidates.size > 0
+  claim result < candidates.size
+
+  // Every candidate leaves some group at least as badly off as any group is under the chosen one.
+  claim every rival in candidates {
+    any harmed in rival {
+      every rate in candidates[result] { is_at_most(rate, harmed) }
+    }
+  }
+
+  var chosen: Size = 0
+  for index, candidate in candidates {
+    invariant chosen < candidates.size
+    invariant every i in 0..index { is_at_most(worst(candidates[chosen]), worst(candidates[i])) }
+
+    if beats(candidate, candidates[chosen]) {
+      prove every i in 0..index { is_at_most(worst(candidate), worst(candidates[i])) } by {
+        at_most_is_transitive(worst(candidate), worst(candidates[chosen]), worst(candidates[i]))
+      }
+
+      chosen = index
+    }
+  }
+
+  prove every i in 0..candidates.size {
+    every rate in candidates[chosen] { is_at_most(rate, worst(candidates[i])) }
+  } by {
+    at_most_is_transitive(rate, worst(candidates[chosen]), worst(candidates[i]))
+  }
+
+  chosen
+}
+
+fn beats(a: GroupRates, b: GroupRates) -> Bool {
+  if is_lower(worst(a), worst(b)) { return true }
+  if is_lower(worst(b), worst(a)) { return false }
+  a.sum(rate => rate.errors) < b.sum(rate => rate.errors)
+}
+
+fn worst(rates: GroupRates) -> ErrorRate {
+  claim rates.has(result)
+  claim every rate in rates { is_at_most(rate, result) }
+
+  var highest = rates[0]
+  for index, rate in rates {
+    invariant rates.has(highest)
+    invariant every i in 0..index { is_at_most(rates[i], highest) }
+
+    if is_lower(highest, rate) {
+      prove every i in 0..index { is_at_most(rates[i], rate) } by {
+        at_most_is_transitive(rates[i], highest, rate)
+      }
+
+      highest = rate
+    }
+  }
+
+  highest
+}
+
+// The fractions are compared exactly, so rounding can't make a tie.
+fn is_lower(a: ErrorRate, b: ErrorRate) -> Bool {
+  i128(a.errors) * b.true_steps < i128(b.errors) * a.true_steps
+}
+
+spec fn is_at_most(a: ErrorRate, b: ErrorRate) -> Bool {
+  a.errors * b.true_steps <= b.errors * a.true_steps
+}
+
+proof fn at_most_is_transitive(a: ErrorRate, b: ErrorRate, c: ErrorRate) {
+  require is_at_most(a, b), is_at_most(b, c)
+  claim is_at_most(a, c)
+}
