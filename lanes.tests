@@ -4,7 +4,7 @@ import ./helpers { evenly, jolts_at, sharp, upright }
 import ./recording { Activity }
 
 fn marked(take samples: List<Sample>, marks: [Int]) -> Recording {
-  Recording.new("ann", "slow", 50, samples, marks, [Activity { name: "walk", start: 0 }])
+  Recording.new("day 1", "ann", "slow", 50, samples, marks, [Activity { name: "walk", start: 0 }])
 }
 
 fn walk(jolts: [Size], marks: [Size], size: Size) -> Recording {

@@ -5,9 +5,11 @@ import ./detector { Sample }
 // What the wearer was doing from the sample at `start` until the next activity starts.
 pub data Activity { name: Text, start: Size }
 
-// Names are kept in lower case and without surrounding space. Otherwise "Ann" could be used for
-// tuning and "ann " for the final check.
+// People, groups and activities are kept in lower case and without surrounding space. Otherwise
+// "Ann" could be used for tuning and "ann " for the final check.
 pub type Recording {
+  // What reports call this recording, such as its file's name.
+  pub readonly name: Text,
   pub readonly person: Text,
   pub readonly group: Text,
   // In samples a second.
@@ -44,6 +46,7 @@ RecordingError is Shown {
 
 // The marks are positions in `samples`, and may come in any order.
 pub fn Recording.new(
+  name: Str,
   person: Str,
   group: Str,
   sample_rate: Int,
@@ -54,6 +57,7 @@ pub fn Recording.new(
   if sample_rate < 1 { fail :bad_sample_rate(sample_rate) }
   if samples.is_empty() { fail :no_samples }
   Recording {
+    name,
     person: checked_name(person),
     group: checked_name(group),
     sample_rate,

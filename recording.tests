@@ -1,14 +1,14 @@
 import ./helpers { jolts_at }
 
 fn labeled(marks: [Int], activities: [Activity]) -> Recording {
-  Recording.new("ann", "slow", 50, jolts_at([], 100), marks, activities)
+  Recording.new("day 1", "ann", "slow", 50, jolts_at([], 100), marks, activities)
 }
 
 fn walk_from(start: Size) -> Activity { Activity { name: "walk", start } }
 
 test "names that differ only in case or surrounding space are the same" {
   activities = [Activity { name: "Car Ride", start: 0 }]
-  recording = Recording.new(" ÅSA", "Slow\n", 50, jolts_at([], 9), [], activities)
+  recording = Recording.new("day 1", " ÅSA", "Slow\n", 50, jolts_at([], 9), [], activities)
   expect recording.person == "åsa" and recording.group == "slow"
   expect recording.activities[0].name == "car ride"
 }
@@ -35,9 +35,17 @@ test "the activities have to cover the recording, in order" {
 
 test "a recording needs names, a rate and samples" {
   samples = jolts_at([], 9)
-  expect Recording.new(" ", "slow", 50, samples, [], [walk_from(0)]) fails :blank_name
-  expect Recording.new("ann", "", 50, samples, [], [walk_from(0)]) fails :blank_name
+  expect Recording.new("day 1", " ", "slow", 50, samples, [], [walk_from(0)]) fails :blank_name
+  expect Recording.new("day 1", "ann", "", 50, samples, [], [walk_from(0)]) fails :blank_name
   expect labeled([], [Activity { name: "", start: 0 }]) fails :blank_name
-  expect Recording.new("ann", "slow", 0, samples, [], [walk_from(0)]) fails :bad_sample_rate(0)
-  expect Recording.new("ann", "slow", 50, [], [], [walk_from(0)]) fails :no_samples
+  expect Recording.new(
+    "day 1",
+    "ann",
+    "slow",
+    0,
+    samples,
+    [],
+    [walk_from(0)],
+  ) fails :bad_sample_rate(0)
+  expect Recording.new("day 1", "ann", "slow", 50, [], [], [walk_from(0)]) fails :no_samples
 }

@@ -4,6 +4,7 @@ pub module
 
 import ./detector
 import ./recording
+import ./split
 
 pub type Sample = detector.Sample
 pub type Detector = detector.Detector
@@ -16,3 +17,7 @@ pub type RunLength = detector.RunLength
 pub type Recording = recording.Recording
 pub type Activity = recording.Activity
 pub type RecordingError = recording.RecordingError
+
+pub type Split = split.Split
+pub type Percent = split.Percent
+pub type SplitError = split.SplitError

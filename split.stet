@@ -1,0 +1,148 @@
+// Divides recordings between tuning and the final check, a whole person at a time.
+import random
+import unicode
+import ./recording { Recording }
+
+pub type Split {
+  // Settings count time in samples, so all of the recordings have this one rate.
+  pub readonly sample_rate: Int,
+  pub readonly tuning: List<Recording>,
+  pub readonly final_check: List<Recording>,
+}
+  // Nobody is on both sides.
+  claim every tuned in @tuning {
+    every checked in @final_check { tuned.person != checked.person }
+  }
+
+  // Every group has true steps on both sides, so its error can be measured on both.
+  claim every recording in @tuning {
+    has_steps(@tuning, recording.group) and has_steps(@final_check, recording.group)
+  }
+
+  claim every recording in @final_check {
+    has_steps(@tuning, recording.group) and has_steps(@final_check, recording.group)
+  }
+
+spec fn has_steps(recordings: [Recording], group: Text) -> Bool {
+  any recording in recordings { recording.group == group and recording.marks.size > 0 }
+}
+
+pub type Percent = Int where 0 <= it <= 100
+
+pub type SplitError =
+  | no_recordings
+  | mixed_sample_rates(Int, Int)
+  | recording_repeated(Text, Text)
+  | person_in_two_groups(Text)
+  | unknown_person(Text)
+  | no_steps_for_tuning(Text)
+  | no_steps_for_final_check(Text)
+
+SplitError is Shown {
+  fn text(self) -> Text {
+    match self {
+      :no_recordings => "there are no recordings"
+      :mixed_sample_rates(a, b) => "the recordings need one sample rate, but have {a} and {b}"
+      :recording_repeated(person, name) => "{person} has two recordings named {name}"
+      :person_in_two_groups(person) => "{person} is in more than one group"
+      :unknown_person(person) => "there are no recordings of {person}"
+      :no_steps_for_tuning(group) => "nobody in {group} has marked steps for tuning"
+      :no_steps_for_final_check(group) => "nobody in {group} has marked steps for the final check"
+    }
+  }
+}
+
+// Keeps these people for the final check, and everyone else for tuning.
+pub fn Split.holding_out(take recordings: List<Recording>, people: [Text]) -> Split
+    fails SplitError {
+  claim if succeeds {
+    result.tuning.size + result.final_check.size == (old recordings).size
+  }
+
+  first = recordings.first() else fail :no_recordings
+  sample_rate = first.sample_rate
+  check_consistent(recordings, sample_rate)
+
+  held_out = Set.of(people.map(person => unicode.name_key(person)))
+  everyone = Set.of(recordings.map(recording => recording.person))
+  for person in held_out {
+    if not everyone.has(person) { fail :unknown_person(person) }
+  }
+
+  var tuning = List<Recording>(), final_check = List<Recording>()
+  for recording in take recordings {
+    if held_out.has(recording.person) {
+      final_check.push(recording)
+    } else {
+      tuning.push(recording)
+    }
+  }
+
+  (tuned, checked) = (groups_with_steps(tuning), groups_with_steps(final_check))
+  check_covered(tuning, tuned, checked)
+  check_covered(final_check, tuned, checked)
+  Split { sample_rate, tuning, final_check }
+}
+
+// Keeps about this share of each group's people for the final check. The same seed draws the same
+// people, whatever order the recordings are in.
+pub fn Split.at_random(take recordings: List<Recording>, seed: Int, percent: Percent = 30) -> Split
+    fails SplitError {
+  var rng = random.new(seed), held_out = List<Text>()
+  for group in Set.of(recordings.map(recording => recording.group)).keys().sorted() {
+    var walkers = Set<Text>(), members = Set<Text>()
+    for recording in recordings {
+      if recording.group != group { continue }
+      _ = members.add(recording.person)
+      if not recording.marks.is_empty() { _ = walkers.add(recording.person) }
+    }
+
+    // People with marked steps are drawn by themselves, since each side needs one of them.
+    walker_count = min(max(share_of(walkers.size, percent), 1), max(walkers.size - 1, 0))
+    held_out.append(rng.sample(walkers.keys().sorted(), walker_count))
+    others = members.difference(walkers)
+    held_out.append(rng.sample(others.keys().sorted(), share_of(others.size, percent)))
+  }
+
+  Split.holding_out(recordings, held_out)
+}
+
+fn share_of(count: Size, percent: Percent) -> Size { (count * percent + 50) / 100 }
+
+fn check_consistent(recordings: [Recording], sample_rate: Int) fails SplitError {
+  var groups = Map<Text, Text>(), seen = Set<(Text, Text)>()
+  for recording in recordings {
+    if recording.sample_rate != sample_rate {
+      fail :mixed_sample_rates(sample_rate, recording.sample_rate)
+    }
+
+    if not seen.add((recording.person, recording.name)) {
+      fail :recording_repeated(recording.person, recording.name)
+    }
+
+    if groups.get_or_insert(recording.person, recording.group) != recording.group {
+      fail :person_in_two_groups(recording.person)
+    }
+  }
+}
+
+fn groups_with_steps(recordings: [Recording]) -> Set<Text> {
+  claim every group in result { has_steps(recordings, group) }
+
+  var groups = Set<Text>()
+  for recording in recordings {
+    if not recording.marks.is_empty() { _ = groups.add(recording.group) }
+  }
+
+  groups
+}
+
+fn check_covered(recordings: [Recording], tuned: Set<Text>, checked: Set<Text>) fails SplitError {
+  claim succeeds
+    == every recording in recordings { tuned.has(recording.group) and checked.has(recording.group) }
+
+  for recording in recordings {
+    if not tuned.has(recording.group) { fail :no_steps_for_tuning(recording.group) }
+    if not checked.has(recording.group) { fail :no_steps_for_final_check(recording.group) }
+  }
+}
