@@ -100,3 +100,11 @@ fn checked_activities(activities: [Activity], sample_count: Size) -> List<Activi
 internal fn Recording.activity_end(self, index: Size) -> Size {
   @activities.get(index + 1)?.start else @samples.size
 }
+
+// Returns the number of whole samples in a span of time. A span too long to count is cut to the
+// largest Size, which is still longer than any recording.
+pub fn samples_in(span: Duration, sample_rate: Int) -> Size {
+  require span >= 0s, sample_rate > 0
+
+  Size(min(i128(span.micros()) * sample_rate / 1_000_000, 1 << 56))
+}

@@ -49,3 +49,11 @@ test "a recording needs names, a rate and samples" {
   ) fails :bad_sample_rate(0)
   expect Recording.new("day 1", "ann", "slow", 50, [], [], [walk_from(0)]) fails :no_samples
 }
+
+test samples_in {
+  300ms, 50 => 15
+  300ms, 25 => 7
+  0s, 50    => 0
+}
+
+expect samples_in(1_000_000h, Int.max_value()) == 1 << 56

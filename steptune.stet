@@ -4,6 +4,7 @@ pub module
 
 import ./detector
 import ./recording
+import ./report
 import ./split
 
 pub type Sample = detector.Sample
@@ -21,3 +22,8 @@ pub type RecordingError = recording.RecordingError
 pub type Split = split.Split
 pub type Percent = split.Percent
 pub type SplitError = split.SplitError
+
+pub type Report = report.Report
+pub type Tally = report.Tally
+pub type Stretch = report.Stretch
+pub type MistakeKind = report.MistakeKind

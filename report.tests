@@ -1,0 +1,102 @@
+import ./helpers { evenly, jolts_at, positions, sharp }
+import ./recording { Activity }
+
+// This counts every jolt, so each test can say which steps are counted.
+const eager = Settings { ..sharp, steps_to_confirm: 1 }
+
+// A walk, and from sample 200 a car ride, at 20 samples a second.
+fn outing(person: Str, group: Str, jolts: [Size], marks: [Size]) -> Recording {
+  activities = [Activity { name: "walk", start: 0 }, Activity { name: "car", start: 200 }]
+  Recording.new(
+    "day 1",
+    person,
+    group,
+    20,
+    jolts_at(jolts, 400),
+    marks.map(at => Int(at)),
+    activities,
+  )
+}
+
+fn stretches_in(jolts: [Size], marks: [Size]) -> List<(MistakeKind, List<Size>)> {
+  report = Report.of(eager, [outing("ann", "slow", jolts, marks)])
+  report.stretches.map(stretch => (stretch.kind, stretch.steps))
+}
+
+fn two_outings() -> Report {
+  ann = outing("ann", "slow", [10, 70, 250], evenly(10, 20, 4))
+  bo = outing("bo", "runners", evenly(10, 10, 6), evenly(10, 10, 5))
+  Report.of(eager, [ann, bo])
+}
+
+test "errors are added up by group, by activity and by both" {
+  report = two_outings()
+  expect report.total == Tally { samples: 800, true_steps: 9, missed: 2, invented: 2 }
+  expect report.by_group.get("slow")
+    == Tally { samples: 400, true_steps: 4, missed: 2, invented: 1 }
+  expect report.by_activity.get("car") == Tally { samples: 400, invented: 1 }
+  expect report.by_group_and_activity.get(("runners", "walk"))
+    == Tally { samples: 200, true_steps: 5, invented: 1 }
+}
+
+test "a report prints as a table, and a stretch as a line" {
+  report = two_outings()
+  expect "{report}".lines() == [
+    "                true steps  missed  invented  error",
+    "group: slow              4       2         1  75.0%",
+    "group: runners           5       0         1  20.0%",
+    "activity: walk           9       2         1  33.3%",
+    "activity: car            0       0         1      -",
+    "total                    9       2         2  44.4%",
+  ]
+
+  expect report.stretches.map(stretch => "{stretch}") == [
+    "ann, day 1, samples 30 to 50 (walk): missed 2 steps",
+    "ann, day 1, samples 250 to 250 (car): invented 1 step",
+    "bo, day 1, samples 60 to 60 (walk): invented 1 step",
+  ]
+}
+
+test "a correct step ends a stretch" {
+  expect stretches_in([50], evenly(10, 20, 5)) == [(:missed, [10, 30]), (:missed, [70, 90])]
+  expect stretches_in(evenly(10, 20, 5), [50]) == [(:invented, [10, 30]), (:invented, [70, 90])]
+}
+
+test "a pause of over three seconds ends a stretch" {
+  expect stretches_in([10, 70, 131], []) == [(:invented, [10, 70]), (:invented, [131])]
+}
+
+test "a new activity ends a stretch" {
+  expect stretches_in([], [180, 199, 200]) == [(:missed, [180, 199]), (:missed, [200])]
+}
+
+test "stretches of both kinds come in order of time" {
+  expect stretches_in([10, 170], [90]) == [(:invented, [10]), (:missed, [90]), (:invented, [170])]
+}
+
+test "a step may be counted up to the tolerance from its mark, even in the next activity" {
+  recordings = [outing("ann", "slow", [202], [196])]
+  expect Report.of(eager, recordings).total.errors() == 0
+  expect Report.of(eager, recordings, 299ms).total.errors() == 2
+}
+
+test "the stretches hold exactly the mistakes, and add up to the tallies" (
+  jolts: [u8],
+  marks: [u8],
+) {
+  recording = outing("ann", "slow", positions(jolts), positions(marks))
+  mistakes = matching.find_mistakes(recording.marks, eager.find_steps(recording.samples), 6)
+  report = Report.of(eager, [recording])
+  missed = report.stretches.filter(stretch => stretch.kind == :missed)
+  invented = report.stretches.filter(stretch => stretch.kind == :invented)
+  expect missed.flat_map(stretch => stretch.steps) == mistakes.missed
+  expect invented.flat_map(stretch => stretch.steps) == mistakes.invented
+  for activity, tally in report.by_activity {
+    expect tally.missed == steps_during(missed, activity)
+    expect tally.invented == steps_during(invented, activity)
+  }
+}
+
+fn steps_during(stretches: [Stretch], activity: Str) -> Int {
+  stretches.sum(stretch => if stretch.activity == activity { stretch.steps.size } else { 0 })
+}
