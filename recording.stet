@@ -2,6 +2,9 @@
 import unicode
 import ./detector { Sample }
 
+// In samples a second.
+pub type SampleRate = Int where it > 0
+
 // What the wearer was doing from the sample at `start` until the next activity starts.
 pub data Activity { name: Text, start: Size }
 
@@ -12,8 +15,7 @@ pub type Recording {
   pub readonly name: Text,
   pub readonly person: Text,
   pub readonly group: Text,
-  // In samples a second.
-  pub readonly sample_rate: Int,
+  pub readonly sample_rate: SampleRate,
   pub readonly samples: List<Sample>,
   // The position of each true step, in order.
   pub readonly marks: List<Size>,
@@ -103,8 +105,8 @@ internal fn Recording.activity_end(self, index: Size) -> Size {
 
 // Returns the number of whole samples in a span of time. A span too long to count is cut to the
 // largest Size, which is still longer than any recording.
-pub fn samples_in(span: Duration, sample_rate: Int) -> Size {
-  require span >= 0s, sample_rate > 0
+pub fn samples_in(span: Duration, sample_rate: SampleRate) -> Size {
+  require span >= 0s
 
   Size(min(i128(span.micros()) * sample_rate / 1_000_000, 1 << 56))
 }

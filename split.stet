@@ -1,11 +1,11 @@
 // Divides recordings between tuning and the final check, a whole person at a time.
 import random
 import unicode
-import ./recording { Recording }
+import ./recording { Recording, SampleRate }
 
 pub type Split {
   // Settings count time in samples, so all of the recordings have this one rate.
-  pub readonly sample_rate: Int,
+  pub readonly sample_rate: SampleRate,
   pub readonly tuning: List<Recording>,
   pub readonly final_check: List<Recording>,
 }

@@ -2,8 +2,10 @@
 
 pub module
 
+import ./choice { ErrorRate, GroupRates }
 import ./detector
-import ./recording
+import ./lanes
+import ./recording { samples_in }
 import ./report
 import ./split
 
@@ -17,6 +19,7 @@ pub type RunLength = detector.RunLength
 
 pub type Recording = recording.Recording
 pub type Activity = recording.Activity
+pub type SampleRate = recording.SampleRate
 pub type RecordingError = recording.RecordingError
 
 pub type Split = split.Split
@@ -27,3 +30,61 @@ pub type Report = report.Report
 pub type Tally = report.Tally
 pub type Stretch = report.Stretch
 pub type MistakeKind = report.MistakeKind
+
+pub data Outcome {
+  settings: Settings,
+  // The settings were chosen to look good here, so this report flatters them.
+  tuning: Report,
+  // These people had no say in the choice.
+  final_check: Report,
+}
+
+pub data NoCandidates {}
+
+NoCandidates is Shown {
+  fn text(self) -> Text { "there are no candidate settings to choose from" }
+}
+
+// Returns the candidate whose worst group has the lowest error on the tuning recordings, and its
+// errors on both sides of the split. A counted step may be up to `tolerance` from its mark.
+pub fn tune(
+  split: Split,
+  candidates: [Settings],
+  tolerance: Duration = report.default_tolerance,
+) -> Outcome fails NoCandidates {
+  require tolerance >= 0s
+  claim fails == candidates.is_empty()
+  claim if succeeds { candidates.has(result.settings) }
+
+  if candidates.is_empty() { fail NoCandidates {} }
+  winner = find_winner(split.tuning, candidates, samples_in(tolerance, split.sample_rate))
+  settings = candidates[winner.index]
+
+  // The report comes from the plain detector, so it's a second opinion on the winning lane.
+  tuning = Report.of(settings, split.tuning, tolerance)
+  if tuning.by_group.map((_, tally) => tally.errors()) != winner.errors_by_group {
+    panic("the winning lane disagrees with the plain detector")
+  }
+
+  Outcome { settings, tuning, final_check: Report.of(settings, split.final_check, tolerance) }
+}
+
+// The groups are in the order in which they first appear, as they are in a Report.
+type Winner { index: Size, errors_by_group: List<Size> }
+
+fn find_winner(recordings: [Recording], candidates: [Settings], reach: Size) -> Winner {
+  groups = recordings.group_by(recording => recording.group)
+  rates_by_group = groups.map((_, members) => error_rates(members, candidates, reach))
+  rates = List<GroupRates>.filled_by(candidates.size, i => rates_by_group.map(group => group[i]))
+  index = choice.best(rates)
+  Winner { index, errors_by_group: rates[index].map(rate => rate.errors) }
+}
+
+// Returns each candidate's error on one group's recordings.
+fn error_rates(recordings: [Recording], candidates: [Settings], reach: Size) -> List<ErrorRate> {
+  true_steps = recordings.sum(recording => recording.marks.size)
+  lanes.score(candidates, recordings, reach).map(score => {
+    (missed, invented) = (true_steps - score.matched, score.counted - score.matched)
+    ErrorRate { errors: missed + invented, true_steps }
+  })
+}

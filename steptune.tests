@@ -1,0 +1,101 @@
+import random
+import ./helpers { evenly, jolts_at, sharp }
+
+fn recording_of(
+  person: Str,
+  group: Str,
+  activity: Str,
+  jolts: [Size],
+  marks: [Size],
+  height: Int,
+) -> Recording {
+  samples = jolts_at(jolts, jolts[jolts.size - 1] + 10, height)
+  labels = [Activity { name: activity, start: 0 }]
+  Recording.new(activity, person, group, 20, samples, marks.map(at => Int(at)), labels)
+}
+
+fn shuffle(person: Str, height: Int = 80) -> Recording {
+  recording_of(person, "slow", "shuffle", evenly(10, 30, 10), evenly(10, 30, 10), height)
+}
+
+fn run(person: Str) -> Recording {
+  recording_of(person, "runners", "run", evenly(10, 12, 100), evenly(10, 12, 100), 900)
+}
+
+fn car_ride(person: Str, group: Str, bumps: Size) -> Recording {
+  recording_of(person, group, "car", evenly(10, 20, bumps), [], 80)
+}
+
+// The deaf one hears neither a shuffle nor a car's bumps, and the keen one hears both.
+const deaf = Settings { ..sharp, threshold_floor: 200 }
+const keen = sharp
+
+fn split_with(checked_shuffle: Recording) -> Split {
+  tuned = [shuffle("ann"), run("bo"), car_ride("bo", "runners", 20)]
+  Split.holding_out(tuned + [checked_shuffle, run("di")], ["cy", "di"])
+}
+
+test "slow walkers aren't given up for a better total" {
+  split = split_with(shuffle("cy"))
+  outcome = tune(split, [deaf, keen])
+  expect outcome.settings == keen
+  expect Report.of(deaf, split.tuning).total.errors() == 10
+  expect outcome.tuning.total.errors() == 20
+  expect outcome.final_check.total.true_steps == 110 and outcome.final_check.total.errors() == 0
+}
+
+test "the final check has no say, even when another candidate would do better there" {
+  keener = Settings { ..sharp, threshold_floor: 20 }
+  split = split_with(shuffle("cy", height: 30))
+  outcome = tune(split, [keen, keener])
+  expect outcome.settings == keen
+  expect Report.of(keener, split.final_check).total.errors() == 0
+  expect outcome.final_check.stretches.map(stretch => "{stretch}")
+    == ["cy, shuffle, samples 10 to 280 (shuffle): missed 10 steps"]
+}
+
+test "a right total made of wrong steps doesn't win" {
+  recordings = [shuffle("ann"), car_ride("ann", "slow", 10), shuffle("cy")]
+  only_bumps = Settings { ..sharp, max_gap: 25 }
+  expect tune(Split.holding_out(recordings, ["cy"]), [only_bumps, keen]).settings == keen
+}
+
+test "there has to be a candidate" {
+  expect tune(split_with(shuffle("cy")), []) fails NoCandidates {}
+}
+
+fn ragged_walk(edit rng: random.Rng, person: Str, group: Str) -> Recording {
+  var jolts: List<Size> = [5]
+  for i in 0..rng.between(3, 20) { jolts.push(jolts[i] + rng.between(8, 16)) }
+  marks = jolts.first_items(rng.between(1, jolts.size)).map(at => Size(at + rng.below(4)))
+  recording_of(person, group, "walk", jolts, marks, rng.between(40, 200))
+}
+
+test "the choice is the one that plain reports on every candidate lead to" (seed: u64) {
+  set_time_limit(120s)
+  var rng = random.new(seed), recordings = List<Recording>(), candidates = List<Settings>()
+  for i in 0..9 {
+    recordings.push(ragged_walk(edit rng, "person {i}", "group {i % 3}"))
+  }
+
+  for _ in 0..rng.between(1, 36) {
+    candidates.push(Settings {
+      ..sharp,
+      threshold_floor: rng.between(20, 120),
+      min_gap: rng.between(6, 10),
+      gap_tolerance: rng.below(256),
+      steps_to_confirm: rng.between(1, 5),
+    })
+  }
+
+  (split, tolerance) = (Split.at_random(recordings, 1), 50ms * rng.below(6))
+  expected = candidates.min_by(settings => {
+    plain = Report.of(settings, split.tuning, tolerance)
+    percents = plain.by_group.filter_map((_, tally) => tally.error_percent())
+    (percents.max() else panic("there are groups"), plain.total.errors())
+  })
+
+  outcome = tune(split, candidates, tolerance)
+  expect outcome.settings == expected
+  expect outcome.final_check == Report.of(outcome.settings, split.final_check, tolerance)
+}
