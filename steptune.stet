@@ -4,6 +4,7 @@ pub module
 
 import ./choice { ErrorRate, GroupRates }
 import ./detector
+import ./grid
 import ./lanes
 import ./recording { samples_in }
 import ./report
@@ -16,6 +17,9 @@ pub type Fraction = detector.Fraction
 pub type MilliG = detector.MilliG
 pub type Gap = detector.Gap
 pub type RunLength = detector.RunLength
+
+pub type Grid = grid.Grid
+pub type UnsupportedRate = grid.UnsupportedRate
 
 pub type Recording = recording.Recording
 pub type Activity = recording.Activity
