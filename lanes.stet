@@ -12,7 +12,7 @@ import masks
 import parallel
 import ./detector { Fraction, Settings, levels_per_milli_g, long_pause, resting_level }
 import ./matching
-import ./recording { Recording }
+import ./recording { Recording, Span, samples_in }
 
 const lane_count = 32
 const block_size = 1024
@@ -26,19 +26,20 @@ type Mask = u32
 pub data Score { counted: Int = 0, matched: Int = 0 }
 
 // Returns each candidate's total score on the recordings. A new detector starts on each recording.
-pub fn score(candidates: [Settings], recordings: [Recording], reach: Size) -> List<Score> {
+pub fn score(candidates: [Settings], recordings: [Recording], tolerance: Span) -> List<Score> {
   tested claim same as plain_score
 
-  tracks = parallel.map(recordings, recording => Track.new(recording, reach))
+  tracks = parallel.map(recordings, recording => Track.new(recording, tolerance))
   batches = candidates.chunks(lane_count).list()
   parallel.map(batches, batch => score_batch(batch, tracks)).flatten()
 }
 
-fn plain_score(candidates: [Settings], recordings: [Recording], reach: Size) -> List<Score> {
+fn plain_score(candidates: [Settings], recordings: [Recording], tolerance: Span) -> List<Score> {
   candidates.map(settings => {
     var total = Score {}
     for recording in recordings {
       steps = settings.find_steps(recording.samples)
+      reach = samples_in(tolerance, recording.sample_rate)
       mistakes = matching.find_mistakes(recording.marks, steps, reach)
       total.counted += steps.size
       total.matched += recording.marks.size - mistakes.missed.size
@@ -54,7 +55,8 @@ type Track { levels: List<i16>, owners: List<i32> }
 
 const no_mark: i32 = -1
 
-fn Track.new(recording: Recording, reach: Size) -> Track {
+fn Track.new(recording: Recording, tolerance: Span) -> Track {
+  reach = samples_in(tolerance, recording.sample_rate)
   Track {
     levels: recording.samples.map(sample => i16(sample.level())),
     owners: List.filled_by(recording.samples.size, at => {

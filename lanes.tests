@@ -17,42 +17,42 @@ test "each lane waits for its own number of steps" {
   candidates = List.filled_by(40, k => Settings { ..sharp, steps_to_confirm: k + 1 })
   steps = evenly(10, 20, 35)
   expected = List.filled_by(40, k => both(if k < 35 { 35 } else { 0 }))
-  expect score(candidates, [walk(steps, steps, 800)], 5) == expected
+  expect score(candidates, [walk(steps, steps, 800)], 100ms) == expected
 }
 
 test "held steps carry over from block to block" {
   steps = evenly(10, 20, 255)
   patient = Settings { ..sharp, steps_to_confirm: 255 }
-  expect score([patient], [walk(steps, steps, 5200)], 5) == [both(255)]
+  expect score([patient], [walk(steps, steps, 5200)], 100ms) == [both(255)]
 }
 
 test "held steps don't carry over to the next recording" {
   recording = walk([10, 30, 50], [10, 30, 50], 60)
-  expect score([sharp], [recording, recording], 5) == [both(0)]
+  expect score([sharp], [recording, recording], 100ms) == [both(0)]
 }
 
 test "a dropped step doesn't keep its mark from a counted one" {
   recording = walk([10, 15, 35, 55, 75], [12, 35, 55, 75], 100)
-  expect score([sharp], [recording], 5) == [both(4)]
+  expect score([sharp], [recording], 100ms) == [both(4)]
 }
 
 test "a mark is matched once, even by two runs" {
   recording = walk(evenly(10, 20, 4) + evenly(75, 20, 4), [72], 200)
-  expect score([sharp], [recording], 5) == [Score { counted: 8, matched: 1 }]
+  expect score([sharp], [recording], 100ms) == [Score { counted: 8, matched: 1 }]
 }
 
 test "a pause too long for 16 bits isn't mistaken for a short one" {
   set_time_limit(120s)
   jolts = evenly(10, 20, 3) + [50 + 65_536 + 20]
   widest = Settings { ..sharp, max_gap: long_pause - 1, steps_to_confirm: 2 }
-  expect score([sharp, widest], [walk(jolts, jolts, 66_000)], 5) == [both(0), both(3)]
+  expect score([sharp, widest], [walk(jolts, jolts, 66_000)], 100ms) == [both(0), both(3)]
 }
 
 test "a count can pass 16 bits" {
   set_time_limit(120s)
   steps = evenly(0, 2, 33_000)
   eager = Settings { ..sharp, min_gap: 1 }
-  expect score([eager], [walk(steps, steps, 66_000)], 0) == [both(33_000)]
+  expect score([eager], [walk(steps, steps, 66_000)], 0s) == [both(33_000)]
 }
 
 // Generated settings seldom count anything, so most of each field's values here are workable, and
@@ -96,6 +96,6 @@ test "every lane scores as the plain detector does" (seed: u64) {
   var rng = random.new(seed), candidates = List<Settings>(), recordings = List<Recording>()
   for _ in 0..rng.between(1, 40) { candidates.push(any_settings(edit rng)) }
   for _ in 0..rng.between(1, 2) { recordings.push(any_recording(edit rng)) }
-  reach = rng.below(30)
-  expect score(candidates, recordings, reach) == plain_score(candidates, recordings, reach)
+  tolerance = 20ms * rng.below(30)
+  expect score(candidates, recordings, tolerance) == plain_score(candidates, recordings, tolerance)
 }

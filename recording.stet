@@ -5,6 +5,8 @@ import ./detector { Sample }
 // In samples a second.
 pub type SampleRate = Int where it > 0
 
+pub type Span = Duration where it >= 0s
+
 // What the wearer was doing from the sample at `start` until the next activity starts.
 pub data Activity { name: Text, start: Size }
 
@@ -105,8 +107,6 @@ internal fn Recording.activity_end(self, index: Size) -> Size {
 
 // Returns the number of whole samples in a span of time. A span too long to count is cut to the
 // largest Size, which is still longer than any recording.
-pub fn samples_in(span: Duration, sample_rate: SampleRate) -> Size {
-  require span >= 0s
-
+pub fn samples_in(span: Span, sample_rate: SampleRate) -> Size {
   Size(min(i128(span.micros()) * sample_rate / 1_000_000, 1 << 56))
 }

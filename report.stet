@@ -3,7 +3,7 @@ import parallel
 import unicode
 import ./detector { Settings }
 import ./matching
-import ./recording { Recording, samples_in }
+import ./recording { Recording, Span, samples_in }
 
 // How far a counted step may be from its mark.
 pub const default_tolerance = 300ms
@@ -64,10 +64,8 @@ pub data Report {
 pub fn Report.of(
   settings: Settings,
   recordings: [Recording],
-  tolerance: Duration = default_tolerance,
+  tolerance: Span = default_tolerance,
 ) -> Report {
-  require tolerance >= 0s
-
   var report = Report {}
   outcomes = parallel.map(recordings, recording => run(settings, recording, tolerance))
   for index, outcome in outcomes { report.add(recordings[index], outcome) }
@@ -76,7 +74,7 @@ pub fn Report.of(
 
 type Run { steps: List<Size>, mistakes: matching.Mistakes }
 
-fn run(settings: Settings, recording: Recording, tolerance: Duration) -> Run {
+fn run(settings: Settings, recording: Recording, tolerance: Span) -> Run {
   steps = settings.find_steps(recording.samples)
   reach = samples_in(tolerance, recording.sample_rate)
   Run { mistakes: matching.find_mistakes(recording.marks, steps, reach), steps }

@@ -6,7 +6,7 @@ import ./choice { ErrorRate, GroupRates }
 import ./detector
 import ./grid
 import ./lanes
-import ./recording { samples_in }
+import ./recording
 import ./report
 import ./split
 
@@ -24,6 +24,7 @@ pub type UnsupportedRate = grid.UnsupportedRate
 pub type Recording = recording.Recording
 pub type Activity = recording.Activity
 pub type SampleRate = recording.SampleRate
+pub type Span = recording.Span
 pub type RecordingError = recording.RecordingError
 
 pub type Split = split.Split
@@ -54,14 +55,13 @@ NoCandidates is Shown {
 pub fn tune(
   split: Split,
   candidates: [Settings],
-  tolerance: Duration = report.default_tolerance,
+  tolerance: Span = report.default_tolerance,
 ) -> Outcome fails NoCandidates {
-  require tolerance >= 0s
   claim fails == candidates.is_empty()
   claim if succeeds { candidates.has(result.settings) }
 
   if candidates.is_empty() { fail NoCandidates {} }
-  winner = find_winner(split.tuning, candidates, samples_in(tolerance, split.sample_rate))
+  winner = find_winner(split.tuning, candidates, tolerance)
   settings = candidates[winner.index]
 
   // The report comes from the plain detector, so it's a second opinion on the winning lane.
@@ -76,19 +76,32 @@ pub fn tune(
 // The groups are in the order in which they first appear, as they are in a Report.
 type Winner { index: Size, errors_by_group: List<Size> }
 
-fn find_winner(recordings: [Recording], candidates: [Settings], reach: Size) -> Winner {
+fn find_winner(recordings: [Recording], candidates: [Settings], tolerance: Span) -> Winner {
   groups = recordings.group_by(recording => recording.group)
-  rates_by_group = groups.map((_, members) => error_rates(members, candidates, reach))
-  rates = List<GroupRates>.filled_by(candidates.size, i => rates_by_group.map(group => group[i]))
+  tallies_by_group = groups.map((_, members) => score(candidates, members, tolerance))
+  rates = List<GroupRates>.filled_by(candidates.size, i => tallies_by_group.map(tallies => {
+    ErrorRate { errors: tallies[i].errors(), true_steps: tallies[i].true_steps }
+  }))
+
   index = choice.best(rates)
   Winner { index, errors_by_group: rates[index].map(rate => rate.errors) }
 }
 
-// Returns each candidate's error on one group's recordings.
-fn error_rates(recordings: [Recording], candidates: [Settings], reach: Size) -> List<ErrorRate> {
+// Returns each candidate's total on these recordings, which is what `Report.of` would give. It runs
+// them all in lanes, so it's the quick way to see how a setting trades one mistake for another.
+pub fn score(
+  candidates: [Settings],
+  recordings: [Recording],
+  tolerance: Span = report.default_tolerance,
+) -> List<Tally> {
+  samples = recordings.sum(recording => recording.samples.size)
   true_steps = recordings.sum(recording => recording.marks.size)
-  lanes.score(candidates, recordings, reach).map(score => {
-    (missed, invented) = (true_steps - score.matched, score.counted - score.matched)
-    ErrorRate { errors: missed + invented, true_steps }
+  lanes.score(candidates, recordings, tolerance).map(lane => {
+    Tally {
+      samples,
+      true_steps,
+      missed: true_steps - lane.matched,
+      invented: lane.counted - lane.matched,
+    }
   })
 }

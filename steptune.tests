@@ -60,6 +60,16 @@ test "a right total made of wrong steps doesn't win" {
   expect tune(Split.holding_out(recordings, ["cy"]), [only_bumps, keen]).settings == keen
 }
 
+test "every candidate can be scored" {
+  expect score([deaf, keen], [shuffle("ann"), car_ride("ann", "slow", 20)]) == [
+    Tally { samples: 690, true_steps: 10, missed: 10 },
+    Tally { samples: 690, true_steps: 10, invented: 20 },
+  ]
+
+  expect score([keen], []) == [Tally {}]
+  expect score([], [shuffle("ann")]).is_empty()
+}
+
 test "there has to be a candidate" {
   expect tune(split_with(shuffle("cy")), []) fails NoCandidates {}
 }
