@@ -1,0 +1,76 @@
+// Times a tuning of the standard grid, and compares lanes with the plain detector on this
+// processor's real vector instructions. Its argument is the number of three-minute rounds that each
+// of 60 people records.
+import parallel
+import random
+import steptune { Grid, Recording, Report, Settings, Split }
+import ../demo/synthetic
+
+fn main() -> u8 {
+  rounds = rounds_asked() else {
+    Log.line("usage: bench ROUNDS, which is at least 1")
+    return 2
+  }
+
+  split = Split.at_random(synthetic.study(20, rounds, seed: 7), seed: 1)
+  var candidates = Grid.standard(split.sample_rate).candidates()
+  time_tuning("in the grid's order", split, candidates)
+  var rng = random.new(1)
+  rng.shuffle(edit candidates)
+  time_tuning("shuffled", split, candidates)
+
+  recordings = synthetic.study(1, 1, seed: 8)
+  in_order = Grid.standard(split.sample_rate).candidates()
+  if lanes_agree(in_order, recordings) and lanes_agree(any_settings(1000, edit rng), recordings) {
+    0
+  } else {
+    1
+  }
+}
+
+fn rounds_asked() -> Size? {
+  [arg] = Env.args() else return none
+  rounds = try Size.of(try arg.to_int())
+  if rounds > 0 { rounds } else { none }
+}
+
+fn time_tuning(title: Str, split: Split, candidates: [Settings]) {
+  hours = F64(sample_count(split.tuning)) / F64(split.sample_rate * 3600)
+  start = Clock.monotonic()
+  outcome = steptune.tune(split, candidates)
+  Console.print("{candidates.size} candidates {title}, on {hours.to_fixed(1)} hours:")
+  Console.print("  {pace(start, candidates, split.tuning)}, {outcome.tuning.total.errors()} errors")
+}
+
+fn lanes_agree(candidates: [Settings], recordings: [Recording]) -> Bool {
+  start = Clock.monotonic()
+  plain = parallel.map(candidates, settings => Report.of(settings, recordings).total)
+  Console.print("{candidates.size} plain detectors: {pace(start, candidates, recordings)}")
+  agree = steptune.score(candidates, recordings) == plain
+  Console.print(if agree { "  every lane agrees" } else { "  SOME LANES DISAGREE" })
+  agree
+}
+
+fn any_settings(count: Size, edit rng: random.Rng) -> List<Settings> {
+  List.filled_by(count, _ => Settings {
+    smoothing_weight: rng.below(256),
+    gravity_weight: rng.below(256),
+    envelope_decay: rng.below(256),
+    threshold_share: rng.below(256),
+    threshold_floor: rng.below(100),
+    min_gap: rng.between(1, 20),
+    max_gap: rng.between(1, 200),
+    gap_tolerance: rng.below(256),
+    steps_to_confirm: rng.between(1, 20),
+  })
+}
+
+fn sample_count(recordings: [Recording]) -> Int {
+  recordings.sum(recording => recording.samples.size)
+}
+
+fn pace(start: MonotonicTime, candidates: [Settings], recordings: [Recording]) -> Text {
+  seconds = (Clock.monotonic() - start).float_seconds()
+  billions = F64(candidates.size * sample_count(recordings)) / seconds / 1e9
+  "{seconds.to_fixed(2)} s, {billions.to_fixed(2)} billion detector-samples a second"
+}
