@@ -225,7 +225,9 @@ simd fn Rhythms.follow(
     unclaimed = (unclaimed & is_same_mark) | is_new_mark
     owner = next_owner
 
-    for k in 0..lane_count { since_peak[k] = since_peak[k].saturating_add(elapsed) }
+    // This is a saturating add, in a form that stays in 16 bits.
+    headroom = long_pause -% elapsed
+    for k in 0..lane_count { since_peak[k] = min(since_peak[k], headroom) +% elapsed }
     off_beat = masks.bitmask_x32(k => {
       gap = since_peak[k]
       change = max(gap, last_gap[k]) -% min(gap, last_gap[k])
@@ -245,8 +247,8 @@ simd fn Rhythms.follow(
       run[k] = if has_lane(breaking, k) { 0 } else { run[k] }
       held[k] = if has_lane(breaking, k) { 0 } else { held[k] }
       held_matches[k] = if has_lane(breaking, k) { 0 } else { held_matches[k] }
-      run[k] =
-        min(if has_lane(peaking, k) { run[k] +% 1 } else { run[k] }, settings.steps_to_confirm[k])
+      longer_run = min(run[k] +% 1, settings.steps_to_confirm[k])
+      run[k] = if has_lane(peaking, k) { longer_run } else { run[k] }
       held[k] = if has_lane(peaking, k) { held[k] +% 1 } else { held[k] }
       held_matches[k] = if has_lane(claiming, k) { held_matches[k] +% 1 } else { held_matches[k] }
     }
