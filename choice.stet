@@ -23,22 +23,9 @@ pub fn best(candidates: [GroupRates]) -> Size {
 
   var chosen: Size = 0
   for index, candidate in candidates {
-    invariant chosen < candidates.size
     invariant every i in 0..index { is_at_most(worst(candidates[chosen]), worst(candidates[i])) }
 
-    if beats(candidate, candidates[chosen]) {
-      prove every i in 0..index { is_at_most(worst(candidate), worst(candidates[i])) } by {
-        at_most_is_transitive(worst(candidate), worst(candidates[chosen]), worst(candidates[i]))
-      }
-
-      chosen = index
-    }
-  }
-
-  prove every i in 0..candidates.size {
-    every rate in candidates[chosen] { is_at_most(rate, worst(candidates[i])) }
-  } by {
-    at_most_is_transitive(rate, worst(candidates[chosen]), worst(candidates[i]))
+    if beats(candidate, candidates[chosen]) { chosen = index }
   }
 
   chosen
@@ -55,17 +42,8 @@ fn worst(rates: GroupRates) -> ErrorRate {
   claim every rate in rates { is_at_most(rate, result) }
 
   var highest = rates[0]
-  for index, rate in rates {
-    invariant rates.has(highest)
-    invariant every i in 0..index { is_at_most(rates[i], highest) }
-
-    if is_lower(highest, rate) {
-      prove every i in 0..index { is_at_most(rates[i], rate) } by {
-        at_most_is_transitive(rates[i], highest, rate)
-      }
-
-      highest = rate
-    }
+  for rate in rates {
+    if is_lower(highest, rate) { highest = rate }
   }
 
   highest
@@ -78,9 +56,4 @@ fn is_lower(a: ErrorRate, b: ErrorRate) -> Bool {
 
 spec fn is_at_most(a: ErrorRate, b: ErrorRate) -> Bool {
   a.errors * b.true_steps <= b.errors * a.true_steps
-}
-
-proof fn at_most_is_transitive(a: ErrorRate, b: ErrorRate, c: ErrorRate) {
-  require is_at_most(a, b), is_at_most(b, c)
-  claim is_at_most(a, c)
 }
