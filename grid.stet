@@ -27,7 +27,9 @@ UnsupportedRate is Shown {
   }
 }
 
-// Returns a grid of 8,192 candidates, which spans a faint shuffle and a sprint.
+// Returns a grid of 8,192 candidates, which spans a faint shuffle and a sprint. A tie goes to the
+// earliest candidate, so each threshold and rhythm rule lists its most forgiving value first. Then
+// a walker who's slower than any in the tuning isn't shut out for no gain.
 pub fn Grid.standard(sample_rate: Int) -> Grid fails UnsupportedRate {
   if not (lowest_rate <= sample_rate <= highest_rate) { fail UnsupportedRate { sample_rate } }
   Grid {
@@ -37,8 +39,8 @@ pub fn Grid.standard(sample_rate: Int) -> Grid fails UnsupportedRate {
     threshold_share: [64, 128],
     threshold_floor: [10, 20, 40, 80],
     min_gap: gaps([240ms, 280ms], sample_rate),
-    max_gap: gaps([1000ms, 1600ms], sample_rate),
-    gap_tolerance: [32, 52, 80, 116],
+    max_gap: gaps([1600ms, 1000ms], sample_rate),
+    gap_tolerance: [116, 80, 52, 32],
     steps_to_confirm: [4, 6, 9, 14],
   }
 }

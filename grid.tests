@@ -1,3 +1,5 @@
+import ./helpers { jolts_at }
+
 test "a grid has each combination once" {
   set_time_limit(120s)
   grid = Grid.standard(50)
@@ -14,13 +16,18 @@ test "a grid has each combination once" {
   expect Set.of(candidates.map(each => each.steps_to_confirm)).keys() == grid.steps_to_confirm
 }
 
+test "the first candidate, which wins a tie, hears a slower and less even walk" {
+  jolts: List<Size> = [10, 70, 140, 195, 265, 330]
+  expect Grid.standard(50).candidates()[0].find_steps(jolts_at(jolts, 400)).size == 6
+}
+
 test "a field with no values leaves no candidates" {
   expect Grid { ..Grid.standard(50), min_gap: [] }.candidates().is_empty()
 }
 
 test "the standard grid follows the sample rate" {
   (slow, fast) = (Grid.standard(25), Grid.standard(100))
-  expect slow.max_gap == [25, 40] and fast.max_gap == [100, 160]
+  expect slow.max_gap == [40, 25] and fast.max_gap == [160, 100]
   expect slow.smoothing_weight == [171, 128, 93, 68] and fast.smoothing_weight == [85, 51, 32, 21]
 }
 
