@@ -17,3 +17,23 @@
 5. The stretches hold every missed and every invented step, and nothing else, and they add up to the
    errors that are reported.
 6. No motion, however violent or long, overflows the detector.
+
+## Other rules
+- A tie on the worst group goes to the candidate with the fewest errors in all, and then the earliest.
+- The standard grid lists its most forgiving thresholds and rhythm rules first, so they win ties.
+- A step midway between two marks belongs to the earlier, and a mark keeps the earlier of two steps
+  that are equally near. The tolerance is rounded down to whole samples.
+- A step's position is where its peak first crosses the threshold, even if it's counted later.
+- A new detector starts on each recording, as if at rest. Steps still held at the end aren't counted.
+- The detector takes any acceleration over 8.191 g as 8.191 g.
+- A missed step counts under its mark's activity, and an invented one under its own position's.
+- A stretch has one kind of mistake. It ends at a correct step, a new activity or a pause of over
+  three seconds.
+- An activity with no true steps has a count of invented steps, and no error percentage.
+- People, groups and activities are compared and reported in lower case, without surrounding space.
+- A recording is refused if it has no samples, a blank person, group or activity, a mark outside it,
+  two marks at one sample, or activities that don't start at sample 0 and go forward inside it.
+- A split is refused if a person is in two groups, a person has two recordings of one name, or
+  someone who's named for the final check has no recordings.
+- A random split leaves at least one person with marked steps on each side of each group, whatever
+  the percent, and doesn't depend on the order of the recordings.
