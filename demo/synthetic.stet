@@ -1,6 +1,7 @@
 // Makes up labeled wrist recordings, for trying the package without real ones. They're sketches of
 // each activity, so settings that are tuned on them aren't fit to ship.
 import math { tau }
+import parallel
 import random { Rng }
 import steptune { Activity, Recording, Sample }
 
@@ -29,27 +30,45 @@ pub fn study(people_in_each_group: Size, rounds: Size, seed: Int) -> List<Record
 }
 
 fn recording_of(person: Str, group: Group, rounds: Size, edit rng: Rng) -> Recording {
-  pace = group.steps_a_second * around_one(0.12, edit rng)
-  jolt = group.jolt_milli_g * around_one(0.3, edit rng)
+  walker = Walker.new(person, group, edit rng)
   var wrist = Wrist { rng: random.new(rng.next()), tilt: rng.float() }
-  for _ in 0..rounds {
-    wrist.walk(group, pace, jolt, rng.between(40, 120))
-    wrist.rest(10)
-    wrist.brush_teeth(30)
-    wrist.walk(group, pace, jolt, rng.between(8, 20))
-    wrist.ride_in_car(60)
-    wrist.rest(10)
+  for _ in 0..rounds { wrist.do_round(walker, edit rng) }
+  wrist.into_recording("day 1", walker)
+}
+
+// Returns a recording of the same size for each person on each day.
+pub fn daily_study(
+  people_in_each_group: Size,
+  days: Size,
+  size: Size,
+  seed: Int,
+) -> List<Recording> {
+  var rng = random.new(seed), plans = List<(Walker, Int, Int)>()
+  for group in Group.all {
+    for number in 1..=people_in_each_group {
+      walker = Walker.new("{group.name}-{number}", group, edit rng)
+      for day in 1..=days { plans.push((walker, day, rng.below(1 << 50))) }
+    }
   }
 
-  Recording.new(
-    "day 1",
-    person,
-    group.title,
-    sample_rate,
-    wrist.samples,
-    wrist.marks,
-    wrist.activities,
-  )
+  parallel.map(plans, ((walker, day, day_seed)) => day_of(walker, day, size, day_seed))
+}
+
+fn day_of(walker: Walker, day: Int, size: Size, seed: Int) -> Recording {
+  var rng = random.new(seed)
+  var wrist = Wrist { rng: random.new(rng.next()), tilt: rng.float() }
+  while wrist.samples.size < size { wrist.do_round(walker, edit rng) }
+  wrist.samples = copy wrist.samples[..size]
+  wrist.marks.retain(mark => mark < size)
+  wrist.activities.retain(activity => activity.start < size)
+  wrist.into_recording("day {day}", walker)
+}
+
+type Walker { name: Text, group: Group, pace: F64, jolt: F64 }
+
+fn Walker.new(name: Str, group: Group, edit rng: Rng) -> Walker {
+  pace = group.steps_a_second * around_one(0.12, edit rng)
+  Walker { name, group, pace, jolt: group.jolt_milli_g * around_one(0.3, edit rng) }
 }
 
 fn around_one(spread: F64, edit rng: Rng) -> F64 { 1.0 + spread * (2.0 * rng.float() - 1.0) }
@@ -61,6 +80,20 @@ type Wrist {
   samples: List<Sample> = [],
   marks: List<Int> = [],
   activities: List<Activity> = [],
+}
+
+fn Wrist.do_round(edit self, walker: Walker, edit rng: Rng) {
+  @walk(walker, rng.between(40, 120))
+  @rest(10)
+  @brush_teeth(30)
+  @walk(walker, rng.between(8, 20))
+  @ride_in_car(60)
+  @rest(10)
+}
+
+fn Wrist.into_recording(take self, name: Str, walker: Walker) -> Recording {
+  group = walker.group.title
+  Recording.new(name, walker.name, group, sample_rate, take @samples, @marks, @activities)
 }
 
 fn Wrist.begin(edit self, name: Str) { @activities.push(Activity { name, start: @samples.size }) }
@@ -78,7 +111,8 @@ fn Wrist.feel(edit self, milli_g: F64) {
 fn reading(milli_g: F64) -> i16 { i16(milli_g.to_int_clamped(-16_000, 16_000)) }
 
 // Each step is one wave, marked at its crest. The arm's swing makes every second one weaker.
-fn Wrist.walk(edit self, group: Group, pace: F64, jolt: F64, steps: Int) {
+fn Wrist.walk(edit self, walker: Walker, steps: Int) {
+  (group, pace, jolt) = (walker.group, walker.pace, walker.jolt)
   @begin(group.activity)
   for step in 0..steps {
     seconds = (1.0 + group.unevenness * @rng.normal()) / pace
