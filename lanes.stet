@@ -11,6 +11,7 @@
 import masks
 import parallel
 import ./detector { Fraction, Settings, levels_per_milli_g, long_pause, resting_level }
+import ./levels
 import ./matching
 import ./recording { Recording, Span, samples_in }
 
@@ -57,8 +58,10 @@ const no_mark: i32 = -1
 
 fn Track.new(recording: Recording, tolerance: Span) -> Track {
   reach = samples_in(tolerance, recording.sample_rate)
+  var all_levels = List.filled(recording.samples.size, i16(0))
+  levels.fill(recording.samples, edit all_levels)
   Track {
-    levels: recording.samples.map(sample => i16(sample.level())),
+    levels: all_levels,
     owners: List.filled_by(recording.samples.size, at => {
       if matching.nearest_mark(recording.marks, at, reach) is some(index) {
         i32(index)
@@ -151,13 +154,13 @@ type PeakFinders {
   armed: Mask = Mask.max_value(),
 }
 
-simd fn PeakFinders.find(edit self, settings: LaneSettings, levels: [i16], edit peaks: Peaks) {
-  require levels.size <= block_size
+simd fn PeakFinders.find(edit self, settings: LaneSettings, block: [i16], edit peaks: Peaks) {
+  require block.size <= block_size
 
   // Local rows stay in registers.
   var half_smoothed = @half_smoothed, smoothed = @smoothed, gravity = @gravity
   var envelope = @envelope, armed = @armed, count: Size = 0
-  for offset, level in levels {
+  for offset, level in block {
     var swing = [i16(0); lane_count], threshold = [i16(0); lane_count]
     for k in 0..lane_count {
       half_smoothed[k] = moved_toward(half_smoothed[k], level, settings.smoothing_weight[k])

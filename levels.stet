@@ -1,0 +1,39 @@
+// Works out the level of many samples at once. It gives exactly what `Sample.level` does.
+import ./detector { Sample, levels_per_milli_g, max_milli_g }
+
+const width = 32
+
+pub simd fn fill(samples: [Sample], edit levels: [i16]) {
+  require levels.size == samples.size
+  tested claim same as plain_fill
+
+  whole = samples.size / width
+  for index in 0..whole {
+    part = samples[index * width..index * width + width]
+    var x = [i16(0); width], y = [i16(0); width], z = [i16(0); width], row = [i16(0); width]
+    for k in 0..width { (x[k], y[k], z[k]) = (part[k].x, part[k].y, part[k].z) }
+    for k in 0..width {
+      row[k] = level_of(square(x[k]) + square(y[k]) + square(z[k]))
+    }
+
+    for k in 0..width { levels[index * width + k] = row[k] }
+  }
+
+  for at in whole * width..samples.size { levels[at] = i16(samples[at].level()) }
+}
+
+fn plain_fill(samples: [Sample], edit levels: [i16]) {
+  require levels.size == samples.size
+
+  for at, sample in samples { levels[at] = i16(sample.level()) }
+}
+
+inline fn square(reading: i16) -> u32 { u32(i32(reading) * i32(reading)) }
+
+// An F32's square root can round up to the next whole number, but at these sizes it never falls
+// short of the true one's.
+inline fn level_of(sum_of_squares: u32) -> i16 {
+  limited = i32(min(sum_of_squares, max_milli_g * max_milli_g))
+  root = i32(F32(limited).sqrt().to_int_clamped(0, max_milli_g))
+  i16(if root * root > limited { root - 1 } else { root }) * levels_per_milli_g
+}
