@@ -1,11 +1,5 @@
 import random
-import ./detector { Sample }
-import ./helpers { evenly, jolts_at, sharp, upright }
-import ./recording { Activity }
-
-fn marked(take samples: List<Sample>, marks: [Int]) -> Recording {
-  Recording.new("day 1", "ann", "slow", 50, samples, marks, [Activity { name: "walk", start: 0 }])
-}
+import ./helpers { any_recording, any_settings, evenly, jolts_at, marked, sharp }
 
 fn walk(jolts: [Size], marks: [Size], size: Size) -> Recording {
   marked(jolts_at(jolts, size), marks.map(mark => Int(mark)))
@@ -53,42 +47,6 @@ test "a count can pass 16 bits" {
   steps = evenly(0, 2, 33_000)
   eager = Settings { ..sharp, min_gap: 1 }
   expect score([eager], [walk(steps, steps, 66_000)], 0s) == [both(33_000)]
-}
-
-// Generated settings seldom count anything, so most of each field's values here are workable, and
-// the rest are its extremes.
-fn any_settings(edit rng: random.Rng) -> Settings {
-  Settings {
-    smoothing_weight: usually(edit rng, 60, 255, [0, 1, 255]),
-    gravity_weight: usually(edit rng, 1, 60, [0, 255]),
-    envelope_decay: usually(edit rng, 1, 60, [0, 255]),
-    threshold_share: usually(edit rng, 0, 160, [0, 255]),
-    threshold_floor: usually(edit rng, 0, 100, [0, 8191]),
-    min_gap: usually(edit rng, 1, 8, [1, long_pause - 1]),
-    max_gap: usually(edit rng, 8, 50, [1, long_pause - 1]),
-    gap_tolerance: usually(edit rng, 0, 255, [0, 255]),
-    steps_to_confirm: usually(edit rng, 1, 8, [1, 255]),
-  }
-}
-
-fn usually(edit rng: random.Rng, low: Int, high: Int, extremes: [Int]) -> Int {
-  if rng.below(10) == 0 { extremes[rng.below(extremes.size)] } else { rng.between(low, high) }
-}
-
-// Bouts of square waves, from faint to as hard as a sample can be, with marks near most beats.
-fn any_recording(edit rng: random.Rng) -> Recording {
-  size = rng.between(1, 1500)
-  var samples = List<Sample>(), marks = Set<Int>()
-  while samples.size < size {
-    (half_gap, height) = (rng.between(1, 14), usually(edit rng, 20, 900, [0, 31_000]))
-    for _ in 0..rng.between(1, 12) {
-      if rng.below(5) > 0 { _ = marks.add(samples.size + rng.below(4)) }
-      samples.grow_by(half_gap + rng.below(2), upright(1000 + height + rng.below(20)))
-      samples.grow_by(half_gap, upright(max(1000 - height, 0)))
-    }
-  }
-
-  marked(samples, marks.keys().filter(mark => mark < samples.size))
 }
 
 test "every lane scores as the plain detector does" (seed: u64) {

@@ -1,0 +1,206 @@
+// The plain detector's PeakFinder, in each of 32 lanes of 16 bits.
+//
+// A filter here holds its lag, which is its output less its input, and is fed the change in its
+// input. That gives exactly the plain filter's numbers, with a shorter wait from one sample to the
+// next. The arithmetic uses wrapping operators, since a guard would stop it from being a single
+// instruction. No signal does wrap, as each is the difference of two Levels.
+import cpu/simd512
+import ./detector { Fraction, Settings, levels_per_milli_g }
+
+pub const lane_count = 32
+pub const word_size = 16
+
+pub type Row = [i16; lane_count]
+
+// A word of 16 samples in each lane, with a bit for each. The first sample is the lowest bit.
+pub type Words = [u16; lane_count]
+
+// The spare lanes of a short row repeat the first.
+pub inline fn row_of(lanes: [Settings], field: fn(Settings) -> Int) -> Row {
+  require 1 <= lanes.size <= lane_count
+
+  var row = [i16(field(lanes[0])); lane_count]
+  for k, settings in lanes { row[k] = i16(field(settings)) }
+  row
+}
+
+// Turns 256ths into the 32,768ths that `share_of` takes.
+pub fn widened(share: Int) -> Int { share * 128 }
+
+// The compiler turns this exact form into one instruction, a rounding multiply.
+pub inline fn share_of(amount: i16, share: i16) -> i16 {
+  i16.wrap((i32(amount) * i32(share) + 16_384) >> 15)
+}
+
+// A filter that moves this far toward its input is left with this share of the distance as its lag.
+fn lag_share(weight: Fraction) -> Int { widened(weight - 256) }
+
+// The two smoothing filters.
+type Smoother {
+  lag_share: Row,
+  first_lag: Row = [0; lane_count],
+  second_lag: Row = [0; lane_count],
+}
+
+fn Smoother.new(lanes: [Settings]) -> Smoother {
+  Smoother { lag_share: row_of(lanes, lane => lag_share(lane.smoothing_weight)) }
+}
+
+// Takes the change in the level, and returns the change in the smoothed signal.
+inline fn Smoother.push(edit self, change: Row) -> Row {
+  var smoothed_change = [i16(0); lane_count]
+  for k in 0..lane_count {
+    first_distance = change[k] -% @first_lag[k]
+    @first_lag[k] = share_of(first_distance, @lag_share[k])
+    second_distance = first_distance +% @first_lag[k] -% @second_lag[k]
+    @second_lag[k] = share_of(second_distance, @lag_share[k])
+    smoothed_change[k] = second_distance +% @second_lag[k]
+  }
+
+  smoothed_change
+}
+
+// A loop works on a copy, and then hands back its state with this. If it assigned the whole record,
+// the compiler would do without the copy, and store the state at every sample.
+inline fn Smoother.resume_from(edit self, other: Smoother) {
+  @first_lag = other.first_lag
+  @second_lag = other.second_lag
+}
+
+// Takes gravity from a smoothed signal, and finds where the rest crosses the threshold. Gravity's
+// lag is minus the swing, so the envelope and the shares that multiply it are negated too.
+type Trigger {
+  lag_share: Row,
+  minus_decay: Row,
+  minus_share: Row,
+  floor: Row,
+  minus_swing: Row = [0; lane_count],
+  minus_envelope: Row = [0; lane_count],
+  // A lane is armed while its number here is negative.
+  armed: Row = [-1; lane_count],
+  // Whether it was armed as each sample of this word arrived. The latest is the lowest bit.
+  history: Words = [0; lane_count],
+}
+
+fn Trigger.new(lanes: [Settings]) -> Trigger {
+  Trigger {
+    lag_share: row_of(lanes, lane => lag_share(lane.gravity_weight)),
+    minus_decay: row_of(lanes, lane => -widened(lane.envelope_decay)),
+    minus_share: row_of(lanes, lane => -widened(lane.threshold_share)),
+    floor: row_of(lanes, lane => lane.threshold_floor * levels_per_milli_g),
+  }
+}
+
+// Whether `Trigger.push` can take its two shortcuts.
+fn has_shortcuts(settings: Settings) -> Bool {
+  settings.envelope_decay > 0 and settings.gravity_weight <= 128
+}
+
+inline fn Trigger.push(edit self, change: Row, takes_shortcuts: Bool) {
+  for k in 0..lane_count {
+    distance = change[k] -% @minus_swing[k]
+    @minus_swing[k] = share_of(distance, @lag_share[k])
+
+    // The share of the envelope that's kept fits in 16 bits, unless it's the whole.
+    decayed = if takes_shortcuts {
+      share_of(@minus_envelope[k], @minus_decay[k] -% i16.min_value())
+    } else {
+      @minus_envelope[k] +% share_of(@minus_envelope[k], @minus_decay[k])
+    }
+
+    @minus_envelope[k] = min(@minus_swing[k], decayed)
+    threshold = max(@floor[k], share_of(@minus_envelope[k], @minus_share[k]))
+
+    // Each of these is negative for true. Gravity that moves no more than halfway never catches up
+    // with a signal that's below it. `above` can wrap, but only where `below` overrides it.
+    below = if takes_shortcuts { distance } else { 0 -% @minus_swing[k] }
+    above = threshold +% @minus_swing[k]
+    @history[k] = with_sign_of(@history[k], @armed[k])
+    @armed[k] = (@armed[k] & ~above) | below
+  }
+}
+
+inline fn with_sign_of(bits: u16, number: i16) -> u16 { (bits <<% 1) | (u16.wrap(number) >> 15) }
+
+// Returns the peaks of the last 16 samples, which are those that disarmed a lane.
+inline fn Trigger.peaks(self) -> Words {
+  var peaks = [u16(0); lane_count]
+  for k in 0..lane_count {
+    peaks[k] = (@history[k] & ~with_sign_of(@history[k], @armed[k])).reverse_bits()
+  }
+
+  peaks
+}
+
+inline fn Trigger.resume_from(edit self, other: Trigger) {
+  @minus_swing = other.minus_swing
+  @minus_envelope = other.minus_envelope
+  @armed = other.armed
+}
+
+// Any more rows than this wouldn't fit in the registers.
+pub const max_rows = 3
+
+// A word's peaks in each row.
+pub type Found = [Words; max_rows]
+
+// Up to three rows of peak finders. Those in one lane have the same smoothing, which is done once.
+pub type Finders {
+  row_count: Size,
+  takes_shortcuts: Bool,
+  smoother: Smoother,
+  triggers: [Trigger; max_rows],
+}
+
+pub fn Finders.new(rows: [List<Settings>]) -> Finders {
+  require 1 <= rows.size <= max_rows
+  require every row in rows {
+    every k in 0..row.size { row[k].smoothing_weight == rows[0][k].smoothing_weight }
+  }
+
+  var triggers = [Trigger.new(rows[0]); max_rows]
+  for row in 1..rows.size { triggers[row] = Trigger.new(rows[row]) }
+  Finders {
+    row_count: rows.size,
+    takes_shortcuts: rows.all(row => row.all(has_shortcuts)),
+    smoother: Smoother.new(rows[0]),
+    triggers,
+  }
+}
+
+// Reads the change in the level at each sample of some words, and writes each word's peaks.
+pub simd fn Finders.find(edit self, changes: [i16], edit found: [Found]) {
+  require changes.size == found.size * word_size
+
+  simd512.enable()
+  match (@row_count, @takes_shortcuts) {
+    (1, true) => @find_as(1, true, changes, edit found)
+    (2, true) => @find_as(2, true, changes, edit found)
+    (_, true) => @find_as(3, true, changes, edit found)
+    (1, false) => @find_as(1, false, changes, edit found)
+    (2, false) => @find_as(2, false, changes, edit found)
+    (_, false) => @find_as(3, false, changes, edit found)
+  }
+}
+
+// Each call gets its own loop, with the first two arguments built in.
+inline fn Finders.find_as(
+  edit self,
+  row_count: Size,
+  takes_shortcuts: Bool,
+  changes: [i16],
+  edit found: [Found],
+) {
+  var smoother = copy @smoother, triggers = [@triggers[0], @triggers[1], @triggers[2]]
+  for word in 0..found.size {
+    for change in changes[word * word_size..word * word_size + word_size] {
+      smoothed = smoother.push([change; lane_count])
+      for row in 0..row_count { triggers[row].push(smoothed, takes_shortcuts) }
+    }
+
+    for row in 0..row_count { found[word][row] = triggers[row].peaks() }
+  }
+
+  @smoother.resume_from(smoother)
+  for row in 0..row_count { @triggers[row].resume_from(triggers[row]) }
+}
