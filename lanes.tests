@@ -1,4 +1,5 @@
 import random
+import ./detector { long_pause }
 import ./helpers { any_recording, any_settings, evenly, jolts_at, marked, sharp }
 
 fn walk(jolts: [Size], marks: [Size], size: Size) -> Recording {
@@ -56,4 +57,31 @@ test "every lane scores as the plain detector does" (seed: u64) {
   for _ in 0..rng.between(1, 2) { recordings.push(any_recording(edit rng)) }
   tolerance = 20ms * rng.below(30)
   expect score(candidates, recordings, tolerance) == plain_score(candidates, recordings, tolerance)
+}
+
+test "candidates that share their smoothing or their peaks keep their own scores" (seed: u64) {
+  set_time_limit(120s)
+  var rng = random.new(seed), candidates = List<Settings>()
+  count = rng.between(1, 120)
+  finders = List.filled_by(count, _ => {
+    Settings { ..any_settings(edit rng), smoothing_weight: 100 + rng.below(20) }
+  })
+
+  for _ in 0..rng.between(1, 150) {
+    rules = any_settings(edit rng)
+    candidates.push(Settings {
+      ..finders[rng.below(finders.size)],
+      max_gap: rules.max_gap,
+      steps_to_confirm: rules.steps_to_confirm,
+    })
+  }
+
+  recordings = [any_recording(edit rng)]
+  expect score(candidates, recordings, 100ms) == plain_score(candidates, recordings, 100ms)
+}
+
+test "a peak after the last sample isn't counted" {
+  slow = Settings { ..sharp, smoothing_weight: 40, steps_to_confirm: 1 }
+  recordings = [walk([each(0..20)], [], 20)]
+  expect score([slow], recordings, 0s) == plain_score([slow], recordings, 0s)
 }

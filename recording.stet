@@ -7,6 +7,8 @@ pub type SampleRate = Int where it > 0
 
 pub type Span = Duration where it >= 0s
 
+type Marks = List<Size> where every i in 1..it.size { it[i - 1] < it[i] }
+
 // What the wearer was doing from the sample at `start` until the next activity starts.
 pub data Activity { name: Text, start: Size }
 
@@ -20,7 +22,7 @@ pub type Recording {
   pub readonly sample_rate: SampleRate,
   pub readonly samples: List<Sample>,
   // The position of each true step, in order.
-  pub readonly marks: List<Size>,
+  pub readonly marks: Marks,
   pub readonly activities: List<Activity>,
 }
 
