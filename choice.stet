@@ -31,7 +31,7 @@ pub fn best(candidates: [GroupRates]) -> Size {
   chosen
 }
 
-fn beats(a: GroupRates, b: GroupRates) -> Bool {
+pub fn beats(a: GroupRates, b: GroupRates) -> Bool {
   if is_lower(worst(a), worst(b)) { return true }
   if is_lower(worst(b), worst(a)) { return false }
   a.sum(rate => rate.errors) < b.sum(rate => rate.errors)

@@ -66,10 +66,19 @@ pub fn Report.of(
   recordings: [Recording],
   tolerance: Span = default_tolerance,
 ) -> Report {
+  Report.with_errors(settings, recordings, tolerance).0
+}
+
+// Also returns the number of errors in each recording.
+internal fn Report.with_errors(
+  settings: Settings,
+  recordings: [Recording],
+  tolerance: Span,
+) -> (Report, List<Size>) {
   var report = Report {}
   outcomes = parallel.map(recordings, recording => run(settings, recording, tolerance))
   for index, outcome in outcomes { report.add(recordings[index], outcome) }
-  report
+  (report, outcomes.map(outcome => outcome.mistakes.missed.size + outcome.mistakes.invented.size))
 }
 
 type Run { steps: List<Size>, mistakes: matching.Mistakes }

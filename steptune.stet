@@ -2,10 +2,10 @@
 
 pub module
 
-import ./choice { ErrorRate, GroupRates }
 import ./detector
 import ./grid
 import ./lanes
+import ./race
 import ./recording
 import ./report
 import ./split
@@ -61,30 +61,10 @@ pub fn tune(
   claim if succeeds { candidates.has(result.settings) }
 
   if candidates.is_empty() { fail NoCandidates {} }
-  winner = find_winner(split.tuning, candidates, tolerance)
+  winner = race.winner(candidates, split.tuning, tolerance)
   settings = candidates[winner.index]
-
-  // The report comes from the plain detector, so it's a second opinion on the winning lane.
-  tuning = Report.of(settings, split.tuning, tolerance)
-  if tuning.by_group.map((_, tally) => tally.errors()) != winner.errors_by_group {
-    panic("the winning lane disagrees with the plain detector")
-  }
-
-  Outcome { settings, tuning, final_check: Report.of(settings, split.final_check, tolerance) }
-}
-
-// The groups are in the order in which they first appear, as they are in a Report.
-type Winner { index: Size, errors_by_group: List<Size> }
-
-fn find_winner(recordings: [Recording], candidates: [Settings], tolerance: Span) -> Winner {
-  groups = recordings.group_by(recording => recording.group)
-  tallies_by_group = groups.map((_, members) => score(candidates, members, tolerance))
-  rates = List<GroupRates>.filled_by(candidates.size, i => tallies_by_group.map(tallies => {
-    ErrorRate { errors: tallies[i].errors(), true_steps: tallies[i].true_steps }
-  }))
-
-  index = choice.best(rates)
-  Winner { index, errors_by_group: rates[index].map(rate => rate.errors) }
+  final_check = Report.of(settings, split.final_check, tolerance)
+  Outcome { settings, tuning: take winner.report, final_check }
 }
 
 // Returns each candidate's total on these recordings, which is what `Report.of` would give. It runs
