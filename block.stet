@@ -37,7 +37,7 @@ pub fn Block.advance(edit self, recording: Recording, reach: Size) -> Bool {
   @levels[0] = @levels[@size]
   @size = min(block_size, recording.samples.size - start)
   @end = start + @size
-  levels.fill(recording.samples[start..@end], edit @levels[1..@size + 1])
+  levels.fill(recording.samples[start..], edit @levels[1..@size + 1])
   subtract_neighbors(@levels[..@size + 1], edit @changes[..@size])
   @find_owners(recording.marks, reach, start)
   true

@@ -147,3 +147,27 @@ pub fn Settings.find_steps(self, samples: [Sample]) -> List<Size> {
 
   steps
 }
+
+// Follows the rhythm of peaks that were found some other way, and keeps the positions of the steps.
+internal type StepList {
+  rhythm: Rhythm = Rhythm {},
+  last_peak: Int = -long_pause,
+  // The steps that have been counted, and then those that are being held back.
+  positions: List<Size> = [],
+  counted: Size = 0,
+}
+
+internal fn StepList.new() -> StepList { StepList {} }
+
+internal fn StepList.add_peak(edit self, settings: Settings, at: Size) {
+  @rhythm.since_peak = min(at - @last_peak, long_pause)
+  @last_peak = at
+  @counted += @rhythm.add_peak(settings)
+  if @rhythm.run == 1 and settings.steps_to_confirm > 1 { @positions.truncate(@counted) }
+  @positions.push(at)
+}
+
+internal fn StepList.into_steps(take self) -> List<Size> {
+  @positions.truncate(@counted)
+  take @positions
+}

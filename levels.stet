@@ -3,12 +3,15 @@ import ./detector { Sample, levels_per_milli_g, max_milli_g }
 
 const width = 32
 
+// Fills `levels` from the first samples, and starts to fetch as many again for the next call.
 pub simd fn fill(samples: [Sample], edit levels: [i16]) {
-  require levels.size == samples.size
+  require levels.size <= samples.size
   tested claim same as plain_fill
 
-  whole = samples.size / width
+  whole = levels.size / width
   for index in 0..whole {
+    // A row of samples takes up three cache lines, of about 11 each.
+    for line in 0..3 { samples.prefetch(levels.size + index * width + line * 11) }
     part = samples[index * width..index * width + width]
     var x = [i16(0); width], y = [i16(0); width], z = [i16(0); width], row = [i16(0); width]
     for k in 0..width { (x[k], y[k], z[k]) = (part[k].x, part[k].y, part[k].z) }
@@ -19,13 +22,13 @@ pub simd fn fill(samples: [Sample], edit levels: [i16]) {
     for k in 0..width { levels[index * width + k] = row[k] }
   }
 
-  for at in whole * width..samples.size { levels[at] = i16(samples[at].level()) }
+  for at in whole * width..levels.size { levels[at] = i16(samples[at].level()) }
 }
 
 fn plain_fill(samples: [Sample], edit levels: [i16]) {
-  require levels.size == samples.size
+  require levels.size <= samples.size
 
-  for at, sample in samples { levels[at] = i16(sample.level()) }
+  for at in 0..levels.size { levels[at] = i16(samples[at].level()) }
 }
 
 inline fn square(reading: i16) -> u32 { u32(i32(reading) * i32(reading)) }

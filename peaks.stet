@@ -4,6 +4,7 @@
 // input. That gives exactly the plain filter's numbers, with a shorter wait from one sample to the
 // next. The arithmetic uses wrapping operators, since a guard would stop it from being a single
 // instruction. No signal does wrap, as each is the difference of two Levels.
+import hint
 import cpu/simd512
 import ./detector { Fraction, Settings, levels_per_milli_g }
 
@@ -203,4 +204,26 @@ inline fn Finders.find_as(
 
   @smoother.resume_from(smoother)
   for row in 0..row_count { @triggers[row].resume_from(triggers[row]) }
+}
+
+// Gives each lane of the first row its own levels. `last` holds the levels before them.
+pub simd fn Finders.find_apart(edit self, levels: [Row], edit last: Row, edit found: [Words]) {
+  require levels.size == found.size * word_size
+
+  hint.no_inline()
+  simd512.enable()
+  var smoother = copy @smoother, trigger = copy @triggers[0], before = copy last
+  for word in 0..found.size {
+    for level in levels[word * word_size..word * word_size + word_size] {
+      var change = [i16(0); lane_count]
+      for k in 0..lane_count { (change[k], before[k]) = (level[k] -% before[k], level[k]) }
+      trigger.push(smoother.push(change), false)
+    }
+
+    found[word] = trigger.peaks()
+  }
+
+  for k in 0..lane_count { last[k] = before[k] }
+  @smoother.resume_from(smoother)
+  @triggers[0].resume_from(trigger)
 }

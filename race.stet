@@ -8,14 +8,15 @@ import parallel
 import ./choice { ErrorRate, GroupRates, Positive }
 import ./detector { Settings }
 import ./lanes
-import ./recording { Recording, Span }
+import ./matching
+import ./recording { Recording, Span, samples_in }
 import ./report { Report }
 
 // The best candidate, and its errors on the recordings that it was chosen on.
 pub data Winner { index: Size, report: Report }
 
 pub fn winner(candidates: [Settings], recordings: [Recording], tolerance: Span) -> Winner {
-  require candidates.size > 0
+  require candidates.size > 0, can_be_judged(recordings)
   claim result.index < candidates.size
   tested claim same as plain_winner
 
@@ -37,15 +38,32 @@ pub fn winner(candidates: [Settings], recordings: [Recording], tolerance: Span) 
   }
 }
 
+// Runs the plain detector for every candidate on every recording.
 fn plain_winner(candidates: [Settings], recordings: [Recording], tolerance: Span) -> Winner {
-  require candidates.size > 0
+  require candidates.size > 0, can_be_judged(recordings)
 
-  reports = candidates.map(settings => Report.of(settings, recordings, tolerance))
-  index = choice.best(reports.map(report => report.by_group.map((_, tally) => {
-    ErrorRate { errors: tally.errors(), true_steps: tally.true_steps }
+  groups = recordings.group_by(recording => recording.group)
+  index = choice.best(candidates.map(settings => groups.map((_, members) => ErrorRate {
+    errors: members.sum(recording => {
+      reach = samples_in(tolerance, recording.sample_rate)
+      mistakes =
+        matching.find_mistakes(recording.marks, settings.find_steps(recording.samples), reach)
+      mistakes.missed.size + mistakes.invented.size
+    }),
+    true_steps: members.sum(recording => recording.marks.size),
   })))
 
-  Winner { index, report: reports[index] }
+  Winner { index, report: Report.of(candidates[index], recordings, tolerance) }
+}
+
+// A group's error is over its true steps, so it needs some. Every Split's tuning side has them.
+fn can_be_judged(recordings: [Recording]) -> Bool {
+  var has_steps = Map<Str, Bool>()
+  for recording in recordings {
+    has_steps.get_or_insert(recording.group, false) |= recording.marks.size > 0
+  }
+
+  has_steps.size > 0 and has_steps.all((_, has) => has)
 }
 
 type Group { true_steps: Positive, samples: Size, courses: List<Course> }

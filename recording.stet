@@ -7,8 +7,6 @@ pub type SampleRate = Int where it > 0
 
 pub type Span = Duration where it >= 0s
 
-type Marks = List<Size> where every i in 1..it.size { it[i - 1] < it[i] }
-
 // What the wearer was doing from the sample at `start` until the next activity starts.
 pub data Activity { name: Text, start: Size }
 
@@ -22,8 +20,23 @@ pub type Recording {
   pub readonly sample_rate: SampleRate,
   pub readonly samples: List<Sample>,
   // The position of each true step, in order.
-  pub readonly marks: Marks,
+  pub readonly marks: List<Size>,
   pub readonly activities: List<Activity>,
+}
+  where samples.size > 0
+    and are_in_order(marks, samples.size, mark => mark)
+    and are_in_order(activities, samples.size, activity => activity.start)
+
+// Whether the items' positions rise, and are all before the end.
+fn are_in_order<T>(items: [T], end: Size, position: fn(T) -> Size) -> Bool {
+  var next: Size = 0
+  for item in items {
+    at = position(item)
+    if not (next <= at < end) { return false }
+    next = at + 1
+  }
+
+  true
 }
 
 pub type RecordingError =

@@ -1,8 +1,10 @@
-// Runs the plain detector over recordings, and says where it went wrong.
+// Runs one candidate over recordings, and says where it went wrong.
 import parallel
 import unicode
+import ./abreast
 import ./detector { Settings }
 import ./matching
+import ./peaks { lane_count }
 import ./recording { Recording, Span, samples_in }
 
 // How far a counted step may be from its mark.
@@ -76,15 +78,30 @@ internal fn Report.with_errors(
   tolerance: Span,
 ) -> (Report, List<Size>) {
   var report = Report {}
-  outcomes = parallel.map(recordings, recording => run(settings, recording, tolerance))
+  outcomes = parallel
+    .map(batches_of(recordings), batch => {
+      found = abreast.find_steps(settings, batch)
+      List.filled_by(batch.size, i => run(found[i], batch[i], tolerance))
+    })
+    .flatten()
+
   for index, outcome in outcomes { report.add(recordings[index], outcome) }
   (report, outcomes.map(outcome => outcome.mistakes.missed.size + outcome.mistakes.invented.size))
 }
 
 type Run { steps: List<Size>, mistakes: matching.Mistakes }
 
-fn run(settings: Settings, recording: Recording, tolerance: Span) -> Run {
-  steps = settings.find_steps(recording.samples)
+// A batch needn't fill the lanes, since most of its time goes on each recording's own work. So
+// there's a multiple of four of them, to keep the cores evenly busy.
+fn batches_of(recordings: [Recording]) -> List<[Recording]> {
+  count = min(recordings.size.ceil_div(lane_count).round_up(4), recordings.size)
+  List.filled_by(
+    count,
+    i => recordings[recordings.size * i / count..recordings.size * (i + 1) / count],
+  )
+}
+
+fn run(steps: [Size], recording: Recording, tolerance: Span) -> Run {
   reach = samples_in(tolerance, recording.sample_rate)
   Run { mistakes: matching.find_mistakes(recording.marks, steps, reach), steps }
 }
