@@ -1,6 +1,7 @@
 // The work on a recording that's the same for every lane, done for a block of samples at a time.
 import ./detector { resting_level }
 import ./levels
+import ./matching
 import ./peaks { lane_count, word_size }
 import ./recording { Recording }
 
@@ -54,7 +55,7 @@ fn Block.find_owners(edit self, marks: [Size], reach: Size, start: Size) {
   @owners[..@size].fill(0)
   var passed = 0
   for index in @first_mark..marks.size {
-    (from, to) = territory(marks, index, reach)
+    (from, to) = matching.territory(marks, index, reach)
     if from >= @end { break }
     @owners[max(from, start) - start..min(to, @end) - start].fill(i16(passed + 1))
     if to > @end { break }
@@ -63,13 +64,4 @@ fn Block.find_owners(edit self, marks: [Size], reach: Size, start: Size) {
 
   @first_mark += passed
   @marks_passed = i16(passed)
-}
-
-// Returns the first position whose step would belong to this mark, and the one after the last.
-fn territory(marks: [Size], index: Size, reach: Size) -> (Int, Int) {
-  mark = marks[index]
-  var first = mark - reach, last = mark + reach
-  if index > 0 { first = max(first, (marks[index - 1] + mark) / 2 + 1) }
-  if index + 1 < marks.size { last = min(last, (mark + marks[index + 1]) / 2) }
-  (first, last + 1)
 }

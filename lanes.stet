@@ -35,7 +35,7 @@ fn plain_score(candidates: [Settings], recordings: [Recording], tolerance: Span)
     for recording in recordings {
       steps = settings.find_steps(recording.samples)
       reach = samples_in(tolerance, recording.sample_rate)
-      mistakes = matching.find_mistakes(recording.marks, steps, reach)
+      mistakes = matching.plain_mistakes(recording.marks, steps, reach)
       total.counted += steps.size
       total.matched += recording.marks.size - mistakes.missed.size
     }

@@ -1,28 +1,38 @@
 // Works out the level of many samples at once. It gives exactly what `Sample.level` does.
+import cpu/simd512
 import ./detector { Sample, levels_per_milli_g, max_milli_g }
 
 const width = 32
+const batch_size = 16 * width
 
 // Fills `levels` from the first samples, and starts to fetch as many again for the next call.
 pub simd fn fill(samples: [Sample], edit levels: [i16]) {
   require levels.size <= samples.size
   tested claim same as plain_fill
 
-  whole = levels.size / width
-  for index in 0..whole {
-    // A row of samples takes up three cache lines, of about 11 each.
-    for line in 0..3 { samples.prefetch(levels.size + index * width + line * 11) }
-    part = samples[index * width..index * width + width]
-    var x = [i16(0); width], y = [i16(0); width], z = [i16(0); width], row = [i16(0); width]
-    for k in 0..width { (x[k], y[k], z[k]) = (part[k].x, part[k].y, part[k].z) }
-    for k in 0..width {
-      row[k] = level_of(square(x[k]) + square(y[k]) + square(z[k]))
+  // Two short loops take half as long as one that does both steps, which waits on itself.
+  simd512.enable()
+  var sums = [u32(0); batch_size]
+  for start in 0..levels.size by batch_size {
+    rows = min(batch_size, levels.size - start) / width
+    for row in 0..rows {
+      at = start + row * width
+      part = samples[at..at + width]
+      var x = [i16(0); width], y = [i16(0); width], z = [i16(0); width]
+      for k in 0..width { (x[k], y[k], z[k]) = (part[k].x, part[k].y, part[k].z) }
+      for k in 0..width {
+        sums[row * width + k] = square(x[k]) + square(y[k]) + square(z[k])
+      }
+
+      // A row of samples takes up three cache lines, of about 11 each.
+      for line in 0..3 { samples.prefetch(levels.size + at + line * 11) }
     }
 
-    for k in 0..width { levels[index * width + k] = row[k] }
+    edit batch = levels[start..start + rows * width]
+    for at, sum in sums[..batch.size] { batch[at] = level_of(sum) }
   }
 
-  for at in whole * width..levels.size { levels[at] = i16(samples[at].level()) }
+  for at in levels.size.round_down(width)..levels.size { levels[at] = i16(samples[at].level()) }
 }
 
 fn plain_fill(samples: [Sample], edit levels: [i16]) {

@@ -41,6 +41,7 @@ test "the mistakes are those of a slow model" (marked: [u8], counted: [u8], reac
 
   invented = steps.filter(step => not right.has(step))
   expect find_mistakes(marks, steps, reach) == Mistakes { missed, invented }
+  expect plain_mistakes(marks, steps, reach) == Mistakes { missed, invented }
 }
 
 test "the mistakes account for the whole error in the count" (marked: [u8], counted: [u8]) {

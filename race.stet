@@ -47,7 +47,7 @@ fn plain_winner(candidates: [Settings], recordings: [Recording], tolerance: Span
     errors: members.sum(recording => {
       reach = samples_in(tolerance, recording.sample_rate)
       mistakes =
-        matching.find_mistakes(recording.marks, settings.find_steps(recording.samples), reach)
+        matching.plain_mistakes(recording.marks, settings.find_steps(recording.samples), reach)
       mistakes.missed.size + mistakes.invented.size
     }),
     true_steps: members.sum(recording => recording.marks.size),

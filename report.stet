@@ -77,19 +77,24 @@ internal fn Report.with_errors(
   recordings: [Recording],
   tolerance: Span,
 ) -> (Report, List<Size>) {
-  var report = Report {}
-  outcomes = parallel
-    .map(batches_of(recordings), batch => {
-      found = abreast.find_steps(settings, batch)
-      List.filled_by(batch.size, i => run(found[i], batch[i], tolerance))
-    })
-    .flatten()
+  parts = parallel.map(batches_of(recordings), batch => {
+    var part = Report {}, errors = List<Size>()
+    for index, steps in abreast.find_steps(settings, batch) {
+      errors.push(part.add(batch[index], steps, tolerance))
+    }
 
-  for index, outcome in outcomes { report.add(recordings[index], outcome) }
-  (report, outcomes.map(outcome => outcome.mistakes.missed.size + outcome.mistakes.invented.size))
+    (part, errors)
+  })
+
+  var report = Report {}, errors = List<Size>()
+  report.stretches.reserve_exact(parts.sum(part => part.0.stretches.size))
+  for (part, more) in take parts {
+    report.merge(part)
+    errors.extend(more)
+  }
+
+  (report, errors)
 }
-
-type Run { steps: List<Size>, mistakes: matching.Mistakes }
 
 // A batch needn't fill the lanes, since most of its time goes on each recording's own work. So
 // there's a multiple of four of them, to keep the cores evenly busy.
@@ -101,38 +106,60 @@ fn batches_of(recordings: [Recording]) -> List<[Recording]> {
   )
 }
 
-fn run(steps: [Size], recording: Recording, tolerance: Span) -> Run {
+// Adds the steps that were counted in a recording, and returns the number of errors.
+fn Report.add(edit self, recording: Recording, steps: [Size], tolerance: Span) -> Size {
   reach = samples_in(tolerance, recording.sample_rate)
-  Run { mistakes: matching.find_mistakes(recording.marks, steps, reach), steps }
-}
-
-fn Report.add(edit self, recording: Recording, outcome: Run) {
+  mistakes = matching.find_mistakes(recording.marks, steps, reach)
+  var next_mark: Size = 0, next_step: Size = 0, next_missed: Size = 0, next_invented: Size = 0
+  var by_activity = Map<Str, Tally>()
   for index, activity in recording.activities {
-    (start, end) = (activity.start, recording.activity_end(index))
-    marks = within(recording.marks, start, end)
-    missed = within(outcome.mistakes.missed, start, end)
-    invented = within(outcome.mistakes.invented, start, end)
-    tally = Tally {
-      samples: end - start,
+    end = recording.activity_end(index)
+    marks = cut_before(recording.marks, edit next_mark, end)
+    counted = cut_before(steps, edit next_step, end)
+    missed = cut_before(mistakes.missed, edit next_missed, end)
+    invented = cut_before(mistakes.invented, edit next_invented, end)
+    by_activity.get_or_insert(activity.name, Tally {}).add(Tally {
+      samples: end - activity.start,
       true_steps: marks.size,
       missed: missed.size,
       invented: invented.size,
-    }
+    })
 
+    first = @stretches.size
+    @stretches.append(stretches_of(:missed, missed, marks, recording, activity.name))
+    @stretches.append(stretches_of(:invented, invented, counted, recording, activity.name))
+    if missed.size > 0 and invented.size > 0 {
+      @stretches[first..].sort_by(stretch => stretch.first())
+    }
+  }
+
+  for activity, tally in by_activity {
     @total.add(tally)
     @by_group.get_or_insert(recording.group, Tally {}).add(tally)
-    @by_activity.get_or_insert(activity.name, Tally {}).add(tally)
-    @by_group_and_activity.get_or_insert((recording.group, activity.name), Tally {}).add(tally)
-
-    steps = within(outcome.steps, start, end)
-    stretches = stretches_of(:missed, missed, marks, recording, activity.name)
-      + stretches_of(:invented, invented, steps, recording, activity.name)
-    @stretches.append(stretches.sorted_by(stretch => stretch.first()))
+    @by_activity.get_or_insert(activity, Tally {}).add(tally)
+    @by_group_and_activity.get_or_insert((recording.group, activity), Tally {}).add(tally)
   }
+
+  mistakes.missed.size + mistakes.invented.size
 }
 
-fn within(positions: [Size], start: Size, end: Size) -> [Size] {
-  positions[positions.partition_point(at => at < start)..positions.partition_point(at => at < end)]
+// Adds a report on later recordings.
+fn Report.merge(edit self, take later: Report) {
+  @total.add(later.total)
+  for key, tally in later.by_group { @by_group.get_or_insert(key, Tally {}).add(tally) }
+  for key, tally in later.by_activity { @by_activity.get_or_insert(key, Tally {}).add(tally) }
+  for key, tally in later.by_group_and_activity {
+    @by_group_and_activity.get_or_insert(key, Tally {}).add(tally)
+  }
+
+  @stretches.append(take later.stretches)
+}
+
+// Returns the positions from index `next` on that are before `end`, and moves `next` past them.
+fn cut_before(positions: [Size], edit next: Size, end: Size) -> [Size] {
+  start = next
+  while next < positions.size and positions[next] < end { next += 1 }
+  positions[start..next]
 }
 
 // `wrong` is some of `all`, and the rest of `all` are correct steps, which end a stretch.
@@ -144,11 +171,12 @@ fn stretches_of(
   activity: Str,
 ) -> List<Stretch> {
   longest_pause = samples_in(longest_pause_in_stretch, recording.sample_rate)
-  var stretches = List<Stretch>()
+  var stretches = List<Stretch>(), next: Size = 0
   for at in wrong {
+    correct_between = cut_before(all, edit next, at + 1).size - 1
     if edit stretches.last() is some(stretch)
         and at - stretch.last() <= longest_pause
-        and within(all, stretch.last() + 1, at).is_empty() {
+        and correct_between == 0 {
       stretch.steps.push(at)
       continue
     }
