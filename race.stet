@@ -2,8 +2,10 @@
 //
 // Errors only add up, so a candidate's errors on some recordings are the least that it can have on
 // all of them. Once a candidate that has run them all leads even those part scores, it has won.
-// The rest of this module only guesses which work will get there soonest, which can't change the
-// winner. Most candidates are out after a few recordings of the group that they're worst for.
+// This file keeps the scores. heats.stet guesses which runs will get there soonest, and a bad guess
+// can only cost time. Most candidates are out after a few recordings of their worst group.
+part heats
+
 import parallel
 import ./choice { ErrorRate, GroupRates, Positive }
 import ./detector { Settings }
@@ -15,26 +17,34 @@ import ./report { Report }
 // The best candidate, and its errors on the recordings that it was chosen on.
 pub data Winner { index: Size, report: Report }
 
+// A report that's made on a guess is wasted if the guess is wrong.
+const most_early_reports = 3
+
 pub fn winner(candidates: [Settings], recordings: [Recording], tolerance: Span) -> Winner {
   require candidates.size > 0, can_be_judged(recordings)
   claim result.index < candidates.size
   tested claim same as plain_winner
 
-  var race = Race.new(candidates.size, recordings)
+  var race = Race.new(candidates.size, recordings), reported = List<Winner>()
   var runners = List.filled_by(candidates.size, index => Size(index))
   loop {
-    race.run_heat(runners, candidates, recordings, tolerance)
-    runners = race.contenders()
-    if runners.is_empty() {
-      leader = choice.best(race.rates)
-      if race.standings[leader].is_finished {
-        (report, errors) = Report.with_errors(candidates[leader], recordings, tolerance)
-        race.check(leader, errors)
-        return Winner { index: leader, report }
-      }
-
-      runners.push(leader)
+    if reported.size < most_early_reports and race.favorite(runners) is some(favorite) {
+      reported.push(race.finish(favorite, candidates[favorite], recordings, tolerance))
+    } else {
+      race.run_heat(runners, candidates, recordings, tolerance)
     }
+
+    race.set_bar()
+    runners = race.contenders()
+    if not runners.is_empty() { continue }
+
+    leader = choice.best(race.rates)
+    if reported.find_where(made => made.index == leader) is some(at) { return reported.remove(at) }
+    if race.standings[leader].is_finished {
+      return race.finish(leader, candidates[leader], recordings, tolerance)
+    }
+
+    runners.push(leader)
   }
 }
 
@@ -71,6 +81,20 @@ type Group { true_steps: Positive, samples: Size, courses: List<Course> }
 // A recording, and a bit for each candidate that has run it.
 type Course { recording: Size, samples: Size, run_count: Size = 0, has_run: List<u64> = [] }
 
+fn Course.was_run_by(self, runner: Size) -> Bool {
+  word = @has_run.get(runner / 64) else return false
+  (word >> (runner % 64)) & 1 == 1
+}
+
+// Returns false if the candidate has run it already.
+fn Course.enter(edit self, runner: Size) -> Bool {
+  if @was_run_by(runner) { return false }
+  @has_run.grow_to(runner / 64 + 1, 0)
+  @has_run[runner / 64] |= u64(1) << (runner % 64)
+  @run_count += 1
+  true
+}
+
 // Returns the groups with the fewest steps first, since an error counts for the most there.
 fn groups_of(recordings: [Recording]) -> List<Group> {
   // Taking one recording from each person in turn makes the early ones a fairer sample.
@@ -105,9 +129,10 @@ type Race {
   standings: List<Standing>,
   // The best of the candidates that have finished.
   champion: Size? = none,
+  // A candidate waits while its error so far is above the bar.
+  bar: F64 = 0.0,
   // The bar is this many times the best forecast.
   caution: F64 = 1.0,
-  bar: F64 = 0.0,
 }
 
 fn Race.new(candidate_count: Size, recordings: [Recording]) -> Race {
@@ -133,125 +158,6 @@ fn Race.forecast(self, runner: Size, group: Size) -> F64 {
 
 fn as_fraction(rate: ErrorRate) -> F64 { F64(rate.errors) / F64(rate.true_steps) }
 
-// Sets the bar at what the winner's error looks like being, and returns the candidates that haven't
-// yet passed it. One that's left out comes back if the bar rises.
-fn Race.contenders(edit self) -> List<Size> {
-  var best_forecast = F64.infinity()
-  for standing in @standings { best_forecast = min(best_forecast, standing.forecast) }
-  @bar = best_forecast * @caution
-  if @champion is some(champion) { @bar = min(@bar, @standings[champion].so_far) }
-
-  var found = List<Size>()
-  for runner, standing in @standings {
-    if standing.so_far > @bar or standing.is_finished or @is_out(runner) { continue }
-
-    // Of the candidates with no errors, the earliest wins, so the later ones can wait.
-    if @bar == 0.0 and found.first() is some(first) and runner > 2 * first + 32 { break }
-    found.push(runner)
-  }
-
-  found
-}
-
-fn Race.is_out(self, runner: Size) -> Bool {
-  champion = @champion else return false
-  if runner < champion {
-    choice.beats(@rates[champion], @rates[runner])
-  } else {
-    not choice.beats(@rates[runner], @rates[champion])
-  }
-}
-
-// A candidate that's to run at least this many more samples of a group.
-type Entry { runner: Size, samples: F64 }
-
-// Returns the entries for each group. A candidate runs the group that should put it past the bar
-// soonest, but no more than doubles what it has run. If that looks like a long way, it tries a
-// little of the other groups too.
-fn Race.entries(self, runners: [Size]) -> List<List<Entry>> {
-  var entries = List.filled(@groups.size, List<Entry>())
-  for runner in runners {
-    seen = @seen_by(runner)
-    var worst: Size = 0, worst_forecast = -1.0
-    for index, group in @groups {
-      forecast = @forecast(runner, index)
-      if seen[index] < group.samples and forecast > worst_forecast {
-        (worst, worst_forecast) = (index, forecast)
-      }
-    }
-
-    share = if worst_forecast > @bar { @bar / worst_forecast } else { 1.0 }
-    (whole_way, so_far) = (share * F64(@groups[worst].samples), F64(seen.sum()))
-    entries[worst].push(Entry {
-      runner,
-      samples: min(stride * (whole_way - F64(seen[worst])), so_far * growth),
-    })
-
-    for index, group in @groups {
-      more = min(min(whole_way / scouting, so_far), F64(group.samples)) - F64(seen[index])
-      if index != worst and more >= F64(group.samples) / F64(group.courses.size) {
-        entries[index].push(Entry { runner, samples: more })
-      }
-    }
-  }
-
-  entries
-}
-
-const stride = 0.8
-const growth = 1.0
-const scouting = 8.0
-
-// The candidates that run one course in this heat.
-type Start { group: Size, course: Size, runners: List<Size> }
-
-// A heat ends after about this many runs, to keep its lists small. What's left goes in the next.
-const heat_size = 100_000
-
-// Gives each entry courses that its candidate hasn't run. The least run come first, since the most
-// candidates can share those, and so fill the lanes.
-fn Race.starts(edit self, runners: [Size]) -> List<Start> {
-  var starts = List<Start>(), run_count = 0, all_entries = @entries(runners)
-  for group, edit entries in all_entries {
-    edit courses = @groups[group].courses
-    courses.sort_by_int(course => course.run_count)
-    for index, edit course in courses {
-      if entries.is_empty() or run_count >= heat_size { break }
-      course.has_run.grow_to(@standings.size.ceil_div(64), 0)
-      var starters = List<Size>(), kept: Size = 0
-      for at in 0..entries.size {
-        var entry = entries[at]
-        if not course.was_run_by(entry.runner) {
-          course.enter(entry.runner)
-          starters.push(entry.runner)
-          entry.samples -= F64(course.samples)
-          if entry.samples <= 0.0 { continue }
-        }
-
-        entries[kept] = entry
-        kept += 1
-      }
-
-      entries.truncate(kept)
-      run_count += starters.size
-      if not starters.is_empty() {
-        starts.push(Start { group, course: index, runners: starters })
-      }
-    }
-  }
-
-  starts
-}
-
-fn Course.was_run_by(self, runner: Size) -> Bool {
-  @run_count > 0 and (@has_run[runner / 64] >> (runner % 64)) & 1 == 1
-}
-
-fn Course.enter(edit self, runner: Size) {
-  @has_run[runner / 64] |= u64(1) << (runner % 64)
-  @run_count += 1
-}
-
 fn Race.run_heat(
   edit self,
   runners: [Size],
@@ -260,20 +166,18 @@ fn Race.run_heat(
   tolerance: Span,
 ) {
   starts = @starts(runners)
-  results = parallel.map(starts, start => {
+  errors = parallel.map(starts, start => {
     at = @groups[start.group].courses[start.course].recording
-    scores = lanes.score(
-      start.runners.map(runner => candidates[runner]),
-      recordings[at..at + 1],
-      tolerance,
-    )
-    scores.map(score => Size(recordings[at].marks.size + score.counted - 2 * score.matched))
+    settings = start.runners.map(runner => candidates[runner])
+    lanes.score(settings, recordings[at..at + 1], tolerance).map(score => {
+      Size((recordings[at].marks.size - score.matched) + (score.counted - score.matched))
+    })
   })
 
   for index, start in starts {
     samples = @groups[start.group].courses[start.course].samples
     for seat, runner in start.runners {
-      @rates[runner][start.group].errors += results[index][seat]
+      @rates[runner][start.group].errors += errors[index][seat]
       @seen[runner * @groups.size + start.group] += samples
     }
   }
@@ -282,6 +186,35 @@ fn Race.run_heat(
 
   // If the forecasts keep misleading, a higher bar stops candidates from finishing one at a time.
   if runners.any(runner => @standings[runner].is_finished) { @caution *= 1.25 }
+}
+
+// Finishes a candidate by making its report, which is quicker than running it alone in a lane.
+fn Race.finish(
+  edit self,
+  runner: Size,
+  settings: Settings,
+  recordings: [Recording],
+  tolerance: Span,
+) -> Winner {
+  (report, errors) = Report.with_errors(settings, recordings, tolerance)
+  for index, edit group in @groups {
+    var already_run: Size = 0, the_rest: Size = 0
+    for edit course in group.courses {
+      if course.enter(runner) {
+        the_rest += errors[course.recording]
+      } else {
+        already_run += errors[course.recording]
+      }
+    }
+
+    // A report follows the rhythm and matches steps in its own way, so it's a second opinion.
+    if already_run != @rates[runner][index].errors { panic("a lane disagrees with its report") }
+    @rates[runner][index].errors += the_rest
+    @seen[runner * @groups.size + index] = group.samples
+  }
+
+  @update_standing(runner)
+  Winner { index: runner, report }
 }
 
 fn Race.update_standing(edit self, runner: Size) {
@@ -296,16 +229,12 @@ fn Race.update_standing(edit self, runner: Size) {
   if standing.is_finished and not @is_out(runner) { @champion = runner }
 }
 
-// A report follows the rhythm and matches steps in the plain way, so its errors on each recording
-// are a second opinion on what the candidate's lane counted.
-fn Race.check(self, runner: Size, errors: [Size]) {
-  for index, group in @groups {
-    reported = group.courses.sum(course => if course.was_run_by(runner) {
-      errors[course.recording]
-    } else {
-      0
-    })
-
-    if reported != @rates[runner][index].errors { panic("a lane disagrees with its report") }
+// Whether it has lost to the champion, whatever it does on the recordings that are left.
+fn Race.is_out(self, runner: Size) -> Bool {
+  champion = @champion else return false
+  if runner < champion {
+    choice.beats(@rates[champion], @rates[runner])
+  } else {
+    not choice.beats(@rates[runner], @rates[champion])
   }
 }
