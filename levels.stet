@@ -24,12 +24,17 @@ pub simd fn fill(samples: [Sample], edit levels: [i16]) {
         sums[row * width + k] = square(x[k]) + square(y[k]) + square(z[k])
       }
 
-      // A row of samples takes up three cache lines, of about 11 each.
-      for line in 0..3 { samples.prefetch(levels.size + at + line * 11) }
+      // A row of samples takes up three cache lines. Spreading out the fetches lets more overlap.
+      samples.prefetch(levels.size + at)
+      samples.prefetch(levels.size + at + 11)
     }
 
-    edit batch = levels[start..start + rows * width]
-    for at, sum in sums[..batch.size] { batch[at] = level_of(sum) }
+    for row in 0..rows {
+      at = start + row * width
+      edit part = levels[at..at + width]
+      for k in 0..width { part[k] = level_of(sums[row * width + k]) }
+      samples.prefetch(levels.size + at + 22)
+    }
   }
 
   for at in levels.size.round_down(width)..levels.size { levels[at] = i16(samples[at].level()) }
