@@ -7,7 +7,7 @@ import parallel
 import ./block { Block, block_words }
 import ./detector { Settings }
 import ./matching
-import ./peaks { Finders, Found, lane_count, max_rows, word_size }
+import ./peaks { Finders, Words, lane_count, tier_size, word_size }
 import ./recording { Recording, Span, samples_in }
 import ./rhythms { Layers, Rhythms, Score }
 
@@ -62,14 +62,8 @@ fn crews_for(candidates: [Settings]) -> List<Crew> {
   order.sort_by_int(index => finder_key(candidates[index]))
   finders = order.chunks_by(index => finder_key(candidates[index])).list()
 
-  // A few finders are spread over one row, as a deeper crew would be mostly empty.
-  depth = finders.size.ceil_div(lane_count).clamp(1, max_rows)
-  var stacks = List<Stack>()
-  for alike in finders.chunks_by(listeners => candidates[listeners[0]].smoothing_weight) {
-    for stack in alike.chunks(depth) { stacks.push(stack) }
-  }
-
-  stacks.sort_by_int(stack => -stack.size)
+  stacks =
+    stacks_of(finders.chunks_by(listeners => candidates[listeners[0]].smoothing_weight).list())
   var crews = List<Crew>(), start: Size = 0, size = 0
   for index, stack in stacks {
     size += stack.sum(listeners => listeners.size)
@@ -80,6 +74,29 @@ fn crews_for(candidates: [Settings]) -> List<Crew> {
   }
 
   crews
+}
+
+// Cuts up the finders of each smoothing, and returns the stacks with the deepest first.
+fn stacks_of(take by_smoothing: List<Stack>) -> List<Stack> {
+  // Deep stacks share the most, but only pay where there are enough to fill the rows.
+  var stacks = List<Stack>()
+  for depth in [4 * tier_size, 3 * tier_size, 2 * tier_size] {
+    var wanted = by_smoothing.sum(rest => rest.size / depth).round_down(lane_count)
+    for edit rest in by_smoothing {
+      while wanted > 0 and rest.size >= depth {
+        stacks.push(rest[..depth])
+        rest = rest[depth..]
+        wanted -= 1
+      }
+    }
+  }
+
+  depth = by_smoothing.sum(rest => rest.size).ceil_div(lane_count).clamp(1, tier_size)
+  for rest in by_smoothing {
+    for stack in rest.chunks(depth) { stacks.push(stack) }
+  }
+
+  stacks.sorted_by(stack => -stack.size)
 }
 
 // Two candidates have the same key if they have the same peaks. Keys are in order of smoothing.
@@ -131,13 +148,19 @@ fn add_to(edit totals: [Score], scores: [Score]) {
 fn play(team: [Crew], recording: Recording, tolerance: Span) -> List<Score> {
   reach = samples_in(tolerance, recording.sample_rate)
   var crews = copy team, block = Block.new(), layers = Layers.new(recording.samples.size)
-  var found: [Found; block_words] = [[[0; lane_count]; max_rows]; block_words]
+  most_rows = team.map(crew => crew.finders.row_count()).max() else 0
+  var scratch = List<Words>.filled(most_rows * block_words, [0; lane_count])
   while block.advance(recording, reach) {
     words = block.size.ceil_div(word_size)
     for edit crew in crews {
-      crew.finders.find(block.changes[..words * word_size], edit found[..words])
-      keep_first(edit found[words - 1], block.size - (words - 1) * word_size)
-      for edit row in crew.rhythms { row.read(block, found[..words], edit layers) }
+      rows = crew.finders.row_count()
+      edit found = scratch[..words * rows]
+      crew.finders.find(block.changes[..words * word_size], edit found)
+      if block.size % word_size > 0 {
+        keep_first(edit found[found.size - rows..], block.size % word_size)
+      }
+
+      for edit row in crew.rhythms { row.read(block, found, rows, edit layers) }
     }
   }
 
@@ -145,7 +168,7 @@ fn play(team: [Crew], recording: Recording, tolerance: Span) -> List<Score> {
 }
 
 // A recording may end partway through a word.
-fn keep_first(edit found: Found, samples: Int) {
+fn keep_first(edit found: [Words], samples: Int) {
   mask = u16((1 << samples) - 1)
   for edit row in found {
     for edit word in row { word &= mask }

@@ -85,3 +85,11 @@ test "a peak after the last sample isn't counted" {
   recordings = [walk([each(0..20)], [], 20)]
   expect score([slow], recordings, 0s) == plain_score([slow], recordings, 0s)
 }
+
+test "hundreds of finders with one smoothing keep their own scores" {
+  set_time_limit(120s)
+  candidates = List.filled_by(600, i => Settings { ..sharp, threshold_floor: i })
+  steps = evenly(10, 20, 7)
+  recordings = [marked(steps.flat_map(at => jolts_at([10], 20, 700 - 4 * at)), [10, 30, 50])]
+  expect score(candidates, recordings, 0s) == plain_score(candidates, recordings, 0s)
+}

@@ -139,71 +139,100 @@ inline fn Trigger.resume_from(edit self, other: Trigger) {
   @armed = other.armed
 }
 
-// Any more rows than this wouldn't fit in the registers.
-pub const max_rows = 3
+// The rows that run in one loop. Any more wouldn't fit in the registers.
+pub const tier_size = 3
 
-// A word's peaks in each row.
-pub type Found = [Words; max_rows]
-
-// Up to three rows of peak finders. Those in one lane have the same smoothing, which is done once.
+// Rows of peak finders. Those in one lane have the same smoothing, which is done once.
 pub type Finders {
-  row_count: Size,
   takes_shortcuts: Bool,
   smoother: Smoother,
-  triggers: [Trigger; max_rows],
+  triggers: List<Trigger>,
+  // The first tier leaves the smoothed signal here, if there are others.
+  kept: List<Row> = [],
 }
 
 pub fn Finders.new(rows: [List<Settings>]) -> Finders {
-  require 1 <= rows.size <= max_rows
+  require rows.size > 0, rows.size < tier_size or rows.size % tier_size == 0
   require every row in rows {
     every k in 0..row.size { row[k].smoothing_weight == rows[0][k].smoothing_weight }
   }
 
-  var triggers = [Trigger.new(rows[0]); max_rows]
-  for row in 1..rows.size { triggers[row] = Trigger.new(rows[row]) }
   Finders {
-    row_count: rows.size,
     takes_shortcuts: rows.all(row => row.all(has_shortcuts)),
     smoother: Smoother.new(rows[0]),
-    triggers,
+    triggers: rows.map(row => Trigger.new(row)),
   }
 }
 
-// Reads the change in the level at each sample of some words, and writes each word's peaks.
-pub simd fn Finders.find(edit self, changes: [i16], edit found: [Found]) {
-  require changes.size == found.size * word_size
+pub fn Finders.row_count(self) -> Size { @triggers.size }
+
+// Reads the change in the level at each sample of some words. Writes the first word's peaks in each
+// row, then the second word's, and so on.
+pub simd fn Finders.find(edit self, changes: [i16], edit found: [Words]) {
+  require changes.size * @triggers.size == found.size * word_size
 
   simd512.enable()
-  match (@row_count, @takes_shortcuts) {
-    (1, true) => @find_as(1, true, changes, edit found)
-    (2, true) => @find_as(2, true, changes, edit found)
-    (_, true) => @find_as(3, true, changes, edit found)
-    (1, false) => @find_as(1, false, changes, edit found)
-    (2, false) => @find_as(2, false, changes, edit found)
-    (_, false) => @find_as(3, false, changes, edit found)
+  if @takes_shortcuts {
+    @find_with(true, changes, edit found)
+  } else {
+    @find_with(false, changes, edit found)
   }
 }
 
-// Each call gets its own loop, with the first two arguments built in.
-inline fn Finders.find_as(
+// The smoothed signal is kept for this many samples at a time, so that it stays in the cache.
+const span = 8 * word_size
+
+inline fn Finders.find_with(edit self, takes_shortcuts: Bool, changes: [i16], edit found: [Words]) {
+  row_count = @triggers.size
+  match row_count {
+    1 => @run_tier(0, 1, :smoother, takes_shortcuts, changes, edit found)
+    2 => @run_tier(0, 2, :smoother, takes_shortcuts, changes, edit found)
+    3 => @run_tier(0, 3, :smoother, takes_shortcuts, changes, edit found)
+    else => {
+      @kept.grow_to(span, [0; lane_count])
+      for start in 0..changes.size by span {
+        part = changes[start..].first_items(span)
+        edit later = found[start / word_size * row_count..]
+        @run_tier(0, 3, :smoother_and_keep, takes_shortcuts, part, edit later)
+        for first in tier_size..row_count by tier_size {
+          @run_tier(first, 3, :kept, takes_shortcuts, part, edit later)
+        }
+      }
+    }
+  }
+}
+
+// Where a tier gets its smoothed signal.
+type Source = smoother | smoother_and_keep | kept
+
+// Each call gets its own loop, with the size, the source and the shortcuts built in.
+inline fn Finders.run_tier(
   edit self,
-  row_count: Size,
+  first: Size,
+  size: Size,
+  source: Source,
   takes_shortcuts: Bool,
   changes: [i16],
-  edit found: [Found],
+  edit found: [Words],
 ) {
-  var smoother = copy @smoother, triggers = [@triggers[0], @triggers[1], @triggers[2]]
-  for word in 0..found.size {
-    for change in changes[word * word_size..word * word_size + word_size] {
-      smoothed = smoother.push([change; lane_count])
-      for row in 0..row_count { triggers[row].push(smoothed, takes_shortcuts) }
+  (rows, row_count) = (@triggers[first..first + size], @triggers.size)
+  var smoother = copy @smoother, triggers = [rows[0], rows[min(1, size - 1)], rows[size - 1]]
+  for word in 0..changes.size / word_size {
+    (start, end) = (word * word_size, word * word_size + word_size)
+    edit kept = if source is :smoother { @kept[..0] } else { @kept[start..end] }
+    for at, change in changes[start..end] {
+      smoothed = if source is :kept { kept[at] } else { smoother.push([change; lane_count]) }
+      if source is :smoother_and_keep { kept[at] = smoothed }
+      for row in 0..size { triggers[row].push(smoothed, takes_shortcuts) }
     }
 
-    for row in 0..row_count { found[word][row] = triggers[row].peaks() }
+    for row in 0..size {
+      found[word * row_count + first + row] = triggers[row].peaks()
+    }
   }
 
-  @smoother.resume_from(smoother)
-  for row in 0..row_count { @triggers[row].resume_from(triggers[row]) }
+  if source is not :kept { @smoother.resume_from(smoother) }
+  for row in 0..size { @triggers[first + row].resume_from(triggers[row]) }
 }
 
 // Gives each lane of the first row its own levels. `last` holds the levels before them.

@@ -15,14 +15,16 @@ fn agrees(rows: [List<Settings>], all_samples: [Sample]) -> Bool {
     i16(samples[at].level() - if at == 0 { resting_level } else { samples[at - 1].level() })
   })
 
-  var finders = Finders.new(rows), found = List<Found>.filled(word_count, [[0; 32]; 3])
+  var finders = Finders.new(rows), found = List<Words>.filled(word_count * rows.size, [0; 32])
   half = word_count / 2
-  finders.find(changes[..half * word_size], edit found[..half])
-  finders.find(changes[half * word_size..], edit found[half..])
+  finders.find(changes[..half * word_size], edit found[..half * rows.size])
+  finders.find(changes[half * word_size..], edit found[half * rows.size..])
   for row, lanes in rows {
     for k, settings in lanes {
       positions = List.filled_by(samples.size, at => Size(at))
-      peaks = positions.filter(at => (found[at / word_size][row][k] >> (at % word_size)) & 1 == 1)
+      peaks = positions.filter(
+        at => (found[at / word_size * rows.size + row][k] >> (at % word_size)) & 1 == 1
+      )
       if peaks != plain_peaks(settings, samples) { return false }
     }
   }
@@ -53,7 +55,7 @@ test "every lane has the plain detector's peaks" (seed: u64) {
   var rng = random.new(seed), first = List<Settings>()
   for _ in 0..rng.between(1, lane_count) { first.push(any_settings(edit rng)) }
   var rows: List<List<Settings>> = [first]
-  for _ in 1..rng.between(1, max_rows) {
+  for _ in 1..[1, 2, 3, 6, 9][rng.below(5)] {
     rows.push(first[..rng.between(1, first.size)].map(lane => {
       Settings { ..any_settings(edit rng), smoothing_weight: lane.smoothing_weight }
     }))

@@ -10,7 +10,7 @@ import masks
 import cpu/simd512
 import ./block { Block, block_size, block_words }
 import ./detector { Settings, long_pause }
-import ./peaks { Found, Row, Words, lane_count, max_rows, row_of, share_of, widened, word_size }
+import ./peaks { Row, Words, lane_count, row_of, share_of, widened, word_size }
 
 // How one detector did on some recordings.
 pub data Score { counted: Int = 0, matched: Int = 0 }
@@ -30,16 +30,15 @@ pub fn Layers.new(sample_count: Size) -> Layers {
 
 // Takes each lane's peaks from the finder that it names in this row, and returns the number of
 // layers.
-simd fn Layers.fill(edit self, found: [Found], row: Size, finders: Words) -> Size {
-  require row < max_rows
-
+simd fn Layers.fill(edit self, found: [Words], row_count: Size, row: Size, finders: Words) -> Size {
   simd512.enable()
   edit peaks = @peaks[..]
   edit starts = @starts[..peaks.size]
   var count: Size = 0
-  for word in 0..found.size {
+  for word in 0..found.size / row_count {
+    in_row = found[word * row_count + row]
     var all = [u16(0); lane_count], rest = [u16(0); lane_count]
-    for k in 0..lane_count { all[k] = found[word][row][k] }
+    for k in 0..lane_count { all[k] = in_row[k] }
     for k in 0..lane_count { rest[k] = all[Int(finders[k] % lane_count)] }
 
     // Most words have two layers at most. These are always stored, and overwritten if they're
@@ -104,9 +103,9 @@ pub fn Rhythms.new(row: Size, listeners: [(Settings, u16)]) -> Rhythms {
   }
 }
 
-// `layers` is scratch space.
-pub fn Rhythms.read(edit self, block: Block, found: [Found], edit layers: Layers) {
-  count = layers.fill(found, @row, @finders)
+// Takes the block's peaks as `Finders.find` writes them. `layers` is scratch space.
+pub fn Rhythms.read(edit self, block: Block, found: [Words], row_count: Size, edit layers: Layers) {
+  count = layers.fill(found, row_count, @row, @finders)
   @follow(block, layers.peaks[..count], layers.starts[..count])
 }
 
