@@ -16,7 +16,8 @@ pub fn find_steps(settings: Settings, recordings: [Recording]) -> List<List<Size
   require recordings.size <= lane_count
   tested claim same as plain_find_steps
 
-  var finders = Finders.new([[settings]]), lists = List.filled(recordings.size, StepList.new())
+  var finders = Finders.new([[settings]])
+  var lists = recordings.map(recording => StepList.new(recording.marks.size))
   var by_lane = List.filled(lane_count * stride, i16(0)), last = [i16(resting_level); lane_count]
   var found: [Words; lane_count] = [[0; lane_count]; lane_count]
   longest = recordings.map(recording => recording.samples.size).max() else 0

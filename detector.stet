@@ -157,7 +157,12 @@ internal type StepList {
   counted: Size = 0,
 }
 
-internal fn StepList.new() -> StepList { StepList {} }
+// Makes room for a few more steps than are expected.
+internal fn StepList.new(expected: Size) -> StepList {
+  var list = StepList {}
+  list.positions.reserve_exact(expected + expected / 8)
+  list
+}
 
 internal fn StepList.add_peak(edit self, settings: Settings, at: Size) {
   @rhythm.since_peak = min(at - @last_peak, long_pause)

@@ -94,6 +94,7 @@ fn checked_name(name: Str) -> Text fails RecordingError {
 
 fn checked_marks(marks: [Int], sample_count: Size) -> List<Size> fails RecordingError {
   var checked = List<Size>()
+  checked.reserve_exact(marks.size)
   for mark in marks.sorted() {
     if not (0 <= mark < sample_count) { fail :mark_outside(mark) }
     if checked.last() == mark { fail :mark_repeated(mark) }
