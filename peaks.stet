@@ -215,24 +215,31 @@ inline fn Finders.run_tier(
   changes: [i16],
   edit found: [Words],
 ) {
-  (rows, row_count) = (@triggers[first..first + size], @triggers.size)
-  var smoother = copy @smoother, triggers = [rows[0], rows[min(1, size - 1)], rows[size - 1]]
+  // Without AVX-512, an array of triggers would be copied at every sample.
+  rows = @triggers[first..first + size]
+  var smoother = copy @smoother
+  var top = copy rows[0], middle = copy rows[size / 2], bottom = copy rows[size - 1]
   for word in 0..changes.size / word_size {
     (start, end) = (word * word_size, word * word_size + word_size)
     edit kept = if source is :smoother { @kept[..0] } else { @kept[start..end] }
     for at, change in changes[start..end] {
       smoothed = if source is :kept { kept[at] } else { smoother.push([change; lane_count]) }
       if source is :smoother_and_keep { kept[at] = smoothed }
-      for row in 0..size { triggers[row].push(smoothed, takes_shortcuts) }
+      top.push(smoothed, takes_shortcuts)
+      if size > 1 { middle.push(smoothed, takes_shortcuts) }
+      if size > 2 { bottom.push(smoothed, takes_shortcuts) }
     }
 
-    for row in 0..size {
-      found[word * row_count + first + row] = triggers[row].peaks()
-    }
+    edit peaks = found[word * @triggers.size + first..]
+    peaks[0] = top.peaks()
+    if size > 1 { peaks[1] = middle.peaks() }
+    if size > 2 { peaks[2] = bottom.peaks() }
   }
 
   if source is not :kept { @smoother.resume_from(smoother) }
-  for row in 0..size { @triggers[first + row].resume_from(triggers[row]) }
+  @triggers[first].resume_from(top)
+  if size > 1 { @triggers[first + 1].resume_from(middle) }
+  if size > 2 { @triggers[first + 2].resume_from(bottom) }
 }
 
 // Gives each lane of the first row its own levels. `last` holds the levels before them.
