@@ -3,7 +3,7 @@
 // of 60 people records.
 import parallel
 import random
-import steptune { Grid, Recording, Report, Settings, Split }
+import steptune { Activity, Grid, Recording, Report, Sample, Settings, Split, Tally }
 import ../demo/synthetic
 
 fn main() -> u8 {
@@ -19,9 +19,9 @@ fn main() -> u8 {
   rng.shuffle(edit candidates)
   time_tuning("shuffled", split, candidates)
 
-  recordings = synthetic.study(1, 1, seed: 8)
+  recordings = synthetic.study(1, 1, seed: 8) + [violent(edit rng)]
   in_order = Grid.standard(split.sample_rate).candidates()
-  if lanes_agree(in_order, recordings) and lanes_agree(any_settings(1000, edit rng), recordings) {
+  if lanes_agree(in_order, recordings) and lanes_agree(any_settings(4000, edit rng), recordings) {
     0
   } else {
     1
@@ -39,16 +39,55 @@ fn time_tuning(title: Str, split: Split, candidates: [Settings]) {
   start = Clock.monotonic()
   outcome = steptune.tune(split, candidates)
   Console.print("{candidates.size} candidates {title}, on {hours.to_fixed(1)} hours:")
-  Console.print("  {pace(start, candidates, split.tuning)}, {outcome.tuning.total.errors()} errors")
+  Console.print("  {Clock.monotonic() - start}, {outcome.tuning.total.errors()} errors")
 }
 
+// Both the scores and the reports come from vector code, so each is compared with the plain one.
 fn lanes_agree(candidates: [Settings], recordings: [Recording]) -> Bool {
   start = Clock.monotonic()
-  plain = parallel.map(candidates, settings => Report.of(settings, recordings).total)
+  plain = parallel.map(candidates, settings => plain_tally(settings, recordings))
   Console.print("{candidates.size} plain detectors: {pace(start, candidates, recordings)}")
-  agree = steptune.score(candidates, recordings) == plain
+  reported = parallel.map(candidates, settings => Report.of(settings, recordings).total)
+  agree = steptune.score(candidates, recordings) == plain and reported == plain
   Console.print(if agree { "  every lane agrees" } else { "  SOME LANES DISAGREE" })
   agree
+}
+
+// The default tolerance of 300 ms, in samples.
+const reach = 15
+
+fn plain_tally(settings: Settings, recordings: [Recording]) -> Tally {
+  var tally = Tally {}
+  for recording in recordings {
+    steps = settings.find_steps(recording.samples)
+    matched = Set.of(steps.filter_map(step => nearest(recording.marks, step))).size
+    tally.samples += recording.samples.size
+    tally.true_steps += recording.marks.size
+    tally.missed += recording.marks.size - matched
+    tally.invented += steps.size - matched
+  }
+
+  tally
+}
+
+fn nearest(marks: [Size], step: Size) -> Size? {
+  later = marks[marks.partition_point(mark => mark < step - reach)..]
+  in_reach = later[..later.partition_point(mark => mark <= step + reach)]
+  in_reach.min_by(mark => (mark - step).abs())
+}
+
+// Jumps at random between free fall, the hardest jolts and everything in between.
+fn violent(edit rng: random.Rng) -> Recording {
+  var samples = List<Sample>()
+  while samples.size < 5000 {
+    limit = [1, 2000, 6000, 32_767][rng.below(4)]
+    reading = i16(rng.between(-limit, limit))
+    samples.grow_by(rng.between(1, 30), Sample { x: reading, y: -reading, z: reading / 2 })
+  }
+
+  marks = List.filled_by(250, step => 20 * step + rng.below(20))
+  labels = [Activity { name: "crash", start: 0 }]
+  Recording.new("day 1", "dummy", "dummies", synthetic.sample_rate, samples, marks, labels)
 }
 
 fn any_settings(count: Size, edit rng: random.Rng) -> List<Settings> {

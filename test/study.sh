@@ -1,0 +1,16 @@
+#!/bin/sh
+# Tunes the 300-hour study, with AVX-512 and without it. The checksum is of both outcomes, stretches
+# and all, as they were when every candidate ran every recording and the plain detector made the
+# reports.
+set -e
+
+expected="1494446197 1026830"
+
+folder=$(mktemp -d)
+trap 'rm -r "$folder"' EXIT
+
+for flag in "" --no-avx512; do
+  stet build bench/study.stet $flag -o "$folder/study"
+  "$folder/study" > "$folder/outcomes"
+  test "$(cksum < "$folder/outcomes")" = "$expected"
+done
