@@ -4,11 +4,21 @@
 // together on few recordings. The time depends little on the exact constants.
 part of race
 
-// Sets the bar at what the winner's error looks like being.
+// Sets the bar at what the winner's error looks like being. A forecast that leaves out a group is
+// only used while there's no other.
 fn Race.set_bar(edit self) {
-  var best_forecast = F64.infinity()
-  for standing in @standings { best_forecast = min(best_forecast, standing.forecast) }
-  @bar = min(best_forecast * @caution, @error_to_beat())
+  var best_whole = F64.infinity(), best_of_all = F64.infinity()
+  for standing in @standings {
+    best_of_all = min(best_of_all, standing.forecast)
+    if standing.has_tried_all { best_whole = min(best_whole, standing.forecast) }
+  }
+
+  // If forecasts keep misleading, a creeping bar would bring candidates back one at a time. So it
+  // rises faster with every further time that the recordings are all read.
+  readings = F64(@samples_read) / F64(@groups.sum(group => group.samples))
+  caution = F64(1.5).pow(max(readings - 1.0, 0.0))
+  forecast = if best_whole.is_finite() { best_whole } else { best_of_all }
+  @bar = if forecast == 0.0 { 0.0 } else { min(forecast * caution, @error_to_beat()) }
 }
 
 fn Race.error_to_beat(self) -> F64 {
@@ -42,15 +52,16 @@ fn Race.favorite(self, runners: [Size]) -> Size? {
 // The group that a candidate would like to run, and how many more of its samples that should take.
 type Wish { group: Size, samples: F64 }
 
-// That's the group that should put it past the bar soonest, or if none should, its worst.
+// That's the group that should put it past the bar soonest. If none should, it's one that the
+// candidate hasn't tried, or else its worst.
 fn Race.wish_of(self, runner: Size) -> Wish {
-  var best = Wish { group: 0, samples: 0.0 }, best_rank = (true, F64.infinity())
+  var best = Wish { group: 0, samples: 0.0 }, best_rank = (true, true, F64.infinity())
   for index, group in @groups {
     (seen, forecast) = (@seen_by(runner)[index], @forecast(runner, index))
     if seen == group.samples { continue }
     stays_under = forecast <= @bar
     samples = F64(group.samples) * (if stays_under { 1.0 } else { @bar / forecast }) - F64(seen)
-    rank = (stays_under, if stays_under { -forecast } else { samples })
+    rank = (stays_under, stays_under and seen > 0, if stays_under { -forecast } else { samples })
     if rank < best_rank { (best, best_rank) = (Wish { group: index, samples }, rank) }
   }
 

@@ -17,35 +17,13 @@ import ./report { Report }
 // The best candidate, and its errors on the recordings that it was chosen on.
 pub data Winner { index: Size, report: Report }
 
-// A report that's made on a guess is wasted if the guess is wrong.
-const most_early_reports = 3
-
 pub fn winner(candidates: [Settings], recordings: [Recording], tolerance: Span) -> Winner {
   require candidates.size > 0, can_be_judged(recordings)
   claim result.index < candidates.size
   tested claim same as plain_winner
 
-  var race = Race.new(candidates.size, recordings), reported = List<Winner>()
-  var runners = List.filled_by(candidates.size, index => Size(index))
-  loop {
-    if reported.size < most_early_reports and race.favorite(runners) is some(favorite) {
-      reported.push(race.finish(favorite, candidates[favorite], recordings, tolerance))
-    } else {
-      race.run_heat(runners, candidates, recordings, tolerance)
-    }
-
-    race.set_bar()
-    runners = race.contenders()
-    if not runners.is_empty() { continue }
-
-    leader = choice.best(race.rates)
-    if reported.find_where(made => made.index == leader) is some(at) { return reported.remove(at) }
-    if race.standings[leader].is_finished {
-      return race.finish(leader, candidates[leader], recordings, tolerance)
-    }
-
-    runners.push(leader)
-  }
+  var race = Race.new(candidates.size, recordings)
+  race.run(candidates, recordings, tolerance)
 }
 
 // Runs the plain detector for every candidate on every recording.
@@ -118,7 +96,12 @@ fn groups_of(recordings: [Recording]) -> List<Group> {
 }
 
 // A candidate's error in its worst group: so far, and in the end if it keeps up its pace.
-type Standing { so_far: F64 = 0.0, forecast: F64 = 0.0, is_finished: Bool = false }
+type Standing {
+  so_far: F64 = 0.0,
+  forecast: F64 = 0.0,
+  has_tried_all: Bool = false,
+  is_finished: Bool = false,
+}
 
 type Race {
   groups: List<Group>,
@@ -131,8 +114,8 @@ type Race {
   champion: Size? = none,
   // A candidate waits while its error so far is above the bar.
   bar: F64 = 0.0,
-  // The bar is this many times the best forecast.
-  caution: F64 = 1.0,
+  // A recording counts once for each heat that it's in.
+  samples_read: Size = 0,
 }
 
 fn Race.new(candidate_count: Size, recordings: [Recording]) -> Race {
@@ -158,6 +141,34 @@ fn Race.forecast(self, runner: Size, group: Size) -> F64 {
 
 fn as_fraction(rate: ErrorRate) -> F64 { F64(rate.errors) / F64(rate.true_steps) }
 
+// A report that's made on a guess is wasted if the guess is wrong.
+const most_early_reports = 3
+
+fn Race.run(edit self, candidates: [Settings], recordings: [Recording], tolerance: Span) -> Winner {
+  claim result.index < candidates.size
+
+  var runners = List.filled_by(candidates.size, index => Size(index)), reported = List<Winner>()
+  loop {
+    if reported.size < most_early_reports and @favorite(runners) is some(favorite) {
+      reported.push(@finish(favorite, candidates[favorite], recordings, tolerance))
+    } else {
+      @run_heat(runners, candidates, recordings, tolerance)
+    }
+
+    @set_bar()
+    runners = @contenders()
+    if not runners.is_empty() { continue }
+
+    leader = choice.best(@rates)
+    if reported.find_where(made => made.index == leader) is some(at) { return reported.remove(at) }
+    if @standings[leader].is_finished {
+      return @finish(leader, candidates[leader], recordings, tolerance)
+    }
+
+    runners.push(leader)
+  }
+}
+
 fn Race.run_heat(
   edit self,
   runners: [Size],
@@ -176,6 +187,7 @@ fn Race.run_heat(
 
   for index, start in starts {
     samples = @groups[start.group].courses[start.course].samples
+    @samples_read += samples
     for seat, runner in start.runners {
       @rates[runner][start.group].errors += errors[index][seat]
       @seen[runner * @groups.size + start.group] += samples
@@ -183,9 +195,6 @@ fn Race.run_heat(
   }
 
   for runner in runners { @update_standing(runner) }
-
-  // If the forecasts keep misleading, a higher bar stops candidates from finishing one at a time.
-  if runners.any(runner => @standings[runner].is_finished) { @caution *= 1.25 }
 }
 
 // Finishes a candidate by making its report, which is quicker than running it alone in a lane.
@@ -218,10 +227,11 @@ fn Race.finish(
 }
 
 fn Race.update_standing(edit self, runner: Size) {
-  var standing = Standing { is_finished: true }
+  var standing = Standing { has_tried_all: true, is_finished: true }
   for index, group in @groups {
     standing.so_far = max(standing.so_far, as_fraction(@rates[runner][index]))
     standing.forecast = max(standing.forecast, @forecast(runner, index))
+    if @seen_by(runner)[index] == 0 { standing.has_tried_all = false }
     if @seen_by(runner)[index] < group.samples { standing.is_finished = false }
   }
 

@@ -1,4 +1,5 @@
 import random
+import ./detector
 import ./helpers { evenly, jolts_at, sharp }
 import ./recording { Activity }
 
@@ -65,4 +66,44 @@ test "the winner is the plain one, however unlike the recordings are" (seed: u64
   }
 
   expect winner(candidates, recordings, 0s) == plain_winner(candidates, recordings, 0s)
+}
+
+// Ten jolts that grow by `rise`, which are steps if `is_marked`, and otherwise bumps.
+fn ramp(person: Int, group: Str, first: Int, rise: Int, is_marked: Bool) -> Recording {
+  var samples = List<detector.Sample>()
+  for i in 0..10 { samples.append(jolts_at([4], 10, first + i * rise)) }
+  marks = if is_marked { List.filled_by(10, i => 4 + 10 * i) } else { [] }
+  labels = [Activity { name: "ramp", start: 0 }]
+  Recording.new("day", "person {person}", group, 20, samples, marks, labels)
+}
+
+// Returns the winner, how many times the recordings were read, and how many the candidates ran.
+fn work_of(candidates: [Settings], recordings: [Recording]) -> (Size, Int, Int) {
+  var race = Race.new(candidates.size, recordings)
+  index = race.run(candidates, recordings, 0s).index
+  samples = recordings.sum(recording => recording.samples.size)
+  (index, race.samples_read.ceil_div(samples), race.seen.sum().ceil_div(samples))
+}
+
+test "poor candidates are dropped after a few recordings" {
+  set_time_limit(120s)
+  recordings = List.filled_by(60, i => walk(i, "g{i % 3}", 10, if i == 3 { 0 } else { 100 }))
+  candidates = List.filled_by(200, i => hearing(if i == 150 { 20 } else { 200 + i }))
+  (index, _, runs) = work_of(candidates, recordings)
+  expect index == 150 and runs <= 20
+}
+
+test "candidates that shine in the first group and fail in the next aren't tried one at a time" {
+  set_time_limit(120s)
+  var recordings = List<Recording>()
+  for i in 0..6 {
+    recordings.push(ramp(i, "first", 20 + 7 * i, 42, true))
+    recordings.push(ramp(10 + i, "next", 2000, 0, true))
+  }
+
+  for i in 0..12 { recordings.push(ramp(20 + i, "next", 250 + i, 12, false)) }
+  recordings.push(ramp(40, "next", 2000, 0, true))
+  candidates = List.filled_by(60, i => Settings { ..hearing(25 + 6 * i), steps_to_confirm: 1 })
+  (index, readings, _) = work_of(candidates, recordings)
+  expect index == plain_winner(candidates, recordings, 0s).index and readings <= 5
 }
