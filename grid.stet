@@ -56,8 +56,7 @@ fn gaps(times: [Duration], sample_rate: Int) -> List<Gap> {
 
 fn rounded(dividend: Int, divisor: Int) -> Int { (dividend + divisor / 2) / divisor }
 
-// Returns every combination. The rhythm rules vary fastest, so neighboring lanes tend to have the
-// same peaks, which makes them quicker to run.
+// Returns every combination. The rhythm rules vary fastest.
 pub fn Grid.candidates(self) -> List<Settings> {
   List.filled_by(@size(), index => {
     var rest = index

@@ -4,7 +4,6 @@
 // input. That gives exactly the plain filter's numbers, with a shorter wait from one sample to the
 // next. The arithmetic uses wrapping operators, since a guard would stop it from being a single
 // instruction. No signal does wrap, as each is the difference of two Levels.
-import hint
 import cpu/simd512
 import ./detector { Fraction, Settings, levels_per_milli_g }
 
@@ -246,7 +245,6 @@ inline fn Finders.run_tier(
 pub simd fn Finders.find_apart(edit self, levels: [Row], edit last: Row, edit found: [Words]) {
   require levels.size == found.size * word_size
 
-  hint.no_inline()
   simd512.enable()
   var smoother = copy @smoother, trigger = copy @triggers[0], before = copy last
   for word in 0..found.size {
