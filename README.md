@@ -63,25 +63,38 @@ step belongs to the nearest mark within the tolerance, which is 300 ms unless yo
 mark with no step is missed. A step with no mark, or with a nearer step at its mark, is invented.
 
 ## Speed
-Each 16-bit SIMD lane runs one detector, 32 at a time on each core. On four cores of a Xeon server,
-tuning 8,192 candidates on 98 hours of 50 Hz recordings takes about 6 s with AVX-512 and 9 s with
-AVX2, in about 330 MB. At its measured pace, the plain detector would take about eight minutes. To
-time your own machine:
+Each 16-bit SIMD lane runs one detector, 32 at a time on each core, and candidates with the same
+filters share that part of the work. `tune` stops scoring a candidate once its errors so far show
+that it can't win, so its time depends on how many are close to the best. `score` runs them all.
 
-    stet build bench/main.stet -o tmp/bench && tmp/bench 50
+These times are for `tune`, reports included, on four cores of an AMD EPYC server. The study is 300
+hours of made-up 50 Hz recordings of 120 people, with 30% of them kept for the final check.
+
+| Candidates | With AVX-512 | With AVX2 |
+|-|-|-|
+| The standard grid's 8,192 | 0.08 s | 0.2 s |
+| 4,000 drawn at random from its ranges | 0.11 s | 0.3 s |
+
+The program's peak is about 355 MB, of which the samples are 324 MB. To time your own machine:
+
+    stet build bench/study.stet -o tmp/study && tmp/study > /dev/null
 
 ## What's proved
 - No Split has a person on both sides, and every group in it has true steps on both.
 - The recordings that are kept for the final check can't change which settings are chosen.
-- Given each candidate's error in each group, no candidate's worst group does better than the chosen
-  one's. Working out those errors, and breaking ties, are only tested.
+- The rule that picks the winner is right for the errors that it's given: no candidate's worst group
+  does better than the chosen one's. Counting those errors, cutting the count short for a candidate
+  that can't win, and breaking ties are only tested.
 - The plain detector's `push` never overflows, panics or allocates, on any samples and settings.
 
 ## What's only tested
-- Each lane counts and matches exactly the steps that the plain detector does, held steps included.
-  That's tested on generated signals and settings, and on the whole standard grid with real vector
-  instructions. Every call of `tune` also checks the winner's errors in each group against the plain
-  detector, and panics if they differ.
+- Each lane counts and matches exactly the steps that the plain detector does, held steps included,
+  and so does a report. That's tested on generated signals and settings, and on the whole standard
+  grid with real vector instructions. Every call of `tune` also checks the errors that the winner's
+  lane counted against its report, and panics if they differ. The two share their code for finding
+  peaks, so that checks only the rhythm and the matching.
+- `tune` picks the candidate that running every one on every recording would. That's tested on
+  generated studies, and on the 300-hour one.
 - The detector's rules, the matching of steps to marks, the reports and their stretches.
 - That valid recordings are accepted, that the people who were named or drawn are the ones held out,
   and that names which differ only in case or surrounding space are one person.
