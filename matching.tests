@@ -1,4 +1,5 @@
 import ./helpers { positions }
+import ./model
 
 test nearest_mark {
   [], 5, 9        => none
@@ -26,22 +27,11 @@ test "a mark keeps its nearest step, or the earlier of two" {
   expect find_mistakes([50], [48, 52], 15).invented == [52]
 }
 
-// The model tries every pair.
-fn closest(candidates: [Size], to: Size) -> Size? {
-  candidates.min_by(candidate => ((candidate - to).abs(), candidate))
-}
-
 test "the mistakes are those of a slow model" (marked: [u8], counted: [u8], reach: u8) {
   (marks, steps) = (positions(marked), positions(counted))
-  var missed = List<Size>(), right = List<Size>()
-  for mark in marks {
-    own = steps.filter(step => closest(marks, step) == mark and (step - mark).abs() <= reach)
-    if closest(own, mark) is some(step) { right.push(step) } else { missed.push(mark) }
-  }
-
-  invented = steps.filter(step => not right.has(step))
-  expect find_mistakes(marks, steps, reach) == Mistakes { missed, invented }
-  expect plain_mistakes(marks, steps, reach) == Mistakes { missed, invented }
+  expected = model.mistakes(marks, steps, reach)
+  expect find_mistakes(marks, steps, reach) == expected
+  expect plain_mistakes(marks, steps, reach) == expected
 }
 
 test "the mistakes account for the whole error in the count" (marked: [u8], counted: [u8]) {

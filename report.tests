@@ -1,4 +1,6 @@
+import random
 import ./helpers { evenly, jolts_at, positions, sharp }
+import ./model
 import ./recording { Activity }
 
 // This counts every jolt, so each test can say which steps are counted.
@@ -99,4 +101,46 @@ test "the stretches hold exactly the mistakes, and add up to the tallies" (
 
 fn steps_during(stretches: [Stretch], activity: Str) -> Int {
   stretches.sum(stretch => if stretch.activity == activity { stretch.steps.size } else { 0 })
+}
+
+// Jolts and marks that only sometimes meet, under activities whose names come round again.
+fn any_outing(edit rng: random.Rng, number: Int) -> Recording {
+  size = rng.between(1, 120)
+  everywhere = List.filled_by(size, at => at)
+  jolts = rng.sample(everywhere, size / 10).map(at => Size(at))
+  marks = rng.sample(everywhere, rng.below(size / 6 + 2))
+  starts = Set.of([0] + rng.sample(everywhere, min(rng.below(4), size))).keys().sorted()
+  activities = starts.map(start => Activity { name: "activity {rng.below(3)}", start })
+  (person, group, rate) = ("person {rng.below(5)}", "group {rng.below(4)}", rng.between(1, 20))
+  Recording.new("day {number}", person, group, rate, jolts_at(jolts, size), marks, activities)
+}
+
+fn agrees_with_model(count: Size, edit rng: random.Rng) -> Bool {
+  recordings = List.filled_by(count, number => any_outing(edit rng, number))
+  settings = Settings {
+    ..sharp,
+    min_gap: 2,
+    gap_tolerance: 255,
+    steps_to_confirm: rng.between(1, 3),
+  }
+
+  tolerance = 100ms * rng.below(8)
+
+  made = Report.of(settings, recordings, tolerance)
+  expected = model.report_of(settings, recordings, tolerance)
+
+  // `==` ignores the order of a Map, which the printed table shows.
+  made == expected and "{made}" == "{expected}"
+}
+
+test "a report on several recordings is the model's" (seed: u64) {
+  set_time_limit(120s)
+  var rng = random.new(seed)
+  expect agrees_with_model(rng.below(14), edit rng)
+}
+
+test "no recording is lost or repeated where the number of batches changes" {
+  set_time_limit(120s)
+  var rng = random.new(1)
+  expect agrees_with_model(each(0, 1, 4, 5, 127, 128, 129, 257), edit rng)
 }

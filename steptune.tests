@@ -1,5 +1,6 @@
 import random
 import ./helpers { evenly, jolts_at, sharp }
+import ./model
 
 fn recording_of(
   person: Str,
@@ -99,13 +100,10 @@ test "the choice is the one that plain reports on every candidate lead to" (seed
   }
 
   (split, tolerance) = (Split.at_random(recordings, 1), 50ms * rng.below(6))
-  expected = candidates.min_by(settings => {
-    plain = Report.of(settings, split.tuning, tolerance)
-    percents = plain.by_group.filter_map((_, tally) => tally.error_percent())
-    (percents.max() else panic("there are groups"), plain.total.errors())
-  })
-
-  outcome = tune(split, candidates, tolerance)
-  expect outcome.settings == expected
-  expect outcome.final_check == Report.of(outcome.settings, split.final_check, tolerance)
+  expected = candidates[model.best_index(candidates, split.tuning, tolerance)]
+  expect tune(split, candidates, tolerance) == Outcome {
+    settings: expected,
+    tuning: model.report_of(expected, split.tuning, tolerance),
+    final_check: model.report_of(expected, split.final_check, tolerance),
+  }
 }
