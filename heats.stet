@@ -4,6 +4,14 @@
 // together on few recordings. The time depends little on the exact constants.
 part of race
 
+// The sizes at which a heat changes course. Tests lower them, so that small races get there too.
+type Limits {
+  // A group waits until it has this many entries, or is the one that the most candidates wish for.
+  crowd: Positive = 128,
+  // A heat ends after about this many runs, to keep its lists small. What's left goes in the next.
+  heat_size: Positive = 50_000,
+}
+
 // Sets the bar at what the winner's error looks like being. A forecast that leaves out a group is
 // only used while there's no other.
 fn Race.set_bar(edit self) {
@@ -83,9 +91,6 @@ const scouting_of_so_far = 1.0 / 8.0
 // doesn't skip any that the others are running.
 const close_to_bar = 1.2
 
-// A group waits until it has this many entries, or is the one that the most candidates wish for.
-const crowd = 128
-
 // Returns the entries for each group.
 fn Race.entries(self, runners: [Size]) -> List<List<Entry>> {
   wishes = runners.map(runner => @wish_of(runner))
@@ -111,14 +116,14 @@ fn Race.entries(self, runners: [Size]) -> List<List<Entry>> {
       }
 
       // A few candidates need several recordings to keep the cores busy.
-      shortest = if runners.size < crowd { 4.0 * one_course } else { 0.0 }
+      shortest = if runners.size < @limits.crowd { 4.0 * one_course } else { 0.0 }
       stride = max(min(so_far, F64(group.samples) * longest_stride), shortest)
       entries[index].push(Entry { runner, samples: min(samples, stride) })
     }
   }
 
   for index, edit waiting in entries {
-    if index != busiest and waiting.size < crowd { waiting.clear() }
+    if index != busiest and waiting.size < @limits.crowd { waiting.clear() }
   }
 
   entries
@@ -126,9 +131,6 @@ fn Race.entries(self, runners: [Size]) -> List<List<Entry>> {
 
 // The candidates that run one course in a heat.
 type Start { group: Size, course: Size, runners: List<Size> }
-
-// A heat ends after about this many runs, to keep its lists small. What's left goes in the next.
-const heat_size = 50_000
 
 // Gives each entry at least one course that its candidate hasn't run. The least run come first,
 // since the most candidates can share those.
@@ -139,7 +141,7 @@ fn Race.starts(edit self, runners: [Size]) -> List<Start> {
     edit courses = @groups[group].courses
     courses.sort_by_int(course => course.run_count)
     for index, edit course in courses {
-      if entries.is_empty() or run_count >= heat_size { break }
+      if entries.is_empty() or run_count >= @limits.heat_size { break }
       starters = course.admit(edit entries)
       run_count += starters.size
       if not starters.is_empty() {

@@ -116,6 +116,7 @@ type Race {
   bar: F64 = 0.0,
   // A recording counts once for each heat that it's in.
   samples_read: Size = 0,
+  limits: Limits = Limits {},
 }
 
 fn Race.new(candidate_count: Size, recordings: [Recording]) -> Race {

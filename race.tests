@@ -1,6 +1,7 @@
 import random
 import ./detector
 import ./helpers { evenly, jolts_at, sharp }
+import ./model
 import ./recording { Activity }
 
 // A walk of marked jolts of one height.
@@ -106,4 +107,47 @@ test "candidates that shine in the first group and fail in the next aren't tried
   candidates = List.filled_by(60, i => Settings { ..hearing(25 + 6 * i), steps_to_confirm: 1 })
   (index, readings, _) = work_of(candidates, recordings)
   expect index == plain_winner(candidates, recordings, 0s).index and readings <= 5
+}
+
+// Each group has its own strength of step, and some recordings are bumps, so that the candidates'
+// worst groups differ.
+fn any_study(edit rng: random.Rng, group_count: Size, size: Size) -> List<Recording> {
+  strengths = List.filled_by(group_count, _ => rng.between(40, 250))
+  List.filled_by(size, i => {
+    group = if i < group_count { i } else { rng.below(group_count) }
+    is_marked = i < group_count or rng.chance(0.7)
+    first = if is_marked { strengths[group] + rng.below(60) } else { rng.below(120) }
+    ramp(rng.below(12), "group {group}", first, rng.below(8), is_marked)
+  })
+}
+
+fn any_candidates(edit rng: random.Rng, count: Size) -> List<Settings> {
+  List.filled_by(count, _ => {
+    Settings { ..hearing(rng.below(200)), steps_to_confirm: rng.between(1, 10) }
+  })
+}
+
+test "the winner is the model's, wherever the heats change course" (seed: u64) {
+  set_time_limit(120s)
+  var rng = random.new(seed)
+  group_count = rng.between(1, 7)
+  recordings = any_study(edit rng, group_count, group_count + rng.below(25))
+  candidates = any_candidates(edit rng, rng.between(1, 30))
+  var race = Race.new(candidates.size, recordings)
+  race.limits = Limits { crowd: rng.between(1, 8), heat_size: rng.between(1, 40) }
+  index = model.best_index(candidates, recordings, 0s)
+  expect race.run(candidates, recordings, 0s)
+    == Winner { index, report: model.report_of(candidates[index], recordings, 0s) }
+}
+
+test "the winner is the model's in a race that passes the real limits" {
+  set_time_limit(240s)
+  var rng = random.new(5)
+  recordings = any_study(edit rng, 4, 100)
+  kinds = any_candidates(edit rng, 60)
+
+  // The first of equals wins, so the model needs only one candidate of each kind.
+  candidates = List.filled_by(Limits {}.heat_size / 2, i => kinds[i % kinds.size])
+  var race = Race.new(candidates.size, recordings)
+  expect race.run(candidates, recordings, 0s).index == model.best_index(kinds, recordings, 0s)
 }
