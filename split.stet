@@ -9,6 +9,8 @@ pub type Split {
   pub readonly tuning: List<Recording>,
   pub readonly final_check: List<Recording>,
 }
+  claim @tuning.size > 0
+
   // Nobody is on both sides.
   claim every tuned in @tuning {
     every checked in @final_check { tuned.person != checked.person }
@@ -25,6 +27,10 @@ pub type Split {
 
 spec fn has_steps(recordings: [Recording], group: Text) -> Bool {
   any recording in recordings { recording.group == group and recording.marks.size > 0 }
+}
+
+spec fn is_among(person: Text, people: [Text]) -> Bool {
+  any name in people { unicode.name_key(name) == person }
 }
 
 pub type Percent = Int where 0 <= it <= 100
@@ -55,8 +61,18 @@ SplitError is Shown {
 // Keeps these people for the final check, and everyone else for tuning.
 pub fn Split.holding_out(take recordings: List<Recording>, people: [Text]) -> Split
     fails SplitError {
+  // The final check has exactly those people's recordings, and the tuning has all of the others.
   claim if succeeds {
-    result.tuning.size + result.final_check.size == (old recordings).size
+    identical(result.final_check, (old recordings).filter(each => is_among(each.person, people)))
+  }
+
+  claim if succeeds {
+    identical(result.tuning, (old recordings).filter(each => not is_among(each.person, people)))
+  }
+
+  // No recording is lost, repeated or changed.
+  claim if succeeds {
+    is_permutation(result.tuning + result.final_check, old recordings)
   }
 
   first = recordings.first() else fail :no_recordings
@@ -70,7 +86,11 @@ pub fn Split.holding_out(take recordings: List<Recording>, people: [Text]) -> Sp
   }
 
   var tuning = List<Recording>(), final_check = List<Recording>()
-  for recording in take recordings {
+  spec all = recordings
+  for at, recording in take recordings {
+    invariant identical(final_check, all[..at].filter(each => is_among(each.person, people)))
+    invariant identical(tuning, all[..at].filter(each => not is_among(each.person, people)))
+
     if held_out.has(recording.person) {
       final_check.push(recording)
     } else {
@@ -88,6 +108,10 @@ pub fn Split.holding_out(take recordings: List<Recording>, people: [Text]) -> Sp
 // people, whatever order the recordings are in.
 pub fn Split.at_random(take recordings: List<Recording>, seed: Int, percent: Percent = 30) -> Split
     fails SplitError {
+  claim if succeeds {
+    is_permutation(result.tuning + result.final_check, old recordings)
+  }
+
   var rng = random.new(seed), held_out = List<Text>()
   for group in Set.of(recordings.map(recording => recording.group)).keys().sorted() {
     var walkers = Set<Text>(), members = Set<Text>()
