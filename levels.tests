@@ -4,8 +4,6 @@ fn levels_of(samples: [Sample]) -> List<Int> {
   levels.map(level => Int(level))
 }
 
-// The root never falls as its argument rises, so it's right everywhere if it's right at both ends
-// of each whole number's range.
 test "the root is exact at every square, and just below the next" {
   for root in 0..=max_milli_g {
     expect level_of(u32(root * root)) == root * levels_per_milli_g
