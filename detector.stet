@@ -1,5 +1,6 @@
 // The plain step detector, which defines what a step is. It reads one sample at a time, and all of
 // its state fits in 16-bit integers.
+part track
 
 // One reading of the accelerometer, in thousandths of gravity (milli-g).
 pub data Sample { x: i16, y: i16, z: i16 }
@@ -60,7 +61,7 @@ fn moved_toward(from: Level, to: Level, weight: Fraction) -> Level {
 }
 
 // Finds the jolts that might be steps. It starts as if the wrist had been at rest.
-type PeakFinder {
+internal data PeakFinder {
   half_smoothed: Level = resting_level,
   smoothed: Level = resting_level,
   gravity: Level = resting_level,
@@ -138,8 +139,25 @@ pub fn Detector.push(edit self, sample: Sample) -> Size {
 // Returns the position of each step that a new Detector counts. A step that was held back is placed
 // where it happened, and not where it was confirmed.
 pub fn Settings.find_steps(self, samples: [Sample]) -> List<Size> {
+  claim result == @steps_in(samples)
+
+  spec track = Track { settings: self, samples }
   var detector = Detector.new(self), peaks = List<Size>(), steps = List<Size>()
   for at, sample in samples {
+    spec beat = track.beat(at)
+
+    invariant detector.settings == self and detector.peaks == track.finder(at)
+    invariant min(detector.rhythm.since_peak + 1, long_pause)
+      == min(at - beat.last_peak, long_pause)
+    invariant detector.rhythm.last_gap == beat.last_gap and detector.rhythm.run == beat.run
+    invariant steps == beat.steps
+    invariant beat.held.size <= peaks.size and peaks[peaks.size - beat.held.size..] == beat.held
+
+    proof {
+      unfold track.finder(at + 1)
+      unfold track.beat(at + 1)
+    }
+
     added = detector.push(sample)
     if detector.rhythm.since_peak == 0 { peaks.push(at) }
     steps.extend(peaks[peaks.size - added..])
