@@ -3,21 +3,66 @@
 // A filter here holds its lag, which is its output less its input, and is fed the change in its
 // input. That gives exactly the plain filter's numbers, with a shorter wait from one sample to the
 // next. The arithmetic uses wrapping operators, since a guard would stop it from being a single
-// instruction. No signal does wrap, as each is the difference of two Levels.
+// instruction. Each `push` is proved to keep a lane in step with the plain detector on any
+// recording, so a wrap never changes a peak.
+part proofs/peaks
+
 import cpu/simd512
-import ./detector { Fraction, Settings, levels_per_milli_g }
+import ./detector { Fraction, Settings, Track, level_at, levels_per_milli_g, max_level }
 
 pub const lane_count = 32
 pub const word_size = 16
 
+pub type Lane = Int where 0 <= it < lane_count
 pub type Row = [i16; lane_count]
 
 // A word of 16 samples in each lane, with a bit for each. The first sample is the lowest bit.
 pub type Words = [u16; lane_count]
 
+// A lane, and a plain detector that has read `at` samples. A claim about every Probe says that if a
+// lane is in step with any detector on any recording, it stays in step.
+pub spec data Probe { lane: Lane, track: Track, at: Int } where at >= 0
+
+pub spec fn Probe.after(self, samples: Int) -> Probe {
+  require samples >= 0
+
+  Probe { ..self, at: @at + samples }
+}
+
+// Past the end of a recording, a lane may read anything and hold anything.
+pub spec fn Probe.is_level_change(self, change: Int) -> Bool {
+  @at >= @track.samples.size
+    or change == level_at(@track.samples, @at) - level_at(@track.samples, @at - 1)
+}
+
+pub spec fn Probe.reads(self, changes: [i16]) -> Bool {
+  every i in 0..changes.size { @after(i).is_level_change(changes[i]) }
+}
+
+// Whether this word has the plain detector's peaks in the next 16 samples.
+pub spec fn Probe.has_peaks(self, word: u16) -> Bool {
+  opaque
+
+  every bit in 0..word_size {
+    @at + bit >= @track.samples.size or has_bit(word, bit) == @track.has_peak(@at + bit)
+  }
+}
+
+spec fn Probe.is_smoothed_change(self, change: Int) -> Bool {
+  @at >= @track.samples.size
+    or change == @track.finder(@at + 1).smoothed - @track.finder(@at).smoothed
+}
+
 // The spare lanes of a short row repeat the first.
+pub spec fn in_lane(lanes: [Settings], k: Int) -> Settings {
+  require lanes.size > 0
+
+  if 0 <= k < lanes.size { lanes[k] } else { lanes[0] }
+}
+
 pub inline fn row_of(lanes: [Settings], field: fn(Settings) -> Int) -> Row {
   require 1 <= lanes.size <= lane_count
+  claim every k in 0..lane_count { result[k] == field(in_lane(lanes, k)) }
 
   var row = [i16(field(lanes[0])); lane_count]
   for k, settings in lanes { row[k] = i16(field(settings)) }
@@ -42,22 +87,61 @@ type Smoother {
   second_lag: Row = [0; lane_count],
 }
 
+spec fn Smoother.follows(self, probe: Probe) -> Bool {
+  opaque
+
+  (k, track, plain) = (probe.lane, probe.track, probe.track.finder(probe.at))
+  probe.at > track.samples.size
+    or (@lag_share[k] == (track.settings.smoothing_weight - 256) * 128
+      and @first_lag[k] == plain.half_smoothed - level_at(track.samples, probe.at - 1)
+      and @second_lag[k] == plain.smoothed - plain.half_smoothed)
+}
+
 fn Smoother.new(lanes: [Settings]) -> Smoother {
+  require lanes.size > 0
+  claim every probe: Probe {
+    if probe.at == 0
+        and probe.track.settings.smoothing_weight == in_lane(lanes, probe.lane).smoothing_weight {
+      result.follows(probe)
+    }
+  } by {
+    unfold result.follows(probe)
+    unfold probe.track.finder(0)
+  }
+
   Smoother { lag_share: row_of(lanes, lane => lag_share(lane.smoothing_weight)) }
 }
 
 // Takes the change in the level, and returns the change in the smoothed signal.
 inline fn Smoother.push(edit self, change: Row) -> Row {
+  claim @lag_share == old @lag_share
+  claim every probe: Probe {
+    if (old self).follows(probe) and probe.is_level_change(change[probe.lane]) {
+      @follows(probe.after(1)) and probe.is_smoothed_change(result[probe.lane])
+    }
+  } by {
+    smoother_keeps_up(old self, self, change[probe.lane], probe)
+  }
+
   var smoothed_change = [i16(0); lane_count]
   for k in 0..lane_count {
-    first_distance = change[k] -% @first_lag[k]
-    @first_lag[k] = share_of(first_distance, @lag_share[k])
-    second_distance = first_distance +% @first_lag[k] -% @second_lag[k]
-    @second_lag[k] = share_of(second_distance, @lag_share[k])
-    smoothed_change[k] = second_distance +% @second_lag[k]
+    (@first_lag[k], @second_lag[k], smoothed_change[k]) = @step(k, change[k])
+  }
+
+  prove every k in 0..lane_count {
+    (@first_lag[k], @second_lag[k], smoothed_change[k]) == (old self).step(k, change[k])
   }
 
   smoothed_change
+}
+
+// Returns a lane's next two lags, and the change in its smoothed signal.
+inline fn Smoother.step(self, k: Lane, change: i16) -> (i16, i16, i16) {
+  first_distance = change -% @first_lag[k]
+  first_lag = share_of(first_distance, @lag_share[k])
+  second_distance = first_distance +% first_lag -% @second_lag[k]
+  second_lag = share_of(second_distance, @lag_share[k])
+  (first_lag, second_lag, second_distance +% second_lag)
 }
 
 // A loop works on a copy, and then hands back its state with this. If it assigned the whole record,
@@ -78,11 +162,60 @@ type Trigger {
   minus_envelope: Row = [0; lane_count],
   // A lane is armed while its number here is negative.
   armed: Row = [-1; lane_count],
-  // Whether it was armed as each sample of this word arrived. The latest is the lowest bit.
-  history: Words = [0; lane_count],
+  // Whether it was armed as each of the last 16 samples arrived. The latest is the lowest bit.
+  history: Words = [0xffff; lane_count],
+}
+
+spec fn Trigger.follows(self, probe: Probe) -> Bool {
+  opaque
+
+  @has_state_of(probe) and is_history(@history[probe.lane], probe.track, probe.at)
+}
+
+spec fn is_history(bits: u16, track: Track, at: Int) -> Bool {
+  every back in 0..word_size {
+    at - 1 - back > track.samples.size
+      or has_bit(bits, back) == track.finder(at - 1 - back).is_armed
+  }
+}
+
+spec fn Trigger.has_state_of(self, probe: Probe) -> Bool {
+  (k, settings, plain) = (probe.lane, probe.track.settings, probe.track.finder(probe.at))
+  probe.at > probe.track.samples.size
+    or (@lag_share[k] == (settings.gravity_weight - 256) * 128
+      and @minus_decay[k] == -settings.envelope_decay * 128
+      and @minus_share[k] == -settings.threshold_share * 128
+      and @floor[k] == settings.threshold_floor * levels_per_milli_g
+      and @minus_swing[k] == plain.gravity - plain.smoothed
+      and @minus_envelope[k] == -plain.envelope
+      and (@armed[k] < 0) == plain.is_armed)
+}
+
+spec fn Trigger.has_settings_of(self, other: Trigger) -> Bool {
+  (@lag_share, @minus_decay, @minus_share, @floor)
+    == (other.lag_share, other.minus_decay, other.minus_share, other.floor)
+}
+
+// Whether two candidates differ only in their rhythm rules.
+pub spec fn share_peaks(a: Settings, b: Settings) -> Bool {
+  a.smoothing_weight == b.smoothing_weight
+    and a.gravity_weight == b.gravity_weight
+    and a.envelope_decay == b.envelope_decay
+    and a.threshold_share == b.threshold_share
+    and a.threshold_floor == b.threshold_floor
 }
 
 fn Trigger.new(lanes: [Settings]) -> Trigger {
+  require lanes.size > 0
+  claim every probe: Probe {
+    if probe.at == 0 and share_peaks(probe.track.settings, in_lane(lanes, probe.lane)) {
+      result.follows(probe)
+    }
+  } by {
+    unfold result.follows(probe)
+    starts_armed(probe.track)
+  }
+
   Trigger {
     lag_share: row_of(lanes, lane => lag_share(lane.gravity_weight)),
     minus_decay: row_of(lanes, lane => -widened(lane.envelope_decay)),
@@ -97,45 +230,79 @@ fn has_shortcuts(settings: Settings) -> Bool {
 }
 
 inline fn Trigger.push(edit self, change: Row, takes_shortcuts: Bool) {
-  for k in 0..lane_count {
-    distance = change[k] -% @minus_swing[k]
-    @minus_swing[k] = share_of(distance, @lag_share[k])
-
-    // The share of the envelope that's kept fits in 16 bits, unless it's the whole.
-    decayed = if takes_shortcuts {
-      share_of(@minus_envelope[k], @minus_decay[k] -% i16.min_value())
-    } else {
-      @minus_envelope[k] +% share_of(@minus_envelope[k], @minus_decay[k])
+  claim @has_settings_of(old self)
+  claim every probe: Probe {
+    if (old self).follows(probe)
+        and probe.is_smoothed_change(change[probe.lane])
+        and (has_shortcuts(probe.track.settings) or not takes_shortcuts) {
+      @follows(probe.after(1))
     }
-
-    @minus_envelope[k] = min(@minus_swing[k], decayed)
-    threshold = max(@floor[k], share_of(@minus_envelope[k], @minus_share[k]))
-
-    // Each of these is negative for true. Gravity that moves no more than halfway never catches up
-    // with a signal that's below it. `above` can wrap, but only where `below` overrides it.
-    below = if takes_shortcuts { distance } else { 0 -% @minus_swing[k] }
-    above = threshold +% @minus_swing[k]
-    @history[k] = with_sign_of(@history[k], @armed[k])
-    @armed[k] = (@armed[k] & ~above) | below
+  } by {
+    trigger_keeps_up(old self, self, change[probe.lane], takes_shortcuts, probe)
   }
+
+  for k in 0..lane_count {
+    @history[k] = with_sign_of(@history[k], @armed[k])
+    (@minus_swing[k], @minus_envelope[k], @armed[k]) = @step(k, change[k], takes_shortcuts)
+  }
+
+  prove every k in 0..lane_count {
+    @history[k] == with_sign_of((old self).history[k], (old self).armed[k])
+  }
+
+  prove every k in 0..lane_count {
+    (@minus_swing[k], @minus_envelope[k], @armed[k])
+      == (old self).step(k, change[k], takes_shortcuts)
+  }
+}
+
+// Returns a lane's next `minus_swing`, `minus_envelope` and `armed`.
+inline fn Trigger.step(self, k: Lane, change: i16, takes_shortcuts: Bool) -> (i16, i16, i16) {
+  distance = change -% @minus_swing[k]
+  minus_swing = share_of(distance, @lag_share[k])
+
+  // The share of the envelope that's kept fits in 16 bits, unless it's the whole.
+  decayed = if takes_shortcuts {
+    share_of(@minus_envelope[k], @minus_decay[k] -% i16.min_value())
+  } else {
+    @minus_envelope[k] +% share_of(@minus_envelope[k], @minus_decay[k])
+  }
+
+  minus_envelope = min(minus_swing, decayed)
+  threshold = max(@floor[k], share_of(minus_envelope, @minus_share[k]))
+
+  // Each of these is negative for true. Gravity that moves no more than halfway never catches up
+  // with a signal that's below it. `above` can wrap, but only where `below` overrides it.
+  below = if takes_shortcuts { distance } else { 0 -% minus_swing }
+  above = threshold +% minus_swing
+  (minus_swing, minus_envelope, (@armed[k] & ~above) | below)
 }
 
 inline fn with_sign_of(bits: u16, number: i16) -> u16 { (bits <<% 1) | (u16.wrap(number) >> 15) }
 
 // Returns the peaks of the last 16 samples, which are those that disarmed a lane.
 inline fn Trigger.peaks(self) -> Words {
-  var peaks = [u16(0); lane_count]
-  for k in 0..lane_count {
-    peaks[k] = (@history[k] & ~with_sign_of(@history[k], @armed[k])).reverse_bits()
+  claim every probe: Probe {
+    if @follows(probe.after(word_size)) { probe.has_peaks(result[probe.lane]) }
+  } by {
+    history_gives_peaks(self, probe)
   }
 
+  var peaks = [u16(0); lane_count]
+  for k in 0..lane_count { peaks[k] = disarmings(@history[k], @armed[k]) }
+  prove every k in 0..lane_count { peaks[k] == disarmings(@history[k], @armed[k]) }
   peaks
+}
+
+inline fn disarmings(history: u16, armed: i16) -> u16 {
+  (history & ~with_sign_of(history, armed)).reverse_bits()
 }
 
 inline fn Trigger.resume_from(edit self, other: Trigger) {
   @minus_swing = other.minus_swing
   @minus_envelope = other.minus_envelope
   @armed = other.armed
+  @history = other.history
 }
 
 // The rows that run in one loop. Any more wouldn't fit in the registers.

@@ -1,0 +1,123 @@
+// Why a lane's 16-bit arithmetic gives the plain detector's numbers.
+part of peaks
+
+// The rounding multiply gives the plain detector's share, or that share less the whole.
+proof fn shares_agree(amount: Int, share: Fraction) {
+  require -max_level <= amount <= max_level
+
+  spec plain = (amount * share + 128) >> 8
+  claim min(amount, 0) <= plain <= max(amount, 0)
+  claim share_of(i16(amount), i16(share * 128)) == plain
+  claim share_of(i16(amount), i16((share - 256) * 128)) == plain - amount
+  claim share_of(i16(-amount), i16(-share * 128)) == plain
+  claim if share > 0 {
+    share_of(i16(-amount), i16((256 - share) * 128)) == plain - amount
+  }
+
+  // A filter that moves no more than halfway never catches up with a signal that's below it.
+  claim if share <= 128 and amount < 0 { plain > amount }
+}
+
+proof fn smoother_keeps_up(before: Smoother, after: Smoother, change: i16, probe: Probe) {
+  spec (k, track, at) = (probe.lane, probe.track, probe.at)
+  spec stepped = before.step(k, change)
+
+  require before.follows(probe), probe.is_level_change(change), after.lag_share == before.lag_share
+  require after.first_lag[k] == stepped.0, after.second_lag[k] == stepped.1
+
+  claim after.follows(probe.after(1)) and probe.is_smoothed_change(stepped.2)
+
+  unfold before.follows(probe)
+  unfold after.follows(probe.after(1))
+  if at >= track.samples.size { return }
+  unfold track.finder(at + 1)
+  (plain, next) = (track.finder(at), track.finder(at + 1))
+  shares_agree(level_at(track.samples, at) - plain.half_smoothed, track.settings.smoothing_weight)
+  prove stepped.0 == next.half_smoothed - level_at(track.samples, at)
+  shares_agree(next.half_smoothed - plain.smoothed, track.settings.smoothing_weight)
+  prove stepped.1 == next.smoothed - next.half_smoothed
+}
+
+proof fn trigger_keeps_up(
+  before: Trigger,
+  after: Trigger,
+  change: i16,
+  takes_shortcuts: Bool,
+  probe: Probe,
+) {
+  spec (k, track, at) = (probe.lane, probe.track, probe.at)
+
+  require before.follows(probe), probe.is_smoothed_change(change)
+  require has_shortcuts(track.settings) or not takes_shortcuts
+  require after.has_settings_of(before)
+  require after.history[k] == with_sign_of(before.history[k], before.armed[k])
+  require (after.minus_swing[k], after.minus_envelope[k], after.armed[k])
+    == before.step(k, change, takes_shortcuts)
+
+  claim after.follows(probe.after(1))
+
+  unfold before.follows(probe)
+  unfold after.follows(probe.after(1))
+  history_moves_on(before.history[k], before.armed[k], track, at)
+  if at >= track.samples.size { return }
+  unfold track.finder(at + 1)
+  (settings, plain, next) = (track.settings, track.finder(at), track.finder(at + 1))
+  shares_agree(next.smoothed - plain.gravity, settings.gravity_weight)
+  prove after.minus_swing[k] == next.gravity - next.smoothed
+  shares_agree(plain.envelope, settings.envelope_decay)
+  prove after.minus_envelope[k] == -next.envelope
+  shares_agree(next.envelope, settings.threshold_share)
+  distance = i16(next.smoothed - plain.gravity)
+  threshold = max(before.floor[k], share_of(after.minus_envelope[k], before.minus_share[k]))
+  below = if takes_shortcuts { distance } else { 0 -% after.minus_swing[k] }
+  signs_combine(before.armed[k], threshold +% after.minus_swing[k], below)
+  prove (below < 0) == (next.smoothed < next.gravity)
+}
+
+proof fn signs_combine(armed: i16, above: i16, below: i16) {
+  claim ((armed & ~above) | below < 0) == (armed < 0 and above >= 0 or below < 0)
+}
+
+proof fn starts_armed(track: Track) {
+  claim track.finder(0) == detector.PeakFinder {} and is_history(0xffff, track, 0)
+
+  prove every at in -word_size..1 { track.finder(at) == detector.PeakFinder {} } by {
+    unfold track.finder(at)
+  }
+
+  prove every back in 0..16 { has_bit(0xffff, back) }
+}
+
+proof fn sign_is_shifted_in(bits: u16, number: i16) {
+  claim has_bit(with_sign_of(bits, number), 0) == (number < 0)
+  claim every bit in 1..16 {
+    has_bit(with_sign_of(bits, number), bit) == has_bit(bits, bit - 1)
+  }
+}
+
+proof fn history_moves_on(bits: u16, armed: i16, track: Track, at: Int) {
+  require is_history(bits, track, at)
+  require at > track.samples.size or (armed < 0) == track.finder(at).is_armed
+  claim is_history(with_sign_of(bits, armed), track, at + 1)
+
+  sign_is_shifted_in(bits, armed)
+}
+
+proof fn bits_are_reversed(a: u16, b: u16) {
+  claim every bit in 0..16 {
+    has_bit((a & ~b).reverse_bits(), bit) == (has_bit(a, 15 - bit) and not has_bit(b, 15 - bit))
+  }
+}
+
+proof fn history_gives_peaks(trigger: Trigger, probe: Probe) {
+  spec (history, armed) = (trigger.history[probe.lane], trigger.armed[probe.lane])
+
+  require trigger.follows(probe.after(word_size))
+
+  claim probe.has_peaks(disarmings(history, armed))
+
+  unfold trigger.follows(probe.after(word_size))
+  unfold probe.has_peaks(disarmings(history, armed))
+  history_moves_on(history, armed, probe.track, probe.at + word_size)
+  bits_are_reversed(history, with_sign_of(history, armed))
+}
