@@ -13,5 +13,6 @@ test "every lane finds the plain detector's steps" (seed: u64) {
   var rng = random.new(seed), recordings = List<Recording>()
   for _ in 0..rng.between(1, 6) { recordings.push(any_recording(edit rng)) }
   settings = any_settings(edit rng)
-  expect find_steps(settings, recordings) == plain_find_steps(settings, recordings)
+  expect find_steps(settings, recordings)
+    == recordings.map(recording => settings.find_steps(recording.samples))
 }

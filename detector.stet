@@ -175,14 +175,32 @@ internal type StepList {
   counted: Size = 0,
 }
 
+// Whether it has what the plain detector has, once that has read this many samples.
+internal spec fn StepList.follows(self, track: Track, at: Int) -> Bool {
+  beat = track.beat(at)
+  (@last_peak, @rhythm.last_gap, @rhythm.run) == (beat.last_peak, beat.last_gap, beat.run)
+    and @positions == beat.steps + beat.held
+    and @counted == beat.steps.size
+}
+
 // Makes room for a few more steps than are expected.
 internal fn StepList.new(expected: Size) -> StepList {
+  claim every track: Track { result.follows(track, 0) } by { unfold track.beat(0) }
+
   var list = StepList {}
   list.positions.reserve_exact(expected + expected / 8)
   list
 }
 
 internal fn StepList.add_peak(edit self, settings: Settings, at: Size) {
+  claim every track: Track {
+    if track.settings == settings and (old self).follows(track, at) and track.has_peak(at) {
+      @follows(track, at + 1)
+    }
+  } by {
+    unfold track.beat(at + 1)
+  }
+
   @rhythm.since_peak = min(at - @last_peak, long_pause)
   @last_peak = at
   @counted += @rhythm.add_peak(settings)

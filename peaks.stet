@@ -35,8 +35,12 @@ pub spec fn Probe.is_level_change(self, change: Int) -> Bool {
     or change == level_at(@track.samples, @at) - level_at(@track.samples, @at - 1)
 }
 
-pub spec fn Probe.reads(self, changes: [i16]) -> Bool {
-  every i in 0..changes.size { @after(i).is_level_change(changes[i]) }
+pub spec fn Probe.has_level_before(self, level: Int) -> Bool {
+  @at > @track.samples.size or level == level_at(@track.samples, @at - 1)
+}
+
+pub spec fn Probe.reads_rows(self, levels: [Row]) -> Bool {
+  every i in 0..levels.size { @after(i + 1).has_level_before(levels[i][@lane]) }
 }
 
 // Whether this word has the plain detector's peaks in the next 16 samples.
@@ -147,6 +151,8 @@ inline fn Smoother.step(self, k: Lane, change: i16) -> (i16, i16, i16) {
 // A loop works on a copy, and then hands back its state with this. If it assigned the whole record,
 // the compiler would do without the copy, and store the state at every sample.
 inline fn Smoother.resume_from(edit self, other: Smoother) {
+  claim if other.lag_share == old @lag_share { self == other }
+
   @first_lag = other.first_lag
   @second_lag = other.second_lag
 }
@@ -299,6 +305,8 @@ inline fn disarmings(history: u16, armed: i16) -> u16 {
 }
 
 inline fn Trigger.resume_from(edit self, other: Trigger) {
+  claim if other.has_settings_of(old self) { self == other }
+
   @minus_swing = other.minus_swing
   @minus_envelope = other.minus_envelope
   @armed = other.armed
@@ -317,10 +325,30 @@ pub type Finders {
   kept: List<Row> = [],
 }
 
+// Whether the probe's lane of this row is in step with its detector.
+pub spec fn Finders.follows(self, row: Int, probe: Probe) -> Bool {
+  0 <= row < @triggers.size
+    and @smoother.follows(probe)
+    and @triggers[row].follows(probe)
+    and (has_shortcuts(probe.track.settings) or not @takes_shortcuts)
+}
+
 pub fn Finders.new(rows: [List<Settings>]) -> Finders {
   require rows.size > 0, rows.size < tier_size or rows.size % tier_size == 0
+  require every row in rows { 0 < row.size <= rows[0].size }
   require every row in rows {
     every k in 0..row.size { row[k].smoothing_weight == rows[0][k].smoothing_weight }
+  }
+
+  claim result.row_count() == rows.size
+  claim every row, lanes in rows {
+    every probe: Probe {
+      if probe.at == 0
+          and (probe.lane < lanes.size or row == 0)
+          and share_peaks(probe.track.settings, in_lane(lanes, probe.lane)) {
+        result.follows(row, probe)
+      }
+    }
   }
 
   Finders {
@@ -411,14 +439,45 @@ inline fn Finders.run_tier(
 // Gives each lane of the first row its own levels. `last` holds the levels before them.
 pub simd fn Finders.find_apart(edit self, levels: [Row], edit last: Row, edit found: [Words]) {
   require levels.size == found.size * word_size
+  claim every probe: Probe {
+    if (old self).follows(0, probe)
+        and probe.has_level_before((old last)[probe.lane])
+        and probe.reads_rows(levels) {
+      @follows(0, probe.after(levels.size))
+        and probe.after(levels.size).has_level_before(last[probe.lane])
+        and every word, peaks in found {
+          probe.after(word * word_size).has_peaks(peaks[probe.lane])
+        }
+    }
+  }
 
   simd512.enable()
   var smoother = copy @smoother, trigger = copy @triggers[0], before = copy last
   for word in 0..found.size {
-    for level in levels[word * word_size..word * word_size + word_size] {
-      var change = [i16(0); lane_count]
-      for k in 0..lane_count { (change[k], before[k]) = (level[k] -% before[k], level[k]) }
-      trigger.push(smoother.push(change), false)
+    spec start = word * word_size
+
+    invariant smoother.lag_share == @smoother.lag_share and trigger.has_settings_of(@triggers[0])
+    invariant every probe: Probe {
+      if @follows(0, probe)
+          and probe.has_level_before(last[probe.lane])
+          and probe.reads_rows(levels) {
+        is_in_step(smoother, trigger, before, probe.after(start)) and every done in 0..word {
+          probe.after(done * word_size).has_peaks(found[done][probe.lane])
+        }
+      }
+    }
+
+    for at, level in levels[word * word_size..word * word_size + word_size] {
+      invariant smoother.lag_share == @smoother.lag_share and trigger.has_settings_of(@triggers[0])
+      invariant every probe: Probe {
+        if @follows(0, probe)
+            and probe.has_level_before(last[probe.lane])
+            and probe.reads_rows(levels) {
+          is_in_step(smoother, trigger, before, probe.after(start + at))
+        }
+      }
+
+      push_levels(edit smoother, edit trigger, edit before, level)
     }
 
     found[word] = trigger.peaks()
@@ -427,4 +486,31 @@ pub simd fn Finders.find_apart(edit self, levels: [Row], edit last: Row, edit fo
   for k in 0..lane_count { last[k] = before[k] }
   @smoother.resume_from(smoother)
   @triggers[0].resume_from(trigger)
+}
+
+spec fn is_in_step(smoother: Smoother, trigger: Trigger, before: Row, probe: Probe) -> Bool {
+  smoother.follows(probe) and trigger.follows(probe) and probe.has_level_before(before[probe.lane])
+}
+
+inline fn push_levels(
+  edit smoother: Smoother,
+  edit trigger: Trigger,
+  edit before: Row,
+  level: Row,
+) {
+  claim smoother.lag_share == (old smoother).lag_share and trigger.has_settings_of(old trigger)
+  claim every probe: Probe {
+    if is_in_step(old smoother, old trigger, old before, probe)
+        and probe.after(1).has_level_before(level[probe.lane]) {
+      is_in_step(smoother, trigger, before, probe.after(1))
+    }
+  }
+
+  var change = [i16(0); lane_count]
+  for k in 0..lane_count { (change[k], before[k]) = (level[k] -% before[k], level[k]) }
+  prove every k in 0..lane_count {
+    change[k] == level[k] -% (old before)[k] and before[k] == level[k]
+  }
+
+  trigger.push(smoother.push(change), false)
 }
