@@ -2,6 +2,8 @@
 // its state fits in 16-bit integers.
 part track
 
+import ./positions { are_inside }
+
 // One reading of the accelerometer, in thousandths of gravity (milli-g).
 pub data Sample { x: i16, y: i16, z: i16 }
 

@@ -1,6 +1,7 @@
 // A wrist recording and its labels, which are checked once, as it's made.
 import unicode
 import ./detector { Sample }
+import ./positions { are_inside }
 
 // In samples a second.
 pub type SampleRate = Int where it > 0
@@ -26,11 +27,24 @@ pub type Recording {
   where samples.size > 0
     and are_in_order(marks, samples.size, mark => mark)
     and are_in_order(activities, samples.size, activity => activity.start)
+    and activities.first()?.start == 0
+  claim are_inside(@marks, @samples.size)
 
 // Whether the items' positions rise, and are all before the end.
 fn are_in_order<T>(items: [T], end: Size, position: fn(T) -> Size) -> Bool {
+  claim if result {
+    every i in 0..items.size {
+      position(items[i]) < end and every j in 0..i { position(items[j]) < position(items[i]) }
+    }
+  }
+
   var next: Size = 0
-  for item in items {
+  for done, item in items {
+    invariant every i in 0..done {
+      position(items[i]) < min(next, end)
+        and every j in 0..i { position(items[j]) < position(items[i]) }
+    }
+
     at = position(item)
     if not (next <= at < end) { return false }
     next = at + 1

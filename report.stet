@@ -5,6 +5,7 @@ import ./abreast
 import ./detector { Settings }
 import ./matching
 import ./peaks { lane_count }
+import ./positions { are_inside }
 import ./recording { Recording, Span, samples_in }
 
 // How far a counted step may be from its mark.
@@ -108,6 +109,8 @@ fn batches_of(recordings: [Recording]) -> List<[Recording]> {
 
 // Adds the steps that were counted in a recording, and returns the number of errors.
 fn Report.add(edit self, recording: Recording, steps: [Size], tolerance: Span) -> Size {
+  proved require are_inside(steps, recording.samples.size)
+
   reach = samples_in(tolerance, recording.sample_rate)
   mistakes = matching.find_mistakes(recording.marks, steps, reach)
   var next_mark: Size = 0, next_step: Size = 0, next_missed: Size = 0, next_invented: Size = 0
