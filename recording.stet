@@ -29,6 +29,9 @@ pub type Recording {
     and are_in_order(activities, samples.size, activity => activity.start)
     and activities.first()?.start == 0
   claim are_inside(@marks, @samples.size)
+  claim every i, activity in @activities {
+    activity.start < @samples.size and every j in 0..i { @activities[j].start < activity.start }
+  }
 
 // Whether the items' positions rise, and are all before the end.
 fn are_in_order<T>(items: [T], end: Size, position: fn(T) -> Size) -> Bool {

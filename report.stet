@@ -1,11 +1,14 @@
 // Runs one candidate over recordings, and says where it went wrong.
+part queries, proofs/report
+
 import parallel
 import unicode
 import ./abreast
 import ./detector { Settings }
 import ./matching
 import ./peaks { lane_count }
-import ./positions { are_inside }
+import ./plain
+import ./positions { are_inside, are_rising }
 import ./recording { Recording, Span, samples_in }
 
 // How far a counted step may be from its mark.
@@ -69,6 +72,8 @@ pub fn Report.of(
   recordings: [Recording],
   tolerance: Span = default_tolerance,
 ) -> Report {
+  claim result.is_right_for(settings, recordings, tolerance)
+
   Report.with_errors(settings, recordings, tolerance).0
 }
 
@@ -78,20 +83,41 @@ internal fn Report.with_errors(
   recordings: [Recording],
   tolerance: Span,
 ) -> (Report, List<Size>) {
-  parts = parallel.map(batches_of(recordings), batch => {
-    var part = Report {}, errors = List<Size>()
-    for index, steps in abreast.find_steps(settings, batch) {
-      errors.push(part.add(batch[index], steps, tolerance))
-    }
+  claim result.0.is_right_for(settings, recordings, tolerance)
+  claim result.1.size == recordings.size
+  claim every i, recording in recordings {
+    result.1[i] == plain.errors(settings, recording, tolerance)
+  }
 
-    (part, errors)
+  count = batch_count(recordings.size)
+  parts = parallel.filled_by(count, index => {
+    batch = recordings[
+      batch_start(recordings.size, count, index)..batch_start(recordings.size, count, index + 1)
+    ]
+    Report.of_batch(settings, batch, tolerance)
   })
 
   var report = Report {}, errors = List<Size>()
   report.stretches.reserve_exact(parts.sum(part => part.0.stretches.size))
-  for (part, more) in take parts {
+  proof unfold report.is_right_for(settings, recordings[..0], tolerance)
+  for index, (part, more) in take parts {
+    spec done = batch_start(recordings.size, count, index)
+
+    invariant report.is_right_for(settings, recordings[..done], tolerance)
+    invariant errors.size == done and every i in 0..done {
+      errors[i] == plain.errors(settings, recordings[i], tolerance)
+    }
+
+    spec end = batch_start(recordings.size, count, index + 1)
+    prove done <= end and part.is_right_for(settings, recordings[done..end], tolerance)
+    proof {
+      unfold report.is_right_for(settings, recordings[..done], tolerance)
+      unfold part.is_right_for(settings, recordings[done..end], tolerance)
+    }
+
     report.merge(part)
     errors.extend(more)
+    proof unfold report.is_right_for(settings, recordings[..end], tolerance)
   }
 
   (report, errors)
@@ -99,67 +125,269 @@ internal fn Report.with_errors(
 
 // A batch needn't fill the lanes, since most of its time goes on each recording's own work. So
 // there's a multiple of four of them, to keep the cores evenly busy.
-fn batches_of(recordings: [Recording]) -> List<[Recording]> {
-  count = min(recordings.size.ceil_div(lane_count).round_up(4), recordings.size)
-  List.filled_by(
-    count,
-    i => recordings[recordings.size * i / count..recordings.size * (i + 1) / count],
-  )
+fn batch_count(recordings: Size) -> Size {
+  claim (result == 0) == (recordings == 0)
+
+  min(recordings.ceil_div(lane_count).round_up(4), recordings)
+}
+
+fn batch_start(recordings: Size, count: Size, index: Size) -> Size {
+  if index >= count { recordings } else { Size(i128(recordings) * index / count) }
+}
+
+fn Report.of_batch(
+  settings: Settings,
+  batch: [Recording],
+  tolerance: Span,
+) -> (Report, List<Size>) {
+  claim result.0.is_right_for(settings, batch, tolerance) by {
+    unfold result.0.is_right_for(settings, batch, tolerance)
+  }
+
+  claim result.1.size == batch.size
+  claim every i, recording in batch { result.1[i] == plain.errors(settings, recording, tolerance) }
+
+  var report = Report {}, errors = List<Size>()
+  for index, steps in abreast.find_steps(settings, batch) {
+    invariant every query: Query {
+      has_gained(Report {}, report, query, query.of_plain_run(settings, batch[..index], tolerance))
+    }
+
+    invariant errors.size == index
+      and every i in 0..index { errors[i] == plain.errors(settings, batch[i], tolerance) }
+
+    errors.push(report.add(batch[index], steps, tolerance, proof_only(settings)))
+  }
+
+  (report, errors)
 }
 
 // Adds the steps that were counted in a recording, and returns the number of errors.
-fn Report.add(edit self, recording: Recording, steps: [Size], tolerance: Span) -> Size {
-  proved require are_inside(steps, recording.samples.size)
+fn Report.add(
+  edit self,
+  recording: Recording,
+  steps: [Size],
+  tolerance: Span,
+  settings: ProofOnly<Settings>,
+) -> Size {
+  proved require steps == settings.steps_in(recording.samples)
+  claim result == plain.errors(settings, recording, tolerance) by {
+    unfold plain.errors(settings, recording, tolerance)
+  }
+
+  claim every query: Query {
+    has_gained(old self, self, query, query.of_recording(settings, recording, tolerance))
+  } by {
+    unfold query.of_recording(settings, recording, tolerance)
+  }
 
   reach = samples_in(tolerance, recording.sample_rate)
   mistakes = matching.find_mistakes(recording.marks, steps, reach)
+  prove are_inside(mistakes.missed, recording.samples.size)
+    and are_inside(mistakes.invented, recording.samples.size)
+  prove every query: Query {
+    query.before(0, query.positions(settings, recording, tolerance), recording) == 0
+  } by {
+    nothing_comes_first(query, query.positions(settings, recording, tolerance), recording)
+  }
+
   var next_mark: Size = 0, next_step: Size = 0, next_missed: Size = 0, next_invented: Size = 0
   var by_activity = Map<Str, Tally>()
   for index, activity in recording.activities {
+    spec start = start_of(recording, index)
+
+    invariant is_cut(recording.marks, next_mark, start)
+    invariant is_cut(mistakes.missed, next_missed, start)
+      and is_cut(mistakes.invented, next_invented, start)
+    invariant every query: Query {
+      if query.figure is :mistakes(_) {
+        query.of_stretches(@stretches)
+          == query.of_stretches(old @stretches)
+            + query.before(start, query.positions(settings, recording, tolerance), recording)
+      }
+    }
+
+    invariant every query: Query {
+      if query.is_tallied() {
+        query.of_activities(recording.group, by_activity.entry_list())
+          == query.before(start, query.positions(settings, recording, tolerance), recording)
+      }
+    }
+
     end = recording.activity_end(index)
     marks = cut_before(recording.marks, edit next_mark, end)
     counted = cut_before(steps, edit next_step, end)
     missed = cut_before(mistakes.missed, edit next_missed, end)
     invented = cut_before(mistakes.invented, edit next_invented, end)
-    by_activity.get_or_insert(activity.name, Tally {}).add(Tally {
+    tally = Tally {
       samples: end - activity.start,
       true_steps: marks.size,
       missed: missed.size,
       invented: invented.size,
-    })
+    }
 
-    first = @stretches.size
-    @stretches.append(stretches_of(:missed, missed, marks, recording, activity.name))
-    @stretches.append(stretches_of(:invented, invented, counted, recording, activity.name))
-    if missed.size > 0 and invented.size > 0 {
-      @stretches[first..].sort_by(stretch => stretch.first())
+    prove every query: Query {
+      positions = query.positions(settings, recording, tolerance)
+      query.before(end, positions, recording) - query.before(start, positions, recording)
+        == if query.accepts(recording.group, activity.name, recording.person, recording.name) {
+          query.among(match query.figure {
+            :samples => range_list(start, end)
+            :true_steps => marks
+            :mistakes(:missed) => missed
+            :mistakes(:invented) => invented
+          })
+        } else {
+          0
+        }
+    } by {
+      activity_adds_its_own(
+        query,
+        recording,
+        index,
+        range_list(0, recording.samples.size),
+        start,
+        end,
+      )
+      activity_adds_its_own(
+        query,
+        recording,
+        index,
+        recording.marks,
+        next_mark - marks.size,
+        next_mark,
+      )
+      activity_adds_its_own(
+        query,
+        recording,
+        index,
+        mistakes.missed,
+        next_missed - missed.size,
+        next_missed,
+      )
+      activity_adds_its_own(
+        query,
+        recording,
+        index,
+        mistakes.invented,
+        next_invented - invented.size,
+        next_invented,
+      )
+    }
+
+    add_to_activity(edit by_activity, activity.name, tally)
+    append_in_order(
+      edit @stretches,
+      stretches_of(:missed, missed, marks, recording, activity.name),
+      stretches_of(:invented, invented, counted, recording, activity.name),
+    )
+  }
+
+  @add_tallies(recording.group, by_activity)
+  mistakes.missed.size + mistakes.invented.size
+}
+
+fn add_to_activity(edit tallies: Map<Str, Tally>, activity: Str, tally: Tally) {
+  from activity
+
+  claim every query: Query {
+    every group: Text {
+      query.of_activities(group, tallies.entry_list())
+        == query.of_activities(group, (old tallies).entry_list())
+          + if fits(query.group, group) and fits(query.activity, activity) {
+            query.of_tally(tally)
+          } else {
+            0
+          }
     }
   }
 
-  for activity, tally in by_activity {
-    @total.add(tally)
-    @by_group.get_or_insert(recording.group, Tally {}).add(tally)
-    @by_activity.get_or_insert(activity, Tally {}).add(tally)
-    @by_group_and_activity.get_or_insert((recording.group, activity), Tally {}).add(tally)
+  tallies.get_or_insert(activity, Tally {}).add(tally)
+}
+
+fn append_in_order(
+  edit stretches: List<Stretch>,
+  take missed: List<Stretch>,
+  take invented: List<Stretch>,
+) {
+  claim every query: Query {
+    query.of_stretches(stretches)
+      == query.of_stretches(old stretches)
+        + query.of_stretches(missed)
+        + query.of_stretches(invented)
   }
 
-  mistakes.missed.size + mistakes.invented.size
+  has_both = missed.size > 0 and invented.size > 0
+  missed.append(invented)
+  if has_both { missed.sort_by(stretch => stretch.first()) }
+  stretches.append(missed)
+}
+
+// Adds one recording's tallies.
+fn Report.add_tallies(edit self, group: Str, by_activity: Map<Str, Tally>) {
+  claim @stretches == old @stretches
+  claim every query: Query {
+    query.of_tallies(self)
+      == query.of_tallies(old self) + query.of_activities(group, by_activity.entry_list())
+  }
+
+  entries = by_activity.entry_list()
+  for index, entry in entries {
+    invariant every query: Query {
+      query.of_tallies(self)
+        == query.of_tallies(old self) + query.of_activities(group, entries[..index])
+    }
+
+    (activity, tally) = (entry.key, entry.value)
+    @total.add(tally)
+    @by_group.get_or_insert(group, Tally {}).add(tally)
+    @by_activity.get_or_insert(activity, Tally {}).add(tally)
+    @by_group_and_activity.get_or_insert((group, activity), Tally {}).add(tally)
+  }
 }
 
 // Adds a report on later recordings.
 fn Report.merge(edit self, take later: Report) {
-  @total.add(later.total)
-  for key, tally in later.by_group { @by_group.get_or_insert(key, Tally {}).add(tally) }
-  for key, tally in later.by_activity { @by_activity.get_or_insert(key, Tally {}).add(tally) }
-  for key, tally in later.by_group_and_activity {
-    @by_group_and_activity.get_or_insert(key, Tally {}).add(tally)
+  claim @stretches == old @stretches + later.stretches
+  claim every query: Query {
+    query.of_tallies(self) == query.of_tallies(old self) + query.of_tallies(later)
   }
 
+  @total.add(later.total)
+  merge_tallies(edit @by_group, later.by_group)
+  merge_tallies(edit @by_activity, later.by_activity)
+  merge_tallies(edit @by_group_and_activity, later.by_group_and_activity)
   @stretches.append(take later.stretches)
+}
+
+fn merge_tallies<K: Key + Copy + Owned>(edit tallies: Map<K, Tally>, later: Map<K, Tally>) {
+  from later
+
+  claim every query: Query {
+    every key: K {
+      query.of_tally(tallies.get(key))
+        == query.of_tally((old tallies).get(key)) + query.of_tally(later.get(key))
+    }
+  }
+
+  for name, tally in later {
+    invariant every query: Query {
+      every key: K {
+        query.of_tally(tallies.get(key))
+          == query.of_tally((old tallies).get(key))
+            + if _rest.has(key) { 0 } else { query.of_tally(later.get(key)) }
+      }
+    }
+
+    tallies.get_or_insert(name, Tally {}).add(tally)
+  }
 }
 
 // Returns the positions from index `next` on that are before `end`, and moves `next` past them.
 fn cut_before(positions: [Size], edit next: Size, end: Size) -> [Size] {
+  claim old next <= next <= positions.size and result == positions[old next..next]
+  claim every i in old next..next { positions[i] < end }
+  claim next == positions.size or positions[next] >= end
+
   start = next
   while next < positions.size and positions[next] < end { next += 1 }
   positions[start..next]
@@ -173,9 +401,29 @@ fn stretches_of(
   recording: Recording,
   activity: Str,
 ) -> List<Stretch> {
+  claim every query: Query {
+    is_wanted = query.figure == :mistakes(kind)
+      and query.accepts(recording.group, activity, recording.person, recording.name)
+    query.of_stretches(result) == if is_wanted { query.among(wrong) } else { 0 }
+  }
+
   longest_pause = samples_in(longest_pause_in_stretch, recording.sample_rate)
   var stretches = List<Stretch>(), next: Size = 0
-  for at in wrong {
+  for done, at in wrong {
+    invariant every stretch in stretches {
+      stretch.kind == kind
+        and stretch.person == recording.person
+        and stretch.group == recording.group
+        and stretch.recording == recording.name
+        and stretch.activity == activity
+    }
+
+    invariant every query: Query {
+      is_wanted = query.figure == :mistakes(kind)
+        and query.accepts(recording.group, activity, recording.person, recording.name)
+      query.of_stretches(stretches) == if is_wanted { query.among(wrong[..done]) } else { 0 }
+    }
+
     correct_between = cut_before(all, edit next, at + 1).size - 1
     if edit stretches.last() is some(stretch)
         and at - stretch.last() <= longest_pause

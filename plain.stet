@@ -1,0 +1,23 @@
+// The mistakes that the plain detector makes, which the package's answers are claimed to be. None
+// of this is compiled.
+import ./detector { Settings }
+import ./matching { invented_steps, missed_marks }
+import ./recording { Recording, Span, samples_in }
+
+pub spec fn missed(settings: Settings, recording: Recording, tolerance: Span) -> [Int] {
+  reach = samples_in(tolerance, recording.sample_rate)
+  missed_marks(recording.marks, settings.steps_in(recording.samples), reach)
+}
+
+pub spec fn invented(settings: Settings, recording: Recording, tolerance: Span) -> [Int] {
+  reach = samples_in(tolerance, recording.sample_rate)
+  invented_steps(recording.marks, settings.steps_in(recording.samples), reach)
+}
+
+pub spec fn errors(settings: Settings, recording: Recording, tolerance: Span) -> Int {
+  opaque
+
+  claim result >= 0
+
+  missed(settings, recording, tolerance).size + invented(settings, recording, tolerance).size
+}
