@@ -35,6 +35,16 @@ pub spec fn Probe.is_level_change(self, change: Int) -> Bool {
     or change == level_at(@track.samples, @at) - level_at(@track.samples, @at - 1)
 }
 
+pub spec fn Probe.reads(self, changes: [i16]) -> Bool {
+  every i in 0..changes.size { @after(i).is_level_change(changes[i]) }
+}
+
+spec fn Probe.is_smoothed_in(self, kept: [Row], count: Int) -> Bool {
+  every i in 0..count {
+    i < kept.size and @after(i).is_smoothed_change(kept[i][@lane])
+  }
+}
+
 pub spec fn Probe.has_level_before(self, level: Int) -> Bool {
   @at > @track.samples.size or level == level_at(@track.samples, @at - 1)
 }
@@ -360,10 +370,37 @@ pub fn Finders.new(rows: [List<Settings>]) -> Finders {
 
 pub fn Finders.row_count(self) -> Size { @triggers.size }
 
+// One word's peaks in one row, as `Finders.find` lays them out.
+pub spec fn cell(found: [Words], row_count: Int, word: Int, row: Int) -> Words {
+  opaque
+
+  found.get(word * row_count + row) else [0; lane_count]
+}
+
+// Whether the probe's lane of this row has its detector's peaks, in this many words.
+pub spec fn Probe.is_found(self, found: [Words], row_count: Int, row: Int, words: Int) -> Bool {
+  every word in 0..words {
+    @after(word * word_size).has_peaks(cell(found, row_count, word, row)[@lane])
+  }
+}
+
+// Whether every lane that was in step with a detector still is, and has found its peaks.
+pub spec fn Finders.has_read(self, before: Finders, changes: [i16], found: [Words]) -> Bool {
+  @row_count() == before.row_count() and every row in 0..@row_count() {
+    every probe: Probe {
+      if before.follows(row, probe) and probe.reads(changes) {
+        @follows(row, probe.after(changes.size))
+          and probe.is_found(found, @row_count(), row, changes.size / word_size)
+      }
+    }
+  }
+}
+
 // Reads the change in the level at each sample of some words. Writes the first word's peaks in each
 // row, then the second word's, and so on.
 pub simd fn Finders.find(edit self, changes: [i16], edit found: [Words]) {
-  require changes.size * @triggers.size == found.size * word_size
+  require changes.size % word_size == 0, changes.size * @triggers.size == found.size * word_size
+  claim @has_read(old self, changes, found)
 
   simd512.enable()
   if @takes_shortcuts {
@@ -377,22 +414,96 @@ pub simd fn Finders.find(edit self, changes: [i16], edit found: [Words]) {
 const span = 8 * word_size
 
 inline fn Finders.find_with(edit self, takes_shortcuts: Bool, changes: [i16], edit found: [Words]) {
-  row_count = @triggers.size
-  match row_count {
-    1 => @run_tier(0, 1, :smoother, takes_shortcuts, changes, edit found)
-    2 => @run_tier(0, 2, :smoother, takes_shortcuts, changes, edit found)
-    3 => @run_tier(0, 3, :smoother, takes_shortcuts, changes, edit found)
+  proved require takes_shortcuts == @takes_shortcuts and changes.size % word_size == 0
+  claim @has_read(old self, changes, found)
+
+  match @triggers.size {
+    1 => @run_tier(0, 1, :smoother, takes_shortcuts, changes, edit found, 0)
+    2 => @run_tier(0, 2, :smoother, takes_shortcuts, changes, edit found, 0)
+    3 => @run_tier(0, 3, :smoother, takes_shortcuts, changes, edit found, 0)
     else => {
       @kept.grow_to(span, [0; lane_count])
       for start in 0..changes.size by span {
+        invariant @takes_shortcuts == takes_shortcuts and @triggers.size == (old self).triggers.size
+        invariant every row in 0..@triggers.size {
+          every probe: Probe {
+            if (old self).follows(row, probe) and probe.reads(changes) {
+              @follows(row, probe.after(start))
+                and probe.is_found(found, @triggers.size, row, start / word_size)
+            }
+          }
+        }
+
         part = changes[start..].first_items(span)
-        edit later = found[start / word_size * row_count..]
-        @run_tier(0, 3, :smoother_and_keep, takes_shortcuts, part, edit later)
-        for first in tier_size..row_count by tier_size {
-          @run_tier(first, 3, :kept, takes_shortcuts, part, edit later)
+        spec (before, earlier) = (self, found)
+        prove every probe: Probe {
+          if probe.reads(changes) { probe.after(start).reads(part) }
+        }
+
+        @run_tiers(takes_shortcuts, part, edit found, start / word_size)
+        prove every row in 0..@triggers.size {
+          every probe: Probe {
+            if (old self).follows(row, probe) and probe.reads(changes) {
+              @follows(row, probe.after(start + part.size))
+                and probe.after(start).is_found_from(
+                  start / word_size,
+                  found,
+                  @triggers.size,
+                  row,
+                  part.size / word_size,
+                )
+                and probe.is_found(found, @triggers.size, row, (start + part.size) / word_size)
+            }
+          }
         }
       }
     }
+  }
+}
+
+// Runs every tier on one span, whose peaks start at this word.
+inline fn Finders.run_tiers(
+  edit self,
+  takes_shortcuts: Bool,
+  changes: [i16],
+  edit found: [Words],
+  first_word: Size,
+) {
+  proved require takes_shortcuts == @takes_shortcuts and changes.size % word_size == 0
+  claim @takes_shortcuts == takes_shortcuts and @triggers.size == (old self).triggers.size
+  claim is_same_outside(found, old found, @triggers.size, first_word, 0, @triggers.size)
+  claim every row in 0..@triggers.size {
+    every probe: Probe {
+      if (old self).follows(row, probe) and probe.reads(changes) {
+        @follows(row, probe.after(changes.size))
+          and probe.is_found_from(first_word, found, @triggers.size, row, changes.size / word_size)
+      }
+    }
+  }
+
+  @run_tier(0, 3, :smoother_and_keep, takes_shortcuts, changes, edit found, first_word)
+  spec smoothed = self
+  for first in tier_size..@triggers.size by tier_size {
+    invariant @takes_shortcuts == takes_shortcuts and @triggers.size == (old self).triggers.size
+    invariant @smoother == smoothed.smoother and @kept == smoothed.kept
+    invariant is_same_outside(found, old found, @triggers.size, first_word, 0, @triggers.size)
+    invariant every row in first..@triggers.size { @triggers[row] == (old self).triggers[row] }
+    invariant every row in 0..min(first, @triggers.size) {
+      every probe: Probe {
+        if (old self).follows(row, probe) and probe.reads(changes) {
+          @triggers[row].follows(probe.after(changes.size))
+            and probe.is_found_from(
+              first_word,
+              found,
+              @triggers.size,
+              row,
+              changes.size / word_size,
+            )
+        }
+      }
+    }
+
+    @run_tier(first, 3, :kept, takes_shortcuts, changes, edit found, first_word)
   }
 }
 
@@ -408,32 +519,95 @@ inline fn Finders.run_tier(
   takes_shortcuts: Bool,
   changes: [i16],
   edit found: [Words],
+  first_word: Size,
 ) {
+  spec was = old self
+  proved require takes_shortcuts == @takes_shortcuts and changes.size % word_size == 0
+  proved require 1 <= size <= tier_size
+  claim @takes_shortcuts == takes_shortcuts and @triggers.size == was.triggers.size
+  claim first + size <= @triggers.size
+  claim every row in 0..@triggers.size {
+    first <= row < first + size or @triggers[row] == was.triggers[row]
+  }
+
+  claim is_same_outside(found, old found, @triggers.size, first_word, first, first + size)
+  claim was.is_smoothed_by(@smoother, @kept, source, changes, changes.size)
+  claim every row in first..first + size {
+    was.is_followed_by(@triggers[row], row, source, changes, changes.size)
+      and was.has_written(found, first_word, row, source, changes, changes.size / word_size)
+  }
+
   // Without AVX-512, an array of triggers would be copied at every sample.
   rows = @triggers[first..first + size]
   var smoother = copy @smoother
   var top = copy rows[0], middle = copy rows[size / 2], bottom = copy rows[size - 1]
   for word in 0..changes.size / word_size {
+    spec done = word * word_size
+
+    invariant self == Finders { ..was, kept: @kept }
+    invariant was.is_smoothed_by(smoother, @kept, source, changes, done)
+    invariant was.is_followed_by(top, first, source, changes, done)
+    invariant size < 2 or was.is_followed_by(middle, first + 1, source, changes, done)
+    invariant size < 3 or was.is_followed_by(bottom, first + 2, source, changes, done)
+    invariant is_same_outside(found, old found, @triggers.size, first_word, first, first + size)
+    invariant every row in first..first + size {
+      was.has_written(found, first_word, row, source, changes, word)
+    }
+
     (start, end) = (word * word_size, word * word_size + word_size)
     edit kept = if source is :smoother { @kept[..0] } else { @kept[start..end] }
     for at, change in changes[start..end] {
+      invariant was.is_smoothed_by(smoother, @kept, source, changes, start + at)
+      invariant was.is_followed_by(top, first, source, changes, start + at)
+      invariant size < 2 or was.is_followed_by(middle, first + 1, source, changes, start + at)
+      invariant size < 3 or was.is_followed_by(bottom, first + 2, source, changes, start + at)
+
       smoothed = if source is :kept { kept[at] } else { smoother.push([change; lane_count]) }
+      prove every probe: Probe {
+        if was.feeds(probe, source, changes) {
+          probe.after(start + at).is_smoothed_change(smoothed[probe.lane])
+        }
+      }
+
       if source is :smoother_and_keep { kept[at] = smoothed }
       top.push(smoothed, takes_shortcuts)
       if size > 1 { middle.push(smoothed, takes_shortcuts) }
       if size > 2 { bottom.push(smoothed, takes_shortcuts) }
     }
 
-    edit peaks = found[word * @triggers.size + first..]
-    peaks[0] = top.peaks()
-    if size > 1 { peaks[1] = middle.peaks() }
-    if size > 2 { peaks[2] = bottom.peaks() }
+    store(edit found, @triggers.size, first_word + word, first, top.peaks())
+    if size > 1 {
+      store(edit found, @triggers.size, first_word + word, first + 1, middle.peaks())
+    }
+
+    if size > 2 {
+      store(edit found, @triggers.size, first_word + word, first + 2, bottom.peaks())
+    }
   }
 
   if source is not :kept { @smoother.resume_from(smoother) }
   @triggers[first].resume_from(top)
   if size > 1 { @triggers[first + 1].resume_from(middle) }
   if size > 2 { @triggers[first + 2].resume_from(bottom) }
+}
+
+inline fn store(edit found: [Words], row_count: Size, word: Size, row: Size, peaks: Words) {
+  proved require row < row_count
+  claim every other_word: Size {
+    every other_row in 0..row_count {
+      cell(found, row_count, other_word, other_row)
+        == if other_word == word and other_row == row {
+          peaks
+        } else {
+          cell(old found, row_count, other_word, other_row)
+        }
+    }
+  } by {
+    unfold cell(found, row_count, other_word, other_row)
+    unfold cell(old found, row_count, other_word, other_row)
+  }
+
+  found[word * row_count + row] = peaks
 }
 
 // Gives each lane of the first row its own levels. `last` holds the levels before them.

@@ -121,3 +121,100 @@ proof fn history_gives_peaks(trigger: Trigger, probe: Probe) {
   history_moves_on(history, armed, probe.track, probe.at + word_size)
   bits_are_reversed(history, with_sign_of(history, armed))
 }
+
+// The rest of this file says how far a tier has got. In each, self is the Finders before it ran.
+
+spec fn Probe.is_found_from(
+  self,
+  first_word: Int,
+  found: [Words],
+  row_count: Int,
+  row: Int,
+  words: Int,
+) -> Bool {
+  every word in first_word..first_word + words {
+    @after((word - first_word) * word_size).has_peaks(cell(found, row_count, word, row)[@lane])
+  }
+}
+
+// Whether only these rows have changed, and only from this word on.
+spec fn is_same_outside(
+  found: [Words],
+  before: [Words],
+  row_count: Int,
+  first_word: Int,
+  from: Int,
+  to: Int,
+) -> Bool {
+  every word: Size {
+    every row in 0..row_count {
+      word >= first_word and from <= row < to
+        or cell(found, row_count, word, row) == cell(before, row_count, word, row)
+    }
+  }
+}
+
+// Whether the source has the probe's smoothed signal.
+spec fn Finders.feeds(self, probe: Probe, source: Source, changes: [i16]) -> Bool {
+  if source is :kept {
+    probe.is_smoothed_in(@kept, changes.size)
+  } else {
+    @smoother.follows(probe) and probe.reads(changes)
+  }
+}
+
+spec fn Finders.can_run(self, probe: Probe, row: Int, source: Source, changes: [i16]) -> Bool {
+  0 <= row < @triggers.size
+    and @triggers[row].follows(probe)
+    and (has_shortcuts(probe.track.settings) or not @takes_shortcuts)
+    and @feeds(probe, source, changes)
+}
+
+spec fn Finders.is_smoothed_by(
+  self,
+  smoother: Smoother,
+  kept: [Row],
+  source: Source,
+  changes: [i16],
+  count: Int,
+) -> Bool {
+  if source is :kept { return smoother == @smoother and kept == @kept }
+  count >= 0 and smoother.lag_share == @smoother.lag_share and every probe: Probe {
+    if @feeds(probe, source, changes) {
+      smoother.follows(probe.after(count))
+        and (source is :smoother or probe.is_smoothed_in(kept, count))
+    }
+  }
+}
+
+spec fn Finders.is_followed_by(
+  self,
+  trigger: Trigger,
+  row: Int,
+  source: Source,
+  changes: [i16],
+  count: Int,
+) -> Bool {
+  count >= 0
+    and 0 <= row < @triggers.size
+    and trigger.has_settings_of(@triggers[row])
+    and every probe: Probe {
+      if @can_run(probe, row, source, changes) { trigger.follows(probe.after(count)) }
+    }
+}
+
+spec fn Finders.has_written(
+  self,
+  found: [Words],
+  first_word: Int,
+  row: Int,
+  source: Source,
+  changes: [i16],
+  words: Int,
+) -> Bool {
+  every probe: Probe {
+    if @can_run(probe, row, source, changes) {
+      probe.is_found_from(first_word, found, @triggers.size, row, words)
+    }
+  }
+}
