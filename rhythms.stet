@@ -6,11 +6,13 @@
 //
 // The arithmetic uses wrapping operators, since a guard would stop it from being a single
 // instruction. Nothing does wrap: a block's counts fit in 16 bits, and so do differences of Pauses.
+part proofs/layers
+
 import masks
 import cpu/simd512
 import ./block { Block, block_size, block_words }
 import ./detector { Settings, long_pause }
-import ./peaks { Row, Words, lane_count, row_of, share_of, widened, word_size }
+import ./peaks { Lane, Row, Words, cell, lane_count, row_of, share_of, widened, word_size }
 
 // How one detector did on some recordings.
 pub data Score { counted: Int = 0, matched: Int = 0 }
@@ -31,37 +33,81 @@ pub fn Layers.new(sample_count: Size) -> Layers {
 // Takes each lane's peaks from the finder that it names in this row, and returns the number of
 // layers.
 simd fn Layers.fill(edit self, found: [Words], row_count: Size, row: Size, finders: Words) -> Size {
+  require row < row_count, found.size / row_count <= block_words
+  claim result <= min(@peaks.size, @starts.size)
+  claim every k in 0..lane_count {
+    visit_peaks(words_of(found, row_count, row, finders[k]), @peaks[..result], @starts[..result], k)
+  } by {
+    layers_visit_peaks(
+      words_of(found, row_count, row, finders[k]),
+      @peaks[..result],
+      @starts[..result],
+      k,
+    )
+  }
+
   simd512.enable()
   edit peaks = @peaks[..]
   edit starts = @starts[..peaks.size]
   var count: Size = 0
+  spec heard = range_list(0, lane_count).map(k => words_of(found, row_count, row, finders[k]))
   for word in 0..found.size / row_count {
+    invariant count <= peaks.size and (count == 0 or starts[count - 1] < word * word_size)
+    invariant every k in 0..lane_count { are_layered(word, heard[k], peaks, starts, k, count) }
+
     in_row = found[word * row_count + row]
+    proof unfold cell(found, row_count, word, row)
     var all = [u16(0); lane_count], rest = [u16(0); lane_count]
     for k in 0..lane_count { all[k] = in_row[k] }
     for k in 0..lane_count { rest[k] = all[Int(finders[k] % lane_count)] }
+    prove every k in 0..lane_count { rest[k] == heard[k][word] }
 
     // Most words have two layers at most. These are always stored, and overwritten if they're
     // empty.
     for _ in 0..2 {
-      peaks[count] = rest
-      starts[count] = u16.wrap(word * word_size)
-      count += Int(has_any(rest))
-      for k in 0..lane_count { rest[k] &= rest[k] -% 1 }
+      invariant is_partway(word, heard, peaks, starts, rest, count)
+
+      is_kept = has_any(rest)
+      add_layer(edit peaks, edit starts, edit rest, count, word, proof_only(heard))
+      count += Int(is_kept)
     }
 
     while has_any(rest) {
-      peaks[count] = rest
-      starts[count] = u16.wrap(word * word_size)
+      invariant is_partway(word, heard, peaks, starts, rest, count)
+
+      add_layer(edit peaks, edit starts, edit rest, count, word, proof_only(heard))
       count += 1
-      for k in 0..lane_count { rest[k] &= rest[k] -% 1 }
     }
   }
 
   count
 }
 
-inline fn has_any(words: Words) -> Bool { masks.bitmask_x32(k => words[k] != 0) != 0 }
+// Stores what's left of a word, and then takes each lane's first peak out of it.
+inline fn add_layer(
+  edit peaks: [Words],
+  edit starts: [u16],
+  edit rest: Words,
+  at: Size,
+  word: Size,
+  heard: ProofOnly<List<List<u16>>>,
+) {
+  proved require word < block_words and is_partway(word, heard, peaks, starts, rest, at)
+  claim is_partway(word, heard, peaks, starts, rest, at + 1)
+  claim has_any(old rest) or is_partway(word, heard, peaks, starts, rest, at)
+
+  peaks[at] = rest
+  starts[at] = u16.wrap(word * word_size)
+  for k in 0..lane_count { rest[k] &= rest[k] -% 1 }
+  prove every k in 0..lane_count { rest[k] == without_lowest((old rest)[k]) }
+  prove every k in 0..lane_count { are_layered(word, heard[k], peaks, starts, k, at) }
+}
+
+inline fn has_any(words: Words) -> Bool {
+  claim result or every k in 0..lane_count { words[k] == 0 }
+
+  masks.bitmask_x32(k => words[k] != 0) != 0
+}
 
 pub type Rhythms {
   lanes_used: Size,
