@@ -7,9 +7,10 @@ import parallel
 import ./block { Block, block_words }
 import ./detector { Settings }
 import ./matching
+import ./owners { Marks }
 import ./peaks { Finders, Words, lane_count, tier_size, word_size }
 import ./recording { Recording, Span, samples_in }
-import ./rhythms { Layers, Rhythms, Score }
+import ./rhythms { Layers, Place, Rhythms, Score }
 
 // Returns each candidate's total score on the recordings. A new detector starts on each recording.
 pub fn score(candidates: [Settings], recordings: [Recording], tolerance: Span) -> List<Score> {
@@ -150,6 +151,14 @@ fn play(team: [Crew], recording: Recording, tolerance: Span) -> List<Score> {
   var crews = copy team, block = Block.new(), layers = Layers.new(recording.samples.size)
   most_rows = team.map(crew => crew.finders.row_count()).max() else 0
   var scratch = List<Words>.filled(most_rows * block_words, [0; lane_count])
+  var place: ProofOnly<Place> = proof_only(
+    Place {
+      samples: recording.samples,
+      marks: Marks { positions: recording.marks, reach },
+      start: 0,
+      marks_behind: 0,
+    }
+  )
   while block.advance(recording, reach) {
     words = block.size.ceil_div(word_size)
     for edit crew in crews {
@@ -160,11 +169,13 @@ fn play(team: [Crew], recording: Recording, tolerance: Span) -> List<Score> {
         keep_first(edit found[found.size - rows..], block.size % word_size)
       }
 
-      for edit row in crew.rhythms { row.read(block, found, rows, edit layers) }
+      for edit row in crew.rhythms { row.read(block, found, rows, edit layers, place) }
     }
+
+    place = proof_only(place.next(block.marks_passed))
   }
 
-  crews.flat_map(crew => crew.rhythms.flat_map(row => row.scores()))
+  crews.flat_map(crew => crew.rhythms.flat_map(row => row.scores(place)))
 }
 
 // A recording may end partway through a word.

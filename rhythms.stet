@@ -5,13 +5,15 @@
 // ends.
 //
 // The arithmetic uses wrapping operators, since a guard would stop it from being a single
-// instruction. Nothing does wrap: a block's counts fit in 16 bits, and so do differences of Pauses.
-part proofs/layers
+// instruction. A block's counts fit in 16 bits, and so do differences of Pauses, which the proofs
+// check.
+part proofs/layers, proofs/rhythms
 
 import masks
 import cpu/simd512
-import ./block { Block, block_size, block_words }
-import ./detector { Settings, long_pause }
+import ./block { Block, block_size, block_words, is_owner }
+import ./detector { Sample, Settings, Track, long_pause }
+import ./owners { Marks }
 import ./peaks { Lane, Row, Words, cell, lane_count, row_of, share_of, widened, word_size }
 
 // How one detector did on some recordings.
@@ -109,125 +111,383 @@ inline fn has_any(words: Words) -> Bool {
   masks.bitmask_x32(k => words[k] != 0) != 0
 }
 
-pub type Rhythms {
-  lanes_used: Size,
-  // The row of peak finders that these lanes listen to, and each one's finder in it.
-  row: Size,
-  finders: Words,
-  min_gap: Row,
-  max_gap: Row,
-  gap_tolerance: Row,
-  steps_to_confirm: Row,
-  // From the start of the next block.
+// A recording, and how many of its samples and marks are behind the block that's to be read.
+pub spec data Place { samples: List<Sample>, marks: Marks, start: Int, marks_behind: Int }
+
+pub spec fn Place.track(self, settings: Settings) -> Track { Track { settings, samples: @samples } }
+
+pub spec fn Place.next(self, marks_passed: Int) -> Place {
+  Place { ..self, start: @start + block_size, marks_behind: @marks_behind + marks_passed }
+}
+
+pub spec fn Place.is_start_of(self, block: Block) -> Bool {
+  @start == block.end - block.size
+    and @start >= 0
+    and block.end == min(@start + block_size, @samples.size)
+    and @marks_behind == block.first_mark - block.marks_passed
+    and @marks_behind >= 0
+    and block.has_owners(@marks)
+}
+
+// Each lane's rhythm rules.
+type Rules { min_gap: Row, max_gap: Row, gap_tolerance: Row, steps_to_confirm: Row }
+
+// One lane's rhythm, partway through a block.
+type Pace {
+  // From the start of the block.
+  last_peak: i16,
+  last_gap: i16,
+  // How far the next gap may be from that one.
+  leeway: i16,
+  // The steps and matches of the latest run that haven't been added up.
+  run: i16,
+  run_matches: i16,
+  // The last mark that was matched, with the latest run and without it.
+  last_mark: i16,
+  sure_mark: i16,
+  // The steps and matches of the runs that have ended in this block.
+  counted: i16,
+  matched: i16,
+}
+
+// A Pace for each lane, with each field in a row of its own.
+type Paces {
   last_peak: Row = [-long_pause; lane_count],
   last_gap: Row = [0; lane_count],
-  // How far the next gap may be from that one.
   leeway: Row = [long_pause; lane_count],
-  // The steps and matches of the latest run that haven't been added up.
   run: Row = [0; lane_count],
   run_matches: Row = [0; lane_count],
-  // The last mark that was matched, with the latest run and without it.
   last_mark: Row = [0; lane_count],
-  last_sure_mark: Row = [0; lane_count],
+  sure_mark: Row = [0; lane_count],
+  counted: Row = [0; lane_count],
+  matched: Row = [0; lane_count],
+}
+
+inline fn Paces.lane(self, k: Lane) -> Pace {
+  Pace {
+    last_peak: @last_peak[k],
+    last_gap: @last_gap[k],
+    leeway: @leeway[k],
+    run: @run[k],
+    run_matches: @run_matches[k],
+    last_mark: @last_mark[k],
+    sure_mark: @sure_mark[k],
+    counted: @counted[k],
+    matched: @matched[k],
+  }
+}
+
+inline fn Paces.set_lane(edit self, k: Lane, pace: Pace) {
+  claim every j in 0..lane_count {
+    @lane(j) == if j == k { pace } else { (old self).lane(j) }
+  }
+
+  @last_peak[k] = pace.last_peak
+  @last_gap[k] = pace.last_gap
+  @leeway[k] = pace.leeway
+  @run[k] = pace.run
+  @run_matches[k] = pace.run_matches
+  @last_mark[k] = pace.last_mark
+  @sure_mark[k] = pace.sure_mark
+  @counted[k] = pace.counted
+  @matched[k] = pace.matched
+}
+
+inline fn Pace.is_on_beat(self, rules: Rules, k: Lane, gap: i16) -> Bool {
+  is_steady = i16.wrap((gap -% @last_gap).abs()) <= @leeway
+  (gap >= rules.min_gap[k]) & (gap <= rules.max_gap[k]) & is_steady
+}
+
+// Takes the lane's next peak, if this layer has one for it, and the mark that it belongs to.
+inline fn Pace.after(self, rules: Rules, k: Lane, is_peak: Bool, at: i16, owner: i16) -> Pace {
+  gap = at.saturating_sub(@last_peak)
+  breaks = is_peak & (not @is_on_beat(rules, k, gap))
+  leeway = if is_peak { share_of(gap, rules.gap_tolerance[k]) } else { @leeway }
+
+  // A run that ends unconfirmed gives back the mark that it had matched.
+  is_kept = breaks & (@run >= rules.steps_to_confirm[k])
+  sure_mark = if is_kept { @last_mark } else { @sure_mark }
+  last_mark = if breaks { sure_mark } else { @last_mark }
+  run = if breaks { 0 } else { @run }
+  run_matches = if breaks { 0 } else { @run_matches }
+  is_match = is_peak & (owner > last_mark)
+  Pace {
+    last_peak: if is_peak { at } else { @last_peak },
+    last_gap: if is_peak { gap } else { @last_gap },
+    leeway: if breaks { long_pause } else { leeway },
+    run: if is_peak { run +% 1 } else { run },
+    run_matches: if is_match { run_matches +% 1 } else { run_matches },
+    last_mark: if is_peak { max(owner, last_mark) } else { last_mark },
+    sure_mark,
+    counted: if is_kept { @counted +% @run } else { @counted },
+    matched: if is_kept { @matched +% @run_matches } else { @matched },
+  }
+}
+
+// Returns the Pace for the next block, and this block's steps and matches. A confirmed run is added
+// up now, apart from the steps that show that it's confirmed.
+inline fn Pace.carried_over(self, needed: i16, marks_passed: i16) -> (Pace, i16, i16) {
+  is_confirmed = @run >= needed
+  next = Pace {
+    ..self,
+    last_peak: @last_peak.saturating_sub(block_size),
+    run: min(@run, needed),
+    run_matches: if is_confirmed { 0 } else { @run_matches },
+    last_mark: max(@last_mark -% marks_passed, 0),
+    sure_mark: max(@sure_mark -% marks_passed, 0),
+    counted: 0,
+    matched: 0,
+  }
+
+  (
+    next,
+    @counted +% @run -% next.run,
+    if is_confirmed { @matched +% @run_matches } else { @matched },
+  )
+}
+
+pub type Rhythms {
+  // The settings of the lanes that are used.
+  pub readonly lanes: ProofOnly<List<Settings>>,
+  lanes_used: Size,
+  // The row of peak finders that these lanes listen to, and each one's finder in it.
+  pub readonly row: Size,
+  pub readonly finders: Words,
+  rules: Rules,
+  paces: Paces = Paces {},
   counted: [Int; lane_count] = [0; lane_count],
   matched: [Int; lane_count] = [0; lane_count],
 }
 
+// Whether every lane has what its plain detector has, at this place in a recording.
+pub spec fn Rhythms.are_at(self, place: Place) -> Bool {
+  opaque
+
+  @lanes_used == @lanes.size and @lanes.size <= lane_count and every k, settings in @lanes {
+    @rules.are_for(k, settings)
+      and @paces.lane(k).is_settled(settings)
+      and @paces.lane(k).follows(settings, place, 0, @counted[k], @matched[k])
+  }
+}
+
+// Whether the finder that each lane listens to has found its plain detector's peaks in this block.
+pub spec fn Rhythms.can_hear(self, found: [Words], row_count: Int, place: Place) -> Bool {
+  row_count > 0 and @lanes.size <= lane_count and every k, settings in @lanes {
+    are_peaks(words_of(found, row_count, @row, @finders[k]), settings, place)
+  }
+}
+
 // Takes each lane's settings, and the lane of this row that has its finder.
 pub fn Rhythms.new(row: Size, listeners: [(Settings, u16)]) -> Rhythms {
+  claim result.row == row and result.lanes == listeners.map(listener => listener.0)
+  claim listeners.size <= lane_count
+    and every k, listener in listeners { result.finders[k] == listener.1 }
+  claim every place: Place {
+    if place.start == 0 and place.marks_behind == 0 { result.are_at(place) }
+  } by {
+    unfold result.are_at(place)
+    prove every settings in result.lanes { Paces {}.lane(0).follows(settings, place, 0, 0, 0) } by {
+      pace_starts(settings, place)
+    }
+  }
+
   lanes = listeners.map(listener => listener.0)
   var finders = [listeners[0].1; lane_count]
   for k, listener in listeners { finders[k] = listener.1 }
-  Rhythms {
-    lanes_used: lanes.size,
-    row,
-    finders,
+  rules = Rules {
     min_gap: row_of(lanes, lane => lane.min_gap),
     max_gap: row_of(lanes, lane => lane.max_gap),
     gap_tolerance: row_of(lanes, lane => widened(lane.gap_tolerance)),
     steps_to_confirm: row_of(lanes, lane => lane.steps_to_confirm),
   }
+
+  Rhythms { lanes: proof_only(lanes), lanes_used: lanes.size, row, finders, rules }
 }
 
 // Takes the block's peaks as `Finders.find` writes them. `layers` is scratch space.
-pub fn Rhythms.read(edit self, block: Block, found: [Words], row_count: Size, edit layers: Layers) {
+pub fn Rhythms.read(
+  edit self,
+  block: Block,
+  found: [Words],
+  row_count: Size,
+  edit layers: Layers,
+  place: ProofOnly<Place>,
+) {
+  proved require @are_at(place) and place.is_start_of(block) and @can_hear(found, row_count, place)
+  claim @are_at(place.next(block.marks_passed))
+  claim (@lanes, @row, @finders) == old (@lanes, @row, @finders)
+
   count = layers.fill(found, row_count, @row, @finders)
-  @follow(block, layers.peaks[..count], layers.starts[..count])
+  heard: ProofOnly<List<List<u16>>> =
+    proof_only(range_list(0, lane_count).map(k => words_of(found, row_count, @row, @finders[k])))
+  @follow(block, layers.peaks[..count], layers.starts[..count], place, heard)
 }
 
-simd fn Rhythms.follow(edit self, block: Block, layers: [Words], starts: [u16]) {
+simd fn Rhythms.follow(
+  edit self,
+  block: Block,
+  layers: [Words],
+  starts: [u16],
+  place: ProofOnly<Place>,
+  heard: ProofOnly<List<List<u16>>>,
+) {
   require starts.size == layers.size
+  proved require @are_at(place)
+    and place.is_start_of(block)
+    and @lanes.size <= min(heard.size, lane_count)
+  proved require every k, settings in @lanes {
+    visit_peaks(heard[k], layers, starts, k) and are_peaks(heard[k], settings, place)
+  }
+
+  claim @are_at(place.next(block.marks_passed)) by {
+    unfold @are_at(place.next(block.marks_passed))
+  }
+
+  claim (@lanes, @row, @finders) == old (@lanes, @row, @finders)
 
   // Local rows stay in registers.
   simd512.enable()
-  var min_gap = copy @min_gap
-  var max_gap = copy @max_gap
-  var tolerance = copy @gap_tolerance
-  var needed = copy @steps_to_confirm
-  var last_peak = copy @last_peak, last_gap = copy @last_gap, leeway = copy @leeway
-  var run = copy @run
-  var run_matches = copy @run_matches
-  var last_mark = copy @last_mark
-  var sure_mark = copy @last_sure_mark
-  var counted = [i16(0); lane_count], matched = [i16(0); lane_count]
+  var rules = copy @rules, paces = copy @paces
+  proof unfold @are_at(place)
+  prove every k in 0..lane_count { reached(layers, starts, k, 0) == 0 } by {
+    unfold reached(layers, starts, k, 0)
+  }
+
   for i, layer in layers {
+    invariant every k, settings in @lanes {
+      paces.lane(k)
+        .follows(settings, place, reached(layers, starts, k, i), @counted[k], @matched[k])
+    }
+
     start = Int(starts[i])
     nearby = block.owners[start..start + lane_count]
     var owners = [i16(0); lane_count]
     for at in 0..lane_count { owners[at] = nearby[at] }
-    for k in 0..lane_count {
-      (is_peak, offset) = (layer[k] != 0, i16(layer[k].trailing_zeros()))
-      at = i16(start) + offset
-      gap = at.saturating_sub(last_peak[k])
-      is_steady = i16.wrap((gap -% last_gap[k]).abs()) <= leeway[k]
-      is_on_beat = (gap >= min_gap[k]) & (gap <= max_gap[k]) & is_steady
-      breaks = is_peak & (not is_on_beat)
-      last_peak[k] = if is_peak { at } else { last_peak[k] }
-      last_gap[k] = if is_peak { gap } else { last_gap[k] }
-      leeway[k] = if is_peak { share_of(gap, tolerance[k]) } else { leeway[k] }
-      leeway[k] = if breaks { long_pause } else { leeway[k] }
-
-      // A run that ends unconfirmed gives back the mark that it had matched.
-      is_kept = breaks & (run[k] >= needed[k])
-      counted[k] = if is_kept { counted[k] +% run[k] } else { counted[k] }
-      matched[k] = if is_kept { matched[k] +% run_matches[k] } else { matched[k] }
-      sure_mark[k] = if is_kept { last_mark[k] } else { sure_mark[k] }
-      last_mark[k] = if breaks { sure_mark[k] } else { last_mark[k] }
-      run[k] = if breaks { 0 } else { run[k] }
-      run_matches[k] = if breaks { 0 } else { run_matches[k] }
-
-      owner = owners[Int(offset)]
-      is_match = is_peak & (owner > last_mark[k])
-      run[k] = if is_peak { run[k] +% 1 } else { run[k] }
-      run_matches[k] = if is_match { run_matches[k] +% 1 } else { run_matches[k] }
-      last_mark[k] = if is_peak { max(owner, last_mark[k]) } else { last_mark[k] }
+    spec before = paces
+    paces.read(rules, layer, i16(start), owners)
+    prove every k, settings in @lanes {
+      paces.lane(k)
+        .follows(settings, place, reached(layers, starts, k, i + 1), @counted[k], @matched[k])
+    } by {
+      layer_is_followed(
+        before.lane(k),
+        rules,
+        k,
+        settings,
+        place,
+        block,
+        heard[k],
+        layers,
+        starts,
+        i,
+        owners[layer[k].trailing_zeros()],
+        @counted[k],
+        @matched[k],
+      )
     }
   }
 
-  // A confirmed run is added up now, apart from the steps that show that it's confirmed.
+  prove every k, settings in @lanes {
+    paces.lane(k).follows(settings, place, block_size, @counted[k], @matched[k])
+  } by {
+    pace_waits(
+      paces.lane(k),
+      settings,
+      place,
+      reached(layers, starts, k, layers.size),
+      block_size,
+      @counted[k],
+      @matched[k],
+    )
+  }
+
+  var counted = [i16(0); lane_count], matched = [i16(0); lane_count]
   for k in 0..lane_count {
-    is_confirmed = run[k] >= needed[k]
-    @run[k] = min(run[k], needed[k])
-    @run_matches[k] = if is_confirmed { 0 } else { run_matches[k] }
-    counted[k] = counted[k] +% run[k] -% min(run[k], needed[k])
-    matched[k] = if is_confirmed { matched[k] +% run_matches[k] } else { matched[k] }
-    @last_peak[k] = last_peak[k].saturating_sub(block_size)
-    @last_gap[k] = last_gap[k]
-    @leeway[k] = leeway[k]
-    @last_mark[k] = max(last_mark[k] -% block.marks_passed, 0)
-    @last_sure_mark[k] = max(sure_mark[k] -% block.marks_passed, 0)
+    invariant every j in 0..k {
+      (@paces.lane(j), counted[j], matched[j])
+        == paces.lane(j).carried_over(rules.steps_to_confirm[j], block.marks_passed)
+    }
+
+    (next, steps, matches) =
+      paces.lane(k).carried_over(rules.steps_to_confirm[k], block.marks_passed)
+    @paces.set_lane(k, next)
+    (counted[k], matched[k]) = (steps, matches)
   }
 
   for k in 0..lane_count {
     @counted[k] += counted[k]
     @matched[k] += matched[k]
   }
+
+  prove every k in 0..lane_count {
+    @counted[k] == (old self).counted[k] + counted[k]
+      and @matched[k] == (old self).matched[k] + matched[k]
+  }
+
+  prove every k, settings in @lanes {
+    @paces.lane(k).is_settled(settings)
+      and @paces.lane(k)
+        .follows(settings, place.next(block.marks_passed), 0, @counted[k], @matched[k])
+  } by {
+    pace_carries_over(
+      paces.lane(k),
+      rules.steps_to_confirm[k],
+      block.marks_passed,
+      settings,
+      place,
+      (old self).counted[k],
+      (old self).matched[k],
+    )
+  }
+}
+
+// Takes a layer, where its word starts, and the owners of the samples from there on.
+inline fn Paces.read(edit self, rules: Rules, layer: Words, start: i16, owners: Row) {
+  require 0 <= start <= block_size
+  claim every k in 0..lane_count {
+    @lane(k) == (old self).lane(k).after_layer(rules, k, layer[k], start, owners)
+  }
+
+  for k in 0..lane_count {
+    invariant every j in 0..lane_count {
+      @lane(j)
+        == if j < k {
+          (old self).lane(j).after_layer(rules, j, layer[j], start, owners)
+        } else {
+          (old self).lane(j)
+        }
+    }
+
+    @set_lane(k, @lane(k).after_layer(rules, k, layer[k], start, owners))
+  }
+}
+
+inline fn Pace.after_layer(
+  self,
+  rules: Rules,
+  k: Lane,
+  bits: u16,
+  start: i16,
+  owners: Row,
+) -> Pace {
+  offset = i16(bits.trailing_zeros())
+  @after(rules, k, bits != 0, start +% offset, owners[Int(offset)])
 }
 
 // Returns each lane's score on the blocks that have been read.
-pub fn Rhythms.scores(self) -> List<Score> {
+pub fn Rhythms.scores(self, place: ProofOnly<Place>) -> List<Score> {
+  proved require @are_at(place) and place.start >= place.samples.size
+  claim result.size == @lanes.size by { unfold @are_at(place) }
+  claim every k, settings in @lanes {
+    steps = settings.steps_in(place.samples)
+    result[k].counted == steps.size and result[k].matched == place.marks.matches(steps)
+  } by {
+    unfold @are_at(place)
+    pace_has_score(@paces.lane(k), settings, place, @counted[k], @matched[k])
+  }
+
   List.filled_by(@lanes_used, k => {
-    confirming = if @run[k] == @steps_to_confirm[k] { @run[k] } else { 0 }
+    confirming = if @paces.run[k] == @rules.steps_to_confirm[k] { @paces.run[k] } else { 0 }
     Score { counted: @counted[k] + confirming, matched: @matched[k] }
   })
 }

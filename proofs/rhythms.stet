@@ -1,0 +1,220 @@
+// Why a lane's 16-bit rhythm counts and matches the plain detector's steps.
+part of rhythms
+
+spec fn Rules.are_for(self, k: Lane, settings: Settings) -> Bool {
+  @min_gap[k] == settings.min_gap
+    and @max_gap[k] == settings.max_gap
+    and @gap_tolerance[k] == settings.gap_tolerance * 128
+    and @steps_to_confirm[k] == settings.steps_to_confirm
+}
+
+// Whether a lane agrees with the plain detector `at` samples into a block, if it had added up this
+// many steps and matches before the block.
+spec fn Pace.follows(
+  self,
+  settings: Settings,
+  place: Place,
+  at: Int,
+  counted: Int,
+  matched: Int,
+) -> Bool {
+  opaque
+
+  beat = place.track(settings).beat(place.start + at)
+  (all, marks) = (beat.steps + beat.held, place.marks)
+  leeway = if beat.last_gap == 0 {
+    long_pause
+  } else {
+    (beat.last_gap * settings.gap_tolerance + 128) >> 8
+  }
+
+  is_timed = @last_peak == max(beat.last_peak - place.start, -32_768)
+    and @last_gap >= 0
+    and (beat.last_gap == 0 or @last_gap == beat.last_gap)
+    and @leeway == leeway
+  is_counted = min(@run, settings.steps_to_confirm) == beat.run
+    and counted + @counted + @run == all.size
+    and matched + @matched + @run_matches == marks.matches(all)
+    and @last_mark == max(marks.last_owner(all) - place.marks_behind, 0)
+  can_drop_run = matched + @matched == marks.matches(beat.steps)
+    and @sure_mark == max(marks.last_owner(beat.steps) - place.marks_behind, 0)
+  is_small = 0 <= @run_matches <= @run and 0 <= @matched <= @counted and @counted + @run <= 255 + at
+  is_timed and is_counted and is_small and (beat.run == settings.steps_to_confirm or can_drop_run)
+}
+
+// Between blocks, a confirmed run has been added up, apart from the steps that confirmed it.
+spec fn Pace.is_settled(self, settings: Settings) -> Bool {
+  @counted == 0
+    and @matched == 0
+    and @run <= settings.steps_to_confirm
+    and (@run < settings.steps_to_confirm or @run_matches == 0)
+}
+
+proof fn one_more_step(marks: Marks, steps: [Int], at: Int) {
+  claim marks.last_owner(steps + [at]) == max(marks.last_owner(steps), marks.owner(at))
+  claim marks.matches(steps + [at])
+    == marks.matches(steps) + if marks.owner(at) > marks.last_owner(steps) { 1 } else { 0 }
+
+  unfold marks.last_owner(steps + [at])
+  unfold marks.matches(steps + [at])
+}
+
+proof fn pace_starts(settings: Settings, place: Place) {
+  require place.start == 0, place.marks_behind == 0
+  claim Paces {}.lane(0).follows(settings, place, 0, 0, 0)
+
+  unfold Paces {}.lane(0).follows(settings, place, 0, 0, 0)
+  unfold place.track(settings).beat(0)
+  unfold place.marks.matches([])
+}
+
+proof fn pace_waits(
+  pace: Pace,
+  settings: Settings,
+  place: Place,
+  from: Int,
+  to: Int,
+  counted: Int,
+  matched: Int,
+) {
+  require pace.follows(settings, place, from, counted, matched), 0 <= from <= to, place.start >= 0
+  require every at in place.start + from..place.start + to {
+    not place.track(settings).has_peak(at)
+  }
+
+  claim pace.follows(settings, place, to, counted, matched)
+
+  detector.beat_waits_for_a_peak(place.track(settings), place.start + from, place.start + to)
+  unfold pace.follows(settings, place, from, counted, matched)
+  unfold pace.follows(settings, place, to, counted, matched)
+}
+
+proof fn pace_takes_peak(
+  pace: Pace,
+  rules: Rules,
+  k: Lane,
+  settings: Settings,
+  place: Place,
+  at: i16,
+  owner: i16,
+  counted: Int,
+  matched: Int,
+) {
+  require pace.follows(settings, place, at, counted, matched), rules.are_for(k, settings)
+  require 0 <= at < block_size,
+    place.start >= 0,
+    place.marks_behind >= 0,
+    place.track(settings).has_peak(place.start + at)
+  require is_owner(owner, place.marks.owner(place.start + at), place.marks_behind)
+
+  spec next = pace.after(rules, k, true, at, owner)
+  claim next.follows(settings, place, at + 1, counted, matched)
+
+  (track, peak) = (place.track(settings), place.start + at)
+  unfold pace.follows(settings, place, at, counted, matched)
+  unfold next.follows(settings, place, at + 1, counted, matched)
+  unfold track.beat(peak + 1)
+  (before, after) = (track.beat(peak), track.beat(peak + 1))
+  gap = min(peak - before.last_peak, long_pause)
+  prove at.saturating_sub(pace.last_peak) == gap
+  prove share_of(i16(gap), rules.gap_tolerance[k]) == (gap * settings.gap_tolerance + 128) >> 8
+  prove pace.is_on_beat(rules, k, i16(gap)) == before.is_kept_by(settings, peak)
+  one_more_step(place.marks, before.steps, peak)
+  one_more_step(place.marks, before.steps + before.held, peak)
+  if before.is_kept_by(settings, peak) {
+    prove after.steps + after.held == before.steps + before.held + [peak]
+  } else {
+    prove after.steps + after.held == before.steps + [peak]
+  }
+}
+
+proof fn pace_carries_over(
+  pace: Pace,
+  needed: i16,
+  marks_passed: i16,
+  settings: Settings,
+  place: Place,
+  counted: Int,
+  matched: Int,
+) {
+  require pace.follows(settings, place, block_size, counted, matched)
+  require needed == settings.steps_to_confirm, marks_passed >= 0
+
+  spec carried = pace.carried_over(needed, marks_passed)
+  claim carried.0.follows(
+    settings,
+    place.next(marks_passed),
+    0,
+    counted + carried.1,
+    matched + carried.2,
+  )
+  claim carried.0.is_settled(settings)
+
+  unfold pace.follows(settings, place, block_size, counted, matched)
+  unfold carried.0.follows(
+    settings,
+    place.next(marks_passed),
+    0,
+    counted + carried.1,
+    matched + carried.2,
+  )
+}
+
+proof fn pace_has_score(pace: Pace, settings: Settings, place: Place, counted: Int, matched: Int) {
+  require pace.follows(settings, place, 0, counted, matched), pace.is_settled(settings)
+  require place.start >= place.samples.size
+
+  spec steps = settings.steps_in(place.samples)
+  claim steps.size == counted + if pace.run == settings.steps_to_confirm { pace.run } else { 0 }
+  claim place.marks.matches(steps) == matched
+
+  unfold pace.follows(settings, place, 0, counted, matched)
+  detector.beat_waits_for_a_peak(place.track(settings), place.samples.size, place.start)
+}
+
+// Whether these words have the plain detector's peaks in the block, and nothing else.
+spec fn are_peaks(words: [u16], settings: Settings, place: Place) -> Bool {
+  words.size <= block_words and every at in place.start..place.start + block_size {
+    place.track(settings).has_peak(at) == has_peak_at(words, at - place.start)
+  }
+}
+
+// One layer moves a lane from where the earlier layers left it to where this one does.
+proof fn layer_is_followed(
+  pace: Pace,
+  rules: Rules,
+  k: Lane,
+  settings: Settings,
+  place: Place,
+  block: Block,
+  words: [u16],
+  layers: [Words],
+  starts: [u16],
+  i: Int,
+  owner: i16,
+  counted: Int,
+  matched: Int,
+) {
+  require visit_peaks(words, layers, starts, k),
+    0 <= i < layers.size,
+    are_peaks(words, settings, place)
+  require rules.are_for(k, settings), place.is_start_of(block)
+
+  spec (from, at) = (reached(layers, starts, k, i), Int(starts[i]) + layers[i][k].trailing_zeros())
+
+  require at < block.owners.size, owner == block.owners[at]
+  require pace.follows(settings, place, from, counted, matched)
+
+  claim pace.after(rules, k, layers[i][k] != 0, i16(at), owner)
+    .follows(settings, place, reached(layers, starts, k, i + 1), counted, matched)
+
+  unfold reached(layers, starts, k, i + 1)
+  if layers[i][k] == 0 {
+    prove pace.after(rules, k, false, i16(at), owner) == pace
+    return
+  }
+
+  prove is_next_peak(words, from, at) and place.track(settings).has_peak(place.start + at)
+  pace_waits(pace, settings, place, from, at, counted, matched)
+  pace_takes_peak(pace, rules, k, settings, place, i16(at), owner, counted, matched)
+}
