@@ -1,5 +1,5 @@
 // The work on a recording that's the same for every lane, done for a block of samples at a time.
-import ./detector { level_at, resting_level }
+import ./detector { Sample, level_at, resting_level }
 import ./levels
 import ./matching { territory_end }
 import ./owners { Marks }
@@ -44,10 +44,10 @@ spec fn are_behind(count: Int, marks: [Int], reach: Int, at: Int) -> Bool {
     and every i in 0..marks.size { (i < count) == (territory_end(marks, i, reach) <= at) }
 }
 
-pub spec fn Block.has_changes(self, recording: Recording) -> Bool {
+pub spec fn Block.has_changes(self, samples: [Sample]) -> Bool {
   every i in 0..@size {
     at = @end - @size + i
-    @changes[i] == level_at(recording.samples, at) - level_at(recording.samples, at - 1)
+    @changes[i] == level_at(samples, at) - level_at(samples, at - 1)
   }
 }
 
@@ -79,7 +79,7 @@ pub fn Block.advance(edit self, recording: Recording, reach: Size) -> Bool {
   claim if result {
     @size == @end - old @end
       and @first_mark == old @first_mark + @marks_passed
-      and @has_changes(recording)
+      and @has_changes(recording.samples)
       and @has_owners(Marks { positions: recording.marks, reach })
   } else {
     @first_mark == old @first_mark

@@ -21,3 +21,12 @@ pub spec fn errors(settings: Settings, recording: Recording, tolerance: Span) ->
 
   missed(settings, recording, tolerance).size + invented(settings, recording, tolerance).size
 }
+
+// The steps that are counted in some recordings, and how many of them are the true ones.
+pub spec fn counted(settings: Settings, recordings: [Recording]) -> Int {
+  recordings.sum(recording => settings.steps_in(recording.samples).size)
+}
+
+pub spec fn matched(settings: Settings, recordings: [Recording], tolerance: Span) -> Int {
+  recordings.sum(recording => recording.marks.size - missed(settings, recording, tolerance).size)
+}

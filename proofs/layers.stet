@@ -2,7 +2,7 @@
 part of rhythms
 
 // The words of peaks that one lane listens to.
-spec fn words_of(found: [Words], row_count: Int, row: Int, finder: u16) -> [u16] {
+pub spec fn words_of(found: [Words], row_count: Int, row: Int, finder: u16) -> [u16] {
   require row_count > 0
 
   range_list(0, found.size / row_count)
@@ -85,7 +85,7 @@ spec fn is_partway(
     }
 }
 
-spec fn has_peak_at(words: [u16], at: Int) -> Bool {
+pub spec fn has_peak_at(words: [u16], at: Int) -> Bool {
   0 <= at < words.size * word_size and has_bit(words[at / word_size], at % word_size)
 }
 

@@ -173,7 +173,7 @@ proof fn pace_has_score(pace: Pace, settings: Settings, place: Place, counted: I
 }
 
 // Whether these words have the plain detector's peaks in the block, and nothing else.
-spec fn are_peaks(words: [u16], settings: Settings, place: Place) -> Bool {
+pub spec fn are_peaks(words: [u16], settings: Settings, place: Place) -> Bool {
   words.size <= block_words and every at in place.start..place.start + block_size {
     place.track(settings).has_peak(at) == has_peak_at(words, at - place.start)
   }
