@@ -10,24 +10,56 @@ import ./block { Block, block_size, block_words }
 import ./detector { Settings }
 import ./matching
 import ./owners { Marks, matches_are_right }
-import ./peaks { Finders, Probe, Words, cell, lane_count, tier_size, word_size }
+import ./peaks { Finders, Probe, Words, cell, lane_count, share_peaks, tier_size, word_size }
 import ./plain
 import ./recording { Recording, Span, samples_in }
 import ./rhythms { Layers, Place, Rhythms, Score, are_peaks, has_peak_at, words_of }
 
 // Returns each candidate's total score on the recordings. A new detector starts on each recording.
 pub fn score(candidates: [Settings], recordings: [Recording], tolerance: Span) -> List<Score> {
+  claim are_plain(result, candidates, recordings, tolerance)
   tested claim same as plain_score
 
   // The crews of a team share each block, and the teams leave enough jobs for every core.
   crews = crews_for(candidates)
   teams = crews.chunks((crews.size * recordings.size / 16).clamp(1, 8)).list()
+  prove every team in teams {
+    every crew in team { crews.has(crew) }
+  }
+
+  prove every crew in crews {
+    any team in teams { team.has(crew) }
+  }
+
   by_team = parallel.map(teams, team => score_team(team, recordings, tolerance))
   var scores = List.filled(candidates.size, Score {})
   for index, team in teams {
-    for seat, member in team.flat_map(crew => crew.members) {
+    invariant scores.size == candidates.size and every member in 0..candidates.size {
+      if any earlier in teams[..index] { members_of(earlier).has(member) } {
+        is_plain(scores[member], candidates[member], recordings, tolerance)
+      }
+    }
+
+    members = team.flat_map(crew => crew.members)
+    prove every n in 0..team.size + 1 {
+      are_seated(members_of(team[..n]), lanes_of(team[..n]), candidates)
+    }
+
+    prove are_seated(members, lanes_of(team), candidates)
+    for seat, member in members {
+      invariant scores.size == candidates.size and every other in 0..candidates.size {
+        if members[..seat].has(other)
+            or any earlier in teams[..index] { members_of(earlier).has(other) } {
+          is_plain(scores[other], candidates[other], recordings, tolerance)
+        }
+      }
+
       scores[member] = by_team[index][seat]
     }
+  }
+
+  prove every member in 0..candidates.size {
+    any team in teams { members_of(team).has(member) }
   }
 
   scores
@@ -40,10 +72,18 @@ pub spec fn are_plain(
   recordings: [Recording],
   tolerance: Span,
 ) -> Bool {
-  scores.size == candidates.size and every i, settings in candidates {
-    scores[i].counted == plain.counted(settings, recordings)
-      and scores[i].matched == plain.matched(settings, recordings, tolerance)
-  }
+  scores.size == candidates.size
+    and every i, settings in candidates { is_plain(scores[i], settings, recordings, tolerance) }
+}
+
+pub spec fn is_plain(
+  score: Score,
+  settings: Settings,
+  recordings: [Recording],
+  tolerance: Span,
+) -> Bool {
+  score.counted == plain.counted(settings, recordings)
+    and score.matched == plain.matched(settings, recordings, tolerance)
 }
 
 fn plain_score(candidates: [Settings], recordings: [Recording], tolerance: Span) -> List<Score> {
@@ -75,14 +115,38 @@ type Crew { finders: Finders, rhythms: List<Rhythms>, members: List<Size> }
 const crew_size = 2048
 
 fn crews_for(candidates: [Settings]) -> List<Crew> {
+  claim every crew in result {
+    crew.is_ready() and are_seated(crew.members, crew.lanes(), candidates)
+  }
+
+  claim every member in 0..candidates.size {
+    any crew in result { crew.members.has(member) }
+  }
+
   var order = List.filled_by(candidates.size, index => Size(index))
+  prove every member in 0..candidates.size { order[member] == member }
   order.sort_by_int(index => finder_key(candidates[index]))
+  prove every member in 0..candidates.size { order.has(member) }
   finders = order.chunks_by(index => finder_key(candidates[index])).list()
+  prove every listeners in finders { are_alike(listeners, candidates) }
+  prove every member in 0..candidates.size { is_in(member, finders) }
 
   stacks =
     stacks_of(finders.chunks_by(listeners => candidates[listeners[0]].smoothing_weight).list())
+  prove every listeners: List<Size> { is_stacked(listeners, stacks) == finders.has(listeners) }
   var crews = List<Crew>(), start: Size = 0, size = 0
   for index, stack in stacks {
+    invariant start <= index and (index < stacks.size or start == index)
+    invariant every crew in crews {
+      crew.is_ready() and are_seated(crew.members, crew.lanes(), candidates)
+    }
+
+    invariant every member in 0..candidates.size {
+      if any earlier in stacks[..start] { is_in(member, earlier) } {
+        any crew in crews { crew.members.has(member) }
+      }
+    }
+
     size += stack.sum(listeners => listeners.size)
     if index + 1 - start == lane_count or size >= crew_size or index + 1 == stacks.size {
       crews.push(Crew.new(candidates, stacks[start..index + 1]))
@@ -95,12 +159,29 @@ fn crews_for(candidates: [Settings]) -> List<Crew> {
 
 // Cuts up the finders of each smoothing, and returns the stacks with the deepest first.
 fn stacks_of(take by_smoothing: List<Stack>) -> List<Stack> {
+  claim every listeners: List<Size> {
+    is_stacked(listeners, result) == is_stacked(listeners, by_smoothing)
+  }
+
+  claim are_deepest_first(result)
+
   // Deep stacks share the most, but only pay where there are enough to fill the rows.
+  spec given = by_smoothing
   var stacks = List<Stack>()
   for depth in [4 * tier_size, 3 * tier_size, 2 * tier_size] {
+    invariant are_shared_out(given, stacks, by_smoothing)
+
     var wanted = by_smoothing.sum(rest => rest.size / depth).round_down(lane_count)
     for edit rest in by_smoothing {
+      invariant are_shared_out(given, stacks, by_smoothing)
+
       while wanted > 0 and rest.size >= depth {
+        invariant are_shared_out(given, stacks, by_smoothing)
+
+        prove every listeners: List<Size> {
+          rest.has(listeners) == (rest[..depth].has(listeners) or rest[depth..].has(listeners))
+        }
+
         stacks.push(rest[..depth])
         rest = rest[depth..]
         wanted -= 1
@@ -109,8 +190,12 @@ fn stacks_of(take by_smoothing: List<Stack>) -> List<Stack> {
   }
 
   depth = by_smoothing.sum(rest => rest.size).ceil_div(lane_count).clamp(1, tier_size)
-  for rest in by_smoothing {
-    for stack in rest.chunks(depth) { stacks.push(stack) }
+  for index, rest in by_smoothing {
+    invariant are_shared_out(given, stacks, by_smoothing[index..])
+
+    more = rest.chunks(depth).list()
+    prove every listeners: List<Size> { is_stacked(listeners, more) == rest.has(listeners) }
+    stacks.append(more)
   }
 
   stacks.sorted_by(stack => -stack.size)
@@ -125,21 +210,100 @@ fn finder_key(settings: Settings) -> Int {
 
 // The stacks come deepest first.
 fn Crew.new(candidates: [Settings], stacks: [Stack]) -> Crew {
-  var rows = List<List<Settings>>(), all = List<Rhythms>(), members = List<Size>()
-  for row in 0..stacks[0].size {
-    var lanes = List<Settings>(), listening = List<(Settings, u16)>()
-    for lane, stack in stacks {
-      listeners = stack.get(row) else break
-      lanes.push(candidates[listeners[0]])
-      members.extend(listeners)
-      for member in listeners { listening.push((candidates[member], u16(lane))) }
-    }
-
-    rows.push(lanes)
-    for part in listening.chunks(lane_count) { all.push(Rhythms.new(row, part)) }
+  proved require are_deepest_first(stacks)
+  proved require every stack in stacks {
+    every listeners in stack { are_alike(listeners, candidates) }
   }
 
-  Crew { finders: Finders.new(rows), rhythms: all, members }
+  claim result.is_ready() and are_seated(result.members, result.lanes(), candidates)
+  claim every stack in stacks {
+    every listeners in stack {
+      every member in listeners { result.members.has(member) }
+    }
+  }
+
+  var rows = List<List<Settings>>(), all = List<Rhythms>(), members = List<Size>()
+  for row in 0..stacks[0].size {
+    invariant rows.size == row and are_seated(members, all.flat_map(each => each.lanes), candidates)
+    invariant every each in all { each.row < row and is_wired(each, rows[each.row]) }
+    invariant every stack in stacks {
+      every depth in 0..min(row, stack.size) {
+        every member in stack[depth] { members.has(member) }
+      }
+    }
+
+    (lanes, seated, listening) = row_across(candidates, stacks, row)
+    all.append(rhythms_for(row, listening, proof_only(lanes)))
+    members.append(seated)
+    rows.push(lanes)
+  }
+
+  crew = Crew { finders: Finders.new(rows), rhythms: all, members }
+  prove every place: Place {
+    if place.start == 0 and place.marks_behind == 0 { crew.is_at(place) }
+  } by {
+    unfold crew.is_at(place)
+  }
+
+  crew
+}
+
+// Returns the finders at this depth of the stacks, the candidates that listen to them, and each of
+// those candidates' settings and lane.
+fn row_across(
+  candidates: [Settings],
+  stacks: [Stack],
+  row: Size,
+) -> (List<Settings>, List<Size>, List<(Settings, u16)>) {
+  require stacks.size <= lane_count
+  proved require are_deepest_first(stacks)
+  proved require every stack in stacks {
+    every listeners in stack { are_alike(listeners, candidates) }
+  }
+
+  claim are_seated(result.1, result.2.map(listener => listener.0), candidates)
+  claim every listener in result.2 { listens_to(listener.0, listener.1, result.0) }
+  claim every stack in stacks {
+    row >= stack.size or every member in stack[row] { result.1.has(member) }
+  }
+
+  var lanes = List<Settings>(), members = List<Size>(), listening = List<(Settings, u16)>()
+  for lane, stack in stacks {
+    invariant lanes.size == lane
+      and are_seated(members, listening.map(listener => listener.0), candidates)
+    invariant every listener in listening { listens_to(listener.0, listener.1, lanes) }
+    invariant every earlier in stacks[..lane] {
+      row < earlier.size and every member in earlier[row] { members.has(member) }
+    }
+
+    listeners = stack.get(row) else break
+    lanes.push(candidates[listeners[0]])
+    members.extend(listeners)
+    listening.append(listeners.map(member => (candidates[member], u16(lane))))
+  }
+
+  (lanes, members, listening)
+}
+
+fn rhythms_for(
+  row: Size,
+  listening: [(Settings, u16)],
+  lanes: ProofOnly<List<Settings>>,
+) -> List<Rhythms> {
+  proved require every listener in listening { listens_to(listener.0, listener.1, lanes) }
+  claim result.flat_map(each => each.lanes) == listening.map(listener => listener.0)
+  claim every each in result { each.row == row and is_wired(each, lanes) }
+
+  var all = List<Rhythms>()
+  for start in 0..listening.size by lane_count {
+    invariant all.flat_map(each => each.lanes)
+      == listening[..min(start, listening.size)].map(listener => listener.0)
+    invariant every each in all { each.row == row and is_wired(each, lanes) }
+
+    all.push(Rhythms.new(row, listening[start..].first_items(lane_count)))
+  }
+
+  all
 }
 
 // Returns the total scores of the crews' members, in their order.

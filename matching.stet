@@ -93,6 +93,8 @@ fn distance(a: Size, b: Size) -> Int { (a - b).abs() }
 // can't make up for a mistake in another.
 pub fn find_mistakes(marks: [Size], steps: [Size], reach: Size) -> Mistakes {
   proved require are_rising(marks) and are_rising(steps)
+  claim never panics
+  claim terminates
   claim result.missed == missed_marks(marks, steps, reach)
   claim result.invented == invented_steps(marks, steps, reach)
 

@@ -30,3 +30,30 @@ pub spec fn counted(settings: Settings, recordings: [Recording]) -> Int {
 pub spec fn matched(settings: Settings, recordings: [Recording], tolerance: Span) -> Int {
   recordings.sum(recording => recording.marks.size - missed(settings, recording, tolerance).size)
 }
+
+// Every counted step that isn't a true one is invented, so a Score says how many errors there were.
+pub proof fn score_gives_errors(settings: Settings, recording: Recording, tolerance: Span) {
+  spec right = recording.marks.size - missed(settings, recording, tolerance).size
+  claim invented(settings, recording, tolerance).size
+    == settings.steps_in(recording.samples).size - right
+
+  reach = samples_in(tolerance, recording.sample_rate)
+  mistakes = matching.find_mistakes(recording.marks, settings.steps_in(recording.samples), reach)
+  prove mistakes.invented == invented(settings, recording, tolerance)
+}
+
+pub proof fn scores_give_errors(settings: Settings, recordings: [Recording], tolerance: Span) {
+  spec right = matched(settings, recordings, tolerance)
+
+  decreases recordings.size
+
+  claim recordings.sum(each => missed(settings, each, tolerance).size)
+    == recordings.sum(each => each.marks.size) - right
+  claim recordings.sum(each => invented(settings, each, tolerance).size)
+    == counted(settings, recordings) - right
+
+  if recordings.size > 0 {
+    scores_give_errors(settings, recordings[..recordings.size - 1], tolerance)
+    score_gives_errors(settings, recordings[recordings.size - 1], tolerance)
+  }
+}

@@ -5,6 +5,7 @@ pub module
 import ./detector
 import ./grid
 import ./lanes
+import ./plain
 import ./race
 import ./recording
 import ./report
@@ -74,6 +75,17 @@ pub fn score(
   recordings: [Recording],
   tolerance: Span = report.default_tolerance,
 ) -> List<Tally> {
+  claim result.size == candidates.size
+  claim every i, settings in candidates {
+    result[i].true_steps == recordings.sum(recording => recording.marks.size)
+      and result[i].missed
+        == recordings.sum(recording => plain.missed(settings, recording, tolerance).size)
+      and result[i].invented
+        == recordings.sum(recording => plain.invented(settings, recording, tolerance).size)
+  } by {
+    plain.scores_give_errors(settings, recordings, tolerance)
+  }
+
   samples = recordings.sum(recording => recording.samples.size)
   true_steps = recordings.sum(recording => recording.marks.size)
   lanes.score(candidates, recordings, tolerance).map(lane => {

@@ -70,6 +70,7 @@ internal spec fn Track.beat(self, at: Int) -> Beat {
   claim -long_pause <= result.last_peak < max(at, 0), 0 <= result.last_gap < long_pause
   claim 0 <= result.run <= @settings.steps_to_confirm
   claim result.held.size == if result.run < @settings.steps_to_confirm { result.run } else { 0 }
+  claim result.steps.size + result.held.size <= max(at, 0)
   claim are_inside(result.steps + result.held, min(at, @samples.size))
 
   if at <= 0 { return Beat {} }
@@ -79,7 +80,7 @@ internal spec fn Track.beat(self, at: Int) -> Beat {
 
 // The positions of the steps that the plain detector counts.
 internal spec fn Settings.steps_in(self, samples: [Sample]) -> [Int] {
-  claim are_inside(result, samples.size)
+  claim are_inside(result, samples.size) and result.size <= samples.size
 
   Track { settings: self, samples }.beat(samples.size).steps
 }

@@ -1,10 +1,60 @@
-// What's true of a Crew as it reads a recording.
+// What's true of a Crew as it's made, and as it reads a recording.
 part of lanes
 
 // The settings of a crew's rhythms, lane by lane.
 spec fn Crew.lanes(self) -> [Settings] { @rhythms.flat_map(row => row.lanes) }
 
 spec fn lanes_of(team: [Crew]) -> [Settings] { team.flat_map(crew => crew.lanes()) }
+
+spec fn members_of(team: [Crew]) -> [Size] { team.flat_map(crew => crew.members) }
+
+// Whether each lane has its member's settings.
+spec fn are_seated(members: [Size], lanes: [Settings], candidates: [Settings]) -> Bool {
+  members.size == lanes.size and every seat, member in members {
+    member < candidates.size and lanes[seat] == candidates[member]
+  }
+}
+
+spec fn are_alike(listeners: [Size], candidates: [Settings]) -> Bool {
+  every member in listeners {
+    member < candidates.size
+      and listeners[0] < candidates.size
+      and share_peaks(candidates[member], candidates[listeners[0]])
+  }
+}
+
+spec fn is_in(member: Int, stack: [Listeners]) -> Bool {
+  any listeners in stack { listeners.has(member) }
+}
+
+spec fn is_stacked(listeners: [Size], stacks: [Stack]) -> Bool {
+  any stack in stacks { stack.has(listeners) }
+}
+
+spec fn are_shared_out(all: [Stack], these: [Stack], those: [Stack]) -> Bool {
+  every listeners: List<Size> {
+    is_stacked(listeners, all) == (is_stacked(listeners, these) or is_stacked(listeners, those))
+  }
+}
+
+spec fn are_deepest_first(stacks: [Stack]) -> Bool {
+  every later in 0..stacks.size {
+    every earlier in 0..later { stacks[earlier].size >= stacks[later].size }
+  }
+}
+
+spec fn listens_to(settings: Settings, finder: u16, lanes: [Settings]) -> Bool {
+  finder < min(lanes.size, lane_count) and share_peaks(settings, lanes[finder])
+}
+
+// Whether these rhythms are new, and each listens to a finder in this row that has its peaks.
+spec fn is_wired(row: Rhythms, lanes: [Settings]) -> Bool {
+  row.lanes.size <= lane_count
+    and (every k, settings in row.lanes { listens_to(settings, row.finders[k], lanes) })
+    and every place: Place {
+      if place.start == 0 and place.marks_behind == 0 { row.are_at(place) }
+    }
+}
 
 spec fn probe_of(row: Rhythms, k: Int, place: Place) -> Probe {
   require 0 <= k < min(row.lanes.size, lane_count)
