@@ -21,9 +21,18 @@ pub fn best(candidates: [GroupRates]) -> Size {
     }
   }
 
+  claim every rival in 0..candidates.size { is_chosen_over(candidates, result, rival) } by {
+    worst_decides(candidates[result], candidates[rival])
+    worst_decides(candidates[rival], candidates[result])
+  }
+
   var chosen: Size = 0
   for index, candidate in candidates {
+    invariant chosen <= index
     invariant every i in 0..index { is_at_most(worst(candidates[chosen]), worst(candidates[i])) }
+    invariant every i in 0..index {
+      is_lower(worst(candidates[chosen]), worst(candidates[i])) or wins_tie(candidates, chosen, i)
+    }
 
     if beats(candidate, candidates[chosen]) { chosen = index }
   }
@@ -54,6 +63,30 @@ fn is_lower(a: ErrorRate, b: ErrorRate) -> Bool {
   i128(a.errors) * b.true_steps < i128(b.errors) * a.true_steps
 }
 
-spec fn is_at_most(a: ErrorRate, b: ErrorRate) -> Bool {
+pub spec fn is_at_most(a: ErrorRate, b: ErrorRate) -> Bool {
   a.errors * b.true_steps <= b.errors * a.true_steps
+}
+
+pub spec fn is_no_worse(a: [ErrorRate], b: [ErrorRate]) -> Bool {
+  any harmed in b {
+    every rate in a { is_at_most(rate, harmed) }
+  }
+}
+
+spec fn wins_tie(candidates: [GroupRates], a: Int, b: Int) -> Bool {
+  require 0 <= a < candidates.size, 0 <= b < candidates.size
+
+  (ours, theirs) = (candidates[a].sum(rate => rate.errors), candidates[b].sum(rate => rate.errors))
+  ours < theirs or ours == theirs and a <= b
+}
+
+pub spec fn is_chosen_over(candidates: [GroupRates], a: Int, b: Int) -> Bool {
+  require 0 <= a < candidates.size, 0 <= b < candidates.size
+
+  is_no_worse(candidates[a], candidates[b])
+    and (wins_tie(candidates, a, b) or not is_no_worse(candidates[b], candidates[a]))
+}
+
+proof fn worst_decides(a: GroupRates, b: GroupRates) {
+  claim is_no_worse(a, b) == is_at_most(worst(a), worst(b))
 }
