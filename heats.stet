@@ -130,7 +130,7 @@ fn Race.entries(self, runners: [Size]) -> List<List<Entry>> {
 }
 
 // The candidates that run one course in a heat.
-type Start { group: Size, course: Size, runners: List<Size> }
+type Start { group: Size, recording: Size, runners: List<Size> }
 
 // Gives each entry at least one course that its candidate hasn't run. The least run come first,
 // since the most candidates can share those.
@@ -140,12 +140,12 @@ fn Race.starts(edit self, runners: [Size]) -> List<Start> {
     if entries.is_empty() { continue }
     edit courses = @groups[group].courses
     courses.sort_by_int(course => course.run_count)
-    for index, edit course in courses {
+    for edit course in courses {
       if entries.is_empty() or run_count >= @limits.heat_size { break }
-      starters = course.admit(edit entries)
+      starters = course.admit(edit entries, @board)
       run_count += starters.size
       if not starters.is_empty() {
-        starts.push(Start { group, course: index, runners: starters })
+        starts.push(Start { group, recording: course.recording, runners: starters })
       }
     }
   }
@@ -154,11 +154,11 @@ fn Race.starts(edit self, runners: [Size]) -> List<Start> {
 }
 
 // Returns the candidates that are new to this course, and drops the entries that it satisfies.
-fn Course.admit(edit self, edit entries: List<Entry>) -> List<Size> {
+fn Course.admit(edit self, edit entries: List<Entry>, board: Scoreboard) -> List<Size> {
   var starters = List<Size>(), kept: Size = 0
   for at in 0..entries.size {
     var entry = entries[at]
-    if @enter(entry.runner) {
+    if not board.has_run(entry.runner, @recording) {
       starters.push(entry.runner)
       entry.samples -= F64(@samples)
       if entry.samples <= 0.0 { continue }
@@ -169,5 +169,6 @@ fn Course.admit(edit self, edit entries: List<Entry>) -> List<Size> {
   }
 
   entries.truncate(kept)
+  @run_count += starters.size
   starters
 }

@@ -2,27 +2,30 @@
 //
 // Errors only add up, so a candidate's errors on some recordings are the least that it can have on
 // all of them. Once a candidate that has run them all leads even those part scores, it has won.
-// This file keeps the scores. heats.stet guesses which runs will get there soonest, and a bad guess
-// can only cost time. Most candidates are out after a few recordings of their worst group.
+// The Scoreboard decides that. heats.stet guesses which runs will get there soonest, and a bad
+// guess can only cost time. Most candidates are out after a few recordings of their worst group.
 part heats
 
 import parallel
-import ./choice { ErrorRate, GroupRates, Positive }
+import ./choice { ErrorRate, Positive }
 import ./detector { Settings }
 import ./lanes
 import ./matching
+import ./plain { Study }
 import ./recording { Recording, Span, samples_in }
 import ./report { Report }
+import ./scoreboard { Scoreboard }
 
 // The best candidate, and its errors on the recordings that it was chosen on.
 pub data Winner { index: Size, report: Report }
 
 pub fn winner(candidates: [Settings], recordings: [Recording], tolerance: Span) -> Winner {
   require candidates.size > 0, can_be_judged(recordings)
-  claim result.index < candidates.size
+  claim Study { candidates, recordings, tolerance }.is_won_by(result.index)
+  claim result.report.is_right_for(candidates[result.index], recordings, tolerance)
   tested claim same as plain_winner
 
-  var race = Race.new(candidates.size, recordings)
+  var race = Race.new(candidates, recordings, tolerance)
   race.run(candidates, recordings, tolerance)
 }
 
@@ -54,27 +57,12 @@ fn can_be_judged(recordings: [Recording]) -> Bool {
   has_steps.size > 0 and has_steps.all((_, has) => has)
 }
 
-type Group { true_steps: Positive, samples: Size, courses: List<Course> }
+type Group { samples: Size = 0, courses: List<Course> = [] }
 
-// A recording, and a bit for each candidate that has run it.
-type Course { recording: Size, samples: Size, run_count: Size = 0, has_run: List<u64> = [] }
+// A recording, and how many candidates have run it.
+type Course { recording: Size, samples: Size, run_count: Size = 0 }
 
-fn Course.was_run_by(self, runner: Size) -> Bool {
-  word = @has_run.get(runner / 64) else return false
-  (word >> (runner % 64)) & 1 == 1
-}
-
-// Returns false if the candidate has run it already.
-fn Course.enter(edit self, runner: Size) -> Bool {
-  if @was_run_by(runner) { return false }
-  @has_run.grow_to(runner / 64 + 1, 0)
-  @has_run[runner / 64] |= u64(1) << (runner % 64)
-  @run_count += 1
-  true
-}
-
-// Returns the groups with the fewest steps first, since an error counts for the most there.
-fn groups_of(recordings: [Recording]) -> List<Group> {
+fn groups_of(recordings: [Recording], board: Scoreboard) -> List<Group> {
   // Taking one recording from each person in turn makes the early ones a fairer sample.
   var turns = Map<Str, Int>(), order = List<(Int, Size)>()
   for index, recording in recordings {
@@ -82,17 +70,15 @@ fn groups_of(recordings: [Recording]) -> List<Group> {
     order.push((turns.get(recording.person) else panic("it was just counted"), index))
   }
 
-  by_group = order.sorted().map(turn => turn.1).group_by(index => recordings[index].group)
-  groups = by_group.map((_, members) => Group {
-    true_steps: members.sum(index => recordings[index].marks.size),
-    samples: members.sum(index => recordings[index].samples.size),
-    courses: members.map(index => Course {
-      recording: index,
-      samples: recordings[index].samples.size,
-    }),
-  })
+  var groups = List.filled(board.rates[0].size, Group {})
+  for (_, index) in order.sorted() {
+    edit group = groups[board.group_of[index]]
+    samples = recordings[index].samples.size
+    group.samples += samples
+    group.courses.push(Course { recording: index, samples })
+  }
 
-  groups.sorted_by(group => group.true_steps)
+  groups
 }
 
 // A candidate's error in its worst group: so far, and in the end if it keeps up its pace.
@@ -104,9 +90,9 @@ type Standing {
 }
 
 type Race {
+  board: Scoreboard,
+  // In the scoreboard's order.
   groups: List<Group>,
-  // Each candidate's errors so far in each group, over all of the group's steps.
-  rates: List<GroupRates>,
   // The samples that each candidate has run in each group, a candidate at a time.
   seen: List<Size>,
   standings: List<Standing>,
@@ -119,13 +105,19 @@ type Race {
   limits: Limits = Limits {},
 }
 
-fn Race.new(candidate_count: Size, recordings: [Recording]) -> Race {
-  groups = groups_of(recordings)
-  no_errors: GroupRates = groups.map(group => ErrorRate { errors: 0, true_steps: group.true_steps })
+fn Race.new(candidates: [Settings], recordings: [Recording], tolerance: Span) -> Race {
+  claim result.board.study == Study { candidates, recordings, tolerance }
+
+  board = Scoreboard.new(
+    candidates.size,
+    recordings,
+    proof_only(Study { candidates, recordings, tolerance }),
+  )
+  groups = groups_of(recordings, board)
   Race {
-    rates: List.filled(candidate_count, no_errors),
-    seen: List.filled(candidate_count * groups.size, 0),
-    standings: List.filled(candidate_count, Standing {}),
+    seen: List.filled(candidates.size * groups.size, 0),
+    standings: List.filled(candidates.size, Standing {}),
+    board,
     groups,
   }
 }
@@ -137,7 +129,7 @@ fn Race.seen_by(self, runner: Size) -> [Size] {
 fn Race.forecast(self, runner: Size, group: Size) -> F64 {
   seen = @seen_by(runner)[group]
   if seen == 0 { return 0.0 }
-  as_fraction(@rates[runner][group]) * (F64(@groups[group].samples) / F64(seen))
+  as_fraction(@board.rates[runner][group]) * (F64(@groups[group].samples) / F64(seen))
 }
 
 fn as_fraction(rate: ErrorRate) -> F64 { F64(rate.errors) / F64(rate.true_steps) }
@@ -146,12 +138,20 @@ fn as_fraction(rate: ErrorRate) -> F64 { F64(rate.errors) / F64(rate.true_steps)
 const most_early_reports = 3
 
 fn Race.run(edit self, candidates: [Settings], recordings: [Recording], tolerance: Span) -> Winner {
-  claim result.index < candidates.size
+  spec study = Study { candidates, recordings, tolerance }
+  proved require @board.study == study
+  claim study.is_won_by(result.index)
+  claim result.report.is_right_for(candidates[result.index], recordings, tolerance)
 
   var runners = List.filled_by(candidates.size, index => Size(index)), reported = List<Winner>()
   loop {
+    invariant @board.study == study and every made in reported {
+      made.index < candidates.size
+        and made.report.is_right_for(candidates[made.index], recordings, tolerance)
+    }
+
     if reported.size < most_early_reports and @favorite(runners) is some(favorite) {
-      reported.push(@finish(favorite, candidates[favorite], recordings, tolerance))
+      reported.push(@finish(favorite, candidates, recordings, tolerance))
     } else {
       @run_heat(runners, candidates, recordings, tolerance)
     }
@@ -160,10 +160,11 @@ fn Race.run(edit self, candidates: [Settings], recordings: [Recording], toleranc
     runners = @contenders()
     if not runners.is_empty() { continue }
 
-    leader = choice.best(@rates)
-    if reported.find_where(made => made.index == leader) is some(at) { return reported.remove(at) }
-    if @standings[leader].is_finished {
-      return @finish(leader, candidates[leader], recordings, tolerance)
+    leader = @board.leader()
+    if @board.has_run_all(leader) {
+      at = reported.find_where(made => made.index == leader)
+        else return @finish(leader, candidates, recordings, tolerance)
+      return reported.remove(at)
     }
 
     runners.push(leader)
@@ -177,20 +178,20 @@ fn Race.run_heat(
   recordings: [Recording],
   tolerance: Span,
 ) {
-  starts = @starts(runners)
-  errors = parallel.map(starts, start => {
-    at = @groups[start.group].courses[start.course].recording
-    settings = start.runners.map(runner => candidates[runner])
-    lanes.score(settings, recordings[at..at + 1], tolerance).map(score => {
-      Size((recordings[at].marks.size - score.matched) + (score.counted - score.matched))
-    })
-  })
+  proved require @board.study == Study { candidates, recordings, tolerance }
+  claim @board.study == old @board.study
 
+  starts = @starts(runners)
+  errors = parallel.map(starts, start => errors_in(start, candidates, recordings, tolerance))
   for index, start in starts {
-    samples = @groups[start.group].courses[start.course].samples
+    invariant @board.study == old @board.study
+
+    samples = recordings[start.recording].samples.size
     @samples_read += samples
     for seat, runner in start.runners {
-      @rates[runner][start.group].errors += errors[index][seat]
+      invariant @board.study == old @board.study
+
+      @board.enter(runner, start.recording, errors[index][seat])
       @seen[runner * @groups.size + start.group] += samples
     }
   }
@@ -198,28 +199,60 @@ fn Race.run_heat(
   for runner in runners { @update_standing(runner) }
 }
 
+// Runs some candidates on one recording, and returns each one's errors.
+fn errors_in(
+  start: Start,
+  candidates: [Settings],
+  recordings: [Recording],
+  tolerance: Span,
+) -> List<Size> {
+  claim result.size == start.runners.size and start.recording < recordings.size
+  claim every seat, runner in start.runners {
+    runner < candidates.size
+      and result[seat] == plain.errors(candidates[runner], recordings[start.recording], tolerance)
+  } by {
+    unfold plain.errors(candidates[runner], recordings[start.recording], tolerance)
+    plain.score_gives_errors(candidates[runner], recordings[start.recording], tolerance)
+  }
+
+  at = start.recording
+  settings = start.runners.map(runner => candidates[runner])
+  lanes.score(settings, recordings[at..at + 1], tolerance).map(score => {
+    Size((recordings[at].marks.size - score.matched) + (score.counted - score.matched))
+  })
+}
+
 // Finishes a candidate by making its report, which is quicker than running it alone in a lane.
 fn Race.finish(
   edit self,
   runner: Size,
-  settings: Settings,
+  candidates: [Settings],
   recordings: [Recording],
   tolerance: Span,
 ) -> Winner {
-  (report, errors) = Report.with_errors(settings, recordings, tolerance)
-  for index, edit group in @groups {
-    var already_run: Size = 0, the_rest: Size = 0
-    for edit course in group.courses {
-      if course.enter(runner) {
-        the_rest += errors[course.recording]
-      } else {
-        already_run += errors[course.recording]
-      }
-    }
+  proved require @board.study == Study { candidates, recordings, tolerance }
+  claim @board.study == old @board.study
+  claim result.index == runner and runner < candidates.size
+  claim result.report.is_right_for(candidates[runner], recordings, tolerance)
 
-    // A report follows the rhythm and matches steps in its own way, so it's a second opinion.
-    if already_run != @rates[runner][index].errors { panic("a lane disagrees with its report") }
-    @rates[runner][index].errors += the_rest
+  (report, errors) = Report.with_errors(candidates[runner], recordings, tolerance)
+  for edit group in @groups {
+    for edit course in group.courses {
+      course.run_count += Int(not @board.has_run(runner, course.recording))
+    }
+  }
+
+  for at, count in errors {
+    invariant @board.study == old @board.study
+
+    @board.enter(runner, at, count)
+  }
+
+  // Both are proved to count the plain detector's errors, so only a fault in the build or the
+  // processor could make them differ.
+  for index, group in @groups {
+    reported = group.courses.sum(course => errors[course.recording])
+    if reported != @board.rates[runner][index].errors { panic("a lane disagrees with its report") }
     @seen[runner * @groups.size + index] = group.samples
   }
 
@@ -230,7 +263,7 @@ fn Race.finish(
 fn Race.update_standing(edit self, runner: Size) {
   var standing = Standing { has_tried_all: true, is_finished: true }
   for index, group in @groups {
-    standing.so_far = max(standing.so_far, as_fraction(@rates[runner][index]))
+    standing.so_far = max(standing.so_far, as_fraction(@board.rates[runner][index]))
     standing.forecast = max(standing.forecast, @forecast(runner, index))
     if @seen_by(runner)[index] == 0 { standing.has_tried_all = false }
     if @seen_by(runner)[index] < group.samples { standing.is_finished = false }
@@ -244,8 +277,8 @@ fn Race.update_standing(edit self, runner: Size) {
 fn Race.is_out(self, runner: Size) -> Bool {
   champion = @champion else return false
   if runner < champion {
-    choice.beats(@rates[champion], @rates[runner])
+    choice.beats(@board.rates[champion], @board.rates[runner])
   } else {
-    not choice.beats(@rates[runner], @rates[champion])
+    not choice.beats(@board.rates[runner], @board.rates[champion])
   }
 }

@@ -80,7 +80,7 @@ fn ramp(person: Int, group: Str, first: Int, rise: Int, is_marked: Bool) -> Reco
 
 // Returns the winner, how many times the recordings were read, and how many the candidates ran.
 fn work_of(candidates: [Settings], recordings: [Recording]) -> (Size, Int, Int) {
-  var race = Race.new(candidates.size, recordings)
+  var race = Race.new(candidates, recordings, 0s)
   index = race.run(candidates, recordings, 0s).index
   samples = recordings.sum(recording => recording.samples.size)
   (index, race.samples_read.ceil_div(samples), race.seen.sum().ceil_div(samples))
@@ -133,7 +133,7 @@ test "the winner is the model's, wherever the heats change course" (seed: u64) {
   group_count = rng.between(1, 7)
   recordings = any_study(edit rng, group_count, group_count + rng.below(25))
   candidates = any_candidates(edit rng, rng.between(1, 30))
-  var race = Race.new(candidates.size, recordings)
+  var race = Race.new(candidates, recordings, 0s)
   race.limits = Limits { crowd: rng.between(1, 8), heat_size: rng.between(1, 40) }
   index = model.best_index(candidates, recordings, 0s)
   expect race.run(candidates, recordings, 0s)
@@ -148,6 +148,6 @@ test "the winner is the model's in a race that passes the real limits" {
 
   // The first of equals wins, so the model needs only one candidate of each kind.
   candidates = List.filled_by(Limits {}.heat_size / 2, i => kinds[i % kinds.size])
-  var race = Race.new(candidates.size, recordings)
+  var race = Race.new(candidates, recordings, 0s)
   expect race.run(candidates, recordings, 0s).index == model.best_index(kinds, recordings, 0s)
 }

@@ -61,6 +61,20 @@ pub fn tune(
   claim fails == candidates.is_empty()
   claim if succeeds { candidates.has(result.settings) }
 
+  // These settings are the ones that would win if the plain detector ran every candidate on every
+  // tuning recording. No other candidate does better for its worst group.
+  claim if succeeds {
+    study = plain.Study { candidates, recordings: split.tuning, tolerance }
+    any index in 0..candidates.size {
+      candidates[index] == result.settings and study.is_won_by(index)
+    }
+  }
+
+  claim if succeeds {
+    result.tuning.is_right_for(result.settings, split.tuning, tolerance)
+      and result.final_check.is_right_for(result.settings, split.final_check, tolerance)
+  }
+
   if candidates.is_empty() { fail NoCandidates {} }
   winner = race.winner(candidates, split.tuning, tolerance)
   settings = candidates[winner.index]
