@@ -123,6 +123,15 @@ fn Rhythm.add_peak(edit self, settings: Settings) -> Size {
 
 pub type Detector { settings: Settings, peaks: PeakFinder, rhythm: Rhythm }
 
+// Whether it's this track's detector, and has read this many samples.
+internal spec fn Detector.follows(self, track: Track, at: Int) -> Bool {
+  beat = track.beat(at)
+  @settings == track.settings
+    and @peaks == track.finder(at)
+    and min(@rhythm.since_peak + 1, long_pause) == min(at - beat.last_peak, long_pause)
+    and (@rhythm.last_gap, @rhythm.run) == (beat.last_gap, beat.run)
+}
+
 pub fn Detector.new(settings: Settings) -> Detector {
   Detector { settings, peaks: PeakFinder {}, rhythm: Rhythm {} }
 }
@@ -133,6 +142,17 @@ pub fn Detector.push(edit self, sample: Sample) -> Size {
   claim never panics
   claim never allocates
   claim result == 0 or result == 1 or result == @settings.steps_to_confirm
+  claim every track: Track {
+    every at, next in track.samples {
+      if (old self).follows(track, at) and sample == next {
+        @follows(track, at + 1)
+          and result == track.beat(at + 1).steps.size - track.beat(at).steps.size
+      }
+    }
+  } by {
+    unfold track.finder(at + 1)
+    unfold track.beat(at + 1)
+  }
 
   @rhythm.since_peak = min(@rhythm.since_peak + 1, long_pause)
   if @peaks.push(@settings, sample.level()) { @rhythm.add_peak(@settings) } else { 0 }
@@ -148,10 +168,7 @@ pub fn Settings.find_steps(self, samples: [Sample]) -> List<Size> {
   for at, sample in samples {
     spec beat = track.beat(at)
 
-    invariant detector.settings == self and detector.peaks == track.finder(at)
-    invariant min(detector.rhythm.since_peak + 1, long_pause)
-      == min(at - beat.last_peak, long_pause)
-    invariant detector.rhythm.last_gap == beat.last_gap and detector.rhythm.run == beat.run
+    invariant detector.follows(track, at)
     invariant steps == beat.steps
     invariant beat.held.size <= peaks.size and peaks[peaks.size - beat.held.size..] == beat.held
 

@@ -2,15 +2,15 @@
 // of this is compiled.
 import ./detector { Settings }
 import ./matching { invented_steps, missed_marks }
-import ./recording { Recording, Span, samples_in }
+import ./recording { Recording, Span, whole_samples }
 
 pub spec fn missed(settings: Settings, recording: Recording, tolerance: Span) -> [Int] {
-  reach = samples_in(tolerance, recording.sample_rate)
+  reach = whole_samples(tolerance, recording.sample_rate)
   missed_marks(recording.marks, settings.steps_in(recording.samples), reach)
 }
 
 pub spec fn invented(settings: Settings, recording: Recording, tolerance: Span) -> [Int] {
-  reach = samples_in(tolerance, recording.sample_rate)
+  reach = whole_samples(tolerance, recording.sample_rate)
   invented_steps(recording.marks, settings.steps_in(recording.samples), reach)
 }
 
@@ -37,7 +37,7 @@ pub proof fn score_gives_errors(settings: Settings, recording: Recording, tolera
   claim invented(settings, recording, tolerance).size
     == settings.steps_in(recording.samples).size - right
 
-  reach = samples_in(tolerance, recording.sample_rate)
+  reach = whole_samples(tolerance, recording.sample_rate)
   mistakes = matching.find_mistakes(recording.marks, settings.steps_in(recording.samples), reach)
   prove mistakes.invented == invented(settings, recording, tolerance)
 }

@@ -1,5 +1,8 @@
 // Laws about the package's own calls. This file is only here for its proofs.
-import ./steptune { Settings, Span, Split, tune }
+import ./detector { Track }
+import ./plain { Study }
+import ./report
+import ./steptune { Detector, Report, Sample, Settings, Span, Split, tune }
 
 // Whatever is kept for the final check, the same settings are chosen.
 pub fn final_check_has_no_say(a: Split, b: Split, candidates: [Settings], tolerance: Span) -> Bool {
@@ -9,4 +12,85 @@ pub fn final_check_has_no_say(a: Split, b: Split, candidates: [Settings], tolera
   claim succeeds and result
 
   tune(a, candidates, tolerance).settings == tune(b, candidates, tolerance).settings
+}
+
+// A tracker that pushes one sample at a time counts the steps that the tuning was scored on.
+pub fn tracker_counts_the_same(settings: Settings, samples: [Sample]) -> Bool {
+  claim result
+
+  spec track = Track { settings, samples }
+  var tracker = Detector.new(settings), count = 0
+  for at, sample in samples {
+    invariant tracker.follows(track, at) and count == track.beat(at).steps.size
+
+    count += tracker.push(sample)
+  }
+
+  count == settings.find_steps(samples).size
+}
+
+// Whether every group has at most this many errors in this many steps.
+spec fn is_within(made: Report, errors: Int, steps: Int) -> Bool {
+  every _, tally in made.by_group {
+    (tally.missed + tally.invented) * steps <= errors * tally.true_steps
+  }
+}
+
+// No group is given up for the others. If any candidate's report keeps every group within some
+// limit, so does the winner's. What this requires of them is what `tune` and `Report.of` claim.
+pub proof fn no_group_is_given_up(
+  split: Split,
+  study: Study,
+  winner: Int,
+  rival: Int,
+  ours: Report,
+  theirs: Report,
+  errors: Size,
+  steps: Size,
+) {
+  require study.recordings == split.tuning,
+    study.is_won_by(winner),
+    0 <= rival < study.candidates.size
+  require ours.is_right_for(study.candidates[winner], study.recordings, study.tolerance)
+  require theirs.is_right_for(study.candidates[rival], study.recordings, study.tolerance)
+  require is_within(theirs, errors, steps)
+  claim is_within(ours, errors, steps)
+
+  prove study.is_chosen_over(winner, rival)
+  prove every harmed in study.recordings {
+    if every served in study.recordings {
+      study.is_at_most(winner, served.group, rival, harmed.group)
+    } {
+      is_within(ours, errors, steps)
+    }
+  } by {
+    report.group_has_its_errors(theirs, study, rival, harmed.group)
+    prove study.true_steps(harmed.group) > 0
+    prove study.errors_in(rival, harmed.group) * steps <= errors * study.true_steps(harmed.group)
+    prove every group, tally in ours.by_group {
+      (tally.missed + tally.invented) * steps <= errors * tally.true_steps
+    } by {
+      report.group_has_its_errors(ours, study, winner, group)
+      unfold study.errors_in(winner, group)
+      if any served in study.recordings { served.group == group } {
+        prove study.is_at_most(winner, group, rival, harmed.group)
+        fractions_chain(
+          study.errors_in(winner, group),
+          study.true_steps(group),
+          study.errors_in(rival, harmed.group),
+          study.true_steps(harmed.group),
+          errors,
+          steps,
+        )
+      } else {
+        prove study.errors_in(winner, group) == 0
+      }
+    }
+  }
+}
+
+// If a / b is at most c / d, and that's at most e / f, then so is a / b.
+proof fn fractions_chain(a: Int, b: Int, c: Int, d: Int, e: Int, f: Int) {
+  require b >= 0, d > 0, f >= 0, a * d <= c * b, c * f <= e * d
+  claim a * f <= e * b
 }

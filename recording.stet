@@ -90,6 +90,25 @@ pub fn Recording.new(
   marks: [Int],
   activities: [Activity],
 ) -> Recording fails RecordingError {
+  // It keeps what it was given.
+  claim if succeeds {
+    result.name == name
+      and result.sample_rate == sample_rate
+      and result.samples == samples
+      and result.marks == marks.sorted()
+  }
+
+  claim if succeeds {
+    result.person == unicode.name_key(person) and result.group == unicode.name_key(group)
+  }
+
+  claim if succeeds {
+    result.activities.size == activities.size and every i, activity in activities {
+      result.activities[i].start == activity.start
+        and result.activities[i].name == unicode.name_key(activity.name)
+    }
+  }
+
   if sample_rate < 1 { fail :bad_sample_rate(sample_rate) }
   if samples.is_empty() { fail :no_samples }
   Recording {
@@ -141,5 +160,14 @@ internal fn Recording.activity_end(self, index: Size) -> Size {
 // Returns the number of whole samples in a span of time. A span too long to count is cut to the
 // largest Size, which is still longer than any recording.
 pub fn samples_in(span: Span, sample_rate: SampleRate) -> Size {
+  claim result == whole_samples(span, sample_rate)
+
   Size(min(i128(span.micros()) * sample_rate / 1_000_000, 1 << 56))
+}
+
+pub spec fn whole_samples(span: Span, sample_rate: SampleRate) -> Size {
+  claim result * 1_000_000 <= span.micros() * sample_rate
+  claim result == 1 << 56 or span.micros() * sample_rate < (result + 1) * 1_000_000
+
+  min(span.micros() * sample_rate / 1_000_000, 1 << 56)
 }

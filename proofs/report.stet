@@ -76,3 +76,69 @@ spec fn Query.of_activities(self, group: Text, tallies: [MapEntry<Str, Tally>]) 
     0
   })
 }
+
+spec fn of_group(figure: Figure, group: Text) -> Query {
+  Query { figure, group, activity: none, person: none, recording: none, position: none }
+}
+
+proof fn group_has_all_or_none(
+  figure: Figure,
+  group: Text,
+  settings: Settings,
+  recording: Recording,
+  tolerance: Span,
+) {
+  spec query = of_group(figure, group)
+  spec positions = query.positions(settings, recording, tolerance)
+  claim query.of_recording(settings, recording, tolerance)
+    == if recording.group == group { positions.size } else { 0 }
+
+  unfold query.of_recording(settings, recording, tolerance)
+  unfold query.before(recording.samples.size, positions, recording)
+  prove every at in positions { at < recording.samples.size }
+}
+
+// A report's row for a group has the numbers that the choice is made by.
+pub proof fn group_has_its_errors(report: Report, study: plain.Study, candidate: Int, group: Text) {
+  require 0 <= candidate < study.candidates.size
+
+  spec (settings, recordings, tolerance) =
+    (study.candidates[candidate], study.recordings, study.tolerance)
+
+  require report.is_right_for(settings, recordings, tolerance)
+
+  spec tally = report.by_group.get(group) else Tally {}
+  claim tally.true_steps == study.true_steps(group)
+  claim tally.missed + tally.invented == study.errors_in(candidate, group)
+
+  unfold report.is_right_for(settings, recordings, tolerance)
+  unfold study.errors_in(candidate, group)
+  (marked, missed, invented) = (
+    of_group(:true_steps, group),
+    of_group(:mistakes(:missed), group),
+    of_group(:mistakes(:invented), group),
+  )
+  prove every at, recording in recordings {
+    is_member = recording.group == group
+    marked.of_recording(settings, recording, tolerance)
+        == (if is_member { recording.marks.size } else { 0 })
+      and missed.of_recording(settings, recording, tolerance)
+          + invented.of_recording(settings, recording, tolerance)
+        == if is_member { study.errors_at(candidate, at) } else { 0 }
+  } by {
+    group_has_all_or_none(:true_steps, group, settings, recording, tolerance)
+    group_has_all_or_none(:mistakes(:missed), group, settings, recording, tolerance)
+    group_has_all_or_none(:mistakes(:invented), group, settings, recording, tolerance)
+    unfold plain.errors(settings, recording, tolerance)
+  }
+
+  prove marked.of_tallies(report) == marked.of_plain_run(settings, recordings, tolerance)
+  prove missed.of_tallies(report) == missed.of_plain_run(settings, recordings, tolerance)
+  prove invented.of_tallies(report) == invented.of_plain_run(settings, recordings, tolerance)
+  prove every n in 0..recordings.size + 1 {
+    missed.of_plain_run(settings, recordings[..n], tolerance)
+        + invented.of_plain_run(settings, recordings[..n], tolerance)
+      == range_list(0, n)
+        .sum(at => if recordings[at].group == group { study.errors_at(candidate, at) } else { 0 })
+  }
+}
