@@ -14,6 +14,7 @@ type Square = [Row; lane_count]
 // Returns the positions of the steps in each recording.
 pub fn find_steps(settings: Settings, recordings: [Recording]) -> List<List<Size>> {
   require recordings.size <= lane_count
+  claim never panics
   claim result.size == recordings.size
   claim every lane, recording in recordings { result[lane] == settings.steps_in(recording.samples) }
 

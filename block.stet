@@ -113,6 +113,7 @@ fn Block.find_owners(edit self, marks: [Size], reach: Size, start: Size) {
   claim are_behind(@first_mark, marks, reach, @end)
     and @first_mark == old @first_mark + @marks_passed
   claim @has_owners(all)
+  claim never panics
 
   prove every at in start..@end { all.owner(at) == 0 or all.owner(at) > @first_mark } by {
     owners.owner_is_by_territory(all, at)
@@ -122,6 +123,7 @@ fn Block.find_owners(edit self, marks: [Size], reach: Size, start: Size) {
   var passed = 0
   for index in @first_mark..marks.size {
     invariant passed == index - @first_mark
+    invariant passed == 0 or passed <= territory_end(marks, index - 1, reach) - start
     invariant every i in 0..index { territory_end(marks, i, reach) <= @end }
     invariant every i in 0..@size {
       is_owner(

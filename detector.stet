@@ -212,6 +212,8 @@ internal fn StepList.new(expected: Size) -> StepList {
 }
 
 internal fn StepList.add_peak(edit self, settings: Settings, at: Size) {
+  proved require -long_pause <= @last_peak <= at and @counted <= @positions.size
+  claim never panics
   claim every track: Track {
     if track.settings == settings and (old self).follows(track, at) and track.has_peak(at) {
       @follows(track, at + 1)

@@ -371,12 +371,14 @@ fn add_to(edit totals: [Score], scores: [Score]) {
 
 fn play(team: [Crew], recording: Recording, tolerance: Span) -> List<Score> {
   proved require every crew in team { crew.is_ready() }
+  claim never panics
   claim are_plain(result, lanes_of(team), [recording], tolerance)
 
   reach = samples_in(tolerance, recording.sample_rate)
   var crews = copy team, block = Block.new(), layers = Layers.new(recording.samples.size)
   most_rows = team.map(crew => crew.finders.row_count()).max() else 0
   var scratch = List<Words>.filled(most_rows * block_words, [0; lane_count])
+  spec most_words = min(recording.samples.size, block_size).ceil_div(word_size)
   spec marks = Marks { positions: recording.marks, reach }
   var place: ProofOnly<Place> =
     proof_only(Place { samples: recording.samples, marks, start: 0, marks_behind: 0 })
@@ -384,10 +386,15 @@ fn play(team: [Crew], recording: Recording, tolerance: Span) -> List<Score> {
     invariant place.samples == recording.samples and place.marks == marks and place.start >= 0
     invariant block.is_in(recording, reach)
       and block.end == min(place.start, recording.samples.size)
+    invariant place.start < recording.samples.size + block_size
+    invariant layers.has_room(most_words) and scratch.size == most_rows * block_words
+    invariant every crew in crews { crew.finders.row_count() <= most_rows }
     invariant block.first_mark == place.marks_behind and crews.size == team.size
     invariant every i, crew in crews { crew.is_at(place) and crew.lanes() == team[i].lanes() }
 
     for index, edit crew in crews {
+      invariant layers.has_room(most_words) and scratch.size == most_rows * block_words
+      invariant every each in crews { each.finders.row_count() <= most_rows }
       invariant crews.size == team.size and every i, each in crews {
         each.is_at(if i < index { place.next(block.marks_passed) } else { place })
           and each.lanes() == team[i].lanes()
@@ -438,7 +445,12 @@ fn Crew.read(
     and place.is_start_of(block)
     and block.size > 0
     and block.has_changes(place.samples)
+  proved require @finders.row_count() * block_words <= scratch.size
+  proved require layers.has_room(block.size.ceil_div(word_size))
   spec next = place.next(block.marks_passed)
+  claim never panics
+  claim @finders.row_count() == (old self).finders.row_count()
+  claim every words: Size { layers.has_room(words) == (old layers).has_room(words) }
   claim @is_at(next) by { unfold @is_at(next) }
   claim @lanes() == (old self).lanes()
 
@@ -472,6 +484,7 @@ fn Crew.read(
   }
 
   for index, edit row in @rhythms {
+    invariant every count: Size { layers.has_room(count) == (old layers).has_room(count) }
     invariant @rhythms.size == (old self).rhythms.size and every i, each in @rhythms {
       was = (old self).rhythms[i]
       (each.lanes, each.row, each.finders) == (was.lanes, was.row, was.finders)

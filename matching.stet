@@ -51,6 +51,7 @@ pub fn nearest_mark(marks: [Size], at: Size, reach: Size) -> Size? {
 
 // Returns the first position whose step would belong to this mark, and the one after the last.
 pub fn territory(marks: [Size], index: Size, reach: Size) -> (Int, Int) {
+  require index < marks.size
   claim result == (territory_start(marks, index, reach), territory_end(marks, index, reach))
 
   mark = marks[index]

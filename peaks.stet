@@ -334,6 +334,7 @@ pub type Finders {
   // The first tier leaves the smoothed signal here, if there are others.
   kept: List<Row> = [],
 }
+  claim @triggers.size > 0 and (@triggers.size < tier_size or @triggers.size % tier_size == 0)
 
 // Whether the probe's lane of this row is in step with its detector.
 pub spec fn Finders.follows(self, row: Int, probe: Probe) -> Bool {
@@ -400,6 +401,7 @@ pub spec fn Finders.has_read(self, before: Finders, changes: [i16], found: [Word
 // row, then the second word's, and so on.
 pub simd fn Finders.find(edit self, changes: [i16], edit found: [Words]) {
   require changes.size % word_size == 0, changes.size * @triggers.size == found.size * word_size
+  claim never panics
   claim @has_read(old self, changes, found)
 
   simd512.enable()
@@ -415,6 +417,7 @@ const span = 8 * word_size
 
 inline fn Finders.find_with(edit self, takes_shortcuts: Bool, changes: [i16], edit found: [Words]) {
   proved require takes_shortcuts == @takes_shortcuts and changes.size % word_size == 0
+  proved require changes.size / word_size * @triggers.size == found.size
   claim @has_read(old self, changes, found)
 
   match @triggers.size {
@@ -425,6 +428,7 @@ inline fn Finders.find_with(edit self, takes_shortcuts: Bool, changes: [i16], ed
       @kept.grow_to(span, [0; lane_count])
       for start in 0..changes.size by span {
         invariant @takes_shortcuts == takes_shortcuts and @triggers.size == (old self).triggers.size
+        invariant @kept.size >= span
         invariant every row in 0..@triggers.size {
           every probe: Probe {
             if (old self).follows(row, probe) and probe.reads(changes) {
@@ -435,7 +439,6 @@ inline fn Finders.find_with(edit self, takes_shortcuts: Bool, changes: [i16], ed
         }
 
         part = changes[start..].first_items(span)
-        spec (before, earlier) = (self, found)
         prove every probe: Probe {
           if probe.reads(changes) { probe.after(start).reads(part) }
         }
@@ -470,7 +473,11 @@ inline fn Finders.run_tiers(
   first_word: Size,
 ) {
   proved require takes_shortcuts == @takes_shortcuts and changes.size % word_size == 0
+  proved require @triggers.size > tier_size and changes.size <= @kept.size
+  proved require (first_word + changes.size / word_size) * @triggers.size <= found.size
+  claim never panics
   claim @takes_shortcuts == takes_shortcuts and @triggers.size == (old self).triggers.size
+  claim @kept.size == old @kept.size
   claim is_same_outside(found, old found, @triggers.size, first_word, 0, @triggers.size)
   claim every row in 0..@triggers.size {
     every probe: Probe {
@@ -485,6 +492,7 @@ inline fn Finders.run_tiers(
   spec smoothed = self
   for first in tier_size..@triggers.size by tier_size {
     invariant @takes_shortcuts == takes_shortcuts and @triggers.size == (old self).triggers.size
+    invariant first % tier_size == 0 and @triggers.size % tier_size == 0
     invariant @smoother == smoothed.smoother and @kept == smoothed.kept
     invariant is_same_outside(found, old found, @triggers.size, first_word, 0, @triggers.size)
     invariant every row in first..@triggers.size { @triggers[row] == (old self).triggers[row] }
@@ -523,9 +531,12 @@ inline fn Finders.run_tier(
 ) {
   spec was = old self
   proved require takes_shortcuts == @takes_shortcuts and changes.size % word_size == 0
-  proved require 1 <= size <= tier_size
+  proved require 1 <= size <= tier_size and first + size <= @triggers.size
+  proved require source is :smoother or changes.size <= @kept.size
+  proved require (first_word + changes.size / word_size) * @triggers.size <= found.size
+  claim never panics
   claim @takes_shortcuts == takes_shortcuts and @triggers.size == was.triggers.size
-  claim first + size <= @triggers.size
+  claim @kept.size == was.kept.size
   claim every row in 0..@triggers.size {
     first <= row < first + size or @triggers[row] == was.triggers[row]
   }
@@ -544,7 +555,7 @@ inline fn Finders.run_tier(
   for word in 0..changes.size / word_size {
     spec done = word * word_size
 
-    invariant self == Finders { ..was, kept: @kept }
+    invariant self == Finders { ..was, kept: @kept } and @kept.size == was.kept.size
     invariant was.is_smoothed_by(smoother, @kept, source, changes, done)
     invariant was.is_followed_by(top, first, source, changes, done)
     invariant size < 2 or was.is_followed_by(middle, first + 1, source, changes, done)
@@ -592,7 +603,7 @@ inline fn Finders.run_tier(
 }
 
 inline fn store(edit found: [Words], row_count: Size, word: Size, row: Size, peaks: Words) {
-  proved require row < row_count
+  proved require row < row_count and (word + 1) * row_count <= found.size
   claim every other_word: Size {
     every other_row in 0..row_count {
       cell(found, row_count, other_word, other_row)

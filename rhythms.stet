@@ -26,8 +26,14 @@ pub type Layers { peaks: List<Words>, starts: List<u16> }
 // Two peaks are never next to each other.
 const most_in_word = word_size / 2
 
+pub spec fn Layers.has_room(self, words: Int) -> Bool {
+  @peaks.size == @starts.size and words * most_in_word <= @peaks.size
+}
+
 // Makes room for the blocks of a recording with this many samples.
 pub fn Layers.new(sample_count: Size) -> Layers {
+  claim result.has_room(min(sample_count, block_size).ceil_div(word_size))
+
   size = min(sample_count.ceil_div(word_size), block_words) * most_in_word
   Layers { peaks: List.filled(size, [0; lane_count]), starts: List.filled(size, 0) }
 }
@@ -36,7 +42,15 @@ pub fn Layers.new(sample_count: Size) -> Layers {
 // layers.
 simd fn Layers.fill(edit self, found: [Words], row_count: Size, row: Size, finders: Words) -> Size {
   require row < row_count, found.size / row_count <= block_words
+  proved require @has_room(found.size / row_count)
+  proved require every k in 0..lane_count {
+    every word in words_of(found, row_count, row, finders[k]) { is_sparse(word) }
+  }
+
+  claim never panics
+  claim @peaks.size == old @peaks.size and @starts.size == old @starts.size
   claim result <= min(@peaks.size, @starts.size)
+  claim every start in @starts[..result] { start < block_size }
   claim every k in 0..lane_count {
     visit_peaks(words_of(found, row_count, row, finders[k]), @peaks[..result], @starts[..result], k)
   } by {
@@ -54,7 +68,7 @@ simd fn Layers.fill(edit self, found: [Words], row_count: Size, row: Size, finde
   var count: Size = 0
   spec heard = range_list(0, lane_count).map(k => words_of(found, row_count, row, finders[k]))
   for word in 0..found.size / row_count {
-    invariant count <= peaks.size and (count == 0 or starts[count - 1] < word * word_size)
+    invariant count <= word * most_in_word and (count == 0 or starts[count - 1] < word * word_size)
     invariant every k in 0..lane_count { are_layered(word, heard[k], peaks, starts, k, count) }
 
     in_row = found[word * row_count + row]
@@ -66,19 +80,23 @@ simd fn Layers.fill(edit self, found: [Words], row_count: Size, row: Size, finde
 
     // Most words have two layers at most. These are always stored, and overwritten if they're
     // empty.
-    for _ in 0..2 {
+    for layer in 0..2 {
       invariant is_partway(word, heard, peaks, starts, rest, count)
+      invariant count <= word * most_in_word + layer and have_given(rest, layer)
 
       is_kept = has_any(rest)
       add_layer(edit peaks, edit starts, edit rest, count, word, proof_only(heard))
       count += Int(is_kept)
     }
 
+    spec var layers = 2
     while has_any(rest) {
       invariant is_partway(word, heard, peaks, starts, rest, count)
+      invariant count <= word * most_in_word + layers and have_given(rest, layers)
 
       add_layer(edit peaks, edit starts, edit rest, count, word, proof_only(heard))
       count += 1
+      spec layers += 1
     }
   }
 
@@ -95,6 +113,17 @@ inline fn add_layer(
   heard: ProofOnly<List<List<u16>>>,
 ) {
   proved require word < block_words and is_partway(word, heard, peaks, starts, rest, at)
+  proved require at < min(peaks.size, starts.size)
+  claim every layers in 0..most_in_word {
+    if have_given(old rest, layers) { have_given(rest, layers + 1) }
+  } by {
+    prove every k in 0..lane_count {
+      is_sparse(rest[k]) and rest[k].trailing_zeros() >= 2 * layers + 2
+    } by {
+      next_peak_is_later((old rest)[k])
+    }
+  }
+
   claim is_partway(word, heard, peaks, starts, rest, at + 1)
   claim has_any(old rest) or is_partway(word, heard, peaks, starts, rest, at)
 
@@ -106,7 +135,7 @@ inline fn add_layer(
 }
 
 inline fn has_any(words: Words) -> Bool {
-  claim result or every k in 0..lane_count { words[k] == 0 }
+  claim result == any k in 0..lane_count { words[k] != 0 }
 
   masks.bitmask_x32(k => words[k] != 0) != 0
 }
@@ -258,16 +287,23 @@ pub type Rhythms {
   counted: [Int; lane_count] = [0; lane_count],
   matched: [Int; lane_count] = [0; lane_count],
 }
+  // The spare lanes listen to the first one's finder.
+  claim @lanes.size > 0 and every k in @lanes.size..lane_count { @finders[k] == @finders[0] }
 
 // Whether every lane has what its plain detector has, at this place in a recording.
 pub spec fn Rhythms.are_at(self, place: Place) -> Bool {
   opaque
 
-  @lanes_used == @lanes.size and @lanes.size <= lane_count and every k, settings in @lanes {
-    @rules.are_for(k, settings)
-      and @paces.lane(k).is_settled(settings)
-      and @paces.lane(k).follows(settings, place, 0, @counted[k], @matched[k])
-  }
+  (every k in 0..lane_count {
+    max(@counted[k].abs(), @matched[k].abs()) <= 32 * place.start
+  })
+    and @lanes_used == @lanes.size
+    and @lanes.size <= lane_count
+    and every k, settings in @lanes {
+      @rules.are_for(k, settings)
+        and @paces.lane(k).is_settled(settings)
+        and @paces.lane(k).follows(settings, place, 0, @counted[k], @matched[k])
+    }
 }
 
 // Whether the finder that each lane listens to has found its plain detector's peaks in this block.
@@ -314,8 +350,21 @@ pub fn Rhythms.read(
   place: ProofOnly<Place>,
 ) {
   proved require @are_at(place) and place.is_start_of(block) and @can_hear(found, row_count, place)
+  proved require @row < row_count and layers.has_room(found.size / row_count)
+  claim never panics
+  claim every words: Size { layers.has_room(words) == (old layers).has_room(words) }
   claim @are_at(place.next(block.marks_passed))
   claim (@lanes, @row, @finders) == old (@lanes, @row, @finders)
+
+  prove every k in 0..lane_count {
+    every word in words_of(found, row_count, @row, @finders[k]) { is_sparse(word) }
+  } by {
+    peaks_are_sparse(
+      words_of(found, row_count, @row, @finders[k]),
+      @lanes[if k < @lanes.size { k } else { 0 }],
+      place,
+    )
+  }
 
   count = layers.fill(found, row_count, @row, @finders)
   heard: ProofOnly<List<List<u16>>> =
@@ -332,6 +381,7 @@ simd fn Rhythms.follow(
   heard: ProofOnly<List<List<u16>>>,
 ) {
   require starts.size == layers.size
+  proved require every start in starts { start < block_size }
   proved require @are_at(place)
     and place.is_start_of(block)
     and @lanes.size <= min(heard.size, lane_count)
@@ -339,6 +389,7 @@ simd fn Rhythms.follow(
     visit_peaks(heard[k], layers, starts, k) and are_peaks(heard[k], settings, place)
   }
 
+  claim never panics
   claim @are_at(place.next(block.marks_passed)) by {
     unfold @are_at(place.next(block.marks_passed))
   }
@@ -476,7 +527,8 @@ inline fn Pace.after_layer(
 
 // Returns each lane's score on the blocks that have been read.
 pub fn Rhythms.scores(self, place: ProofOnly<Place>) -> List<Score> {
-  proved require @are_at(place) and place.start >= place.samples.size
+  proved require @are_at(place) and place.samples.size <= place.start <= 1 << 56
+  claim never panics
   claim result.size == @lanes.size by { unfold @are_at(place) }
   claim every k, settings in @lanes {
     steps = settings.steps_in(place.samples)
@@ -486,6 +538,7 @@ pub fn Rhythms.scores(self, place: ProofOnly<Place>) -> List<Score> {
     pace_has_score(@paces.lane(k), settings, place, @counted[k], @matched[k])
   }
 
+  proof unfold @are_at(place)
   List.filled_by(@lanes_used, k => {
     confirming = if @paces.run[k] == @rules.steps_to_confirm[k] { @paces.run[k] } else { 0 }
     Score { counted: @counted[k] + confirming, matched: @matched[k] }

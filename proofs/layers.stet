@@ -200,3 +200,19 @@ proof fn layers_visit_peaks(words: [u16], layers: [Words], starts: [u16], k: Lan
     layer_has_next_peak(words, layers, starts, k, i)
   }
 }
+
+// Whether no two of these peaks are next to each other.
+spec fn is_sparse(bits: u16) -> Bool { bits & (bits >> 1) == 0 }
+
+// Whether this many layers have been taken from sparse words, which empties two samples each.
+spec fn have_given(rest: Words, layers: Int) -> Bool {
+  layers <= most_in_word and every k in 0..lane_count {
+    is_sparse(rest[k]) and rest[k].trailing_zeros() >= 2 * layers
+  }
+}
+
+proof fn next_peak_is_later(bits: u16) {
+  require is_sparse(bits)
+  claim is_sparse(without_lowest(bits))
+  claim without_lowest(bits).trailing_zeros() >= min(bits.trailing_zeros() + 2, word_size)
+}

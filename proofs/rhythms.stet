@@ -218,3 +218,25 @@ proof fn layer_is_followed(
   pace_waits(pace, settings, place, from, at, counted, matched)
   pace_takes_peak(pace, rules, k, settings, place, i16(at), owner, counted, matched)
 }
+
+// A peak disarms its finder, so the next sample can't be one.
+proof fn peaks_are_sparse(words: [u16], settings: Settings, place: Place) {
+  require are_peaks(words, settings, place)
+  claim every word in words { is_sparse(word) }
+
+  prove every index, word in words { is_sparse(word) } by {
+    prove every bit in 0..word_size {
+      has_bit(word, bit) == place.track(settings).has_peak(place.start + index * word_size + bit)
+    } by {
+      prove has_peak_at(words, index * word_size + bit) == has_bit(word, bit)
+    }
+
+    prove every bit in 0..word_size - 1 { not (has_bit(word, bit) and has_bit(word, bit + 1)) }
+    apart_is_sparse(word)
+  }
+}
+
+proof fn apart_is_sparse(bits: u16) {
+  claim is_sparse(bits)
+    == every bit in 0..15 { not (has_bit(bits, bit) and has_bit(bits, bit + 1)) }
+}
