@@ -192,12 +192,6 @@ inline fn shuffle<T: Plain>(edit square: [[T; lane_count]; lane_count]) {
   half = lane_count / 2
   var shuffled = copy square
   for row in 0..half {
-    invariant every done in 0..2 * row {
-      every k in 0..lane_count {
-        identical(shuffled[done][k], square[done / 2 + k % 2 * 16][k / 2 + done % 2 * 16])
-      }
-    }
-
     for k in 0..half {
       invariant every done in 0..2 * row + 1 {
         every j in 0..if done < 2 * row { lane_count } else { 2 * k } {
@@ -244,35 +238,19 @@ fn add_peaks(
     invariant list.follows(track, min(base, end))
 
     var bits = joined(words, first)
-    prove every bit in 0..64 {
-      base + bit >= end or has_bit(bits, bit) == track.has_peak(base + bit)
-    } by {
-      unfold probe.after((first + bit / word_size) * word_size)
-        .has_peaks(words[first + bit / word_size])
-    }
-
     spec var next = 0
     while bits != 0 {
       invariant 0 <= next <= 64 and list.follows(track, min(base + next, end))
-      invariant every bit in 0..next { not has_bit(bits, bit) }
       invariant every bit in next..64 {
         base + bit >= end or has_bit(bits, bit) == track.has_peak(base + bit)
       }
 
       at = start + first * word_size + masks.first_set_bit(bits)
-      prove every i in base + next..at { not track.has_peak(i) } by {
-        prove not has_bit(bits, i - base)
-      }
-
       proof detector.beat_waits_for_a_peak(track, min(base + next, end), min(at, end))
       if at >= end { return }
       list.add_peak(settings, at)
       bits = masks.clear_first_set_bit(bits)
       spec next = at + 1 - base
-    }
-
-    prove every i in base + next..base + 64 { not track.has_peak(i) } by {
-      prove not has_bit(bits, i - base)
     }
 
     proof detector.beat_waits_for_a_peak(track, min(base + next, end), min(base + 64, end))

@@ -92,7 +92,6 @@ pub fn Block.advance(edit self, recording: Recording, reach: Size) -> Bool {
   @size = min(block_size, recording.samples.size - start)
   @end = start + @size
   levels.fill(recording.samples[start..], edit @levels[1..@size + 1])
-  prove every i in 0..@size + 1 { @levels[i] == level_at(recording.samples, start + i - 1) }
   subtract_neighbors(@levels[..@size + 1], edit @changes[..@size])
   @find_owners(recording.marks, reach, start)
   true
@@ -115,16 +114,11 @@ fn Block.find_owners(edit self, marks: [Size], reach: Size, start: Size) {
   claim @has_owners(all)
   claim never panics
 
-  prove every at in start..@end { all.owner(at) == 0 or all.owner(at) > @first_mark } by {
-    owners.owner_is_by_territory(all, at)
-  }
-
   @owners[..@size].fill(0)
   var passed = 0
   for index in @first_mark..marks.size {
     invariant passed == index - @first_mark
     invariant passed == 0 or passed <= territory_end(marks, index - 1, reach) - start
-    invariant every i in 0..index { territory_end(marks, i, reach) <= @end }
     invariant every i in 0..@size {
       is_owner(
         @owners[i],
@@ -135,11 +129,6 @@ fn Block.find_owners(edit self, marks: [Size], reach: Size, start: Size) {
 
     (from, to) = matching.territory(marks, index, reach)
     proof matching.territory_is_right(marks, index, reach)
-    prove every i in index..marks.size {
-      matching.territory_start(marks, i, reach) < territory_end(marks, i, reach)
-    } by {
-      matching.territory_is_right(marks, i, reach)
-    }
 
     prove every at in start..@end {
       (all.owner(at) == index + 1) == (from <= at < to) and (all.owner(at) <= index + 1 or at >= to)

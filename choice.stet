@@ -22,7 +22,6 @@ pub fn best(candidates: [GroupRates]) -> Size {
   }
 
   claim every rival in 0..candidates.size { is_chosen_over(candidates, result, rival) } by {
-    worst_decides(candidates[result], candidates[rival])
     worst_decides(candidates[rival], candidates[result])
   }
 

@@ -172,11 +172,6 @@ pub fn Settings.find_steps(self, samples: [Sample]) -> List<Size> {
     invariant steps == beat.steps
     invariant beat.held.size <= peaks.size and peaks[peaks.size - beat.held.size..] == beat.held
 
-    proof {
-      unfold track.finder(at + 1)
-      unfold track.beat(at + 1)
-    }
-
     added = detector.push(sample)
     if detector.rhythm.since_peak == 0 { peaks.push(at) }
     steps.extend(peaks[peaks.size - added..])
@@ -204,7 +199,7 @@ internal spec fn StepList.follows(self, track: Track, at: Int) -> Bool {
 
 // Makes room for a few more steps than are expected.
 internal fn StepList.new(expected: Size) -> StepList {
-  claim every track: Track { result.follows(track, 0) } by { unfold track.beat(0) }
+  claim every track: Track { result.follows(track, 0) }
 
   var list = StepList {}
   list.positions.reserve_exact(expected + expected / 8)
@@ -218,8 +213,6 @@ internal fn StepList.add_peak(edit self, settings: Settings, at: Size) {
     if track.settings == settings and (old self).follows(track, at) and track.has_peak(at) {
       @follows(track, at + 1)
     }
-  } by {
-    unfold track.beat(at + 1)
   }
 
   @rhythm.since_peak = min(at - @last_peak, long_pause)

@@ -269,13 +269,6 @@ fn row_across(
 
   var lanes = List<Settings>(), members = List<Size>(), listening = List<(Settings, u16)>()
   for lane, stack in stacks {
-    invariant lanes.size == lane
-      and are_seated(members, listening.map(listener => listener.0), candidates)
-    invariant every listener in listening { listens_to(listener.0, listener.1, lanes) }
-    invariant every earlier in stacks[..lane] {
-      row < earlier.size and every member in earlier[row] { members.has(member) }
-    }
-
     listeners = stack.get(row) else break
     lanes.push(candidates[listeners[0]])
     members.extend(listeners)
@@ -296,10 +289,6 @@ fn rhythms_for(
 
   var all = List<Rhythms>()
   for start in 0..listening.size by lane_count {
-    invariant all.flat_map(each => each.lanes)
-      == listening[..min(start, listening.size)].map(listener => listener.0)
-    invariant every each in all { each.row == row and is_wired(each, lanes) }
-
     all.push(Rhythms.new(row, listening[start..].first_items(lane_count)))
   }
 
@@ -336,11 +325,7 @@ fn play_all(team: [Crew], recordings: [Recording], tolerance: Span) -> List<Scor
   claim are_plain(result, lanes_of(team), recordings, tolerance)
 
   var totals = no_scores(team)
-  for index, recording in recordings {
-    invariant are_plain(totals, lanes_of(team), recordings[..index], tolerance)
-
-    add_to(edit totals, play(team, recording, tolerance))
-  }
+  for recording in recordings { add_to(edit totals, play(team, recording, tolerance)) }
 
   totals
 }
@@ -378,7 +363,6 @@ fn play(team: [Crew], recording: Recording, tolerance: Span) -> List<Score> {
   var crews = copy team, block = Block.new(), layers = Layers.new(recording.samples.size)
   most_rows = team.map(crew => crew.finders.row_count()).max() else 0
   var scratch = List<Words>.filled(most_rows * block_words, [0; lane_count])
-  spec most_words = min(recording.samples.size, block_size).ceil_div(word_size)
   spec marks = Marks { positions: recording.marks, reach }
   var place: ProofOnly<Place> =
     proof_only(Place { samples: recording.samples, marks, start: 0, marks_behind: 0 })
@@ -386,15 +370,10 @@ fn play(team: [Crew], recording: Recording, tolerance: Span) -> List<Score> {
     invariant place.samples == recording.samples and place.marks == marks and place.start >= 0
     invariant block.is_in(recording, reach)
       and block.end == min(place.start, recording.samples.size)
-    invariant place.start < recording.samples.size + block_size
-    invariant layers.has_room(most_words) and scratch.size == most_rows * block_words
-    invariant every crew in crews { crew.finders.row_count() <= most_rows }
     invariant block.first_mark == place.marks_behind and crews.size == team.size
     invariant every i, crew in crews { crew.is_at(place) and crew.lanes() == team[i].lanes() }
 
     for index, edit crew in crews {
-      invariant layers.has_room(most_words) and scratch.size == most_rows * block_words
-      invariant every each in crews { each.finders.row_count() <= most_rows }
       invariant crews.size == team.size and every i, each in crews {
         each.is_at(if i < index { place.next(block.marks_passed) } else { place })
           and each.lanes() == team[i].lanes()
@@ -410,7 +389,6 @@ fn play(team: [Crew], recording: Recording, tolerance: Span) -> List<Score> {
   for index, crew in crews {
     invariant are_plain(scores, lanes_of(team[..index]), [recording], tolerance)
 
-    proof unfold crew.is_at(place)
     for done, row in crew.rhythms {
       invariant are_plain(
         scores,
@@ -426,7 +404,6 @@ fn play(team: [Crew], recording: Recording, tolerance: Span) -> List<Score> {
         matches_are_right(marks, settings.steps_in(recording.samples))
       }
 
-      prove are_plain(more, row.lanes, [recording], tolerance)
       scores.append(more)
     }
   }
@@ -451,17 +428,11 @@ fn Crew.read(
   claim never panics
   claim @finders.row_count() == (old self).finders.row_count()
   claim every words: Size { layers.has_room(words) == (old layers).has_room(words) }
-  claim @is_at(next) by { unfold @is_at(next) }
+  claim @is_at(next)
   claim @lanes() == (old self).lanes()
 
-  proof unfold @is_at(place)
   (words, rows) = (block.size.ceil_div(word_size), @finders.row_count())
   edit found = scratch[..words * rows]
-  prove every probe: Probe {
-    if probe.track.samples == place.samples and probe.at == place.start {
-      probe.reads(block.changes[..words * word_size])
-    }
-  }
 
   @finders.find(block.changes[..words * word_size], edit found)
   prove every row in @rhythms {
@@ -483,20 +454,7 @@ fn Crew.read(
     }
   }
 
-  for index, edit row in @rhythms {
-    invariant every count: Size { layers.has_room(count) == (old layers).has_room(count) }
-    invariant @rhythms.size == (old self).rhythms.size and every i, each in @rhythms {
-      was = (old self).rhythms[i]
-      (each.lanes, each.row, each.finders) == (was.lanes, was.row, was.finders)
-        and each.are_at(if i < index { next } else { place })
-    }
-
-    row.read(block, found, rows, edit layers, place)
-  }
-
-  prove every n in 0..@rhythms.size + 1 {
-    @rhythms[..n].flat_map(row => row.lanes) == (old self).rhythms[..n].flat_map(row => row.lanes)
-  }
+  for edit row in @rhythms { row.read(block, found, rows, edit layers, place) }
 }
 
 // A recording may end partway through a word.
@@ -518,12 +476,6 @@ fn keep_first(edit found: [Words], row_count: Size, samples: Size) {
     for k in 0..lane_count { found[at][k] &= mask }
   }
 
-  prove every bits: u16 {
-    every bit in 0..word_size {
-      has_bit(bits & mask, bit) == (bit < samples % word_size and has_bit(bits, bit))
-    }
-  }
-
   prove every row in 0..row_count {
     every word in 0..samples / word_size + 1 {
       every k in 0..lane_count {
@@ -532,8 +484,5 @@ fn keep_first(edit found: [Words], row_count: Size, samples: Size) {
           == if word == samples / word_size { was & mask } else { was }
       }
     }
-  } by {
-    unfold cell(found, row_count, word, row)
-    unfold cell(old found, row_count, word, row)
   }
 }

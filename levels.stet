@@ -14,10 +14,6 @@ pub simd fn fill(samples: [Sample], edit levels: [i16]) {
   simd512.enable()
   var sums = [u32(0); batch_size]
   for start in 0..levels.size by batch_size {
-    invariant every i in 0..min(start, levels.size.round_down(width)) {
-      levels[i] == samples[i].level()
-    }
-
     rows = min(batch_size, levels.size - start) / width
     for row in 0..rows {
       invariant every i in 0..row * width { sums[i] == strength(samples[start + i]) }
@@ -36,8 +32,6 @@ pub simd fn fill(samples: [Sample], edit levels: [i16]) {
     }
 
     for row in 0..rows {
-      invariant every i in 0..start + row * width { levels[i] == samples[i].level() }
-
       at = start + row * width
       edit part = levels[at..at + width]
       for k in 0..width { part[k] = level_of(sums[row * width + k]) }

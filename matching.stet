@@ -79,8 +79,6 @@ pub proof fn territory_is_right(marks: [Size], index: Int, reach: Size) {
   claim start <= marks[index] < end
   claim every at: Size {
     belongs_to(at, marks[index], marks, reach) == (start <= at < end)
-  } by {
-    unfold belongs_to(at, marks[index], marks, reach)
   }
 
   claim every other in 0..index { territory_end(marks, other, reach) <= start }
@@ -176,11 +174,6 @@ proof fn stray_is_invented(marks: [Size], steps: [Size], reach: Size, index: Int
   require index == 0 or territory_end(marks, index - 1, reach) <= step
   require index == marks.size or step < territory_start(marks, index, reach)
   claim is_invented(step, marks, steps, reach)
-
-  unfold is_invented(step, marks, steps, reach)
-  prove every i in 0..marks.size { not belongs_to(step, marks[i], marks, reach) } by {
-    territory_is_right(marks, i, reach)
-  }
 }
 
 proof fn only_the_best_is_kept(marks: [Size], steps: [Size], reach: Size, index: Int, step: Size) {
@@ -192,12 +185,6 @@ proof fn only_the_best_is_kept(marks: [Size], steps: [Size], reach: Size, index:
 
   claim is_invented(step, marks, steps, reach) == any rival in steps {
     start <= rival < end and not is_preferred(step, rival, marks[index])
-  }
-
-  unfold is_invented(step, marks, steps, reach)
-  territory_is_right(marks, index, reach)
-  prove every i in 0..marks.size { belongs_to(step, marks[i], marks, reach) == (i == index) } by {
-    territory_is_right(marks, i, reach)
   }
 }
 

@@ -50,26 +50,6 @@ pub proof fn owner_is_by_territory(marks: Marks, at: Size) {
   claim every i in 0..positions.size {
     (marks.owner(at) == i + 1) == belongs_to(at, positions[i], positions, reach)
   }
-
-  unfold marks.owner(at)
-  prove every i in 0..positions.size {
-    belongs_to(at, positions[i], positions, reach)
-        == (territory_start(positions, i, reach) <= at < territory_end(positions, i, reach))
-      and every j in 0..i {
-        territory_end(positions, j, reach) <= territory_start(positions, i, reach)
-      }
-  } by {
-    territory_is_right(positions, i, reach)
-  }
-}
-
-proof fn owners_rise(marks: Marks, earlier: Size, later: Size) {
-  require are_rising(marks.positions), earlier < later, marks.owner(later) > 0
-  claim marks.owner(earlier) <= marks.owner(later)
-
-  owner_is_by_territory(marks, earlier)
-  owner_is_by_territory(marks, later)
-  territory_is_right(marks.positions, marks.owner(later) - 1, marks.reach)
 }
 
 // Counting matches that way gives the marks that weren't missed.
@@ -86,28 +66,23 @@ pub proof fn matches_are_right(marks: Marks, steps: [Size]) {
   (earlier, last) = (steps[..steps.size - 1], steps[steps.size - 1])
   matches_are_right(marks, earlier)
   owner = marks.owner(last)
-  is_new = owner > marks.last_owner(earlier)
   owner_is_by_territory(marks, last)
   if owner > 0 {
     prove every step in earlier {
       marks.owner(step) <= owner
         and (marks.owner(step) == owner) == belongs_to(step, positions[owner - 1], positions, reach)
     } by {
-      owners_rise(marks, step, last)
       owner_is_by_territory(marks, step)
     }
 
-    prove is_missed(positions[owner - 1], positions, earlier, reach) == is_new
+    // No earlier step has a later mark, so this mark is new just when it's later than all of
+    // theirs.
+    prove is_missed(positions[owner - 1], positions, earlier, reach)
+      == (owner > marks.last_owner(earlier))
   }
 
   prove every i in 0..positions.size {
     is_missed(positions[i], positions, steps, reach)
       == (is_missed(positions[i], positions, earlier, reach) and i + 1 != owner)
-  }
-
-  prove every n in 0..positions.size + 1 {
-    positions[..n].count(mark => is_missed(mark, positions, earlier, reach))
-      == positions[..n].count(mark => is_missed(mark, positions, steps, reach))
-        + if is_new and owner <= n { 1 } else { 0 }
   }
 }

@@ -118,9 +118,6 @@ fn Smoother.new(lanes: [Settings]) -> Smoother {
         and probe.track.settings.smoothing_weight == in_lane(lanes, probe.lane).smoothing_weight {
       result.follows(probe)
     }
-  } by {
-    unfold result.follows(probe)
-    unfold probe.track.finder(0)
   }
 
   Smoother { lag_share: row_of(lanes, lane => lag_share(lane.smoothing_weight)) }
@@ -227,9 +224,6 @@ fn Trigger.new(lanes: [Settings]) -> Trigger {
     if probe.at == 0 and share_peaks(probe.track.settings, in_lane(lanes, probe.lane)) {
       result.follows(probe)
     }
-  } by {
-    unfold result.follows(probe)
-    starts_armed(probe.track)
   }
 
   Trigger {
@@ -260,10 +254,6 @@ inline fn Trigger.push(edit self, change: Row, takes_shortcuts: Bool) {
   for k in 0..lane_count {
     @history[k] = with_sign_of(@history[k], @armed[k])
     (@minus_swing[k], @minus_envelope[k], @armed[k]) = @step(k, change[k], takes_shortcuts)
-  }
-
-  prove every k in 0..lane_count {
-    @history[k] == with_sign_of((old self).history[k], (old self).armed[k])
   }
 
   prove every k in 0..lane_count {
@@ -427,8 +417,6 @@ inline fn Finders.find_with(edit self, takes_shortcuts: Bool, changes: [i16], ed
     else => {
       @kept.grow_to(span, [0; lane_count])
       for start in 0..changes.size by span {
-        invariant @takes_shortcuts == takes_shortcuts and @triggers.size == (old self).triggers.size
-        invariant @kept.size >= span
         invariant every row in 0..@triggers.size {
           every probe: Probe {
             if (old self).follows(row, probe) and probe.reads(changes) {
@@ -491,10 +479,8 @@ inline fn Finders.run_tiers(
   @run_tier(0, 3, :smoother_and_keep, takes_shortcuts, changes, edit found, first_word)
   spec smoothed = self
   for first in tier_size..@triggers.size by tier_size {
-    invariant @takes_shortcuts == takes_shortcuts and @triggers.size == (old self).triggers.size
     invariant first % tier_size == 0 and @triggers.size % tier_size == 0
     invariant @smoother == smoothed.smoother and @kept == smoothed.kept
-    invariant is_same_outside(found, old found, @triggers.size, first_word, 0, @triggers.size)
     invariant every row in first..@triggers.size { @triggers[row] == (old self).triggers[row] }
     invariant every row in 0..min(first, @triggers.size) {
       every probe: Probe {
@@ -555,12 +541,11 @@ inline fn Finders.run_tier(
   for word in 0..changes.size / word_size {
     spec done = word * word_size
 
-    invariant self == Finders { ..was, kept: @kept } and @kept.size == was.kept.size
+    // The smoother and all three rows keep in step from word to word.
     invariant was.is_smoothed_by(smoother, @kept, source, changes, done)
     invariant was.is_followed_by(top, first, source, changes, done)
     invariant size < 2 or was.is_followed_by(middle, first + 1, source, changes, done)
     invariant size < 3 or was.is_followed_by(bottom, first + 2, source, changes, done)
-    invariant is_same_outside(found, old found, @triggers.size, first_word, first, first + size)
     invariant every row in first..first + size {
       was.has_written(found, first_word, row, source, changes, word)
     }
@@ -574,12 +559,6 @@ inline fn Finders.run_tier(
       invariant size < 3 or was.is_followed_by(bottom, first + 2, source, changes, start + at)
 
       smoothed = if source is :kept { kept[at] } else { smoother.push([change; lane_count]) }
-      prove every probe: Probe {
-        if was.feeds(probe, source, changes) {
-          probe.after(start + at).is_smoothed_change(smoothed[probe.lane])
-        }
-      }
-
       if source is :smoother_and_keep { kept[at] = smoothed }
       top.push(smoothed, takes_shortcuts)
       if size > 1 { middle.push(smoothed, takes_shortcuts) }
@@ -613,9 +592,6 @@ inline fn store(edit found: [Words], row_count: Size, word: Size, row: Size, pea
           cell(old found, row_count, other_word, other_row)
         }
     }
-  } by {
-    unfold cell(found, row_count, other_word, other_row)
-    unfold cell(old found, row_count, other_word, other_row)
   }
 
   found[word * row_count + row] = peaks
@@ -641,7 +617,6 @@ pub simd fn Finders.find_apart(edit self, levels: [Row], edit last: Row, edit fo
   for word in 0..found.size {
     spec start = word * word_size
 
-    invariant smoother.lag_share == @smoother.lag_share and trigger.has_settings_of(@triggers[0])
     invariant every probe: Probe {
       if @follows(0, probe)
           and probe.has_level_before(last[probe.lane])
@@ -653,7 +628,6 @@ pub simd fn Finders.find_apart(edit self, levels: [Row], edit last: Row, edit fo
     }
 
     for at, level in levels[word * word_size..word * word_size + word_size] {
-      invariant smoother.lag_share == @smoother.lag_share and trigger.has_settings_of(@triggers[0])
       invariant every probe: Probe {
         if @follows(0, probe)
             and probe.has_level_before(last[probe.lane])

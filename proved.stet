@@ -56,7 +56,6 @@ pub proof fn no_group_is_given_up(
   require is_within(theirs, errors, steps)
   claim is_within(ours, errors, steps)
 
-  prove study.is_chosen_over(winner, rival)
   prove every harmed in study.recordings {
     if every served in study.recordings {
       study.is_at_most(winner, served.group, rival, harmed.group)
@@ -66,14 +65,11 @@ pub proof fn no_group_is_given_up(
   } by {
     report.group_has_its_errors(theirs, study, rival, harmed.group)
     prove study.true_steps(harmed.group) > 0
-    prove study.errors_in(rival, harmed.group) * steps <= errors * study.true_steps(harmed.group)
     prove every group, tally in ours.by_group {
       (tally.missed + tally.invented) * steps <= errors * tally.true_steps
     } by {
       report.group_has_its_errors(ours, study, winner, group)
-      unfold study.errors_in(winner, group)
       if any served in study.recordings { served.group == group } {
-        prove study.is_at_most(winner, group, rival, harmed.group)
         fractions_chain(
           study.errors_in(winner, group),
           study.true_steps(group),

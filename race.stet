@@ -184,13 +184,9 @@ fn Race.run_heat(
   starts = @starts(runners)
   errors = parallel.map(starts, start => errors_in(start, candidates, recordings, tolerance))
   for index, start in starts {
-    invariant @board.study == old @board.study
-
     samples = recordings[start.recording].samples.size
     @samples_read += samples
     for seat, runner in start.runners {
-      invariant @board.study == old @board.study
-
       @board.enter(runner, start.recording, errors[index][seat])
       @seen[runner * @groups.size + start.group] += samples
     }
@@ -211,7 +207,6 @@ fn errors_in(
     runner < candidates.size
       and result[seat] == plain.errors(candidates[runner], recordings[start.recording], tolerance)
   } by {
-    unfold plain.errors(candidates[runner], recordings[start.recording], tolerance)
     plain.score_gives_errors(candidates[runner], recordings[start.recording], tolerance)
   }
 
@@ -242,11 +237,7 @@ fn Race.finish(
     }
   }
 
-  for at, count in errors {
-    invariant @board.study == old @board.study
-
-    @board.enter(runner, at, count)
-  }
+  for at, count in errors { @board.enter(runner, at, count) }
 
   // Both are proved to count the plain detector's errors, so only a fault in the build or the
   // processor could make them differ.

@@ -42,12 +42,7 @@ fn are_in_order<T>(items: [T], end: Size, position: fn(T) -> Size) -> Bool {
   }
 
   var next: Size = 0
-  for done, item in items {
-    invariant every i in 0..done {
-      position(items[i]) < min(next, end)
-        and every j in 0..i { position(items[j]) < position(items[i]) }
-    }
-
+  for item in items {
     at = position(item)
     if not (next <= at < end) { return false }
     next = at + 1

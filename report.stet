@@ -99,7 +99,6 @@ internal fn Report.with_errors(
 
   var report = Report {}, errors = List<Size>()
   report.stretches.reserve_exact(parts.sum(part => part.0.stretches.size))
-  proof unfold report.is_right_for(settings, recordings[..0], tolerance)
   for index, (part, more) in take parts {
     spec done = batch_start(recordings.size, count, index)
 
@@ -110,14 +109,9 @@ internal fn Report.with_errors(
 
     spec end = batch_start(recordings.size, count, index + 1)
     prove done <= end and part.is_right_for(settings, recordings[done..end], tolerance)
-    proof {
-      unfold report.is_right_for(settings, recordings[..done], tolerance)
-      unfold part.is_right_for(settings, recordings[done..end], tolerance)
-    }
 
     report.merge(part)
     errors.extend(more)
-    proof unfold report.is_right_for(settings, recordings[..end], tolerance)
   }
 
   (report, errors)

@@ -81,7 +81,6 @@ simd fn Layers.fill(edit self, found: [Words], row_count: Size, row: Size, finde
     // Most words have two layers at most. These are always stored, and overwritten if they're
     // empty.
     for layer in 0..2 {
-      invariant is_partway(word, heard, peaks, starts, rest, count)
       invariant count <= word * most_in_word + layer and have_given(rest, layer)
 
       is_kept = has_any(rest)
@@ -130,8 +129,6 @@ inline fn add_layer(
   peaks[at] = rest
   starts[at] = u16.wrap(word * word_size)
   for k in 0..lane_count { rest[k] &= rest[k] -% 1 }
-  prove every k in 0..lane_count { rest[k] == without_lowest((old rest)[k]) }
-  prove every k in 0..lane_count { are_layered(word, heard[k], peaks, starts, k, at) }
 }
 
 inline fn has_any(words: Words) -> Bool {
@@ -320,11 +317,6 @@ pub fn Rhythms.new(row: Size, listeners: [(Settings, u16)]) -> Rhythms {
     and every k, listener in listeners { result.finders[k] == listener.1 }
   claim every place: Place {
     if place.start == 0 and place.marks_behind == 0 { result.are_at(place) }
-  } by {
-    unfold result.are_at(place)
-    prove every settings in result.lanes { Paces {}.lane(0).follows(settings, place, 0, 0, 0) } by {
-      pace_starts(settings, place)
-    }
   }
 
   lanes = listeners.map(listener => listener.0)
@@ -390,19 +382,13 @@ simd fn Rhythms.follow(
   }
 
   claim never panics
-  claim @are_at(place.next(block.marks_passed)) by {
-    unfold @are_at(place.next(block.marks_passed))
-  }
+  claim @are_at(place.next(block.marks_passed))
 
   claim (@lanes, @row, @finders) == old (@lanes, @row, @finders)
 
   // Local rows stay in registers.
   simd512.enable()
   var rules = copy @rules, paces = copy @paces
-  proof unfold @are_at(place)
-  prove every k in 0..lane_count { reached(layers, starts, k, 0) == 0 } by {
-    unfold reached(layers, starts, k, 0)
-  }
 
   for i, layer in layers {
     invariant every k, settings in @lanes {
@@ -470,11 +456,6 @@ simd fn Rhythms.follow(
     @matched[k] += matched[k]
   }
 
-  prove every k in 0..lane_count {
-    @counted[k] == (old self).counted[k] + counted[k]
-      and @matched[k] == (old self).matched[k] + matched[k]
-  }
-
   prove every k, settings in @lanes {
     @paces.lane(k).is_settled(settings)
       and @paces.lane(k)
@@ -529,16 +510,14 @@ inline fn Pace.after_layer(
 pub fn Rhythms.scores(self, place: ProofOnly<Place>) -> List<Score> {
   proved require @are_at(place) and place.samples.size <= place.start <= 1 << 56
   claim never panics
-  claim result.size == @lanes.size by { unfold @are_at(place) }
+  claim result.size == @lanes.size
   claim every k, settings in @lanes {
     steps = settings.steps_in(place.samples)
     result[k].counted == steps.size and result[k].matched == place.marks.matches(steps)
   } by {
-    unfold @are_at(place)
     pace_has_score(@paces.lane(k), settings, place, @counted[k], @matched[k])
   }
 
-  proof unfold @are_at(place)
   List.filled_by(@lanes_used, k => {
     confirming = if @paces.run[k] == @rules.steps_to_confirm[k] { @paces.run[k] } else { 0 }
     Score { counted: @counted[k] + confirming, matched: @matched[k] }

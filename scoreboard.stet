@@ -115,7 +115,7 @@ pub fn Scoreboard.new(
 }
 
 pub fn Scoreboard.has_run(self, runner: Size, at: Size) -> Bool {
-  claim result == is_entered(@runs, runner, at) by { unfold is_entered(@runs, runner, at) }
+  claim result == is_entered(@runs, runner, at)
 
   word = @runs[at].get(runner / 64) else return false
   (word >> (runner % 64)) & 1 == 1
@@ -146,21 +146,7 @@ inline fn set_bit(edit runs: [List<u64>], runner: Size, at: Size) {
   claim has_one_more(runs, old runs, runner, at)
 
   runs[at].grow_to(runner / 64 + 1, 0)
-  spec word = runs[at][runner / 64]
   runs[at][runner / 64] |= u64(1) << (runner % 64)
-  proof {
-    set_bit_if(word, runner % 64, true)
-    zero_has_no_bits()
-  }
-
-  prove every other: Size {
-    every i in 0..runs.size {
-      is_entered(runs, other, i) == (is_entered(old runs, other, i) or other == runner and i == at)
-    }
-  } by {
-    unfold is_entered(runs, other, i)
-    unfold is_entered(old runs, other, i)
-  }
 }
 
 // Returns the candidate that's best on its errors so far.

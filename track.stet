@@ -90,8 +90,5 @@ internal proof fn beat_waits_for_a_peak(track: Track, from: Int, to: Int) {
   decreases to - from
   claim track.beat(to) == track.beat(from)
 
-  if from < to {
-    beat_waits_for_a_peak(track, from, to - 1)
-    unfold track.beat(to)
-  }
+  if from < to { beat_waits_for_a_peak(track, from, to - 1) }
 }

@@ -118,18 +118,10 @@ proof fn lane_hears_peaks(
   claim are_peaks(heard, row.lanes[k], place)
 
   probe = probe_of(row, k, place)
-  prove heard.size == words
   prove every at in 0..block_size {
     probe.track.has_peak(place.start + at) == has_peak_at(heard, at)
   } by {
     unfold probe.after(at / word_size * word_size)
       .has_peaks(cell(found, row_count, at / word_size, row.row)[probe.lane])
-  }
-
-  prove every at in place.start..place.start + block_size {
-    probe.track.has_peak(at) == has_peak_at(heard, at - place.start)
-  } by {
-    prove probe.track.has_peak(place.start + (at - place.start))
-      == has_peak_at(heard, at - place.start)
   }
 }

@@ -127,12 +127,10 @@ proof fn later_peaks_are_left(words: [u16], layers: [Words], starts: [u16], k: L
       == (at >= reached(layers, starts, k, count) and has_peak_at(words, at))
   }
 
-  unfold reached(layers, starts, k, count)
   if count == 0 { return }
   later_peaks_are_left(words, layers, starts, k, count - 1)
   (bits, start) = (layers[count - 1][k], Int(starts[count - 1]))
   lowest_bit_is_taken(bits)
-  lowest_bit_is_taken(0)
   if bits != 0 {
     lowest = start + bits.trailing_zeros()
     prove has_bit(
@@ -175,11 +173,7 @@ proof fn layer_has_next_peak(words: [u16], layers: [Words], starts: [u16], k: La
 
   later_peaks_are_left(words, layers, starts, k, i)
   lowest_bit_is_taken(layers[i][k])
-  lowest_bit_is_taken(0)
   prove has_bit(left_of(peak / word_size, words, layers, starts, k, i), peak % word_size)
-  prove every at in 0..peak {
-    not has_bit(left_of(at / word_size, words, layers, starts, k, i), at % word_size)
-  }
 }
 
 proof fn layers_visit_peaks(words: [u16], layers: [Words], starts: [u16], k: Lane) {
@@ -187,7 +181,6 @@ proof fn layers_visit_peaks(words: [u16], layers: [Words], starts: [u16], k: Lan
   claim visit_peaks(words, layers, starts, k)
 
   later_peaks_are_left(words, layers, starts, k, layers.size)
-  lowest_bit_is_taken(0)
   prove every i in 0..layers.size {
     if layers[i][k] != 0 {
       is_next_peak(

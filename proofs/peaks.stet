@@ -27,14 +27,11 @@ proof fn smoother_keeps_up(before: Smoother, after: Smoother, change: i16, probe
 
   claim after.follows(probe.after(1)) and probe.is_smoothed_change(stepped.2)
 
-  unfold before.follows(probe)
-  unfold after.follows(probe.after(1))
   if at >= track.samples.size { return }
   unfold track.finder(at + 1)
   (plain, next) = (track.finder(at), track.finder(at + 1))
   shares_agree(level_at(track.samples, at) - plain.half_smoothed, track.settings.smoothing_weight)
   prove stepped.0 == next.half_smoothed - level_at(track.samples, at)
-  shares_agree(next.half_smoothed - plain.smoothed, track.settings.smoothing_weight)
   prove stepped.1 == next.smoothed - next.half_smoothed
 }
 
@@ -64,6 +61,8 @@ proof fn trigger_keeps_up(
   (settings, plain, next) = (track.settings, track.finder(at), track.finder(at + 1))
   shares_agree(next.smoothed - plain.gravity, settings.gravity_weight)
   prove after.minus_swing[k] == next.gravity - next.smoothed
+
+  // The first shortcut multiplies by the share that's kept, which is one of these forms.
   shares_agree(plain.envelope, settings.envelope_decay)
   prove after.minus_envelope[k] == -next.envelope
   shares_agree(next.envelope, settings.threshold_share)
@@ -71,6 +70,8 @@ proof fn trigger_keeps_up(
   threshold = max(before.floor[k], share_of(after.minus_envelope[k], before.minus_share[k]))
   below = if takes_shortcuts { distance } else { 0 -% after.minus_swing[k] }
   signs_combine(before.armed[k], threshold +% after.minus_swing[k], below)
+
+  // The second shortcut: the distance has the swing's sign.
   prove (below < 0) == (next.smoothed < next.gravity)
 }
 
@@ -78,35 +79,10 @@ proof fn signs_combine(armed: i16, above: i16, below: i16) {
   claim ((armed & ~above) | below < 0) == (armed < 0 and above >= 0 or below < 0)
 }
 
-proof fn starts_armed(track: Track) {
-  claim track.finder(0) == detector.PeakFinder {} and is_history(0xffff, track, 0)
-
-  prove every at in -word_size..1 { track.finder(at) == detector.PeakFinder {} } by {
-    unfold track.finder(at)
-  }
-
-  prove every back in 0..16 { has_bit(0xffff, back) }
-}
-
-proof fn sign_is_shifted_in(bits: u16, number: i16) {
-  claim has_bit(with_sign_of(bits, number), 0) == (number < 0)
-  claim every bit in 1..16 {
-    has_bit(with_sign_of(bits, number), bit) == has_bit(bits, bit - 1)
-  }
-}
-
 proof fn history_moves_on(bits: u16, armed: i16, track: Track, at: Int) {
   require is_history(bits, track, at)
   require at > track.samples.size or (armed < 0) == track.finder(at).is_armed
   claim is_history(with_sign_of(bits, armed), track, at + 1)
-
-  sign_is_shifted_in(bits, armed)
-}
-
-proof fn bits_are_reversed(a: u16, b: u16) {
-  claim every bit in 0..16 {
-    has_bit((a & ~b).reverse_bits(), bit) == (has_bit(a, 15 - bit) and not has_bit(b, 15 - bit))
-  }
 }
 
 proof fn history_gives_peaks(trigger: Trigger, probe: Probe) {
@@ -116,10 +92,7 @@ proof fn history_gives_peaks(trigger: Trigger, probe: Probe) {
 
   claim probe.has_peaks(disarmings(history, armed))
 
-  unfold trigger.follows(probe.after(word_size))
-  unfold probe.has_peaks(disarmings(history, armed))
   history_moves_on(history, armed, probe.track, probe.at + word_size)
-  bits_are_reversed(history, with_sign_of(history, armed))
 }
 
 // The rest of this file says how far a tier has got. In each, self is the Finders before it ran.

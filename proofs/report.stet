@@ -57,8 +57,6 @@ proof fn activity_adds_its_own(
 proof fn nothing_comes_first(query: Query, positions: [Int], recording: Recording) {
   require every at in positions { at >= 0 }
   claim query.before(0, positions, recording) == 0
-
-  unfold query.before(0, positions, recording)
 }
 
 // How much a query's answer grew from one report to another.
@@ -95,7 +93,6 @@ proof fn group_has_all_or_none(
 
   unfold query.of_recording(settings, recording, tolerance)
   unfold query.before(recording.samples.size, positions, recording)
-  prove every at in positions { at < recording.samples.size }
 }
 
 // A report's row for a group has the numbers that the choice is made by.
@@ -111,8 +108,6 @@ pub proof fn group_has_its_errors(report: Report, study: plain.Study, candidate:
   claim tally.true_steps == study.true_steps(group)
   claim tally.missed + tally.invented == study.errors_in(candidate, group)
 
-  unfold report.is_right_for(settings, recordings, tolerance)
-  unfold study.errors_in(candidate, group)
   (marked, missed, invented) = (
     of_group(:true_steps, group),
     of_group(:mistakes(:missed), group),
@@ -127,14 +122,9 @@ pub proof fn group_has_its_errors(report: Report, study: plain.Study, candidate:
         == if is_member { study.errors_at(candidate, at) } else { 0 }
   } by {
     group_has_all_or_none(:true_steps, group, settings, recording, tolerance)
-    group_has_all_or_none(:mistakes(:missed), group, settings, recording, tolerance)
-    group_has_all_or_none(:mistakes(:invented), group, settings, recording, tolerance)
-    unfold plain.errors(settings, recording, tolerance)
   }
 
   prove marked.of_tallies(report) == marked.of_plain_run(settings, recordings, tolerance)
-  prove missed.of_tallies(report) == missed.of_plain_run(settings, recordings, tolerance)
-  prove invented.of_tallies(report) == invented.of_plain_run(settings, recordings, tolerance)
   prove every n in 0..recordings.size + 1 {
     missed.of_plain_run(settings, recordings[..n], tolerance)
         + invented.of_plain_run(settings, recordings[..n], tolerance)

@@ -54,18 +54,6 @@ proof fn one_more_step(marks: Marks, steps: [Int], at: Int) {
   claim marks.last_owner(steps + [at]) == max(marks.last_owner(steps), marks.owner(at))
   claim marks.matches(steps + [at])
     == marks.matches(steps) + if marks.owner(at) > marks.last_owner(steps) { 1 } else { 0 }
-
-  unfold marks.last_owner(steps + [at])
-  unfold marks.matches(steps + [at])
-}
-
-proof fn pace_starts(settings: Settings, place: Place) {
-  require place.start == 0, place.marks_behind == 0
-  claim Paces {}.lane(0).follows(settings, place, 0, 0, 0)
-
-  unfold Paces {}.lane(0).follows(settings, place, 0, 0, 0)
-  unfold place.track(settings).beat(0)
-  unfold place.marks.matches([])
 }
 
 proof fn pace_waits(
@@ -83,10 +71,6 @@ proof fn pace_waits(
   }
 
   claim pace.follows(settings, place, to, counted, matched)
-
-  detector.beat_waits_for_a_peak(place.track(settings), place.start + from, place.start + to)
-  unfold pace.follows(settings, place, from, counted, matched)
-  unfold pace.follows(settings, place, to, counted, matched)
 }
 
 proof fn pace_takes_peak(
@@ -112,7 +96,6 @@ proof fn pace_takes_peak(
 
   (track, peak) = (place.track(settings), place.start + at)
   unfold pace.follows(settings, place, at, counted, matched)
-  unfold next.follows(settings, place, at + 1, counted, matched)
   unfold track.beat(peak + 1)
   (before, after) = (track.beat(peak), track.beat(peak + 1))
   gap = min(peak - before.last_peak, long_pause)
@@ -149,15 +132,6 @@ proof fn pace_carries_over(
     matched + carried.2,
   )
   claim carried.0.is_settled(settings)
-
-  unfold pace.follows(settings, place, block_size, counted, matched)
-  unfold carried.0.follows(
-    settings,
-    place.next(marks_passed),
-    0,
-    counted + carried.1,
-    matched + carried.2,
-  )
 }
 
 proof fn pace_has_score(pace: Pace, settings: Settings, place: Place, counted: Int, matched: Int) {
@@ -168,7 +142,6 @@ proof fn pace_has_score(pace: Pace, settings: Settings, place: Place, counted: I
   claim steps.size == counted + if pace.run == settings.steps_to_confirm { pace.run } else { 0 }
   claim place.marks.matches(steps) == matched
 
-  unfold pace.follows(settings, place, 0, counted, matched)
   detector.beat_waits_for_a_peak(place.track(settings), place.samples.size, place.start)
 }
 
@@ -208,13 +181,8 @@ proof fn layer_is_followed(
   claim pace.after(rules, k, layers[i][k] != 0, i16(at), owner)
     .follows(settings, place, reached(layers, starts, k, i + 1), counted, matched)
 
-  unfold reached(layers, starts, k, i + 1)
-  if layers[i][k] == 0 {
-    prove pace.after(rules, k, false, i16(at), owner) == pace
-    return
-  }
+  if layers[i][k] == 0 { return }
 
-  prove is_next_peak(words, from, at) and place.track(settings).has_peak(place.start + at)
   pace_waits(pace, settings, place, from, at, counted, matched)
   pace_takes_peak(pace, rules, k, settings, place, i16(at), owner, counted, matched)
 }
@@ -227,16 +195,6 @@ proof fn peaks_are_sparse(words: [u16], settings: Settings, place: Place) {
   prove every index, word in words { is_sparse(word) } by {
     prove every bit in 0..word_size {
       has_bit(word, bit) == place.track(settings).has_peak(place.start + index * word_size + bit)
-    } by {
-      prove has_peak_at(words, index * word_size + bit) == has_bit(word, bit)
     }
-
-    prove every bit in 0..word_size - 1 { not (has_bit(word, bit) and has_bit(word, bit + 1)) }
-    apart_is_sparse(word)
   }
-}
-
-proof fn apart_is_sparse(bits: u16) {
-  claim is_sparse(bits)
-    == every bit in 0..15 { not (has_bit(bits, bit) and has_bit(bits, bit + 1)) }
 }

@@ -41,9 +41,6 @@ proof fn errors_only_add_up(board: Scoreboard, runner: Int, name: Text) {
     (errors_so_far(board.study, board.runs, runner, name), board.study.errors_in(runner, name))
   claim so_far <= all
   claim if every at in 0..board.runs.size { is_entered(board.runs, runner, at) } { so_far == all }
-
-  unfold errors_so_far(board.study, board.runs, runner, name)
-  unfold board.study.errors_in(runner, name)
 }
 
 proof fn groups_add_up(board: Scoreboard, runner: Int, count: Int) {
@@ -130,14 +127,6 @@ proof fn rival_has_lost(board: Scoreboard, leader: Int, rival: Int) {
     errors_only_add_up(board, rival, name)
   }
 
-  prove every a, served in names {
-    every b, harmed in names {
-      (not choice.is_at_most(ours[a], theirs[b]) or study.is_at_most(leader, served, rival, harmed))
-        and (not study.is_at_most(rival, served, leader, harmed)
-          or choice.is_at_most(theirs[a], ours[b]))
-    }
-  }
-
   recordings = study.recordings
   prove every b, harmed in theirs {
     if every rate in ours { choice.is_at_most(rate, harmed) } { study.is_no_worse(leader, rival) }
@@ -155,7 +144,6 @@ proof fn rival_has_lost(board: Scoreboard, leader: Int, rival: Int) {
       choice.is_no_worse(theirs, ours)
     }
   } by {
-    prove every a, name in names { study.is_at_most(rival, name, leader, harmed.group) }
     prove every a, rate in theirs {
       study.is_at_most(rival, names[a], leader, names[board.group_of[at]])
         and choice.is_at_most(rate, ours[board.group_of[at]])
