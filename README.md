@@ -80,23 +80,48 @@ The program's peak is about 355 MB, of which the samples are 324 MB. To time you
     stet build bench/study.stet -o tmp/study && tmp/study > /dev/null
 
 ## What's proved
-- No Split has a person on both sides, and every group in it has true steps on both.
-- The recordings that are kept for the final check can't change which settings are chosen.
-- The rule that picks the winner is right for the errors that it's given: no candidate's worst group
-  does better than the chosen one's. Counting those errors, cutting the count short for a candidate
-  that can't win, and breaking ties are only tested.
+These hold for any recordings, candidates and tolerance. Apart from the two about overflow, they're
+about the calls that return.
+
+- **Each lane counts exactly the plain detector's steps,** held ones included. `score` gives every
+  candidate the missed and invented steps that the plain detector has, and a report is made from the
+  plain detector's steps. The proofs cover the vector code as it's written, with its wrapping
+  arithmetic and its two shortcuts.
+- **`tune` picks the candidate that running every one on every tuning recording would,** ties
+  included. No other does better for its worst group, so if any candidate keeps every group within
+  some error, the chosen one does too. Stopping early never changes the winner.
+- **Steps are matched to marks as described above,** and the missed and invented steps account for
+  the whole difference between the count and the true count.
+- **The stretches hold each missed and invented step once, and nothing else,** under the right
+  person, group, recording and activity. The total and the tallies by group, by activity and by both
+  count those same mistakes, and the right samples and true steps.
+- **No Split has a person on both sides,** and every group in it has true steps on both. Between
+  them, the sides hold exactly the recordings that were given, and `holding_out` keeps just the named
+  people's for the final check. Those recordings can't change which settings are chosen.
+- A Recording keeps the samples, marks and activities that it was given.
+- A tracker that calls `push` on each sample counts as many steps as `find_steps` finds.
 - The plain detector's `push` never overflows, panics or allocates, on any samples and settings.
+- No recording makes the lanes overflow or panic as they read it, for `score`, `tune` or a report.
+
+The plain detector is what all of this is measured against, so whether it finds real steps isn't
+proved. The claims' terms are in track.stet, matching.stet, plain.stet and queries.stet. The proofs
+rely on the compiler, on std's claims, and on `unicode.name_key` to say when two names are the same.
+
+## What's checked as it runs
+Every call of `tune` compares the errors that the winner's lane counted with those of its report,
+and panics if they differ. Both are proved to be the plain detector's, and no proof rests on this
+check.
 
 ## What's only tested
-- Each lane counts and matches exactly the steps that the plain detector does, held steps included,
-  and so does a report. That's tested on generated signals and settings, and on the whole standard
-  grid with real vector instructions. Every call of `tune` also checks the errors that the winner's
-  lane counted against its report, and panics if they differ. The two share their code for finding
-  peaks, so that checks only the rhythm and the matching.
-- `tune` picks the candidate that running every one on every recording would. That's tested on
-  generated studies, and on the 300-hour one.
-- The detector's rules, the matching of steps to marks, the reports and their stretches.
-- That valid recordings are accepted, that the people who were named or drawn are the ones held out,
+- That `tune`, `score` and `Report.of` return at all: that the race ends, and that nothing panics
+  outside the lanes' reading of a recording, as in sharing out the lanes or adding up the totals.
+  That's tested against a slow model (model.tests) on generated studies, on a race of 25,000
+  candidates, and on the 300-hour study.
+- The plain detector's own rules, and the standard grid.
+- That the built vector instructions agree with the plain detector, on the whole standard grid and
+  4,000 random settings, with AVX-512 and without it.
+- Where one stretch ends and the next begins, their order, which rows a report has and how it prints.
+- That valid recordings and splits are accepted and the others refused, whom a random split draws,
   and that names which differ only in case or surrounding space are one person.
 
 It has only been tried on made-up recordings, so real ones may call for a wider grid.

@@ -9,6 +9,7 @@ pub type Split {
   pub readonly tuning: List<Recording>,
   pub readonly final_check: List<Recording>,
 }
+  // So a Split with no groups at all can't meet the claims below.
   claim @tuning.size > 0
 
   // Nobody is on both sides.
