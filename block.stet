@@ -72,7 +72,7 @@ pub fn Block.new() -> Block {
 }
 
 // Moves on to the recording's next block. Returns false if there is none.
-pub fn Block.advance(edit self, recording: Recording, reach: Size) -> Bool {
+internal fn Block.advance(edit self, recording: Recording, reach: Size) -> Bool {
   proved require @is_in(recording, reach)
   claim @is_in(recording, reach) and result == (old @end < recording.samples.size)
   claim @end == min(old @end + block_size, recording.samples.size)

@@ -90,7 +90,7 @@ fn distance(a: Size, b: Size) -> Int { (a - b).abs() }
 // Each mark keeps the nearest of the steps that belong to it, and is missed if none does. Every
 // other step is invented. A step never moves on to another mark, so a mistake in one part of a walk
 // can't make up for a mistake in another.
-pub fn find_mistakes(marks: [Size], steps: [Size], reach: Size) -> Mistakes {
+internal fn find_mistakes(marks: [Size], steps: [Size], reach: Size) -> Mistakes {
   proved require are_rising(marks) and are_rising(steps)
   claim never panics
   claim terminates

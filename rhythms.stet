@@ -333,7 +333,7 @@ pub fn Rhythms.new(row: Size, listeners: [(Settings, u16)]) -> Rhythms {
 }
 
 // Takes the block's peaks as `Finders.find` writes them. `layers` is scratch space.
-pub fn Rhythms.read(
+internal fn Rhythms.read(
   edit self,
   block: Block,
   found: [Words],
@@ -507,7 +507,7 @@ inline fn Pace.after_layer(
 }
 
 // Returns each lane's score on the blocks that have been read.
-pub fn Rhythms.scores(self, place: ProofOnly<Place>) -> List<Score> {
+internal fn Rhythms.scores(self, place: ProofOnly<Place>) -> List<Score> {
   proved require @are_at(place) and place.samples.size <= place.start <= 1 << 56
   claim never panics
   claim result.size == @lanes.size

@@ -60,7 +60,7 @@ spec fn errors_so_far(study: Study, runs: [List<u64>], runner: Int, name: Text) 
 }
 
 // Puts the groups with the fewest steps first, since an error counts for the most there.
-pub fn Scoreboard.new(
+internal fn Scoreboard.new(
   candidate_count: Size,
   recordings: [Recording],
   study: ProofOnly<Study>,
@@ -122,7 +122,7 @@ pub fn Scoreboard.has_run(self, runner: Size, at: Size) -> Bool {
 }
 
 // Adds a candidate's errors on the recording at this index, unless they've been added already.
-pub fn Scoreboard.enter(edit self, runner: Size, at: Size, errors: Size) {
+internal fn Scoreboard.enter(edit self, runner: Size, at: Size, errors: Size) {
   proved require runner < @rates.size
     and at < @group_of.size
     and errors == @study.errors_at(runner, at)
