@@ -17,11 +17,24 @@ import ./rhythms { Layers, Place, Rhythms, Score, are_peaks, has_peak_at, words_
 
 // Returns each candidate's total score on the recordings. A new detector starts on each recording.
 pub fn score(candidates: [Settings], recordings: [Recording], tolerance: Span) -> List<Score> {
-  claim are_plain(result, candidates, recordings, tolerance)
+  // `score_crews` proves the answer, and this also tests that there is one. Any other claim here
+  // would be run beside it, and use up the tests' budget.
   tested claim same as plain_score
 
+  score_crews(crews_for(candidates), candidates.size, recordings, tolerance, proof_only(candidates))
+}
+
+fn score_crews(
+  crews: [Crew],
+  count: Size,
+  recordings: [Recording],
+  tolerance: Span,
+  candidates: ProofOnly<List<Settings>>,
+) -> List<Score> {
+  proved require count == candidates.size and are_crews_for(crews, candidates)
+  claim are_plain(result, candidates, recordings, tolerance)
+
   // The crews of a team share each block, and the teams leave enough jobs for every core.
-  crews = crews_for(candidates)
   teams = crews.chunks((crews.size * recordings.size / 16).clamp(1, 8)).list()
   prove every team in teams {
     every crew in team { crews.has(crew) }
@@ -32,7 +45,7 @@ pub fn score(candidates: [Settings], recordings: [Recording], tolerance: Span) -
   }
 
   by_team = parallel.map(teams, team => score_team(team, recordings, tolerance))
-  var scores = List.filled(candidates.size, Score {})
+  var scores = List.filled(count, Score {})
   for index, team in teams {
     invariant scores.size == candidates.size and every member in 0..candidates.size {
       if any earlier in teams[..index] { members_of(earlier).has(member) } {
@@ -115,13 +128,7 @@ type Crew { finders: Finders, rhythms: List<Rhythms>, members: List<Size> }
 const crew_size = 2048
 
 fn crews_for(candidates: [Settings]) -> List<Crew> {
-  claim every crew in result {
-    crew.is_ready() and are_seated(crew.members, crew.lanes(), candidates)
-  }
-
-  claim every member in 0..candidates.size {
-    any crew in result { crew.members.has(member) }
-  }
+  claim are_crews_for(result, candidates)
 
   var order = List.filled_by(candidates.size, index => Size(index))
   prove every member in 0..candidates.size { order[member] == member }

@@ -15,6 +15,16 @@ spec fn are_seated(members: [Size], lanes: [Settings], candidates: [Settings]) -
   }
 }
 
+// Whether the crews are ready to start, and every candidate has a lane in one.
+spec fn are_crews_for(crews: [Crew], candidates: [Settings]) -> Bool {
+  (every crew in crews {
+    crew.is_ready() and are_seated(crew.members, crew.lanes(), candidates)
+  })
+    and every member in 0..candidates.size {
+      any crew in crews { crew.members.has(member) }
+    }
+}
+
 spec fn are_alike(listeners: [Size], candidates: [Settings]) -> Bool {
   every member in listeners {
     member < candidates.size

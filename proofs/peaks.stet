@@ -73,6 +73,14 @@ proof fn trigger_keeps_up(
 
   // The second shortcut: the distance has the swing's sign.
   prove (below < 0) == (next.smoothed < next.gravity)
+
+  // The proof is slow without these: `above` only wraps where the signal is below gravity.
+  swing = next.smoothed - next.gravity
+  plain_share = (next.envelope * settings.threshold_share + 128) >> 8
+  prove threshold == max(settings.threshold_floor * levels_per_milli_g, plain_share)
+  prove next.is_armed == (swing < 0 or plain.is_armed and swing <= threshold)
+  prove swing < 0 or threshold +% after.minus_swing[k] == threshold - swing
+  prove (after.armed[k] < 0) == next.is_armed
 }
 
 proof fn signs_combine(armed: i16, above: i16, below: i16) {
