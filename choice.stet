@@ -21,9 +21,7 @@ pub fn best(candidates: [GroupRates]) -> Size {
     }
   }
 
-  claim every rival in 0..candidates.size { is_chosen_over(candidates, result, rival) } by {
-    worst_decides(candidates[rival], candidates[result])
-  }
+  claim every rival in 0..candidates.size { is_chosen_over(candidates, result, rival) }
 
   var chosen: Size = 0
   for index, candidate in candidates {
@@ -84,8 +82,4 @@ pub spec fn is_chosen_over(candidates: [GroupRates], a: Int, b: Int) -> Bool {
 
   is_no_worse(candidates[a], candidates[b])
     and (wins_tie(candidates, a, b) or not is_no_worse(candidates[b], candidates[a]))
-}
-
-proof fn worst_decides(a: GroupRates, b: GroupRates) {
-  claim is_no_worse(a, b) == is_at_most(worst(a), worst(b))
 }

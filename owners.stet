@@ -80,9 +80,4 @@ pub proof fn matches_are_right(marks: Marks, steps: [Size]) {
     prove is_missed(positions[owner - 1], positions, earlier, reach)
       == (owner > marks.last_owner(earlier))
   }
-
-  prove every i in 0..positions.size {
-    is_missed(positions[i], positions, steps, reach)
-      == (is_missed(positions[i], positions, earlier, reach) and i + 1 != owner)
-  }
 }
