@@ -23,6 +23,25 @@ test "all of a person's recordings go to one side, however the name is typed" {
   expect people(split.tuning) == ["bo"] and people(split.final_check) == ["ann", "ann"]
 }
 
+// Whether the recordings under these two names would be tuned on and checked on.
+fn is_on_both_sides(name: Str, retyped: Str) -> Bool {
+  recordings = [by(name, "slow"), by(retyped, "slow", "car"), by("someone else", "slow")]
+  split = Split.holding_out(recordings, [name]) catch _ { return false }
+  split.tuning.size > 1
+}
+
+test "a stray character or a Turkish capital doesn't put someone on both sides" {
+  (name, retyped) = each(
+    ("ann", "\u{feff}ann"),
+    ("ann lee", "ann\u{a0}lee"),
+    ("ann lee", "ann  lee"),
+    ("Işık", "IŞIK"),
+    ("ipek", "İPEK"),
+  )
+
+  expect not is_on_both_sides(name, retyped)
+}
+
 test "a misspelled person isn't quietly used for tuning" {
   expect Split.holding_out(crowd("slow", 3), ["slow 0", "slwo 1"]) fails :unknown_person("slwo 1")
 }
