@@ -1,3 +1,4 @@
+import random
 import ./helpers { jolts_at }
 import ./recording { Activity }
 
@@ -40,6 +41,83 @@ test "a stray character or a Turkish capital doesn't put someone on both sides" 
   )
 
   expect not is_on_both_sides(name, retyped)
+}
+
+const invisibles: List<Text> = [
+  "\u{feff}",
+  "\u{200b}",
+  "\u{200d}",
+  "\u{200e}",
+  "\u{2060}",
+  "\u{ad}",
+  "\u{fe0f}",
+]
+
+const spaces: List<Text> = [" ", "  ", "\t", "\u{a0}", "\u{202f}", "\u{3000}"]
+
+// Each letter as it's written in either case, in English or Turkish, and with its accent apart.
+const letters: List<List<Text>> = [
+  ["a", "A"],
+  ["i", "I", "İ", "I\u{307}", "ı"],
+  ["é", "É", "e\u{301}", "E\u{200b}\u{301}"],
+  ["ß", "SS"],
+  ["σ", "ς", "Σ"],
+  ["林"],
+]
+
+// One or more words, as indexes of `letters`.
+fn any_name(edit rng: random.Rng) -> List<List<Int>> {
+  List.filled_by(rng.between(1, 3), _ => {
+    List.filled_by(rng.between(1, 3), _ => rng.below(letters.size))
+  })
+}
+
+fn typed(name: [List<Int>], edit rng: random.Rng) -> Text {
+  var text = sometimes(invisibles, edit rng) + sometimes(spaces, edit rng)
+  for index, word in name {
+    if index > 0 { text.add(spaces[rng.below(spaces.size)]) }
+    for letter in word {
+      text.add(letters[letter][rng.below(letters[letter].size)])
+      text.add(sometimes(invisibles, edit rng))
+    }
+  }
+
+  text + sometimes(spaces, edit rng) + sometimes(invisibles, edit rng)
+}
+
+fn sometimes(choices: [Text], edit rng: random.Rng) -> Text {
+  if rng.chance(0.2) { choices[rng.below(choices.size)] } else { "" }
+}
+
+test "nobody is on both sides, whatever the case, spacing and invisible characters" (seed: u64) {
+  var rng = random.new(seed)
+  name = any_name(edit rng)
+  expect not is_on_both_sides(typed(name, edit rng), typed(name, edit rng))
+}
+
+test "no group is judged as two, whatever the case, spacing and invisible characters" (seed: u64) {
+  var rng = random.new(seed)
+  name = any_name(edit rng)
+  (one, other) = (typed(name, edit rng), typed(name, edit rng))
+  recordings = [by("ann", one), by("bo", one), by("cy", other), by("di", other)]
+  split = Split.holding_out(recordings, ["ann", "cy"]) catch _ { return }
+  expect split.tuning[0].group == split.tuning[1].group
+}
+
+test "a name with nothing to see in it is blank" (seed: u64) {
+  var rng = random.new(seed)
+  blank = typed([], edit rng)
+  expect by(blank, "slow") fails :blank_name
+  expect by("ann", blank) fails :blank_name
+  expect by("ann", "slow", blank) fails :blank_name
+}
+
+test "different names are accepted, however each is typed" (seed: u64) {
+  var rng = random.new(seed)
+  names =
+    Set.of(List.filled_by(6, _ => any_name(edit rng))).keys().map(name => typed(name, edit rng))
+  recordings = names.flat_map(group => names.map(person => by("{group}/{person}", group)))
+  expect Split.at_random(recordings, 1).tuning.size > 0
 }
 
 test "a misspelled person isn't quietly used for tuning" {
