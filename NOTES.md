@@ -35,5 +35,7 @@
   two marks at one sample, or activities that don't start at sample 0 and go forward inside it.
 - A split is refused if a person is in two groups, a person has two recordings of one name, or
   someone who's named for the final check has no recordings.
+- A split is also refused if two people's names, or two groups', differ only in spacing, invisible
+  characters or the dot of an i (Turkish capitals). A name with nothing visible in it is blank.
 - A random split leaves at least one person with marked steps on each side of each group, whatever
   the percent, and doesn't depend on the order of the recordings.

@@ -1,6 +1,7 @@
 // A wrist recording and its labels, which are checked once, as it's made.
 import unicode
 import ./detector { Sample }
+import ./names
 import ./positions { are_inside }
 
 // In samples a second.
@@ -118,9 +119,8 @@ pub fn Recording.new(
 }
 
 fn checked_name(name: Str) -> Text fails RecordingError {
-  key = unicode.name_key(name)
-  if key.is_empty() { fail :blank_name }
-  key
+  if names.likeness(name).is_empty() { fail :blank_name }
+  unicode.name_key(name)
 }
 
 fn checked_marks(marks: [Int], sample_count: Size) -> List<Size> fails RecordingError {

@@ -1,6 +1,7 @@
 // Divides recordings between tuning and the final check, a whole person at a time.
 import random
 import unicode
+import ./names
 import ./recording { Recording, SampleRate }
 
 pub type Split {
@@ -41,6 +42,7 @@ pub type SplitError =
   | mixed_sample_rates(Int, Int)
   | recording_repeated(Text, Text)
   | person_in_two_groups(Text)
+  | names_alike(Text, Text)
   | unknown_person(Text)
   | no_steps_for_tuning(Text)
   | no_steps_for_final_check(Text)
@@ -52,6 +54,8 @@ SplitError is Shown {
       :mixed_sample_rates(a, b) => "the recordings need one sample rate, but have {a} and {b}"
       :recording_repeated(person, name) => "{person} has two recordings named {name}"
       :person_in_two_groups(person) => "{person} is in more than one group"
+      :names_alike(a, b) =>
+        "\"{a}\" and \"{b}\" differ only in spacing, invisible characters or the dot of an i"
       :unknown_person(person) => "there are no recordings of {person}"
       :no_steps_for_tuning(group) => "nobody in {group} has marked steps for tuning"
       :no_steps_for_final_check(group) => "nobody in {group} has marked steps for the final check"
@@ -148,6 +152,18 @@ fn check_consistent(recordings: [Recording], sample_rate: Int) fails SplitError 
     if groups.get_or_insert(recording.person, recording.group) != recording.group {
       fail :person_in_two_groups(recording.person)
     }
+  }
+
+  check_unalike(groups.keys())
+  check_unalike(Set.of(groups.values()).keys())
+}
+
+// One person under two names could be on both sides, and one group would be judged as two.
+fn check_unalike(keys: [Text]) fails SplitError {
+  var by_likeness = Map<Text, Text>()
+  for key in keys {
+    first = by_likeness.get_or_insert(names.likeness(key), key)
+    if first != key { fail :names_alike(first, key) }
   }
 }
 

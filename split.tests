@@ -138,6 +138,10 @@ test "recordings that contradict each other are refused" {
   expect Split.at_random([ann, by("bo", "slow", rate: 25)], 1) fails :mixed_sample_rates(50, 25)
   expect Split.at_random([ann, ann], 1) fails :recording_repeated("ann", "walk")
   expect Split.at_random([ann, by("ann", "fast", "run")], 1) fails :person_in_two_groups("ann")
+  expect Split.at_random([ann, by("ann\u{200b}", "slow")], 1) fails :names_alike(
+    "ann",
+    "ann\u{200b}",
+  )
 }
 
 test "a random split takes its share of each group" (seed: Int) {
