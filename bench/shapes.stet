@@ -1,28 +1,50 @@
-// Times `tune` against `score` on studies of unusual shapes, and fails if it's far slower. `tune`
+// Times `tune` against `score` on studies of many shapes, and fails if it's far slower. `tune`
 // runs only some of what `score` does, so any more time goes on managing the race.
-import steptune { Activity, Grid, Recording, Settings, Split }
+import random
+import steptune { Activity, Grid, Recording, Sample, Settings, Split }
 import ../demo/synthetic
 
-data Shape { clip_size: Size, group_count: Size }
+// In a tied study, one more group is missed by every candidate, so few can be dropped early.
+data Shape { clip_size: Size, group_count: Size, is_tied: Bool }
+
+const day_size = 6000
 
 fn main() -> u8 {
-  days = synthetic.daily_study(200, 1, 12_000, seed: 7)
+  days = synthetic.daily_study(400, 1, day_size, seed: 7)
   candidates = Grid.standard(synthetic.sample_rate).candidates()
-  shapes = [Shape { clip_size: 128, group_count: 3 }]
-  slow = shapes.count(shape => not keeps_pace(shape, study_of(shape, days), candidates))
-  if slow == 0 { 0 } else { 1 }
+  for clip_size in [day_size, 1000, 128] {
+    for group_count in [1, 3, 30, 600] {
+      for is_tied in [false, true] {
+        shape = Shape { clip_size, group_count, is_tied }
+        split = study_of(shape, days)
+
+        // The machine may be busy for a while.
+        if not [1, 2, 3].any(_ => keeps_pace(shape, split, candidates)) { return 1 }
+      }
+    }
+  }
+
+  0
 }
 
-// Cuts each day into clips, and deals its person into a group.
+// Cuts each day into clips, deals its person into a group, and shuffles the clips.
 fn study_of(shape: Shape, days: [Recording]) -> Split {
-  var clips = List<Recording>()
+  var clips = List<Recording>(), rng = random.new(1)
   for index, day in days {
     for start in 0..day.samples.size by shape.clip_size {
       clips.push(clip_of(day, start, shape.clip_size, "group {index % shape.group_count}"))
     }
   }
 
+  if shape.is_tied { clips.append([unheard("ann"), unheard("bo")]) }
+  rng.shuffle(edit clips)
   Split.at_random(clips, seed: 1)
+}
+
+fn unheard(person: Str) -> Recording {
+  samples = List.filled(100, Sample { x: 0, y: 0, z: 1000 })
+  labels = [Activity { name: "any", start: 0 }]
+  Recording.new("day 1", person, "unheard", synthetic.sample_rate, samples, [50], labels)
 }
 
 fn clip_of(day: Recording, start: Size, size: Size, group: Str) -> Recording {
@@ -38,6 +60,6 @@ fn keeps_pace(shape: Shape, split: Split, candidates: [Settings]) -> Bool {
   scored = Clock.monotonic()
   outcome = steptune.tune(split, candidates)
   (scoring, tuning) = (scored - start, Clock.monotonic() - scored)
-  Console.print("{shape}: tune took {tuning}, and score took {scoring}")
+  Log.line("{shape}: tune took {tuning}, and score took {scoring}")
   tuning <= scoring * 4 + 500ms and scores.has(outcome.tuning.total)
 }
