@@ -6,6 +6,8 @@ part of race
 
 // The sizes at which a heat changes course. Tests lower them, so that small races get there too.
 type Limits {
+  // Short recordings are run in bundles of up to this many samples.
+  bundle_size: Size = 40_000,
   // A group waits until it has this many entries, or is the one that the most candidates wish for.
   crowd: Positive = 128,
   // A heat ends after about this many runs, to keep its lists small. What's left goes in the next.
@@ -130,7 +132,7 @@ fn Race.entries(self, runners: [Size]) -> List<List<Entry>> {
 }
 
 // The candidates that run one course in a heat.
-type Start { group: Size, recording: Size, runners: List<Size> }
+type Start { group: Size, bundle: Size, runners: List<Size> }
 
 // Gives each entry at least one course that its candidate hasn't run. The least run come first,
 // since the most candidates can share those.
@@ -145,7 +147,7 @@ fn Race.starts(edit self, runners: [Size]) -> List<Start> {
       starters = course.admit(edit entries, @board)
       run_count += starters.size
       if not starters.is_empty() {
-        starts.push(Start { group, recording: course.recording, runners: starters })
+        starts.push(Start { group, bundle: course.bundle, runners: starters })
       }
     }
   }
@@ -158,7 +160,7 @@ fn Course.admit(edit self, edit entries: List<Entry>, board: Scoreboard) -> List
   var starters = List<Size>(), kept: Size = 0
   for at in 0..entries.size {
     var entry = entries[at]
-    if not board.has_run(entry.runner, @recording) {
+    if not board.has_run(entry.runner, @bundle) {
       starters.push(entry.runner)
       entry.samples -= F64(@samples)
       if entry.samples <= 0.0 { continue }

@@ -51,8 +51,11 @@ pub proof fn scores_give_errors(settings: Settings, recordings: [Recording], tol
     == recordings.sum(each => each.marks.size) - right
   claim recordings.sum(each => invented(settings, each, tolerance).size)
     == counted(settings, recordings) - right
+  claim recordings.sum(each => errors(settings, each, tolerance))
+    == recordings.sum(each => each.marks.size) + counted(settings, recordings) - 2 * right
 
   if recordings.size > 0 {
+    unfold errors(settings, recordings[recordings.size - 1], tolerance)
     scores_give_errors(settings, recordings[..recordings.size - 1], tolerance)
     score_gives_errors(settings, recordings[recordings.size - 1], tolerance)
   }
@@ -64,6 +67,10 @@ pub spec data Study { candidates: List<Settings>, recordings: List<Recording>, t
 pub spec fn Study.errors_at(self, candidate: Int, at: Int) -> Int {
   if not (0 <= candidate < @candidates.size and 0 <= at < @recordings.size) { return 0 }
   errors(@candidates[candidate], @recordings[at], @tolerance)
+}
+
+pub spec fn Study.errors_on(self, candidate: Int, indexes: [Int]) -> Int {
+  indexes.sum(at => @errors_at(candidate, at))
 }
 
 pub spec fn Study.all_errors(self, candidate: Int) -> Int {

@@ -7,6 +7,7 @@
 part heats
 
 import parallel
+import ./bundles { Bundle }
 import ./choice { ErrorRate, Positive }
 import ./detector { Settings }
 import ./lanes
@@ -59,23 +60,24 @@ fn can_be_judged(recordings: [Recording]) -> Bool {
 
 type Group { samples: Size = 0, courses: List<Course> = [] }
 
-// A recording, and how many candidates have run it.
-type Course { recording: Size, samples: Size, run_count: Size = 0 }
+// A bundle of recordings, and how many candidates have run it.
+type Course { bundle: Size, samples: Size, run_count: Size = 0 }
 
 fn groups_of(recordings: [Recording], board: Scoreboard) -> List<Group> {
-  // Taking one recording from each person in turn makes the early ones a fairer sample.
+  // Taking one bundle from each person in turn makes the early ones a fairer sample.
   var turns = Map<Str, Int>(), order = List<(Int, Size)>()
-  for index, recording in recordings {
-    turns.increment(recording.person)
-    order.push((turns.get(recording.person) else panic("it was just counted"), index))
+  for index, bundle in board.bundles {
+    person = recordings[bundle.recordings[0]].person
+    turns.increment(person)
+    order.push((turns.get(person) else panic("it was just counted"), index))
   }
 
   var groups = List.filled(board.rates[0].size, Group {})
   for (_, index) in order.sorted() {
-    edit group = groups[board.group_of[index]]
-    samples = recordings[index].samples.size
-    group.samples += samples
-    group.courses.push(Course { recording: index, samples })
+    bundle = board.bundles[index]
+    edit group = groups[bundle.group]
+    group.samples += bundle.samples
+    group.courses.push(Course { bundle: index, samples: bundle.samples })
   }
 
   groups
@@ -102,15 +104,21 @@ type Race {
   bar: F64 = 0.0,
   // A recording counts once for each heat that it's in.
   samples_read: Size = 0,
-  limits: Limits = Limits {},
+  limits: Limits,
 }
 
-fn Race.new(candidates: [Settings], recordings: [Recording], tolerance: Span) -> Race {
+fn Race.new(
+  candidates: [Settings],
+  recordings: [Recording],
+  tolerance: Span,
+  limits: Limits = Limits {},
+) -> Race {
   claim result.board.study == Study { candidates, recordings, tolerance }
 
   board = Scoreboard.new(
     candidates.size,
     recordings,
+    limits.bundle_size,
     proof_only(Study { candidates, recordings, tolerance }),
   )
   groups = groups_of(recordings, board)
@@ -119,6 +127,7 @@ fn Race.new(candidates: [Settings], recordings: [Recording], tolerance: Span) ->
     standings: List.filled(candidates.size, Standing {}),
     board,
     groups,
+    limits,
   }
 }
 
@@ -182,12 +191,15 @@ fn Race.run_heat(
   claim @board.study == old @board.study
 
   starts = @starts(runners)
-  errors = parallel.map(starts, start => errors_in(start, candidates, recordings, tolerance))
+  errors = parallel.map(starts, start => {
+    errors_in(start.runners, @board.bundles[start.bundle], candidates, recordings, tolerance)
+  })
+
   for index, start in starts {
-    samples = recordings[start.recording].samples.size
+    samples = @board.bundles[start.bundle].samples
     @samples_read += samples
     for seat, runner in start.runners {
-      @board.enter(runner, start.recording, errors[index][seat])
+      @board.enter(runner, start.bundle, errors[index][seat])
       @seen[runner * @groups.size + start.group] += samples
     }
   }
@@ -195,25 +207,41 @@ fn Race.run_heat(
   for runner in runners { @update_standing(runner) }
 }
 
-// Runs some candidates on one recording, and returns each one's errors.
+// Runs some candidates on one bundle, and returns each one's errors.
 fn errors_in(
-  start: Start,
+  runners: [Size],
+  bundle: Bundle,
   candidates: [Settings],
   recordings: [Recording],
   tolerance: Span,
 ) -> List<Size> {
-  claim result.size == start.runners.size and start.recording < recordings.size
-  claim every seat, runner in start.runners {
-    runner < candidates.size
-      and result[seat] == plain.errors(candidates[runner], recordings[start.recording], tolerance)
-  } by {
-    plain.score_gives_errors(candidates[runner], recordings[start.recording], tolerance)
+  spec study = Study { candidates, recordings, tolerance }
+  claim result.size == runners.size
+  claim every seat, runner in runners {
+    runner < candidates.size and result[seat] == study.errors_on(runner, bundle.recordings)
   }
 
-  at = start.recording
-  settings = start.runners.map(runner => candidates[runner])
-  lanes.score(settings, recordings[at..at + 1], tolerance).map(score => {
-    Size((recordings[at].marks.size - score.matched) + (score.counted - score.matched))
+  settings = runners.map(runner => candidates[runner])
+
+  // Only short recordings share a bundle, so only those are copied.
+  if bundle.recordings is [at] {
+    return errors_of(settings, recordings[at..at + 1], tolerance)
+  }
+
+  errors_of(settings, bundle.recordings.map(at => recordings[at]), tolerance)
+}
+
+fn errors_of(candidates: [Settings], recordings: [Recording], tolerance: Span) -> List<Size> {
+  claim result.size == candidates.size
+  claim every i, settings in candidates {
+    result[i] == recordings.sum(recording => plain.errors(settings, recording, tolerance))
+  } by {
+    plain.scores_give_errors(settings, recordings, tolerance)
+  }
+
+  true_steps = recordings.sum(recording => recording.marks.size)
+  lanes.score(candidates, recordings, tolerance).map(score => {
+    Size((true_steps - score.matched) + (score.counted - score.matched))
   })
 }
 
@@ -230,19 +258,20 @@ fn Race.finish(
   claim result.index == runner and runner < candidates.size
   claim result.report.is_right_for(candidates[runner], recordings, tolerance)
 
-  (report, errors) = Report.with_errors(candidates[runner], recordings, tolerance)
+  (report, by_recording) = Report.with_errors(candidates[runner], recordings, tolerance)
+  errors = @board.bundles.map(bundle => Size(bundle.recordings.sum(at => by_recording[at])))
   for edit group in @groups {
     for edit course in group.courses {
-      course.run_count += Int(not @board.has_run(runner, course.recording))
+      course.run_count += Int(not @board.has_run(runner, course.bundle))
     }
   }
 
-  for at, count in errors { @board.enter(runner, at, count) }
+  for bundle, count in errors { @board.enter(runner, bundle, count) }
 
   // Both are proved to count the plain detector's errors, so only a fault in the build or the
   // processor could make them differ.
   for index, group in @groups {
-    reported = group.courses.sum(course => errors[course.recording])
+    reported = group.courses.sum(course => errors[course.bundle])
     if reported != @board.rates[runner][index].errors { panic("a lane disagrees with its report") }
     @seen[runner * @groups.size + index] = group.samples
   }

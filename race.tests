@@ -15,10 +15,24 @@ fn walk(person: Int, group: Str, steps: Size, height: Int) -> Recording {
 // It hears the jolts that are somewhat higher than this.
 fn hearing(floor: Int) -> Settings { Settings { ..sharp, threshold_floor: floor } }
 
+// These recordings are so short that the real limit would make one bundle of each group.
+const unbundled = Limits { bundle_size: 0 }
+
+// The winner has to be the same with a bundle for every recording, for a few, or for a whole group.
+fn winner_of(candidates: [Settings], recordings: [Recording]) -> Winner {
+  found = winner(candidates, recordings, 0s)
+  for limits in [unbundled, Limits { bundle_size: 120 }] {
+    var race = Race.new(candidates, recordings, 0s, limits)
+    expect race.run(candidates, recordings, 0s) == found
+  }
+
+  found
+}
+
 test "a candidate that's perfect until one recording doesn't win, wherever that one is" {
   faint_at = each(0..12)
   recordings = List.filled_by(12, i => walk(i, "g{i % 2}", 5, if i == faint_at { 60 } else { 400 }))
-  expect winner([hearing(200), hearing(100), hearing(20)], recordings, 0s).index == 2
+  expect winner_of([hearing(200), hearing(100), hearing(20)], recordings).index == 2
 }
 
 test "a candidate that starts worst can still win" {
@@ -31,14 +45,14 @@ test "a candidate that starts worst can still win" {
     }
   })
 
-  expect winner([hearing(100), only_long_walks], recordings, 0s).index == 1
+  expect winner_of([hearing(100), only_long_walks], recordings).index == 1
 }
 
 test "the earliest of many perfect candidates wins" {
   first_perfect = each(0, 1, 40, 99)
   candidates = List.filled_by(100, i => hearing(if i < first_perfect { 100 } else { 20 }))
   recordings = [walk(1, "slow", 4, 400), walk(2, "slow", 4, 400), walk(3, "slow", 4, 60)]
-  expect winner(candidates, recordings, 0s).index == first_perfect
+  expect winner_of(candidates, recordings).index == first_perfect
 }
 
 test "a tie on the worst group is broken by groups that weren't needed until then" {
@@ -50,7 +64,7 @@ test "a tie on the worst group is broken by groups that weren't needed until the
     }
   })
 
-  expect winner([hearing(100), hearing(20), hearing(20)], recordings, 0s).index == 1
+  expect winner_of([hearing(100), hearing(20), hearing(20)], recordings).index == 1
 }
 
 test "the winner is the plain one, however unlike the recordings are" (seed: u64) {
@@ -66,7 +80,7 @@ test "the winner is the plain one, however unlike the recordings are" (seed: u64
     candidates.push(Settings { ..hearing(rng.below(150)), steps_to_confirm: rng.between(1, 6) })
   }
 
-  expect winner(candidates, recordings, 0s) == plain_winner(candidates, recordings, 0s)
+  expect winner_of(candidates, recordings) == plain_winner(candidates, recordings, 0s)
 }
 
 // Ten jolts that grow by `rise`, which are steps if `is_marked`, and otherwise bumps.
@@ -80,7 +94,7 @@ fn ramp(person: Int, group: Str, first: Int, rise: Int, is_marked: Bool) -> Reco
 
 // Returns the winner, how many times the recordings were read, and how many the candidates ran.
 fn work_of(candidates: [Settings], recordings: [Recording]) -> (Size, Int, Int) {
-  var race = Race.new(candidates, recordings, 0s)
+  var race = Race.new(candidates, recordings, 0s, unbundled)
   index = race.run(candidates, recordings, 0s).index
   samples = recordings.sum(recording => recording.samples.size)
   (index, race.samples_read.ceil_div(samples), race.seen.sum().ceil_div(samples))
@@ -133,8 +147,13 @@ test "the winner is the model's, wherever the heats change course" (seed: u64) {
   group_count = rng.between(1, 7)
   recordings = any_study(edit rng, group_count, group_count + rng.below(25))
   candidates = any_candidates(edit rng, rng.between(1, 30))
-  var race = Race.new(candidates, recordings, 0s)
-  race.limits = Limits { crowd: rng.between(1, 8), heat_size: rng.between(1, 40) }
+  limits = Limits {
+    bundle_size: each(0, 350),
+    crowd: rng.between(1, 8),
+    heat_size: rng.between(1, 40),
+  }
+
+  var race = Race.new(candidates, recordings, 0s, limits)
   index = model.best_index(candidates, recordings, 0s)
   expect race.run(candidates, recordings, 0s)
     == Winner { index, report: model.report_of(candidates[index], recordings, 0s) }
@@ -148,6 +167,6 @@ test "the winner is the model's in a race that passes the real limits" {
 
   // The first of equals wins, so the model needs only one candidate of each kind.
   candidates = List.filled_by(Limits {}.heat_size / 2, i => kinds[i % kinds.size])
-  var race = Race.new(candidates, recordings, 0s)
+  var race = Race.new(candidates, recordings, 0s, unbundled)
   expect race.run(candidates, recordings, 0s).index == model.best_index(kinds, recordings, 0s)
 }

@@ -1,9 +1,10 @@
-// Each candidate's errors on the recordings that it has run.
+// Each candidate's errors on the bundles of recordings that it has run.
 //
 // This is all that decides a race. Whatever runs are entered, and in whatever order, a leader that
 // has run every recording is the candidate that would win if they all had.
 part proofs/scoreboard
 
+import ./bundles { Bundle, are_bundled }
 import ./choice { ErrorRate, GroupRates }
 import ./plain { Study }
 import ./recording { Recording }
@@ -13,17 +14,20 @@ pub type Scoreboard {
   names: ProofOnly<List<Text>>,
   // The index of each recording's group.
   pub readonly group_of: List<Size>,
+  pub readonly bundles: List<Bundle>,
+  bundle_of: ProofOnly<List<Size>>,
   // Each candidate's errors so far in each group, over all of the group's steps.
   pub readonly rates: List<GroupRates>,
-  // For each recording, a bit for each candidate that has run it.
+  // For each bundle, a bit for each candidate that has run it.
   runs: List<List<u64>>,
 }
   claim are_groups_of(@names, @group_of, @study.recordings)
-  claim @runs.size == @group_of.size and @rates.size == @study.candidates.size
+  claim are_bundled(@bundles, @bundle_of, @group_of)
+  claim @runs.size == @bundles.size and @rates.size == @study.candidates.size
   claim every runner, rates in @rates {
     rates.size == @names.size and every group, name in @names {
       rates[group].true_steps == @study.true_steps(name)
-        and rates[group].errors == errors_so_far(@study, @runs, runner, name)
+        and rates[group].errors == errors_so_far(@study, @bundle_of, @runs, runner, name)
     }
   }
 
@@ -39,19 +43,36 @@ spec fn are_groups_of(names: [Text], group_of: [Size], recordings: [Recording]) 
     }
 }
 
-spec fn is_entered(runs: [List<u64>], runner: Int, at: Int) -> Bool {
+spec fn is_entered(runs: [List<u64>], runner: Int, bundle: Int) -> Bool {
   opaque
 
-  0 <= at < runs.size
-    and 0 <= runner < 64 * runs[at].size
-    and has_bit(runs[at][runner / 64], runner % 64)
+  0 <= bundle < runs.size
+    and 0 <= runner < 64 * runs[bundle].size
+    and has_bit(runs[bundle][runner / 64], runner % 64)
 }
 
-spec fn errors_so_far(study: Study, runs: [List<u64>], runner: Int, name: Text) -> Int {
+spec fn errors_so_far(
+  study: Study,
+  bundle_of: [Size],
+  runs: [List<u64>],
+  runner: Int,
+  name: Text,
+) -> Int {
   opaque
 
-  range_list(0, study.recordings.size).sum(at => {
-    if is_entered(runs, runner, at) and study.recordings[at].group == name {
+  errors_before(study.recordings.size, study, bundle_of, runs, runner, name)
+}
+
+spec fn errors_before(
+  end: Int,
+  study: Study,
+  bundle_of: [Size],
+  runs: [List<u64>],
+  runner: Int,
+  name: Text,
+) -> Int {
+  range_list(0, min(end, study.recordings.size)).sum(at => {
+    if is_entered(runs, runner, bundle_of.get(at) else 0) and study.recordings[at].group == name {
       study.errors_at(runner, at)
     } else {
       0
@@ -63,6 +84,7 @@ spec fn errors_so_far(study: Study, runs: [List<u64>], runner: Int, name: Text) 
 internal fn Scoreboard.new(
   candidate_count: Size,
   recordings: [Recording],
+  bundle_size: Size,
   study: ProofOnly<Study>,
 ) -> Scoreboard {
   proved require study.candidates.size == candidate_count and study.recordings == recordings
@@ -93,11 +115,14 @@ internal fn Scoreboard.new(
   }
 
   no_errors: GroupRates = groups.map(group => ErrorRate { errors: 0, true_steps: group.value })
-  runs = List.filled(recordings.size, List<u64>())
+  group_of: List<Size> =
+    recordings.map(recording => indexes.get(recording.group) else panic("it was just counted"))
+  (bundled, bundle_of) = bundles.of(recordings, group_of, bundle_size)
+  runs = List.filled(bundled.size, List<u64>())
   prove every runner in 0..candidate_count {
-    every name in names { errors_so_far(study, runs, runner, name) == 0 }
+    every name in names { errors_so_far(study, bundle_of, runs, runner, name) == 0 }
   } by {
-    unfold errors_so_far(study, runs, runner, name)
+    unfold errors_so_far(study, bundle_of, runs, runner, name)
     prove every at in 0..runs.size { not is_entered(runs, runner, at) } by {
       unfold is_entered(runs, runner, at)
     }
@@ -106,47 +131,48 @@ internal fn Scoreboard.new(
   Scoreboard {
     study,
     names: proof_only(names),
-    group_of: recordings.map(
-      recording => indexes.get(recording.group) else panic("it was just counted")
-    ),
+    group_of,
+    bundles: bundled,
+    bundle_of: proof_only(bundle_of),
     rates: List.filled(candidate_count, no_errors),
     runs,
   }
 }
 
-pub fn Scoreboard.has_run(self, runner: Size, at: Size) -> Bool {
-  claim result == is_entered(@runs, runner, at)
+pub fn Scoreboard.has_run(self, runner: Size, bundle: Size) -> Bool {
+  claim result == is_entered(@runs, runner, bundle)
 
-  word = @runs[at].get(runner / 64) else return false
+  word = @runs[bundle].get(runner / 64) else return false
   (word >> (runner % 64)) & 1 == 1
 }
 
-// Adds a candidate's errors on the recording at this index, unless they've been added already.
-internal fn Scoreboard.enter(edit self, runner: Size, at: Size, errors: Size) {
+// Adds a candidate's errors on the bundle at this index, unless they've been added already.
+internal fn Scoreboard.enter(edit self, runner: Size, bundle: Size, errors: Size) {
   proved require runner < @rates.size
-    and at < @group_of.size
-    and errors == @study.errors_at(runner, at)
-  claim @study == old @study
+    and bundle < @bundles.size
+    and errors == @study.errors_on(runner, @bundles[bundle].recordings)
+  claim @study == old @study and @bundles == old @bundles
 
-  if @has_run(runner, at) { return }
-  set_bit(edit @runs, runner, at)
-  @rates[runner][@group_of[at]].errors += errors
+  if @has_run(runner, bundle) { return }
+  set_bit(edit @runs, runner, bundle)
+  group = @bundles[bundle].group
+  @rates[runner][group].errors += errors
   prove every other in 0..@rates.size {
     every name in @names {
-      errors_so_far(@study, @runs, other, name)
-        == errors_so_far(@study, old @runs, other, name)
-          + if other == runner and name == @study.recordings[at].group { errors } else { 0 }
+      errors_so_far(@study, @bundle_of, @runs, other, name)
+        == errors_so_far(@study, @bundle_of, old @runs, other, name)
+          + if other == runner and name == @names[group] { errors } else { 0 }
     }
   } by {
-    one_run_is_added(@study, old @runs, @runs, runner, at, other, name)
+    one_run_is_added(old self, @runs, runner, bundle, other, name)
   }
 }
 
-inline fn set_bit(edit runs: [List<u64>], runner: Size, at: Size) {
-  claim has_one_more(runs, old runs, runner, at)
+inline fn set_bit(edit runs: [List<u64>], runner: Size, bundle: Size) {
+  claim has_one_more(runs, old runs, runner, bundle)
 
-  runs[at].grow_to(runner / 64 + 1, 0)
-  runs[at][runner / 64] |= u64(1) << (runner % 64)
+  runs[bundle].grow_to(runner / 64 + 1, 0)
+  runs[bundle][runner / 64] |= u64(1) << (runner % 64)
 }
 
 // Returns the candidate that's best on its errors so far.

@@ -13,6 +13,7 @@ fn board_for(candidate_count: Size) -> Scoreboard {
   Scoreboard.new(
     candidate_count,
     recordings,
+    0,
     proof_only(Study { candidates: [], recordings, tolerance: 0s }),
   )
 }

@@ -10,41 +10,54 @@ spec fn has_one_more(runs: [List<u64>], before: [List<u64>], runner: Int, at: In
 }
 
 proof fn one_run_is_added(
-  study: Study,
-  before: [List<u64>],
+  board: Scoreboard,
   runs: [List<u64>],
   runner: Size,
-  at: Size,
+  bundle: Size,
   other: Size,
   name: Text,
 ) {
-  require runs.size == study.recordings.size, at < runs.size
-  require has_one_more(runs, before, runner, at), not is_entered(before, runner, at)
+  require bundle < board.bundles.size, board.bundles[bundle].group < board.names.size
+  require has_one_more(runs, board.runs, runner, bundle), not is_entered(board.runs, runner, bundle)
 
-  spec added = if other == runner and name == study.recordings[at].group {
-    study.errors_at(runner, at)
-  } else {
-    0
+  spec (study, bundle_of) = (board.study, board.bundle_of)
+  spec is_added = other == runner and name == board.names[board.bundles[bundle].group]
+  spec added = if is_added { study.errors_on(runner, board.bundles[bundle].recordings) } else { 0 }
+
+  claim errors_so_far(study, bundle_of, runs, other, name)
+    == errors_so_far(study, bundle_of, board.runs, other, name) + added
+
+  unfold errors_so_far(study, bundle_of, runs, other, name)
+  unfold errors_so_far(study, bundle_of, board.runs, other, name)
+  prove every at, index in bundle_of {
+    index != bundle or study.recordings[at].group == board.names[board.bundles[bundle].group]
   }
 
-  claim errors_so_far(study, runs, other, name) == errors_so_far(study, before, other, name) + added
-
-  unfold errors_so_far(study, runs, other, name)
-  unfold errors_so_far(study, before, other, name)
+  prove every n in 0..bundle_of.size + 1 {
+    errors_before(n, study, bundle_of, runs, other, name)
+      == errors_before(n, study, bundle_of, board.runs, other, name)
+        + if is_added {
+          study.errors_on(runner, bundles.members(bundle_of[..n], bundle))
+        } else {
+          0
+        }
+  }
 }
 
 // Errors only add up, so those so far are the least that a candidate can end with.
 proof fn errors_only_add_up(board: Scoreboard, runner: Int, name: Text) {
   require 0 <= runner < board.rates.size
 
-  spec (so_far, all) =
-    (errors_so_far(board.study, board.runs, runner, name), board.study.errors_in(runner, name))
+  spec (so_far, all) = (
+    errors_so_far(board.study, board.bundle_of, board.runs, runner, name),
+    board.study.errors_in(runner, name),
+  )
   claim so_far <= all
   claim if every at in 0..board.runs.size { is_entered(board.runs, runner, at) } { so_far == all }
 }
 
 proof fn groups_add_up(board: Scoreboard, runner: Int, count: Int) {
-  require 0 <= runner < board.rates.size, 0 <= count <= board.runs.size
+  require 0 <= runner < board.rates.size, 0 <= count <= board.group_of.size
 
   spec (study, names) = (board.study, board.names)
 
@@ -82,10 +95,10 @@ proof fn totals_only_add_up(board: Scoreboard, runner: Int) {
 
   (study, names, rates) = (board.study, board.names, board.rates[runner])
   is_finished = every at in 0..board.runs.size { is_entered(board.runs, runner, at) }
-  groups_add_up(board, runner, board.runs.size)
+  groups_add_up(board, runner, board.group_of.size)
   prove every name in names {
     study.errors_in(runner, name)
-      == range_list(0, board.runs.size)
+      == range_list(0, board.group_of.size)
         .sum(at => if study.recordings[at].group == name { study.errors_at(runner, at) } else { 0 })
   } by {
     unfold study.errors_in(runner, name)
