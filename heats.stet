@@ -12,6 +12,14 @@ type Limits {
   crowd: Positive = 128,
   // A heat ends after about this many runs, to keep its lists small. What's left goes in the next.
   heat_size: Positive = 50_000,
+  // The heats that a race may plan with care, for each bundle that an average group has.
+  patience: Size = 4,
+}
+
+// Planning a heat looks at every candidate in every group, and may lead to runs in only one. Once
+// the planning has cost about as much as all of the runs could, the contenders just run the rest.
+fn Race.is_in_a_hurry(self) -> Bool {
+  @heat_count * @groups.size >= @limits.patience * @board.bundles.size
 }
 
 // Sets the bar at what the winner's error looks like being. A forecast that leaves out a group is
@@ -131,19 +139,35 @@ fn Race.entries(self, runners: [Size]) -> List<List<Entry>> {
   entries
 }
 
+// Enters each candidate for all that it has left of each group.
+fn Race.entries_to_finish(self, runners: [Size]) -> List<List<Entry>> {
+  var entries = List.filled(@groups.size, List<Entry>())
+  for runner in runners {
+    for index, seen in @seen_by(runner) {
+      left = @groups[index].samples - seen
+      if left > 0 { entries[index].push(Entry { runner, samples: F64(left) }) }
+    }
+  }
+
+  entries
+}
+
 // The candidates that run one course in a heat.
 type Start { group: Size, bundle: Size, runners: List<Size> }
 
 // Gives each entry at least one course that its candidate hasn't run. The least run come first,
 // since the most candidates can share those.
 fn Race.starts(edit self, runners: [Size]) -> List<Start> {
-  var starts = List<Start>(), run_count = 0, all_entries = @entries(runners)
+  is_hurried = @is_in_a_hurry()
+  heat_size = if is_hurried { max(@limits.heat_size, @seen.size) } else { @limits.heat_size }
+  var all_entries = if is_hurried { @entries_to_finish(runners) } else { @entries(runners) }
+  var starts = List<Start>(), run_count = 0
   for group, edit entries in all_entries {
     if entries.is_empty() { continue }
     edit courses = @groups[group].courses
     courses.sort_by_int(course => course.run_count)
     for edit course in courses {
-      if entries.is_empty() or run_count >= @limits.heat_size { break }
+      if entries.is_empty() or run_count >= heat_size { break }
       starters = course.admit(edit entries, @board)
       run_count += starters.size
       if not starters.is_empty() {

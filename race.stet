@@ -104,6 +104,7 @@ type Race {
   bar: F64 = 0.0,
   // A recording counts once for each heat that it's in.
   samples_read: Size = 0,
+  heat_count: Size = 0,
   limits: Limits,
 }
 
@@ -191,6 +192,7 @@ fn Race.run_heat(
   claim @board.study == old @board.study
 
   starts = @starts(runners)
+  @heat_count += 1
   errors = parallel.map(starts, start => {
     errors_in(start.runners, @board.bundles[start.bundle], candidates, recordings, tolerance)
   })

@@ -123,6 +123,14 @@ test "candidates that shine in the first group and fail in the next aren't tried
   expect index == plain_winner(candidates, recordings, 0s).index and readings <= 5
 }
 
+test "a race of many groups doesn't take a heat for each" {
+  set_time_limit(120s)
+  recordings = List.filled_by(80, i => walk(i, "g{i}", 4, if i == 0 { 0 } else { 400 }))
+  candidates = List.filled_by(10, i => hearing(20 + i))
+  var race = Race.new(candidates, recordings, 0s)
+  expect race.run(candidates, recordings, 0s).index == 0 and race.heat_count <= 8
+}
+
 // Each group has its own strength of step, and some recordings are bumps, so that the candidates'
 // worst groups differ.
 fn any_study(edit rng: random.Rng, group_count: Size, size: Size) -> List<Recording> {
@@ -151,6 +159,7 @@ test "the winner is the model's, wherever the heats change course" (seed: u64) {
     bundle_size: each(0, 350),
     crowd: rng.between(1, 8),
     heat_size: rng.between(1, 40),
+    patience: [0, 1, 4, 1000][rng.below(4)],
   }
 
   var race = Race.new(candidates, recordings, 0s, limits)

@@ -55,11 +55,27 @@ fn clip_of(day: Recording, start: Size, size: Size, group: Str) -> Recording {
 }
 
 fn keeps_pace(shape: Shape, split: Split, candidates: [Settings]) -> Bool {
+  groups = split.tuning.group_by(recording => recording.group).values()
   start = Clock.monotonic()
-  scores = steptune.score(candidates, split.tuning)
+  expected = best_by_scores(candidates, groups)
   scored = Clock.monotonic()
   outcome = steptune.tune(split, candidates)
   (scoring, tuning) = (scored - start, Clock.monotonic() - scored)
   Log.line("{shape}: tune took {tuning}, and score took {scoring}")
-  tuning <= scoring * 4 + 500ms and scores.has(outcome.tuning.total)
+  if outcome.settings != expected { panic("tune and score disagree on the winner") }
+  tuning <= scoring * 4 + 500ms
+}
+
+// Chooses by running every candidate on every group. Floats are exact about ties at these sizes.
+fn best_by_scores(candidates: [Settings], groups: [List<Recording>]) -> Settings {
+  var ranks = List.filled(candidates.size, (0.0, 0))
+  for group in groups {
+    for index, tally in steptune.score(candidates, group) {
+      (worst, errors) = ranks[index]
+      ranks[index] =
+        (max(worst, F64(tally.errors()) / F64(tally.true_steps)), errors + tally.errors())
+    }
+  }
+
+  candidates[ranks.find_min_by(rank => rank) else panic("there are candidates")]
 }
