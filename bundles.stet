@@ -37,6 +37,7 @@ pub fn of(
 
   var bundles = List<Bundle>(), bundle_of = List<Size>(), latest = Map<Size, Size>()
   for at, group in group_of {
+    // The recordings so far are rightly bundled, and each group's latest bundle is its own.
     invariant are_bundled(bundles, bundle_of, group_of[..at])
     invariant every other, index in latest {
       index < bundles.size and bundles[index].group == other

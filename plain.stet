@@ -55,7 +55,6 @@ pub proof fn scores_give_errors(settings: Settings, recordings: [Recording], tol
     == recordings.sum(each => each.marks.size) + counted(settings, recordings) - 2 * right
 
   if recordings.size > 0 {
-    unfold errors(settings, recordings[recordings.size - 1], tolerance)
     scores_give_errors(settings, recordings[..recordings.size - 1], tolerance)
     score_gives_errors(settings, recordings[recordings.size - 1], tolerance)
   }

@@ -119,6 +119,8 @@ pub fn Recording.new(
 }
 
 fn checked_name(name: Str) -> Text fails RecordingError {
+  claim if succeeds { result == unicode.name_key(name) }
+
   if names.likeness(name).is_empty() { fail :blank_name }
   unicode.name_key(name)
 }
