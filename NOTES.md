@@ -5,13 +5,24 @@
   steps. Comparing totals alone would let steps invented in a car hide steps missed in a shuffle.
 - **When is a counted step the marked one?** It belongs to the nearest mark, if that's within 300 ms
   (an option). This assumes that marks were made on the wrist's clock, at about the jolt of the step.
+  Should a steady lead or lag be forgiven? It isn't now. A step is placed where its wave starts to
+  rise, so on a smooth shuffle of 50 steps a minute that's marked at the crests, some settings count
+  every step and still get a 200% error. That steers the choice toward settings that trigger late.
 - **Does "nobody's recordings" mean people or recordings?** People: all of a person's recordings go
-  to one side.
+  to one side. A person is known only by name, so a typo, or one file that's loaded under two names,
+  can still put them on both. Should identical samples under two names be refused?
+- **Must each side have every activity?** It needn't now, as only groups are balanced. If few people
+  recorded car rides, the tuning or the final check may have none, and its report has no such row.
+- **How slow is a shuffle, and how fast a run?** The standard grid takes about 38 to 250 steps a
+  minute. A steady pace much outside that is missed by all of its settings.
+- **Should `score` and `Report.of` refuse mixed sample rates, as a split does?** They don't, and
+  settings don't record their rate. At another rate they can miss every step, with no warning.
 
 ## Rules that must always hold
 1. Each lane counts exactly the steps that the plain detector would, including those that were held
    back until a rhythm was confirmed.
-2. No other candidate does better for its worst group than the chosen settings do for theirs.
+2. On the tuning recordings, no other candidate does better for its worst group than the chosen
+   settings do for theirs.
 3. Nobody's recordings are used for both tuning and the final check.
 4. No group is left out of the tuning or of the final check.
 5. The stretches hold every missed and every invented step, and nothing else, and they add up to the

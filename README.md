@@ -45,7 +45,7 @@ fn main() {
 | `Recording.new(…)` | Checks one recording: its samples, the position of each true step, and where each activity starts. |
 | `Split.at_random(recordings, seed, percent)` | Keeps about 30% of each group's people for the final check, or the percent that you give. |
 | `Split.holding_out(recordings, people)` | Keeps the people that you name. |
-| `Grid.standard(rate)` | Returns a grid of 8,192 settings for 10 to 200 samples a second. Change its lists, or build your own, and call `candidates()`. |
+| `Grid.standard(rate)` | Returns a grid of 8,192 settings for 10 to 200 samples a second, and about 38 to 250 steps a minute. Change its lists, or build your own, and call `candidates()`. |
 | `tune(split, candidates, tolerance)` | Returns the best settings, and a Report for each side of the split. |
 | `score(candidates, recordings, tolerance)` | Returns every candidate's missed and invented steps. |
 | `Report.of(settings, recordings, tolerance)` | Returns `total`, `by_group`, `by_activity`, `by_group_and_activity` and `stretches` for one candidate. |
@@ -53,6 +53,10 @@ fn main() {
 
 The recordings of a split need one sample rate, and each group needs two people with marked steps.
 If you change the grid or the seed after reading the final check, it's no longer a fair one.
+
+Settings count time in samples, so use them only at the rate that they were made for. A new detector
+starts on each recording and drops the steps that it still holds at the end, so a walk that's cut
+into short clips has more errors than the whole walk would.
 
 **The detector** (detector.stet, which explains each setting) smooths the strength of the
 acceleration, takes gravity away, and finds peaks above a threshold that follows the recent ones. It
@@ -66,6 +70,7 @@ mark with no step is missed. A step with no mark, or with a nearer step at its m
 Each 16-bit SIMD lane runs one detector, 32 at a time on each core, and candidates with the same
 filters share that part of the work. `tune` stops scoring a candidate once its errors so far show
 that it can't win, so its time depends on how many are close to the best. `score` runs them all.
+If nearly all are close, `tune` takes up to about twice as long as calling `score` on each group.
 
 These times are for `tune`, reports included, on four cores of an AMD EPYC server. The study is 300
 hours of made-up 50 Hz recordings of 120 people, with 30% of them kept for the final check.
@@ -88,16 +93,18 @@ about the calls that return.
   plain detector's steps. The proofs cover the vector code as it's written, with its wrapping
   arithmetic and its two shortcuts.
 - **`tune` picks the candidate that running every one on every tuning recording would,** ties
-  included. No other does better for its worst group, so if any candidate keeps every group within
-  some error, the chosen one does too. Stopping early never changes the winner.
+  included. On those recordings no other does better for its worst group, so if any candidate keeps
+  every group within some error, the chosen one does too. Another may do better on the final check.
+  Stopping early never changes the winner.
 - **Steps are matched to marks as described above,** and the missed and invented steps account for
   the whole difference between the count and the true count.
 - **The stretches hold each missed and invented step once, and nothing else,** under the right
   person, group, recording and activity. The total and the tallies by group, by activity and by both
   count those same mistakes, and the right samples and true steps.
-- **No Split has a person on both sides,** and every group in it has true steps on both. Between
-  them, the sides hold exactly the recordings that were given, and `holding_out` keeps just the named
-  people's for the final check. Those recordings can't change which settings are chosen.
+- **No Split has a person's name on both sides,** and every group in it has true steps on both.
+  Between them, the sides hold exactly the recordings that were given, and `holding_out` keeps just
+  the named people's for the final check. Those recordings can't change which settings are chosen.
+  Giving each person just one name is up to you.
 - A Recording keeps the samples, marks and activities that it was given.
 - A tracker that calls `push` on each sample counts as many steps as `find_steps` finds.
 - The plain detector's `push` never overflows, panics or allocates, on any samples and settings.
@@ -117,11 +124,15 @@ check.
   outside the lanes' reading of a recording, as in sharing out the lanes or adding up the totals.
   That's tested against a slow model (model.tests) on generated studies, on a race of 25,000
   candidates, and on the 300-hour study.
+- That `tune` keeps pace with `score`, on clips as short as 128 samples and with up to 600 groups.
 - The plain detector's own rules, and the standard grid.
 - That the built vector instructions agree with the plain detector, on the whole standard grid and
   4,000 random settings, with AVX-512 and without it.
-- Where one stretch ends and the next begins, their order, which rows a report has and how it prints.
-- That valid recordings and splits are accepted and the others refused, whom a random split draws,
-  and that names which differ only in case or surrounding space are one person.
+- Where one stretch ends and the next begins, their order, which rows a report has, its percentages
+  and how it prints.
+- That valid recordings and splits are accepted and the others refused, and whom a random split
+  draws.
+- That names which differ only in case, spacing or invisible characters are either taken as one
+  person or refused.
 
 It has only been tried on made-up recordings, so real ones may call for a wider grid.

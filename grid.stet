@@ -27,7 +27,7 @@ UnsupportedRate is Shown {
   }
 }
 
-// Returns a grid of 8,192 candidates, which spans a faint shuffle and a sprint. A tie goes to the
+// Returns a grid of 8,192 candidates, for about 38 to 250 steps a minute. A tie goes to the
 // earliest candidate, so each threshold and rhythm rule lists its most forgiving value first. Then
 // a walker who's slower than any in the tuning isn't shut out for no gain.
 pub fn Grid.standard(sample_rate: Int) -> Grid fails UnsupportedRate {
