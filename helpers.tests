@@ -1,4 +1,5 @@
 // Small signals whose steps can be worked out by hand, and generated ones.
+import math { tau }
 import random
 import ./detector { Sample, Settings, long_pause }
 import ./recording { Activity, Recording }
@@ -40,6 +41,23 @@ pub fn positions(numbers: [u8]) -> List<Size> {
 
 pub fn marked(take samples: List<Sample>, marks: [Int]) -> Recording {
   Recording.new("day 1", "ann", "slow", 50, samples, marks, [Activity { name: "walk", start: 0 }])
+}
+
+// Fifty smooth steps, each marked at its crest.
+pub fn smooth_shuffle(
+  gap: Size,
+  height: Int,
+  person: Str = "ann",
+  name: Str = "day 1",
+  rate: Int = 50,
+) -> Recording {
+  samples = List.filled_by(50 * gap, at => {
+    dip = (F64(height) * (tau * F64(at) / F64(gap)).cos()).round()
+    upright(1000 - (dip.to_int() else panic("a cosine is finite")))
+  })
+
+  marks = List.filled_by(50, step => gap / 2 + gap * step)
+  Recording.new(name, person, "slow", rate, samples, marks, [Activity { name: "walk", start: 0 }])
 }
 
 // Generated settings seldom count anything, so most of each field's values here are workable, and

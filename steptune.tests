@@ -1,5 +1,5 @@
 import random
-import ./helpers { evenly, jolts_at, sharp }
+import ./helpers { evenly, jolts_at, marked, sharp, smooth_shuffle, upright }
 import ./model
 
 fn recording_of(
@@ -106,4 +106,60 @@ test "the choice is the one that plain reports on every candidate lead to" (seed
     tuning: model.report_of(expected, split.tuning, tolerance),
     final_check: model.report_of(expected, split.final_check, tolerance),
   }
+}
+
+const first_of_grid = Grid.standard(50).candidates()[0]
+
+test "a slow shuffle that's counted a third of a second before its marks has no errors" {
+  recordings = [smooth_shuffle(60, 200)]
+  perfect = Tally { samples: 3000, true_steps: 50 }
+  report = Report.of(first_of_grid, recordings)
+  expect report.total == perfect and report.stretches.is_empty()
+  expect score([first_of_grid], recordings) == [perfect]
+}
+
+test "a caller's narrower tolerance still counts those steps as missed and invented" {
+  recordings = [smooth_shuffle(60, 200)]
+  all_wrong = Tally { samples: 3000, true_steps: 50, missed: 50, invented: 50 }
+  expect Report.of(first_of_grid, recordings, 300ms).total == all_wrong
+  expect score([first_of_grid], recordings, 300ms) == [all_wrong]
+}
+
+test "slow shuffles mislead neither the choice nor the final check" {
+  set_time_limit(240s)
+  recordings = [
+    smooth_shuffle(60, 200, "ann"),
+    smooth_shuffle(62, 150, "bo"),
+    smooth_shuffle(75, 200, "cy"),
+    smooth_shuffle(78, 120, "di"),
+  ]
+
+  outcome = tune(Split.holding_out(recordings, ["cy", "di"]), Grid.standard(50).candidates())
+  expect outcome.settings == first_of_grid
+  expect outcome.tuning.total == Tally { samples: 6100, true_steps: 100 }
+  expect outcome.final_check.total == Tally { samples: 7650, true_steps: 100 }
+}
+
+// The stretches of a detector that counts a step where each jolt starts.
+fn stretches_with(jolts: [Size], marks: [Int]) -> List<(MistakeKind, List<Size>)> {
+  eager = Settings { ..first_of_grid, steps_to_confirm: 1 }
+  samples = List.filled_by(1000, at => {
+    upright(if jolts.any(start => start <= at < start + 6) { 1500 } else { 1000 })
+  })
+
+  recordings = [marked(samples, marks)]
+  report = Report.of(eager, recordings)
+  expect score([eager], recordings) == [report.total]
+  report.stretches.map(stretch => (stretch.kind, stretch.steps))
+}
+
+test "by default a step may be 800 ms from its mark, and no more" {
+  expect stretches_with([100], [each(60, 140)]).is_empty()
+  expect stretches_with([100], [59]) == [(:missed, [59]), (:invented, [100])]
+  expect stretches_with([100], [141]) == [(:invented, [100]), (:missed, [141])]
+}
+
+test "a walk that's counted early still shows just where a step was missed or invented" {
+  expect stretches_with([100, 160, 280, 340, 390], [118, 178, 238, 298, 358])
+    == [(:missed, [238]), (:invented, [390])]
 }
