@@ -1,8 +1,10 @@
 // Laws about the package's own calls. This file is only here for its proofs.
 import ./detector { Track }
+import ./matching { belongs_to }
 import ./plain { Study }
-import ./report
-import ./steptune { Detector, Report, Sample, Settings, Span, Split, tune }
+import ./recording { whole_samples }
+import ./report { default_tolerance }
+import ./steptune { Detector, Recording, Report, Sample, Settings, Span, Split, tune }
 
 // Whatever is kept for the final check, the same settings are chosen.
 pub fn final_check_has_no_say(a: Split, b: Split, candidates: [Settings], tolerance: Span) -> Bool {
@@ -27,6 +29,30 @@ pub fn tracker_counts_the_same(settings: Settings, samples: [Sample]) -> Bool {
   }
 
   count == settings.find_steps(samples).size
+}
+
+// A walk that's counted right has no errors, unless the caller narrows the tolerance. Its steps may
+// lead or lag by 800 ms, which is half of the slowest gap that the standard grid takes.
+pub proof fn right_count_has_no_errors(settings: Settings, recording: Recording) {
+  spec (marks, steps) = (recording.marks, settings.steps_in(recording.samples))
+
+  require steps.size == marks.size
+  require every i, step in steps {
+    (step - marks[i]).abs() * 1000 <= 800 * recording.sample_rate
+      and every other in marks {
+        other == marks[i] or (step - marks[i]).abs() < (step - other).abs()
+      }
+  }
+
+  claim plain.missed(settings, recording, default_tolerance).is_empty()
+  claim plain.invented(settings, recording, default_tolerance).is_empty()
+
+  reach = whole_samples(default_tolerance, recording.sample_rate)
+  prove every i, step in steps { belongs_to(step, marks[i], marks, reach) } by {
+    unfold belongs_to(step, marks[i], marks, reach)
+  }
+
+  plain.score_gives_errors(settings, recording, default_tolerance)
 }
 
 // Whether every group has at most this many errors in this many steps.

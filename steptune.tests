@@ -163,3 +163,24 @@ test "a walk that's counted early still shows just where a step was missed or in
   expect stretches_with([100, 160, 280, 340, 390], [118, 178, 238, 298, 358])
     == [(:missed, [238]), (:invented, [390])]
 }
+
+test "a steady walk at any pace has no errors, wherever between its marks it's counted" (
+  seed: u64,
+) {
+  set_time_limit(120s)
+  var rng = random.new(seed)
+  rate = rng.between(10, 200)
+  grid = Grid.standard(rate)
+  gap = rng.between(grid.min_gap[0], grid.max_gap[0])
+  marks = evenly(gap, gap, 5)
+  furthest = (gap - 1) / 2
+  lag = [-furthest, furthest, rng.between(-furthest, furthest)][rng.below(3)]
+  steps = marks.map(mark => Size(mark + lag))
+  labels = [Activity { name: "walk", start: 0 }]
+  samples = jolts_at(steps, 6 * gap)
+  walk = Recording.new("day 1", "ann", "slow", rate, samples, marks.map(at => Int(at)), labels)
+  settings = Settings { ..sharp, min_gap: grid.min_gap[0], max_gap: grid.max_gap[0] }
+  expect settings.find_steps(walk.samples) == steps
+  expect Report.of(settings, [walk]).total.errors() == 0
+  expect score([settings], [walk])[0].errors() == 0
+}
