@@ -3,11 +3,6 @@
 ## Open questions about the spec
 - **What is a group's error?** It's taken as missed plus invented steps, over the group's true
   steps. Comparing totals alone would let steps invented in a car hide steps missed in a shuffle.
-- **When is a counted step the marked one?** It belongs to the nearest mark, if that's within 300 ms
-  (an option). This assumes that marks were made on the wrist's clock, at about the jolt of the step.
-  Should a steady lead or lag be forgiven? It isn't now. A step is placed where its wave starts to
-  rise, so on a smooth shuffle of 50 steps a minute that's marked at the crests, some settings count
-  every step and still get a 200% error. That steers the choice toward settings that trigger late.
 - **Does "nobody's recordings" mean people or recordings?** People: all of a person's recordings go
   to one side. A person is known only by name, so a typo, or one file that's loaded under two names,
   can still put them on both. Should identical samples under two names be refused?
@@ -28,6 +23,8 @@
 5. The stretches hold every missed and every invented step, and nothing else, and they add up to the
    errors that are reported.
 6. No motion, however violent or long, overflows the detector.
+7. With the default tolerance, a steady walk in the standard grid's range has no errors if each step
+   is counted once, nearer to its own mark than to any other, and within 800 ms of it.
 
 ## Other rules
 - A tie on the worst group goes to the candidate with the fewest errors in all, and then the earliest.

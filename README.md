@@ -63,8 +63,10 @@ acceleration, takes gravity away, and finds peaks above a threshold that follows
 holds peaks back until enough have come at an even walking pace, and then counts them all.
 
 **The error** is missed plus invented steps, over true steps, so one never hides the other. A counted
-step belongs to the nearest mark within the tolerance, which is 300 ms unless you give another. A
+step belongs to the nearest mark within the tolerance, which is 800 ms unless you give another. A
 mark with no step is missed. A step with no mark, or with a nearer step at its mark, is invented.
+No lead or lag is estimated, so marks must be on the wrist's clock. A lag near half a step's gap
+still shows as missed and invented steps.
 
 ## Speed
 Each 16-bit SIMD lane runs one detector, 32 at a time on each core, and candidates with the same
@@ -98,6 +100,8 @@ about the calls that return.
   Stopping early never changes the winner.
 - **Steps are matched to marks as described above,** and the missed and invented steps account for
   the whole difference between the count and the true count.
+- **A walk that's counted right has no errors** at the default tolerance. That's when each step is
+  counted once, nearer to its own mark than to any other, and within 800 ms of it.
 - **The stretches hold each missed and invented step once, and nothing else,** under the right
   person, group, recording and activity. The total and the tallies by group, by activity and by both
   count those same mistakes, and the right samples and true steps.

@@ -38,10 +38,9 @@ pub proof fn right_count_has_no_errors(settings: Settings, recording: Recording)
 
   require steps.size == marks.size
   require every i, step in steps {
-    (step - marks[i]).abs() * 1000 <= 800 * recording.sample_rate
-      and every other in marks {
-        other == marks[i] or (step - marks[i]).abs() < (step - other).abs()
-      }
+    (step - marks[i]).abs() * 1000 <= 800 * recording.sample_rate and every other in marks {
+      other == marks[i] or (step - marks[i]).abs() < (step - other).abs()
+    }
   }
 
   claim plain.missed(settings, recording, default_tolerance).is_empty()

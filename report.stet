@@ -11,8 +11,9 @@ import ./plain
 import ./positions { are_inside, are_rising }
 import ./recording { Recording, Span, samples_in }
 
-// How far a counted step may be from its mark.
-pub const default_tolerance = 300ms
+// How far a counted step may be from its mark. This is half of the slowest gap that the standard
+// grid takes, so a step anywhere in a steady walk has a mark.
+pub const default_tolerance = 800ms
 
 // Mistakes that are further apart than this are in separate stretches.
 const longest_pause_in_stretch = 3s

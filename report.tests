@@ -78,7 +78,7 @@ test "stretches of both kinds come in order of time" {
 
 test "a step may be counted up to the tolerance from its mark, even in the next activity" {
   recordings = [outing("ann", "slow", [202], [196])]
-  expect Report.of(eager, recordings).total.errors() == 0
+  expect Report.of(eager, recordings, 300ms).total.errors() == 0
   expect Report.of(eager, recordings, 299ms).total.errors() == 2
 }
 
@@ -88,7 +88,7 @@ test "the stretches hold exactly the mistakes, and add up to the tallies" (
 ) {
   recording = outing("ann", "slow", positions(jolts), positions(marks))
   mistakes = matching.find_mistakes(recording.marks, eager.find_steps(recording.samples), 6)
-  report = Report.of(eager, [recording])
+  report = Report.of(eager, [recording], 300ms)
   missed = report.stretches.filter(stretch => stretch.kind == :missed)
   invented = report.stretches.filter(stretch => stretch.kind == :invented)
   expect missed.flat_map(stretch => stretch.steps) == mistakes.missed

@@ -53,8 +53,8 @@ fn lanes_agree(candidates: [Settings], recordings: [Recording]) -> Bool {
   agree
 }
 
-// The default tolerance of 300 ms, in samples.
-const reach = 15
+// The default tolerance of 800 ms, in samples.
+const reach = 40
 
 fn plain_tally(settings: Settings, recordings: [Recording]) -> Tally {
   var tally = Tally {}

@@ -4,7 +4,7 @@
 # reports.
 set -e
 
-expected="1494446197 1026830"
+expected="492098058 1007178"
 
 folder=$(mktemp -d)
 trap 'rm -r "$folder"' EXIT
