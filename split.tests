@@ -1,5 +1,5 @@
 import random
-import ./helpers { jolts_at }
+import ./helpers { jolts_at, smooth_shuffle, upright }
 import ./recording { Activity }
 
 fn by(
@@ -162,4 +162,38 @@ test "the draw depends on the seed, and not on the order of the recordings" {
   drawn = people(Split.at_random(recordings, 1).final_check).sorted()
   expect people(Split.at_random(recordings.reversed(), 1).final_check).sorted() == drawn
   expect people(Split.at_random(recordings, 2).final_check).sorted() != drawn
+}
+
+test "one file under two people's names is refused, whichever sides they'd be on" (seed: Int) {
+  twins = [smooth_shuffle(60, 200, "Ann", "day 1"), smooth_shuffle(60, 200, "Anne", "copy")]
+  with_bo = twins[..] + [smooth_shuffle(62, 150, "Bo")]
+  expect Split.holding_out(twins, ["Anne"]) fails _
+  expect Split.holding_out(with_bo, ["Bo"]) fails _
+  expect Split.at_random(with_bo, seed) fails _
+}
+
+fn on_a_table(person: Str) -> Recording {
+  labels = [Activity { name: "rest", start: 0 }]
+  Recording.new("table", person, "slow", 50, List.filled(500, upright(1000)), [], labels)
+}
+
+test "one person's repeats aren't copies, and nor are watches that lie still" {
+  recordings = [
+    smooth_shuffle(60, 200, "Ann", "day 1"),
+    smooth_shuffle(60, 200, "Ann", "day 2"),
+    smooth_shuffle(62, 150, "Bo"),
+    on_a_table("Ann"),
+    on_a_table("Bo"),
+  ]
+
+  expect people(Split.holding_out(recordings, ["Bo"]).tuning) == ["ann", "ann", "ann"]
+}
+
+test "recordings that differ in one reading aren't copies" {
+  ann = smooth_shuffle(60, 200, "Ann")
+  var samples = ann.samples
+  samples[samples.size - 1].x += 1
+  marks = ann.marks.map(at => Int(at))
+  anne = Recording.new("copy", "Anne", ann.group, 50, samples, marks, ann.activities)
+  expect people(Split.holding_out([ann, anne], ["Anne"]).final_check) == ["anne"]
 }
