@@ -18,6 +18,9 @@ pub type Split {
     every checked in @final_check { tuned.person != checked.person }
   }
 
+  // No motion is under two people's names, even on one side.
+  claim has_no_copies(@tuning + @final_check)
+
   // Every group has true steps on both sides, so its error can be measured on both.
   claim every recording in @tuning {
     has_steps(@tuning, recording.group) and has_steps(@final_check, recording.group)
@@ -29,6 +32,19 @@ pub type Split {
 
 spec fn has_steps(recordings: [Recording], group: Text) -> Bool {
   any recording in recordings { recording.group == group and recording.marks.size > 0 }
+}
+
+// Any two watches that lie still may read the same, so only samples that move can be a copy.
+spec fn are_copies(a: Recording, b: Recording) -> Bool {
+  a.person != b.person
+    and a.samples == b.samples
+    and any sample in a.samples { sample != a.samples[0] }
+}
+
+spec fn has_no_copies(recordings: [Recording]) -> Bool {
+  every a in recordings {
+    every b in recordings { not are_copies(a, b) }
+  }
 }
 
 spec fn is_among(person: Text, people: [Text]) -> Bool {
@@ -106,6 +122,7 @@ pub fn Split.holding_out(take recordings: List<Recording>, people: [Text]) -> Sp
   (tuned, checked) = (groups_with_steps(tuning), groups_with_steps(final_check))
   check_covered(tuning, tuned, checked)
   check_covered(final_check, tuned, checked)
+  prove has_steps(tuning, (if tuning.is_empty() { final_check[0] } else { tuning[0] }).group)
   Split { sample_rate, tuning, final_check }
 }
 

@@ -1,4 +1,5 @@
 import random
+import ./detector { Sample }
 import ./helpers { jolts_at, smooth_shuffle, upright }
 import ./recording { Activity }
 
@@ -196,4 +197,45 @@ test "recordings that differ in one reading aren't copies" {
   marks = ann.marks.map(at => Int(at))
   anne = Recording.new("copy", "Anne", ann.group, 50, samples, marks, ann.activities)
   expect people(Split.holding_out([ann, anne], ["Anne"]).final_check) == ["anne"]
+}
+
+// A watch at rest, with up to two readings that are off by one. There are so few such motions that
+// people often share one, or have two that differ only in their size or in one reading.
+fn faint_motion(size: Size, edit rng: random.Rng) -> List<Sample> {
+  var samples = List.filled(size + rng.below(2), upright(1000))
+  for _ in 0..rng.below(3) {
+    edit sample = samples[[0, size / 3, samples.size - 1][rng.below(3)]]
+    match rng.below(3) {
+      0 => sample.x += 1
+      1 => sample.y += 1
+      else => sample.z += 1
+    }
+  }
+
+  samples
+}
+
+test "a split is refused just when two people have the same moving samples" (seed: u64) {
+  var rng = random.new(seed), recordings = List<Recording>()
+  size = [1, 2, 128, 300][rng.below(4)]
+  motions = List.filled_by(rng.between(1, 12), _ => faint_motion(size, edit rng))
+  for person in 0..4 {
+    for day in 0..rng.between(1, 2) {
+      samples = motions[rng.below(motions.size)]
+      marks = if day == 0 or rng.chance(0.5) { [rng.below(samples.size)][..] } else { [] }
+      labels = [Activity { name: "activity {rng.below(2)}", start: 0 }]
+      group = "group {person % 2}"
+      recordings.push(Recording.new("day {day}", "p{person}", group, 50, samples, marks, labels))
+    }
+  }
+
+  rng.shuffle(edit recordings)
+  moving = recordings.filter(recording => Set.of(recording.samples).size > 1)
+  if moving.any(a => moving.any(b => a.person != b.person and a.samples == b.samples)) {
+    expect Split.holding_out(recordings, ["p0", "p1"]) fails _
+    expect Split.at_random(recordings, rng.below(100)) fails _
+  } else {
+    expect Split.holding_out(recordings, ["p0", "p1"]) succeeds
+    expect Split.at_random(recordings, rng.below(100)) succeeds
+  }
 }
