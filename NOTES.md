@@ -3,9 +3,6 @@
 ## Open questions about the spec
 - **What is a group's error?** It's taken as missed plus invented steps, over the group's true
   steps. Comparing totals alone would let steps invented in a car hide steps missed in a shuffle.
-- **Does "nobody's recordings" mean people or recordings?** People: all of a person's recordings go
-  to one side. A person is known only by name, so a typo, or one file that's loaded under two names,
-  can still put them on both. Should identical samples under two names be refused?
 - **Must each side have every activity?** It needn't now, as only groups are balanced. If few people
   recorded car rides, the tuning or the final check may have none, and its report has no such row.
 - **How slow is a shuffle, and how fast a run?** The standard grid takes about 38 to 250 steps a
@@ -18,13 +15,15 @@
    back until a rhythm was confirmed.
 2. On the tuning recordings, no other candidate does better for its worst group than the chosen
    settings do for theirs.
-3. Nobody's recordings are used for both tuning and the final check.
+3. Nobody's recordings are used for both tuning and the final check. A split is by person, so all of
+   a person's recordings go to one side.
 4. No group is left out of the tuning or of the final check.
 5. The stretches hold every missed and every invented step, and nothing else, and they add up to the
    errors that are reported.
 6. No motion, however violent or long, overflows the detector.
 7. With the default tolerance, a steady walk in the standard grid's range has no errors if each step
    is counted once, nearer to its own mark than to any other, and within 800 ms of it.
+8. No split has the same moving samples under two people's names.
 
 ## Other rules
 - A tie on the worst group goes to the candidate with the fewest errors in all, and then the earliest.
@@ -45,5 +44,7 @@
   someone who's named for the final check has no recordings.
 - A split is also refused if two people's names, or two groups', differ only in spacing, invisible
   characters or the dot of an i (Turkish capitals). A name with nothing visible in it is blank.
+- A copy is refused whatever its group, marks, activities and recording name, and the refusal names
+  one pair. One person may have the same samples under two recording names.
 - A random split leaves at least one person with marked steps on each side of each group, whatever
   the percent, and doesn't depend on the order of the recordings.

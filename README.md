@@ -52,7 +52,9 @@ fn main() {
 | `Detector.new(settings)`, `push(sample)` | The plain detector, a sample at a time, as a tracker would run it. `settings.find_steps(samples)` returns its steps' positions. |
 
 The recordings of a split need one sample rate, and each group needs two people with marked steps.
-If you change the grid or the seed after reading the final check, it's no longer a fair one.
+A split is refused if two people have recordings with exactly the same samples, unless those are all
+one value, as from a watch on a table. A trimmed or altered copy, or a mistyped name on different
+recordings, isn't spotted. If you change the grid or the seed after reading the final check, it's no longer a fair one.
 
 Settings count time in samples, so use them only at the rate that they were made for. A new detector
 starts on each recording and drops the steps that it still holds at the end, so a walk that's cut
@@ -82,6 +84,7 @@ hours of made-up 50 Hz recordings of 120 people, with 30% of them kept for the f
 | The standard grid's 8,192 | 0.08 s | 0.2 s |
 | 4,000 drawn at random from its ranges | 0.11 s | 0.3 s |
 
+Splitting that study takes a millisecond, or about 0.3 s if it's cut into clips of 128 samples.
 The program's peak is about 355 MB, of which the samples are 324 MB. To time your own machine:
 
     stet build bench/study.stet -o tmp/study && tmp/study > /dev/null
@@ -109,6 +112,7 @@ about the calls that return.
   Between them, the sides hold exactly the recordings that were given, and `holding_out` keeps just
   the named people's for the final check. Those recordings can't change which settings are chosen.
   Giving each person just one name is up to you.
+- **No Split has the same moving samples under two people's names,** on one side or on both.
 - A Recording keeps the samples, marks and activities that it was given.
 - A tracker that calls `push` on each sample counts as many steps as `find_steps` finds.
 - The plain detector's `push` never overflows, panics or allocates, on any samples and settings.
@@ -134,8 +138,9 @@ check.
   4,000 random settings, with AVX-512 and without it.
 - Where one stretch ends and the next begins, their order, which rows a report has, its percentages
   and how it prints.
-- That valid recordings and splits are accepted and the others refused, and whom a random split
-  draws.
+- That valid recordings and splits are accepted and the others refused, what a refusal names, and
+  whom a random split draws.
+- That splitting 300 hours is quick, whole or in clips of 128 samples, however alike those are.
 - That names which differ only in case, spacing or invisible characters are either taken as one
   person or refused.
 

@@ -1,6 +1,7 @@
 // Divides recordings between tuning and the final check, a whole person at a time.
 import random
 import unicode
+import ./copies { has_no_copies }
 import ./names
 import ./recording { Recording, SampleRate }
 
@@ -34,19 +35,6 @@ spec fn has_steps(recordings: [Recording], group: Text) -> Bool {
   any recording in recordings { recording.group == group and recording.marks.size > 0 }
 }
 
-// Any two watches that lie still may read the same, so only samples that move can be a copy.
-spec fn are_copies(a: Recording, b: Recording) -> Bool {
-  a.person != b.person
-    and a.samples == b.samples
-    and any sample in a.samples { sample != a.samples[0] }
-}
-
-spec fn has_no_copies(recordings: [Recording]) -> Bool {
-  every a in recordings {
-    every b in recordings { not are_copies(a, b) }
-  }
-}
-
 spec fn is_among(person: Text, people: [Text]) -> Bool {
   any name in people { unicode.name_key(name) == person }
 }
@@ -59,6 +47,8 @@ pub type SplitError =
   | recording_repeated(Text, Text)
   | person_in_two_groups(Text)
   | names_alike(Text, Text)
+  // A person and their recording's name, and then another person and theirs.
+  | samples_copied(Text, Text, Text, Text)
   | unknown_person(Text)
   | no_steps_for_tuning(Text)
   | no_steps_for_final_check(Text)
@@ -72,6 +62,8 @@ SplitError is Shown {
       :person_in_two_groups(person) => "{person} is in more than one group"
       :names_alike(a, b) =>
         "\"{a}\" and \"{b}\" differ only in spacing, invisible characters or the dot of an i"
+      :samples_copied(person, name, other_person, other_name) =>
+        "{person}'s \"{name}\" and {other_person}'s \"{other_name}\" have exactly the same samples"
       :unknown_person(person) => "there are no recordings of {person}"
       :no_steps_for_tuning(group) => "nobody in {group} has marked steps for tuning"
       :no_steps_for_final_check(group) => "nobody in {group} has marked steps for the final check"
@@ -99,6 +91,10 @@ pub fn Split.holding_out(take recordings: List<Recording>, people: [Text]) -> Sp
   first = recordings.first() else fail :no_recordings
   sample_rate = first.sample_rate
   check_consistent(recordings, sample_rate)
+  if copies.find(recordings) is some((a, b)) {
+    (one, other) = (recordings[a], recordings[b])
+    fail :samples_copied(one.person, one.name, other.person, other.name)
+  }
 
   held_out = Set.of(people.map(person => unicode.name_key(person)))
   everyone = Set.of(recordings.map(recording => recording.person))

@@ -168,9 +168,14 @@ test "the draw depends on the seed, and not on the order of the recordings" {
 test "one file under two people's names is refused, whichever sides they'd be on" (seed: Int) {
   twins = [smooth_shuffle(60, 200, "Ann", "day 1"), smooth_shuffle(60, 200, "Anne", "copy")]
   with_bo = twins[..] + [smooth_shuffle(62, 150, "Bo")]
-  expect Split.holding_out(twins, ["Anne"]) fails _
-  expect Split.holding_out(with_bo, ["Bo"]) fails _
-  expect Split.at_random(with_bo, seed) fails _
+  expect Split.holding_out(twins, ["Anne"]) fails :samples_copied("ann", "day 1", "anne", "copy")
+  expect Split.holding_out(with_bo, ["Bo"]) fails :samples_copied("ann", "day 1", "anne", "copy")
+  expect Split.at_random(with_bo, seed) fails :samples_copied("ann", "day 1", "anne", "copy")
+}
+
+test "the refusal of a copy names both people and both recordings" {
+  expect "{SplitError.samples_copied("ann", "day 1", "anne", "copy")}"
+    == `ann's "day 1" and anne's "copy" have exactly the same samples`
 }
 
 fn on_a_table(person: Str) -> Recording {
@@ -231,11 +236,22 @@ test "a split is refused just when two people have the same moving samples" (see
 
   rng.shuffle(edit recordings)
   moving = recordings.filter(recording => Set.of(recording.samples).size > 1)
-  if moving.any(a => moving.any(b => a.person != b.person and a.samples == b.samples)) {
-    expect Split.holding_out(recordings, ["p0", "p1"]) fails _
-    expect Split.at_random(recordings, rng.below(100)) fails _
-  } else {
-    expect Split.holding_out(recordings, ["p0", "p1"]) succeeds
-    expect Split.at_random(recordings, rng.below(100)) succeeds
+  pairs = moving.flat_map(a => {
+    twins = moving.filter(b => a.person != b.person and a.samples == b.samples)
+    twins.map(b => SplitError.samples_copied(a.person, a.name, b.person, b.name))
+  })
+
+  is_random = each(false, true)
+  _ = {
+    if is_random {
+      Split.at_random(recordings, 1)
+    } else {
+      Split.holding_out(recordings, ["p0", "p1"])
+    }
+  } catch refusal {
+    expect pairs.has(refusal)
+    return
   }
+
+  expect pairs.is_empty()
 }

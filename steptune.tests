@@ -10,7 +10,10 @@ fn recording_of(
   marks: [Size],
   height: Int,
 ) -> Recording {
-  samples = jolts_at(jolts, jolts[jolts.size - 1] + 10, height)
+  var samples = jolts_at(jolts, jolts[jolts.size - 1] + 10, height)
+
+  // Two people can't have the same samples, so each ends with their own faint tilt.
+  samples[samples.size - 1].x = i16(person[person.size - 1])
   labels = [Activity { name: activity, start: 0 }]
   Recording.new(activity, person, group, 20, samples, marks.map(at => Int(at)), labels)
 }

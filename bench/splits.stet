@@ -1,0 +1,52 @@
+// Times the split of 300 hours, whole and in clips, and fails if looking for copies makes it slow.
+import steptune { Activity, Recording, Sample, Split }
+import ../demo/synthetic
+
+const day_size = 30 * 60 * synthetic.sample_rate
+
+// Alike clips are at rest apart from one reading, so little of them tells one from another. With
+// repeats, all of a person's clips are the same.
+type Motion = lifelike | alike | repeats | still
+
+// This is many times what it takes, and comparing every pair of clips would take many minutes.
+const time_limit = 10s
+
+fn main() -> u8 {
+  days = synthetic.daily_study(40, 5, day_size, seed: 7)
+  for clip_size in [day_size, 128] {
+    for motion in Motion.all {
+      clips = clips_of(days, clip_size, motion)
+      start = Clock.monotonic()
+      split = Split.at_random(clips, seed: 1)
+      taken = Clock.monotonic() - start
+      Log.line("{split.tuning.size + split.final_check.size} recordings, {motion}: {taken}")
+      if taken > time_limit { return 1 }
+    }
+  }
+
+  0
+}
+
+fn clips_of(days: [Recording], size: Size, motion: Motion) -> List<Recording> {
+  var clips = List<Recording>()
+  labels = [Activity { name: "any", start: 0 }]
+  for index, day in days {
+    for start in 0..day_size by size {
+      var samples = copy day.samples[start..].first_items(size)
+      if motion != :lifelike {
+        samples = List.filled(samples.size, Sample { x: 0, y: 0, z: 1000 })
+      }
+
+      match motion {
+        :alike => samples[7] = Sample { x: i16(index), y: i16(start / size), z: 0 }
+        :repeats => samples[7] = Sample { x: i16(index / 5), y: 0, z: 0 }
+        :lifelike | :still => {}
+      }
+
+      name = "{day.name}, from {start}"
+      clips.push(Recording.new(name, day.person, day.group, day.sample_rate, samples, [0], labels))
+    }
+  }
+
+  clips
+}

@@ -1,0 +1,9 @@
+#!/bin/sh
+# Fails if splitting 300 hours is slow, whole or in short clips, however alike the recordings are.
+set -e
+
+folder=$(mktemp -d)
+trap 'rm -r "$folder"' EXIT
+
+stet build bench/splits.stet -o "$folder/splits"
+"$folder/splits"
