@@ -187,3 +187,14 @@ test "a steady walk at any pace has no errors, wherever between its marks it's c
   expect Report.of(settings, [walk]).total.errors() == 0
   expect score([settings], [walk])[0].errors() == 0
 }
+
+test "the settings aren't blamed for a recording that's at another rate" {
+  recordings = [smooth_shuffle(60, 200), smooth_shuffle(240, 200, rate: 200)]
+  expect score([first_of_grid], recordings)[0].missed == 0
+  expect Report.of(first_of_grid, recordings).total.missed == 0
+}
+
+test "no recordings have totals of zero" {
+  expect score([first_of_grid], []) == [Tally {}]
+  expect Report.of(first_of_grid, []) == Report {}
+}
