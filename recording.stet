@@ -154,6 +154,11 @@ internal fn Recording.activity_end(self, index: Size) -> Size {
   @activities.get(index + 1)?.start else @samples.size
 }
 
+// Settings count time in samples, so their errors at different rates can't be added up.
+pub spec fn have_one_rate(recordings: [Recording]) -> Bool {
+  every recording in recordings { recording.sample_rate == recordings[0].sample_rate }
+}
+
 // Returns the number of whole samples in a span of time. A span too long to count is cut to the
 // largest Size, which is still longer than any recording.
 pub fn samples_in(span: Span, sample_rate: SampleRate) -> Size {

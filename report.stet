@@ -9,7 +9,7 @@ import ./matching
 import ./peaks { lane_count }
 import ./plain
 import ./positions { are_inside, are_rising }
-import ./recording { Recording, Span, samples_in }
+import ./recording { Recording, Span, have_one_rate, samples_in }
 
 // How far a counted step may be from its mark. This is half of the slowest gap that the standard
 // grid takes, so a step anywhere in a steady walk has a mark.
@@ -73,6 +73,7 @@ pub fn Report.of(
   recordings: [Recording],
   tolerance: Span = default_tolerance,
 ) -> Report {
+  claim have_one_rate(recordings)
   claim result.is_right_for(settings, recordings, tolerance)
 
   Report.with_errors(settings, recordings, tolerance).0

@@ -14,6 +14,8 @@ pub type Split {
   // So a Split with no groups at all can't meet the claims below.
   claim @tuning.size > 0
 
+  claim every recording in @tuning + @final_check { recording.sample_rate == @sample_rate }
+
   // Nobody is on both sides.
   claim every tuned in @tuning {
     every checked in @final_check { tuned.person != checked.person }
@@ -152,6 +154,10 @@ pub fn Split.at_random(take recordings: List<Recording>, seed: Int, percent: Per
 fn share_of(count: Size, percent: Percent) -> Size { (count * percent + 50) / 100 }
 
 fn check_consistent(recordings: [Recording], sample_rate: Int) fails SplitError {
+  claim if succeeds {
+    every recording in recordings { recording.sample_rate == sample_rate }
+  }
+
   var groups = Map<Text, Text>(), seen = Set<(Text, Text)>()
   for recording in recordings {
     if recording.sample_rate != sample_rate {

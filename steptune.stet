@@ -7,7 +7,7 @@ import ./grid
 import ./lanes
 import ./plain
 import ./race
-import ./recording
+import ./recording { have_one_rate }
 import ./report
 import ./split
 
@@ -89,6 +89,7 @@ pub fn score(
   recordings: [Recording],
   tolerance: Span = report.default_tolerance,
 ) -> List<Tally> {
+  claim have_one_rate(recordings)
   claim result.size == candidates.size
   claim every i, settings in candidates {
     result[i].true_steps == recordings.sum(recording => recording.marks.size)
