@@ -7,8 +7,6 @@
   recorded car rides, the tuning or the final check may have none, and its report has no such row.
 - **How slow is a shuffle, and how fast a run?** The standard grid takes about 38 to 250 steps a
   minute. A steady pace much outside that is missed by all of its settings.
-- **Should `score` and `Report.of` refuse mixed sample rates, as a split does?** They don't, and
-  settings don't record their rate. At another rate they can miss every step, with no warning.
 
 ## Rules that must always hold
 1. Each lane counts exactly the steps that the plain detector would, including those that were held
@@ -24,6 +22,7 @@
 7. With the default tolerance, a steady walk in the standard grid's range has no errors if each step
    is counted once, nearer to its own mark than to any other, and within 800 ms of it.
 8. No split has the same moving samples under two people's names.
+9. No score or report adds up recordings of different sample rates.
 
 ## Other rules
 - A tie on the worst group goes to the candidate with the fewest errors in all, and then the earliest.
@@ -46,5 +45,7 @@
   characters or the dot of an i (Turkish capitals). A name with nothing visible in it is blank.
 - A copy is refused whatever its group, marks, activities and recording name, and the refusal names
   one pair. One person may have the same samples under two recording names.
+- A refusal of mixed sample rates names the first recording's rate, and the first that differs.
+  `score` and `Report.of` accept an empty list of recordings, and give totals of zero.
 - A random split leaves at least one person with marked steps on each side of each group, whatever
   the percent, and doesn't depend on the order of the recordings.

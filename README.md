@@ -51,7 +51,10 @@ fn main() {
 | `Report.of(settings, recordings, tolerance)` | Returns `total`, `by_group`, `by_activity`, `by_group_and_activity` and `stretches` for one candidate. |
 | `Detector.new(settings)`, `push(sample)` | The plain detector, a sample at a time, as a tracker would run it. `settings.find_steps(samples)` returns its steps' positions. |
 
-The recordings of a split need one sample rate, and each group needs two people with marked steps.
+A split, `score` and `Report.of` all refuse recordings that don't share one sample rate. The last two
+fail with `MixedSampleRates`.
+
+Each group of a split needs two people with marked steps.
 A split is refused if two people have recordings with exactly the same samples, unless those are all
 one value, as from a watch on a table. A trimmed or altered copy, or a mistyped name on different
 recordings, isn't spotted. If you change the grid or the seed after reading the final check, it's no longer a fair one.
@@ -113,6 +116,8 @@ about the calls that return.
   the named people's for the final check. Those recordings can't change which settings are chosen.
   Giving each person just one name is up to you.
 - **No Split has the same moving samples under two people's names,** on one side or on both.
+- **No score or report adds up recordings of different sample rates.** `score` and `Report.of` fail
+  just when the rates differ, and all of a Split's recordings have its one rate.
 - A Recording keeps the samples, marks and activities that it was given.
 - A tracker that calls `push` on each sample counts as many steps as `find_steps` finds.
 - The plain detector's `push` never overflows, panics or allocates, on any samples and settings.

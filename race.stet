@@ -45,7 +45,7 @@ fn plain_winner(candidates: [Settings], recordings: [Recording], tolerance: Span
     true_steps: members.sum(recording => recording.marks.size),
   })))
 
-  Winner { index, report: Report.of(candidates[index], recordings, tolerance) }
+  Winner { index, report: Report.with_errors(candidates[index], recordings, tolerance).0 }
 }
 
 // A group's error is over its true steps, so it needs some. Every Split's tuning side has them.

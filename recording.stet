@@ -159,6 +159,24 @@ pub spec fn have_one_rate(recordings: [Recording]) -> Bool {
   every recording in recordings { recording.sample_rate == recordings[0].sample_rate }
 }
 
+// The first recording's rate, and the first rate that differs from it.
+pub data MixedSampleRates { first: Int, other: Int }
+
+MixedSampleRates is Shown {
+  fn text(self) -> Text {
+    "the recordings need one sample rate, but have {@first} and {@other}"
+  }
+}
+
+pub fn check_one_rate(recordings: [Recording]) fails MixedSampleRates {
+  claim succeeds == have_one_rate(recordings)
+
+  for recording in recordings {
+    (first, other) = (recordings[0].sample_rate, recording.sample_rate)
+    if other != first { fail MixedSampleRates { first, other } }
+  }
+}
+
 // Returns the number of whole samples in a span of time. A span too long to count is cut to the
 // largest Size, which is still longer than any recording.
 pub fn samples_in(span: Span, sample_rate: SampleRate) -> Size {

@@ -9,7 +9,7 @@ import ./matching
 import ./peaks { lane_count }
 import ./plain
 import ./positions { are_inside, are_rising }
-import ./recording { Recording, Span, have_one_rate, samples_in }
+import ./recording { MixedSampleRates, Recording, Span, check_one_rate, have_one_rate, samples_in }
 
 // How far a counted step may be from its mark. This is half of the slowest gap that the standard
 // grid takes, so a step anywhere in a steady walk has a mark.
@@ -72,14 +72,16 @@ pub fn Report.of(
   settings: Settings,
   recordings: [Recording],
   tolerance: Span = default_tolerance,
-) -> Report {
-  claim have_one_rate(recordings)
-  claim result.is_right_for(settings, recordings, tolerance)
+) -> Report fails MixedSampleRates {
+  claim succeeds == have_one_rate(recordings)
+  claim if succeeds { result.is_right_for(settings, recordings, tolerance) }
 
+  check_one_rate(recordings)
   Report.with_errors(settings, recordings, tolerance).0
 }
 
-// Also returns the number of errors in each recording.
+// Also returns the number of errors in each recording. It doesn't compare the recordings' rates, so
+// it's for those that are known to have one, as a Split's do.
 internal fn Report.with_errors(
   settings: Settings,
   recordings: [Recording],

@@ -104,19 +104,20 @@ fn steps_during(stretches: [Stretch], activity: Str) -> Int {
 }
 
 // Jolts and marks that only sometimes meet, under activities whose names come round again.
-fn any_outing(edit rng: random.Rng, number: Int) -> Recording {
+fn any_outing(edit rng: random.Rng, number: Int, rate: Int) -> Recording {
   size = rng.between(1, 120)
   everywhere = List.filled_by(size, at => at)
   jolts = rng.sample(everywhere, size / 10).map(at => Size(at))
   marks = rng.sample(everywhere, rng.below(size / 6 + 2))
   starts = Set.of([0] + rng.sample(everywhere, min(rng.below(4), size))).keys().sorted()
   activities = starts.map(start => Activity { name: "activity {rng.below(3)}", start })
-  (person, group, rate) = ("person {rng.below(5)}", "group {rng.below(4)}", rng.between(1, 20))
+  (person, group) = ("person {rng.below(5)}", "group {rng.below(4)}")
   Recording.new("day {number}", person, group, rate, jolts_at(jolts, size), marks, activities)
 }
 
 fn agrees_with_model(count: Size, edit rng: random.Rng) -> Bool {
-  recordings = List.filled_by(count, number => any_outing(edit rng, number))
+  rate = rng.between(1, 20)
+  recordings = List.filled_by(count, number => any_outing(edit rng, number, rate))
   settings = Settings {
     ..sharp,
     min_gap: 2,

@@ -3,7 +3,7 @@ import random
 import unicode
 import ./copies { has_no_copies }
 import ./names
-import ./recording { Recording, SampleRate }
+import ./recording { MixedSampleRates, Recording, SampleRate }
 
 pub type Split {
   // Settings count time in samples, so all of the recordings have this one rate.
@@ -59,7 +59,7 @@ SplitError is Shown {
   fn text(self) -> Text {
     match self {
       :no_recordings => "there are no recordings"
-      :mixed_sample_rates(a, b) => "the recordings need one sample rate, but have {a} and {b}"
+      :mixed_sample_rates(first, other) => "{MixedSampleRates { first, other }}"
       :recording_repeated(person, name) => "{person} has two recordings named {name}"
       :person_in_two_groups(person) => "{person} is in more than one group"
       :names_alike(a, b) =>

@@ -7,7 +7,7 @@ import ./grid
 import ./lanes
 import ./plain
 import ./race
-import ./recording { have_one_rate }
+import ./recording { check_one_rate, have_one_rate }
 import ./report
 import ./split
 
@@ -27,6 +27,7 @@ pub type Activity = recording.Activity
 pub type SampleRate = recording.SampleRate
 pub type Span = recording.Span
 pub type RecordingError = recording.RecordingError
+pub type MixedSampleRates = recording.MixedSampleRates
 
 pub type Split = split.Split
 pub type Percent = split.Percent
@@ -78,7 +79,7 @@ pub fn tune(
   if candidates.is_empty() { fail NoCandidates {} }
   winner = race.winner(candidates, split.tuning, tolerance)
   settings = candidates[winner.index]
-  final_check = Report.of(settings, split.final_check, tolerance)
+  final_check = Report.with_errors(settings, split.final_check, tolerance).0
   Outcome { settings, tuning: take winner.report, final_check }
 }
 
@@ -88,19 +89,22 @@ pub fn score(
   candidates: [Settings],
   recordings: [Recording],
   tolerance: Span = report.default_tolerance,
-) -> List<Tally> {
-  claim have_one_rate(recordings)
-  claim result.size == candidates.size
+) -> List<Tally> fails MixedSampleRates {
+  claim succeeds == have_one_rate(recordings)
+  claim if succeeds { result.size == candidates.size }
   claim every i, settings in candidates {
-    result[i].true_steps == recordings.sum(recording => recording.marks.size)
-      and result[i].missed
-        == recordings.sum(recording => plain.missed(settings, recording, tolerance).size)
-      and result[i].invented
-        == recordings.sum(recording => plain.invented(settings, recording, tolerance).size)
+    if succeeds {
+      result[i].true_steps == recordings.sum(recording => recording.marks.size)
+        and result[i].missed
+          == recordings.sum(recording => plain.missed(settings, recording, tolerance).size)
+        and result[i].invented
+          == recordings.sum(recording => plain.invented(settings, recording, tolerance).size)
+    }
   } by {
     plain.scores_give_errors(settings, recordings, tolerance)
   }
 
+  check_one_rate(recordings)
   samples = recordings.sum(recording => recording.samples.size)
   true_steps = recordings.sum(recording => recording.marks.size)
   lanes.score(candidates, recordings, tolerance).map(lane => {

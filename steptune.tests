@@ -190,8 +190,17 @@ test "a steady walk at any pace has no errors, wherever between its marks it's c
 
 test "the settings aren't blamed for a recording that's at another rate" {
   recordings = [smooth_shuffle(60, 200), smooth_shuffle(240, 200, rate: 200)]
-  expect score([first_of_grid], recordings)[0].missed == 0
-  expect Report.of(first_of_grid, recordings).total.missed == 0
+  expect score([first_of_grid], recordings) fails MixedSampleRates { first: 50, other: 200 }
+  expect Report.of(first_of_grid, recordings) fails MixedSampleRates { first: 50, other: 200 }
+}
+
+test "a refusal names the first recording's rate, and the first that differs" {
+  recordings = [25, 25, 100, 10, 25].map(rate => smooth_shuffle(2, 200, rate: rate))
+  refusal = MixedSampleRates { first: 25, other: 100 }
+  expect score([], recordings) fails MixedSampleRates { first: 25, other: 100 }
+  expect Report.of(first_of_grid, recordings) fails MixedSampleRates { first: 25, other: 100 }
+  expect "{refusal}" == "the recordings need one sample rate, but have 25 and 100"
+  expect "{SplitError.mixed_sample_rates(25, 100)}" == "{refusal}"
 }
 
 test "no recordings have totals of zero" {
