@@ -1,13 +1,5 @@
 # Notes
 
-## Open questions about the spec
-- **What is a group's error?** It's taken as missed plus invented steps, over the group's true
-  steps. Comparing totals alone would let steps invented in a car hide steps missed in a shuffle.
-- **Must each side have every activity?** It needn't now, as only groups are balanced. If few people
-  recorded car rides, the tuning or the final check may have none, and its report has no such row.
-- **How slow is a shuffle, and how fast a run?** The standard grid takes about 38 to 250 steps a
-  minute. A steady pace much outside that is missed by all of its settings.
-
 ## Rules that must always hold
 1. Each lane counts exactly the steps that the plain detector would, including those that were held
    back until a rhythm was confirmed.
@@ -25,6 +17,9 @@
 9. No score or report adds up recordings of different sample rates.
 
 ## Other rules
+- A group's error is its missed plus invented steps, over its true steps.
+- The standard grid is for about 38 to 250 steps a minute. All of its settings miss a steady pace
+  that's much outside that.
 - A tie on the worst group goes to the candidate with the fewest errors in all, and then the earliest.
 - The standard grid lists its most forgiving thresholds and rhythm rules first, so they win ties.
 - A step midway between two marks belongs to the earlier, and a mark keeps the earlier of two steps
@@ -47,5 +42,6 @@
   one pair. One person may have the same samples under two recording names.
 - A refusal of mixed sample rates names the first recording's rate, and the first that differs.
   `score` and `Report.of` accept an empty list of recordings, and give totals of zero.
+- A split needn't put every activity on both sides.
 - A random split leaves at least one person with marked steps on each side of each group, whatever
   the percent, and doesn't depend on the order of the recordings.

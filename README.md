@@ -51,13 +51,16 @@ fn main() {
 | `Report.of(settings, recordings, tolerance)` | Returns `total`, `by_group`, `by_activity`, `by_group_and_activity` and `stretches` for one candidate. |
 | `Detector.new(settings)`, `push(sample)` | The plain detector, a sample at a time, as a tracker would run it. `settings.find_steps(samples)` returns its steps' positions. |
 
-A split, `score` and `Report.of` all refuse recordings that don't share one sample rate. The last two
-fail with `MixedSampleRates`.
+Each group needs two people with marked steps. A split needn't put every activity on both sides, and
+an activity with no row in the final check wasn't checked. If you change the grid or the seed after
+reading the final check, it's no longer a fair one.
 
-Each group of a split needs two people with marked steps.
 A split is refused if two people have recordings with exactly the same samples, unless those are all
 one value, as from a watch on a table. A trimmed or altered copy, or a mistyped name on different
-recordings, isn't spotted. If you change the grid or the seed after reading the final check, it's no longer a fair one.
+recordings, isn't spotted.
+
+A split, `score` and `Report.of` all refuse recordings that don't share one sample rate. The last
+two fail with `MixedSampleRates`.
 
 Settings count time in samples, so use them only at the rate that they were made for. A new detector
 starts on each recording and drops the steps that it still holds at the end, so a walk that's cut
