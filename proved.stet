@@ -47,9 +47,7 @@ pub proof fn right_count_has_no_errors(settings: Settings, recording: Recording)
   claim plain.invented(settings, recording, default_tolerance).is_empty()
 
   reach = whole_samples(default_tolerance, recording.sample_rate)
-  prove every i, step in steps { belongs_to(step, marks[i], marks, reach) } by {
-    unfold belongs_to(step, marks[i], marks, reach)
-  }
+  prove every i, step in steps { belongs_to(step, marks[i], marks, reach) }
 
   plain.score_gives_errors(settings, recording, default_tolerance)
 }
