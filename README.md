@@ -148,7 +148,7 @@ check.
   and how it prints.
 - That valid recordings and splits are accepted and the others refused, what a refusal names, and
   whom a random split draws.
-- That splitting 300 hours is quick, whole or in clips of 128 samples, however alike those are.
+- That splitting 300 hours is quick, whole or in clips of 128 samples, even if those are alike.
 - That names which differ only in case, spacing or invisible characters are either taken as one
   person or refused.
 

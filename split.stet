@@ -120,6 +120,8 @@ pub fn Split.holding_out(take recordings: List<Recording>, people: [Text]) -> Sp
   (tuned, checked) = (groups_with_steps(tuning), groups_with_steps(final_check))
   check_covered(tuning, tuned, checked)
   check_covered(final_check, tuned, checked)
+
+  // Any recording's group has steps for tuning, so that side isn't empty.
   prove has_steps(tuning, (if tuning.is_empty() { final_check[0] } else { tuning[0] }).group)
   Split { sample_rate, tuning, final_check }
 }
