@@ -3,8 +3,9 @@
 ## Rules that must always hold
 1. Each lane counts exactly the steps that the plain detector would, including those that were held
    back until a rhythm was confirmed.
-2. On the tuning recordings, no other candidate does better for its worst group than the chosen
-   settings do for theirs.
+2. On the tuning recordings, the chosen settings meet every limit, and no other candidate that meets
+   them all has a lower judged error for its worst group. Tuning says that none meets them only when
+   that's so.
 3. Nobody's recordings are used for both tuning and the final check. A split is by person, so all of
    a person's recordings go to one side.
 4. No group is left out of the tuning or of the final check.
@@ -15,12 +16,23 @@
    is counted once, nearer to its own mark than to any other, and within 800 ms of it.
 8. No split has the same moving samples under two people's names.
 9. No score or report adds up recordings of different sample rates.
+10. The final check's recordings never change which settings are chosen, or whether any are.
+11. A limit on an activity that a side doesn't have never passes as met.
 
 ## Other rules
-- A group's error is its missed plus invented steps, over its true steps.
+- A group's error is its missed plus invented steps, over its true steps. Its judged error leaves
+  out the steps invented under limited activities, and keeps their marks, missed or not.
+- An activity's rate is the steps invented under it, over the time labeled with it, across everyone
+  on that side. It meets its limit if it's no higher, compared exactly. Only printing rounds it.
+- A limit is refused if it's negative, its activity is limited twice, or the tuning recordings have
+  none of that activity. The refusal is of the first such limit, and an empty list of candidates is
+  refused before any.
+- If no candidate meets every limit, each limit's lowest rate is over all of the candidates, so
+  different ones may reach them.
 - The standard grid is for about 38 to 250 steps a minute. All of its settings miss a steady pace
   that's much outside that.
-- A tie on the worst group goes to the candidate with the fewest errors in all, and then the earliest.
+- A tie on the worst group goes to the candidate with the fewest errors in all, limited
+  activities included, and then the earliest.
 - The standard grid lists its most forgiving thresholds and rhythm rules first, so they win ties.
 - A step midway between two marks belongs to the earlier, and a mark keeps the earlier of two steps
   that are equally near. The tolerance is rounded down to whole samples.
@@ -32,6 +44,7 @@
   three seconds.
 - An activity with no true steps has a count of invented steps, and no error percentage.
 - People, groups and activities are compared and reported in lower case, without surrounding space.
+  So are the activities that limits name.
 - A recording is refused if it has no samples, a blank person, group or activity, a mark outside it,
   two marks at one sample, or activities that don't start at sample 0 and go forward inside it.
 - A split is refused if a person is in two groups, a person has two recordings of one name, or
