@@ -2,6 +2,7 @@
 // none of the package's other logic, so that one slip can't be in both the code and its check.
 import ./detector { Settings }
 import ./matching { Mistakes }
+import ./rate { Rate }
 import ./recording { Recording, Span }
 import ./report { MistakeKind, Report, Stretch, Tally }
 
@@ -56,6 +57,11 @@ pub fn report_of(settings: Settings, recordings: [Recording], tolerance: Span) -
         + stretches(:invented, invented, steps, recording, name)
       made.stretches.append(both.sorted_by(stretch => stretch.steps[0]))
     }
+  }
+
+  for name, tally in made.by_activity {
+    sample_rate = recordings[0].sample_rate
+    made.rates[name] = Rate { invented: tally.invented, samples: tally.samples, sample_rate }
   }
 
   made

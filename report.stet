@@ -9,7 +9,10 @@ import ./matching
 import ./peaks { lane_count }
 import ./plain
 import ./positions { are_inside, are_rising }
-import ./recording { MixedSampleRates, Recording, Span, check_one_rate, have_one_rate, samples_in }
+import ./rate { Rate }
+import ./recording {
+  MixedSampleRates, Recording, SampleRate, Span, check_one_rate, have_one_rate, samples_in,
+}
 
 // How far a counted step may be from its mark. This is half of the slowest gap that the standard
 // grid takes, so a step anywhere in a steady walk has a mark.
@@ -63,6 +66,8 @@ pub data Report {
   by_group: Map<Text, Tally> = Map(),
   by_activity: Map<Text, Tally> = Map(),
   by_group_and_activity: Map<(Text, Text), Tally> = Map(),
+  // How often steps were invented under each activity.
+  rates: Map<Text, Rate> = Map(),
   // In the order of the recordings, and then of time.
   stretches: List<Stretch> = [],
 }
@@ -118,7 +123,20 @@ internal fn Report.with_errors(
     errors.extend(more)
   }
 
+  if recordings.first() is some(first) {
+    report.rates = rates_of(report.by_activity, first.sample_rate)
+  }
+
   (report, errors)
+}
+
+fn rates_of(by_activity: Map<Text, Tally>, sample_rate: SampleRate) -> Map<Text, Rate> {
+  var rates = Map<Text, Rate>()
+  for activity, tally in by_activity {
+    rates[activity] = Rate { invented: tally.invented, samples: tally.samples, sample_rate }
+  }
+
+  rates
 }
 
 // A batch needn't fill the lanes, since most of its time goes on each recording's own work. So
@@ -443,14 +461,21 @@ fn stretches_of(
   stretches
 }
 
-// A table of the errors by group and by activity.
+// A table of the errors by group and by activity, with each activity's rate.
 Report is Shown {
   fn text(self) -> Text {
-    var rows: List<List<Text>> = [["", "true steps", "missed", "invented", "error"]]
+    var rows: List<List<Text>> = [
+      ["", "true steps", "missed", "invented", "error", "invented an hour"],
+    ]
     for group, tally in @by_group { rows.push(row("group: {group}", tally)) }
-    for activity, tally in @by_activity { rows.push(row("activity: {activity}", tally)) }
+    for activity, tally in @by_activity {
+      var cells = row("activity: {activity}", tally)
+      if @rates.get(activity) is some(rate) { cells.push("{rate}") }
+      rows.push(cells)
+    }
+
     rows.push(row("total", @total))
-    unicode.format_table(rows, [:left, :right, :right, :right, :right])
+    unicode.format_table(rows, [:left, :right, :right, :right, :right, :right])
   }
 }
 

@@ -41,14 +41,22 @@ test "errors are added up by group, by activity and by both" {
     == Tally { samples: 200, true_steps: 5, invented: 1 }
 }
 
+test "an activity's rate is over everyone's time in it, and not the mean of their rates" {
+  labels = [Activity { name: "Car", start: 0 }]
+  long_ride = Recording.new("day 1", "bo", "runners", 20, jolts_at([], 1600), [], labels)
+  report = Report.of(eager, [outing("ann", "slow", [250, 270, 290], []), long_ride])
+  expect report.rates.get("car") == Rate { invented: 3, samples: 1800, sample_rate: 20 }
+  expect report.rates.map((_, each) => each.per_hour()) == [0.0, 120.0]
+}
+
 test "a report prints as a table, and a stretch as a line" {
   report = two_outings()
   expect "{report}".lines() == [
-    "                true steps  missed  invented  error",
+    "                true steps  missed  invented  error  invented an hour",
     "group: slow              4       2         1  75.0%",
     "group: runners           5       0         1  20.0%",
-    "activity: walk           9       2         1  33.3%",
-    "activity: car            0       0         1      -",
+    "activity: walk           9       2         1  33.3%             180.0",
+    "activity: car            0       0         1      -             180.0",
     "total                    9       2         2  44.4%",
   ]
 

@@ -7,9 +7,13 @@ import ./grid
 import ./lanes
 import ./plain
 import ./race
+import ./rate
 import ./recording { check_one_rate, have_one_rate }
 import ./report
 import ./split
+import ./choice
+
+pub type Positive = choice.Positive
 
 pub type Sample = detector.Sample
 pub type Detector = detector.Detector
@@ -35,6 +39,7 @@ pub type SplitError = split.SplitError
 
 pub type Report = report.Report
 pub type Tally = report.Tally
+pub type Rate = rate.Rate
 pub type Stretch = report.Stretch
 pub type MistakeKind = report.MistakeKind
 

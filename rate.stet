@@ -1,0 +1,17 @@
+// How often steps are invented under an activity.
+import ./choice { Positive }
+import ./recording { SampleRate }
+
+const seconds_in_hour = 3600
+
+// The steps that were invented under an activity, and the samples that were labeled with it.
+pub data Rate { invented: Size, samples: Positive, sample_rate: SampleRate }
+
+pub fn Rate.per_hour(self) -> F64 {
+  F64(@invented) * F64(@sample_rate) * F64(seconds_in_hour) / F64(@samples)
+}
+
+// The steps an hour, to one decimal place.
+Rate is Shown {
+  fn text(self) -> Text { @per_hour().to_fixed(1) }
+}
