@@ -12,7 +12,7 @@ pub const block_words = 64
 pub const block_size = block_words * word_size
 
 // This lets a whole row be read from the start of any word.
-const padded_size = block_size + lane_count
+pub const padded_size = block_size + lane_count
 
 pub type Block {
   // The number of samples. What follows them in the arrays means nothing.

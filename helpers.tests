@@ -95,3 +95,21 @@ pub fn any_recording(edit rng: random.Rng) -> Recording {
 
   marked(samples, marks.keys().filter(mark => mark < samples.size))
 }
+
+// Cuts a recording up among this many activities, whose names come round again. Half of the cuts
+// are close to a mark, so that a mark's steps may be under different activities.
+pub fn with_any_activities(recording: Recording, count: Size, edit rng: random.Rng) -> Recording {
+  size = recording.samples.size
+  var starts = Set.of([0])
+  for _ in 0..rng.below(20) {
+    _ = starts.add(rng.below(size))
+    near = (rng.choice(recording.marks) else 0) + rng.between(-6, 6)
+    if 0 <= near < size { _ = starts.add(near) }
+  }
+
+  labels =
+    starts.keys().sorted().map(start => Activity { name: "activity {rng.below(count)}", start })
+  (name, person, group) = (recording.name, recording.person, recording.group)
+  marks = recording.marks.map(at => Int(at))
+  Recording.new(name, person, group, recording.sample_rate, recording.samples, marks, labels)
+}
