@@ -7,6 +7,7 @@ part proofs/lanes
 
 import parallel
 import ./block { Block, block_size, block_words }
+import ./clues { Clues, most_labels }
 import ./detector { Settings }
 import ./matching
 import ./owners { Marks, matches_are_right }
@@ -21,7 +22,38 @@ pub fn score(candidates: [Settings], recordings: [Recording], tolerance: Span) -
   // would be run beside it, and use up the tests' budget.
   tested claim same as plain_score
 
-  score_crews(crews_for(candidates), candidates.size, recordings, tolerance, proof_only(candidates))
+  score_watching(candidates, recordings, tolerance, []).totals
+}
+
+// Each candidate's score, and for each watched activity, each candidate's invented steps under it.
+pub data Scores { totals: List<Score>, invented: List<List<Int>> }
+
+// Also counts the steps that are invented under each of these activities, which have to differ.
+internal fn score_watching(
+  candidates: [Settings],
+  recordings: [Recording],
+  tolerance: Span,
+  watched: [Text],
+) -> Scores {
+  (crews, count) = (crews_for(candidates), candidates.size)
+  var scores = score_crews(
+    crews,
+    count,
+    recordings,
+    tolerance,
+    watched.first_items(most_labels),
+    proof_only(candidates),
+  )
+
+  // Any activities that a lane has no labels for take another pass.
+  while scores.invented.size < watched.size {
+    next = watched[scores.invented.size..].first_items(most_labels)
+    scores.invented.append(
+      score_crews(crews, count, recordings, tolerance, next, proof_only(candidates)).invented
+    )
+  }
+
+  scores
 }
 
 fn score_crews(
@@ -29,10 +61,11 @@ fn score_crews(
   count: Size,
   recordings: [Recording],
   tolerance: Span,
+  watched: [Text],
   candidates: ProofOnly<List<Settings>>,
-) -> List<Score> {
+) -> Scores {
   proved require count == candidates.size and are_crews_for(crews, candidates)
-  claim are_plain(result, candidates, recordings, tolerance)
+  claim are_plain(result.totals, candidates, recordings, tolerance)
 
   // The crews of a team share each block, and the teams leave enough jobs for every core.
   teams = crews.chunks((crews.size * recordings.size / 16).clamp(1, 8)).list()
@@ -44,7 +77,7 @@ fn score_crews(
     any team in teams { team.has(crew) }
   }
 
-  by_team = parallel.map(teams, team => score_team(team, recordings, tolerance))
+  by_team = parallel.map(teams, team => score_team(team, recordings, tolerance, watched))
   var scores = List.filled(count, Score {})
   for index, team in teams {
     invariant scores.size == candidates.size and every member in 0..candidates.size {
@@ -67,7 +100,7 @@ fn score_crews(
         }
       }
 
-      scores[member] = by_team[index][seat]
+      scores[member] = by_team[index].totals[seat]
     }
   }
 
@@ -75,7 +108,23 @@ fn score_crews(
     any team in teams { members_of(team).has(member) }
   }
 
-  scores
+  invented = List.filled_by(watched.size, index => {
+    unseated(teams, by_team.map(each => each.invented[index][..]), count)
+  })
+
+  Scores { totals: scores, invented }
+}
+
+// Puts the teams' counts in the order of the candidates.
+fn unseated(teams: [[Crew]], by_team: [[Int]], count: Size) -> List<Int> {
+  var counts = List.filled(count, 0)
+  for index, team in teams {
+    for seat, member in team.flat_map(crew => crew.members) {
+      counts[member] = by_team[index][seat]
+    }
+  }
+
+  counts
 }
 
 // Whether each score is what the plain detector gets with those settings.
@@ -303,49 +352,68 @@ fn rhythms_for(
 }
 
 // Returns the total scores of the crews' members, in their order.
-fn score_team(team: [Crew], recordings: [Recording], tolerance: Span) -> List<Score> {
+fn score_team(team: [Crew], recordings: [Recording], tolerance: Span, watched: [Text]) -> Scores {
   proved require every crew in team { crew.is_ready() }
-  claim are_plain(result, lanes_of(team), recordings, tolerance)
+  claim are_plain(result.totals, lanes_of(team), recordings, tolerance)
 
   size = max(recordings.size.ceil_div(16), 1)
   parts = parallel.filled_by(recordings.size.ceil_div(size), part => {
-    play_all(team, recordings[part * size..min((part + 1) * size, recordings.size)], tolerance)
+    play_all(
+      team,
+      recordings[part * size..min((part + 1) * size, recordings.size)],
+      tolerance,
+      watched,
+    )
   })
 
-  var totals = no_scores(team)
+  var sum = no_scores(team, watched.size)
   for index, part in parts {
     invariant are_plain(
-      totals,
+      sum.totals,
       lanes_of(team),
       recordings[..min(index * size, recordings.size)],
       tolerance,
     )
 
-    add_to(edit totals, part)
+    sum.add(part)
   }
 
-  totals
+  sum
 }
 
-fn play_all(team: [Crew], recordings: [Recording], tolerance: Span) -> List<Score> {
+fn play_all(team: [Crew], recordings: [Recording], tolerance: Span, watched: [Text]) -> Scores {
   proved require every crew in team { crew.is_ready() }
-  claim are_plain(result, lanes_of(team), recordings, tolerance)
+  claim are_plain(result.totals, lanes_of(team), recordings, tolerance)
 
-  var totals = no_scores(team)
-  for recording in recordings { add_to(edit totals, play(team, recording, tolerance)) }
+  var sum = no_scores(team, watched.size)
+  for recording in recordings { sum.add(play(team, recording, tolerance, watched)) }
 
-  totals
+  sum
 }
 
-fn no_scores(team: [Crew]) -> List<Score> {
+fn no_scores(team: [Crew], watched: Size) -> Scores {
   proved require every crew in team { crew.is_ready() }
-  claim result.size == lanes_of(team).size and every score in result { score == Score {} }
+  claim result.totals.size == lanes_of(team).size
+    and every score in result.totals { score == Score {} }
 
   prove every n in 0..team.size + 1 {
     lanes_of(team[..n]).size == team[..n].sum(crew => crew.members.size)
   }
 
-  List.filled(team.sum(crew => crew.members.size), Score {})
+  size = team.sum(crew => crew.members.size)
+  Scores {
+    totals: List.filled(size, Score {}),
+    invented: List.filled_by(watched, _ => List.filled(size, 0)),
+  }
+}
+
+fn Scores.add(edit self, more: Scores) {
+  add_to(edit @totals, more.totals)
+  for index, counts in more.invented { add_counts(edit @invented[index], counts) }
+}
+
+fn add_counts(edit totals: [Int], counts: [Int]) {
+  for seat, count in counts { totals[seat] += count }
 }
 
 fn add_to(edit totals: [Score], scores: [Score]) {
@@ -361,15 +429,16 @@ fn add_to(edit totals: [Score], scores: [Score]) {
   }
 }
 
-fn play(team: [Crew], recording: Recording, tolerance: Span) -> List<Score> {
+fn play(team: [Crew], recording: Recording, tolerance: Span, watched: [Text]) -> Scores {
   proved require every crew in team { crew.is_ready() }
   claim never panics
-  claim are_plain(result, lanes_of(team), [recording], tolerance)
+  claim are_plain(result.totals, lanes_of(team), [recording], tolerance)
 
   reach = samples_in(tolerance, recording.sample_rate)
   var crews = copy team, block = Block.new(), layers = Layers.new(recording.samples.size)
   most_rows = team.map(crew => crew.finders.row_count()).max() else 0
   var scratch = List<Words>.filled(most_rows * block_words, [0; lane_count])
+  var clues: Clues? = if watched.is_empty() { none } else { Clues.new(recording, watched) }
   spec marks = Marks { positions: recording.marks, reach }
   var place: ProofOnly<Place> =
     proof_only(Place { samples: recording.samples, marks, start: 0, marks_behind: 0 })
@@ -380,13 +449,14 @@ fn play(team: [Crew], recording: Recording, tolerance: Span) -> List<Score> {
     invariant block.first_mark == place.marks_behind and crews.size == team.size
     invariant every i, crew in crews { crew.is_at(place) and crew.lanes() == team[i].lanes() }
 
+    if edit clues is some(known) { known.read(block, recording) }
     for index, edit crew in crews {
       invariant crews.size == team.size and every i, each in crews {
         each.is_at(if i < index { place.next(block.marks_passed) } else { place })
           and each.lanes() == team[i].lanes()
       }
 
-      crew.read(block, edit scratch, edit layers, place)
+      crew.read(block, clues, edit scratch, edit layers, place)
     }
 
     place = proof_only(place.next(block.marks_passed))
@@ -415,12 +485,26 @@ fn play(team: [Crew], recording: Recording, tolerance: Span) -> List<Score> {
     }
   }
 
-  scores
+  Scores {
+    totals: scores,
+    invented: List.filled_by(watched.size, index => invented_by(crews, index)),
+  }
+}
+
+// Returns each lane's invented steps under the watched activity at this index.
+fn invented_by(crews: [Crew], index: Size) -> List<Int> {
+  var counts = List<Int>()
+  for crew in crews {
+    for row in crew.rhythms { counts.extend(row.invented(index)) }
+  }
+
+  counts
 }
 
 fn Crew.read(
   edit self,
   block: Block,
+  clues: Clues?,
   edit scratch: [Words],
   edit layers: Layers,
   place: ProofOnly<Place>,
@@ -461,7 +545,7 @@ fn Crew.read(
     }
   }
 
-  for edit row in @rhythms { row.read(block, found, rows, edit layers, place) }
+  for edit row in @rhythms { row.read(block, clues, found, rows, edit layers, place) }
 }
 
 // A recording may end partway through a word.

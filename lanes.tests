@@ -1,6 +1,10 @@
 import random
 import ./detector { long_pause }
-import ./helpers { any_recording, any_settings, evenly, jolts_at, marked, sharp }
+import ./helpers {
+  any_recording, any_settings, evenly, jolts_at, marked, sharp, with_any_activities,
+}
+import ./model
+import ./recording { Activity }
 
 fn walk(jolts: [Size], marks: [Size], size: Size) -> Recording {
   marked(jolts_at(jolts, size), marks.map(mark => Int(mark)))
@@ -92,4 +96,70 @@ test "hundreds of finders with one smoothing keep their own scores" {
   steps = evenly(10, 20, 7)
   recordings = [marked(steps.flat_map(at => jolts_at([10], 20, 700 - 4 * at)), [10, 30, 50])]
   expect score(candidates, recordings, 0s) == plain_score(candidates, recordings, 0s)
+}
+
+// A walk, and from this sample on, a car ride.
+fn outing(jolts: [Size], marks: [Int], car_start: Size, size: Size) -> Recording {
+  labels = [Activity { name: "walk", start: 0 }, Activity { name: "car", start: car_start }]
+  Recording.new("day 1", "ann", "slow", 50, jolts_at(jolts, size), marks, labels)
+}
+
+// The steps that are invented in the walk, and in the car.
+fn blamed(settings: Settings, recording: Recording, tolerance: Span = 800ms) -> List<Int> {
+  score_watching([settings], [recording], tolerance, ["walk", "car"]).invented.join([])
+}
+
+const hasty = Settings { ..sharp, steps_to_confirm: 1 }
+
+test "a held step is invented under its own activity, even in an earlier block" {
+  edge = each(100, block_size)
+  expect blamed(sharp, outing(evenly(edge - 50, 20, 4), [], edge, edge + 50)) == [3, 1]
+  expect blamed(sharp, outing(evenly(edge - 30, 20, 3), [], edge, edge + 50)) == [0, 0]
+}
+
+test "of a mark's two steps, the further is invented, or else the later" {
+  edge = each(100, block_size)
+  jolts: List<Size> = [edge - 10, edge + 10]
+  expect blamed(hasty, outing(jolts, [edge + 1], edge, edge + 50)) == [1, 0]
+  expect blamed(hasty, outing(jolts, [edge - each(0, 1)], edge, edge + 50)) == [0, 1]
+}
+
+test "a step that's dropped doesn't take a mark, or hide the step before it" {
+  pairs = Settings { ..sharp, steps_to_confirm: 2 }
+  expect blamed(pairs, outing([60, 80, 85], [86], 83, 200)) == [1, 0]
+  expect blamed(pairs, outing([60, 80, 85, 90, 110], [89], 83, 200)) == [2, 1]
+}
+
+test "the nearer step is known when both are too far from their mark for 16 bits" {
+  set_time_limit(120s)
+  expect blamed(hasty, outing([9, 70_009], [35_009], 100, 70_020), 24h) == [0, 1]
+  expect blamed(hasty, outing([9, 70_009], [35_010], 100, 70_020), 24h) == [1, 0]
+}
+
+test "more activities can be watched than a lane has labels for" {
+  set_time_limit(120s)
+  watched = List.filled_by(most_labels - 1, i => "activity {i}") + ["walk", "car"]
+  found = score_watching([hasty], [outing([10, 30, 50], [], 40, 60)], 0s, watched).invented
+  expect found.join([]) == List.filled(most_labels - 1, 0) + [2, 1]
+}
+
+test "every lane's invented steps are under the model's activities" (seed: u64) {
+  set_time_limit(120s)
+  var rng = random.new(seed), candidates = List<Settings>(), recordings = List<Recording>()
+  for _ in 0..rng.between(1, 34) { candidates.push(any_settings(edit rng)) }
+  count = [2, 3, 20][rng.below(3)]
+  for _ in 0..rng.between(1, 2) {
+    recordings.push(with_any_activities(any_recording(edit rng), count, edit rng))
+  }
+
+  watched = rng.sample(List.filled_by(count, i => "activity {i}"), rng.between(1, count))
+  tolerance = 20ms * rng.below(60)
+  found = score_watching(candidates, recordings, tolerance, watched)
+  for seat, settings in candidates {
+    made = model.report_of(settings, recordings, tolerance)
+    expect found.totals[seat].matched == made.total.true_steps - made.total.missed
+    expect found.totals[seat].counted - found.totals[seat].matched == made.total.invented
+    expect found.invented.map(counts => counts[seat])
+      == watched.map(name => made.by_activity.get(name)?.invented else 0)
+  }
 }

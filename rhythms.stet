@@ -11,7 +11,9 @@ part proofs/layers, proofs/rhythms
 
 import masks
 import cpu/simd512
+import ./blame { Blame, Turn }
 import ./block { Block, block_size, block_words, is_owner }
+import ./clues { Clues }
 import ./detector { Sample, Settings, Track, long_pause }
 import ./owners { Marks }
 import ./peaks { Lane, Row, Words, cell, lane_count, row_of, share_of, widened, word_size }
@@ -21,7 +23,13 @@ pub data Score { counted: Int = 0, matched: Int = 0 }
 
 // A block's peaks, as layers that each give a lane at most one: its lowest bit. They're listed
 // first and followed afterward, so that neither loop has a branch that's hard to predict.
-pub type Layers { peaks: List<Words>, starts: List<u16> }
+pub type Layers {
+  peaks: List<Words>,
+  starts: List<u16>,
+  // These stay empty unless some activities are watched.
+  turns: List<Turn> = [],
+  blamed: List<Row> = [],
+}
 
 // Two peaks are never next to each other.
 const most_in_word = word_size / 2
@@ -283,6 +291,8 @@ pub type Rhythms {
   paces: Paces = Paces {},
   counted: [Int; lane_count] = [0; lane_count],
   matched: [Int; lane_count] = [0; lane_count],
+  // This is made as the first block is read, if some activities are watched.
+  blame: Box<Blame>? = none,
 }
   // The spare lanes listen to the first one's finder.
   claim @lanes.size > 0 and every k in @lanes.size..lane_count { @finders[k] == @finders[0] }
@@ -332,10 +342,12 @@ pub fn Rhythms.new(row: Size, listeners: [(Settings, u16)]) -> Rhythms {
   Rhythms { lanes: proof_only(lanes), lanes_used: lanes.size, row, finders, rules }
 }
 
-// Takes the block's peaks as `Finders.find` writes them. `layers` is scratch space.
+// Takes the block's peaks as `Finders.find` writes them, and its clues if some activities are
+// watched. `layers` is scratch space.
 internal fn Rhythms.read(
   edit self,
   block: Block,
+  clues: Clues?,
   found: [Words],
   row_count: Size,
   edit layers: Layers,
@@ -361,14 +373,25 @@ internal fn Rhythms.read(
   count = layers.fill(found, row_count, @row, @finders)
   heard: ProofOnly<List<List<u16>>> =
     proof_only(range_list(0, lane_count).map(k => words_of(found, row_count, @row, @finders[k])))
-  @follow(block, layers.peaks[..count], layers.starts[..count], place, heard)
+  (peaks, starts) = (layers.peaks[..count], layers.starts[..count])
+  noted = if clues is none { 0 } else { count }
+  layers.turns.grow_to(noted, Turn {})
+  @follow(block, peaks, starts, edit layers.turns[..noted], place, heard)
+
+  known = clues else return
+  layers.blamed.grow_to(count, [0; lane_count])
+  var blame = @blame.take() else Box.of(Blame.new(known.label_count))
+  blame.value.read(known, peaks, starts, layers.turns[..count], edit layers.blamed[..count])
+  @blame = blame
 }
 
+// Also writes what each layer did, for as many as `turns` has room.
 simd fn Rhythms.follow(
   edit self,
   block: Block,
   layers: [Words],
   starts: [u16],
+  edit turns: [Turn],
   place: ProofOnly<Place>,
   heard: ProofOnly<List<List<u16>>>,
 ) {
@@ -400,8 +423,11 @@ simd fn Rhythms.follow(
     nearby = block.owners[start..start + lane_count]
     var owners = [i16(0); lane_count]
     for at in 0..lane_count { owners[at] = nearby[at] }
-    spec before = paces
+    before = copy paces
     paces.read(rules, layer, i16(start), owners)
+
+    // Coming after `read`, this reuses its work.
+    if i < turns.size { turns[i] = before.turn(rules, layer, i16(start), owners) }
     prove every k, settings in @lanes {
       paces.lane(k)
         .follows(settings, place, reached(layers, starts, k, i + 1), @counted[k], @matched[k])
@@ -504,6 +530,44 @@ inline fn Pace.after_layer(
 ) -> Pace {
   offset = i16(bits.trailing_zeros())
   @after(rules, k, bits != 0, start +% offset, owners[Int(offset)])
+}
+
+inline fn Paces.turn(self, rules: Rules, layer: Words, start: i16, owners: Row) -> Turn {
+  Turn {
+    breaks: masks.bitmask_x32(k => @lane(k).effect_of(rules, k, layer[k], start, owners).breaks),
+    confirms: masks.bitmask_x32(
+      k => @lane(k).effect_of(rules, k, layer[k], start, owners).confirms
+    ),
+    errs: masks.bitmask_x32(k => @lane(k).effect_of(rules, k, layer[k], start, owners).errs),
+  }
+}
+
+// One lane's bits of a Turn.
+type Effect { breaks: Bool, confirms: Bool, errs: Bool }
+
+inline fn Pace.effect_of(
+  self,
+  rules: Rules,
+  k: Lane,
+  bits: u16,
+  start: i16,
+  owners: Row,
+) -> Effect {
+  (is_peak, offset) = (bits != 0, i16(bits.trailing_zeros()))
+  next = @after_layer(rules, k, bits, start, owners)
+  breaks = is_peak & (not @is_on_beat(rules, k, (start +% offset).saturating_sub(@last_peak)))
+  last_mark = if breaks { next.sure_mark } else { @last_mark }
+  Effect {
+    breaks,
+    confirms: is_peak & (next.run >= rules.steps_to_confirm[k]),
+    errs: is_peak & (owners[Int(offset)] <= last_mark),
+  }
+}
+
+// Returns each lane's invented steps under the watched activity at this index.
+internal fn Rhythms.invented(self, index: Size) -> [Int] {
+  blame = @blame else panic("a recording has at least one block")
+  blame.value.invented(index)[..@lanes_used]
 }
 
 // Returns each lane's score on the blocks that have been read.
