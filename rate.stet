@@ -11,6 +11,11 @@ pub fn Rate.per_hour(self) -> F64 {
   F64(@invented) * F64(@sample_rate) * F64(seconds_in_hour) / F64(@samples)
 }
 
+// Compares exactly, so a rate that prints as the limit may still be over it.
+pub fn Rate.is_at_most(self, per_hour: Int) -> Bool {
+  i128(@invented) * @sample_rate * seconds_in_hour <= i128(per_hour) * @samples
+}
+
 // The steps an hour, to one decimal place.
 Rate is Shown {
   fn text(self) -> Text { @per_hour().to_fixed(1) }

@@ -1,0 +1,54 @@
+import ./detector { Settings }
+import ./helpers { jolts_at, sharp }
+import ./recording { Activity }
+
+// Ten seconds of walking, and then ten in a car.
+fn outing(group: Str, jolts: [Size], marks: [Int]) -> Recording {
+  labels = [Activity { name: "walk", start: 0 }, Activity { name: "car", start: 200 }]
+  Recording.new("day 1", group, group, 20, jolts_at(jolts, 400), marks, labels)
+}
+
+fn on(activity: Str, per_hour: Int) -> Limit { Limit { activity, per_hour } }
+
+fn check(limits: [Limit]) -> List<Limit> { checked(limits, [outing("slow", [], [])]) }
+
+test "limits are named as activities are, and keep their order" {
+  expect check([on(" Car ", 0), on("WALK", 7)]) == [on("car", 0), on("walk", 7)]
+  expect check([]).is_empty()
+}
+
+test "the first limit that's wrong is refused, by its activity" {
+  expect check([on("walk", 0), on("Car", -1), on("cra", 0)]) fails :negative("car")
+  expect check([on("car", 5), on("walk", 5), on("CAR ", 5)]) fails :repeated("car")
+  expect check([on("cra", 5), on("car", -1)]) fails :unknown_activity("cra")
+  expect check([on(" ", 5)]) fails :unknown_activity("")
+  expect "{LimitError.negative("car")}" == "the limit on \"car\" is negative"
+  expect "{LimitError.repeated("car")}" == "\"car\" has more than one limit"
+  expect "{LimitError.unknown_activity("cra")}"
+    == "\"cra\" has a limit, but isn't in the tuning recordings"
+}
+
+fn judged(limits: [Limit]) -> Judgment {
+  slow = outing("slow", [10, 100, 250, 270], [10, 350])
+  runners = outing("runners", [10, 250], [10])
+  Judgment.of(Report.of(Settings { ..sharp, steps_to_confirm: 1 }, [slow, runners]), limits)
+}
+
+test "a judged error leaves out what's invented under a limit, but not what's missed there" {
+  expect judged([]).by_group.get("slow") == ErrorRate { errors: 4, true_steps: 2 }
+  expect judged([on("car", 0)]).by_group.values()
+    == [ErrorRate { errors: 2, true_steps: 2 }, ErrorRate { errors: 0, true_steps: 1 }]
+  expect judged([on("car", 0), on("walk", 0)]).by_group.get("slow")?.errors == 1
+}
+
+test "each limit has a verdict, in the order given" {
+  (car, walk) = (
+    Rate { invented: 3, samples: 400, sample_rate: 20 },
+    Rate { invented: 1, samples: 400, sample_rate: 20 },
+  )
+  expect judged([on("car", 540), on("bus", 9), on("walk", 179)]).limits == [
+    LimitCheck { limit: on("car", 540), verdict: :met(car) },
+    LimitCheck { limit: on("bus", 9), verdict: :not_checked },
+    LimitCheck { limit: on("walk", 179), verdict: :exceeded(walk) },
+  ]
+}
