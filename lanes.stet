@@ -22,16 +22,19 @@ pub fn score(candidates: [Settings], recordings: [Recording], tolerance: Span) -
   // would be run beside it, and use up the tests' budget.
   tested claim same as plain_score
 
-  score_watching(candidates, recordings, tolerance, []).totals
+  all = List.filled_by(recordings.size, at => Size(at))
+  score_some(candidates, recordings, all, tolerance, []).totals
 }
 
 // Each candidate's score, and for each watched activity, each candidate's invented steps under it.
 pub data Scores { totals: List<Score>, invented: List<List<Int>> }
 
-// Also counts the steps that are invented under each of these activities, which have to differ.
-internal fn score_watching(
+// Scores the recordings at the picked indexes, which saves copying them. Also counts the steps that
+// are invented under each of the watched activities, which have to differ.
+internal fn score_some(
   candidates: [Settings],
   recordings: [Recording],
+  picks: [Size],
   tolerance: Span,
   watched: [Text],
 ) -> Scores {
@@ -40,6 +43,7 @@ internal fn score_watching(
     crews,
     count,
     recordings,
+    picks,
     tolerance,
     watched.first_items(most_labels),
     proof_only(candidates),
@@ -49,7 +53,7 @@ internal fn score_watching(
   while scores.invented.size < watched.size {
     next = watched[scores.invented.size..].first_items(most_labels)
     scores.invented.append(
-      score_crews(crews, count, recordings, tolerance, next, proof_only(candidates)).invented
+      score_crews(crews, count, recordings, picks, tolerance, next, proof_only(candidates)).invented
     )
   }
 
@@ -60,6 +64,7 @@ fn score_crews(
   crews: [Crew],
   count: Size,
   recordings: [Recording],
+  picks: [Size],
   tolerance: Span,
   watched: [Text],
   candidates: ProofOnly<List<Settings>>,
@@ -68,7 +73,7 @@ fn score_crews(
   claim are_plain(result.totals, candidates, recordings, tolerance)
 
   // The crews of a team share each block, and the teams leave enough jobs for every core.
-  teams = crews.chunks((crews.size * recordings.size / 16).clamp(1, 8)).list()
+  teams = crews.chunks((crews.size * picks.size / 16).clamp(1, 8)).list()
   prove every team in teams {
     every crew in team { crews.has(crew) }
   }
@@ -77,7 +82,7 @@ fn score_crews(
     any team in teams { team.has(crew) }
   }
 
-  by_team = parallel.map(teams, team => score_team(team, recordings, tolerance, watched))
+  by_team = parallel.map(teams, team => score_team(team, recordings, picks, tolerance, watched))
   var scores = List.filled(count, Score {})
   for index, team in teams {
     invariant scores.size == candidates.size and every member in 0..candidates.size {
@@ -352,18 +357,19 @@ fn rhythms_for(
 }
 
 // Returns the total scores of the crews' members, in their order.
-fn score_team(team: [Crew], recordings: [Recording], tolerance: Span, watched: [Text]) -> Scores {
+fn score_team(
+  team: [Crew],
+  recordings: [Recording],
+  picks: [Size],
+  tolerance: Span,
+  watched: [Text],
+) -> Scores {
   proved require every crew in team { crew.is_ready() }
   claim are_plain(result.totals, lanes_of(team), recordings, tolerance)
 
-  size = max(recordings.size.ceil_div(16), 1)
-  parts = parallel.filled_by(recordings.size.ceil_div(size), part => {
-    play_all(
-      team,
-      recordings[part * size..min((part + 1) * size, recordings.size)],
-      tolerance,
-      watched,
-    )
+  size = max(picks.size.ceil_div(16), 1)
+  parts = parallel.filled_by(picks.size.ceil_div(size), part => {
+    play_all(team, recordings, picks[part * size..].first_items(size), tolerance, watched)
   })
 
   var sum = no_scores(team, watched.size)
@@ -381,12 +387,18 @@ fn score_team(team: [Crew], recordings: [Recording], tolerance: Span, watched: [
   sum
 }
 
-fn play_all(team: [Crew], recordings: [Recording], tolerance: Span, watched: [Text]) -> Scores {
+fn play_all(
+  team: [Crew],
+  recordings: [Recording],
+  picks: [Size],
+  tolerance: Span,
+  watched: [Text],
+) -> Scores {
   proved require every crew in team { crew.is_ready() }
   claim are_plain(result.totals, lanes_of(team), recordings, tolerance)
 
   var sum = no_scores(team, watched.size)
-  for recording in recordings { sum.add(play(team, recording, tolerance, watched)) }
+  for at in picks { sum.add(play(team, recordings[at], tolerance, watched)) }
 
   sum
 }

@@ -106,7 +106,7 @@ fn outing(jolts: [Size], marks: [Int], car_start: Size, size: Size) -> Recording
 
 // The steps that are invented in the walk, and in the car.
 fn blamed(settings: Settings, recording: Recording, tolerance: Span = 800ms) -> List<Int> {
-  score_watching([settings], [recording], tolerance, ["walk", "car"]).invented.join([])
+  score_some([settings], [recording], [0], tolerance, ["walk", "car"]).invented.join([])
 }
 
 const hasty = Settings { ..sharp, steps_to_confirm: 1 }
@@ -139,7 +139,7 @@ test "the nearer step is known when both are too far from their mark for 16 bits
 test "more activities can be watched than a lane has labels for" {
   set_time_limit(120s)
   watched = List.filled_by(most_labels - 1, i => "activity {i}") + ["walk", "car"]
-  found = score_watching([hasty], [outing([10, 30, 50], [], 40, 60)], 0s, watched).invented
+  found = score_some([hasty], [outing([10, 30, 50], [], 40, 60)], [0], 0s, watched).invented
   expect found.join([]) == List.filled(most_labels - 1, 0) + [2, 1]
 }
 
@@ -154,7 +154,13 @@ test "every lane's invented steps are under the model's activities" (seed: u64) 
 
   watched = rng.sample(List.filled_by(count, i => "activity {i}"), rng.between(1, count))
   tolerance = 20ms * rng.below(60)
-  found = score_watching(candidates, recordings, tolerance, watched)
+  found = score_some(
+    candidates,
+    recordings,
+    List.filled_by(recordings.size, at => Size(at)),
+    tolerance,
+    watched,
+  )
   for seat, settings in candidates {
     made = model.report_of(settings, recordings, tolerance)
     expect found.totals[seat].matched == made.total.true_steps - made.total.missed
@@ -162,4 +168,11 @@ test "every lane's invented steps are under the model's activities" (seed: u64) 
     expect found.invented.map(counts => counts[seat])
       == watched.map(name => made.by_activity.get(name)?.invented else 0)
   }
+}
+
+test "only the picked recordings are scored" {
+  recordings = List.filled_by(40, count => outing(evenly(10, 10, count), [], 5, 410))
+  picks = evenly(1, 2, each(0, 1, 16, 17, 20))
+  expect score_some([hasty], recordings, picks, 0s, ["car"])
+    == Scores { totals: [Score { counted: picks.sum() }], invented: [[picks.sum()]] }
 }
