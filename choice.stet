@@ -43,6 +43,27 @@ pub fn beats(a: GroupRates, b: GroupRates) -> Bool {
   a.sum(rate => rate.errors) < b.sum(rate => rate.errors)
 }
 
+// A candidate under limits. Its groups are judged on only some of its errors, but a tie is broken
+// by all of them.
+pub data Contestant { judged: GroupRates, all_errors: Size, is_allowed: Bool }
+
+// Chooses as `best` does, among those that are allowed. Returns none if there are none.
+pub fn best_allowed(contestants: [Contestant]) -> Size? {
+  var chosen: Size? = none
+  for index, contestant in contestants {
+    if not contestant.is_allowed { continue }
+    if chosen is not some(at) or contestant.beats(contestants[at]) { chosen = index }
+  }
+
+  chosen
+}
+
+fn Contestant.beats(self, other: Contestant) -> Bool {
+  if is_lower(worst(@judged), worst(other.judged)) { return true }
+  if is_lower(worst(other.judged), worst(@judged)) { return false }
+  @all_errors < other.all_errors
+}
+
 fn worst(rates: GroupRates) -> ErrorRate {
   claim rates.has(result)
   claim every rate in rates { is_at_most(rate, result) }

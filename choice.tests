@@ -23,3 +23,13 @@ test "rates too close for a float are told apart" {
   lower: GroupRates = [ErrorRate { errors: 1 << 55, true_steps: 1 << 56 }]
   expect best([higher, lower]) == 1
 }
+
+fn contestant(small: Size, all_errors: Size, is_allowed: Bool = true) -> Contestant {
+  Contestant { judged: rates(small, 0), all_errors, is_allowed }
+}
+
+test "only an allowed contestant is chosen, and its other errors only break a tie" {
+  expect best_allowed([contestant(0, 0, false), contestant(9, 9), contestant(8, 500)]) == 2
+  expect best_allowed([contestant(8, 500), contestant(8, 20), contestant(8, 20)]) == 1
+  expect best_allowed([contestant(0, 0, false)]) is none
+}

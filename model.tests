@@ -1,6 +1,8 @@
 // The rules of SPEC.md and NOTES.md, written slowly and plainly. This calls the plain detector and
 // none of the package's other logic, so that one slip can't be in both the code and its check.
+import ./choice { ErrorRate }
 import ./detector { Settings }
+import ./limits { Judgment, Limit, LimitCheck }
 import ./matching { Mistakes }
 import ./rate { Rate }
 import ./recording { Recording, Span }
@@ -106,4 +108,57 @@ pub fn best_index(candidates: [Settings], recordings: [Recording], tolerance: Sp
   })
 
   index else panic("there are candidates")
+}
+
+// Counts the judged errors in the stretches. The limits' names are in lower case.
+pub fn judgment(
+  settings: Settings,
+  recordings: [Recording],
+  tolerance: Span,
+  limits: [Limit],
+) -> Judgment {
+  made = report_of(settings, recordings, tolerance)
+  judged = made.stretches.filter(stretch => {
+    stretch.kind == :missed or not limits.any(limit => limit.activity == stretch.activity)
+  })
+
+  var by_group = Map<Text, ErrorRate>()
+  for group, members in recordings.group_by(recording => recording.group) {
+    by_group[group] = ErrorRate {
+      errors: judged.sum(stretch => if stretch.group == group { stretch.steps.size } else { 0 }),
+      true_steps: members.sum(recording => recording.marks.size),
+    }
+  }
+
+  checks = limits.map(limit => LimitCheck {
+    limit,
+    verdict: match made.rates.get(limit.activity) {
+      none => :not_checked
+      some(rate)
+        if (rate.invented * 60 * 60 * rate.sample_rate).ceil_div(rate.samples) > limit.per_hour =>
+          :exceeded(rate)
+      some(rate) => :met(rate)
+    },
+  })
+
+  Judgment { by_group, limits: checks }
+}
+
+// Returns none if no candidate meets every limit.
+pub fn best_under(
+  limits: [Limit],
+  candidates: [Settings],
+  recordings: [Recording],
+  tolerance: Span,
+) -> Settings? {
+  var ranks = List<(F64, Int, Int)>()
+  for index, settings in candidates {
+    judged = judgment(settings, recordings, tolerance, limits)
+    if not judged.limits.all(check => check.verdict is :met(_)) { continue }
+    errors = judged.by_group.map((_, rate) => F64(rate.errors) / F64(rate.true_steps))
+    total = report_of(settings, recordings, tolerance).total
+    ranks.push((errors.max() else panic("there are groups"), total.missed + total.invented, index))
+  }
+
+  ranks.min_by(rank => rank).map(rank => candidates[rank.2])
 }

@@ -154,6 +154,15 @@ internal fn Recording.activity_end(self, index: Size) -> Size {
   @activities.get(index + 1)?.start else @samples.size
 }
 
+internal fn Recording.samples_under(self, activity: Str) -> Size {
+  var samples: Size = 0
+  for index, each in @activities {
+    if each.name == activity { samples += @activity_end(index) - each.start }
+  }
+
+  samples
+}
+
 // Settings count time in samples, so their errors at different rates can't be added up.
 pub spec fn have_one_rate(recordings: [Recording]) -> Bool {
   every recording in recordings { recording.sample_rate == recordings[0].sample_rate }

@@ -5,12 +5,14 @@ pub module
 import ./detector
 import ./grid
 import ./lanes
+import ./limits as limit
 import ./plain
 import ./race
 import ./rate
 import ./recording { check_one_rate, have_one_rate }
 import ./report
 import ./split
+import ./trial
 import ./choice
 
 pub type Positive = choice.Positive
@@ -43,12 +45,24 @@ pub type Rate = rate.Rate
 pub type Stretch = report.Stretch
 pub type MistakeKind = report.MistakeKind
 
+pub type Limit = limit.Limit
+pub type LimitError = limit.LimitError
+pub type LimitsUnmet = trial.LimitsUnmet
+pub type LowestRate = trial.LowestRate
+pub type Judgment = limit.Judgment
+pub type ErrorRate = choice.ErrorRate
+pub type LimitCheck = limit.LimitCheck
+pub type Verdict = limit.Verdict
+
 pub data Outcome {
   settings: Settings,
   // The settings were chosen to look good here, so this report flatters them.
   tuning: Report,
   // These people had no say in the choice.
   final_check: Report,
+  judged_tuning: Judgment,
+  // A limit may be exceeded here, which isn't a failure.
+  judged_final_check: Judgment,
 }
 
 pub data NoCandidates {}
@@ -59,11 +73,15 @@ NoCandidates is Shown {
 
 // Returns the candidate whose worst group has the lowest error on the tuning recordings, and its
 // errors on both sides of the split. A counted step may be up to `tolerance` from its mark.
+//
+// Only a candidate that meets all of the limits on the tuning recordings may be chosen. The limits
+// then answer for the steps that are invented under their activities, and the groups don't.
 pub fn tune(
   split: Split,
   candidates: [Settings],
   tolerance: Span = report.default_tolerance,
-) -> Outcome fails NoCandidates {
+  limits: [Limit] = [],
+) -> Outcome fails NoCandidates | LimitError | LimitsUnmet {
   claim fails == candidates.is_empty()
   claim if succeeds { candidates.has(result.settings) }
 
@@ -82,10 +100,18 @@ pub fn tune(
   }
 
   if candidates.is_empty() { fail NoCandidates {} }
-  winner = race.winner(candidates, split.tuning, tolerance)
+  checked = limit.checked(limits, split.tuning)
+  winner = if checked.is_empty() {
+    race.winner(candidates, split.tuning, tolerance)
+  } else {
+    trial.winner(candidates, split.tuning, tolerance, checked)
+  }
+
   settings = candidates[winner.index]
   final_check = Report.with_errors(settings, split.final_check, tolerance).0
-  Outcome { settings, tuning: take winner.report, final_check }
+  judged_tuning = Judgment.of(winner.report, checked)
+  judged_final_check = Judgment.of(final_check, checked)
+  Outcome { settings, tuning: take winner.report, final_check, judged_tuning, judged_final_check }
 }
 
 // Returns each candidate's total on these recordings, which is what `Report.of` would give. It runs

@@ -1,5 +1,5 @@
 import random
-import ./helpers { evenly, jolts_at, marked, sharp, smooth_shuffle, upright }
+import ./helpers { evenly, jolts_at, marked, sharp, smooth_shuffle, upright, with_any_activities }
 import ./model
 
 fn recording_of(
@@ -108,6 +108,56 @@ test "the choice is the one that plain reports on every candidate lead to" (seed
     settings: expected,
     tuning: model.report_of(expected, split.tuning, tolerance),
     final_check: model.report_of(expected, split.final_check, tolerance),
+    judged_tuning: model.judgment(expected, split.tuning, tolerance, []),
+    judged_final_check: model.judgment(expected, split.final_check, tolerance, []),
+  }
+}
+
+test "the choice under limits is the model's, and so are the lowest rates where there's none" (
+  seed: u64,
+) {
+  set_time_limit(120s)
+  var rng = random.new(seed), recordings = List<Recording>()
+  for i in 0..6 {
+    walk = ragged_walk(edit rng, "person {i}", "group {i % 2}")
+    recordings.push(with_any_activities(walk, 4, edit rng))
+  }
+
+  candidates = List.filled_by(rng.between(1, 10), _ => Settings {
+    ..sharp,
+    threshold_floor: rng.between(20, 120),
+    min_gap: rng.between(6, 10),
+    gap_tolerance: rng.below(256),
+    steps_to_confirm: rng.between(1, 5),
+  })
+
+  // Each limit is near some candidate's rate, so that it's often just met or just exceeded.
+  (split, tolerance) = (Split.at_random(recordings, 1), 50ms * rng.below(20))
+  rates = candidates.map(settings => model.report_of(settings, split.tuning, tolerance).rates)
+  limits = rng.sample(rates[0].keys(), rng.between(1, rates[0].size)).map(activity => {
+    near = rates[rng.below(rates.size)][activity].per_hour().to_int_clamped(0, 1 << 50)
+    Limit { activity, per_hour: near + rng.below(3).sign() }
+  })
+
+  outcome = tune(split, candidates, tolerance, limits) catch LimitsUnmet(unmet) {
+    expect model.best_under(limits, candidates, split.tuning, tolerance) is none
+    expect unmet.lowest.map(each => each.limit) == limits
+    for lowest in unmet.lowest {
+      reached = rates.map(each => each[lowest.limit.activity])
+      expect lowest.rate == reached.min_by(rate => rate.per_hour())
+    }
+
+    return
+  }
+
+  settings = outcome.settings
+  expect settings == model.best_under(limits, candidates, split.tuning, tolerance)
+  expect outcome == Outcome {
+    settings,
+    tuning: model.report_of(settings, split.tuning, tolerance),
+    final_check: model.report_of(settings, split.final_check, tolerance),
+    judged_tuning: model.judgment(settings, split.tuning, tolerance, limits),
+    judged_final_check: model.judgment(settings, split.final_check, tolerance, limits),
   }
 }
 
