@@ -43,12 +43,40 @@ pub type Verdict = met(Rate) | exceeded(Rate) | not_checked
 
 pub data LimitCheck { limit: Limit, verdict: Verdict }
 
+LimitCheck is Shown {
+  fn text(self) -> Text {
+    verdict = match @verdict {
+      :met(rate) => "met, at {rate}"
+      :exceeded(rate) => "exceeded, at {rate}"
+      :not_checked => "not checked, as these recordings have none"
+    }
+
+    "limit of {@limit.per_hour.with_commas()} an hour on {@limit.activity}: {verdict}"
+  }
+}
+
 // How some settings did on one side of a split.
 pub data Judgment {
   // Each group's errors, without the steps that were invented under limited activities.
   by_group: Map<Text, ErrorRate>,
   // In the order that they were given.
   limits: List<LimitCheck>,
+}
+
+// An indented line for each group, and for each limit.
+Judgment is Shown {
+  fn text(self) -> Text {
+    var lines = ""
+    for group, rate in @by_group {
+      errors = rate.errors.with_noun("judged error", "judged errors")
+      steps = rate.true_steps.with_noun("true step", "true steps")
+      percent = 100.0 * F64(rate.errors) / F64(rate.true_steps)
+      lines.add("  group {group}: {errors} in {steps} ({percent.to_fixed(1)}%)\n")
+    }
+
+    for check in @limits { lines.add("  {check}\n") }
+    lines
+  }
 }
 
 // Takes the report on a side of a Split, where every group has true steps.

@@ -2,6 +2,7 @@
 
 pub module
 
+import ./choice
 import ./detector
 import ./grid
 import ./lanes
@@ -13,9 +14,6 @@ import ./recording { check_one_rate, have_one_rate }
 import ./report
 import ./split
 import ./trial
-import ./choice
-
-pub type Positive = choice.Positive
 
 pub type Sample = detector.Sample
 pub type Detector = detector.Detector
@@ -51,6 +49,7 @@ pub type LimitsUnmet = trial.LimitsUnmet
 pub type LowestRate = trial.LowestRate
 pub type Judgment = limit.Judgment
 pub type ErrorRate = choice.ErrorRate
+pub type Positive = choice.Positive
 pub type LimitCheck = limit.LimitCheck
 pub type Verdict = limit.Verdict
 
@@ -63,6 +62,13 @@ pub data Outcome {
   judged_tuning: Judgment,
   // A limit may be exceeded here, which isn't a failure.
   judged_final_check: Judgment,
+}
+
+// A summary, which leaves out the reports.
+Outcome is Shown {
+  fn text(self) -> Text {
+    "Settings: {@settings}\nTuning:\n{@judged_tuning}Final check:\n{@judged_final_check}"
+  }
 }
 
 pub data NoCandidates {}
