@@ -21,7 +21,11 @@ test "tuning finds settings that hear a shuffle, and not a toothbrush" {
   expect outcome.settings
     is steptune.Settings { threshold_floor: 20, min_gap: 14, max_gap: 80, steps_to_confirm: 9, .. }
 
+  limited = steptune.tune(split, grid.candidates(), limits: limits)
+  expect limited.judged_tuning.limits.count(check => check.verdict is :met(_)) == 2
+
   var stdout = FakeStdout.new()
-  with Console = edit stdout { print_outcome(split, outcome) }
-  expect stdout.out.utf8_lossy().contains("Final check, on 3 recordings:\n{outcome.final_check}")
+  with Console = edit stdout { print_outcome(split, limited) }
+  expect stdout.out.utf8_lossy().starts_with("{limited}")
+  expect stdout.out.utf8_lossy().contains("Final check, on 3 recordings:\n{limited.final_check}")
 }
