@@ -16,6 +16,11 @@ pub fn Rate.is_at_most(self, per_hour: Int) -> Bool {
   i128(@invented) * @sample_rate * seconds_in_hour <= i128(per_hour) * @samples
 }
 
+// Returns the lowest limit that this rate meets.
+internal fn Rate.rounded_up(self) -> i128 {
+  (i128(@invented) * @sample_rate * seconds_in_hour + @samples - 1) / @samples
+}
+
 // The steps an hour, to one decimal place.
 Rate is Shown {
   fn text(self) -> Text { @per_hour().to_fixed(1) }

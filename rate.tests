@@ -15,3 +15,9 @@ test "a rate is compared with no rounding" {
   expect just_over.per_hour() == 3600.0 and not just_over.is_at_most(3600)
   expect just_over.is_at_most(each(3601, Int.max_value()))
 }
+
+test "a rate that prints as its limit may need a higher one" {
+  rare = Rate { invented: 1, samples: 100 * 3600 * 50, sample_rate: 50 }
+  expect "{rare}" == "0.0" and rare.rounded_up() == 1
+  expect Rate { invented: 5, samples: 3000, sample_rate: 50 }.rounded_up() == 300
+}

@@ -21,8 +21,14 @@ pub data LimitsUnmet { lowest: List<LowestRate> }
 LimitsUnmet is Shown {
   fn text(self) -> Text {
     rates = @lowest.map(each => {
-      side = if each.rate.is_at_most(each.limit.per_hour) { "within" } else { "over" }
-      "{each.rate} for {each.limit.activity} ({side} its limit of {each.limit.per_hour})"
+      (rate, given) = (each.rate, each.limit.per_hour)
+      advice = if rate.is_at_most(given) {
+        "within its limit of {given}"
+      } else {
+        "which needs a limit of {rate.rounded_up()}, not {given}"
+      }
+
+      "{rate} for {each.limit.activity} ({advice})"
     })
 
     "no candidate meets every limit, and the fewest invented steps an hour are {rates.join(", ")}"

@@ -145,7 +145,7 @@ test "the failure says which limits could be met by themselves" {
   _ = tuned([on("car", 599), on("brush", 0)], [calm], brushing) catch LimitsUnmet(unmet) {
     expect "{unmet}"
       == "no candidate meets every limit, and the fewest invented steps an hour are "
-        + "600.0 for car (over its limit of 599), 0.0 for brush (within its limit of 0)"
+        + "600.0 for car (which needs a limit of 600, not 599), 0.0 for brush (within its limit of 0)"
     return
   }
 
