@@ -73,7 +73,8 @@ fn score_crews(
   claim are_plain(result.totals, candidates, recordings, tolerance)
 
   // The crews of a team share each block, and the teams leave enough jobs for every core.
-  teams = crews.chunks((crews.size * picks.size / 16).clamp(1, 8)).list()
+  most = largest_team(picks.sum(at => recordings[at].samples.size), picks.size, watched.size)
+  teams = crews.chunks((crews.size * picks.size / 16).clamp(1, most)).list()
   prove every team in teams {
     every crew in team { crews.has(crew) }
   }
@@ -118,6 +119,12 @@ fn score_crews(
   })
 
   Scores { totals: scores, invented }
+}
+
+// Each recording starts the lanes' counts afresh. On short clips that's most of the work, and only
+// one crew's counts fit in the cache.
+fn largest_team(samples: Size, recordings: Size, watched: Size) -> Size {
+  if watched > 0 and samples / (4 * block_size) < recordings { 1 } else { 8 }
 }
 
 // Puts the teams' counts in the order of the candidates.
