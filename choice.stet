@@ -49,8 +49,26 @@ pub data Contestant { judged: GroupRates, all_errors: Size, is_allowed: Bool }
 
 // Chooses as `best` does, among those that are allowed. Returns none if there are none.
 pub fn best_allowed(contestants: [Contestant]) -> Size? {
+  claim (result is none) == every contestant in contestants { not contestant.is_allowed }
+  claim if result is some(at) {
+    at < contestants.size and contestants[at].is_allowed and every rival, each in contestants {
+      if each.is_allowed { contestants[at].is_chosen_over(each, at <= rival) }
+    }
+  }
+
   var chosen: Size? = none
   for index, contestant in contestants {
+    invariant chosen is not none or every each in contestants[..index] { not each.is_allowed }
+    invariant if chosen is some(at) {
+      at < index and contestants[at].is_allowed and every rival, each in contestants[..index] {
+        (ours, theirs) = (worst(contestants[at].judged), worst(each.judged))
+        if each.is_allowed {
+          is_at_most(ours, theirs)
+            and (is_lower(ours, theirs) or contestants[at].wins_tie(each, at <= rival))
+        }
+      }
+    }
+
     if not contestant.is_allowed { continue }
     if chosen is not some(at) or contestant.beats(contestants[at]) { chosen = index }
   }
@@ -103,4 +121,13 @@ pub spec fn is_chosen_over(candidates: [GroupRates], a: Int, b: Int) -> Bool {
 
   is_no_worse(candidates[a], candidates[b])
     and (wins_tie(candidates, a, b) or not is_no_worse(candidates[b], candidates[a]))
+}
+
+spec fn Contestant.wins_tie(self, other: Contestant, is_earlier: Bool) -> Bool {
+  @all_errors < other.all_errors or @all_errors == other.all_errors and is_earlier
+}
+
+pub spec fn Contestant.is_chosen_over(self, other: Contestant, is_earlier: Bool) -> Bool {
+  is_no_worse(@judged, other.judged)
+    and (@wins_tie(other, is_earlier) or not is_no_worse(other.judged, @judged))
 }

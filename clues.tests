@@ -7,7 +7,12 @@ import ./recording { Activity }
 fn agrees(recording: Recording, watched: [Text], reach: Size) -> Bool {
   var block = Block.new(), clues = Clues.new(recording, watched), at: Size = 0
   while block.advance(recording, reach) {
-    clues.read(block, recording)
+    clues.read(
+      block,
+      recording,
+      proof_only(Marks { positions: recording.marks, reach }),
+      proof_only(Labels { recording, watched }),
+    )
     for offset in 0..block.size {
       activity = recording.activities.last_where(each => each.start <= at) else return false
       if Size.of(clues.labels[offset] - 1) != watched.find(activity.name) { return false }

@@ -6,14 +6,15 @@
 part proofs/lanes
 
 import parallel
+import ./blame { Scene }
 import ./block { Block, block_size, block_words }
-import ./clues { Clues, most_labels }
+import ./clues { Clues, Labels, most_labels }
 import ./detector { Settings }
 import ./matching
-import ./owners { Marks, matches_are_right }
+import ./owners { Marks, losers_are_invented, matches_are_right }
 import ./peaks { Finders, Probe, Words, cell, lane_count, share_peaks, tier_size, word_size }
 import ./plain
-import ./recording { Recording, Span, samples_in }
+import ./recording { Recording, Span, activity_at, samples_in, whole_samples }
 import ./rhythms { Layers, Place, Rhythms, Score, are_peaks, has_peak_at, words_of }
 
 // Returns each candidate's total score on the recordings. A new detector starts on each recording.
@@ -23,14 +24,52 @@ pub fn score(candidates: [Settings], recordings: [Recording], tolerance: Span) -
   tested claim same as plain_score
 
   all = List.filled_by(recordings.size, at => Size(at))
+  prove picked(recordings, all) == recordings
   score_some(candidates, recordings, all, tolerance, []).totals
 }
 
 // Each candidate's score, and for each watched activity, each candidate's invented steps under it.
 pub data Scores { totals: List<Score>, invented: List<List<Int>> }
 
+pub spec fn Scores.are_right(
+  self,
+  candidates: [Settings],
+  recordings: [Recording],
+  tolerance: Span,
+  watched: [Text],
+) -> Bool {
+  are_plain(@totals, candidates, recordings, tolerance)
+    and @invented.size == watched.size
+    and every index, activity in watched {
+      @invented[index] == invented_by_each(activity, candidates, recordings, tolerance)
+    }
+}
+
+pub spec fn invented_by_each(
+  activity: Text,
+  candidates: [Settings],
+  recordings: [Recording],
+  tolerance: Span,
+) -> [Int] {
+  candidates.map(
+    settings => recordings.sum(
+      recording => plain.invented_under(activity, settings, recording, tolerance)
+    )
+  )
+}
+
+pub spec fn can_pick(recordings: [Recording], picks: [Size]) -> Bool {
+  every at in picks { at < recordings.size }
+}
+
+pub spec fn picked(recordings: [Recording], picks: [Size]) -> [Recording] {
+  require can_pick(recordings, picks)
+
+  picks.map(at => recordings[at])
+}
+
 // Scores the recordings at the picked indexes, which saves copying them. Also counts the steps that
-// are invented under each of the watched activities, which have to differ.
+// are invented under each of the watched activities.
 internal fn score_some(
   candidates: [Settings],
   recordings: [Recording],
@@ -38,6 +77,9 @@ internal fn score_some(
   tolerance: Span,
   watched: [Text],
 ) -> Scores {
+  proved require can_pick(recordings, picks) and watched.all_distinct(activity => activity)
+  claim result.are_right(candidates, picked(recordings, picks), tolerance, watched)
+
   (crews, count) = (crews_for(candidates), candidates.size)
   var scores = score_crews(
     crews,
@@ -51,6 +93,14 @@ internal fn score_some(
 
   // Any activities that a lane has no labels for take another pass.
   while scores.invented.size < watched.size {
+    invariant scores.invented.size <= watched.size
+      and scores.are_right(
+        candidates,
+        picked(recordings, picks),
+        tolerance,
+        watched[..scores.invented.size],
+      )
+
     next = watched[scores.invented.size..].first_items(most_labels)
     scores.invented.append(
       score_crews(crews, count, recordings, picks, tolerance, next, proof_only(candidates)).invented
@@ -70,7 +120,9 @@ fn score_crews(
   candidates: ProofOnly<List<Settings>>,
 ) -> Scores {
   proved require count == candidates.size and are_crews_for(crews, candidates)
-  claim are_plain(result.totals, candidates, recordings, tolerance)
+  proved require can_pick(recordings, picks) and can_watch(watched)
+  spec chosen = picked(recordings, picks)
+  claim result.are_right(candidates, chosen, tolerance, watched)
 
   // The crews of a team share each block, and the teams leave enough jobs for every core.
   most = largest_team(picks.sum(at => recordings[at].samples.size), picks.size, watched.size)
@@ -88,7 +140,7 @@ fn score_crews(
   for index, team in teams {
     invariant scores.size == candidates.size and every member in 0..candidates.size {
       if any earlier in teams[..index] { members_of(earlier).has(member) } {
-        is_plain(scores[member], candidates[member], recordings, tolerance)
+        is_plain(scores[member], candidates[member], chosen, tolerance)
       }
     }
 
@@ -102,7 +154,7 @@ fn score_crews(
       invariant scores.size == candidates.size and every other in 0..candidates.size {
         if members[..seat].has(other)
             or any earlier in teams[..index] { members_of(earlier).has(other) } {
-          is_plain(scores[other], candidates[other], recordings, tolerance)
+          is_plain(scores[other], candidates[other], chosen, tolerance)
         }
       }
 
@@ -114,9 +166,29 @@ fn score_crews(
     any team in teams { members_of(team).has(member) }
   }
 
-  invented = List.filled_by(watched.size, index => {
-    unseated(teams, by_team.map(each => each.invented[index][..]), count)
-  })
+  prove every team in teams { are_seated(members_of(team), lanes_of(team), candidates) } by {
+    prove every n in 0..team.size + 1 {
+      are_seated(members_of(team[..n]), lanes_of(team[..n]), candidates)
+    }
+  }
+
+  prove every at, team in teams {
+    by_team[at].are_right(lanes_of(team), chosen, tolerance, watched)
+  }
+
+  var invented = List<List<Int>>()
+  for index, activity in watched {
+    invariant invented.size == index and every done in 0..index {
+      invented[done] == invented_by_each(watched[done], candidates, chosen, tolerance)
+    }
+
+    spec right = Counts { by_candidate: invented_by_each(activity, candidates, chosen, tolerance) }
+    prove every at, team in teams {
+      by_team[at].invented[index] == invented_by_each(activity, lanes_of(team), chosen, tolerance)
+    }
+
+    invented.push(unseated(teams, by_team, index, count, proof_only(right)))
+  }
 
   Scores { totals: scores, invented }
 }
@@ -127,12 +199,48 @@ fn largest_team(samples: Size, recordings: Size, watched: Size) -> Size {
   if watched > 0 and samples / (4 * block_size) < recordings { 1 } else { 8 }
 }
 
-// Puts the teams' counts in the order of the candidates.
-fn unseated(teams: [[Crew]], by_team: [[Int]], count: Size) -> List<Int> {
+// Puts the teams' counts for the watched activity at this index in the order of the candidates.
+fn unseated(
+  teams: [[Crew]],
+  by_team: [Scores],
+  activity: Size,
+  count: Size,
+  right: ProofOnly<Counts>,
+) -> List<Int> {
+  spec wanted = right.by_candidate
+  proved require wanted.size == count and by_team.size == teams.size
+  proved require every index, team in teams {
+    activity < by_team[index].invented.size
+      and by_team[index].invented[activity].size == members_of(team).size
+      and every seat, member in members_of(team) {
+        member < count and by_team[index].invented[activity][seat] == wanted[member]
+      }
+  }
+
+  proved require every member in 0..count {
+    any team in teams { members_of(team).has(member) }
+  }
+
+  claim result == wanted
+
   var counts = List.filled(count, 0)
   for index, team in teams {
-    for seat, member in team.flat_map(crew => crew.members) {
-      counts[member] = by_team[index][seat]
+    invariant counts.size == count and every member in 0..count {
+      if any earlier in teams[..index] { members_of(earlier).has(member) } {
+        counts[member] == wanted[member]
+      }
+    }
+
+    members = team.flat_map(crew => crew.members)
+    for seat, member in members {
+      invariant counts.size == count and every other in 0..count {
+        if members[..seat].has(other)
+            or any earlier in teams[..index] { members_of(earlier).has(other) } {
+          counts[other] == wanted[other]
+        }
+      }
+
+      counts[member] = by_team[index].invented[activity][seat]
     }
   }
 
@@ -372,23 +480,41 @@ fn score_team(
   watched: [Text],
 ) -> Scores {
   proved require every crew in team { crew.is_ready() }
-  claim are_plain(result.totals, lanes_of(team), recordings, tolerance)
+  proved require can_pick(recordings, picks) and can_watch(watched)
+  spec chosen = picked(recordings, picks)
+  claim result.are_right(lanes_of(team), chosen, tolerance, watched)
 
   size = max(picks.size.ceil_div(16), 1)
   parts = parallel.filled_by(picks.size.ceil_div(size), part => {
-    play_all(team, recordings, picks[part * size..].first_items(size), tolerance, watched)
+    play_all(
+      team,
+      recordings,
+      picks[part * size..min((part + 1) * size, picks.size)],
+      tolerance,
+      watched,
+    )
   })
 
   var sum = no_scores(team, watched.size)
   for index, part in parts {
-    invariant are_plain(
-      sum.totals,
-      lanes_of(team),
-      recordings[..min(index * size, recordings.size)],
-      tolerance,
-    )
+    spec done = min(index * size, picks.size)
 
+    invariant sum.are_right(lanes_of(team), chosen[..done], tolerance, watched)
+
+    spec end = min((index + 1) * size, picks.size)
+    prove picked(recordings, picks[done..end]) == chosen[done..end]
+    spec before = sum
     sum.add(part)
+    proof sum_is_right(
+      before,
+      part,
+      sum,
+      lanes_of(team),
+      chosen[..done],
+      chosen[done..end],
+      tolerance,
+      watched,
+    )
   }
 
   sum
@@ -402,10 +528,28 @@ fn play_all(
   watched: [Text],
 ) -> Scores {
   proved require every crew in team { crew.is_ready() }
-  claim are_plain(result.totals, lanes_of(team), recordings, tolerance)
+  proved require can_pick(recordings, picks) and can_watch(watched)
+  spec chosen = picked(recordings, picks)
+  claim result.are_right(lanes_of(team), chosen, tolerance, watched)
 
   var sum = no_scores(team, watched.size)
-  for at in picks { sum.add(play(team, recordings[at], tolerance, watched)) }
+  for index, at in picks {
+    invariant sum.are_right(lanes_of(team), chosen[..index], tolerance, watched)
+
+    more = play(team, recordings[at], tolerance, watched)
+    spec before = sum
+    sum.add(more)
+    proof sum_is_right(
+      before,
+      more,
+      sum,
+      lanes_of(team),
+      chosen[..index],
+      [recordings[at]],
+      tolerance,
+      watched,
+    )
+  }
 
   sum
 }
@@ -414,6 +558,9 @@ fn no_scores(team: [Crew], watched: Size) -> Scores {
   proved require every crew in team { crew.is_ready() }
   claim result.totals.size == lanes_of(team).size
     and every score in result.totals { score == Score {} }
+  claim result.invented.size == watched and every counts in result.invented {
+    counts.size == lanes_of(team).size and every count in counts { count == 0 }
+  }
 
   prove every n in 0..team.size + 1 {
     lanes_of(team[..n]).size == team[..n].sum(crew => crew.members.size)
@@ -427,11 +574,27 @@ fn no_scores(team: [Crew], watched: Size) -> Scores {
 }
 
 fn Scores.add(edit self, more: Scores) {
+  claim @is_sum_of(old self, more)
+
   add_to(edit @totals, more.totals)
-  for index, counts in more.invented { add_counts(edit @invented[index], counts) }
+  for index, counts in more.invented {
+    invariant @invented.size == (old @invented).size
+      and index <= @invented.size
+      and every i, sums in @invented {
+        if i < index {
+          are_sums(sums, (old @invented)[i], more.invented[i])
+        } else {
+          sums == (old @invented)[i]
+        }
+      }
+
+    add_counts(edit @invented[index], counts)
+  }
 }
 
 fn add_counts(edit totals: [Int], counts: [Int]) {
+  claim are_sums(totals, old totals, counts)
+
   for seat, count in counts { totals[seat] += count }
 }
 
@@ -450,8 +613,9 @@ fn add_to(edit totals: [Score], scores: [Score]) {
 
 fn play(team: [Crew], recording: Recording, tolerance: Span, watched: [Text]) -> Scores {
   proved require every crew in team { crew.is_ready() }
+  proved require can_watch(watched)
   claim never panics
-  claim are_plain(result.totals, lanes_of(team), [recording], tolerance)
+  claim result.are_right(lanes_of(team), [recording], tolerance, watched)
 
   reach = samples_in(tolerance, recording.sample_rate)
   var crews = copy team, block = Block.new(), layers = Layers.new(recording.samples.size)
@@ -459,16 +623,28 @@ fn play(team: [Crew], recording: Recording, tolerance: Span, watched: [Text]) ->
   var scratch = List<Words>.filled(most_rows * block_words, [0; lane_count])
   var clues: Clues? = if watched.is_empty() { none } else { Clues.new(recording, watched) }
   spec marks = Marks { positions: recording.marks, reach }
+  spec labels = Labels { recording, watched }
   var place: ProofOnly<Place> =
-    proof_only(Place { samples: recording.samples, marks, start: 0, marks_behind: 0 })
+    proof_only(Place { samples: recording.samples, marks, labels, start: 0, marks_behind: 0 })
   while block.advance(recording, reach) {
     invariant place.samples == recording.samples and place.marks == marks and place.start >= 0
+    invariant place.labels == labels
+    invariant if clues is some(known) {
+      known.are_for(labels) and watched.size > 0
+    } else {
+      watched.is_empty()
+    }
+
     invariant block.is_in(recording, reach)
       and block.end == min(place.start, recording.samples.size)
     invariant block.first_mark == place.marks_behind and crews.size == team.size
     invariant every i, crew in crews { crew.is_at(place) and crew.lanes() == team[i].lanes() }
 
-    if edit clues is some(known) { known.read(block, recording) }
+    if edit clues is some(known) {
+      known.read(block, recording, proof_only(marks), proof_only(labels))
+    }
+
+    prove place.has_clues(block, clues)
     for index, edit crew in crews {
       invariant crews.size == team.size and every i, each in crews {
         each.is_at(if i < index { place.next(block.marks_passed) } else { place })
@@ -504,17 +680,46 @@ fn play(team: [Crew], recording: Recording, tolerance: Span, watched: [Text]) ->
     }
   }
 
-  Scores {
-    totals: scores,
-    invented: List.filled_by(watched.size, index => invented_by(crews, index)),
+  prove every n in 0..team.size + 1 { lanes_of(crews[..n]) == lanes_of(team[..n]) }
+  var invented = List<List<Int>>()
+  for index, activity in watched {
+    invariant invented.size == index and every done in 0..index {
+      invented[done] == invented_by_each(watched[done], lanes_of(team), [recording], tolerance)
+    }
+
+    counts = invented_by(crews, index, place)
+    prove every seat, settings in lanes_of(team) {
+      counts[seat] == plain.invented_under(activity, settings, recording, tolerance)
+    } by {
+      label_has_its_activity(place.scene(), index, settings, tolerance)
+    }
+
+    invented.push(counts)
   }
+
+  Scores { totals: scores, invented }
 }
 
 // Returns each lane's invented steps under the watched activity at this index.
-fn invented_by(crews: [Crew], index: Size) -> List<Int> {
+fn invented_by(crews: [Crew], index: Size, place: ProofOnly<Place>) -> List<Int> {
+  proved require every crew in crews { crew.is_at(place) }
+  proved require 0 < place.samples.size <= place.start and index < place.labels.watched.size
+  claim are_counts_of(result, lanes_of(crews), index + 1, place)
+
   var counts = List<Int>()
-  for crew in crews {
-    for row in crew.rhythms { counts.extend(row.invented(index)) }
+  for done, crew in crews {
+    invariant are_counts_of(counts, lanes_of(crews[..done]), index + 1, place)
+
+    for rows, row in crew.rhythms {
+      invariant are_counts_of(
+        counts,
+        lanes_of(crews[..done]) + crew.rhythms[..rows].flat_map(each => each.lanes),
+        index + 1,
+        place,
+      )
+
+      counts.extend(row.invented(index, place))
+    }
   }
 
   counts
@@ -532,6 +737,7 @@ fn Crew.read(
     and place.is_start_of(block)
     and block.size > 0
     and block.has_changes(place.samples)
+  proved require place.has_clues(block, clues)
   proved require @finders.row_count() * block_words <= scratch.size
   proved require layers.has_room(block.size.ceil_div(word_size))
   spec next = place.next(block.marks_passed)

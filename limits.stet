@@ -1,9 +1,13 @@
 // Limits on invented steps, and how a report measures up to them.
+part proofs/limits
+
 import unicode
 import ./choice { ErrorRate }
+import ./detector { Settings }
+import ./plain { Study }
 import ./rate { Rate }
-import ./recording { Recording }
-import ./report { Report }
+import ./recording { Recording, Span }
+import ./report { Report, Tally }
 
 // The most invented steps an hour that an activity may have.
 pub data Limit { activity: Text, per_hour: Int }
@@ -22,20 +26,37 @@ LimitError is Shown {
   }
 }
 
+pub spec fn keyed(limits: [Limit]) -> [Limit] {
+  limits.map(limit => Limit { ..limit, activity: unicode.name_key(limit.activity) })
+}
+
+pub spec fn are_valid(limits: [Limit], tuning: [Recording]) -> Bool {
+  plain.are_distinct(limits) and every limit in limits {
+    limit.per_hour >= 0 and any recording in tuning {
+      any each in recording.activities { each.name == limit.activity }
+    }
+  }
+}
+
 // Returns the limits with their names as recordings keep them. One on an activity that the tuning
 // doesn't have is refused, since every candidate would seem to meet it.
 pub fn checked(limits: [Limit], tuning: [Recording]) -> List<Limit> fails LimitError {
-  keyed = limits.map(limit => Limit { ..limit, activity: unicode.name_key(limit.activity) })
-  for index, limit in keyed {
+  claim succeeds == are_valid(keyed(limits), tuning)
+  claim if succeeds { result == keyed(limits) }
+
+  named = limits.map(limit => Limit { ..limit, activity: unicode.name_key(limit.activity) })
+  for index, limit in named {
+    invariant are_valid(named[..index], tuning)
+
     activity = limit.activity
     if limit.per_hour < 0 { fail :negative(activity) }
-    if keyed[..index].any(earlier => earlier.activity == activity) { fail :repeated(activity) }
+    if named[..index].any(earlier => earlier.activity == activity) { fail :repeated(activity) }
     if not tuning.any(recording => recording.activities.any(each => each.name == activity)) {
       fail :unknown_activity(activity)
     }
   }
 
-  keyed
+  named
 }
 
 // A limit isn't checked on recordings that have none of its activity.
@@ -63,6 +84,43 @@ pub data Judgment {
   limits: List<LimitCheck>,
 }
 
+// Whether it has the plain detector's judged errors in each group, and the right verdicts.
+internal spec fn Judgment.is_right_for(
+  self,
+  settings: Settings,
+  recordings: [Recording],
+  tolerance: Span,
+  limits: [Limit],
+) -> Bool {
+  opaque
+
+  (every group: Text {
+    (@by_group.get(group)?.true_steps else 0) == plain.true_steps_in(recordings, group)
+      and (@by_group.get(group)?.errors else 0)
+        == plain.judged_in(group, settings, recordings, tolerance, limits)
+  })
+    and @limits.size == limits.size
+    and every index, limit in limits {
+      @limits[index].limit == limit
+        and is_verdict_on(limit, @limits[index].verdict, settings, recordings, tolerance)
+    }
+}
+
+spec fn is_verdict_on(
+  limit: Limit,
+  verdict: Verdict,
+  settings: Settings,
+  recordings: [Recording],
+  tolerance: Span,
+) -> Bool {
+  match verdict {
+    :met(rate) | :exceeded(rate) => plain.is_rate_of(
+      rate, limit.activity, settings, recordings, tolerance,
+    ) and (verdict is :met(_)) == plain.meets(limit, settings, recordings, tolerance)
+    :not_checked => plain.samples_under(limit.activity, recordings) == 0
+  }
+}
+
 // An indented line for each group, and for each limit.
 Judgment is Shown {
   fn text(self) -> Text {
@@ -81,8 +139,18 @@ Judgment is Shown {
 
 // Takes the report on a side of a Split, where every group has true steps.
 internal fn Judgment.of(report: Report, limits: [Limit]) -> Judgment {
+  claim result.is_made_from(report, limits)
+
   var by_group = Map<Text, ErrorRate>()
   for group, tally in report.by_group {
+    invariant every name: Text {
+      if _rest.has(name) {
+        not by_group.has(name)
+      } else {
+        is_judged_from(by_group.get(name), report, name, limits)
+      }
+    }
+
     excused = limits.sum(limit => {
       report.by_group_and_activity.get((group, limit.activity))?.invented else 0
     })

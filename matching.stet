@@ -176,7 +176,13 @@ proof fn stray_is_invented(marks: [Size], steps: [Size], reach: Size, index: Int
   claim is_invented(step, marks, steps, reach)
 }
 
-proof fn only_the_best_is_kept(marks: [Size], steps: [Size], reach: Size, index: Int, step: Size) {
+pub proof fn only_the_best_is_kept(
+  marks: [Size],
+  steps: [Size],
+  reach: Size,
+  index: Int,
+  step: Size,
+) {
   require are_rising(marks), 0 <= index < marks.size
 
   spec (start, end) = (territory_start(marks, index, reach), territory_end(marks, index, reach))

@@ -4,7 +4,7 @@ import ./matching { belongs_to }
 import ./plain { Study }
 import ./recording { whole_samples }
 import ./report { default_tolerance }
-import ./steptune { Detector, Recording, Report, Sample, Settings, Span, Split, tune }
+import ./steptune { Detector, Limit, Recording, Report, Sample, Settings, Span, Split, tune }
 
 // Whatever is kept for the final check, the same settings are chosen.
 pub fn final_check_has_no_say(a: Split, b: Split, candidates: [Settings], tolerance: Span) -> Bool {
@@ -14,6 +14,22 @@ pub fn final_check_has_no_say(a: Split, b: Split, candidates: [Settings], tolera
   claim succeeds and result
 
   tune(a, candidates, tolerance).settings == tune(b, candidates, tolerance).settings
+}
+
+// Under limits too, it changes neither which settings are chosen nor whether any are.
+pub fn final_check_has_no_say_under_limits(
+  a: Split,
+  b: Split,
+  candidates: [Settings],
+  tolerance: Span,
+  limits: [Limit],
+) -> Bool {
+  proved require identical(a.tuning, b.tuning)
+  claim result
+
+  one: Settings? = (tune(a, candidates, tolerance, limits).settings) catch _ { none }
+  other: Settings? = (tune(b, candidates, tolerance, limits).settings) catch _ { none }
+  one == other
 }
 
 // A tracker that pushes one sample at a time counts the steps that the tuning was scored on.

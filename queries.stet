@@ -66,13 +66,6 @@ spec fn Query.before(self, end: Int, positions: [Int], recording: Recording) -> 
   })
 }
 
-spec fn activity_at(recording: Recording, at: Int) -> Text {
-  opaque
-
-  index = recording.activities.find_last_where(activity => activity.start <= at) else return ""
-  recording.activities[index].name
-}
-
 // The answer that stretches give, to a query about mistakes.
 spec fn Query.of_stretches(self, stretches: [Stretch]) -> Int {
   stretches.sum(stretch => @of_stretch(stretch))
@@ -108,9 +101,26 @@ spec fn Query.of_tally(self, tally: Tally?) -> Int {
   }
 }
 
+// Whether it has the right counts, and the rate of each activity that the recordings have.
+pub spec fn Report.is_right_for(
+  self,
+  settings: Settings,
+  recordings: [Recording],
+  tolerance: Span,
+) -> Bool {
+  opaque
+
+  @has_counts_for(settings, recordings, tolerance) and every activity: Text {
+    match @rates.get(activity) {
+      some(rate) => plain.is_rate_of(rate, activity, settings, recordings, tolerance)
+      none => plain.samples_under(activity, recordings) == 0
+    }
+  }
+}
+
 // Whether the stretches hold each of the plain detector's mistakes once, under the right names, and
 // nothing else, and whether the tallies count those same mistakes.
-pub spec fn Report.is_right_for(
+spec fn Report.has_counts_for(
   self,
   settings: Settings,
   recordings: [Recording],

@@ -13,6 +13,8 @@ pub fn Rate.per_hour(self) -> F64 {
 
 // Compares exactly, so a rate that prints as the limit may still be over it.
 pub fn Rate.is_at_most(self, per_hour: Int) -> Bool {
+  claim result == (@invented * @sample_rate * 60 * 60 <= per_hour * @samples)
+
   i128(@invented) * @sample_rate * seconds_in_hour <= i128(per_hour) * @samples
 }
 

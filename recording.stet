@@ -154,9 +154,45 @@ internal fn Recording.activity_end(self, index: Size) -> Size {
   @activities.get(index + 1)?.start else @samples.size
 }
 
+pub spec fn activity_at(recording: Recording, at: Int) -> Text {
+  opaque
+
+  index = recording.activities.find_last_where(activity => activity.start <= at) else return ""
+  recording.activities[index].name
+}
+
+pub proof fn activity_lasts(recording: Recording, index: Int) {
+  require 0 <= index < recording.activities.size
+
+  spec activity = recording.activities[index]
+  claim every at in activity.start..recording.activity_end(index) {
+    activity_at(recording, at) == activity.name
+  } by {
+    unfold activity_at(recording, at)
+  }
+}
+
+pub spec fn count_under(positions: [Int], recording: Recording, activity: Text) -> Int {
+  positions.count(at => activity_at(recording, at) == activity)
+}
+
 internal fn Recording.samples_under(self, activity: Str) -> Size {
+  claim result == count_under(range_list(0, @samples.size), self, activity)
+
   var samples: Size = 0
   for index, each in @activities {
+    invariant samples == count_under(
+      range_list(0, @activities.get(index)?.start else @samples.size),
+      self,
+      activity,
+    )
+
+    proof activity_lasts(self, index)
+    prove every end in each.start..@activity_end(index) + 1 {
+      count_under(range_list(0, end), self, activity)
+        == samples + if each.name == activity { end - each.start } else { 0 }
+    }
+
     if each.name == activity { samples += @activity_end(index) - each.start }
   }
 

@@ -11,7 +11,8 @@ import ./plain
 import ./positions { are_inside, are_rising }
 import ./rate { Rate }
 import ./recording {
-  MixedSampleRates, Recording, SampleRate, Span, check_one_rate, have_one_rate, samples_in,
+  MixedSampleRates, Recording, SampleRate, Span, activity_at, check_one_rate, count_under,
+  have_one_rate, samples_in,
 }
 
 // How far a counted step may be from its mark. This is half of the slowest gap that the standard
@@ -111,26 +112,50 @@ internal fn Report.with_errors(
   for index, (part, more) in take parts {
     spec done = batch_start(recordings.size, count, index)
 
-    invariant report.is_right_for(settings, recordings[..done], tolerance)
+    invariant report.has_counts_for(settings, recordings[..done], tolerance)
+    invariant report.rates.is_empty()
     invariant errors.size == done and every i in 0..done {
       errors[i] == plain.errors(settings, recordings[i], tolerance)
     }
 
     spec end = batch_start(recordings.size, count, index + 1)
-    prove done <= end and part.is_right_for(settings, recordings[done..end], tolerance)
+    prove done <= end and part.has_counts_for(settings, recordings[done..end], tolerance)
 
     report.merge(part)
     errors.extend(more)
   }
 
+  spec counted = report
   if recordings.first() is some(first) {
     report.rates = rates_of(report.by_activity, first.sample_rate)
+  }
+
+  prove report.has_counts_for(settings, recordings, tolerance) by {
+    unfold counted.has_counts_for(settings, recordings, tolerance)
+    unfold report.has_counts_for(settings, recordings, tolerance)
+  }
+
+  prove every activity: Text {
+    tally = report.by_activity.get(activity) else Tally {}
+    tally.samples == plain.samples_under(activity, recordings)
+      and tally.invented == plain.all_invented_under(activity, settings, recordings, tolerance)
+  } by {
+    activity_has_its_tally(report, activity, settings, recordings, tolerance)
   }
 
   (report, errors)
 }
 
 fn rates_of(by_activity: Map<Text, Tally>, sample_rate: SampleRate) -> Map<Text, Rate> {
+  claim every activity: Text {
+    match (result.get(activity), by_activity.get(activity)) {
+      (some(rate), some(tally)) => (rate.invented, rate.samples, rate.sample_rate)
+        == (tally.invented, tally.samples, sample_rate)
+      (none, none) => true
+      else => false
+    }
+  }
+
   var rates = Map<Text, Rate>()
   for activity, tally in by_activity {
     rates[activity] = Rate { invented: tally.invented, samples: tally.samples, sample_rate }
@@ -156,8 +181,8 @@ fn Report.of_batch(
   batch: [Recording],
   tolerance: Span,
 ) -> (Report, List<Size>) {
-  claim result.0.is_right_for(settings, batch, tolerance) by {
-    unfold result.0.is_right_for(settings, batch, tolerance)
+  claim result.0.has_counts_for(settings, batch, tolerance) by {
+    unfold result.0.has_counts_for(settings, batch, tolerance)
   }
 
   claim result.1.size == batch.size

@@ -11,10 +11,10 @@ part proofs/layers, proofs/rhythms
 
 import masks
 import cpu/simd512
-import ./blame { Blame, Turn }
+import ./blame { Blame, Effect, Scene, Story, Turn }
 import ./block { Block, block_size, block_words, is_owner }
-import ./clues { Clues }
-import ./detector { Sample, Settings, Track, long_pause }
+import ./clues { Clues, Labels }
+import ./detector { Beat, Sample, Settings, Track, long_pause }
 import ./owners { Marks }
 import ./peaks { Lane, Row, Words, cell, lane_count, row_of, share_of, widened, word_size }
 
@@ -57,7 +57,7 @@ simd fn Layers.fill(edit self, found: [Words], row_count: Size, row: Size, finde
 
   claim never panics
   claim @peaks.size == old @peaks.size and @starts.size == old @starts.size
-  claim result <= min(@peaks.size, @starts.size)
+  claim result <= min(@peaks.size, @starts.size) and result <= block_size
   claim every start in @starts[..result] { start < block_size }
   claim every k in 0..lane_count {
     visit_peaks(words_of(found, row_count, row, finders[k]), @peaks[..result], @starts[..result], k)
@@ -146,7 +146,15 @@ inline fn has_any(words: Words) -> Bool {
 }
 
 // A recording, and how many of its samples and marks are behind the block that's to be read.
-pub spec data Place { samples: List<Sample>, marks: Marks, start: Int, marks_behind: Int }
+pub spec data Place {
+  samples: List<Sample>,
+  marks: Marks,
+  labels: Labels,
+  start: Int,
+  marks_behind: Int,
+}
+
+pub spec fn Place.scene(self) -> Scene { Scene { marks: @marks, labels: @labels } }
 
 pub spec fn Place.track(self, settings: Settings) -> Track { Track { settings, samples: @samples } }
 
@@ -161,6 +169,15 @@ pub spec fn Place.is_start_of(self, block: Block) -> Bool {
     and @marks_behind == block.first_mark - block.marks_passed
     and @marks_behind >= 0
     and block.has_owners(@marks)
+}
+
+// A block has clues just when some activities are watched.
+pub spec fn Place.has_clues(self, block: Block, clues: Clues?) -> Bool {
+  known = clues else return @labels.watched.is_empty()
+  0 < known.label_count == @labels.watched.size
+    and known.start == @start
+    and @samples.size <= 1 << 56
+    and known.describe(block.size, @marks, @labels)
 }
 
 // Each lane's rhythm rules.
@@ -258,6 +275,25 @@ inline fn Pace.after(self, rules: Rules, k: Lane, is_peak: Bool, at: i16, owner:
   }
 }
 
+// Says what `after` does with the same peak.
+inline fn Pace.effect_of(
+  self,
+  rules: Rules,
+  k: Lane,
+  is_peak: Bool,
+  at: i16,
+  owner: i16,
+) -> Effect {
+  next = @after(rules, k, is_peak, at, owner)
+  breaks = is_peak & (not @is_on_beat(rules, k, at.saturating_sub(@last_peak)))
+  last_mark = if breaks { next.sure_mark } else { @last_mark }
+  Effect {
+    breaks,
+    confirms: is_peak & (next.run >= rules.steps_to_confirm[k]),
+    errs: is_peak & (owner <= last_mark),
+  }
+}
+
 // Returns the Pace for the next block, and this block's steps and matches. A confirmed run is added
 // up now, apart from the steps that show that it's confirmed.
 inline fn Pace.carried_over(self, needed: i16, marks_passed: i16) -> (Pace, i16, i16) {
@@ -299,6 +335,22 @@ pub type Rhythms {
 
 // Whether every lane has what its plain detector has, at this place in a recording.
 pub spec fn Rhythms.are_at(self, place: Place) -> Bool {
+  opaque
+
+  @are_paced_at(place) and is_blamed_at(@blame, @lanes, place)
+}
+
+spec fn is_blamed_at(kept: Box<Blame>?, lanes: [Settings], place: Place) -> Bool {
+  if place.labels.watched.is_empty() { return true }
+  blame = kept else return place.start == 0
+  blame.value.label_count() == place.labels.watched.size
+    and lanes.size <= lane_count
+    and every k, settings in lanes {
+      blame.value.follows(k, place.track(settings).beat(place.start), place.scene())
+    }
+}
+
+spec fn Rhythms.are_paced_at(self, place: Place) -> Bool {
   opaque
 
   (every k in 0..lane_count {
@@ -354,6 +406,7 @@ internal fn Rhythms.read(
   place: ProofOnly<Place>,
 ) {
   proved require @are_at(place) and place.is_start_of(block) and @can_hear(found, row_count, place)
+  proved require place.has_clues(block, clues)
   proved require @row < row_count and layers.has_room(found.size / row_count)
   claim never panics
   claim every words: Size { layers.has_room(words) == (old layers).has_room(words) }
@@ -381,7 +434,22 @@ internal fn Rhythms.read(
   known = clues else return
   layers.blamed.grow_to(count, [0; lane_count])
   var blame = @blame.take() else Box.of(Blame.new(known.label_count))
+  spec (turns, before) = (layers.turns[..count], blame.value)
+  prove every k, settings in @lanes {
+    before.follows(k, place.track(settings).beat(place.start), place.scene())
+  } by {
+    unfold place.track(settings).beat(0)
+  }
+
   blame.value.read(known, peaks, starts, layers.turns[..count], edit layers.blamed[..count])
+  prove every k, settings in @lanes {
+    blame.value.follows(k, place.track(settings).beat(place.start + block_size), place.scene())
+  } by {
+    story = story_of(k, settings, place, block.size, peaks, starts)
+    story_is_whole(k, settings, place, block.size, heard[k], peaks, starts)
+    prove story.is_told_by(known, peaks, starts, turns)
+  }
+
   @blame = blame
 }
 
@@ -397,7 +465,7 @@ simd fn Rhythms.follow(
 ) {
   require starts.size == layers.size
   proved require every start in starts { start < block_size }
-  proved require @are_at(place)
+  proved require @are_paced_at(place)
     and place.is_start_of(block)
     and @lanes.size <= min(heard.size, lane_count)
   proved require every k, settings in @lanes {
@@ -405,9 +473,12 @@ simd fn Rhythms.follow(
   }
 
   claim never panics
-  claim @are_at(place.next(block.marks_passed))
-
-  claim (@lanes, @row, @finders) == old (@lanes, @row, @finders)
+  claim @are_paced_at(place.next(block.marks_passed))
+  claim (@lanes, @row, @finders) == old (@lanes, @row, @finders) and identical(@blame, old @blame)
+  claim every k, settings in @lanes {
+    story_of(k, settings, place, block.size, layers, starts)
+      .has_turns(layers.size, layers, starts, turns)
+  }
 
   // Local rows stay in registers.
   simd512.enable()
@@ -419,6 +490,10 @@ simd fn Rhythms.follow(
         .follows(settings, place, reached(layers, starts, k, i), @counted[k], @matched[k])
     }
 
+    invariant every k, settings in @lanes {
+      story_of(k, settings, place, block.size, layers, starts).has_turns(i, layers, starts, turns)
+    }
+
     start = Int(starts[i])
     nearby = block.owners[start..start + lane_count]
     var owners = [i16(0); lane_count]
@@ -427,7 +502,31 @@ simd fn Rhythms.follow(
     paces.read(rules, layer, i16(start), owners)
 
     // Coming after `read`, this reuses its work.
-    if i < turns.size { turns[i] = before.turn(rules, layer, i16(start), owners) }
+    if i < turns.size {
+      turns[i] = before.turn(rules, layer, i16(start), owners)
+      prove every k, settings in @lanes {
+        story_of(k, settings, place, block.size, layers, starts)
+          .has_layer(i, layer, start, turns[i])
+      } by {
+        layer_has_its_effect(
+          before.lane(k),
+          rules,
+          k,
+          settings,
+          place,
+          block,
+          heard[k],
+          layers,
+          starts,
+          i,
+          owners[layer[k].trailing_zeros()],
+          @counted[k],
+          @matched[k],
+          turns[i],
+        )
+      }
+    }
+
     prove every k, settings in @lanes {
       paces.lane(k)
         .follows(settings, place, reached(layers, starts, k, i + 1), @counted[k], @matched[k])
@@ -533,39 +632,40 @@ inline fn Pace.after_layer(
 }
 
 inline fn Paces.turn(self, rules: Rules, layer: Words, start: i16, owners: Row) -> Turn {
+  claim every k in 0..lane_count { result.lane(k) == @effect_in(rules, k, layer, start, owners) }
+
   Turn {
-    breaks: masks.bitmask_x32(k => @lane(k).effect_of(rules, k, layer[k], start, owners).breaks),
-    confirms: masks.bitmask_x32(
-      k => @lane(k).effect_of(rules, k, layer[k], start, owners).confirms
-    ),
-    errs: masks.bitmask_x32(k => @lane(k).effect_of(rules, k, layer[k], start, owners).errs),
+    breaks: masks.bitmask_x32(k => @effect_in(rules, k, layer, start, owners).breaks),
+    confirms: masks.bitmask_x32(k => @effect_in(rules, k, layer, start, owners).confirms),
+    errs: masks.bitmask_x32(k => @effect_in(rules, k, layer, start, owners).errs),
   }
 }
 
-// One lane's bits of a Turn.
-type Effect { breaks: Bool, confirms: Bool, errs: Bool }
-
-inline fn Pace.effect_of(
+inline fn Paces.effect_in(
   self,
   rules: Rules,
   k: Lane,
-  bits: u16,
+  layer: Words,
   start: i16,
   owners: Row,
 ) -> Effect {
-  (is_peak, offset) = (bits != 0, i16(bits.trailing_zeros()))
-  next = @after_layer(rules, k, bits, start, owners)
-  breaks = is_peak & (not @is_on_beat(rules, k, (start +% offset).saturating_sub(@last_peak)))
-  last_mark = if breaks { next.sure_mark } else { @last_mark }
-  Effect {
-    breaks,
-    confirms: is_peak & (next.run >= rules.steps_to_confirm[k]),
-    errs: is_peak & (owners[Int(offset)] <= last_mark),
-  }
+  offset = i16(layer[k].trailing_zeros())
+  @lane(k).effect_of(rules, k, layer[k] != 0, start +% offset, owners[Int(offset)])
 }
 
 // Returns each lane's invented steps under the watched activity at this index.
-internal fn Rhythms.invented(self, index: Size) -> [Int] {
+internal fn Rhythms.invented(self, index: Size, place: ProofOnly<Place>) -> [Int] {
+  proved require @are_at(place)
+    and 0 < place.samples.size <= place.start
+    and index < place.labels.watched.size
+  claim never panics
+  claim result.size == @lanes.size
+  claim every k, settings in @lanes {
+    result[k] == place.scene().count(index + 1, settings.steps_in(place.samples))
+  } by {
+    detector.beat_waits_for_a_peak(place.track(settings), place.samples.size, place.start)
+  }
+
   blame = @blame else panic("a recording has at least one block")
   blame.value.invented(index)[..@lanes_used]
 }

@@ -88,13 +88,29 @@ pub fn tune(
   tolerance: Span = report.default_tolerance,
   limits: [Limit] = [],
 ) -> Outcome fails NoCandidates | LimitError | LimitsUnmet {
-  claim fails == candidates.is_empty()
+  spec study = plain.Study { candidates, recordings: split.tuning, tolerance }
+  spec keyed = limit.keyed(limits)
+  spec contest = plain.Trial { study, limits: keyed }
+
+  // It only fails for a reason, and only says that no candidate meets the limits when that's so.
+  claim succeeds == (limit.are_valid(keyed, split.tuning) and contest.can_be_won())
+  claim (fails NoCandidates) == candidates.is_empty()
+  claim if fails LimitError(_) { not limit.are_valid(keyed, split.tuning) }
+  claim if fails LimitsUnmet(unmet) { not contest.can_be_won() and unmet.is_right_for(contest) }
   claim if succeeds { candidates.has(result.settings) }
 
   // These settings are the ones that would win if the plain detector ran every candidate on every
-  // tuning recording. No other candidate does better for its worst group.
+  // tuning recording. They meet every limit, and no other candidate that does so has a lower judged
+  // error for its worst group.
   claim if succeeds {
-    study = plain.Study { candidates, recordings: split.tuning, tolerance }
+    any index in 0..candidates.size {
+      candidates[index] == result.settings and contest.is_won_by(index)
+    }
+  }
+
+  // With no limits, every candidate may be chosen, and every error is judged.
+  claim if limits.is_empty() { fails == candidates.is_empty() }
+  claim if succeeds and limits.is_empty() {
     any index in 0..candidates.size {
       candidates[index] == result.settings and study.is_won_by(index)
     }
@@ -105,6 +121,19 @@ pub fn tune(
       and result.final_check.is_right_for(result.settings, split.final_check, tolerance)
   }
 
+  claim if succeeds {
+    result.judged_tuning.is_right_for(result.settings, split.tuning, tolerance, keyed)
+      and result.judged_final_check.is_right_for(
+        result.settings, split.final_check, tolerance, keyed,
+      )
+  }
+
+  // No limit is dropped, left unchecked or exceeded in the tuning.
+  claim if succeeds {
+    result.judged_tuning.limits.size == limits.size
+      and every check in result.judged_tuning.limits { check.verdict is :met(_) }
+  }
+
   if candidates.is_empty() { fail NoCandidates {} }
   checked = limit.checked(limits, split.tuning)
   winner = if checked.is_empty() {
@@ -113,10 +142,23 @@ pub fn tune(
     trial.winner(candidates, split.tuning, tolerance, checked)
   }
 
+  prove contest.is_won_by(winner.index) by {
+    if checked.is_empty() { plain.no_limits_change_nothing(study, winner.index) }
+  }
+
   settings = candidates[winner.index]
   final_check = Report.with_errors(settings, split.final_check, tolerance).0
   judged_tuning = Judgment.of(winner.report, checked)
   judged_final_check = Judgment.of(final_check, checked)
+  proof {
+    limit.judgment_is_right(
+      judged_tuning, winner.report, settings, split.tuning, tolerance, checked,
+    )
+    limit.judgment_is_right(
+      judged_final_check, final_check, settings, split.final_check, tolerance, checked,
+    )
+  }
+
   Outcome { settings, tuning: take winner.report, final_check, judged_tuning, judged_final_check }
 }
 

@@ -135,3 +135,71 @@ proof fn lane_hears_peaks(
       .has_peaks(cell(found, row_count, at / word_size, row.row)[probe.lane])
   }
 }
+
+spec data Counts { by_candidate: List<Int> }
+
+spec fn can_watch(watched: [Text]) -> Bool {
+  watched.size <= most_labels and watched.all_distinct(activity => activity)
+}
+
+spec fn are_counts_of(counts: [Int], lanes: [Settings], label: Int, place: Place) -> Bool {
+  counts.size == lanes.size and every seat, settings in lanes {
+    counts[seat] == place.scene().count(label, settings.steps_in(place.samples))
+  }
+}
+
+proof fn label_has_its_activity(scene: Scene, index: Int, settings: Settings, tolerance: Span) {
+  spec (recording, watched) = (scene.labels.recording, scene.labels.watched)
+
+  require can_watch(watched), 0 <= index < watched.size
+  require scene.marks.positions == recording.marks,
+    scene.marks.reach == whole_samples(tolerance, recording.sample_rate)
+
+  spec steps = settings.steps_in(recording.samples)
+  claim scene.count(index + 1, steps)
+    == plain.invented_under(watched[index], settings, recording, tolerance)
+
+  unfold scene.count(index + 1, steps)
+  unfold plain.invented_under(watched[index], settings, recording, tolerance)
+  losers_are_invented(scene.marks, steps)
+  prove every at in scene.marks.losers(steps) {
+    (scene.labels.of(at) == index + 1) == (activity_at(recording, at) == watched[index])
+  } by {
+    unfold scene.labels.of(at)
+  }
+}
+
+spec fn are_sums(sums: [Int], these: [Int], those: [Int]) -> Bool {
+  those.size <= these.size
+    and sums.size == these.size
+    and every i, more in those { sums[i] == these[i] + more }
+}
+
+spec fn Scores.is_sum_of(self, these: Scores, those: Scores) -> Bool {
+  @totals.size == these.totals.size
+    and (every seat, more in those.totals {
+      seat < @totals.size
+        and @totals[seat].counted == these.totals[seat].counted + more.counted
+        and @totals[seat].matched == these.totals[seat].matched + more.matched
+    })
+    and @invented.size == these.invented.size
+    and every index, counts in those.invented {
+      index < @invented.size and are_sums(@invented[index], these.invented[index], counts)
+    }
+}
+
+proof fn sum_is_right(
+  these: Scores,
+  those: Scores,
+  sum: Scores,
+  lanes: [Settings],
+  earlier: [Recording],
+  later: [Recording],
+  tolerance: Span,
+  watched: [Text],
+) {
+  require these.are_right(lanes, earlier, tolerance, watched),
+    those.are_right(lanes, later, tolerance, watched)
+  require sum.is_sum_of(these, those)
+  claim sum.are_right(lanes, earlier + later, tolerance, watched)
+}

@@ -108,6 +108,7 @@ pub proof fn group_has_its_errors(report: Report, study: plain.Study, candidate:
   claim tally.true_steps == study.true_steps(group)
   claim tally.missed + tally.invented == study.errors_in(candidate, group)
 
+  prove report.has_counts_for(settings, recordings, tolerance)
   (marked, missed, invented) = (
     of_group(:true_steps, group),
     of_group(:mistakes(:missed), group),
@@ -130,5 +131,98 @@ pub proof fn group_has_its_errors(report: Report, study: plain.Study, candidate:
         + invented.of_plain_run(settings, recordings[..n], tolerance)
       == range_list(0, n)
         .sum(at => if recordings[at].group == group { study.errors_at(candidate, at) } else { 0 })
+  }
+}
+
+spec fn of_activity(figure: Figure, group: Text?, activity: Text) -> Query {
+  Query { figure, group, activity, person: none, recording: none, position: none }
+}
+
+proof fn activity_has_its_own(
+  figure: Figure,
+  group: Text?,
+  activity: Text,
+  settings: Settings,
+  recording: Recording,
+  tolerance: Span,
+) {
+  spec query = of_activity(figure, group, activity)
+  spec positions = query.positions(settings, recording, tolerance)
+  claim query.of_recording(settings, recording, tolerance)
+    == if fits(group, recording.group) { count_under(positions, recording, activity) } else { 0 }
+
+  unfold query.of_recording(settings, recording, tolerance)
+  unfold query.before(recording.samples.size, positions, recording)
+  prove every at in positions { at < recording.samples.size }
+}
+
+// A report's row for an activity has the numbers that its rate is made from.
+proof fn activity_has_its_tally(
+  report: Report,
+  activity: Text,
+  settings: Settings,
+  recordings: [Recording],
+  tolerance: Span,
+) {
+  require report.has_counts_for(settings, recordings, tolerance)
+
+  spec tally = report.by_activity.get(activity) else Tally {}
+  claim tally.samples == plain.samples_under(activity, recordings)
+  claim tally.invented == plain.all_invented_under(activity, settings, recordings, tolerance)
+
+  (labeled, invented) =
+    (of_activity(:samples, none, activity), of_activity(:mistakes(:invented), none, activity))
+  prove every each in recordings {
+    labeled.of_recording(settings, each, tolerance)
+        == count_under(range_list(0, each.samples.size), each, activity)
+      and invented.of_recording(settings, each, tolerance)
+        == plain.invented_under(activity, settings, each, tolerance)
+  } by {
+    activity_has_its_own(:samples, none, activity, settings, each, tolerance)
+    activity_has_its_own(:mistakes(:invented), none, activity, settings, each, tolerance)
+    unfold plain.invented_under(activity, settings, each, tolerance)
+  }
+
+  unfold report.has_counts_for(settings, recordings, tolerance)
+  prove labeled.of_tallies(report) == labeled.of_plain_run(settings, recordings, tolerance)
+  prove invented.of_tallies(report) == invented.of_plain_run(settings, recordings, tolerance)
+}
+
+// A report's row for a group and an activity has the steps that a limit would answer for.
+pub proof fn pair_has_its_steps(
+  report: Report,
+  group: Text,
+  activity: Text,
+  settings: Settings,
+  recordings: [Recording],
+  tolerance: Span,
+) {
+  require report.is_right_for(settings, recordings, tolerance)
+  claim (report.by_group_and_activity.get((group, activity))?.invented else 0)
+    == plain.all_invented_under(activity, settings, plain.members_of(group, recordings), tolerance)
+
+  invented = of_activity(:mistakes(:invented), group, activity)
+  prove every each in recordings {
+    invented.of_recording(settings, each, tolerance)
+      == if each.group == group {
+        plain.invented_under(activity, settings, each, tolerance)
+      } else {
+        0
+      }
+  } by {
+    activity_has_its_own(:mistakes(:invented), group, activity, settings, each, tolerance)
+    unfold plain.invented_under(activity, settings, each, tolerance)
+  }
+
+  unfold report.is_right_for(settings, recordings, tolerance)
+  unfold report.has_counts_for(settings, recordings, tolerance)
+  prove invented.of_tallies(report) == invented.of_plain_run(settings, recordings, tolerance)
+  prove every n in 0..recordings.size + 1 {
+    invented.of_plain_run(settings, recordings[..n], tolerance) == plain.all_invented_under(
+      activity,
+      settings,
+      plain.members_of(group, recordings[..n]),
+      tolerance,
+    )
   }
 }

@@ -93,6 +93,12 @@ proof fn pace_takes_peak(
 
   spec next = pace.after(rules, k, true, at, owner)
   claim next.follows(settings, place, at + 1, counted, matched)
+  claim pace.effect_of(rules, k, true, at, owner).leads(
+    place.track(settings).beat(place.start + at),
+    place.track(settings).beat(place.start + at + 1),
+    place.start + at,
+    place.marks,
+  )
 
   (track, peak) = (place.track(settings), place.start + at)
   unfold pace.follows(settings, place, at, counted, matched)
@@ -183,6 +189,101 @@ proof fn layer_is_followed(
 
   if layers[i][k] == 0 { return }
 
+  pace_waits(pace, settings, place, from, at, counted, matched)
+  pace_takes_peak(pace, rules, k, settings, place, i16(at), owner, counted, matched)
+}
+
+// The plain detector's rhythm, as each of a block's layers leaves a lane.
+spec fn story_of(
+  k: Lane,
+  settings: Settings,
+  place: Place,
+  size: Size,
+  layers: [Words],
+  starts: [u16],
+) -> Story {
+  opaque
+
+  require starts.size == layers.size
+  claim (result.lane, result.scene, result.start, result.size)
+    == (k, place.scene(), place.start, size)
+
+  beats = range_list(0, layers.size + 1)
+    .map(i => place.track(settings).beat(place.start + reached(layers, starts, k, i)))
+  Story { lane: k, scene: place.scene(), start: place.start, size, beats }
+}
+
+proof fn story_is_whole(
+  k: Lane,
+  settings: Settings,
+  place: Place,
+  size: Size,
+  words: [u16],
+  layers: [Words],
+  starts: [u16],
+) {
+  require visit_peaks(words, layers, starts, k), are_peaks(words, settings, place)
+  require place.start >= 0, place.samples.size <= 1 << 56
+
+  spec (story, track) = (story_of(k, settings, place, size, layers, starts), place.track(settings))
+  claim story.is_small()
+  claim story.beat(0) == track.beat(place.start)
+  claim story.beat(layers.size) == track.beat(place.start + block_size)
+
+  unfold story_of(k, settings, place, size, layers, starts)
+  unfold reached(layers, starts, k, 0)
+  detector.beat_waits_for_a_peak(
+    track,
+    place.start + reached(layers, starts, k, layers.size),
+    place.start + block_size,
+  )
+  prove every at: Int { track.beat(at).steps.size <= place.samples.size } by {
+    if at > place.samples.size {
+      detector.beat_waits_for_a_peak(track, place.samples.size, at)
+    }
+  }
+}
+
+// The bits that a layer leaves for a lane say what its peak did to the plain detector.
+proof fn layer_has_its_effect(
+  pace: Pace,
+  rules: Rules,
+  k: Lane,
+  settings: Settings,
+  place: Place,
+  block: Block,
+  words: [u16],
+  layers: [Words],
+  starts: [u16],
+  i: Int,
+  owner: i16,
+  counted: Int,
+  matched: Int,
+  turn: Turn,
+) {
+  require visit_peaks(words, layers, starts, k),
+    0 <= i < layers.size,
+    are_peaks(words, settings, place)
+  require rules.are_for(k, settings), place.is_start_of(block)
+
+  spec (from, at) = (reached(layers, starts, k, i), Int(starts[i]) + layers[i][k].trailing_zeros())
+
+  require at < block.owners.size, owner == block.owners[at]
+  require pace.follows(settings, place, from, counted, matched)
+  require turn.lane(k) == pace.effect_of(rules, k, layers[i][k] != 0, i16(at), owner)
+
+  spec story = story_of(k, settings, place, block.size, layers, starts)
+  claim story.has_layer(i, layers[i], starts[i], turn)
+
+  track = place.track(settings)
+  unfold story_of(k, settings, place, block.size, layers, starts)
+  unfold story.has_layer(i, layers[i], starts[i], turn)
+  unfold reached(layers, starts, k, i + 1)
+  prove story.beat(i) == track.beat(place.start + from)
+  prove story.beat(i + 1) == track.beat(place.start + reached(layers, starts, k, i + 1))
+  if layers[i][k] == 0 { return }
+
+  detector.beat_waits_for_a_peak(track, place.start + from, place.start + at)
   pace_waits(pace, settings, place, from, at, counted, matched)
   pace_takes_peak(pace, rules, k, settings, place, i16(at), owner, counted, matched)
 }
