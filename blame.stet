@@ -145,27 +145,13 @@ internal simd fn Blame.read(
         and (old self).follows(story.lane, story.beat(0), story.scene) {
       @follows(story.lane, story.beat(layers.size), story.scene)
     }
-  } by {
-    unfold (old self).follows(story.lane, story.beat(0), story.scene)
-    unfold @follows(story.lane, story.beat(layers.size), story.scene)
   }
 
   simd512.enable()
   seen = @find_blame(clues, layers, starts, turns, edit blamed)
 
   // A block has few activities, however many are watched.
-  for index, edit count in @counts {
-    invariant @counts.size == (old @counts).size
-      and every later in index..@counts.size { @counts[later] == (old @counts)[later] }
-
-    invariant every story: Story {
-      every done in 0..index {
-        story.keeps(done + 1, (old @counts)[done], @counts[done], turns, blamed)
-      }
-    }
-
-    count.read(i16(index + 1), seen, turns, blamed)
-  }
+  for index, edit count in @counts { count.read(i16(index + 1), seen, turns, blamed) }
 }
 
 // Labels may share a bit, which only costs a pass that finds nothing.
@@ -198,10 +184,6 @@ inline fn Blame.find_blame(
   var last_peak = @last_peak.in_block(clues.start), last_step = @last_step.in_block(clues.start)
   var seen = [u16(0); lane_count]
   for i, layer in layers {
-    invariant every row in blamed[..i] {
-      every k in 0..lane_count { has_label(seen[k], row[k]) }
-    }
-
     invariant every story: Story {
       if story.is_told_by(clues, layers, starts, turns) and story.is_carried(0, self) {
         story.has_suspects(i, last_peak.lane(story.lane), last_step.lane(story.lane), self)
@@ -305,9 +287,7 @@ inline fn Count.read(edit self, label: i16, seen: Words, turns: [Turn], blamed: 
     every k in 0..lane_count { has_label(seen[k], row[k]) }
   }
 
-  claim every story: Story { story.keeps(label, old self, self, turns, blamed) } by {
-    unfold story.keeps(label, old self, self, turns, blamed)
-  }
+  claim every story: Story { story.keeps(label, old self, self, turns, blamed) }
 
   if masks.bitmask_x32(k => has_label(seen[k], label) | (@held[k] != 0)) == 0 {
     prove every story: Story {

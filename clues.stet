@@ -100,11 +100,6 @@ fn Clues.find_labels(edit self, recording: Recording, size: Size, labels: ProofO
     }
 
     proof activity_lasts(recording, index)
-    prove every at in recording.activities[index].start..recording.activity_end(index) {
-      labels.of(at) == @activity_labels[index]
-    } by {
-      unfold labels.of(at)
-    }
 
     from = max(recording.activities[index].start - @start, 0)
     if from >= size { break }
@@ -123,12 +118,6 @@ fn Clues.find_mirrors(edit self, block: Block, positions: [Size], marks: ProofOn
 
   behind = block.first_mark - block.marks_passed
   for at, owner in block.owners[..block.size] {
-    invariant every i in 0..at {
-      @mirrors[i] == marks.mirror(@start + i)
-        and @narrow_mirrors[i] == (@mirrors[i] - @start).clamp(0, block_size)
-    }
-
-    proof unfold marks.mirror(@start + at)
     mirror = if owner == 0 { 0 } else { 2 * positions[behind + owner - 1] - (@start + at) }
     @mirrors[at] = mirror
     @narrow_mirrors[at] = narrowed(mirror, @start)

@@ -93,14 +93,6 @@ internal fn score_some(
 
   // Any activities that a lane has no labels for take another pass.
   while scores.invented.size < watched.size {
-    invariant scores.invented.size <= watched.size
-      and scores.are_right(
-        candidates,
-        picked(recordings, picks),
-        tolerance,
-        watched[..scores.invented.size],
-      )
-
     next = watched[scores.invented.size..].first_items(most_labels)
     scores.invented.append(
       score_crews(crews, count, recordings, picks, tolerance, next, proof_only(candidates)).invented
@@ -225,12 +217,6 @@ fn unseated(
 
   var counts = List.filled(count, 0)
   for index, team in teams {
-    invariant counts.size == count and every member in 0..count {
-      if any earlier in teams[..index] { members_of(earlier).has(member) } {
-        counts[member] == wanted[member]
-      }
-    }
-
     members = team.flat_map(crew => crew.members)
     for seat, member in members {
       invariant counts.size == count and every other in 0..count {
@@ -577,19 +563,7 @@ fn Scores.add(edit self, more: Scores) {
   claim @is_sum_of(old self, more)
 
   add_to(edit @totals, more.totals)
-  for index, counts in more.invented {
-    invariant @invented.size == (old @invented).size
-      and index <= @invented.size
-      and every i, sums in @invented {
-        if i < index {
-          are_sums(sums, (old @invented)[i], more.invented[i])
-        } else {
-          sums == (old @invented)[i]
-        }
-      }
-
-    add_counts(edit @invented[index], counts)
-  }
+  for index, counts in more.invented { add_counts(edit @invented[index], counts) }
 }
 
 fn add_counts(edit totals: [Int], counts: [Int]) {
@@ -644,7 +618,6 @@ fn play(team: [Crew], recording: Recording, tolerance: Span, watched: [Text]) ->
       known.read(block, recording, proof_only(marks), proof_only(labels))
     }
 
-    prove place.has_clues(block, clues)
     for index, edit crew in crews {
       invariant crews.size == team.size and every i, each in crews {
         each.is_at(if i < index { place.next(block.marks_passed) } else { place })
@@ -680,7 +653,6 @@ fn play(team: [Crew], recording: Recording, tolerance: Span, watched: [Text]) ->
     }
   }
 
-  prove every n in 0..team.size + 1 { lanes_of(crews[..n]) == lanes_of(team[..n]) }
   var invented = List<List<Int>>()
   for index, activity in watched {
     invariant invented.size == index and every done in 0..index {
@@ -708,8 +680,6 @@ fn invented_by(crews: [Crew], index: Size, place: ProofOnly<Place>) -> List<Int>
 
   var counts = List<Int>()
   for done, crew in crews {
-    invariant are_counts_of(counts, lanes_of(crews[..done]), index + 1, place)
-
     for rows, row in crew.rhythms {
       invariant are_counts_of(
         counts,

@@ -46,8 +46,6 @@ pub fn checked(limits: [Limit], tuning: [Recording]) -> List<Limit> fails LimitE
 
   named = limits.map(limit => Limit { ..limit, activity: unicode.name_key(limit.activity) })
   for index, limit in named {
-    invariant are_valid(named[..index], tuning)
-
     activity = limit.activity
     if limit.per_hour < 0 { fail :negative(activity) }
     if named[..index].any(earlier => earlier.activity == activity) { fail :repeated(activity) }

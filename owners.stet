@@ -128,18 +128,7 @@ proof fn neighbors_decide(marks: Marks, steps: [Size], index: Int) {
   claim not (loses_at_once and loses_later)
 
   (step, owner) = (steps[index], marks.owner(steps[index]))
-  unfold marks.mirror(step)
-  owner_is_by_territory(marks, step)
-  if index > 0 {
-    unfold marks.mirror(steps[index - 1])
-    owners_rise(marks, steps[index - 1], step)
-  }
-
-  if owner == 0 {
-    unfold is_invented(step, positions, steps, reach)
-    prove is_invented(step, positions, steps, reach)
-    return
-  }
+  if owner == 0 { return }
 
   mark = positions[owner - 1]
   (start, end) =
@@ -152,9 +141,11 @@ proof fn neighbors_decide(marks: Marks, steps: [Size], index: Int) {
     if other < step { owners_rise(marks, other, step) }
   }
 
-  prove marks.is_spare(steps, index) == (index > 0 and start <= steps[index - 1])
+  // It loses at once to an earlier step at its mark that's no further away.
   prove loses_at_once
     == (index > 0 and start <= steps[index - 1] and steps[index - 1] + step >= 2 * mark)
+
+  // It loses later to the next step, if that one is at its mark and nearer.
   if index + 1 < steps.size {
     owners_rise(marks, step, steps[index + 1])
     prove steps[..index + 1].has(step)
@@ -172,12 +163,9 @@ proof fn owners_rise(marks: Marks, earlier: Size, later: Size) {
   claim marks.owner(later) == 0 or marks.owner(earlier) <= marks.owner(later)
   claim marks.owner(later) > 0 or later >= marks.mirror(earlier)
 
-  owner_is_by_territory(marks, earlier)
   owner_is_by_territory(marks, later)
-  unfold marks.mirror(earlier)
-  (positions, reach, owner) = (marks.positions, marks.reach, marks.owner(earlier))
+  owner = marks.owner(earlier)
   if owner == 0 { return }
-  territory_is_right(positions, owner - 1, reach)
   if later < marks.mirror(earlier) { some_mark_owns(marks, owner - 1, later) }
 }
 
@@ -191,7 +179,6 @@ proof fn some_mark_owns(marks: Marks, index: Int, at: Size) {
 
   claim marks.owner(at) > 0
 
-  owner_is_by_territory(marks, at)
   if at >= territory_end(positions, index, reach) { some_mark_owns(marks, index + 1, at) }
 }
 
@@ -216,7 +203,6 @@ proof fn losers_so_far(marks: Marks, steps: [Size], count: Int) {
       marks.losers(steps[..count])
     }
 
-  unfold marks.losers(steps[..count])
   if count == 0 { return }
   losers_so_far(marks, steps, count - 1)
   neighbors_decide(marks, steps, count - 1)

@@ -217,11 +217,6 @@ pub proof fn limits_take_their_own(
   earlier = recordings[..recordings.size - 1]
   limits_take_their_own(settings, earlier, tolerance, limits)
   each_limit_takes_its_own(settings, last, tolerance, limits)
-  prove every n in 0..limits.size + 1 {
-    limits[..n].sum(limit => all_invented_under(limit.activity, settings, recordings, tolerance))
-      == limits[..n].sum(limit => all_invented_under(limit.activity, settings, earlier, tolerance))
-        + limits[..n].sum(limit => invented_under(limit.activity, settings, last, tolerance))
-  }
 }
 
 proof fn each_limit_takes_its_own(
@@ -236,19 +231,10 @@ proof fn each_limit_takes_its_own(
     == errors(settings, recording, tolerance)
       - limits.sum(limit => invented_under(limit.activity, settings, recording, tolerance))
 
-  unfold judged(settings, recording, tolerance, limits)
-  unfold errors(settings, recording, tolerance)
   last = limits.last() else return
   (earlier, steps) = (limits[..limits.size - 1], invented(settings, recording, tolerance))
   each_limit_takes_its_own(settings, recording, tolerance, earlier)
-  unfold judged(settings, recording, tolerance, earlier)
   unfold invented_under(last.activity, settings, recording, tolerance)
-  prove every n in 0..steps.size + 1 {
-    steps[..n].count(at => not earlier.any(limit => limit.activity == activity_at(recording, at)))
-      == steps[..n].count(
-        at => not limits.any(limit => limit.activity == activity_at(recording, at))
-      ) + count_under(steps[..n], recording, last.activity)
-  }
 }
 
 // What a choice under limits is made from. Its methods take candidates by their indexes.
@@ -304,7 +290,6 @@ pub proof fn no_limits_change_nothing(study: Study, winner: Int) {
       trial.judged_in(candidate, group) == study.errors_in(candidate, group)
     }
   } by {
-    unfold judged_in(group, settings, study.recordings, study.tolerance, [])
     limits_take_their_own(settings, members_of(group, study.recordings), study.tolerance, [])
     members_have_the_errors(study, candidate, group)
   }
@@ -316,11 +301,4 @@ pub proof fn members_have_the_errors(study: Study, candidate: Int, group: Text) 
   spec (settings, recordings) = (study.candidates[candidate], study.recordings)
   claim study.errors_in(candidate, group)
     == members_of(group, recordings).sum(each => errors(settings, each, study.tolerance))
-
-  unfold study.errors_in(candidate, group)
-  prove every n in 0..recordings.size + 1 {
-    range_list(0, n)
-        .sum(at => if recordings[at].group == group { study.errors_at(candidate, at) } else { 0 })
-      == members_of(group, recordings[..n]).sum(each => errors(settings, each, study.tolerance))
-  }
 }

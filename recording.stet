@@ -167,8 +167,6 @@ pub proof fn activity_lasts(recording: Recording, index: Int) {
   spec activity = recording.activities[index]
   claim every at in activity.start..recording.activity_end(index) {
     activity_at(recording, at) == activity.name
-  } by {
-    unfold activity_at(recording, at)
   }
 }
 

@@ -113,7 +113,6 @@ internal fn Report.with_errors(
     spec done = batch_start(recordings.size, count, index)
 
     invariant report.has_counts_for(settings, recordings[..done], tolerance)
-    invariant report.rates.is_empty()
     invariant errors.size == done and every i in 0..done {
       errors[i] == plain.errors(settings, recordings[i], tolerance)
     }
@@ -125,15 +124,11 @@ internal fn Report.with_errors(
     errors.extend(more)
   }
 
-  spec counted = report
   if recordings.first() is some(first) {
     report.rates = rates_of(report.by_activity, first.sample_rate)
   }
 
-  prove report.has_counts_for(settings, recordings, tolerance) by {
-    unfold counted.has_counts_for(settings, recordings, tolerance)
-    unfold report.has_counts_for(settings, recordings, tolerance)
-  }
+  prove report.has_counts_for(settings, recordings, tolerance)
 
   prove every activity: Text {
     tally = report.by_activity.get(activity) else Tally {}

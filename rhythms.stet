@@ -434,20 +434,11 @@ internal fn Rhythms.read(
   known = clues else return
   layers.blamed.grow_to(count, [0; lane_count])
   var blame = @blame.take() else Box.of(Blame.new(known.label_count))
-  spec (turns, before) = (layers.turns[..count], blame.value)
-  prove every k, settings in @lanes {
-    before.follows(k, place.track(settings).beat(place.start), place.scene())
-  } by {
-    unfold place.track(settings).beat(0)
-  }
-
   blame.value.read(known, peaks, starts, layers.turns[..count], edit layers.blamed[..count])
   prove every k, settings in @lanes {
     blame.value.follows(k, place.track(settings).beat(place.start + block_size), place.scene())
   } by {
-    story = story_of(k, settings, place, block.size, peaks, starts)
     story_is_whole(k, settings, place, block.size, heard[k], peaks, starts)
-    prove story.is_told_by(known, peaks, starts, turns)
   }
 
   @blame = blame
@@ -490,6 +481,7 @@ simd fn Rhythms.follow(
         .follows(settings, place, reached(layers, starts, k, i), @counted[k], @matched[k])
     }
 
+    // The turns so far say what the plain detector did.
     invariant every k, settings in @lanes {
       story_of(k, settings, place, block.size, layers, starts).has_turns(i, layers, starts, turns)
     }

@@ -117,7 +117,6 @@ fn Sheet.of(
   (groups, names) = groups_of(recordings)
   by_group =
     parallel.map(groups, picks => GroupScores.of(candidates, recordings, picks, tolerance, limits))
-  prove are_scores_of(by_group, names, trial)
 
   var rates = List<List<Rate>>()
   for index, limit in limits {

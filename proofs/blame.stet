@@ -30,10 +30,6 @@ proof fn one_more_step(scene: Scene, label: Int, steps: [Int], at: Int) {
   require label > 0
   claim scene.count(label, steps + [at])
     == scene.count(label, steps) + Int(scene.blame(steps, at) == label)
-
-  unfold scene.count(label, steps + [at])
-  unfold scene.count(label, steps)
-  unfold scene.marks.losers(steps + [at])
 }
 
 proof fn held_steps_add_little(scene: Scene, label: Int, steps: [Int], held: [Int]) {
@@ -202,8 +198,6 @@ proof fn layer_is_counted(
 
   spec next = counted(added, held, turn.lane(story.lane), blamed == label)
   claim story.is_counted(i + 1, label, sure, next.0, next.1)
-
-  unfold story.adds_up(i, turn, blamed)
 }
 
 // Whether a lane has the counts of a plain detector that has this Beat.
@@ -249,11 +243,11 @@ proof fn layer_is_blamed(
 
   blamed = peak.blame(effect, last_peak, last_step)
   unfold story.has_layer(i, layer, start, turn)
-  unfold story.has_suspects(i, last_peak, last_step, blame)
-  unfold story.adds_up(i, turn, blamed)
   if layer[k] == 0 { return }
 
   kept = if effect.breaks { story.beat(i).steps } else { story.all(i) }
+
+  // The peak comes after the steps that are kept, and blames what the rule for losers does.
   prove story.all(i + 1) == kept + [story.start + at]
   prove blamed == story.scene.blame(kept, story.start + at)
   prove every label in 1..most_labels + 1 {
@@ -262,9 +256,6 @@ proof fn layer_is_blamed(
   } by {
     one_more_step(story.scene, label, kept, story.start + at)
   }
-
-  prove story.beat(i + 1).steps
-    == if effect.confirms { story.all(i + 1) } else { story.beat(i).steps }
 }
 
 // A count with no held steps stays as it is through layers that put no blame on its label.

@@ -159,8 +159,6 @@ proof fn label_has_its_activity(scene: Scene, index: Int, settings: Settings, to
   claim scene.count(index + 1, steps)
     == plain.invented_under(watched[index], settings, recording, tolerance)
 
-  unfold scene.count(index + 1, steps)
-  unfold plain.invented_under(watched[index], settings, recording, tolerance)
   losers_are_invented(scene.marks, steps)
   prove every at in scene.marks.losers(steps) {
     (scene.labels.of(at) == index + 1) == (activity_at(recording, at) == watched[index])

@@ -41,18 +41,12 @@ pub proof fn judgment_is_right(
     plain.are_distinct(limits)
   claim judgment.is_right_for(settings, recordings, tolerance, limits)
 
-  unfold judgment.is_made_from(made, limits)
   prove every group: Text {
     (judgment.by_group.get(group)?.true_steps else 0) == plain.true_steps_in(recordings, group)
       and (judgment.by_group.get(group)?.errors else 0)
         == plain.judged_in(group, settings, recordings, tolerance, limits)
   } by {
     group_is_judged(made, group, settings, recordings, tolerance, limits)
-  }
-
-  unfold made.is_right_for(settings, recordings, tolerance)
-  prove every index, limit in limits {
-    is_verdict_on(limit, judgment.limits[index].verdict, settings, recordings, tolerance)
   }
 }
 
@@ -78,7 +72,6 @@ proof fn group_is_judged(
   report.group_has_its_errors(made, study, 0, group)
   plain.members_have_the_errors(study, 0, group)
   plain.limits_take_their_own(settings, members, tolerance, limits)
-  unfold plain.judged_in(group, settings, recordings, tolerance, limits)
   prove every limit in limits {
     (made.by_group_and_activity.get((group, limit.activity))?.invented else 0)
       == plain.all_invented_under(limit.activity, settings, members, tolerance)

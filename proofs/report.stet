@@ -108,7 +108,6 @@ pub proof fn group_has_its_errors(report: Report, study: plain.Study, candidate:
   claim tally.true_steps == study.true_steps(group)
   claim tally.missed + tally.invented == study.errors_in(candidate, group)
 
-  prove report.has_counts_for(settings, recordings, tolerance)
   (marked, missed, invented) = (
     of_group(:true_steps, group),
     of_group(:mistakes(:missed), group),
@@ -152,8 +151,6 @@ proof fn activity_has_its_own(
     == if fits(group, recording.group) { count_under(positions, recording, activity) } else { 0 }
 
   unfold query.of_recording(settings, recording, tolerance)
-  unfold query.before(recording.samples.size, positions, recording)
-  prove every at in positions { at < recording.samples.size }
 }
 
 // A report's row for an activity has the numbers that its rate is made from.
@@ -180,11 +177,8 @@ proof fn activity_has_its_tally(
   } by {
     activity_has_its_own(:samples, none, activity, settings, each, tolerance)
     activity_has_its_own(:mistakes(:invented), none, activity, settings, each, tolerance)
-    unfold plain.invented_under(activity, settings, each, tolerance)
   }
 
-  unfold report.has_counts_for(settings, recordings, tolerance)
-  prove labeled.of_tallies(report) == labeled.of_plain_run(settings, recordings, tolerance)
   prove invented.of_tallies(report) == invented.of_plain_run(settings, recordings, tolerance)
 }
 
@@ -211,18 +205,7 @@ pub proof fn pair_has_its_steps(
       }
   } by {
     activity_has_its_own(:mistakes(:invented), group, activity, settings, each, tolerance)
-    unfold plain.invented_under(activity, settings, each, tolerance)
   }
 
   unfold report.is_right_for(settings, recordings, tolerance)
-  unfold report.has_counts_for(settings, recordings, tolerance)
-  prove invented.of_tallies(report) == invented.of_plain_run(settings, recordings, tolerance)
-  prove every n in 0..recordings.size + 1 {
-    invented.of_plain_run(settings, recordings[..n], tolerance) == plain.all_invented_under(
-      activity,
-      settings,
-      plain.members_of(group, recordings[..n]),
-      tolerance,
-    )
-  }
 }

@@ -231,7 +231,6 @@ proof fn story_is_whole(
   claim story.beat(layers.size) == track.beat(place.start + block_size)
 
   unfold story_of(k, settings, place, size, layers, starts)
-  unfold reached(layers, starts, k, 0)
   detector.beat_waits_for_a_peak(
     track,
     place.start + reached(layers, starts, k, layers.size),
@@ -276,9 +275,6 @@ proof fn layer_has_its_effect(
   claim story.has_layer(i, layers[i], starts[i], turn)
 
   track = place.track(settings)
-  unfold story_of(k, settings, place, block.size, layers, starts)
-  unfold story.has_layer(i, layers[i], starts[i], turn)
-  unfold reached(layers, starts, k, i + 1)
   prove story.beat(i) == track.beat(place.start + from)
   prove story.beat(i + 1) == track.beat(place.start + reached(layers, starts, k, i + 1))
   if layers[i][k] == 0 { return }

@@ -95,24 +95,11 @@ proof fn groups_give_entry(by_group: [GroupScores], runner: Int, names: [Text], 
   claim every index, name in names {
     by_group[index].judged[runner] == trial.judged_in(runner, name)
       and by_group[index].true_steps == trial.study.true_steps(name)
-  } by {
-    unfold plain.judged_in(
-      name,
-      trial.study.candidates[runner],
-      trial.study.recordings,
-      trial.study.tolerance,
-      trial.limits,
-    )
   }
 
   (settings, recordings, tolerance) =
     (trial.study.candidates[runner], trial.study.recordings, trial.study.tolerance)
   groups_add_up(names, recordings, each => plain.errors(settings, each, tolerance))
-  prove every n in 0..names.size + 1 {
-    by_group[..n].sum(group => group.errors[runner]) == names[..n].sum(
-      name => members_of(name, recordings).sum(each => plain.errors(settings, each, tolerance))
-    )
-  }
 
   prove every n in 0..recordings.size + 1 {
     range_list(0, n).sum(at => trial.study.errors_at(runner, at))
@@ -148,6 +135,7 @@ proof fn rival_has_lost(sheet: Sheet, trial: Trial, winner: Int, rival: Int) {
   require sheet.contestants[winner].is_chosen_over(sheet.contestants[rival], winner <= rival)
   claim trial.is_chosen_over(winner, rival)
 
+  // The sheet compares the two as the trial does, both ways round.
   orders_agree(sheet, trial, winner, rival)
   orders_agree(sheet, trial, rival, winner)
 }
