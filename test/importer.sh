@@ -14,6 +14,7 @@ sed -n '/^```stet$/,/^```$/{/^```/!p;}' "$package/README.md" > src/main.stet
 stet build
 tmp/main > printed
 grep -q '^total  *250  *0  *0  *0.0%$' printed
+grep -c '^  limit of 100 an hour on car: ' printed | grep -qx 2
 
 stet prove --fresh > verdict
 cat verdict
