@@ -1,5 +1,12 @@
 # Notes
 
+## Open question
+- In a split by recording name, what should happen to someone who has both a kept recording and
+  another, such as "home" and "lab"? The ticket doesn't say, and rule 3 forbids tuning on the other.
+  Today all of that person's recordings go to the final check, so it isn't on "home" alone, and a
+  study in which everyone has a "home" is refused. Would the owner rather have such a person refused,
+  or their other recordings left out of the split?
+
 ## Rules that must always hold
 1. Each lane counts exactly the steps that the plain detector would, including those that were held
    back until a rhythm was confirmed.
@@ -18,6 +25,8 @@
 9. No score or report adds up recordings of different sample rates.
 10. The final check's recordings never change which settings are chosen, or whether any are.
 11. A limit on an activity that a side doesn't have never passes as met.
+12. In a split by recording name, every recording with one of the names is in the final check, and
+    none of them is used for tuning.
 
 ## Other rules
 - A group's error is its missed plus invented steps, over its true steps. Its judged error leaves
@@ -58,3 +67,7 @@
 - A split needn't put every activity on both sides.
 - A random split leaves at least one person with marked steps on each side of each group, whatever
   the percent, and doesn't depend on the order of the recordings.
+- A split by recording name keeps everyone who has a recording with one of the names, and tunes on
+  everyone else. Names match exactly, with their case and spaces, in any order and however repeated.
+- A name that no recording has is refused before anything else is. The refusal gives the first such
+  name in the list.
