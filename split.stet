@@ -90,6 +90,25 @@ pub fn Split.holding_out(take recordings: List<Recording>, people: [Text]) -> Sp
     is_permutation(result.tuning + result.final_check, old recordings)
   }
 
+  held_out = Set.of(people.map(person => unicode.name_key(person)))
+  prove every each in recordings { held_out.has(each.person) == is_among(each.person, people) }
+  divide(recordings, held_out)
+}
+
+// Every split is made here. The people are named as their recordings name them.
+fn divide(take recordings: List<Recording>, held_out: Set<Text>) -> Split fails SplitError {
+  claim if succeeds {
+    identical(result.final_check, (old recordings).filter(each => held_out.has(each.person)))
+  }
+
+  claim if succeeds {
+    identical(result.tuning, (old recordings).filter(each => not held_out.has(each.person)))
+  }
+
+  claim if succeeds {
+    is_permutation(result.tuning + result.final_check, old recordings)
+  }
+
   first = recordings.first() else fail :no_recordings
   sample_rate = first.sample_rate
   check_consistent(recordings, sample_rate)
@@ -98,7 +117,6 @@ pub fn Split.holding_out(take recordings: List<Recording>, people: [Text]) -> Sp
     fail :samples_copied(one.person, one.name, other.person, other.name)
   }
 
-  held_out = Set.of(people.map(person => unicode.name_key(person)))
   everyone = Set.of(recordings.map(recording => recording.person))
   for person in held_out {
     if not everyone.has(person) { fail :unknown_person(person) }
@@ -107,8 +125,8 @@ pub fn Split.holding_out(take recordings: List<Recording>, people: [Text]) -> Sp
   var tuning = List<Recording>(), final_check = List<Recording>()
   spec all = recordings
   for at, recording in take recordings {
-    invariant identical(final_check, all[..at].filter(each => is_among(each.person, people)))
-    invariant identical(tuning, all[..at].filter(each => not is_among(each.person, people)))
+    invariant identical(final_check, all[..at].filter(each => held_out.has(each.person)))
+    invariant identical(tuning, all[..at].filter(each => not held_out.has(each.person)))
 
     if held_out.has(recording.person) {
       final_check.push(recording)
