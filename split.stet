@@ -41,6 +41,16 @@ spec fn is_among(person: Text, people: [Text]) -> Bool {
   any name in people { unicode.name_key(name) == person }
 }
 
+spec fn made_one_of(person: Text, recording_names: [Text], recordings: [Recording]) -> Bool {
+  any recording in recordings {
+    recording.person == person and recording_names.has(recording.name)
+  }
+}
+
+spec fn has_name(recordings: [Recording], name: Text) -> Bool {
+  any recording in recordings { recording.name == name }
+}
+
 pub type Percent = Int where 0 <= it <= 100
 
 pub type SplitError =
@@ -52,6 +62,7 @@ pub type SplitError =
   // A person and their recording's name, and then another person and theirs.
   | samples_copied(Text, Text, Text, Text)
   | unknown_person(Text)
+  | unknown_recording(Text)
   | no_steps_for_tuning(Text)
   | no_steps_for_final_check(Text)
 
@@ -67,6 +78,7 @@ SplitError is Shown {
       :samples_copied(person, name, other_person, other_name) =>
         "{person}'s \"{name}\" and {other_person}'s \"{other_name}\" have exactly the same samples"
       :unknown_person(person) => "there are no recordings of {person}"
+      :unknown_recording(name) => "there are no recordings named \"{name}\""
       :no_steps_for_tuning(group) => "nobody in {group} has marked steps for tuning"
       :no_steps_for_final_check(group) => "nobody in {group} has marked steps for the final check"
     }
@@ -95,6 +107,68 @@ pub fn Split.holding_out(take recordings: List<Recording>, people: [Text]) -> Sp
   divide(recordings, held_out)
 }
 
+// Keeps every recording with one of these names, matched exactly, for the final check. Nobody may
+// be on both sides, so the other recordings of whoever made one go with it.
+pub fn Split.by_recording_name(take recordings: List<Recording>, recording_names: [Text]) -> Split
+    fails SplitError {
+  spec all = old recordings
+
+  // Every recording with one of the names is in the final check, and none is used for tuning.
+  claim every each in all {
+    if succeeds and recording_names.has(each.name) { result.final_check.has(each) }
+  }
+
+  claim if succeeds {
+    every each in result.tuning { not recording_names.has(each.name) }
+  }
+
+  // The final check has exactly their makers' recordings, and the tuning has all of the others.
+  claim if succeeds {
+    identical(
+      result.final_check,
+      all.filter(each => made_one_of(each.person, recording_names, all)),
+    )
+  }
+
+  claim if succeeds {
+    identical(result.tuning, all.filter(each => not made_one_of(each.person, recording_names, all)))
+  }
+
+  claim if succeeds { is_permutation(result.tuning + result.final_check, all) }
+
+  // A mistyped name is never passed over, and the refusal gives the first.
+  claim match recording_names.find_where(name => not has_name(all, name)) {
+    some(at) => fails :unknown_recording(name) and name == recording_names[at]
+    none => never fails :unknown_recording(_)
+  }
+
+  known = Set.of(recordings.map(recording => recording.name))
+  for name in recording_names {
+    if not known.has(name) { fail :unknown_recording(name) }
+  }
+
+  held_out = makers_of(recording_names, recordings)
+  divide(recordings, held_out)
+}
+
+fn makers_of(recording_names: [Text], recordings: [Recording]) -> Set<Text> {
+  claim every person: Text {
+    result.has(person) == made_one_of(person, recording_names, recordings)
+  }
+
+  wanted = Set.of(recording_names)
+  var makers = Set<Text>()
+  for at, recording in recordings {
+    invariant every person: Text {
+      makers.has(person) == made_one_of(person, recording_names, recordings[..at])
+    }
+
+    if wanted.has(recording.name) { _ = makers.add(recording.person) }
+  }
+
+  makers
+}
+
 // Every split is made here. The people are named as their recordings name them.
 fn divide(take recordings: List<Recording>, held_out: Set<Text>) -> Split fails SplitError {
   claim if succeeds {
@@ -108,6 +182,8 @@ fn divide(take recordings: List<Recording>, held_out: Set<Text>) -> Split fails 
   claim if succeeds {
     is_permutation(result.tuning + result.final_check, old recordings)
   }
+
+  claim never fails :unknown_recording(_)
 
   first = recordings.first() else fail :no_recordings
   sample_rate = first.sample_rate

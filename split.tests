@@ -255,3 +255,72 @@ test "a split is refused just when two people have the same moving samples" (see
 
   expect pairs.is_empty()
 }
+
+fn visits(recordings: [Recording]) -> List<Text> {
+  recordings.map(recording => "{recording.person} {recording.name}")
+}
+
+test "someone's other recordings follow a named one into the final check" {
+  recordings = [
+    by("Ann", "slow", "lab"),
+    by("Bo", "slow", "lab"),
+    by("ann ", "slow", "home"),
+    by("Bo", "slow", "clinic"),
+    by("Cy", "slow", "home"),
+  ]
+
+  split = Split.by_recording_name(recordings, ["home"])
+  expect visits(split.tuning) == ["bo lab", "bo clinic"]
+  expect visits(split.final_check) == ["ann lab", "ann home", "cy home"]
+}
+
+test "if everyone has a named recording, nobody is left for tuning" {
+  recordings = ["ann", "bo"].flat_map(who => [by(who, "slow", "lab"), by(who, "slow", "home")])
+  expect Split.by_recording_name(recordings, ["home"]) fails :no_steps_for_tuning("slow")
+}
+
+test "a split by name refuses what the others do, after any unknown name" {
+  ann = by("ann", "slow", "home")
+  expect Split.by_recording_name([], []) fails :no_recordings
+  expect Split.by_recording_name([], ["home"]) fails :unknown_recording("home")
+  expect Split.by_recording_name([ann, ann], ["gym"]) fails :unknown_recording("gym")
+  expect Split.by_recording_name([ann, ann], ["home"]) fails :recording_repeated("ann", "home")
+  twins = [smooth_shuffle(60, 200, "Ann", "lab"), smooth_shuffle(60, 200, "Anne", "home")]
+  expect Split.by_recording_name(twins, ["home"]) fails :samples_copied(
+    "ann",
+    "lab",
+    "anne",
+    "home",
+  )
+}
+
+test "the refusal of a name shows its spaces" {
+  expect "{SplitError.unknown_recording("home ")}" == `there are no recordings named "home "`
+}
+
+const places: List<Text> = ["lab", "home", "Home", "home ", "clinic", "gym"]
+
+test "a split by name is the one that holds out the named recordings' makers" (seed: u64) {
+  var rng = random.new(seed), recordings = List<Recording>()
+  for person in 0..rng.between(2, 12) {
+    for place in rng.sample(places, rng.between(1, 2)) {
+      marks = if rng.chance(0.9) { [1][..] } else { [] }
+      recordings.push(by("p{person}", "group {person / 8}", place, marks))
+    }
+  }
+
+  rng.shuffle(edit recordings)
+  kept = List.filled_by(rng.below(4), _ => places[rng.below(places.size)])
+  if kept.first_where(name => recordings.all(each => each.name != name)) is some(unknown) {
+    expect Split.by_recording_name(recordings, kept) fails :unknown_recording(unknown)
+    return
+  }
+
+  makers = people(recordings.filter(each => kept.has(each.name)))
+  expected = Split.holding_out(recordings, makers) catch refusal {
+    expect Split.by_recording_name(recordings, kept) fails refusal
+    return
+  }
+
+  expect Split.by_recording_name(recordings, kept) == expected
+}

@@ -12,13 +12,13 @@ type Day {
   second: Text = "car",
 }
 
-fn Day.recorded(self, person: Str, group: Str, tilt: i16) -> Recording {
+fn Day.recorded(self, person: Str, group: Str, tilt: i16, name: Str = "day 1") -> Recording {
   var samples = List.filled(3000, upright(1000))
   for at in @steps + @bumps { samples[at..at + 6].fill(upright(1500)) }
   samples[2999].x = tilt
   labels = [Activity { name: "walk", start: 0 }, Activity { name: @second, start: 1500 }]
   marks = (@steps + @bare_marks).map(at => Int(at))
-  Recording.new("day 1", person, group, 50, samples, marks, labels)
+  Recording.new(name, person, group, 50, samples, marks, labels)
 }
 
 const slow = Day { steps: evenly(100, 50, 10) + evenly(800, 50, 3) + evenly(1100, 50, 5) }
@@ -194,4 +194,70 @@ test "an outcome prints as one summary" {
 
   expect "{tuned([on("car", 300)])}".lines().last()
     == "  limit of 300 an hour on car: exceeded, at 420.0"
+}
+
+// The same days, named for the visits that they came from.
+fn visits(name_of_dis: Str = "home") -> List<Recording> {
+  [
+    slow.recorded("Ann", "slow", 1, "lab"),
+    slow.recorded("Bo", "slow", 2, "home"),
+    Days {}.cy.recorded("Cy", "runners", 3, "lab"),
+    Days {}.di.recorded("Di", "runners", 4, name_of_dis),
+  ]
+}
+
+fn titles_of(recordings: [Recording]) -> List<Text> {
+  recordings.map(recording => "{recording.person} {recording.name}")
+}
+
+test "the home recordings can be kept for the final check" {
+  split = Split.by_recording_name(visits(), ["home"])
+  expect titles_of(split.tuning) == ["ann lab", "cy lab"]
+  expect titles_of(split.final_check) == ["bo home", "di home"]
+  outcome = tune(split, [eager, first, wary])
+  expect outcome.settings == first
+  expect errors_of(outcome.judged_final_check) == [(3, 18), (7, 20)]
+  expect "{outcome.final_check.rates["car"]}" == "420.0"
+}
+
+test "a split by name is tuned under limits" {
+  split = Split.by_recording_name(visits(), ["lab"])
+  expect titles_of(split.tuning) == ["bo home", "di home"]
+  expect titles_of(split.final_check) == ["ann lab", "cy lab"]
+  outcome = tune(split, [eager, first, wary], limits: [on("car", 420)])
+  expect outcome.settings == eager
+  expect errors_of(outcome.judged_tuning) == [(0, 18), (0, 20)]
+  expect errors_of(outcome.judged_final_check) == [(0, 18), (0, 20)]
+  expect verdicts_of(outcome.judged_tuning) == ["car met at 420.0"]
+  expect verdicts_of(outcome.judged_final_check) == ["car exceeded at 480.0"]
+}
+
+test "the names' order and repeats don't matter, and the recordings keep their order" {
+  recordings = visits() + [slow.recorded("Bo", "slow", 5, "clinic")]
+  split = Split.by_recording_name(recordings, ["clinic", "home", "clinic"])
+  expect split == Split.by_recording_name(recordings, ["home", "clinic"])
+  expect titles_of(split.final_check) == ["bo home", "di home", "bo clinic"]
+  outcome = tune(split, [eager, first, wary])
+  expect outcome.settings == first
+  expect errors_of(outcome.judged_final_check)[0] == (6, 36)
+  expect "{outcome.final_check.rates["car"]}" == "280.0"
+}
+
+test "a recording's name has to match in case" {
+  recordings = visits("Home")
+  expect Split.by_recording_name(recordings, ["home"]) fails :no_steps_for_final_check("runners")
+  split = Split.by_recording_name(recordings, ["home", "Home"])
+  expect titles_of(split.tuning) == ["ann lab", "cy lab"]
+  expect titles_of(split.final_check) == ["bo home", "di Home"]
+}
+
+test "the first name that no recording has is refused" {
+  expect Split.by_recording_name(visits(), ["home", "hoem", "gym"]) fails :unknown_recording("hoem")
+  expect Split.by_recording_name(visits(), ["home "]) fails :unknown_recording("home ")
+  expect Split.by_recording_name(visits(), ["bo"]) fails :unknown_recording("bo")
+}
+
+test "keeping no names, or all of them, leaves a group with no steps on one side" {
+  expect Split.by_recording_name(visits(), []) fails :no_steps_for_final_check("slow")
+  expect Split.by_recording_name(visits(), ["home", "lab"]) fails :no_steps_for_tuning("slow")
 }
