@@ -20,11 +20,22 @@ fn main() -> u8 {
       split = Split.at_random(clips, seed: 1)
       taken = Clock.monotonic() - start
       Log.line("{split.tuning.size + split.final_check.size} recordings, {motion}: {taken}")
-      if taken > time_limit { return 1 }
+      if taken > time_limit or not is_quick_by_name(split) { return 1 }
     }
   }
 
   0
+}
+
+// Asks for the same sides again, by the name of every recording in the final check.
+fn is_quick_by_name(drawn: Split) -> Bool {
+  recordings = drawn.tuning + drawn.final_check
+  kept = drawn.final_check.map(recording => recording.name)
+  start = Clock.monotonic()
+  split = Split.by_recording_name(recordings, kept)
+  taken = Clock.monotonic() - start
+  Log.line("  by {kept.size} names: {taken}")
+  taken <= time_limit and split == drawn
 }
 
 fn clips_of(days: [Recording], size: Size, motion: Motion) -> List<Recording> {
@@ -43,7 +54,7 @@ fn clips_of(days: [Recording], size: Size, motion: Motion) -> List<Recording> {
         :lifelike | :still => {}
       }
 
-      name = "{day.name}, from {start}"
+      name = "{day.person}, {day.name}, from {start}"
       clips.push(Recording.new(name, day.person, day.group, day.sample_rate, samples, [0], labels))
     }
   }
