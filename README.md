@@ -58,6 +58,7 @@ fn main() {
 | `Recording.new(…)` | Checks one recording: its samples, the position of each true step, and where each activity starts. |
 | `Split.at_random(recordings, seed, percent)` | Keeps about 30% of each group's people for the final check, or the percent that you give. |
 | `Split.holding_out(recordings, people)` | Keeps the people that you name. |
+| `Split.by_recording_name(recordings, names)` | Keeps every recording with one of those names, such as "home", along with its maker's other recordings. Names must match exactly, and the first that no recording has is refused as `:unknown_recording`. |
 | `Grid.standard(rate)` | Returns a grid of 8,192 settings for 10 to 200 samples a second, and about 38 to 250 steps a minute. Change its lists, or build your own, and call `candidates()`. |
 | `tune(split, candidates, tolerance, limits)` | Returns the best settings, and a Report and a Judgment for each side of the split. The outcome prints as a summary. The last two arguments are optional. |
 | `score(candidates, recordings, tolerance)` | Returns every candidate's missed and invented steps. |
@@ -67,6 +68,11 @@ fn main() {
 Each group needs two people with marked steps. A split needn't put every activity on both sides, and
 an activity with no row in the final check wasn't checked. If you change the grid or the seed after
 reading the final check, it's no longer a fair one.
+
+**A split by recording name still keeps each person on one side.** If Ann has a "lab" and a "home"
+recording, keeping "home" puts both in the final check, and its errors cover both. For a check on
+home recordings alone, leave her "lab" out of the list. If everyone in a group has a "home", nobody
+is left for tuning and the split is refused, so leave out the "home" of those you want to tune on.
 
 A split is refused if two people have recordings with exactly the same samples, unless those are all
 one value, as from a watch on a table. A trimmed or altered copy, or a mistyped name on different
@@ -179,6 +185,10 @@ they're about the calls that return.
   Between them, the sides hold exactly the recordings that were given, and `holding_out` keeps just
   the named people's for the final check. Those recordings can't change which settings are chosen,
   or whether any are. Giving each person just one name is up to you.
+- **Every recording with one of the names given to `by_recording_name` is in the final check,** and
+  none is used for tuning. The final check has just the recordings of the people who made those, and
+  each side keeps the order given. A name that no recording has is always refused, the refusal gives
+  the first, and no other name is called unknown.
 - **No Split has the same moving samples under two people's names,** on one side or on both.
 - **No score or report adds up recordings of different sample rates.** `score` and `Report.of` fail
   just when the rates differ, and all of a Split's recordings have its one rate.
@@ -212,8 +222,8 @@ detector's, and no proof rests on this check.
   4,000 random settings, with AVX-512 and without it.
 - Where one stretch ends and the next begins, their order, which rows a report has, its percentages
   and how it prints.
-- That valid recordings and splits are accepted and the others refused, what a refusal names, and
-  whom a random split draws.
+- That valid recordings and splits are accepted and the others refused, what a refusal names (other
+  than an unknown recording name), and whom a random split draws.
 - That splitting 300 hours is quick, whole or in clips of 128 samples, even if those are alike.
 - That names which differ only in case, spacing or invisible characters are either taken as one
   person or refused.
