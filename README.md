@@ -215,7 +215,7 @@ detector's, and no proof rests on this check.
 - That `tune` keeps pace with `score`, on clips as short as 128 samples and with up to 600 groups.
 - That `tune` with limits takes at most 2.5 times as long as `score` on the 300-hour study, whether
   or not they can be met, and that its built vector instructions agree with a report on every
-  candidate on a small study.
+  candidate on a small study. Without AVX-512, that's checked by hand with `sh slow/limits.sh`.
 - Which refusal a bad limit gets, and how a rate, a summary and a failure print.
 - The plain detector's own rules, and the standard grid.
 - That the built vector instructions agree with the plain detector, on the whole standard grid and

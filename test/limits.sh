@@ -1,11 +1,10 @@
 #!/bin/sh
-# Fails if tuning with limits is wrong or slow on real vector instructions, with AVX-512 or without.
+# Fails if tuning with limits is wrong or slow on real vector instructions.
+# slow/limits.sh does the same without AVX-512.
 set -e
 
 folder=$(mktemp -d)
 trap 'rm -r "$folder"' EXIT
 
-for flag in "" --no-avx512; do
-  stet build bench/limits.stet $flag -o "$folder/limits"
-  "$folder/limits"
-done
+stet build bench/limits.stet -o "$folder/limits"
+"$folder/limits"
