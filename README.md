@@ -71,8 +71,9 @@ reading the final check, it's no longer a fair one.
 
 **A split by recording name still keeps each person on one side.** If Ann has a "lab" and a "home"
 recording, keeping "home" puts both in the final check, and its errors cover both. For a check on
-home recordings alone, leave her "lab" out of the list. If everyone in a group has a "home", nobody
-is left for tuning and the split is refused, so leave out the "home" of those you want to tune on.
+home recordings alone, leave her "lab" out of `recordings`. If everyone in a group has a "home",
+nobody is left for tuning and the split is refused, so leave out the "home" of those you want to tune
+on.
 
 A split is refused if two people have recordings with exactly the same samples, unless those are all
 one value, as from a watch on a table. A trimmed or altered copy, or a mistyped name on different
@@ -156,13 +157,17 @@ The program's peak is about 355 MB, of which the samples are 324 MB. To time you
 
 ## What's proved
 These hold for any recordings, candidates, tolerance and limits. Apart from the two about overflow,
-they're about the calls that return.
+they don't say that a call finishes without a panic, which is only tested.
+
+They know a person, a group or an activity only by its name, ignoring case and surrounding space, so
+**spell each one the same way everywhere.** "P01" and "P 01" are two people, who may be on opposite
+sides of a split. A limit on "car ride" doesn't cover a label with two spaces, a no-break space or an
+invisible character in it, and may be called met whatever is invented there.
 
 - **Each lane counts exactly the plain detector's steps,** held ones included. `score` gives every
   candidate the missed and invented steps that the plain detector has, and a report is made from the
-  plain detector's steps. The proofs cover the vector code as it's written, with its wrapping
-  arithmetic and its two shortcuts. Each lane also has the plain detector's invented steps under
-  each limited activity.
+  plain detector's steps. Each lane also has the plain detector's invented steps under each limited
+  activity. The proofs are about the vector code itself, and not a simpler model of it.
 - **With no limits, `tune` picks the candidate that running every one on every tuning recording
   would,** ties included. On those recordings no other does better for its worst group, so if any
   candidate keeps every group within some error, the chosen one does too. Another may do better on
@@ -176,19 +181,21 @@ they're about the calls that return.
   so are every report's rates. A limit on an activity that a side doesn't have is never met there.
 - **Steps are matched to marks as described above,** and the missed and invented steps account for
   the whole difference between the count and the true count.
-- **A walk that's counted right has no errors** at the default tolerance. That's when each step is
-  counted once, nearer to its own mark than to any other, and within 800 ms of it.
+- **A recording that's counted right has no errors** at the default tolerance. That's when each step
+  is counted once, nearer to its own mark than to any other and within 800 ms of it, and nothing else
+  is counted.
 - **The stretches hold each missed and invented step once, and nothing else,** under the right
   person, group, recording and activity. The total and the tallies by group, by activity and by both
   count those same mistakes, and the right samples and true steps.
 - **No Split has a person's name on both sides,** and every group in it has true steps on both.
   Between them, the sides hold exactly the recordings that were given, and `holding_out` keeps just
-  the named people's for the final check. Those recordings can't change which settings are chosen,
-  or whether any are. Giving each person just one name is up to you.
+  the named people's for the final check.
+- **The final check's recordings can't change which settings `tune` chooses,** or whether it chooses
+  any.
 - **Every recording with one of the names given to `by_recording_name` is in the final check,** and
-  none is used for tuning. The final check has just the recordings of the people who made those, and
-  each side keeps the order given. A name that no recording has is always refused, the refusal gives
-  the first, and no other name is called unknown.
+  none is used for tuning. The final check also has those people's other recordings, and nobody
+  else's. Each side keeps the order given. A name is refused as unknown just when no recording has
+  it, and the refusal gives the first such name.
 - **No Split has the same moving samples under two people's names,** on one side or on both.
 - **No score or report adds up recordings of different sample rates.** `score` and `Report.of` fail
   just when the rates differ, and all of a Split's recordings have its one rate.
@@ -199,24 +206,26 @@ they're about the calls that return.
 
 The plain detector is what all of this is measured against, so whether it finds real steps isn't
 proved. The claims' terms are in track.stet, matching.stet, recording.stet, plain.stet, queries.stet,
-limits.stet and trial.stet. The proofs rely on the compiler, on std's claims, and on
-`unicode.name_key` to say when two names are the same.
+limits.stet and trial.stet. The proofs rely on the compiler, on the claims of Stet's standard
+library, and on `unicode.name_key` to say when two names are the same.
 
 ## What's checked as it runs
-Every call of `tune` compares the errors that the winner's lane counted with those of its report,
-and its rates under any limits, and panics if they differ. Both are proved to be the plain
-detector's, and no proof rests on this check.
+`tune` compares the winner's report with the errors and limited rates that its lane counted, on the
+recordings that the lane ran, and panics if they differ. Both are proved to be the plain detector's,
+and no proof rests on this check.
 
 ## What's only tested
-- That `tune`, `score` and `Report.of` return at all: that the race ends, and that nothing panics
+- That `tune`, `score` and `Report.of` return at all: that the search ends, and that nothing panics
   outside the lanes' reading of a recording, as in sharing out the lanes or adding up the totals.
-  That's tested against a slow model (model.tests) on generated studies, on a race of 25,000
-  candidates, and on the 300-hour study.
+  That's tested against a slow model (model.tests) on generated studies and on 25,000 candidates, and
+  on the 300-hour study.
 - That `tune` keeps pace with `score`, on clips as short as 128 samples and with up to 600 groups.
 - That `tune` with limits takes at most 2.5 times as long as `score` on the 300-hour study, whether
   or not they can be met, and that its built vector instructions agree with a report on every
   candidate on a small study. Without AVX-512, that's checked by hand with `sh slow/limits.sh`.
-- Which refusal a bad limit gets, and how a rate, a summary and a failure print.
+- Which refusal a bad limit gets, and how a summary and a failure print.
+- The number that a rate prints, or gives from `per_hour()`. The steps and the time that it's made
+  from are proved, and so is the comparison with a limit.
 - The plain detector's own rules, and the standard grid.
 - That the built vector instructions agree with the plain detector, on the whole standard grid and
   4,000 random settings, with AVX-512 and without it.
@@ -225,7 +234,8 @@ detector's, and no proof rests on this check.
 - That valid recordings and splits are accepted and the others refused, what a refusal names (other
   than an unknown recording name), and whom a random split draws.
 - That splitting 300 hours is quick, whole or in clips of 128 samples, even if those are alike.
-- That names which differ only in case, spacing or invisible characters are either taken as one
-  person or refused.
+- That two people's names, or two groups', which differ only in case, spacing or invisible characters
+  are either taken as one or refused. That fails today for a space that's left out, and for a control
+  character (REVIEWS.md). Activities get no such check.
 
 It has only been tried on made-up recordings, so real ones may call for a wider grid.
