@@ -66,3 +66,56 @@ All of it was from a separate project that imports the package, built with optim
   a limit, where `score` took 44 s. The 6,000 groups took 4 s, or 6 s under a limit, to `score`'s 0.9.
 - Names with every Unicode character keep their key when it's taken twice, as `at_random` does. A
   caller can't build or alter a Split, or build a Recording, around its checks.
+
+## 2027-01-09, at 8dbe5d0
+One small new bug, again about names. The code hasn't changed, so the two above are still open. I
+found none in the counting or the choice. *Day* and *jolt* are as above.
+
+### Bug
+**3. A name with ß or a final ς is respelled, so its rows can't be found under its own name.**
+- Input: Ann's and Bo's days have "straße" as their second activity, with 8 unmarked jolts from sample
+  1600, 50 apart. Hold out Bo, and tune on the standard grid's first candidate.
+- Right answer: `final_check.rates.get("straße")` is 960.0 an hour. NOTES.md says that names are
+  "compared and reported in lower case", and this one is in lower case already.
+- Seen: neither `rates` nor `by_activity` has that key, and no stretch has that activity. They're all
+  under "strasse". README.md says that an activity with no row wasn't checked, so a caller that looks
+  it up concludes that. The same goes for `by_group`, and "δρόμος" prints misspelled, as "δρόμοσ".
+  The counts are right, and a limit on "straße" works.
+- Two people, "Weiß" and "Weiss", become one. With Cy as a third, holding out "Weiß" keeps both with
+  no warning. If their recordings share a name, it's refused, as "weiss has two recordings named …".
+
+### For the owner to decide
+Each follows from a rule that looks deliberate, and could hurt a user.
+- **Short clips can meet a limit that the same ride breaks.** Two people each walk 60 marked jolts
+  from sample 10, 25 apart, and then ride over 30 unmarked ones from 1510, 50 apart. In 5-second clips,
+  the standard grid gives no errors, and a limit of 0 is "met, at 0.0" on both sides. Those settings
+  invent 3,600 an hour on the uncut days, where `tune` says that no candidate meets it. On the demo's
+  study in 10-second clips, a limit of 100 is met at 71.1 in the final check, whose uncut rate is 111.1.
+  README.md offers limits on clips, and only warns that clips add errors to a walk.
+- **One sample is enough to call a limit met.** A final check whose only "car" is its last sample
+  prints "limit of 10 an hour on car: met, at 0.0". Neither the summary nor the table shows how much
+  time a rate is over.
+- **One long recording can outvote the rest of its group.** Ann has 2,000 steps, and 300 bumps of 60
+  milli-g. Nine others in her group each have 20 steps of 60 milli-g. The winner misses every step of
+  all nine, and the group's error is 8.3%. No tally is by person.
+- **The standard grid loses a strong limp, or a very faint shuffle at 200 Hz.** With gaps that
+  alternate between 38 and 62 samples at 50 Hz, its best candidate has 96 errors in 100 steps, where a
+  `gap_tolerance` of 255 has none. A sine of 12 milli-g at one step a second is counted exactly at
+  200 Hz if the sensor rests at 1000, but the best has 100 errors in 100 if it rests at 980. At 100 Hz
+  it has 2, and at 15 milli-g the tuned settings have 1.
+- **Adding a person can redraw a random split.** With the same seed, going from 40 people to 41 moved
+  an average of 2 who had been tuned on into the final check of 12. README.md only warns of changing
+  the grid or the seed.
+
+### What I tried
+All of it was from separate projects that import the package.
+- 442 studies of 60 hours, shaped to mislead the early stopping: errors only in the last recordings,
+  whole days among tiny clips, almost no marks, and 1 to 20,000 candidates, some all alike or sorted
+  worst first. `tune` always chose what `score` on each group would, and nothing panicked or stalled.
+  It was at most a second slower. On those where `score` took over 0.2 s, it took up to 3.3 times as
+  long, where README.md says about twice.
+- The plain detector on faint shuffles at 10 to 200 Hz, with sensors that are up to 4% off, and on
+  uneven gaits. 2,000 seeds drew people evenly, and the same ones from the reversed list.
+- 32 calls of `tune` inside a parallel loop, and a few studies on one core. README.md's example gives
+  the same output from a development build, and wrapped as a Python library on 8 threads, and passes
+  `stet release`. I didn't run it on ARM or in JavaScript.
