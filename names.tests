@@ -1,0 +1,41 @@
+// Names that are typed in more than one way, tried through the package's own calls.
+import ./days { Day, recorded, walk_then }
+import ./steptune { Recording, Split }
+
+fn lab_and_home(one: Str, other: Str) -> List<Recording> {
+  recorded([Day { person: one, name: "lab" }, Day { person: other, name: "home" }])
+}
+
+test "no way to split takes a name with a space or a NUL in it for another person's" {
+  (one, other) = each(("P01", "P 01"), ("P01", "P01\u{0}"), ("山田 太郎", "山田太郎"))
+  recordings = lab_and_home(one, other)
+  (a, b) = (one.lower_ascii(), other.lower_ascii())
+  expect Split.holding_out(recordings, [other]) fails :names_alike(a, b)
+  expect Split.at_random(recordings, 1) fails :names_alike(a, b)
+  expect Split.by_recording_name(recordings, ["home"]) fails :names_alike(a, b)
+}
+
+test "punctuation tells two people apart" {
+  split = Split.holding_out(lab_and_home("P01", "P-01"), ["P-01"])
+  expect split.tuning[0].person == "p01" and split.final_check[0].person == "p-01"
+}
+
+test "a group's name with its space left out isn't another group's" {
+  recordings = recorded([
+    Day { person: "Ann", group: "slow walkers" },
+    Day { person: "Bo", group: "slow walkers" },
+    Day { person: "Cy", group: "SlowWalkers" },
+    Day { person: "Di", group: "SlowWalkers" },
+  ])
+
+  expect Split.holding_out(recordings, ["Ann", "Cy"]) fails :names_alike(
+    "slow walkers",
+    "slowwalkers",
+  )
+}
+
+test "a name that's just a NUL is blank" {
+  expect recorded([Day { person: "\u{0}" }]) fails :blank_name
+  expect recorded([Day { person: "Ann", group: "\u{0}" }]) fails :blank_name
+  expect recorded([Day { person: "Ann", labels: walk_then("\u{0}") }]) fails :blank_name
+}
