@@ -44,6 +44,9 @@ test "a stray character or a Turkish capital doesn't put someone on both sides" 
   expect not is_on_both_sides(name, retyped)
 }
 
+const controls: List<Text> = List.filled_by(0x20, code => "{Char(u8(code))}")
+  + List.filled_by(0x21, code => "{Char(u8(0x7f + code))}")
+
 const invisibles: List<Text> = [
   "\u{feff}",
   "\u{200b}",
@@ -56,47 +59,49 @@ const invisibles: List<Text> = [
 
 const spaces: List<Text> = [" ", "  ", "\t", "\u{a0}", "\u{202f}", "\u{3000}"]
 
-// Each letter as it's written in either case, in English or Turkish, and with its accent apart.
+// Each letter or sign as it's written in either case, in English or Turkish, and with its accent
+// apart.
 const letters: List<List<Text>> = [
   ["a", "A"],
   ["i", "I", "İ", "I\u{307}", "ı"],
-  ["é", "É", "e\u{301}", "E\u{200b}\u{301}"],
+  ["é", "É", "e\u{301}", "E\u{200b}\u{301}", "e\u{0}\u{301}"],
   ["ß", "SS"],
   ["σ", "ς", "Σ"],
   ["林"],
+  ["-"],
+  ["."],
 ]
 
-// One or more words, as indexes of `letters`.
-fn any_name(edit rng: random.Rng) -> List<List<Int>> {
-  List.filled_by(rng.between(1, 3), _ => {
-    List.filled_by(rng.between(1, 3), _ => rng.below(letters.size))
-  })
+// As indexes of `letters`.
+fn any_name(edit rng: random.Rng) -> List<Int> {
+  List.filled_by(rng.between(1, 9), _ => rng.below(letters.size))
 }
 
-fn typed(name: [List<Int>], edit rng: random.Rng) -> Text {
-  var text = sometimes(invisibles, edit rng) + sometimes(spaces, edit rng)
-  for index, word in name {
-    if index > 0 { text.add(spaces[rng.below(spaces.size)]) }
-    for letter in word {
-      text.add(letters[letter][rng.below(letters[letter].size)])
-      text.add(sometimes(invisibles, edit rng))
-    }
+fn typed(name: [Int], edit rng: random.Rng) -> Text {
+  var text = strays(edit rng)
+  for letter in name {
+    text.add(letters[letter][rng.below(letters[letter].size)])
+    text.add(strays(edit rng))
   }
 
-  text + sometimes(spaces, edit rng) + sometimes(invisibles, edit rng)
+  text + strays(edit rng)
+}
+
+fn strays(edit rng: random.Rng) -> Text {
+  sometimes(invisibles, edit rng) + sometimes(spaces, edit rng) + sometimes(controls, edit rng)
 }
 
 fn sometimes(choices: [Text], edit rng: random.Rng) -> Text {
   if rng.chance(0.2) { choices[rng.below(choices.size)] } else { "" }
 }
 
-test "nobody is on both sides, whatever the case, spacing and invisible characters" (seed: u64) {
+test "nobody is on both sides, whatever the case and the stray characters" (seed: u64) {
   var rng = random.new(seed)
   name = any_name(edit rng)
   expect not is_on_both_sides(typed(name, edit rng), typed(name, edit rng))
 }
 
-test "no group is judged as two, whatever the case, spacing and invisible characters" (seed: u64) {
+test "no group is judged as two, whatever the case and the stray characters" (seed: u64) {
   var rng = random.new(seed)
   name = any_name(edit rng)
   (one, other) = (typed(name, edit rng), typed(name, edit rng))
