@@ -58,8 +58,10 @@
   two marks at one sample, or activities that don't start at sample 0 and go forward inside it.
 - A split is refused if a person is in two groups, a person has two recordings of one name, or
   someone who's named for the final check has no recordings.
-- A split is also refused if two people's names, or two groups', differ only in spacing, invisible
-  characters or the dot of an i (Turkish capitals). A name with nothing visible in it is blank.
+- Two different names are alike if they'd match without any of their spaces, invisible characters
+  (those that Unicode calls default ignorable) and control characters, or but for the dot of an i
+  (Turkish capitals). A name made only of such characters is blank.
+- A split is also refused if two people's names, or two groups', are alike.
 - A copy is refused whatever its group, marks, activities and recording name, and the refusal names
   one pair. One person may have the same samples under two recording names.
 - A refusal of mixed sample rates names the first recording's rate, and the first that differs.

@@ -34,6 +34,14 @@ pub fn recorded(days: [Day]) -> List<Recording> {
     var samples = List.filled(day.size, upright(1000))
     for at in jolts { samples[at..at + 6].fill(upright(1500)) }
     samples[day.size - 1].x = i16(index + 1)
-    Recording.new(day.name, day.person, day.group, 50, samples, steps.map(at => Int(at)), day.labels)
+    Recording.new(
+      day.name,
+      day.person,
+      day.group,
+      50,
+      samples,
+      steps.map(at => Int(at)),
+      day.labels,
+    )
   })
 }

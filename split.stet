@@ -73,8 +73,8 @@ SplitError is Shown {
       :mixed_sample_rates(first, other) => "{MixedSampleRates { first, other }}"
       :recording_repeated(person, name) => "{person} has two recordings named {name}"
       :person_in_two_groups(person) => "{person} is in more than one group"
-      :names_alike(a, b) =>
-        "\"{a}\" and \"{b}\" differ only in spacing, invisible characters or the dot of an i"
+      :names_alike(a, b) => "\"{a}\" and \"{b}\" differ only in spaces, invisible or control "
+        + "characters, or the dot of an i"
       :samples_copied(person, name, other_person, other_name) =>
         "{person}'s \"{name}\" and {other_person}'s \"{other_name}\" have exactly the same samples"
       :unknown_person(person) => "there are no recordings of {person}"
