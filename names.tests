@@ -1,6 +1,6 @@
 // Names that are typed in more than one way, tried through the package's own calls.
-import ./days { Day, recorded, walk_then }
-import ./steptune { Recording, Split }
+import ./days { Day, first_of_grid, recorded, walk_then }
+import ./steptune { Limit, LimitsUnmet, Recording, Split, tune }
 
 fn lab_and_home(one: Str, other: Str) -> List<Recording> {
   recorded([Day { person: one, name: "lab" }, Day { person: other, name: "home" }])
@@ -38,4 +38,36 @@ test "a name that's just a NUL is blank" {
   expect recorded([Day { person: "\u{0}" }]) fails :blank_name
   expect recorded([Day { person: "Ann", group: "\u{0}" }]) fails :blank_name
   expect recorded([Day { person: "Ann", labels: walk_then("\u{0}") }]) fails :blank_name
+}
+
+// Only Bo's ride has bumps, and he has this label for it.
+fn rides(label: Str) -> List<Recording> {
+  recorded([
+    Day { person: "Ann", labels: walk_then("car ride") },
+    Day { person: "Bo", shape: :bumpy, labels: walk_then(label) },
+    Day { person: "Cy", name: "home", labels: walk_then("car ride") },
+  ])
+}
+
+test "no way to split lets a label that's alike slip past a limit" {
+  label = each(
+    "car\u{a0}ride",
+    "\u{feff}car ride",
+    "car ride\u{200b}",
+    "car ride\u{0}",
+    "car  ride",
+    "carride",
+  )
+
+  recordings = rides(label)
+  expect Split.holding_out(recordings, [each("Cy", "Bo")]) fails :names_alike("car ride", label)
+  expect Split.at_random(recordings, 1) fails :names_alike("car ride", label)
+  expect Split.by_recording_name(recordings, ["home"]) fails :names_alike("car ride", label)
+}
+
+test "a label that differs only in case and surrounding space is under the limit" {
+  split = Split.holding_out(rides(" Car Ride"), ["Cy"])
+  limits = [Limit { activity: "car ride", per_hour: 100 }]
+  expect tune(split, [first_of_grid], limits: limits) fails LimitsUnmet(unmet)
+    and unmet.lowest[0].rate.per_hour() == 480.0
 }
