@@ -2,7 +2,7 @@
 import random
 import unicode
 import ./copies { has_no_copies }
-import ./names
+import ./names { are_alike }
 import ./recording { MixedSampleRates, Recording, SampleRate }
 
 pub type Split {
@@ -21,6 +21,11 @@ pub type Split {
     every checked in @final_check { tuned.person != checked.person }
   }
 
+  // No person, group or activity has two names that are alike, even on one side.
+  claim every a in @tuning + @final_check {
+    every b in @tuning + @final_check { have_no_names_alike(a, b) }
+  }
+
   // No motion is under two people's names, even on one side.
   claim has_no_copies(@tuning + @final_check)
 
@@ -32,6 +37,14 @@ pub type Split {
   claim every recording in @final_check {
     has_steps(@tuning, recording.group) and has_steps(@final_check, recording.group)
   }
+
+spec fn have_no_names_alike(a: Recording, b: Recording) -> Bool {
+  not are_alike(a.person, b.person)
+    and not are_alike(a.group, b.group)
+    and every one in a.activities {
+      every other in b.activities { not are_alike(one.name, other.name) }
+    }
+}
 
 spec fn has_steps(recordings: [Recording], group: Text) -> Bool {
   any recording in recordings { recording.group == group and recording.marks.size > 0 }

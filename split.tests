@@ -110,6 +110,23 @@ test "no group is judged as two, whatever the case and the stray characters" (se
   expect split.tuning[0].group == split.tuning[1].group
 }
 
+test "no activity is counted as two, wherever its labels are and however they're typed" (
+  seed: u64,
+) {
+  var rng = random.new(seed)
+  name = any_name(edit rng)
+  var labels = List.filled_by(9, at => Activity { name: "other {rng.below(2)}", start: at % 3 })
+  retyped = rng.sample(List.filled_by(9, at => at), 2)
+  for at in retyped { labels[at].name = typed(name, edit rng) }
+  recordings = List.filled_by(3, i => {
+    Recording.new("day 1", "p{i}", "slow", 50, jolts_at([], 3), [1], labels[3 * i..3 * i + 3])
+  })
+
+  split = Split.at_random(recordings, rng.below(100)) catch :names_alike(_, _) { return }
+  kept = (split.tuning + split.final_check).flat_map(recording => recording.activities)
+  expect Set.of(kept.map(each => each.name)).count(each => not each.starts_with("other")) == 1
+}
+
 test "a name with nothing to see in it is blank" (seed: u64) {
   var rng = random.new(seed)
   blank = typed([], edit rng)
@@ -122,7 +139,7 @@ test "different names are accepted, however each is typed" (seed: u64) {
   var rng = random.new(seed)
   names =
     Set.of(List.filled_by(6, _ => any_name(edit rng))).keys().map(name => typed(name, edit rng))
-  recordings = names.flat_map(group => names.map(person => by("{group}/{person}", group)))
+  recordings = names.flat_map(group => names.map(name => by("{group}/{name}", group, name)))
   expect Split.at_random(recordings, 1).tuning.size > 0
 }
 
