@@ -27,6 +27,7 @@
 11. A limit on an activity that a side doesn't have never passes as met.
 12. In a split by recording name, every recording with one of the names is in the final check, and
     none of them is used for tuning.
+13. No split has two people, two groups or two activities whose names are alike.
 
 ## Other rules
 - A group's error is its missed plus invented steps, over its true steps. Its judged error leaves
@@ -61,7 +62,8 @@
 - Two different names are alike if they'd match without any of their spaces, invisible characters
   (those that Unicode calls default ignorable) and control characters, or but for the dot of an i
   (Turkish capitals). A name made only of such characters is blank.
-- A split is also refused if two people's names, or two groups', are alike.
+- A refusal of names that are alike gives the first such pair of people, or else of groups, or else
+  of activities. `score` and `Report.of` don't refuse them, and a report keeps them apart.
 - A copy is refused whatever its group, marks, activities and recording name, and the refusal names
   one pair. One person may have the same samples under two recording names.
 - A refusal of mixed sample rates names the first recording's rate, and the first that differs.

@@ -75,10 +75,11 @@ home recordings alone, leave her "lab" out of `recordings`. If everyone in a gro
 nobody is left for tuning and the split is refused, so leave out the "home" of those you want to tune
 on.
 
-**A split refuses names that are alike,** as `:names_alike`. Two people's names, or two groups', are
-alike if they differ only in spaces, invisible or control characters, or the dot of an i, as "P01"
-and "P 01" do. **Punctuation still tells names apart,** so "P01" and "P-01" are two people, who may
-be on opposite sides.
+**A split refuses two people, two groups or two activities whose names are alike,** as
+`:names_alike`, whichever sides they'd be on. Names are alike if they differ only in spaces,
+invisible or control characters, or the dot of an i, as "P01" and "P 01" do. **Punctuation still
+tells names apart,** so "P01" and "P-01" are two people, who may be on opposite sides, and a limit on
+"car ride" doesn't cover "car-ride".
 
 A split is refused if two people have recordings with exactly the same samples, unless those are all
 one value, as from a watch on a table. A trimmed or altered copy, or a mistyped name on different
@@ -165,9 +166,7 @@ These hold for any recordings, candidates, tolerance and limits. Apart from the 
 they don't say that a call finishes without a panic, which is only tested.
 
 They know a person, a group or an activity only by its name, ignoring case and surrounding space, so
-**spell each one the same way everywhere.** A limit on "car ride" doesn't cover a label with two
-spaces, a no-break space or an invisible character in it, and may be called met whatever is invented
-there.
+**spell each one the same way everywhere.**
 
 - **Each lane counts exactly the plain detector's steps,** held ones included. `score` gives every
   candidate the missed and invented steps that the plain detector has, and a report is made from the
@@ -201,6 +200,8 @@ there.
   none is used for tuning. The final check also has those people's other recordings, and nobody
   else's. Each side keeps the order given. A name is refused as unknown just when no recording has
   it, and the refusal gives the first such name.
+- **No Split has two people, two groups or two activities whose names are alike,** on one side or on
+  both. Which names count as alike is only tested.
 - **No Split has the same moving samples under two people's names,** on one side or on both.
 - **No score or report adds up recordings of different sample rates.** `score` and `Report.of` fail
   just when the rates differ, and all of a Split's recordings have its one rate.
@@ -239,7 +240,6 @@ and no proof rests on this check.
 - That valid recordings and splits are accepted and the others refused, what a refusal names (other
   than an unknown recording name), and whom a random split draws.
 - That splitting 300 hours is quick, whole or in clips of 128 samples, even if those are alike.
-- That two people's names, or two groups', which differ only in case, spaces, or invisible or control
-  characters are either taken as one or refused. Activities get no such check.
+- Which names are alike, and which are blank (names.stet).
 
 It has only been tried on made-up recordings, so real ones may call for a wider grid.

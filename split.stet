@@ -201,6 +201,7 @@ fn divide(take recordings: List<Recording>, held_out: Set<Text>) -> Split fails 
   first = recordings.first() else fail :no_recordings
   sample_rate = first.sample_rate
   check_consistent(recordings, sample_rate)
+  check_names(recordings)
   if copies.find(recordings) is some((a, b)) {
     (one, other) = (recordings[a], recordings[b])
     fail :samples_copied(one.person, one.name, other.person, other.name)
@@ -281,17 +282,55 @@ fn check_consistent(recordings: [Recording], sample_rate: Int) fails SplitError 
       fail :person_in_two_groups(recording.person)
     }
   }
-
-  check_unalike(groups.keys())
-  check_unalike(Set.of(groups.values()).keys())
 }
 
-// One person under two names could be on both sides, and one group would be judged as two.
-fn check_unalike(keys: [Text]) fails SplitError {
-  var by_likeness = Map<Text, Text>()
-  for key in keys {
-    first = by_likeness.get_or_insert(names.likeness(key), key)
-    if first != key { fail :names_alike(first, key) }
+// One person under two names could be on both sides, one group would be judged as two, and a limit
+// would miss some of its activity.
+fn check_names(recordings: [Recording]) fails SplitError {
+  claim if succeeds {
+    every a in recordings {
+      every b in recordings { have_no_names_alike(a, b) }
+    }
+  }
+
+  claim if fails { fails :names_alike(a, b) and are_alike(a, b) }
+
+  var people = Set<Str>(), groups = Set<Str>(), activities = Set<Str>()
+  for at, recording in recordings {
+    invariant every earlier in recordings[..at] {
+      people.has(earlier.person)
+        and groups.has(earlier.group)
+        and every activity in earlier.activities { activities.has(activity.name) }
+    }
+
+    _ = people.add(recording.person)
+    _ = groups.add(recording.group)
+    for activity in recording.activities { _ = activities.add(activity.name) }
+  }
+
+  check_unalike(people)
+  check_unalike(groups)
+  check_unalike(activities)
+}
+
+fn check_unalike(spellings: Set<Str>) fails SplitError {
+  claim if succeeds {
+    every a in spellings {
+      every b in spellings { not are_alike(a, b) }
+    }
+  }
+
+  claim if fails { fails :names_alike(a, b) and are_alike(a, b) }
+
+  var by_likeness = Map<Text, Str>()
+  for name in spellings {
+    invariant every likeness, first in by_likeness { names.likeness(first) == likeness }
+    invariant every done in spellings {
+      _rest.has(done) or by_likeness.get(names.likeness(done)) == done
+    }
+
+    first = by_likeness.get_or_insert(names.likeness(name), name)
+    if first != name { fail :names_alike(first, name) }
   }
 }
 
@@ -309,6 +348,7 @@ fn groups_with_steps(recordings: [Recording]) -> Set<Text> {
 fn check_covered(recordings: [Recording], tuned: Set<Text>, checked: Set<Text>) fails SplitError {
   claim succeeds
     == every recording in recordings { tuned.has(recording.group) and checked.has(recording.group) }
+  claim never fails :unknown_recording(_)
 
   for recording in recordings {
     if not tuned.has(recording.group) { fail :no_steps_for_tuning(recording.group) }
