@@ -1,6 +1,8 @@
+import ./days { Day, first_of_grid, recorded, walk_then }
 import ./detector { Settings }
 import ./helpers { jolts_at, sharp }
 import ./recording { Activity }
+import ./steptune { Split, tune }
 
 // Ten seconds of walking, and then ten in a car.
 fn outing(group: Str, jolts: [Size], marks: [Int]) -> Recording {
@@ -50,5 +52,21 @@ test "each limit has a verdict, in the order given" {
     LimitCheck { limit: on("car", 540), verdict: :met(car) },
     LimitCheck { limit: on("bus", 9), verdict: :not_checked },
     LimitCheck { limit: on("walk", 179), verdict: :exceeded(walk) },
+  ]
+}
+
+test "a limit's line ends with the steps and the time that its verdict rests on, on that side" {
+  (bo, verdict) = each(
+    (Day { person: "Bo" }, "met, at 0.0 (0 invented in 0:00:30)"),
+    (Day { person: "Bo", labels: walk_then("car", 2999) }, "met, at 0.0 (0 invented in 0:00:00)"),
+    (Day { person: "Bo", shape: :bumpy }, "exceeded, at 960.0 (8 invented in 0:00:30)"),
+    (Day { person: "Bo", shape: :bumpy, size: 184_599 }, "met, at 7.9 (8 invented in 1:01:01)"),
+  )
+
+  split = Split.holding_out(recorded([Day { person: "Ann" }, bo]), ["Bo"])
+  outcome = tune(split, [first_of_grid], limits: [on("car", 10)])
+  expect "{outcome}".lines().filter(line => line.contains("limit of")) == [
+    "  limit of 10 an hour on car: met, at 0.0 (0 invented in 0:00:30)",
+    "  limit of 10 an hour on car: {verdict}",
   ]
 }
