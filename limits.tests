@@ -70,3 +70,20 @@ test "a limit's line ends with the steps and the time that its verdict rests on,
     "  limit of 10 an hour on car: {verdict}",
   ]
 }
+
+test "the steps and the whole seconds can be read back from any verdict's line" (rate: Rate) {
+  check = LimitCheck { limit: on("car", 10), verdict: each(Verdict.met(rate), :exceeded(rate)) }
+  line = "{check}"
+  opening = ", at {rate} ({rate.invented.with_commas()} invented in "
+  expect line.contains(opening) and line.ends_with(")")
+
+  time = line.split_text(opening)[1].trim_suffix(")")
+  [hours, minutes, seconds] = time.split(':').list() else panic("a time has three parts")
+  expect minutes.size == 2 and minutes < "60" and seconds.size == 2 and seconds < "60"
+  shown = i128(number(hours)) * 3600 + number(minutes) * 60 + number(seconds)
+  expect shown * rate.sample_rate <= rate.samples < (shown + 1) * rate.sample_rate
+}
+
+fn number(digits: Str) -> Int {
+  digits.to_int() else panic("each part of a time is a number")
+}
