@@ -34,6 +34,8 @@
   out the steps invented under limited activities, and keeps their marks, missed or not.
 - An activity's rate is the steps invented under it, over the time labeled with it, across everyone
   on that side. It meets its limit if it's no higher, compared exactly. Only printing rounds it.
+- In a met or exceeded limit's line, the count of invented steps takes commas. The time is rounded
+  down to a second, and its hours go past 24.
 - A limit is refused if it's negative, its activity is limited twice, or the tuning recordings have
   none of that activity. The refusal is of the first such limit, and an empty list of candidates is
   refused before any.

@@ -130,6 +130,12 @@ judged `errors` and `true_steps`, and `limits`, with a verdict for each limit in
 | `:exceeded(rate)` | It's higher. That only happens in the final check, and isn't a failure. |
 | `:not_checked` | The final check has none of that activity. |
 
+**A verdict on little time means little.** One sample of an activity is enough to meet a limit on it.
+So in the summary, a met or exceeded limit's line ends with the invented steps and the time, in hours,
+minutes and seconds, that it rests on, on that side:
+
+    limit of 10 an hour on car: exceeded, at 960.0 (8 invented in 0:00:30)
+
 | `tune` fails with | When |
 |-|-|
 | `LimitError` | A limit is `:negative`, is `:repeated`, or has an `:unknown_activity` that the tuning recordings have none of. Each names the activity. |

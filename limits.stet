@@ -65,8 +65,8 @@ pub data LimitCheck { limit: Limit, verdict: Verdict }
 LimitCheck is Shown {
   fn text(self) -> Text {
     verdict = match @verdict {
-      :met(rate) => "met, at {rate}"
-      :exceeded(rate) => "exceeded, at {rate}"
+      :met(rate) => "met, at {rate} ({rate.evidence()})"
+      :exceeded(rate) => "exceeded, at {rate} ({rate.evidence()})"
       :not_checked => "not checked, as these recordings have none"
     }
 

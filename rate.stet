@@ -23,6 +23,14 @@ internal fn Rate.rounded_up(self) -> i128 {
   (i128(@invented) * @sample_rate * seconds_in_hour + @samples - 1) / @samples
 }
 
+// Says what it rests on, as in "8 invented in 0:00:30". The time is rounded down.
+internal fn Rate.evidence(self) -> Text {
+  seconds = @samples / @sample_rate
+  (hours, minutes) = (seconds / seconds_in_hour, seconds / 60 % 60)
+  time = "{hours}:{minutes.zero_pad(2)}:{(seconds % 60).zero_pad(2)}"
+  "{@invented.with_commas()} invented in {time}"
+}
+
 // The steps an hour, to one decimal place.
 Rate is Shown {
   fn text(self) -> Text { @per_hour().to_fixed(1) }

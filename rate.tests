@@ -21,3 +21,8 @@ test "a rate that prints as its limit may need a higher one" {
   expect "{rare}" == "0.0" and rare.rounded_up() == 1
   expect Rate { invented: 5, samples: 3000, sample_rate: 50 }.rounded_up() == 300
 }
+
+test "a rate's count takes commas, and its hours go past 24" {
+  long = Rate { invented: 12_345, samples: 1001 * 3600 * 50 - 1, sample_rate: 50 }
+  expect long.evidence() == "12,345 invented in 1000:59:59"
+}

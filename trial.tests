@@ -181,19 +181,19 @@ test "an outcome prints as one summary" {
     "Tuning:",
     "  group slow: 3 judged errors in 18 true steps (16.7%)",
     "  group runners: 0 judged errors in 20 true steps (0.0%)",
-    "  limit of 600 an hour on car: met, at 600.0",
-    "  limit of 0 an hour on brush: met, at 0.0",
-    "  limit of 0 an hour on walk: met, at 0.0",
+    "  limit of 600 an hour on car: met, at 600.0 (5 invented in 0:00:30)",
+    "  limit of 0 an hour on brush: met, at 0.0 (0 invented in 0:00:30)",
+    "  limit of 0 an hour on walk: met, at 0.0 (0 invented in 0:01:00)",
     "Final check:",
     "  group slow: 3 judged errors in 18 true steps (16.7%)",
     "  group runners: 0 judged errors in 20 true steps (0.0%)",
-    "  limit of 600 an hour on car: met, at 420.0",
+    "  limit of 600 an hour on car: met, at 420.0 (7 invented in 0:01:00)",
     "  limit of 0 an hour on brush: not checked, as these recordings have none",
-    "  limit of 0 an hour on walk: met, at 0.0",
+    "  limit of 0 an hour on walk: met, at 0.0 (0 invented in 0:01:00)",
   ]
 
   expect "{tuned([on("car", 300)])}".lines().last()
-    == "  limit of 300 an hour on car: exceeded, at 420.0"
+    == "  limit of 300 an hour on car: exceeded, at 420.0 (7 invented in 0:01:00)"
 }
 
 // The same days, named for the visits that they came from.
