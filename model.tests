@@ -5,7 +5,7 @@ import ./detector { Settings }
 import ./limits { Judgment, Limit, LimitCheck }
 import ./matching { Mistakes }
 import ./rate { Rate }
-import ./recording { Recording, Span }
+import ./recording { Activity, Recording, Span }
 import ./report { MistakeKind, Report, Stretch, Tally }
 
 fn closest(positions: [Size], to: Size) -> Size? {
@@ -37,9 +37,9 @@ pub fn report_of(settings: Settings, recordings: [Recording], tolerance: Span) -
   for recording in recordings {
     steps = settings.find_steps(recording.samples)
     wrong = mistakes(recording.marks, steps, reach_in(recording, tolerance))
-    for index, activity in recording.activities {
-      (start, end) =
-        (activity.start, recording.activities.get(index + 1)?.start else recording.samples.size)
+    changes = new_activities(recording)
+    for index, activity in changes {
+      (start, end) = (activity.start, changes.get(index + 1)?.start else recording.samples.size)
       missed = wrong.missed.filter(at => start <= at < end)
       invented = wrong.invented.filter(at => start <= at < end)
       tally = Tally {
@@ -67,6 +67,16 @@ pub fn report_of(settings: Settings, recordings: [Recording], tolerance: Span) -
   }
 
   made
+}
+
+// The same activity again isn't a new activity.
+fn new_activities(recording: Recording) -> List<Activity> {
+  var changes = List<Activity>()
+  for label in recording.activities {
+    if changes.last()?.name != label.name { changes.push(label) }
+  }
+
+  changes
 }
 
 fn plus(earlier: Tally?, more: Tally) -> Tally {

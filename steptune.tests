@@ -1,4 +1,5 @@
 import random
+import ./days { first_of_grid }
 import ./helpers { evenly, jolts_at, marked, sharp, smooth_shuffle, upright, with_any_activities }
 import ./model
 
@@ -85,6 +86,17 @@ fn ragged_walk(edit rng: random.Rng, person: Str, group: Str) -> Recording {
   recording_of(person, group, "walk", jolts, marks, rng.between(40, 200))
 }
 
+// Settings that count some of a ragged walk.
+fn any_fair_settings(edit rng: random.Rng) -> Settings {
+  Settings {
+    ..sharp,
+    threshold_floor: rng.between(20, 120),
+    min_gap: rng.between(6, 10),
+    gap_tolerance: rng.below(256),
+    steps_to_confirm: rng.between(1, 5),
+  }
+}
+
 test "the choice is the one that plain reports on every candidate lead to" (seed: u64) {
   set_time_limit(120s)
   var rng = random.new(seed), recordings = List<Recording>(), candidates = List<Settings>()
@@ -92,15 +104,7 @@ test "the choice is the one that plain reports on every candidate lead to" (seed
     recordings.push(ragged_walk(edit rng, "person {i}", "group {i % 3}"))
   }
 
-  for _ in 0..rng.between(1, 36) {
-    candidates.push(Settings {
-      ..sharp,
-      threshold_floor: rng.between(20, 120),
-      min_gap: rng.between(6, 10),
-      gap_tolerance: rng.below(256),
-      steps_to_confirm: rng.between(1, 5),
-    })
-  }
+  for _ in 0..rng.between(1, 36) { candidates.push(any_fair_settings(edit rng)) }
 
   (split, tolerance) = (Split.at_random(recordings, 1), 50ms * rng.below(6))
   expected = candidates[model.best_index(candidates, split.tuning, tolerance)]
@@ -123,13 +127,7 @@ test "the choice under limits is the model's, and so are the lowest rates where 
     recordings.push(with_any_activities(walk, 4, edit rng))
   }
 
-  candidates = List.filled_by(rng.between(1, 10), _ => Settings {
-    ..sharp,
-    threshold_floor: rng.between(20, 120),
-    min_gap: rng.between(6, 10),
-    gap_tolerance: rng.below(256),
-    steps_to_confirm: rng.between(1, 5),
-  })
+  candidates = List.filled_by(rng.between(1, 10), _ => any_fair_settings(edit rng))
 
   // Each limit is near some candidate's rate, so that it's often just met or just exceeded.
   (split, tolerance) = (Split.at_random(recordings, 1), 50ms * rng.below(20))
@@ -161,7 +159,46 @@ test "the choice under limits is the model's, and so are the lowest rates where 
   }
 }
 
-const first_of_grid = Grid.standard(50).candidates()[0]
+// Says again, at some of the samples, which activity is under way.
+fn with_repeated_labels(given: Recording, edit rng: random.Rng) -> Recording {
+  share = rng.float()
+  var labels = List<Activity>()
+  for start in 0..given.samples.size {
+    under_way =
+      given.activities.last_where(each => each.start <= start) else panic("one starts at 0")
+    if under_way.start == start or rng.chance(share) {
+      labels.push(Activity { name: under_way.name, start })
+    }
+  }
+
+  (name, person, group, marks) =
+    (given.name, given.person, given.group, given.marks.map(at => Int(at)))
+  Recording.new(name, person, group, given.sample_rate, given.samples, marks, labels)
+}
+
+test "repeating the label that's under way changes no score, report or choice" (seed: u64) {
+  set_time_limit(120s)
+  var rng = random.new(seed)
+  once = List.filled_by(3, i => {
+    with_any_activities(ragged_walk(edit rng, "person {i}", "slow"), 2, edit rng)
+  })
+
+  repeated = once.map(recording => with_repeated_labels(recording, edit rng))
+  candidates = List.filled_by(4, _ => any_fair_settings(edit rng))
+  tolerance = 50ms * rng.below(6)
+  expect score(candidates, repeated, tolerance) == score(candidates, once, tolerance)
+  expect Report.of(candidates[0], repeated, tolerance) == Report.of(candidates[0], once, tolerance)
+
+  (a, b) = (Split.at_random(repeated, 1), Split.at_random(once, 1))
+  limit = Limit { activity: b.tuning[0].activities[0].name, per_hour: rng.below(5000) }
+  limits = if rng.chance(0.5) { [limit][..] } else { [] }
+  expected = tune(b, candidates, tolerance, limits) catch LimitsUnmet(unmet) {
+    expect tune(a, candidates, tolerance, limits) fails LimitsUnmet(same) and same == unmet
+    return
+  }
+
+  expect tune(a, candidates, tolerance, limits) == expected
+}
 
 test "a slow shuffle that's counted a third of a second before its marks has no errors" {
   recordings = [smooth_shuffle(60, 200)]
