@@ -28,6 +28,7 @@
 12. In a split by recording name, every recording with one of the names is in the final check, and
     none of them is used for tuning.
 13. No split has two people, two groups or two activities whose names are alike.
+14. Repeating the label of the activity that's under way changes no score, report or choice.
 
 ## Other rules
 - A group's error is its missed plus invented steps, over its true steps. Its judged error leaves
@@ -53,7 +54,7 @@
 - The detector takes any acceleration over 8.191 g as 8.191 g.
 - A missed step counts under its mark's activity, and an invented one under its own position's.
 - A stretch has one kind of mistake. It ends at a correct step, a new activity or a pause of over
-  three seconds.
+  three seconds. The same activity again isn't a new one.
 - An activity with no true steps has a count of invented steps, and no error percentage.
 - People, groups and activities are compared and reported in lower case, without surrounding space.
   So are the activities that limits name.

@@ -243,6 +243,7 @@ and no proof rests on this check.
   4,000 random settings, with AVX-512 and without it.
 - Where one stretch ends and the next begins, their order, which rows a report has, its percentages
   and how it prints.
+- That repeating the label of the activity that's under way changes no score, report or choice.
 - That valid recordings and splits are accepted and the others refused, what a refusal names (other
   than an unknown recording name), and whom a random split draws.
 - That splitting 300 hours is quick, whole or in clips of 128 samples, even if those are alike.

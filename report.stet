@@ -11,8 +11,8 @@ import ./plain
 import ./positions { are_inside, are_rising }
 import ./rate { Rate }
 import ./recording {
-  MixedSampleRates, Recording, SampleRate, Span, activity_at, check_one_rate, count_under,
-  have_one_rate, samples_in,
+  MixedSampleRates, Recording, SampleRate, Span, activity_at, activity_lasts, check_one_rate,
+  count_under, have_one_rate, samples_in,
 }
 
 // How far a counted step may be from its mark. This is half of the slowest gap that the standard
@@ -228,10 +228,9 @@ fn Report.add(
   }
 
   var next_mark: Size = 0, next_step: Size = 0, next_missed: Size = 0, next_invented: Size = 0
-  var by_activity = Map<Str, Tally>()
+  var by_activity = Map<Str, Tally>(), start: Size = 0
   for index, activity in recording.activities {
-    spec start = start_of(recording, index)
-
+    invariant is_under_way(recording, index, start)
     invariant is_cut(recording.marks, next_mark, start)
     invariant is_cut(mistakes.missed, next_missed, start)
       and is_cut(mistakes.invented, next_invented, start)
@@ -250,13 +249,18 @@ fn Report.add(
       }
     }
 
+    proof activity_lasts(recording, index)
+
+    // The same activity again isn't a new one, so it's all added at its last label.
+    if recording.activities.get(index + 1)?.name == activity.name { continue }
+
     end = recording.activity_end(index)
     marks = cut_before(recording.marks, edit next_mark, end)
     counted = cut_before(steps, edit next_step, end)
     missed = cut_before(mistakes.missed, edit next_missed, end)
     invented = cut_before(mistakes.invented, edit next_invented, end)
     tally = Tally {
-      samples: end - activity.start,
+      samples: end - start,
       true_steps: marks.size,
       missed: missed.size,
       invented: invented.size,
@@ -280,6 +284,7 @@ fn Report.add(
         query,
         recording,
         index,
+        start,
         range_list(0, recording.samples.size),
         start,
         end,
@@ -288,6 +293,7 @@ fn Report.add(
         query,
         recording,
         index,
+        start,
         recording.marks,
         next_mark - marks.size,
         next_mark,
@@ -296,6 +302,7 @@ fn Report.add(
         query,
         recording,
         index,
+        start,
         mistakes.missed,
         next_missed - missed.size,
         next_missed,
@@ -304,6 +311,7 @@ fn Report.add(
         query,
         recording,
         index,
+        start,
         mistakes.invented,
         next_invented - invented.size,
         next_invented,
@@ -316,6 +324,8 @@ fn Report.add(
       stretches_of(:missed, missed, marks, recording, activity.name),
       stretches_of(:invented, invented, counted, recording, activity.name),
     )
+
+    start = end
   }
 
   @add_tallies(recording.group, by_activity)

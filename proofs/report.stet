@@ -15,17 +15,25 @@ spec fn start_of(recording: Recording, index: Int) -> Int {
   }
 }
 
+// Whether the samples from `start` up to the label at this index already have its activity.
+spec fn is_under_way(recording: Recording, index: Int, start: Int) -> Bool {
+  0 <= start <= start_of(recording, index) and every at in start..start_of(recording, index) {
+    recording.activities.get(index)?.name == activity_at(recording, at)
+  }
+}
+
 proof fn activity_adds_its_own(
   query: Query,
   recording: Recording,
   index: Int,
+  start: Int,
   positions: [Int],
   from: Int,
   to: Int,
 ) {
-  require 0 <= index < recording.activities.size
+  require 0 <= index < recording.activities.size, is_under_way(recording, index, start)
 
-  spec (start, end) = (start_of(recording, index), start_of(recording, index + 1))
+  spec end = start_of(recording, index + 1)
 
   require is_cut(positions, from, start), is_cut(positions, to, end), from <= to
 
