@@ -1,6 +1,6 @@
 // Names that are typed in more than one way, tried through the package's own calls.
 import ./days { Day, first_of_grid, recorded, walk_then }
-import ./steptune { Limit, LimitsUnmet, Recording, Split, tune }
+import ./steptune { Limit, LimitError, LimitsUnmet, Recording, Split, tune }
 
 fn lab_and_home(one: Str, other: Str) -> List<Recording> {
   recorded([Day { person: one, name: "lab" }, Day { person: other, name: "home" }])
@@ -70,4 +70,46 @@ test "a label that differs only in case and surrounding space is under the limit
   limits = [Limit { activity: "car ride", per_hour: 100 }]
   expect tune(split, [first_of_grid], limits: limits) fails LimitsUnmet(unmet)
     and unmet.lowest[0].rate.per_hour() == 480.0
+}
+
+fn bumpy_days(anns: Str, bos: Str) -> Split {
+  recordings = recorded([
+    Day { person: "Ann", shape: :bumpy, labels: walk_then(anns) },
+    Day { person: "Bo", shape: :bumpy, labels: walk_then(bos) },
+  ])
+
+  Split.holding_out(recordings, ["Bo"])
+}
+
+test "an activity with a ß is reported under its own name" {
+  report = tune(bumpy_days("Straße", "Straße"), [first_of_grid]).final_check
+  expect report.rates.keys() == ["walk", "straße"] and report.rates["straße"].per_hour() == 960.0
+  expect report.by_activity.keys() == ["walk", "straße"]
+  expect report.by_group_and_activity.keys() == [("slow", "walk"), ("slow", "straße")]
+  expect report.stretches.map(stretch => stretch.activity) == ["straße"]
+}
+
+test "a limit has to spell its activity as the recordings do" {
+  split = bumpy_days("Straße", "Straße")
+  outcome = tune(split, [first_of_grid], limits: [Limit { activity: "straße", per_hour: 960 }])
+  expect outcome.judged_final_check.limits[0].verdict is :met(_)
+
+  limits = [Limit { activity: "STRASSE", per_hour: 960 }]
+  expect tune(split, [first_of_grid], limits: limits) fails LimitError.unknown_activity("strasse")
+}
+
+test "a final sigma is kept, and is what a capital at the end of a word becomes" {
+  outcome = tune(bumpy_days("δρόμος", "ΔΡΌΜΟΣ"), [first_of_grid])
+  expect outcome.tuning.rates.keys() == ["walk", "δρόμος"]
+  expect outcome.final_check.rates.keys() == ["walk", "δρόμος"]
+}
+
+test "Weiß and Weiss aren't taken for one person" {
+  (sharp, doubled, cy) = (Day { person: "Weiß" }, Day { person: "Weiss" }, Day { person: "Cy" })
+  expect Split.holding_out(recorded([sharp, doubled, cy]), ["Cy"]) fails :names_alike(
+    "weiß",
+    "weiss",
+  )
+  expect Split.holding_out(recorded([sharp, cy]), ["Weiß"]).final_check[0].person == "weiß"
+  expect Split.holding_out(recorded([sharp, cy]), ["Weiss"]) fails :unknown_person("weiss")
 }
