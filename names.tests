@@ -1,6 +1,9 @@
 // Names that are typed in more than one way, tried through the package's own calls.
+import random
+import unicode
 import ./days { Day, first_of_grid, recorded, walk_then }
-import ./steptune { Limit, LimitError, LimitsUnmet, Recording, Split, tune }
+import ./helpers { jolts_at }
+import ./steptune { Activity, Limit, LimitError, LimitsUnmet, Recording, Split, tune }
 
 fn lab_and_home(one: Str, other: Str) -> List<Recording> {
   recorded([Day { person: one, name: "lab" }, Day { person: other, name: "home" }])
@@ -112,4 +115,74 @@ test "Weiß and Weiss aren't taken for one person" {
   )
   expect Split.holding_out(recorded([sharp, cy]), ["Weiß"]).final_check[0].person == "weiß"
   expect Split.holding_out(recorded([sharp, cy]), ["Weiss"]) fails :unknown_person("weiss")
+}
+
+// Each letter as it's reported, and then other ways to type it. Comparing names without case, or
+// putting them in a normal form, would respell most of these.
+const letters: List<List<Text>> = [
+  ["a", "A"],
+  ["é", "É", "e\u{301}", "E\u{301}"],
+  ["ǰ", "j\u{30c}", "J\u{30c}"],
+  ["ß", "ẞ"],
+  ["s", "S"],
+  ["ſ"],
+  ["ﬁ"],
+  ["ı"],
+  ["ŉ"],
+  ["σ"],
+  ["ς"],
+  ["µ"],
+  ["ᾳ", "ᾼ", "α\u{345}"],
+  ["և"],
+  ["ꭰ", "Ꭰ"],
+  ["ａ", "Ａ"],
+  ["\u{795e}"],
+  ["\u{fa19}"],
+  ["-\u{a0}-"],
+  ["-\u{2000}-"],
+]
+
+const margins: List<Text> = ["", " ", "\t\n", "\u{a0}", "\u{3000}"]
+
+fn typed(name: [List<Text>], edit rng: random.Rng) -> Text {
+  choices = [margins][..] + name + [margins]
+  choices.map(ways => ways[rng.below(ways.size)]).join("")
+}
+
+test "every name is reported as it was spelled, trimmed and in lower case" (seed: u64) {
+  var rng = random.new(seed)
+  name = List.filled_by(rng.between(1, 5), _ => letters[rng.below(letters.size)])
+  spelled = name.map(ways => ways[0]).join("")
+  recordings = [typed(name, edit rng), "someone else"].map(person => {
+    labels = [Activity { name: typed(name, edit rng), start: 0 }]
+    Recording.new("day 1", person, typed(name, edit rng), 50, jolts_at([], 2), [1], labels)
+  })
+
+  limits = [Limit { activity: typed(name, edit rng), per_hour: 0 }]
+  split = Split.holding_out(recordings, [typed(name, edit rng)])
+  outcome = tune(split, [first_of_grid], limits: limits)
+  stretch = outcome.final_check.stretches[0]
+  expect stretch.person == spelled and stretch.group == spelled and stretch.activity == spelled
+  expect outcome.tuning.by_group_and_activity.keys() == [(spelled, spelled)]
+  expect outcome.judged_tuning.limits[0].limit.activity == spelled
+}
+
+fn person_named(name: Str) -> Text {
+  labels = [Activity { name: "walk", start: 0 }]
+  Recording.new("day 1", name, "slow", 50, jolts_at([], 1), [], labels).person
+}
+
+test "no character is respelled, and any that a key would respell is alike to that spelling" {
+  set_time_limit(120s)
+  for code in 0..0x30000 {
+    char = Char.of(u32(code)) else continue
+    (name, key) = ("{char}", unicode.name_key("{char}"))
+    if key == name or char.is_space() { continue }
+
+    // Only an accent may be written another way.
+    (kept, lower) = (person_named(name), unicode.lower(name))
+    has_accent = unicode.nfd(lower).char_count() > 1 or unicode.category(char) == :nonspacing_mark
+    expect kept == if has_accent { unicode.nfc(lower) } else { lower }
+    expect person_named(kept) == kept and likeness(kept) == likeness(key)
+  }
 }
