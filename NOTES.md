@@ -29,6 +29,7 @@
     none of them is used for tuning.
 13. No split has two people, two groups or two activities whose names are alike.
 14. Repeating the label of the activity that's under way changes no score, report or choice.
+15. Every person, group and activity is reported as it was spelled, trimmed and in lower case.
 
 ## Other rules
 - A group's error is its missed plus invented steps, over its true steps. Its judged error leaves
@@ -56,8 +57,11 @@
 - A stretch has one kind of mistake. It ends at a correct step, a new activity or a pause of over
   three seconds. The same activity again isn't a new one.
 - An activity with no true steps has a count of invented steps, and no error percentage.
-- People, groups and activities are compared and reported in lower case, without surrounding space.
-  So are the activities that limits name.
+- People, groups and activities are compared in lower case, without surrounding space. So are the
+  activities that limits name, and the people to hold out. One of those that's only alike to a name
+  in the recordings is refused as unknown.
+- An accent typed as one character or two is the same, and is reported in Unicode's composed form.
+  A capital Σ becomes ς at the end of a word, and σ elsewhere.
 - A recording is refused if it has no samples, a blank person, group or activity, a mark outside it,
   two marks at one sample, or activities that don't start at sample 0 and go forward inside it.
 - A split is refused if a person is in two groups, a person has two recordings of one name, or
@@ -65,6 +69,8 @@
 - Two different names are alike if they'd match without any of their spaces, invisible characters
   (those that Unicode calls default ignorable) and control characters, or but for the dot of an i
   (Turkish capitals). A name made only of such characters is blank.
+- Names are also alike if Unicode's case folding or composed form would respell them the same, as
+  with ß and ss, ς and σ, or ﬁ and fi.
 - A refusal of names that are alike gives the first such pair of people, or else of groups, or else
   of activities. `score` and `Report.of` don't refuse them, and a report keeps them apart.
 - A copy is refused whatever its group, marks, activities and recording name, and the refusal names

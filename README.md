@@ -75,11 +75,16 @@ home recordings alone, leave her "lab" out of `recordings`. If everyone in a gro
 nobody is left for tuning and the split is refused, so leave out the "home" of those you want to tune
 on.
 
+People, groups and activities are kept trimmed and in lower case, and are never respelled, so the
+rows for "Straße" are under "straße". An accent typed as one character or two is the same.
+
 **A split refuses two people, two groups or two activities whose names are alike,** as
 `:names_alike`, whichever sides they'd be on. Names are alike if they differ only in spaces,
-invisible or control characters, or the dot of an i, as "P01" and "P 01" do. **Punctuation still
-tells names apart,** so "P01" and "P-01" are two people, who may be on opposite sides, and a limit on
-"car ride" doesn't cover "car-ride".
+invisible or control characters, the dot of an i, or another way to write a character, such as ss for
+ß or σ for ς. A limit, or a person to hold out, that's only alike to a name in the recordings is
+refused as unknown. **Punctuation still tells names apart.** "P01" and "P 01" are refused, but "P01"
+and "P-01" are two people, who may be on opposite sides, and a limit on "car ride" doesn't cover
+"car-ride".
 
 A split is refused if two people have recordings with exactly the same samples, unless those are all
 one value, as from a watch on a table. A trimmed or altered copy, or a mistyped name on different
@@ -219,7 +224,7 @@ They know a person, a group or an activity only by its name, ignoring case and s
 The plain detector is what all of this is measured against, so whether it finds real steps isn't
 proved. The claims' terms are in track.stet, matching.stet, recording.stet, plain.stet, queries.stet,
 limits.stet and trial.stet. The proofs rely on the compiler, on the claims of Stet's standard
-library, and on `unicode.name_key` to say when two names are the same.
+library, and on names.stet to say when two names are the same or alike.
 
 ## What's checked as it runs
 `tune` compares the winner's report with the errors and limited rates that its lane counted, on the
@@ -247,6 +252,6 @@ and no proof rests on this check.
 - That valid recordings and splits are accepted and the others refused, what a refusal names (other
   than an unknown recording name), and whom a random split draws.
 - That splitting 300 hours is quick, whole or in clips of 128 samples, even if those are alike.
-- Which names are alike, and which are blank (names.stet).
+- That a name is only trimmed and put in lower case, and which names are alike or blank.
 
 It has only been tried on made-up recordings, so real ones may call for a wider grid.

@@ -1,9 +1,9 @@
 // Limits on invented steps, and how a report measures up to them.
 part proofs/limits
 
-import unicode
 import ./choice { ErrorRate }
 import ./detector { Settings }
+import ./names
 import ./plain { Study }
 import ./rate { Rate }
 import ./recording { Recording, Span }
@@ -27,7 +27,7 @@ LimitError is Shown {
 }
 
 pub spec fn keyed(limits: [Limit]) -> [Limit] {
-  limits.map(limit => Limit { ..limit, activity: unicode.name_key(limit.activity) })
+  limits.map(limit => Limit { ..limit, activity: names.tidied(limit.activity) })
 }
 
 pub spec fn are_valid(limits: [Limit], tuning: [Recording]) -> Bool {
@@ -44,7 +44,7 @@ pub fn checked(limits: [Limit], tuning: [Recording]) -> List<Limit> fails LimitE
   claim succeeds == are_valid(keyed(limits), tuning)
   claim if succeeds { result == keyed(limits) }
 
-  named = limits.map(limit => Limit { ..limit, activity: unicode.name_key(limit.activity) })
+  named = limits.map(limit => Limit { ..limit, activity: names.tidied(limit.activity) })
   for index, limit in named {
     activity = limit.activity
     if limit.per_hour < 0 { fail :negative(activity) }

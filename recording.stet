@@ -1,5 +1,4 @@
 // A wrist recording and its labels, which are checked once, as it's made.
-import unicode
 import ./detector { Sample }
 import ./names
 import ./positions { are_inside }
@@ -95,13 +94,13 @@ pub fn Recording.new(
   }
 
   claim if succeeds {
-    result.person == unicode.name_key(person) and result.group == unicode.name_key(group)
+    result.person == names.tidied(person) and result.group == names.tidied(group)
   }
 
   claim if succeeds {
     result.activities.size == activities.size and every i, activity in activities {
       result.activities[i].start == activity.start
-        and result.activities[i].name == unicode.name_key(activity.name)
+        and result.activities[i].name == names.tidied(activity.name)
     }
   }
 
@@ -119,10 +118,10 @@ pub fn Recording.new(
 }
 
 fn checked_name(name: Str) -> Text fails RecordingError {
-  claim if succeeds { result == unicode.name_key(name) }
+  claim if succeeds { result == names.tidied(name) }
 
   if names.likeness(name).is_empty() { fail :blank_name }
-  unicode.name_key(name)
+  names.tidied(name)
 }
 
 fn checked_marks(marks: [Int], sample_count: Size) -> List<Size> fails RecordingError {

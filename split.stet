@@ -51,7 +51,7 @@ spec fn has_steps(recordings: [Recording], group: Text) -> Bool {
 }
 
 spec fn is_among(person: Text, people: [Text]) -> Bool {
-  any name in people { unicode.name_key(name) == person }
+  any name in people { names.tidied(name) == person }
 }
 
 spec fn made_one_of(person: Text, recording_names: [Text], recordings: [Recording]) -> Bool {
@@ -87,7 +87,7 @@ SplitError is Shown {
       :recording_repeated(person, name) => "{person} has two recordings named {name}"
       :person_in_two_groups(person) => "{person} is in more than one group"
       :names_alike(a, b) => "\"{a}\" and \"{b}\" differ only in spaces, invisible or control "
-        + "characters, or the dot of an i"
+        + "characters, the dot of an i, or another way to write a character, such as ss for ß"
       :samples_copied(person, name, other_person, other_name) =>
         "{person}'s \"{name}\" and {other_person}'s \"{other_name}\" have exactly the same samples"
       :unknown_person(person) => "there are no recordings of {person}"
@@ -115,7 +115,7 @@ pub fn Split.holding_out(take recordings: List<Recording>, people: [Text]) -> Sp
     is_permutation(result.tuning + result.final_check, old recordings)
   }
 
-  held_out = Set.of(people.map(person => unicode.name_key(person)))
+  held_out = Set.of(people.map(person => names.tidied(person)))
   prove every each in recordings { held_out.has(each.person) == is_among(each.person, people) }
   divide(recordings, held_out)
 }
@@ -243,7 +243,7 @@ pub fn Split.at_random(take recordings: List<Recording>, seed: Int, percent: Per
   }
 
   var rng = random.new(seed), held_out = List<Text>()
-  for group in Set.of(recordings.map(recording => recording.group)).keys().sorted() {
+  for group in in_drawing_order(Set.of(recordings.map(recording => recording.group))) {
     var walkers = Set<Text>(), members = Set<Text>()
     for recording in recordings {
       if recording.group != group { continue }
@@ -253,12 +253,18 @@ pub fn Split.at_random(take recordings: List<Recording>, seed: Int, percent: Per
 
     // People with marked steps are drawn by themselves, since each side needs one of them.
     walker_count = min(max(share_of(walkers.size, percent), 1), max(walkers.size - 1, 0))
-    held_out.append(rng.sample(walkers.keys().sorted(), walker_count))
+    held_out.append(rng.sample(in_drawing_order(walkers), walker_count))
     others = members.difference(walkers)
-    held_out.append(rng.sample(others.keys().sorted(), share_of(others.size, percent)))
+    held_out.append(rng.sample(in_drawing_order(others), share_of(others.size, percent)))
   }
 
-  Split.holding_out(recordings, held_out)
+  divide(recordings, Set.of(held_out))
+}
+
+// A seed's draw depends on this order, which puts ß where ss would be. Two names that tie in it are
+// alike, so their split is refused.
+fn in_drawing_order(spellings: Set<Text>) -> List<Text> {
+  spellings.map(name => (unicode.name_key(name), name)).sorted().map(pair => pair.1)
 }
 
 fn share_of(count: Size, percent: Percent) -> Size { (count * percent + 50) / 100 }

@@ -77,14 +77,16 @@ fn any_name(edit rng: random.Rng) -> List<Int> {
   List.filled_by(rng.between(1, 9), _ => rng.below(letters.size))
 }
 
+// Half of the typings have no strays between their letters, so that two are often taken as one.
 fn typed(name: [Int], edit rng: random.Rng) -> Text {
-  var text = strays(edit rng)
+  has_strays = rng.chance(0.5)
+  var text = sometimes(spaces, edit rng)
   for letter in name {
+    if has_strays { text.add(strays(edit rng)) }
     text.add(letters[letter][rng.below(letters[letter].size)])
-    text.add(strays(edit rng))
   }
 
-  text + strays(edit rng)
+  text + if has_strays { strays(edit rng) + strays(edit rng) } else { sometimes(spaces, edit rng) }
 }
 
 fn strays(edit rng: random.Rng) -> Text {
@@ -187,12 +189,28 @@ test "the draw depends on the seed, and not on the order of the recordings" {
   expect people(Split.at_random(recordings, 2).final_check).sorted() != drawn
 }
 
+test "a seed draws a name with a ß where it would draw one with ss" (seed: Int) {
+  drawn = ["ß", "ss"].map(s => {
+    names: List<Text> = ["wei{s}", "weist", "weit"]
+    recordings = names.flat_map(group => names.map(person => by("{person} of {group}", group)))
+    people(Split.at_random(recordings, seed).final_check).map(name => name.replace("ß", "ss"))
+  })
+
+  expect drawn[0] == drawn[1]
+}
+
 test "one file under two people's names is refused, whichever sides they'd be on" (seed: Int) {
   twins = [smooth_shuffle(60, 200, "Ann", "day 1"), smooth_shuffle(60, 200, "Anne", "copy")]
   with_bo = twins[..] + [smooth_shuffle(62, 150, "Bo")]
   expect Split.holding_out(twins, ["Anne"]) fails :samples_copied("ann", "day 1", "anne", "copy")
   expect Split.holding_out(with_bo, ["Bo"]) fails :samples_copied("ann", "day 1", "anne", "copy")
   expect Split.at_random(with_bo, seed) fails :samples_copied("ann", "day 1", "anne", "copy")
+}
+
+test "the refusal of names that are alike gives both, and every way that they may differ" {
+  expect "{SplitError.names_alike("weiß", "weiss")}"
+    == `"weiß" and "weiss" differ only in spaces, invisible or control characters, `
+      + "the dot of an i, or another way to write a character, such as ss for ß"
 }
 
 test "the refusal of a copy names both people and both recordings" {
