@@ -1,12 +1,5 @@
 # Notes
 
-## Open question
-- In a split by recording name, what should happen to someone who has both a kept recording and
-  another, such as "home" and "lab"? The ticket doesn't say, and rule 3 forbids tuning on the other.
-  Today all of that person's recordings go to the final check, so it isn't on "home" alone, and a
-  study in which everyone has a "home" is refused. Would the owner rather have such a person refused,
-  or their other recordings left out of the split?
-
 ## Rules that must always hold
 1. Each lane counts exactly the steps that the plain detector would, including those that were held
    back until a rhythm was confirmed.

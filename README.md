@@ -70,10 +70,20 @@ an activity with no row in the final check wasn't checked. If you change the gri
 reading the final check, it's no longer a fair one.
 
 **A split by recording name still keeps each person on one side.** If Ann has a "lab" and a "home"
-recording, keeping "home" puts both in the final check, and its errors cover both. For a check on
-home recordings alone, leave her "lab" out of `recordings`. If everyone in a group has a "home",
-nobody is left for tuning and the split is refused, so leave out the "home" of those you want to tune
-on.
+recording, keeping "home" puts both in the final check, and its errors cover both. **That can flatter
+the result.** If her "lab" is counted perfectly and every step of an equally long "home" is missed,
+the final check shows 50% where "home" alone is 100%. This gives the errors on the named recordings
+alone. If you gave `tune` a tolerance, give `Report.of` the same one.
+
+```stet
+pub fn named_alone(outcome: steptune.Outcome, split: Split, names: [Text]) -> steptune.Report {
+  named = split.final_check.filter(recording => names.has(recording.name))
+  steptune.Report.of(outcome.settings, named)
+}
+```
+
+If everyone in a group has a "home", nobody is left for tuning and the split is refused, so leave out
+the "home" of those you want to tune on.
 
 People, groups and activities are kept trimmed and in lower case, and are never respelled, so the
 rows for "Straße" are under "straße". An accent typed as one character or two is the same.
