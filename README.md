@@ -248,8 +248,9 @@ and no proof rests on this check.
   on the 300-hour study.
 - That `tune` keeps pace with `score`, on clips as short as 128 samples and with up to 600 groups.
 - That `tune` with limits takes at most 2.5 times as long as `score` on the 300-hour study, whether
-  or not they can be met, and that its built vector instructions agree with a report on every
-  candidate on a small study. Without AVX-512, that's checked by hand with `sh slow/limits.sh`.
+  or not they can be met. Without AVX-512, that's checked by hand with `sh slow/limits.sh`.
+- That under limits its built vector instructions agree with a report on every candidate on a small
+  study, with AVX-512 and without it.
 - Which refusal a bad limit gets, and how a summary and a failure print.
 - The number that a rate prints, or gives from `per_hour()`. The steps and the time that it's made
   from are proved, and so is the comparison with a limit.

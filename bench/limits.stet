@@ -1,6 +1,6 @@
 // Tunes with limits on this processor's real vector instructions. It fails if the answer on a small
 // study isn't what a report on every candidate leads to, or if the 300-hour study takes much over
-// twice as long as scoring every candidate.
+// twice as long as scoring every candidate. With --small, it leaves out the 300-hour study.
 import parallel
 import steptune { Grid, Limit, LimitsUnmet, Rate, Report, Settings, Split }
 import ../demo/synthetic
@@ -17,6 +17,7 @@ fn main() -> u8 {
   small = Split.at_random(synthetic.study(3, 3, seed: 7), seed: 1)
   check_answers(small, standard)
   check_answers(small, hasty)
+  if Env.args().any(arg => arg == "--small") { return 0 }
 
   days = synthetic.daily_study(40, 5, 30 * 60 * synthetic.sample_rate, seed: 7)
   large = Split.at_random(days, seed: 1)

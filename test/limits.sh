@@ -1,6 +1,6 @@
 #!/bin/sh
 # Fails if tuning with limits is wrong or slow on real vector instructions.
-# slow/limits.sh does the same without AVX-512.
+# Without AVX-512, limits_without_avx512.sh checks the answers, and slow/limits.sh the time too.
 set -e
 
 folder=$(mktemp -d)
