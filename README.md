@@ -177,7 +177,8 @@ hours of made-up 50 Hz recordings of 120 people, with 30% of them kept for the f
 | 4,000 drawn at random from its ranges | 0.11 s | 0.3 s |
 | The standard grid, with two limits | 1.1 s | 5 s |
 
-Splitting that study takes a millisecond, or about 0.3 s if it's cut into clips of 128 samples.
+Splitting that study takes a millisecond, about 10 ms with a label for each second, or about 0.3 s if
+it's cut into clips of 128 samples.
 The program's peak is about 355 MB, of which the samples are 324 MB. To time your own machine:
 
     stet build bench/study.stet -o tmp/study && tmp/study > /dev/null
@@ -262,7 +263,8 @@ and no proof rests on this check.
 - That repeating the label of the activity that's under way changes no score, report or choice.
 - That valid recordings and splits are accepted and the others refused, what a refusal names (other
   than an unknown recording name), and whom a random split draws.
-- That splitting 300 hours is quick, whole or in clips of 128 samples, even if those are alike.
+- That splitting 300 hours is quick, whole or in clips of 128 samples, even if those are alike, and
+  takes under a second with a label for each second.
 - That a name is only trimmed and put in lower case, and which names are alike or blank.
 
 It has only been tried on made-up recordings, so real ones may call for a wider grid.

@@ -1,4 +1,5 @@
-// Times the split of 300 hours, whole and in clips, and fails if looking for copies makes it slow.
+// Times the split of 300 hours, whole, in clips and with a label for each second. It fails if
+// looking for copies, or for names that are alike, makes it slow.
 import steptune { Activity, Recording, Sample, Split }
 import ../demo/synthetic
 
@@ -15,27 +16,30 @@ fn main() -> u8 {
   days = synthetic.daily_study(40, 5, day_size, seed: 7)
   for clip_size in [day_size, 128] {
     for motion in Motion.all {
-      clips = clips_of(days, clip_size, motion)
-      start = Clock.monotonic()
-      split = Split.at_random(clips, seed: 1)
-      taken = Clock.monotonic() - start
-      Log.line("{split.tuning.size + split.final_check.size} recordings, {motion}: {taken}")
-      if taken > time_limit or not is_quick_by_name(split) { return 1 }
+      if not is_quick(clips_of(days, clip_size, motion), motion.name, time_limit) { return 1 }
     }
   }
 
-  0
+  if is_quick(days.map(labeled_each_second), "labeled each second", 1s) { 0 } else { 1 }
+}
+
+fn is_quick(take recordings: List<Recording>, title: Str, limit: Duration) -> Bool {
+  start = Clock.monotonic()
+  split = Split.at_random(recordings, seed: 1)
+  taken = Clock.monotonic() - start
+  Log.line("{split.tuning.size + split.final_check.size} recordings, {title}: {taken}")
+  taken <= limit and is_quick_by_name(split, limit)
 }
 
 // Asks for the same sides again, by the name of every recording in the final check.
-fn is_quick_by_name(drawn: Split) -> Bool {
+fn is_quick_by_name(drawn: Split, limit: Duration) -> Bool {
   recordings = drawn.tuning + drawn.final_check
   kept = drawn.final_check.map(recording => recording.name)
   start = Clock.monotonic()
   split = Split.by_recording_name(recordings, kept)
   taken = Clock.monotonic() - start
   Log.line("  by {kept.size} names: {taken}")
-  taken <= time_limit and split == drawn
+  taken <= limit and split == drawn
 }
 
 fn clips_of(days: [Recording], size: Size, motion: Motion) -> List<Recording> {
@@ -60,4 +64,16 @@ fn clips_of(days: [Recording], size: Size, motion: Motion) -> List<Recording> {
   }
 
   clips
+}
+
+fn labeled_each_second(day: Recording) -> Recording {
+  labels = List.filled_by(day_size / day.sample_rate, second => {
+    start = second * day.sample_rate
+    under_way = day.activities.partition_point(activity => activity.start <= start) - 1
+    Activity { name: day.activities[under_way].name, start }
+  })
+
+  name = "{day.person}, {day.name}"
+  marks = day.marks.map(at => Int(at))
+  Recording.new(name, day.person, day.group, day.sample_rate, day.samples, marks, labels)
 }

@@ -1,5 +1,6 @@
 #!/bin/sh
-# Fails if splitting 300 hours is slow, whole or in short clips, however alike the recordings are.
+# Fails if splitting 300 hours is slow, whole or in short clips, however alike the recordings are,
+# or with a label for each second.
 set -e
 
 folder=$(mktemp -d)
