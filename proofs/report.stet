@@ -45,9 +45,7 @@ proof fn activity_adds_its_own(
       0
     }
 
-  prove every at in start..end { activity_at(recording, at) == name } by {
-    unfold activity_at(recording, at)
-  }
+  prove every at in start..end { activity_at(recording, at) == name }
 
   prove every n in 0..positions.size + 1 {
     query.before(end, positions[..n], recording) - query.before(start, positions[..n], recording)
@@ -56,9 +54,6 @@ proof fn activity_adds_its_own(
       } else {
         0
       }
-  } by {
-    unfold query.before(end, positions[..n], recording)
-    unfold query.before(start, positions[..n], recording)
   }
 }
 
