@@ -117,6 +117,13 @@ pub fn Split.holding_out(take recordings: List<Recording>, people: [Text]) -> Sp
 
   held_out = Set.of(people.map(person => names.tidied(person)))
   prove every each in recordings { held_out.has(each.person) == is_among(each.person, people) }
+
+  // The proof is slow without this.
+  prove identical(
+    recordings.filter(each => held_out.has(each.person)),
+    recordings.filter(each => is_among(each.person, people)),
+  )
+
   divide(recordings, held_out)
 }
 
