@@ -1,4 +1,4 @@
-import ./days { Day, first_of_grid, recorded, walk_then }
+import ./days { Day, eight_bumps, first_of_grid, recorded, walk_then }
 import ./detector { Settings }
 import ./helpers { jolts_at, sharp }
 import ./recording { Activity }
@@ -59,8 +59,11 @@ test "a limit's line ends with the steps and the time that its verdict rests on,
   (bo, verdict) = each(
     (Day { person: "Bo" }, "met, at 0.0 (0 invented in 0:00:30)"),
     (Day { person: "Bo", labels: walk_then("car", 2999) }, "met, at 0.0 (0 invented in 0:00:00)"),
-    (Day { person: "Bo", shape: :bumpy }, "exceeded, at 960.0 (8 invented in 0:00:30)"),
-    (Day { person: "Bo", shape: :bumpy, size: 184_599 }, "met, at 7.9 (8 invented in 1:01:01)"),
+    (Day { person: "Bo", bumps: eight_bumps }, "exceeded, at 960.0 (8 invented in 0:00:30)"),
+    (
+      Day { person: "Bo", bumps: eight_bumps, size: 184_599 },
+      "met, at 7.9 (8 invented in 1:01:01)",
+    ),
   )
 
   split = Split.holding_out(recorded([Day { person: "Ann" }, bo]), ["Bo"])

@@ -1,7 +1,7 @@
 // Names that are typed in more than one way, tried through the package's own calls.
 import random
 import unicode
-import ./days { Day, first_of_grid, recorded, walk_then }
+import ./days { Day, eight_bumps, first_of_grid, recorded, walk_then }
 import ./helpers { jolts_at }
 import ./steptune { Activity, Limit, LimitError, LimitsUnmet, Recording, Split, tune }
 
@@ -47,7 +47,7 @@ test "a name that's just a NUL is blank" {
 fn rides(label: Str) -> List<Recording> {
   recorded([
     Day { person: "Ann", labels: walk_then("car ride") },
-    Day { person: "Bo", shape: :bumpy, labels: walk_then(label) },
+    Day { person: "Bo", bumps: eight_bumps, labels: walk_then(label) },
     Day { person: "Cy", name: "home", labels: walk_then("car ride") },
   ])
 }
@@ -77,8 +77,8 @@ test "a label that differs only in case and surrounding space is under the limit
 
 fn bumpy_days(anns: Str, bos: Str) -> Split {
   recordings = recorded([
-    Day { person: "Ann", shape: :bumpy, labels: walk_then(anns) },
-    Day { person: "Bo", shape: :bumpy, labels: walk_then(bos) },
+    Day { person: "Ann", bumps: eight_bumps, labels: walk_then(anns) },
+    Day { person: "Bo", bumps: eight_bumps, labels: walk_then(bos) },
   ])
 
   Split.holding_out(recordings, ["Bo"])

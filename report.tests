@@ -1,5 +1,5 @@
 import random
-import ./days { Day, Shape, first_of_grid, recorded }
+import ./days { Day, eight_bumps, first_of_grid, recorded, twenty_steps }
 import ./helpers { evenly, jolts_at, positions, sharp }
 import ./model
 import ./recording { Activity }
@@ -81,23 +81,26 @@ test "a new activity ends a stretch" {
   expect stretches_in([], [180, 199, 200]) == [(:missed, [180, 199]), (:missed, [200])]
 }
 
-fn stretches_of_day(shape: Shape, labels: [(Text, Size)]) -> List<Text> {
+const flat = Day { person: "Ann", steps: [], bare_marks: twenty_steps }
+const bumpy = Day { person: "Ann", bumps: eight_bumps }
+
+fn stretches_of_day(day: Day, labels: [(Text, Size)]) -> List<Text> {
   activities = labels.map(((name, start)) => Activity { name, start })
-  recordings = recorded([Day { person: "Ann", shape, labels: activities }])
+  recordings = recorded([Day { ..day, labels: activities }])
   expect recordings[0].activities.size == labels.size
   Report.of(first_of_grid, recordings).stretches.map(stretch => "{stretch}")
 }
 
 test "the same activity again doesn't end a stretch" {
   whole_walk: List<Text> = ["ann, day 1, samples 100 to 1050 (walk): missed 20 steps"]
-  expect stretches_of_day(:flat, evenly(0, 50, 60).map(start => ("walk", start))) == whole_walk
-  expect stretches_of_day(:flat, [("walk", 0), ("Walk ", 600)]) == whole_walk
-  expect stretches_of_day(:bumpy, [("walk", 0), ("car", 1500), ("car", 1700), ("car", 1900)])
+  expect stretches_of_day(flat, evenly(0, 50, 60).map(start => ("walk", start))) == whole_walk
+  expect stretches_of_day(flat, [("walk", 0), ("Walk ", 600)]) == whole_walk
+  expect stretches_of_day(bumpy, [("walk", 0), ("car", 1500), ("car", 1700), ("car", 1900)])
     == ["ann, day 1, samples 1600 to 1950 (car): invented 8 steps"]
 }
 
 test "another activity ends a stretch, even if it has no steps in it" {
-  expect stretches_of_day(:flat, [("walk", 0), ("rest", 560), ("walk", 570)]) == [
+  expect stretches_of_day(flat, [("walk", 0), ("rest", 560), ("walk", 570)]) == [
     "ann, day 1, samples 100 to 550 (walk): missed 10 steps",
     "ann, day 1, samples 600 to 1050 (walk): missed 10 steps",
   ]

@@ -1,51 +1,33 @@
 // A small study of four people's days, which is tuned through the package's own calls.
-import ./helpers { evenly, upright }
+import ./days { Day, first_of_grid, recorded, walk_then }
+import ./helpers { evenly }
 import ./limits { Judgment, LimitError, Verdict }
-import ./recording { Activity }
-import ./steptune { Grid, NoCandidates, Outcome, Split, tune }
+import ./steptune { NoCandidates, Outcome, Split, tune }
 
-// A minute of "walk" and then something else. A step is a jolt with a mark, and a bump has none.
-type Day {
-  steps: List<Size>,
-  bumps: List<Size> = [],
-  bare_marks: List<Size> = [],
-  second: Text = "car",
+const slow_steps = evenly(100, 50, 10) + evenly(800, 50, 3) + evenly(1100, 50, 5)
+const ann = Day { person: "Ann", steps: slow_steps }
+const bo = Day { person: "Bo", steps: slow_steps }
+
+const cy = Day {
+  person: "Cy",
+  group: "runners",
+  steps: evenly(100, 20, 20),
+  bumps: evenly(1600, 50, 5) + evenly(2000, 50, 3),
 }
 
-fn Day.recorded(self, person: Str, group: Str, tilt: i16, name: Str = "day 1") -> Recording {
-  var samples = List.filled(3000, upright(1000))
-  for at in @steps + @bumps { samples[at..at + 6].fill(upright(1500)) }
-  samples[2999].x = tilt
-  labels = [Activity { name: "walk", start: 0 }, Activity { name: @second, start: 1500 }]
-  marks = (@steps + @bare_marks).map(at => Int(at))
-  Recording.new(name, person, group, 50, samples, marks, labels)
-}
+const di = Day { ..cy, person: "Di", bumps: evenly(1600, 50, 7) }
 
-const slow = Day { steps: evenly(100, 50, 10) + evenly(800, 50, 3) + evenly(1100, 50, 5) }
-const running = Day { steps: evenly(100, 20, 20) }
+type Days { ann: Day = ann, cy: Day = cy, di: Day = di }
 
-type Days {
-  ann: Day = slow,
-  cy: Day = Day { ..running, bumps: evenly(1600, 50, 5) + evenly(2000, 50, 3) },
-  di: Day = Day { ..running, bumps: evenly(1600, 50, 7) },
-}
-
-const first = Grid.standard(50).candidates()[0]
-const eager = Settings { ..first, steps_to_confirm: 1 }
-const wary = Settings { ..first, steps_to_confirm: 6 }
+const eager = Settings { ..first_of_grid, steps_to_confirm: 1 }
+const wary = Settings { ..first_of_grid, steps_to_confirm: 6 }
 
 fn tuned(
   limits: [Limit],
-  candidates: [Settings] = [eager, first, wary],
+  candidates: [Settings] = [eager, first_of_grid, wary],
   days: Days = Days {},
 ) -> Outcome {
-  recordings = [
-    days.ann.recorded("Ann", "slow", 1),
-    slow.recorded("Bo", "slow", 2),
-    days.cy.recorded("Cy", "runners", 3),
-    days.di.recorded("Di", "runners", 4),
-  ]
-
+  recordings = recorded([days.ann, bo, days.cy, days.di])
   tune(Split.holding_out(recordings, ["Bo", "Di"]), candidates, limits: limits)
 }
 
@@ -77,7 +59,7 @@ fn lowest_of(limits: [Limit], candidates: [Settings], days: Days = Days {}) -> L
 
 test "with no limits, every error is judged, and the reports have the rates" {
   outcome = tuned([])
-  expect outcome.settings == first
+  expect outcome.settings == first_of_grid
   expect errors_of(outcome.judged_tuning) == [(3, 18), (5, 20)]
   expect outcome.judged_tuning.limits.is_empty() and outcome.judged_final_check.limits.is_empty()
   expect "{outcome.tuning.rates["car"]}" == "300.0" and "{outcome.tuning.rates["walk"]}" == "0.0"
@@ -101,7 +83,7 @@ test "a limit answers for its activity's invented steps, which the report still 
 test "a tighter limit costs missed steps, and the final check may exceed it" {
   (per_hour, verdict) = each((479, "met"), (300, "exceeded"))
   outcome = tuned([on("car", per_hour)])
-  expect outcome.settings == first
+  expect outcome.settings == first_of_grid
   expect verdicts_of(outcome.judged_tuning) == ["car met at 300.0"]
   expect errors_of(outcome.judged_tuning) == [(3, 18), (0, 20)]
   expect verdicts_of(outcome.judged_final_check) == ["car {verdict} at 420.0"]
@@ -116,19 +98,19 @@ test "the tightest limits cost more" {
 }
 
 test "a tie goes to the fewest errors in all, limited ones included" {
-  days = Days { ann: Day { steps: evenly(100, 50, 10) } }
+  days = Days { ann: Day { ..ann, steps: evenly(100, 50, 10) } }
   expect tuned([on("car", 480)], days: days).settings == wary
-  alone = tuned([on("car", 480)], [each(eager, first, wary)], days)
+  alone = tuned([on("car", 480)], [each(eager, first_of_grid, wary)], days)
   expect errors_of(alone.judged_tuning) == [(0, 10), (0, 20)]
 }
 
 test "if no candidate meets a limit, the failure gives the lowest rate" {
-  expect lowest_of([on("car", 299)], [eager, first]) == [(on("car", 299), 300.0)]
+  expect lowest_of([on("car", 299)], [eager, first_of_grid]) == [(on("car", 299), 300.0)]
 }
 
-const brushing = Days { ann: Day { ..slow, bumps: evenly(1600, 14, 6), second: "brush" } }
-const brisk = Settings { ..first, max_gap: 40 }
-const calm = Settings { ..first, min_gap: 16 }
+const brushing = Days { ann: Day { ..ann, bumps: evenly(1600, 14, 6), labels: walk_then("brush") } }
+const brisk = Settings { ..first_of_grid, max_gap: 40 }
+const calm = Settings { ..first_of_grid, min_gap: 16 }
 
 test "one candidate has to meet all of the limits" {
   limits = [on("car", 0), on("brush", 0)]
@@ -153,13 +135,13 @@ test "the failure says which limits could be met by themselves" {
 }
 
 test "a held step counts under its own activity, and a mark under a limit can be missed" {
-  days = Days { cy: Day { ..running, bumps: evenly(1400, 50, 4), bare_marks: [2500] } }
-  expect errors_of(tuned([on("car", 120)], [first], days).judged_tuning)[1] == (3, 21)
-  expect lowest_of([on("car", 119)], [first], days) == [(on("car", 119), 120.0)]
+  days = Days { cy: Day { ..cy, bumps: evenly(1400, 50, 4), bare_marks: [2500] } }
+  expect errors_of(tuned([on("car", 120)], [first_of_grid], days).judged_tuning)[1] == (3, 21)
+  expect lowest_of([on("car", 119)], [first_of_grid], days) == [(on("car", 119), 120.0)]
 }
 
 test "the step that keeps a mark isn't invented, though the mark is in another activity" {
-  days = Days { cy: Day { ..running, bumps: [1470, 1510], bare_marks: [1495] } }
+  days = Days { cy: Day { ..cy, bumps: [1470, 1510], bare_marks: [1495] } }
   outcome = tuned([on("car", 0)], [eager], days)
   expect verdicts_of(outcome.judged_tuning) == ["car met at 0.0"]
   expect errors_of(outcome.judged_tuning)[1] == (1, 21)
@@ -169,7 +151,7 @@ test "a limit is refused if it's negative, repeated or on an activity that the t
   expect tuned([on("car", -1)]) fails LimitError.negative("car")
   expect tuned([on("car", 480), on("CAR ", 480)]) fails LimitError.repeated("car")
   expect tuned([on("cra", 480)]) fails LimitError.unknown_activity("cra")
-  days = Days { di: Day { ..Days {}.di, second: "bus" } }
+  days = Days { di: Day { ..di, labels: walk_then("bus") } }
   expect tuned([on("bus", 480)], days: days) fails LimitError.unknown_activity("bus")
   expect tuned([on("car", each(480, -1))], []) fails NoCandidates {}
 }
@@ -197,13 +179,15 @@ test "an outcome prints as one summary" {
 }
 
 // The same days, named for the visits that they came from.
-fn visits(name_of_dis: Str = "home") -> List<Recording> {
-  [
-    slow.recorded("Ann", "slow", 1, "lab"),
-    slow.recorded("Bo", "slow", 2, "home"),
-    Days {}.cy.recorded("Cy", "runners", 3, "lab"),
-    Days {}.di.recorded("Di", "runners", 4, name_of_dis),
+fn visits(name_of_dis: Str = "home", more: [Day] = []) -> List<Recording> {
+  days: List<Day> = [
+    Day { ..ann, name: "lab" },
+    Day { ..bo, name: "home" },
+    Day { ..cy, name: "lab" },
+    Day { ..di, name: name_of_dis },
   ]
+
+  recorded(days + more)
 }
 
 fn titles_of(recordings: [Recording]) -> List<Text> {
@@ -214,8 +198,8 @@ test "the home recordings can be kept for the final check" {
   split = Split.by_recording_name(visits(), ["home"])
   expect titles_of(split.tuning) == ["ann lab", "cy lab"]
   expect titles_of(split.final_check) == ["bo home", "di home"]
-  outcome = tune(split, [eager, first, wary])
-  expect outcome.settings == first
+  outcome = tune(split, [eager, first_of_grid, wary])
+  expect outcome.settings == first_of_grid
   expect errors_of(outcome.judged_final_check) == [(3, 18), (7, 20)]
   expect "{outcome.final_check.rates["car"]}" == "420.0"
 }
@@ -224,7 +208,7 @@ test "a split by name is tuned under limits" {
   split = Split.by_recording_name(visits(), ["lab"])
   expect titles_of(split.tuning) == ["bo home", "di home"]
   expect titles_of(split.final_check) == ["ann lab", "cy lab"]
-  outcome = tune(split, [eager, first, wary], limits: [on("car", 420)])
+  outcome = tune(split, [eager, first_of_grid, wary], limits: [on("car", 420)])
   expect outcome.settings == eager
   expect errors_of(outcome.judged_tuning) == [(0, 18), (0, 20)]
   expect errors_of(outcome.judged_final_check) == [(0, 18), (0, 20)]
@@ -233,12 +217,12 @@ test "a split by name is tuned under limits" {
 }
 
 test "the names' order and repeats don't matter, and the recordings keep their order" {
-  recordings = visits() + [slow.recorded("Bo", "slow", 5, "clinic")]
+  recordings = visits(more: [Day { ..bo, name: "clinic" }])
   split = Split.by_recording_name(recordings, ["clinic", "home", "clinic"])
   expect split == Split.by_recording_name(recordings, ["home", "clinic"])
   expect titles_of(split.final_check) == ["bo home", "di home", "bo clinic"]
-  outcome = tune(split, [eager, first, wary])
-  expect outcome.settings == first
+  outcome = tune(split, [eager, first_of_grid, wary])
+  expect outcome.settings == first_of_grid
   expect errors_of(outcome.judged_final_check)[0] == (6, 36)
   expect "{outcome.final_check.rates["car"]}" == "280.0"
 }
