@@ -2,6 +2,7 @@
 import math { tau }
 import random
 import ./detector { Sample, Settings, long_pause }
+import ./limits { Limit }
 import ./recording { Activity, Recording }
 
 // These settings barely smooth, so each jolt of `jolts_at` is a peak at its own position.
@@ -42,6 +43,23 @@ pub fn positions(numbers: [u8]) -> List<Size> {
 pub fn marked(take samples: List<Sample>, marks: [Int]) -> Recording {
   Recording.new("day 1", "ann", "slow", 50, samples, marks, [Activity { name: "walk", start: 0 }])
 }
+
+// A walk, and then a car ride. They're ten seconds each, unless told otherwise.
+pub fn outing(
+  jolts: [Size],
+  marks: [Size],
+  person: Str = "ann",
+  group: Str = "slow",
+  car_start: Size = 200,
+  size: Size = 400,
+  rate: Int = 20,
+) -> Recording {
+  labels = [Activity { name: "walk", start: 0 }, Activity { name: "car", start: car_start }]
+  samples = jolts_at(jolts, size)
+  Recording.new("day 1", person, group, rate, samples, marks.map(at => Int(at)), labels)
+}
+
+pub fn on(activity: Str, per_hour: Int) -> Limit { Limit { activity, per_hour } }
 
 // Fifty smooth steps, each marked at its crest.
 pub fn smooth_shuffle(

@@ -1,10 +1,9 @@
 import random
 import ./detector { long_pause }
 import ./helpers {
-  any_recording, any_settings, evenly, jolts_at, marked, sharp, with_any_activities,
+  any_recording, any_settings, evenly, jolts_at, marked, outing, sharp, with_any_activities,
 }
 import ./model
-import ./recording { Activity }
 
 fn walk(jolts: [Size], marks: [Size], size: Size) -> Recording {
   marked(jolts_at(jolts, size), marks.map(mark => Int(mark)))
@@ -98,14 +97,16 @@ test "hundreds of finders with one smoothing keep their own scores" {
   expect score(candidates, recordings, 0s) == plain_score(candidates, recordings, 0s)
 }
 
-// A walk, and from this sample on, a car ride.
-fn outing(jolts: [Size], marks: [Int], car_start: Size, size: Size) -> Recording {
-  labels = [Activity { name: "walk", start: 0 }, Activity { name: "car", start: car_start }]
-  Recording.new("day 1", "ann", "slow", 50, jolts_at(jolts, size), marks, labels)
-}
-
-// The steps that are invented in the walk, and in the car.
-fn blamed(settings: Settings, recording: Recording, tolerance: Span = 800ms) -> List<Int> {
+// The steps that are invented in an outing's walk, and in its car ride.
+fn blamed(
+  settings: Settings,
+  jolts: [Size],
+  marks: [Size],
+  car_start: Size,
+  size: Size,
+  tolerance: Span = 800ms,
+) -> List<Int> {
+  recording = outing(jolts, marks, car_start: car_start, size: size, rate: 50)
   score_some([settings], [recording], [0], tolerance, ["walk", "car"]).invented.join([])
 }
 
@@ -113,33 +114,34 @@ const hasty = Settings { ..sharp, steps_to_confirm: 1 }
 
 test "a held step is invented under its own activity, even in an earlier block" {
   edge = each(100, block_size)
-  expect blamed(sharp, outing(evenly(edge - 50, 20, 4), [], edge, edge + 50)) == [3, 1]
-  expect blamed(sharp, outing(evenly(edge - 30, 20, 3), [], edge, edge + 50)) == [0, 0]
+  expect blamed(sharp, evenly(edge - 50, 20, 4), [], edge, edge + 50) == [3, 1]
+  expect blamed(sharp, evenly(edge - 30, 20, 3), [], edge, edge + 50) == [0, 0]
 }
 
 test "of a mark's two steps, the further is invented, or else the later" {
   edge = each(100, block_size)
   jolts: List<Size> = [edge - 10, edge + 10]
-  expect blamed(hasty, outing(jolts, [edge + 1], edge, edge + 50)) == [1, 0]
-  expect blamed(hasty, outing(jolts, [edge - each(0, 1)], edge, edge + 50)) == [0, 1]
+  expect blamed(hasty, jolts, [edge + 1], edge, edge + 50) == [1, 0]
+  expect blamed(hasty, jolts, [edge - each(0, 1)], edge, edge + 50) == [0, 1]
 }
 
 test "a step that's dropped doesn't take a mark, or hide the step before it" {
   pairs = Settings { ..sharp, steps_to_confirm: 2 }
-  expect blamed(pairs, outing([60, 80, 85], [86], 83, 200)) == [1, 0]
-  expect blamed(pairs, outing([60, 80, 85, 90, 110], [89], 83, 200)) == [2, 1]
+  expect blamed(pairs, [60, 80, 85], [86], 83, 200) == [1, 0]
+  expect blamed(pairs, [60, 80, 85, 90, 110], [89], 83, 200) == [2, 1]
 }
 
 test "the nearer step is known when both are too far from their mark for 16 bits" {
   set_time_limit(120s)
-  expect blamed(hasty, outing([9, 70_009], [35_009], 100, 70_020), 24h) == [0, 1]
-  expect blamed(hasty, outing([9, 70_009], [35_010], 100, 70_020), 24h) == [1, 0]
+  expect blamed(hasty, [9, 70_009], [35_009], 100, 70_020, 24h) == [0, 1]
+  expect blamed(hasty, [9, 70_009], [35_010], 100, 70_020, 24h) == [1, 0]
 }
 
 test "more activities can be watched than a lane has labels for" {
   set_time_limit(120s)
   watched = List.filled_by(most_labels - 1, i => "activity {i}") + ["walk", "car"]
-  found = score_some([hasty], [outing([10, 30, 50], [], 40, 60)], [0], 0s, watched).invented
+  recording = outing([10, 30, 50], [], car_start: 40, size: 60)
+  found = score_some([hasty], [recording], [0], 0s, watched).invented
   expect found.join([]) == List.filled(most_labels - 1, 0) + [2, 1]
 }
 
@@ -171,7 +173,8 @@ test "every lane's invented steps are under the model's activities" (seed: u64) 
 }
 
 test "only the picked recordings are scored" {
-  recordings = List.filled_by(40, count => outing(evenly(10, 10, count), [], 5, 410))
+  recordings =
+    List.filled_by(40, count => outing(evenly(10, 10, count), [], car_start: 5, size: 410))
   picks = evenly(1, 2, each(0, 1, 16, 17, 20))
   expect score_some([hasty], recordings, picks, 0s, ["car"])
     == Scores { totals: [Score { counted: picks.sum() }], invented: [[picks.sum()]] }

@@ -1,18 +1,9 @@
 import ./days { Day, eight_bumps, first_of_grid, recorded, walk_then }
 import ./detector { Settings }
-import ./helpers { jolts_at, sharp }
-import ./recording { Activity }
+import ./helpers { on, outing, sharp }
 import ./steptune { Split, tune }
 
-// Ten seconds of walking, and then ten in a car.
-fn outing(group: Str, jolts: [Size], marks: [Int]) -> Recording {
-  labels = [Activity { name: "walk", start: 0 }, Activity { name: "car", start: 200 }]
-  Recording.new("day 1", group, group, 20, jolts_at(jolts, 400), marks, labels)
-}
-
-fn on(activity: Str, per_hour: Int) -> Limit { Limit { activity, per_hour } }
-
-fn check(limits: [Limit]) -> List<Limit> { checked(limits, [outing("slow", [], [])]) }
+fn check(limits: [Limit]) -> List<Limit> { checked(limits, [outing([], [])]) }
 
 test "limits are named as activities are, and keep their order" {
   expect check([on(" Car ", 0), on("WALK", 7)]) == [on("car", 0), on("walk", 7)]
@@ -31,8 +22,8 @@ test "the first limit that's wrong is refused, by its activity" {
 }
 
 fn judged(limits: [Limit]) -> Judgment {
-  slow = outing("slow", [10, 100, 250, 270], [10, 350])
-  runners = outing("runners", [10, 250], [10])
+  slow = outing([10, 100, 250, 270], [10, 350])
+  runners = outing([10, 250], [10], "bo", "runners")
   Judgment.of(Report.of(Settings { ..sharp, steps_to_confirm: 1 }, [slow, runners]), limits)
 }
 

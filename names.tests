@@ -2,8 +2,8 @@
 import random
 import unicode
 import ./days { Day, eight_bumps, first_of_grid, recorded, walk_then }
-import ./helpers { jolts_at }
-import ./steptune { Activity, Limit, LimitError, LimitsUnmet, Recording, Split, tune }
+import ./helpers { jolts_at, on }
+import ./steptune { Activity, LimitError, LimitsUnmet, Recording, Split, tune }
 
 fn lab_and_home(one: Str, other: Str) -> List<Recording> {
   recorded([Day { person: one, name: "lab" }, Day { person: other, name: "home" }])
@@ -70,7 +70,7 @@ test "no way to split lets a label that's alike slip past a limit" {
 
 test "a label that differs only in case and surrounding space is under the limit" {
   split = Split.holding_out(rides(" Car Ride"), ["Cy"])
-  limits = [Limit { activity: "car ride", per_hour: 100 }]
+  limits = [on("car ride", 100)]
   expect tune(split, [first_of_grid], limits: limits) fails LimitsUnmet(unmet)
     and unmet.lowest[0].rate.per_hour() == 480.0
 }
@@ -94,10 +94,10 @@ test "an activity with a ß is reported under its own name" {
 
 test "a limit has to spell its activity as the recordings do" {
   split = bumpy_days("Straße", "Straße")
-  outcome = tune(split, [first_of_grid], limits: [Limit { activity: "straße", per_hour: 960 }])
+  outcome = tune(split, [first_of_grid], limits: [on("straße", 960)])
   expect outcome.judged_final_check.limits[0].verdict is :met(_)
 
-  limits = [Limit { activity: "STRASSE", per_hour: 960 }]
+  limits = [on("STRASSE", 960)]
   expect tune(split, [first_of_grid], limits: limits) fails LimitError.unknown_activity("strasse")
 }
 
@@ -158,7 +158,7 @@ test "every name is reported as it was spelled, trimmed and in lower case" (seed
     Recording.new("day 1", person, typed(name, edit rng), 50, jolts_at([], 2), [1], labels)
   })
 
-  limits = [Limit { activity: typed(name, edit rng), per_hour: 0 }]
+  limits = [on(typed(name, edit rng), 0)]
   split = Split.holding_out(recordings, [typed(name, edit rng)])
   outcome = tune(split, [first_of_grid], limits: limits)
   stretch = outcome.final_check.stretches[0]

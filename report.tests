@@ -1,34 +1,20 @@
 import random
 import ./days { Day, eight_bumps, first_of_grid, recorded, twenty_steps }
-import ./helpers { evenly, jolts_at, positions, sharp }
+import ./helpers { evenly, jolts_at, outing, positions, sharp }
 import ./model
 import ./recording { Activity }
 
 // This counts every jolt, so each test can say which steps are counted.
 const eager = Settings { ..sharp, steps_to_confirm: 1 }
 
-// A walk, and from sample 200 a car ride, at 20 samples a second.
-fn outing(person: Str, group: Str, jolts: [Size], marks: [Size]) -> Recording {
-  activities = [Activity { name: "walk", start: 0 }, Activity { name: "car", start: 200 }]
-  Recording.new(
-    "day 1",
-    person,
-    group,
-    20,
-    jolts_at(jolts, 400),
-    marks.map(at => Int(at)),
-    activities,
-  )
-}
-
 fn stretches_in(jolts: [Size], marks: [Size]) -> List<(MistakeKind, List<Size>)> {
-  report = Report.of(eager, [outing("ann", "slow", jolts, marks)])
+  report = Report.of(eager, [outing(jolts, marks)])
   report.stretches.map(stretch => (stretch.kind, stretch.steps))
 }
 
 fn two_outings() -> Report {
-  ann = outing("ann", "slow", [10, 70, 250], evenly(10, 20, 4))
-  bo = outing("bo", "runners", evenly(10, 10, 6), evenly(10, 10, 5))
+  ann = outing([10, 70, 250], evenly(10, 20, 4))
+  bo = outing(evenly(10, 10, 6), evenly(10, 10, 5), "bo", "runners")
   Report.of(eager, [ann, bo])
 }
 
@@ -45,7 +31,7 @@ test "errors are added up by group, by activity and by both" {
 test "an activity's rate is over everyone's time in it, and not the mean of their rates" {
   labels = [Activity { name: "Car", start: 0 }]
   long_ride = Recording.new("day 1", "bo", "runners", 20, jolts_at([], 1600), [], labels)
-  report = Report.of(eager, [outing("ann", "slow", [250, 270, 290], []), long_ride])
+  report = Report.of(eager, [outing([250, 270, 290], []), long_ride])
   expect report.rates.get("car") == Rate { invented: 3, samples: 1800, sample_rate: 20 }
   expect report.rates.map((_, each) => each.per_hour()) == [0.0, 120.0]
 }
@@ -111,7 +97,7 @@ test "stretches of both kinds come in order of time" {
 }
 
 test "a step may be counted up to the tolerance from its mark, even in the next activity" {
-  recordings = [outing("ann", "slow", [202], [196])]
+  recordings = [outing([202], [196])]
   expect Report.of(eager, recordings, 300ms).total.errors() == 0
   expect Report.of(eager, recordings, 299ms).total.errors() == 2
 }
@@ -120,7 +106,7 @@ test "the stretches hold exactly the mistakes, and add up to the tallies" (
   jolts: [u8],
   marks: [u8],
 ) {
-  recording = outing("ann", "slow", positions(jolts), positions(marks))
+  recording = outing(positions(jolts), positions(marks))
   mistakes = matching.find_mistakes(recording.marks, eager.find_steps(recording.samples), 6)
   report = Report.of(eager, [recording], 300ms)
   missed = report.stretches.filter(stretch => stretch.kind == :missed)

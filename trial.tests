@@ -1,6 +1,6 @@
 // A small study of four people's days, which is tuned through the package's own calls.
 import ./days { Day, first_of_grid, recorded, walk_then }
-import ./helpers { evenly }
+import ./helpers { evenly, on }
 import ./limits { Judgment, LimitError, Verdict }
 import ./steptune { NoCandidates, Outcome, Split, tune }
 
@@ -30,8 +30,6 @@ fn tuned(
   recordings = recorded([days.ann, bo, days.cy, days.di])
   tune(Split.holding_out(recordings, ["Bo", "Di"]), candidates, limits: limits)
 }
-
-fn on(activity: Str, per_hour: Int) -> Limit { Limit { activity, per_hour } }
 
 // The judged errors and true steps of the slow walkers, and then of the runners.
 fn errors_of(judged: Judgment) -> List<(Size, Size)> {
