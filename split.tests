@@ -1,7 +1,9 @@
 import random
+import ./days { Day, ann, bo, cy, di, eager, errors_of, first_of_grid, recorded, verdicts_of, wary }
 import ./detector { Sample }
-import ./helpers { jolts_at, smooth_shuffle, upright }
+import ./helpers { jolts_at, on, smooth_shuffle, upright }
 import ./recording { Activity }
+import ./steptune { tune }
 
 fn by(
   person: Str,
@@ -158,12 +160,12 @@ test "every group needs marked steps on both sides" {
 }
 
 test "recordings that contradict each other are refused" {
-  ann = by("ann", "slow")
+  walk = by("ann", "slow")
   expect Split.at_random([], 1) fails :no_recordings
-  expect Split.at_random([ann, by("bo", "slow", rate: 25)], 1) fails :mixed_sample_rates(50, 25)
-  expect Split.at_random([ann, ann], 1) fails :recording_repeated("ann", "walk")
-  expect Split.at_random([ann, by("ann", "fast", "run")], 1) fails :person_in_two_groups("ann")
-  expect Split.at_random([ann, by("ann\u{200b}", "slow")], 1) fails :names_alike(
+  expect Split.at_random([walk, by("bo", "slow", rate: 25)], 1) fails :mixed_sample_rates(50, 25)
+  expect Split.at_random([walk, walk], 1) fails :recording_repeated("ann", "walk")
+  expect Split.at_random([walk, by("ann", "fast", "run")], 1) fails :person_in_two_groups("ann")
+  expect Split.at_random([walk, by("ann\u{200b}", "slow")], 1) fails :names_alike(
     "ann",
     "ann\u{200b}",
   )
@@ -236,12 +238,12 @@ test "one person's repeats aren't copies, and nor are watches that lie still" {
 }
 
 test "recordings that differ in one reading aren't copies" {
-  ann = smooth_shuffle(60, 200, "Ann")
-  var samples = ann.samples
+  original = smooth_shuffle(60, 200, "Ann")
+  var samples = original.samples
   samples[samples.size - 1].x += 1
-  marks = ann.marks.map(at => Int(at))
-  anne = Recording.new("copy", "Anne", ann.group, 50, samples, marks, ann.activities)
-  expect people(Split.holding_out([ann, anne], ["Anne"]).final_check) == ["anne"]
+  marks = original.marks.map(at => Int(at))
+  anne = Recording.new("copy", "Anne", original.group, 50, samples, marks, original.activities)
+  expect people(Split.holding_out([original, anne], ["Anne"]).final_check) == ["anne"]
 }
 
 // A watch at rest, with up to two readings that are off by one. There are so few such motions that
@@ -296,8 +298,72 @@ test "a split is refused just when two people have the same moving samples" (see
   expect pairs.is_empty()
 }
 
-fn visits(recordings: [Recording]) -> List<Text> {
+// The small study's days, named for the visits that they came from.
+fn visits(name_of_dis: Str = "home", more: [Day] = []) -> List<Recording> {
+  days: List<Day> = [
+    Day { ..ann, name: "lab" },
+    Day { ..bo, name: "home" },
+    Day { ..cy, name: "lab" },
+    Day { ..di, name: name_of_dis },
+  ]
+
+  recorded(days + more)
+}
+
+fn titles_of(recordings: [Recording]) -> List<Text> {
   recordings.map(recording => "{recording.person} {recording.name}")
+}
+
+test "the home recordings can be kept for the final check" {
+  split = Split.by_recording_name(visits(), ["home"])
+  expect titles_of(split.tuning) == ["ann lab", "cy lab"]
+  expect titles_of(split.final_check) == ["bo home", "di home"]
+  outcome = tune(split, [eager, first_of_grid, wary])
+  expect outcome.settings == first_of_grid
+  expect errors_of(outcome.judged_final_check) == [(3, 18), (7, 20)]
+  expect "{outcome.final_check.rates["car"]}" == "420.0"
+}
+
+test "a split by name is tuned under limits" {
+  split = Split.by_recording_name(visits(), ["lab"])
+  expect titles_of(split.tuning) == ["bo home", "di home"]
+  expect titles_of(split.final_check) == ["ann lab", "cy lab"]
+  outcome = tune(split, [eager, first_of_grid, wary], limits: [on("car", 420)])
+  expect outcome.settings == eager
+  expect errors_of(outcome.judged_tuning) == [(0, 18), (0, 20)]
+  expect errors_of(outcome.judged_final_check) == [(0, 18), (0, 20)]
+  expect verdicts_of(outcome.judged_tuning) == ["car met at 420.0"]
+  expect verdicts_of(outcome.judged_final_check) == ["car exceeded at 480.0"]
+}
+
+test "the names' order and repeats don't matter, and the recordings keep their order" {
+  recordings = visits(more: [Day { ..bo, name: "clinic" }])
+  split = Split.by_recording_name(recordings, ["clinic", "home", "clinic"])
+  expect split == Split.by_recording_name(recordings, ["home", "clinic"])
+  expect titles_of(split.final_check) == ["bo home", "di home", "bo clinic"]
+  outcome = tune(split, [eager, first_of_grid, wary])
+  expect outcome.settings == first_of_grid
+  expect errors_of(outcome.judged_final_check)[0] == (6, 36)
+  expect "{outcome.final_check.rates["car"]}" == "280.0"
+}
+
+test "a recording's name has to match in case" {
+  recordings = visits("Home")
+  expect Split.by_recording_name(recordings, ["home"]) fails :no_steps_for_final_check("runners")
+  split = Split.by_recording_name(recordings, ["home", "Home"])
+  expect titles_of(split.tuning) == ["ann lab", "cy lab"]
+  expect titles_of(split.final_check) == ["bo home", "di Home"]
+}
+
+test "the first name that no recording has is refused" {
+  expect Split.by_recording_name(visits(), ["home", "hoem", "gym"]) fails :unknown_recording("hoem")
+  expect Split.by_recording_name(visits(), ["home "]) fails :unknown_recording("home ")
+  expect Split.by_recording_name(visits(), ["bo"]) fails :unknown_recording("bo")
+}
+
+test "keeping no names, or all of them, leaves a group with no steps on one side" {
+  expect Split.by_recording_name(visits(), []) fails :no_steps_for_final_check("slow")
+  expect Split.by_recording_name(visits(), ["home", "lab"]) fails :no_steps_for_tuning("slow")
 }
 
 test "someone's other recordings follow a named one into the final check" {
@@ -310,8 +376,8 @@ test "someone's other recordings follow a named one into the final check" {
   ]
 
   split = Split.by_recording_name(recordings, ["home"])
-  expect visits(split.tuning) == ["bo lab", "bo clinic"]
-  expect visits(split.final_check) == ["ann lab", "ann home", "cy home"]
+  expect titles_of(split.tuning) == ["bo lab", "bo clinic"]
+  expect titles_of(split.final_check) == ["ann lab", "ann home", "cy home"]
 }
 
 test "if everyone has a named recording, nobody is left for tuning" {
@@ -320,11 +386,11 @@ test "if everyone has a named recording, nobody is left for tuning" {
 }
 
 test "a split by name refuses what the others do, after any unknown name" {
-  ann = by("ann", "slow", "home")
+  home = by("ann", "slow", "home")
   expect Split.by_recording_name([], []) fails :no_recordings
   expect Split.by_recording_name([], ["home"]) fails :unknown_recording("home")
-  expect Split.by_recording_name([ann, ann], ["gym"]) fails :unknown_recording("gym")
-  expect Split.by_recording_name([ann, ann], ["home"]) fails :recording_repeated("ann", "home")
+  expect Split.by_recording_name([home, home], ["gym"]) fails :unknown_recording("gym")
+  expect Split.by_recording_name([home, home], ["home"]) fails :recording_repeated("ann", "home")
   twins = [smooth_shuffle(60, 200, "Ann", "lab"), smooth_shuffle(60, 200, "Anne", "home")]
   expect Split.by_recording_name(twins, ["home"]) fails :samples_copied(
     "ann",

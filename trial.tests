@@ -1,26 +1,12 @@
 // A small study of four people's days, which is tuned through the package's own calls.
-import ./days { Day, first_of_grid, recorded, walk_then }
+import ./days {
+  Day, ann, bo, cy, di, eager, errors_of, first_of_grid, recorded, verdicts_of, walk_then, wary,
+}
 import ./helpers { evenly, on }
-import ./limits { Judgment, LimitError, Verdict }
+import ./limits { LimitError }
 import ./steptune { NoCandidates, Outcome, Split, tune }
 
-const slow_steps = evenly(100, 50, 10) + evenly(800, 50, 3) + evenly(1100, 50, 5)
-const ann = Day { person: "Ann", steps: slow_steps }
-const bo = Day { person: "Bo", steps: slow_steps }
-
-const cy = Day {
-  person: "Cy",
-  group: "runners",
-  steps: evenly(100, 20, 20),
-  bumps: evenly(1600, 50, 5) + evenly(2000, 50, 3),
-}
-
-const di = Day { ..cy, person: "Di", bumps: evenly(1600, 50, 7) }
-
 type Days { ann: Day = ann, cy: Day = cy, di: Day = di }
-
-const eager = Settings { ..first_of_grid, steps_to_confirm: 1 }
-const wary = Settings { ..first_of_grid, steps_to_confirm: 6 }
 
 fn tuned(
   limits: [Limit],
@@ -29,21 +15,6 @@ fn tuned(
 ) -> Outcome {
   recordings = recorded([days.ann, bo, days.cy, days.di])
   tune(Split.holding_out(recordings, ["Bo", "Di"]), candidates, limits: limits)
-}
-
-// The judged errors and true steps of the slow walkers, and then of the runners.
-fn errors_of(judged: Judgment) -> List<(Size, Size)> {
-  ["slow", "runners"].map(
-    group => (judged.by_group[group].errors, Size(judged.by_group[group].true_steps))
-  )
-}
-
-fn verdicts_of(judged: Judgment) -> List<Text> {
-  judged.limits.map(check => match check.verdict {
-    :met(rate) => "{check.limit.activity} met at {rate}"
-    :exceeded(rate) => "{check.limit.activity} exceeded at {rate}"
-    :not_checked => "{check.limit.activity} not checked"
-  })
 }
 
 // The lowest rates that a failed tuning gives.
@@ -174,72 +145,4 @@ test "an outcome prints as one summary" {
 
   expect "{tuned([on("car", 300)])}".lines().last()
     == "  limit of 300 an hour on car: exceeded, at 420.0 (7 invented in 0:01:00)"
-}
-
-// The same days, named for the visits that they came from.
-fn visits(name_of_dis: Str = "home", more: [Day] = []) -> List<Recording> {
-  days: List<Day> = [
-    Day { ..ann, name: "lab" },
-    Day { ..bo, name: "home" },
-    Day { ..cy, name: "lab" },
-    Day { ..di, name: name_of_dis },
-  ]
-
-  recorded(days + more)
-}
-
-fn titles_of(recordings: [Recording]) -> List<Text> {
-  recordings.map(recording => "{recording.person} {recording.name}")
-}
-
-test "the home recordings can be kept for the final check" {
-  split = Split.by_recording_name(visits(), ["home"])
-  expect titles_of(split.tuning) == ["ann lab", "cy lab"]
-  expect titles_of(split.final_check) == ["bo home", "di home"]
-  outcome = tune(split, [eager, first_of_grid, wary])
-  expect outcome.settings == first_of_grid
-  expect errors_of(outcome.judged_final_check) == [(3, 18), (7, 20)]
-  expect "{outcome.final_check.rates["car"]}" == "420.0"
-}
-
-test "a split by name is tuned under limits" {
-  split = Split.by_recording_name(visits(), ["lab"])
-  expect titles_of(split.tuning) == ["bo home", "di home"]
-  expect titles_of(split.final_check) == ["ann lab", "cy lab"]
-  outcome = tune(split, [eager, first_of_grid, wary], limits: [on("car", 420)])
-  expect outcome.settings == eager
-  expect errors_of(outcome.judged_tuning) == [(0, 18), (0, 20)]
-  expect errors_of(outcome.judged_final_check) == [(0, 18), (0, 20)]
-  expect verdicts_of(outcome.judged_tuning) == ["car met at 420.0"]
-  expect verdicts_of(outcome.judged_final_check) == ["car exceeded at 480.0"]
-}
-
-test "the names' order and repeats don't matter, and the recordings keep their order" {
-  recordings = visits(more: [Day { ..bo, name: "clinic" }])
-  split = Split.by_recording_name(recordings, ["clinic", "home", "clinic"])
-  expect split == Split.by_recording_name(recordings, ["home", "clinic"])
-  expect titles_of(split.final_check) == ["bo home", "di home", "bo clinic"]
-  outcome = tune(split, [eager, first_of_grid, wary])
-  expect outcome.settings == first_of_grid
-  expect errors_of(outcome.judged_final_check)[0] == (6, 36)
-  expect "{outcome.final_check.rates["car"]}" == "280.0"
-}
-
-test "a recording's name has to match in case" {
-  recordings = visits("Home")
-  expect Split.by_recording_name(recordings, ["home"]) fails :no_steps_for_final_check("runners")
-  split = Split.by_recording_name(recordings, ["home", "Home"])
-  expect titles_of(split.tuning) == ["ann lab", "cy lab"]
-  expect titles_of(split.final_check) == ["bo home", "di Home"]
-}
-
-test "the first name that no recording has is refused" {
-  expect Split.by_recording_name(visits(), ["home", "hoem", "gym"]) fails :unknown_recording("hoem")
-  expect Split.by_recording_name(visits(), ["home "]) fails :unknown_recording("home ")
-  expect Split.by_recording_name(visits(), ["bo"]) fails :unknown_recording("bo")
-}
-
-test "keeping no names, or all of them, leaves a group with no steps on one side" {
-  expect Split.by_recording_name(visits(), []) fails :no_steps_for_final_check("slow")
-  expect Split.by_recording_name(visits(), ["home", "lab"]) fails :no_steps_for_tuning("slow")
 }
