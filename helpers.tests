@@ -131,3 +131,18 @@ pub fn with_any_activities(recording: Recording, count: Size, edit rng: random.R
   marks = recording.marks.map(at => Int(at))
   Recording.new(name, person, group, recording.sample_rate, recording.samples, marks, labels)
 }
+
+// The least that a split takes: two samples at rest, under an activity with the recording's name.
+pub fn by(
+  person: Str,
+  group: Str,
+  name: Str = "walk",
+  marks: [Int] = [1],
+  rate: Int = 50,
+) -> Recording {
+  Recording.new(name, person, group, rate, jolts_at([], 2), marks, [Activity { name, start: 0 }])
+}
+
+pub fn people(recordings: [Recording]) -> List<Text> {
+  recordings.map(recording => recording.person)
+}

@@ -2,8 +2,40 @@
 import random
 import unicode
 import ./days { Day, eight_bumps, first_of_grid, recorded, walk_then }
-import ./helpers { jolts_at, on }
-import ./steptune { Activity, LimitError, LimitsUnmet, Recording, Split, tune }
+import ./helpers { by, jolts_at, on, people }
+import ./steptune { Activity, LimitError, LimitsUnmet, Recording, Split, SplitError, tune }
+
+test "names that differ only in case or surrounding space are the same" {
+  activities = [Activity { name: "Car Ride", start: 0 }]
+  recording = Recording.new("day 1", " ÅSA", "Slow\n", 50, jolts_at([], 9), [], activities)
+  expect recording.person == "åsa" and recording.group == "slow"
+  expect recording.activities[0].name == "car ride"
+}
+
+test "all of a person's recordings go to one side, however the name is typed" {
+  recordings = [by("Ann", "slow"), by("bo", "slow"), by("ann ", "Slow", "car", [])]
+  split = Split.holding_out(recordings, ["ANN"])
+  expect people(split.tuning) == ["bo"] and people(split.final_check) == ["ann", "ann"]
+}
+
+// Whether the recordings under these two names would be tuned on and checked on.
+fn is_on_both_sides(name: Str, retyped: Str) -> Bool {
+  recordings = [by(name, "slow"), by(retyped, "slow", "car"), by("someone else", "slow")]
+  split = Split.holding_out(recordings, [name]) catch _ { return false }
+  split.tuning.size > 1
+}
+
+test "a stray character or a Turkish capital doesn't put someone on both sides" {
+  (name, retyped) = each(
+    ("ann", "\u{feff}ann"),
+    ("ann lee", "ann\u{a0}lee"),
+    ("ann lee", "ann  lee"),
+    ("Işık", "IŞIK"),
+    ("ipek", "İPEK"),
+  )
+
+  expect not is_on_both_sides(name, retyped)
+}
 
 fn lab_and_home(one: Str, other: Str) -> List<Recording> {
   recorded([Day { person: one, name: "lab" }, Day { person: other, name: "home" }])
@@ -117,9 +149,18 @@ test "Weiß and Weiss aren't taken for one person" {
   expect Split.holding_out(recorded([sharp, cy]), ["Weiss"]) fails :unknown_person("weiss")
 }
 
+test "the refusal of names that are alike gives both, and every way that they may differ" {
+  expect "{SplitError.names_alike("weiß", "weiss")}"
+    == `"weiß" and "weiss" differ only in spaces, invisible or control characters, `
+      + "the dot of an i, or another way to write a character, such as ss for ß"
+}
+
+// The ways to type one letter.
+type Letter = List<Text>
+
 // Each letter as it's reported, and then other ways to type it. Comparing names without case, or
 // putting them in a normal form, would respell most of these.
-const letters: List<List<Text>> = [
+const same_letters: List<Letter> = [
   ["a", "A"],
   ["é", "É", "e\u{301}", "E\u{301}"],
   ["ǰ", "j\u{30c}", "J\u{30c}"],
@@ -142,16 +183,25 @@ const letters: List<List<Text>> = [
   ["-\u{2000}-"],
 ]
 
-const margins: List<Text> = ["", " ", "\t\n", "\u{a0}", "\u{3000}"]
+const spaces: List<Text> = [" ", "  ", "\t", "\t\n", "\u{a0}", "\u{202f}", "\u{3000}"]
 
-fn typed(name: [List<Text>], edit rng: random.Rng) -> Text {
-  choices = [margins][..] + name + [margins]
-  choices.map(ways => ways[rng.below(ways.size)]).join("")
+fn any_name(letters: [Letter], most: Size, edit rng: random.Rng) -> List<Letter> {
+  List.filled_by(rng.between(1, most), _ => letters[rng.below(letters.size)])
+}
+
+// Types each letter in one of its ways, with or without some space around the name.
+fn typed(name: [Letter], edit rng: random.Rng) -> Text {
+  text = name.map(ways => ways[rng.below(ways.size)]).join("")
+  sometimes(spaces, 0.5, edit rng) + text + sometimes(spaces, 0.5, edit rng)
+}
+
+fn sometimes(choices: [Text], chance: F64, edit rng: random.Rng) -> Text {
+  if rng.chance(chance) { choices[rng.below(choices.size)] } else { "" }
 }
 
 test "every name is reported as it was spelled, trimmed and in lower case" (seed: u64) {
   var rng = random.new(seed)
-  name = List.filled_by(rng.between(1, 5), _ => letters[rng.below(letters.size)])
+  name = any_name(same_letters, 5, edit rng)
   spelled = name.map(ways => ways[0]).join("")
   recordings = [typed(name, edit rng), "someone else"].map(person => {
     labels = [Activity { name: typed(name, edit rng), start: 0 }]
@@ -185,4 +235,92 @@ test "no character is respelled, and any that a key would respell is alike to th
     expect kept == if has_accent { unicode.nfc(lower) } else { lower }
     expect person_named(kept) == kept and likeness(kept) == likeness(key)
   }
+}
+
+const controls: List<Text> = List.filled_by(0x20, code => "{Char(u8(code))}")
+  + List.filled_by(0x21, code => "{Char(u8(0x7f + code))}")
+
+const invisibles: List<Text> = [
+  "\u{feff}",
+  "\u{200b}",
+  "\u{200d}",
+  "\u{200e}",
+  "\u{2060}",
+  "\u{ad}",
+  "\u{fe0f}",
+]
+
+// Each letter or sign as it's written in either case, in English or Turkish, and with its accent
+// apart.
+const alike_letters: List<Letter> = [
+  ["a", "A"],
+  ["i", "I", "İ", "I\u{307}", "ı"],
+  ["é", "É", "e\u{301}", "E\u{200b}\u{301}", "e\u{0}\u{301}"],
+  ["ß", "SS"],
+  ["σ", "ς", "Σ"],
+  ["林"],
+  ["-"],
+  ["."],
+]
+
+// Half of the typings have no strays between their letters, so that two are often taken as one.
+fn mistyped(name: [Letter], edit rng: random.Rng) -> Text {
+  if rng.chance(0.5) { return typed(name, edit rng) }
+  var with_strays = List<Letter>()
+  for letter in name { with_strays.append([[strays(edit rng)], letter]) }
+  with_strays.push([strays(edit rng) + strays(edit rng)])
+  typed(with_strays, edit rng)
+}
+
+fn strays(edit rng: random.Rng) -> Text {
+  [invisibles, spaces, controls].map(kind => sometimes(kind, 0.2, edit rng)).join("")
+}
+
+test "nobody is on both sides, whatever the case and the stray characters" (seed: u64) {
+  var rng = random.new(seed)
+  name = any_name(alike_letters, 9, edit rng)
+  expect not is_on_both_sides(mistyped(name, edit rng), mistyped(name, edit rng))
+}
+
+test "no group is judged as two, whatever the case and the stray characters" (seed: u64) {
+  var rng = random.new(seed)
+  name = any_name(alike_letters, 9, edit rng)
+  (one, other) = (mistyped(name, edit rng), mistyped(name, edit rng))
+  recordings = [by("ann", one), by("bo", one), by("cy", other), by("di", other)]
+  split = Split.holding_out(recordings, ["ann", "cy"]) catch _ { return }
+  expect split.tuning[0].group == split.tuning[1].group
+}
+
+test "no activity is counted as two, wherever its labels are and however they're typed" (
+  seed: u64,
+) {
+  var rng = random.new(seed)
+  name = any_name(alike_letters, 9, edit rng)
+  var labels = List.filled_by(9, at => Activity { name: "other {rng.below(2)}", start: at % 3 })
+  retyped = rng.sample(List.filled_by(9, at => at), 2)
+  for at in retyped { labels[at].name = mistyped(name, edit rng) }
+  recordings = List.filled_by(3, i => {
+    Recording.new("day 1", "p{i}", "slow", 50, jolts_at([], 3), [1], labels[3 * i..3 * i + 3])
+  })
+
+  split = Split.at_random(recordings, rng.below(100)) catch :names_alike(_, _) { return }
+  kept = (split.tuning + split.final_check).flat_map(recording => recording.activities)
+  expect Set.of(kept.map(each => each.name)).count(each => not each.starts_with("other")) == 1
+}
+
+test "a name with nothing to see in it is blank" (seed: u64) {
+  var rng = random.new(seed)
+  blank = mistyped([], edit rng)
+  expect by(blank, "slow") fails :blank_name
+  expect by("ann", blank) fails :blank_name
+  expect by("ann", "slow", blank) fails :blank_name
+}
+
+test "different names are accepted, however each is typed" (seed: u64) {
+  var rng = random.new(seed)
+  names = Set.of(List.filled_by(6, _ => any_name(alike_letters, 9, edit rng)))
+    .keys()
+    .map(name => mistyped(name, edit rng))
+  recordings = names.flat_map(group => names.map(name => by("{group}/{name}", group, name)))
+  expect Split.at_random(recordings, 1).tuning.size > 0
 }

@@ -6,13 +6,6 @@ fn labeled(marks: [Int], activities: [Activity]) -> Recording {
 
 fn walk_from(start: Size) -> Activity { Activity { name: "walk", start } }
 
-test "names that differ only in case or surrounding space are the same" {
-  activities = [Activity { name: "Car Ride", start: 0 }]
-  recording = Recording.new("day 1", " ÅSA", "Slow\n", 50, jolts_at([], 9), [], activities)
-  expect recording.person == "åsa" and recording.group == "slow"
-  expect recording.activities[0].name == "car ride"
-}
-
 test "marks are put in order" {
   expect labeled([99, 0, 40], [walk_from(0)]).marks == [0, 40, 99]
 }

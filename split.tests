@@ -1,150 +1,12 @@
 import random
 import ./days { Day, ann, bo, cy, di, eager, errors_of, first_of_grid, recorded, verdicts_of, wary }
 import ./detector { Sample }
-import ./helpers { jolts_at, on, smooth_shuffle, upright }
+import ./helpers { by, on, people, smooth_shuffle, upright }
 import ./recording { Activity }
 import ./steptune { tune }
 
-fn by(
-  person: Str,
-  group: Str,
-  name: Str = "walk",
-  marks: [Int] = [1],
-  rate: Int = 50,
-) -> Recording {
-  Recording.new(name, person, group, rate, jolts_at([], 2), marks, [Activity { name, start: 0 }])
-}
-
-fn people(recordings: [Recording]) -> List<Text> { recordings.map(recording => recording.person) }
-
 fn crowd(group: Str, size: Size) -> List<Recording> {
   List.filled_by(size, i => by("{group} {i}", group))
-}
-
-test "all of a person's recordings go to one side, however the name is typed" {
-  recordings = [by("Ann", "slow"), by("bo", "slow"), by("ann ", "Slow", "car", [])]
-  split = Split.holding_out(recordings, ["ANN"])
-  expect people(split.tuning) == ["bo"] and people(split.final_check) == ["ann", "ann"]
-}
-
-// Whether the recordings under these two names would be tuned on and checked on.
-fn is_on_both_sides(name: Str, retyped: Str) -> Bool {
-  recordings = [by(name, "slow"), by(retyped, "slow", "car"), by("someone else", "slow")]
-  split = Split.holding_out(recordings, [name]) catch _ { return false }
-  split.tuning.size > 1
-}
-
-test "a stray character or a Turkish capital doesn't put someone on both sides" {
-  (name, retyped) = each(
-    ("ann", "\u{feff}ann"),
-    ("ann lee", "ann\u{a0}lee"),
-    ("ann lee", "ann  lee"),
-    ("Işık", "IŞIK"),
-    ("ipek", "İPEK"),
-  )
-
-  expect not is_on_both_sides(name, retyped)
-}
-
-const controls: List<Text> = List.filled_by(0x20, code => "{Char(u8(code))}")
-  + List.filled_by(0x21, code => "{Char(u8(0x7f + code))}")
-
-const invisibles: List<Text> = [
-  "\u{feff}",
-  "\u{200b}",
-  "\u{200d}",
-  "\u{200e}",
-  "\u{2060}",
-  "\u{ad}",
-  "\u{fe0f}",
-]
-
-const spaces: List<Text> = [" ", "  ", "\t", "\u{a0}", "\u{202f}", "\u{3000}"]
-
-// Each letter or sign as it's written in either case, in English or Turkish, and with its accent
-// apart.
-const letters: List<List<Text>> = [
-  ["a", "A"],
-  ["i", "I", "İ", "I\u{307}", "ı"],
-  ["é", "É", "e\u{301}", "E\u{200b}\u{301}", "e\u{0}\u{301}"],
-  ["ß", "SS"],
-  ["σ", "ς", "Σ"],
-  ["林"],
-  ["-"],
-  ["."],
-]
-
-// As indexes of `letters`.
-fn any_name(edit rng: random.Rng) -> List<Int> {
-  List.filled_by(rng.between(1, 9), _ => rng.below(letters.size))
-}
-
-// Half of the typings have no strays between their letters, so that two are often taken as one.
-fn typed(name: [Int], edit rng: random.Rng) -> Text {
-  has_strays = rng.chance(0.5)
-  var text = sometimes(spaces, edit rng)
-  for letter in name {
-    if has_strays { text.add(strays(edit rng)) }
-    text.add(letters[letter][rng.below(letters[letter].size)])
-  }
-
-  text + if has_strays { strays(edit rng) + strays(edit rng) } else { sometimes(spaces, edit rng) }
-}
-
-fn strays(edit rng: random.Rng) -> Text {
-  sometimes(invisibles, edit rng) + sometimes(spaces, edit rng) + sometimes(controls, edit rng)
-}
-
-fn sometimes(choices: [Text], edit rng: random.Rng) -> Text {
-  if rng.chance(0.2) { choices[rng.below(choices.size)] } else { "" }
-}
-
-test "nobody is on both sides, whatever the case and the stray characters" (seed: u64) {
-  var rng = random.new(seed)
-  name = any_name(edit rng)
-  expect not is_on_both_sides(typed(name, edit rng), typed(name, edit rng))
-}
-
-test "no group is judged as two, whatever the case and the stray characters" (seed: u64) {
-  var rng = random.new(seed)
-  name = any_name(edit rng)
-  (one, other) = (typed(name, edit rng), typed(name, edit rng))
-  recordings = [by("ann", one), by("bo", one), by("cy", other), by("di", other)]
-  split = Split.holding_out(recordings, ["ann", "cy"]) catch _ { return }
-  expect split.tuning[0].group == split.tuning[1].group
-}
-
-test "no activity is counted as two, wherever its labels are and however they're typed" (
-  seed: u64,
-) {
-  var rng = random.new(seed)
-  name = any_name(edit rng)
-  var labels = List.filled_by(9, at => Activity { name: "other {rng.below(2)}", start: at % 3 })
-  retyped = rng.sample(List.filled_by(9, at => at), 2)
-  for at in retyped { labels[at].name = typed(name, edit rng) }
-  recordings = List.filled_by(3, i => {
-    Recording.new("day 1", "p{i}", "slow", 50, jolts_at([], 3), [1], labels[3 * i..3 * i + 3])
-  })
-
-  split = Split.at_random(recordings, rng.below(100)) catch :names_alike(_, _) { return }
-  kept = (split.tuning + split.final_check).flat_map(recording => recording.activities)
-  expect Set.of(kept.map(each => each.name)).count(each => not each.starts_with("other")) == 1
-}
-
-test "a name with nothing to see in it is blank" (seed: u64) {
-  var rng = random.new(seed)
-  blank = typed([], edit rng)
-  expect by(blank, "slow") fails :blank_name
-  expect by("ann", blank) fails :blank_name
-  expect by("ann", "slow", blank) fails :blank_name
-}
-
-test "different names are accepted, however each is typed" (seed: u64) {
-  var rng = random.new(seed)
-  names =
-    Set.of(List.filled_by(6, _ => any_name(edit rng))).keys().map(name => typed(name, edit rng))
-  recordings = names.flat_map(group => names.map(name => by("{group}/{name}", group, name)))
-  expect Split.at_random(recordings, 1).tuning.size > 0
 }
 
 test "a misspelled person isn't quietly used for tuning" {
@@ -207,12 +69,6 @@ test "one file under two people's names is refused, whichever sides they'd be on
   expect Split.holding_out(twins, ["Anne"]) fails :samples_copied("ann", "day 1", "anne", "copy")
   expect Split.holding_out(with_bo, ["Bo"]) fails :samples_copied("ann", "day 1", "anne", "copy")
   expect Split.at_random(with_bo, seed) fails :samples_copied("ann", "day 1", "anne", "copy")
-}
-
-test "the refusal of names that are alike gives both, and every way that they may differ" {
-  expect "{SplitError.names_alike("weiß", "weiss")}"
-    == `"weiß" and "weiss" differ only in spaces, invisible or control characters, `
-      + "the dot of an i, or another way to write a character, such as ss for ß"
 }
 
 test "the refusal of a copy names both people and both recordings" {
