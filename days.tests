@@ -13,7 +13,7 @@ pub fn walk_then(second: Str, start: Size = 1500) -> List<Activity> {
 pub const twenty_steps = evenly(100, 50, 20)
 pub const eight_bumps = evenly(1600, 50, 8)
 
-// A minute of "walk" and then something else, at 50 samples a second.
+// A minute of "walk" and then something else.
 pub data Day {
   person: Text,
   name: Text = "day 1",
@@ -22,8 +22,12 @@ pub data Day {
   steps: List<Size> = twenty_steps,
   bumps: List<Size> = [],
   bare_marks: List<Size> = [],
+  // The z of each kind of jolt, in milli-g.
+  step_z: Int = 1500,
+  bump_z: Int = 1500,
   labels: List<Activity> = walk_then("car"),
   size: Size = 3000,
+  sample_rate: Int = 50,
 }
 
 // Two people can't have the same samples, so each day ends with its own faint tilt.
@@ -31,10 +35,11 @@ pub fn recorded(days: [Day]) -> List<Recording> {
   List.filled_by(days.size, index => {
     day = days[index]
     var samples = List.filled(day.size, upright(1000))
-    for at in day.steps + day.bumps { samples[at..at + 6].fill(upright(1500)) }
+    for at in day.steps { samples[at..at + 6].fill(upright(day.step_z)) }
+    for at in day.bumps { samples[at..at + 6].fill(upright(day.bump_z)) }
     samples[day.size - 1].x = i16(index + 1)
     marks = (day.steps + day.bare_marks).map(at => Int(at))
-    Recording.new(day.name, day.person, day.group, 50, samples, marks, day.labels)
+    Recording.new(day.name, day.person, day.group, day.sample_rate, samples, marks, day.labels)
   })
 }
 

@@ -3,7 +3,9 @@ import random
 import unicode
 import ./days { Day, eight_bumps, first_of_grid, recorded, walk_then }
 import ./helpers { by, jolts_at, on, people }
-import ./steptune { Activity, LimitError, LimitsUnmet, Recording, Split, SplitError, tune }
+import ./steptune {
+  Activity, LimitError, LimitsUnmet, Recording, Report, Split, SplitError, Tally, score, tune,
+}
 
 test "names that differ only in case or surrounding space are the same" {
   activities = [Activity { name: "Car Ride", start: 0 }]
@@ -124,6 +126,18 @@ test "an activity with a ß is reported under its own name" {
   expect report.stretches.map(stretch => stretch.activity) == ["straße"]
 }
 
+test "a score and a report accept names that are alike, and a report keeps them apart" {
+  recordings = recorded([
+    Day { person: "Ann", bumps: eight_bumps, labels: walk_then("Straße") },
+    Day { person: "Bo", labels: walk_then("Strasse") },
+  ])
+
+  rates = Report.of(first_of_grid, recordings).rates
+  expect rates["straße"].per_hour() == 960.0 and rates["strasse"].per_hour() == 0.0
+  expect score([first_of_grid], recordings)
+    == [Tally { samples: 6000, true_steps: 40, invented: 8 }]
+}
+
 test "a limit has to spell its activity as the recordings do" {
   split = bumpy_days("Straße", "Straße")
   outcome = tune(split, [first_of_grid], limits: [on("straße", 960)])
@@ -147,6 +161,17 @@ test "Weiß and Weiss aren't taken for one person" {
   )
   expect Split.holding_out(recorded([sharp, cy]), ["Weiß"]).final_check[0].person == "weiß"
   expect Split.holding_out(recorded([sharp, cy]), ["Weiss"]) fails :unknown_person("weiss")
+}
+
+test "a refusal gives alike people before groups, and groups before activities" {
+  (person, group, one, other) = each(
+    ("A nn", "s low", "ann", "a nn"),
+    ("Bo", "s low", "slow", "s low"),
+    ("Bo", "slow", "car", "c ar"),
+  )
+
+  recordings = recorded([Day { person: "Ann" }, Day { person, group, labels: walk_then("c ar") }])
+  expect Split.at_random(recordings, 1) fails :names_alike(one, other)
 }
 
 test "the refusal of names that are alike gives both, and every way that they may differ" {

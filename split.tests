@@ -33,6 +33,22 @@ test "recordings that contradict each other are refused" {
   )
 }
 
+test "of a repeated recording and another sample rate, the earlier in the list is refused" {
+  (anns, bos) =
+    (Day { person: "Ann", name: "day" }, Day { person: "Bo", name: "day", sample_rate: 25 })
+  days = recorded([anns, bos])
+  expect Split.holding_out([days[0], days[0], days[1]], ["Bo"]) fails SplitError(refusal)
+    and "{refusal}" == "ann has two recordings named day"
+  expect Split.holding_out([days[0], days[1], days[0]], ["Bo"]) fails SplitError(refusal)
+    and "{refusal}" == "the recordings need one sample rate, but have 50 and 25"
+}
+
+test "a seed draws the people that it always has" {
+  days = recorded(List.filled_by(10, i => Day { person: "p{i}" }))
+  expect people(Split.at_random(days, 1, 30).final_check) == ["p5", "p6", "p7"]
+  expect people(Split.at_random(days, 2, 30).final_check) == ["p1", "p3", "p7"]
+}
+
 test "a random split takes its share of each group" (seed: Int) {
   split = Split.at_random(crowd("slow", 10) + crowd("runners", 20), seed)
   expect split.final_check.count(recording => recording.group == "slow") == 3

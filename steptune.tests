@@ -1,5 +1,5 @@
 import random
-import ./days { first_of_grid }
+import ./days { Day, first_of_grid, recorded, twenty_steps }
 import ./helpers { evenly, jolts_at, marked, sharp, smooth_shuffle, upright, with_any_activities }
 import ./model
 
@@ -57,6 +57,23 @@ test "the final check has no say, even when another candidate would do better th
   expect Report.of(keener, split.final_check).total.errors() == 0
   expect outcome.final_check.stretches.map(stretch => "{stretch}")
     == ["cy, shuffle, samples 10 to 280 (shuffle): missed 10 steps"]
+}
+
+test "a group's steps are pooled, so one person's bumps can outvote all of another's steps" {
+  days = recorded([
+    Day { person: "Ann", bumps: evenly(1600, 50, 25), bump_z: 1060 },
+    Day { person: "Bo", step_z: 1060 },
+    Day { person: "Cy" },
+  ])
+
+  (split, duller) =
+    (Split.holding_out(days, ["Cy"]), Settings { ..first_of_grid, threshold_floor: 80 })
+  outcome = tune(split, [first_of_grid, duller])
+  expect outcome.settings == duller
+  expect outcome.judged_tuning.by_group["slow"] == ErrorRate { errors: 20, true_steps: 40 }
+  expect Report.of(first_of_grid, split.tuning).total.errors() == 25
+  expect outcome.tuning.stretches.map(stretch => (stretch.person, stretch.kind, stretch.steps))
+    == [("bo", :missed, twenty_steps)]
 }
 
 test "a right total made of wrong steps doesn't win" {

@@ -4,6 +4,7 @@ import ./days {
 }
 import ./helpers { evenly, on }
 import ./limits { LimitError }
+import ./recording { Activity }
 import ./steptune { NoCandidates, Outcome, Split, tune }
 
 type Days { ann: Day = ann, cy: Day = cy, di: Day = di }
@@ -145,4 +146,30 @@ test "an outcome prints as one summary" {
 
   expect "{tuned([on("car", 300)])}".lines().last()
     == "  limit of 300 an hour on car: exceeded, at 420.0 (7 invented in 0:01:00)"
+}
+
+// Cuts a day into clips of five seconds, which each end with the day's tilt.
+fn clips_of(day: Recording) -> List<Recording> {
+  evenly(0, 250, 12).map(start => {
+    var samples = copy day.samples[start..start + 250]
+    samples[249].x = day.samples[2999].x
+    marks = day.marks.filter(at => start <= at < start + 250).map(at => Int(at - start))
+    labels = [Activity { name: if start < 1500 { "walk" } else { "car" }, start: 0 }]
+    Recording.new("from {start}", day.person, day.group, 50, samples, marks, labels)
+  })
+}
+
+test "short clips can meet a limit that the same ride breaks" {
+  uncut = recorded(["Ann", "Bo"].map(person => Day { person, bumps: evenly(1510, 50, 20) }))
+  limits = [on("car", 1000)]
+  expect tune(Split.holding_out(uncut, ["Bo"]), [wary], limits: limits) fails LimitsUnmet(unmet)
+    and "{unmet}"
+      == "no candidate meets every limit, and the fewest invented steps an hour are "
+        + "2400.0 for car (which needs a limit of 2400, not 1000)"
+
+  outcome = tune(Split.holding_out(uncut.flat_map(clips_of), ["Bo"]), [wary], limits: limits)
+  expect "{each(outcome.judged_tuning, outcome.judged_final_check)}".lines() == [
+    "  group slow: 20 judged errors in 20 true steps (100.0%)",
+    "  limit of 1,000 an hour on car: met, at 0.0 (0 invented in 0:00:30)",
+  ]
 }
