@@ -1,10 +1,10 @@
 #!/bin/sh
-# Tunes the 300-hour study, with AVX-512 and without it. The checksum is of both outcomes, stretches
-# and all, as they were when every candidate ran every recording and the plain detector made the
-# reports. The tables had no column of rates then, so that's cut off.
+# Tunes the 300-hour study, with AVX-512 and without it. The checksum is of all that it prints: both
+# outcomes, with their rates and stretches. Apart from the rates, which came later, they're as they
+# were when every candidate ran every recording and the plain detector made the reports.
 set -e
 
-expected="492098058 1007178"
+expected="2261041699 1007682"
 
 folder=$(mktemp -d)
 trap 'rm -r "$folder"' EXIT
@@ -12,6 +12,5 @@ trap 'rm -r "$folder"' EXIT
 for flag in "" --no-avx512; do
   stet build bench/study.stet $flag -o "$folder/study"
   "$folder/study" > "$folder/outcomes"
-  sed -E 's/  invented an hour$//; /^activity: /s/ +[0-9]+\.[0-9]$//' "$folder/outcomes" > "$folder/cut"
-  test "$(cksum < "$folder/cut")" = "$expected"
+  test "$(cksum < "$folder/outcomes")" = "$expected"
 done
