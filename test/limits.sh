@@ -1,10 +1,7 @@
 #!/bin/sh
-# Fails if tuning with limits is wrong or slow on real vector instructions.
-# Without AVX-512, limits_without_avx512.sh checks the answers, and slow/limits.sh the time too.
+# Fails if tuning with limits is wrong or slow on real vector instructions. Without AVX-512, this
+# checks only the small study's answers, and slow/limits.sh times the large one.
 set -e
 
-folder=$(mktemp -d)
-trap 'rm -r "$folder"' EXIT
-
-stet build bench/limits.stet -o "$folder/limits"
-"$folder/limits"
+sh bench/run.sh limits
+sh bench/run.sh limits --no-avx512 --small
