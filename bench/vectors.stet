@@ -1,6 +1,6 @@
-// Times a tuning of the standard grid, and compares lanes with the plain detector on this
-// processor's real vector instructions. Its argument is the number of three-minute rounds that each
-// of 60 people records.
+// Checks the vector code against the plain detector, on this processor's real vector instructions.
+// It first times a tuning of the standard grid, and its argument is the number of three-minute
+// rounds that each of 60 people records for that.
 import parallel
 import random
 import steptune { Activity, Grid, Recording, Report, Sample, Settings, Split, Tally }
@@ -8,7 +8,7 @@ import ../demo/synthetic
 
 fn main() -> u8 {
   rounds = rounds_asked() else {
-    Log.line("usage: bench ROUNDS, which is at least 1")
+    Log.line("usage: vectors ROUNDS, which is at least 1")
     return 2
   }
 
