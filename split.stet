@@ -268,8 +268,9 @@ pub fn Split.at_random(take recordings: List<Recording>, seed: Int, percent: Per
   divide(recordings, Set.of(held_out))
 }
 
-// A seed's draw depends on this order, which puts ß where ss would be. Two names that tie in it are
-// alike, so their split is refused.
+// A seed's draw depends on this order. Names were once kept as their keys, with ss for ß, so
+// they're still ordered that way, and a seed still draws the same people. Two names that tie in
+// this order are alike, so their split is refused.
 fn in_drawing_order(spellings: Set<Text>) -> List<Text> {
   spellings.map(name => (unicode.name_key(name), name)).sorted().map(pair => pair.1)
 }
