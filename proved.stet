@@ -6,17 +6,8 @@ import ./recording { whole_samples }
 import ./report { default_tolerance }
 import ./steptune { Detector, Limit, Recording, Report, Sample, Settings, Span, Split, tune }
 
-// Whatever is kept for the final check, the same settings are chosen.
-pub fn final_check_has_no_say(a: Split, b: Split, candidates: [Settings], tolerance: Span) -> Bool {
-  proved require identical(a.tuning, b.tuning)
-  require candidates.size > 0
-
-  claim succeeds and result
-
-  tune(a, candidates, tolerance).settings == tune(b, candidates, tolerance).settings
-}
-
-// Under limits too, it changes neither which settings are chosen nor whether any are.
+// Whatever is kept for the final check, it changes neither which settings are chosen nor whether
+// any are. The limits may be empty.
 pub fn final_check_has_no_say_under_limits(
   a: Split,
   b: Split,
