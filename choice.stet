@@ -6,11 +6,11 @@ pub type Positive = Size where it > 0
 pub data ErrorRate { errors: Size, true_steps: Positive }
 
 // One candidate's error in each group.
-pub type GroupRates = List<ErrorRate> where it.size > 0
+pub type GroupErrors = List<ErrorRate> where it.size > 0
 
 // Returns the index of the candidate whose worst group has the lowest error. Among equals, it's the
 // one with the fewest errors in all, and then the earliest.
-pub fn best(candidates: [GroupRates]) -> Size {
+pub fn best(candidates: [GroupErrors]) -> Size {
   require candidates.size > 0
   claim result < candidates.size
 
@@ -37,7 +37,7 @@ pub fn best(candidates: [GroupRates]) -> Size {
   chosen
 }
 
-pub fn beats(a: GroupRates, b: GroupRates) -> Bool {
+pub fn beats(a: GroupErrors, b: GroupErrors) -> Bool {
   if is_lower(worst(a), worst(b)) { return true }
   if is_lower(worst(b), worst(a)) { return false }
   a.sum(rate => rate.errors) < b.sum(rate => rate.errors)
@@ -45,7 +45,7 @@ pub fn beats(a: GroupRates, b: GroupRates) -> Bool {
 
 // A candidate under limits. Its groups are judged on only some of its errors, but a tie is broken
 // by all of them.
-pub data Contestant { judged: GroupRates, all_errors: Size, is_allowed: Bool }
+pub data Contestant { judged: GroupErrors, all_errors: Size, is_allowed: Bool }
 
 // Chooses as `best` does, among those that are allowed. Returns none if there are none.
 pub fn best_allowed(contestants: [Contestant]) -> Size? {
@@ -82,7 +82,7 @@ fn Contestant.beats(self, other: Contestant) -> Bool {
   @all_errors < other.all_errors
 }
 
-fn worst(rates: GroupRates) -> ErrorRate {
+fn worst(rates: GroupErrors) -> ErrorRate {
   claim rates.has(result)
   claim every rate in rates { is_at_most(rate, result) }
 
@@ -109,14 +109,14 @@ pub spec fn is_no_worse(a: [ErrorRate], b: [ErrorRate]) -> Bool {
   }
 }
 
-spec fn wins_tie(candidates: [GroupRates], a: Int, b: Int) -> Bool {
+spec fn wins_tie(candidates: [GroupErrors], a: Int, b: Int) -> Bool {
   require 0 <= a < candidates.size, 0 <= b < candidates.size
 
   (ours, theirs) = (candidates[a].sum(rate => rate.errors), candidates[b].sum(rate => rate.errors))
   ours < theirs or ours == theirs and a <= b
 }
 
-pub spec fn is_chosen_over(candidates: [GroupRates], a: Int, b: Int) -> Bool {
+pub spec fn is_chosen_over(candidates: [GroupErrors], a: Int, b: Int) -> Bool {
   require 0 <= a < candidates.size, 0 <= b < candidates.size
 
   is_no_worse(candidates[a], candidates[b])

@@ -3,7 +3,7 @@ fn best_of(errors: [(Size, Size)]) -> Size {
   best(errors.map(((small, large)) => rates(small, large)))
 }
 
-fn rates(small: Size, large: Size) -> GroupRates {
+fn rates(small: Size, large: Size) -> GroupErrors {
   [ErrorRate { errors: small, true_steps: 100 }, ErrorRate { errors: large, true_steps: 10_000 }]
 }
 
@@ -19,8 +19,8 @@ test "a tie goes to the fewest errors in all, and then to the earliest" {
 test "an error can be over 100%" { expect best_of([(300, 0), (100, 10_000)]) == 1 }
 
 test "rates too close for a float are told apart" {
-  higher: GroupRates = [ErrorRate { errors: 1 << 55, true_steps: (1 << 56) - 1 }]
-  lower: GroupRates = [ErrorRate { errors: 1 << 55, true_steps: 1 << 56 }]
+  higher: GroupErrors = [ErrorRate { errors: 1 << 55, true_steps: (1 << 56) - 1 }]
+  lower: GroupErrors = [ErrorRate { errors: 1 << 55, true_steps: 1 << 56 }]
   expect best([higher, lower]) == 1
 }
 

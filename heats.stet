@@ -5,7 +5,7 @@
 part of race
 
 // The sizes at which a heat changes course. Tests lower them, so that small races get there too.
-type Limits {
+type Pacing {
   // Short recordings are run in bundles of up to this many samples.
   bundle_size: Size = 40_000,
   // A group waits until it has this many entries, or is the one that the most candidates wish for.
@@ -19,7 +19,7 @@ type Limits {
 // Planning a heat looks at every candidate in every group, and may lead to runs in only one. Once
 // the planning has cost about as much as all of the runs could, the contenders just run the rest.
 fn Race.is_in_a_hurry(self) -> Bool {
-  @heat_count * @groups.size >= @limits.patience * @board.bundles.size
+  @heat_count * @groups.size >= @pacing.patience * @board.bundles.size
 }
 
 // Sets the bar at what the winner's error looks like being. A forecast that leaves out a group is
@@ -126,14 +126,14 @@ fn Race.entries(self, runners: [Size]) -> List<List<Entry>> {
       }
 
       // A few candidates need several recordings to keep the cores busy.
-      shortest = if runners.size < @limits.crowd { 4.0 * one_course } else { 0.0 }
+      shortest = if runners.size < @pacing.crowd { 4.0 * one_course } else { 0.0 }
       stride = max(min(so_far, F64(group.samples) * longest_stride), shortest)
       entries[index].push(Entry { runner, samples: min(samples, stride) })
     }
   }
 
   for index, edit waiting in entries {
-    if index != busiest and waiting.size < @limits.crowd { waiting.clear() }
+    if index != busiest and waiting.size < @pacing.crowd { waiting.clear() }
   }
 
   entries
@@ -159,7 +159,7 @@ type Start { group: Size, bundle: Size, runners: List<Size> }
 // since the most candidates can share those.
 fn Race.starts(edit self, runners: [Size]) -> List<Start> {
   is_hurried = @is_in_a_hurry()
-  heat_size = if is_hurried { max(@limits.heat_size, @seen.size) } else { @limits.heat_size }
+  heat_size = if is_hurried { max(@pacing.heat_size, @seen.size) } else { @pacing.heat_size }
   var all_entries = if is_hurried { @entries_to_finish(runners) } else { @entries(runners) }
   var starts = List<Start>(), run_count = 0
   for group, edit entries in all_entries {

@@ -131,21 +131,21 @@ fn score_crews(
   var scores = List.filled(count, Score {})
   for index, team in teams {
     invariant scores.size == candidates.size and every member in 0..candidates.size {
-      if any earlier in teams[..index] { members_of(earlier).has(member) } {
+      if any earlier in teams[..index] { seated_in(earlier).has(member) } {
         is_plain(scores[member], candidates[member], chosen, tolerance)
       }
     }
 
     members = team.flat_map(crew => crew.members)
     prove every n in 0..team.size + 1 {
-      are_seated(members_of(team[..n]), lanes_of(team[..n]), candidates)
+      are_seated(seated_in(team[..n]), lanes_of(team[..n]), candidates)
     }
 
     prove are_seated(members, lanes_of(team), candidates)
     for seat, member in members {
       invariant scores.size == candidates.size and every other in 0..candidates.size {
         if members[..seat].has(other)
-            or any earlier in teams[..index] { members_of(earlier).has(other) } {
+            or any earlier in teams[..index] { seated_in(earlier).has(other) } {
           is_plain(scores[other], candidates[other], chosen, tolerance)
         }
       }
@@ -155,12 +155,12 @@ fn score_crews(
   }
 
   prove every member in 0..candidates.size {
-    any team in teams { members_of(team).has(member) }
+    any team in teams { seated_in(team).has(member) }
   }
 
-  prove every team in teams { are_seated(members_of(team), lanes_of(team), candidates) } by {
+  prove every team in teams { are_seated(seated_in(team), lanes_of(team), candidates) } by {
     prove every n in 0..team.size + 1 {
-      are_seated(members_of(team[..n]), lanes_of(team[..n]), candidates)
+      are_seated(seated_in(team[..n]), lanes_of(team[..n]), candidates)
     }
   }
 
@@ -203,14 +203,14 @@ fn unseated(
   proved require wanted.size == count and by_team.size == teams.size
   proved require every index, team in teams {
     activity < by_team[index].invented.size
-      and by_team[index].invented[activity].size == members_of(team).size
-      and every seat, member in members_of(team) {
+      and by_team[index].invented[activity].size == seated_in(team).size
+      and every seat, member in seated_in(team) {
         member < count and by_team[index].invented[activity][seat] == wanted[member]
       }
   }
 
   proved require every member in 0..count {
-    any team in teams { members_of(team).has(member) }
+    any team in teams { seated_in(team).has(member) }
   }
 
   claim result == wanted
@@ -221,7 +221,7 @@ fn unseated(
     for seat, member in members {
       invariant counts.size == count and every other in 0..count {
         if members[..seat].has(other)
-            or any earlier in teams[..index] { members_of(earlier).has(other) } {
+            or any earlier in teams[..index] { seated_in(earlier).has(other) } {
           counts[other] == wanted[other]
         }
       }
@@ -290,7 +290,7 @@ fn crews_for(candidates: [Settings]) -> List<Crew> {
   order.sort_by_int(index => finder_key(candidates[index]))
   prove every member in 0..candidates.size { order.has(member) }
   finders = order.chunks_by(index => finder_key(candidates[index])).list()
-  prove every listeners in finders { are_alike(listeners, candidates) }
+  prove every listeners in finders { share_a_finder(listeners, candidates) }
   prove every member in 0..candidates.size { is_in(member, finders) }
 
   stacks =
@@ -374,7 +374,7 @@ fn finder_key(settings: Settings) -> Int {
 fn Crew.new(candidates: [Settings], stacks: [Stack]) -> Crew {
   proved require are_deepest_first(stacks)
   proved require every stack in stacks {
-    every listeners in stack { are_alike(listeners, candidates) }
+    every listeners in stack { share_a_finder(listeners, candidates) }
   }
 
   claim result.is_ready() and are_seated(result.members, result.lanes(), candidates)
@@ -420,7 +420,7 @@ fn row_across(
   require stacks.size <= lane_count
   proved require are_deepest_first(stacks)
   proved require every stack in stacks {
-    every listeners in stack { are_alike(listeners, candidates) }
+    every listeners in stack { share_a_finder(listeners, candidates) }
   }
 
   claim are_seated(result.1, result.2.map(listener => listener.0), candidates)

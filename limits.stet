@@ -26,7 +26,7 @@ LimitError is Shown {
   }
 }
 
-pub spec fn keyed(limits: [Limit]) -> [Limit] {
+pub spec fn with_tidied_names(limits: [Limit]) -> [Limit] {
   limits.map(limit => Limit { ..limit, activity: names.tidied(limit.activity) })
 }
 
@@ -41,8 +41,8 @@ pub spec fn are_valid(limits: [Limit], tuning: [Recording]) -> Bool {
 // Returns the limits with their names as recordings keep them. One on an activity that the tuning
 // doesn't have is refused, since every candidate would seem to meet it.
 pub fn checked(limits: [Limit], tuning: [Recording]) -> List<Limit> fails LimitError {
-  claim succeeds == are_valid(keyed(limits), tuning)
-  claim if succeeds { result == keyed(limits) }
+  claim succeeds == are_valid(with_tidied_names(limits), tuning)
+  claim if succeeds { result == with_tidied_names(limits) }
 
   named = limits.map(limit => Limit { ..limit, activity: names.tidied(limit.activity) })
   for index, limit in named {

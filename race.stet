@@ -105,21 +105,21 @@ type Race {
   // A recording counts once for each heat that it's in.
   samples_read: Size = 0,
   heat_count: Size = 0,
-  limits: Limits,
+  pacing: Pacing,
 }
 
 fn Race.new(
   candidates: [Settings],
   recordings: [Recording],
   tolerance: Span,
-  limits: Limits = Limits {},
+  pacing: Pacing = Pacing {},
 ) -> Race {
   claim result.board.study == Study { candidates, recordings, tolerance }
 
   board = Scoreboard.new(
     candidates.size,
     recordings,
-    limits.bundle_size,
+    pacing.bundle_size,
     proof_only(Study { candidates, recordings, tolerance }),
   )
   groups = groups_of(recordings, board)
@@ -128,7 +128,7 @@ fn Race.new(
     standings: List.filled(candidates.size, Standing {}),
     board,
     groups,
-    limits,
+    pacing,
   }
 }
 

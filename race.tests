@@ -15,14 +15,14 @@ fn walk(person: Int, group: Str, steps: Size, height: Int) -> Recording {
 // It hears the jolts that are somewhat higher than this.
 fn hearing(floor: Int) -> Settings { Settings { ..sharp, threshold_floor: floor } }
 
-// These recordings are so short that the real limit would make one bundle of each group.
-const unbundled = Limits { bundle_size: 0 }
+// These recordings are so short that the real pacing would make one bundle of each group.
+const unbundled = Pacing { bundle_size: 0 }
 
 // The winner has to be the same with a bundle for every recording, for a few, or for a whole group.
 fn winner_of(candidates: [Settings], recordings: [Recording]) -> Winner {
   found = winner(candidates, recordings, 0s)
-  for limits in [unbundled, Limits { bundle_size: 120 }] {
-    var race = Race.new(candidates, recordings, 0s, limits)
+  for pacing in [unbundled, Pacing { bundle_size: 120 }] {
+    var race = Race.new(candidates, recordings, 0s, pacing)
     expect race.run(candidates, recordings, 0s) == found
   }
 
@@ -155,27 +155,27 @@ test "the winner is the model's, wherever the heats change course" (seed: u64) {
   group_count = rng.between(1, 7)
   recordings = any_study(edit rng, group_count, group_count + rng.below(25))
   candidates = any_candidates(edit rng, rng.between(1, 30))
-  limits = Limits {
+  pacing = Pacing {
     bundle_size: each(0, 350),
     crowd: rng.between(1, 8),
     heat_size: rng.between(1, 40),
     patience: [0, 1, 4, 1000][rng.below(4)],
   }
 
-  var race = Race.new(candidates, recordings, 0s, limits)
+  var race = Race.new(candidates, recordings, 0s, pacing)
   index = model.best_index(candidates, recordings, 0s)
   expect race.run(candidates, recordings, 0s)
     == Winner { index, report: model.report_of(candidates[index], recordings, 0s) }
 }
 
-test "the winner is the model's in a race that passes the real limits" {
+test "the winner is the model's in a race that passes the real pacing's sizes" {
   set_time_limit(240s)
   var rng = random.new(5)
   recordings = any_study(edit rng, 4, 100)
   kinds = any_candidates(edit rng, 60)
 
   // The first of equals wins, so the model needs only one candidate of each kind.
-  candidates = List.filled_by(Limits {}.heat_size / 2, i => kinds[i % kinds.size])
+  candidates = List.filled_by(Pacing {}.heat_size / 2, i => kinds[i % kinds.size])
   var race = Race.new(candidates, recordings, 0s, unbundled)
   expect race.run(candidates, recordings, 0s).index == model.best_index(kinds, recordings, 0s)
 }

@@ -5,7 +5,7 @@
 part proofs/scoreboard
 
 import ./bundles { Bundle, are_bundled }
-import ./choice { ErrorRate, GroupRates }
+import ./choice { ErrorRate, GroupErrors }
 import ./plain { Study }
 import ./recording { Recording }
 
@@ -17,7 +17,7 @@ pub type Scoreboard {
   pub readonly bundles: List<Bundle>,
   bundle_of: ProofOnly<List<Size>>,
   // Each candidate's errors so far in each group, over all of the group's steps.
-  pub readonly rates: List<GroupRates>,
+  pub readonly rates: List<GroupErrors>,
   // For each bundle, a bit for each candidate that has run it.
   runs: List<List<u64>>,
 }
@@ -114,7 +114,7 @@ internal fn Scoreboard.new(
     indexes[group.key] = index
   }
 
-  no_errors: GroupRates = groups.map(group => ErrorRate { errors: 0, true_steps: group.value })
+  no_errors: GroupErrors = groups.map(group => ErrorRate { errors: 0, true_steps: group.value })
   group_of: List<Size> =
     recordings.map(recording => indexes.get(recording.group) else panic("it was just counted"))
   (bundled, bundle_of) = bundles.of(recordings, group_of, bundle_size)

@@ -89,13 +89,13 @@ pub fn tune(
   limits: [Limit] = [],
 ) -> Outcome fails NoCandidates | LimitError | LimitsUnmet {
   spec study = plain.Study { candidates, recordings: split.tuning, tolerance }
-  spec keyed = limit.keyed(limits)
-  spec contest = plain.Trial { study, limits: keyed }
+  spec tidied = limit.with_tidied_names(limits)
+  spec contest = plain.Trial { study, limits: tidied }
 
   // It only fails for a reason, and only says that no candidate meets the limits when that's so.
-  claim succeeds == (limit.are_valid(keyed, split.tuning) and contest.can_be_won())
+  claim succeeds == (limit.are_valid(tidied, split.tuning) and contest.can_be_won())
   claim (fails NoCandidates) == candidates.is_empty()
-  claim if fails LimitError(_) { not limit.are_valid(keyed, split.tuning) }
+  claim if fails LimitError(_) { not limit.are_valid(tidied, split.tuning) }
   claim if fails LimitsUnmet(unmet) { not contest.can_be_won() and unmet.is_right_for(contest) }
   claim if succeeds { candidates.has(result.settings) }
 
@@ -122,9 +122,9 @@ pub fn tune(
   }
 
   claim if succeeds {
-    result.judged_tuning.is_right_for(result.settings, split.tuning, tolerance, keyed)
+    result.judged_tuning.is_right_for(result.settings, split.tuning, tolerance, tidied)
       and result.judged_final_check.is_right_for(
-        result.settings, split.final_check, tolerance, keyed,
+        result.settings, split.final_check, tolerance, tidied,
       )
   }
 

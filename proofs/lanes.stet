@@ -6,7 +6,7 @@ spec fn Crew.lanes(self) -> [Settings] { @rhythms.flat_map(row => row.lanes) }
 
 spec fn lanes_of(team: [Crew]) -> [Settings] { team.flat_map(crew => crew.lanes()) }
 
-spec fn members_of(team: [Crew]) -> [Size] { team.flat_map(crew => crew.members) }
+spec fn seated_in(team: [Crew]) -> [Size] { team.flat_map(crew => crew.members) }
 
 // Whether each lane has its member's settings.
 spec fn are_seated(members: [Size], lanes: [Settings], candidates: [Settings]) -> Bool {
@@ -25,7 +25,7 @@ spec fn are_crews_for(crews: [Crew], candidates: [Settings]) -> Bool {
     }
 }
 
-spec fn are_alike(listeners: [Size], candidates: [Settings]) -> Bool {
+spec fn share_a_finder(listeners: [Size], candidates: [Settings]) -> Bool {
   every member in listeners {
     member < candidates.size
       and listeners[0] < candidates.size
