@@ -8,51 +8,26 @@ pub data ErrorRate { errors: Size, true_steps: Positive }
 // One candidate's error in each group.
 pub type GroupErrors = List<ErrorRate> where it.size > 0
 
-// Returns the index of the candidate whose worst group has the lowest error. Among equals, it's the
-// one with the fewest errors in all, and then the earliest.
-pub fn best(candidates: [GroupErrors]) -> Size {
-  require candidates.size > 0
-  claim result < candidates.size
-
-  // Every candidate leaves some group at least as badly off as any group is under the chosen one.
-  claim every rival in candidates {
-    any harmed in rival {
-      every rate in candidates[result] { is_at_most(rate, harmed) }
-    }
-  }
-
-  claim every rival in 0..candidates.size { is_chosen_over(candidates, result, rival) }
-
-  var chosen: Size = 0
-  for index, candidate in candidates {
-    invariant chosen <= index
-    invariant every i in 0..index { is_at_most(worst(candidates[chosen]), worst(candidates[i])) }
-    invariant every i in 0..index {
-      is_lower(worst(candidates[chosen]), worst(candidates[i])) or wins_tie(candidates, chosen, i)
-    }
-
-    if beats(candidate, candidates[chosen]) { chosen = index }
-  }
-
-  chosen
-}
-
-pub fn beats(a: GroupErrors, b: GroupErrors) -> Bool {
-  if is_lower(worst(a), worst(b)) { return true }
-  if is_lower(worst(b), worst(a)) { return false }
-  a.sum(rate => rate.errors) < b.sum(rate => rate.errors)
-}
-
-// A candidate under limits. Its groups are judged on only some of its errors, but a tie is broken
-// by all of them.
+// A candidate's record. Under limits, its groups are judged on only some of its errors, and it's
+// only allowed if it meets them all.
 pub data Contestant { judged: GroupErrors, all_errors: Size, is_allowed: Bool }
 
-// Chooses as `best` does, among those that are allowed. Returns none if there are none.
-pub fn best_allowed(contestants: [Contestant]) -> Size? {
+pub fn Contestant.without_limits(take errors: GroupErrors) -> Contestant {
+  Contestant { all_errors: errors.sum(group => group.errors), judged: errors, is_allowed: true }
+}
+
+// Returns the index of the allowed contestant whose worst group has the lowest error. Among equals,
+// it's the one with the fewest errors in all, and then the earliest.
+pub fn best(contestants: [Contestant]) -> Size? {
   claim (result is none) == every contestant in contestants { not contestant.is_allowed }
-  claim if result is some(at) {
-    at < contestants.size and contestants[at].is_allowed and every rival, each in contestants {
-      if each.is_allowed { contestants[at].is_chosen_over(each, at <= rival) }
+  claim if result is some(at) { is_best(contestants, at) }
+
+  // Every allowed rival leaves some group at least as badly off as any group is under the choice.
+  claim every rival in contestants {
+    if rival.is_allowed and result is some(at) {
+      any harmed in rival.judged {
+        every rate in contestants[at].judged { is_at_most(rate, harmed) }
+      }
     }
   }
 
@@ -76,7 +51,7 @@ pub fn best_allowed(contestants: [Contestant]) -> Size? {
   chosen
 }
 
-fn Contestant.beats(self, other: Contestant) -> Bool {
+pub fn Contestant.beats(self, other: Contestant) -> Bool {
   if is_lower(worst(@judged), worst(other.judged)) { return true }
   if is_lower(worst(other.judged), worst(@judged)) { return false }
   @all_errors < other.all_errors
@@ -109,20 +84,6 @@ pub spec fn is_no_worse(a: [ErrorRate], b: [ErrorRate]) -> Bool {
   }
 }
 
-spec fn wins_tie(candidates: [GroupErrors], a: Int, b: Int) -> Bool {
-  require 0 <= a < candidates.size, 0 <= b < candidates.size
-
-  (ours, theirs) = (candidates[a].sum(rate => rate.errors), candidates[b].sum(rate => rate.errors))
-  ours < theirs or ours == theirs and a <= b
-}
-
-pub spec fn is_chosen_over(candidates: [GroupErrors], a: Int, b: Int) -> Bool {
-  require 0 <= a < candidates.size, 0 <= b < candidates.size
-
-  is_no_worse(candidates[a], candidates[b])
-    and (wins_tie(candidates, a, b) or not is_no_worse(candidates[b], candidates[a]))
-}
-
 spec fn Contestant.wins_tie(self, other: Contestant, is_earlier: Bool) -> Bool {
   @all_errors < other.all_errors or @all_errors == other.all_errors and is_earlier
 }
@@ -130,4 +91,10 @@ spec fn Contestant.wins_tie(self, other: Contestant, is_earlier: Bool) -> Bool {
 pub spec fn Contestant.is_chosen_over(self, other: Contestant, is_earlier: Bool) -> Bool {
   is_no_worse(@judged, other.judged)
     and (@wins_tie(other, is_earlier) or not is_no_worse(other.judged, @judged))
+}
+
+pub spec fn is_best(contestants: [Contestant], at: Int) -> Bool {
+  0 <= at < contestants.size and contestants[at].is_allowed and every rival, each in contestants {
+    if each.is_allowed { contestants[at].is_chosen_over(each, at <= rival) }
+  }
 }

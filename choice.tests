@@ -1,6 +1,6 @@
 // Each candidate's errors in a small group of 100 steps and a large one of 10,000.
-fn best_of(errors: [(Size, Size)]) -> Size {
-  best(errors.map(((small, large)) => rates(small, large)))
+fn best_of(errors: [(Size, Size)]) -> Size? {
+  best(errors.map(((small, large)) => Contestant.without_limits(rates(small, large))))
 }
 
 fn rates(small: Size, large: Size) -> GroupErrors {
@@ -21,7 +21,7 @@ test "an error can be over 100%" { expect best_of([(300, 0), (100, 10_000)]) == 
 test "rates too close for a float are told apart" {
   higher: GroupErrors = [ErrorRate { errors: 1 << 55, true_steps: (1 << 56) - 1 }]
   lower: GroupErrors = [ErrorRate { errors: 1 << 55, true_steps: 1 << 56 }]
-  expect best([higher, lower]) == 1
+  expect best([Contestant.without_limits(higher), Contestant.without_limits(lower)]) == 1
 }
 
 fn contestant(small: Size, all_errors: Size, is_allowed: Bool = true) -> Contestant {
@@ -29,7 +29,7 @@ fn contestant(small: Size, all_errors: Size, is_allowed: Bool = true) -> Contest
 }
 
 test "only an allowed contestant is chosen, and its other errors only break a tie" {
-  expect best_allowed([contestant(0, 0, false), contestant(9, 9), contestant(8, 500)]) == 2
-  expect best_allowed([contestant(8, 500), contestant(8, 20), contestant(8, 20)]) == 1
-  expect best_allowed([contestant(0, 0, false)]) is none
+  expect best([contestant(0, 0, false), contestant(9, 9), contestant(8, 500)]) == 2
+  expect best([contestant(8, 500), contestant(8, 20), contestant(8, 20)]) == 1
+  expect best([contestant(0, 0, false)]) is none
 }

@@ -8,7 +8,7 @@ part heats
 
 import parallel
 import ./bundles { Bundle }
-import ./choice { ErrorRate, Positive }
+import ./choice { Contestant, ErrorRate, Positive }
 import ./detector { Settings }
 import ./lanes
 import ./matching
@@ -35,16 +35,19 @@ fn plain_winner(candidates: [Settings], recordings: [Recording], tolerance: Span
   require candidates.size > 0, can_be_judged(recordings)
 
   groups = recordings.group_by(recording => recording.group)
-  index = choice.best(candidates.map(settings => groups.map((_, members) => ErrorRate {
-    errors: members.sum(recording => {
-      reach = samples_in(tolerance, recording.sample_rate)
-      mistakes =
-        matching.plain_mistakes(recording.marks, settings.find_steps(recording.samples), reach)
-      mistakes.missed.size + mistakes.invented.size
-    }),
-    true_steps: members.sum(recording => recording.marks.size),
-  })))
+  contestants = candidates.map(
+    settings => Contestant.without_limits(groups.map((_, members) => ErrorRate {
+      errors: members.sum(recording => {
+        reach = samples_in(tolerance, recording.sample_rate)
+        mistakes =
+          matching.plain_mistakes(recording.marks, settings.find_steps(recording.samples), reach)
+        mistakes.missed.size + mistakes.invented.size
+      }),
+      true_steps: members.sum(recording => recording.marks.size),
+    }))
+  )
 
+  index = choice.best(contestants) else panic("there are candidates")
   Winner { index, report: Report.with_errors(candidates[index], recordings, tolerance).0 }
 }
 
@@ -72,7 +75,7 @@ fn groups_of(recordings: [Recording], board: Scoreboard) -> List<Group> {
     order.push((turns.get(person) else panic("it was just counted"), index))
   }
 
-  var groups = List.filled(board.rates[0].size, Group {})
+  var groups = List.filled(board.contestants[0].judged.size, Group {})
   for (_, index) in order.sorted() {
     bundle = board.bundles[index]
     edit group = groups[bundle.group]
@@ -139,7 +142,7 @@ fn Race.seen_by(self, runner: Size) -> [Size] {
 fn Race.forecast(self, runner: Size, group: Size) -> F64 {
   seen = @seen_by(runner)[group]
   if seen == 0 { return 0.0 }
-  as_fraction(@board.rates[runner][group]) * (F64(@groups[group].samples) / F64(seen))
+  as_fraction(@board.contestants[runner].judged[group]) * (F64(@groups[group].samples) / F64(seen))
 }
 
 fn as_fraction(rate: ErrorRate) -> F64 { F64(rate.errors) / F64(rate.true_steps) }
@@ -274,7 +277,10 @@ fn Race.finish(
   // processor could make them differ.
   for index, group in @groups {
     reported = group.courses.sum(course => errors[course.bundle])
-    if reported != @board.rates[runner][index].errors { panic("a lane disagrees with its report") }
+    if reported != @board.contestants[runner].judged[index].errors {
+      panic("a lane disagrees with its report")
+    }
+
     @seen[runner * @groups.size + index] = group.samples
   }
 
@@ -285,7 +291,7 @@ fn Race.finish(
 fn Race.update_standing(edit self, runner: Size) {
   var standing = Standing { has_tried_all: true, is_finished: true }
   for index, group in @groups {
-    standing.so_far = max(standing.so_far, as_fraction(@board.rates[runner][index]))
+    standing.so_far = max(standing.so_far, as_fraction(@board.contestants[runner].judged[index]))
     standing.forecast = max(standing.forecast, @forecast(runner, index))
     if @seen_by(runner)[index] == 0 { standing.has_tried_all = false }
     if @seen_by(runner)[index] < group.samples { standing.is_finished = false }
@@ -298,9 +304,6 @@ fn Race.update_standing(edit self, runner: Size) {
 // Whether it has lost to the champion, whatever it does on the recordings that are left.
 fn Race.is_out(self, runner: Size) -> Bool {
   champion = @champion else return false
-  if runner < champion {
-    choice.beats(@board.rates[champion], @board.rates[runner])
-  } else {
-    not choice.beats(@board.rates[runner], @board.rates[champion])
-  }
+  (ours, theirs) = (@board.contestants[runner], @board.contestants[champion])
+  if runner < champion { theirs.beats(ours) } else { not ours.beats(theirs) }
 }

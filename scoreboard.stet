@@ -5,7 +5,7 @@
 part proofs/scoreboard
 
 import ./bundles { Bundle, are_bundled }
-import ./choice { ErrorRate, GroupErrors }
+import ./choice { Contestant, ErrorRate }
 import ./plain { Study }
 import ./recording { Recording }
 
@@ -17,18 +17,23 @@ pub type Scoreboard {
   pub readonly bundles: List<Bundle>,
   bundle_of: ProofOnly<List<Size>>,
   // Each candidate's errors so far in each group, over all of the group's steps.
-  pub readonly rates: List<GroupErrors>,
+  pub readonly contestants: List<Contestant>,
   // For each bundle, a bit for each candidate that has run it.
   runs: List<List<u64>>,
 }
   claim are_groups_of(@names, @group_of, @study.recordings)
   claim are_bundled(@bundles, @bundle_of, @group_of)
-  claim @runs.size == @bundles.size and @rates.size == @study.candidates.size
-  claim every runner, rates in @rates {
-    rates.size == @names.size and every group, name in @names {
-      rates[group].true_steps == @study.true_steps(name)
-        and rates[group].errors == errors_so_far(@study, @bundle_of, @runs, runner, name)
+  claim @runs.size == @bundles.size and @contestants.size == @study.candidates.size
+  claim every runner, each in @contestants {
+    each.judged.size == @names.size and every group, name in @names {
+      each.judged[group].true_steps == @study.true_steps(name)
+        and each.judged[group].errors == errors_so_far(@study, @bundle_of, @runs, runner, name)
     }
+  }
+
+  // A race has no limits.
+  claim every each in @contestants {
+    each.is_allowed and each.all_errors == each.judged.sum(group => group.errors)
   }
 
 // Whether these are the recordings' groups, each named once.
@@ -114,7 +119,8 @@ internal fn Scoreboard.new(
     indexes[group.key] = index
   }
 
-  no_errors: GroupErrors = groups.map(group => ErrorRate { errors: 0, true_steps: group.value })
+  no_errors =
+    Contestant.without_limits(groups.map(group => ErrorRate { errors: 0, true_steps: group.value }))
   group_of: List<Size> =
     recordings.map(recording => indexes.get(recording.group) else panic("it was just counted"))
   (bundled, bundle_of) = bundles.of(recordings, group_of, bundle_size)
@@ -134,7 +140,7 @@ internal fn Scoreboard.new(
     group_of,
     bundles: bundled,
     bundle_of: proof_only(bundle_of),
-    rates: List.filled(candidate_count, no_errors),
+    contestants: List.filled(candidate_count, no_errors),
     runs,
   }
 }
@@ -148,7 +154,7 @@ pub fn Scoreboard.has_run(self, runner: Size, bundle: Size) -> Bool {
 
 // Adds a candidate's errors on the bundle at this index, unless they've been added already.
 internal fn Scoreboard.enter(edit self, runner: Size, bundle: Size, errors: Size) {
-  proved require runner < @rates.size
+  proved require runner < @contestants.size
     and bundle < @bundles.size
     and errors == @study.errors_on(runner, @bundles[bundle].recordings)
   claim @study == old @study and @bundles == old @bundles
@@ -156,8 +162,9 @@ internal fn Scoreboard.enter(edit self, runner: Size, bundle: Size, errors: Size
   if @has_run(runner, bundle) { return }
   set_bit(edit @runs, runner, bundle)
   group = @bundles[bundle].group
-  @rates[runner][group].errors += errors
-  prove every other in 0..@rates.size {
+  @contestants[runner].judged[group].errors += errors
+  @contestants[runner].all_errors += errors
+  prove every other in 0..@contestants.size {
     every name in @names {
       errors_so_far(@study, @bundle_of, @runs, other, name)
         == errors_so_far(@study, @bundle_of, old @runs, other, name)
@@ -177,10 +184,10 @@ inline fn set_bit(edit runs: [List<u64>], runner: Size, bundle: Size) {
 
 // Returns the candidate that's best on its errors so far.
 pub fn Scoreboard.leader(self) -> Size {
-  claim result < @rates.size
+  claim result < @contestants.size
   claim if @has_run_all(result) { @study.is_won_by(result) } by { leader_has_won(self, result) }
 
-  choice.best(@rates)
+  choice.best(@contestants) else panic("a race has candidates")
 }
 
 pub fn Scoreboard.has_run_all(self, runner: Size) -> Bool {

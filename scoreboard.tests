@@ -21,15 +21,16 @@ fn board_for(candidate_count: Size) -> Scoreboard {
 test "the group with the fewest steps comes first" {
   board = board_for(1)
   expect board.group_of == [1, 0, 1]
-  expect board.rates[0].map(rate => rate.true_steps) == [1, 4]
+  expect board.contestants[0].judged.map(rate => rate.true_steps) == [1, 4]
 }
 
 test "a run that's entered twice counts once" {
   var board = board_for(130)
   runner = each(0, 63, 64, 129)
   for at in [0, 2, 0] { board.enter(runner, at, 5) }
-  expect board.rates[runner].map(rate => rate.errors) == [0, 10]
-  expect board.rates.count(rates => rates[1].errors > 0) == 1
+  expect board.contestants[runner].judged.map(rate => rate.errors) == [0, 10]
+  expect board.contestants.count(each => each.judged[1].errors > 0) == 1
+  expect board.contestants[runner].all_errors == 10
   expect not board.has_run_all(runner)
   board.enter(runner, 1, 0)
   expect board.has_run_all(runner) and not board.has_run_all(1)

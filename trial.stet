@@ -76,7 +76,7 @@ internal fn winner(
   claim if fails LimitsUnmet(unmet) { unmet.is_right_for(trial) }
 
   sheet = Sheet.of(candidates, recordings, tolerance, limits)
-  index = choice.best_allowed(sheet.contestants) else fail sheet.unmet(limits, proof_only(trial))
+  index = choice.best(sheet.contestants) else fail sheet.unmet(limits, proof_only(trial))
   prove every rival in 0..candidates.size {
     if trial.allows(rival) { trial.is_chosen_over(index, rival) }
   } by {

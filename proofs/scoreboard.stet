@@ -46,7 +46,7 @@ proof fn one_run_is_added(
 
 // Errors only add up, so those so far are the least that a candidate can end with.
 proof fn errors_only_add_up(board: Scoreboard, runner: Int, name: Text) {
-  require 0 <= runner < board.rates.size
+  require 0 <= runner < board.contestants.size
 
   spec (so_far, all) = (
     errors_so_far(board.study, board.bundle_of, board.runs, runner, name),
@@ -57,7 +57,7 @@ proof fn errors_only_add_up(board: Scoreboard, runner: Int, name: Text) {
 }
 
 proof fn groups_add_up(board: Scoreboard, runner: Int, count: Int) {
-  require 0 <= runner < board.rates.size, 0 <= count <= board.group_of.size
+  require 0 <= runner < board.contestants.size, 0 <= count <= board.group_of.size
 
   spec (study, names) = (board.study, board.names)
 
@@ -86,14 +86,13 @@ proof fn groups_add_up(board: Scoreboard, runner: Int, count: Int) {
 }
 
 proof fn totals_only_add_up(board: Scoreboard, runner: Int) {
-  require 0 <= runner < board.rates.size
+  require 0 <= runner < board.contestants.size
 
-  spec (so_far, all) =
-    (board.rates[runner].sum(rate => rate.errors), board.study.all_errors(runner))
+  spec (so_far, all) = (board.contestants[runner].all_errors, board.study.all_errors(runner))
   claim so_far <= all
   claim if every at in 0..board.runs.size { is_entered(board.runs, runner, at) } { so_far == all }
 
-  (study, names, rates) = (board.study, board.names, board.rates[runner])
+  (study, names, rates) = (board.study, board.names, board.contestants[runner].judged)
   is_finished = every at in 0..board.runs.size { is_entered(board.runs, runner, at) }
   groups_add_up(board, runner, board.group_of.size)
   prove every name in names {
@@ -124,12 +123,13 @@ proof fn totals_only_add_up(board: Scoreboard, runner: Int) {
 }
 
 proof fn rival_has_lost(board: Scoreboard, leader: Int, rival: Int) {
-  require 0 <= leader < board.rates.size, 0 <= rival < board.rates.size
+  require 0 <= leader < board.contestants.size, 0 <= rival < board.contestants.size
   require every at in 0..board.runs.size { is_entered(board.runs, leader, at) }
-  require choice.is_chosen_over(board.rates, leader, rival)
+  require board.contestants[leader].is_chosen_over(board.contestants[rival], leader <= rival)
   claim board.study.is_chosen_over(leader, rival)
 
-  (study, names, ours, theirs) = (board.study, board.names, board.rates[leader], board.rates[rival])
+  (study, names, ours, theirs) =
+    (board.study, board.names, board.contestants[leader].judged, board.contestants[rival].judged)
   totals_only_add_up(board, leader)
   totals_only_add_up(board, rival)
   prove every group, name in names {
@@ -165,12 +165,12 @@ proof fn rival_has_lost(board: Scoreboard, leader: Int, rival: Int) {
 }
 
 proof fn leader_has_won(board: Scoreboard, leader: Int) {
-  require 0 <= leader < board.rates.size
+  require 0 <= leader < board.contestants.size
   require every at in 0..board.runs.size { is_entered(board.runs, leader, at) }
-  require every rival in 0..board.rates.size { choice.is_chosen_over(board.rates, leader, rival) }
+  require choice.is_best(board.contestants, leader)
   claim board.study.is_won_by(leader)
 
-  prove every rival in 0..board.rates.size { board.study.is_chosen_over(leader, rival) } by {
+  prove every rival in 0..board.contestants.size { board.study.is_chosen_over(leader, rival) } by {
     rival_has_lost(board, leader, rival)
   }
 }
