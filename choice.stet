@@ -1,4 +1,5 @@
 // Chooses among candidates by their worst group's error.
+import ./report { Report }
 
 pub type Positive = Size where it > 0
 
@@ -15,6 +16,9 @@ pub data Contestant { judged: GroupErrors, all_errors: Size, is_allowed: Bool }
 pub fn Contestant.without_limits(take errors: GroupErrors) -> Contestant {
   Contestant { all_errors: errors.sum(group => group.errors), judged: errors, is_allowed: true }
 }
+
+// The best candidate, and its errors on the recordings that it was chosen on.
+pub data Winner { index: Size, report: Report }
 
 // Returns the index of the allowed contestant whose worst group has the lowest error. Among equals,
 // it's the one with the fewest errors in all, and then the earliest.

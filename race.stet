@@ -8,7 +8,7 @@ part heats
 
 import parallel
 import ./bundles { Bundle }
-import ./choice { Contestant, ErrorRate, Positive }
+import ./choice { Contestant, ErrorRate, Positive, Winner }
 import ./detector { Settings }
 import ./lanes
 import ./matching
@@ -16,9 +16,6 @@ import ./plain { Study }
 import ./recording { Recording, Span, samples_in }
 import ./report { Report }
 import ./scoreboard { Scoreboard }
-
-// The best candidate, and its errors on the recordings that it was chosen on.
-pub data Winner { index: Size, report: Report }
 
 pub fn winner(candidates: [Settings], recordings: [Recording], tolerance: Span) -> Winner {
   require candidates.size > 0, can_be_judged(recordings)
@@ -245,9 +242,7 @@ fn errors_of(candidates: [Settings], recordings: [Recording], tolerance: Span) -
   }
 
   true_steps = recordings.sum(recording => recording.marks.size)
-  lanes.score(candidates, recordings, tolerance).map(score => {
-    Size((true_steps - score.matched) + (score.counted - score.matched))
-  })
+  lanes.score(candidates, recordings, tolerance).map(score => score.errors(true_steps))
 }
 
 // Finishes a candidate by making its report, which is quicker than running it alone in a lane.

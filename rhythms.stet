@@ -18,8 +18,14 @@ import ./detector { Beat, Sample, Settings, Track, long_pause }
 import ./owners { Marks }
 import ./peaks { Lane, Row, Words, cell, lane_count, row_of, share_of, widened, word_size }
 
-// How one detector did on some recordings.
+// How one detector did on some recordings: the steps that it counted, and how many had a mark.
 pub data Score { counted: Int = 0, matched: Int = 0 }
+
+pub fn Score.missed(self, true_steps: Int) -> Size { true_steps - @matched }
+
+pub fn Score.invented(self) -> Size { @counted - @matched }
+
+pub fn Score.errors(self, true_steps: Int) -> Size { @missed(true_steps) + @invented() }
 
 // A block's peaks, as layers that each give a lane at most one: its lowest bit. They're listed
 // first and followed afterward, so that neither loop has a branch that's hard to predict.

@@ -187,11 +187,6 @@ pub fn score(
   samples = recordings.sum(recording => recording.samples.size)
   true_steps = recordings.sum(recording => recording.marks.size)
   lanes.score(candidates, recordings, tolerance).map(lane => {
-    Tally {
-      samples,
-      true_steps,
-      missed: true_steps - lane.matched,
-      invented: lane.counted - lane.matched,
-    }
+    Tally { samples, true_steps, missed: lane.missed(true_steps), invented: lane.invented() }
   })
 }

@@ -5,12 +5,11 @@
 part proofs/trial
 
 import parallel
-import ./choice { Contestant, ErrorRate }
+import ./choice { Contestant, ErrorRate, Winner }
 import ./detector { Settings }
 import ./lanes { can_pick, invented_by_each, picked }
 import ./limits { Limit }
 import ./plain { Study, Trial, members_of }
-import ./race { Winner }
 import ./rate { Rate }
 import ./recording { Recording, Span }
 import ./report { Report }
@@ -211,7 +210,7 @@ fn GroupScores.of(
       )
     }
 
-    all = (true_steps - score.matched) + (score.counted - score.matched)
+    all = score.errors(true_steps)
     excused = scores.invented.sum(counts => counts[runner])
     prove excused == limits.sum(
       limit => plain.all_invented_under(limit.activity, candidates[runner], members, tolerance)
