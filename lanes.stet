@@ -102,6 +102,11 @@ internal fn score_some(
   scores
 }
 
+// Work is cut into about this many jobs, where it can be. That's a few for each of a typical
+// machine's cores, so that none waits long for the last. It isn't more, since every job makes its
+// own Scores, which then have to be added up. No answer depends on it.
+const enough_jobs = 16
+
 fn score_crews(
   crews: [Crew],
   count: Size,
@@ -118,7 +123,7 @@ fn score_crews(
 
   // The crews of a team share each block, and the teams leave enough jobs for every core.
   most = largest_team(picks.sum(at => recordings[at].samples.size), picks.size, watched.size)
-  teams = crews.chunks((crews.size * picks.size / 16).clamp(1, most)).list()
+  teams = crews.chunks((crews.size * picks.size / enough_jobs).clamp(1, most)).list()
   prove every team in teams {
     every crew in team { crews.has(crew) }
   }
@@ -128,11 +133,39 @@ fn score_crews(
   }
 
   by_team = parallel.map(teams, team => score_team(team, recordings, picks, tolerance, watched))
-  var scores = List.filled(count, Score {})
+  prove every at, team in teams {
+    by_team[at].are_right(lanes_of(team), chosen, tolerance, watched)
+  }
+
+  seats = seats_in(teams, count, candidates)
+  Scores {
+    totals: seats.map(seat => by_team[seat.team].totals[seat.lane]),
+    invented: List.filled_by(watched.size, activity => {
+      seats.map(seat => by_team[seat.team].invented[activity][seat.lane])
+    }),
+  }
+}
+
+// Each recording starts the lanes' counts afresh. On short clips that's most of the work, and only
+// one crew's counts fit in the cache.
+fn largest_team(samples: Size, recordings: Size, watched: Size) -> Size {
+  if watched > 0 and samples / (4 * block_size) < recordings { 1 } else { 8 }
+}
+
+// Where a candidate runs: its team, and its place among all of that team's lanes.
+data Seat { team: Size, lane: Size }
+
+// Returns each candidate's seat, by which the teams' scores are put back in the candidates' order.
+fn seats_in(teams: [[Crew]], count: Size, candidates: ProofOnly<List<Settings>>) -> List<Seat> {
+  proved require count == candidates.size and are_teams_for(teams, candidates)
+  claim result.size == count
+    and every member, seat in result { seat.is_for(candidates[member], teams) }
+
+  var seats = List.filled(count, Seat { team: 0, lane: 0 })
   for index, team in teams {
-    invariant scores.size == candidates.size and every member in 0..candidates.size {
+    invariant seats.size == count and every member in 0..count {
       if any earlier in teams[..index] { seated_in(earlier).has(member) } {
-        is_plain(scores[member], candidates[member], chosen, tolerance)
+        seats[member].is_for(candidates[member], teams)
       }
     }
 
@@ -142,95 +175,19 @@ fn score_crews(
     }
 
     prove are_seated(members, lanes_of(team), candidates)
-    for seat, member in members {
-      invariant scores.size == candidates.size and every other in 0..candidates.size {
-        if members[..seat].has(other)
+    for lane, member in members {
+      invariant seats.size == count and every other in 0..count {
+        if members[..lane].has(other)
             or any earlier in teams[..index] { seated_in(earlier).has(other) } {
-          is_plain(scores[other], candidates[other], chosen, tolerance)
+          seats[other].is_for(candidates[other], teams)
         }
       }
 
-      scores[member] = by_team[index].totals[seat]
+      seats[member] = Seat { team: index, lane }
     }
   }
 
-  prove every member in 0..candidates.size {
-    any team in teams { seated_in(team).has(member) }
-  }
-
-  prove every team in teams { are_seated(seated_in(team), lanes_of(team), candidates) } by {
-    prove every n in 0..team.size + 1 {
-      are_seated(seated_in(team[..n]), lanes_of(team[..n]), candidates)
-    }
-  }
-
-  prove every at, team in teams {
-    by_team[at].are_right(lanes_of(team), chosen, tolerance, watched)
-  }
-
-  var invented = List<List<Int>>()
-  for index, activity in watched {
-    invariant invented.size == index and every done in 0..index {
-      invented[done] == invented_by_each(watched[done], candidates, chosen, tolerance)
-    }
-
-    spec right = Counts { by_candidate: invented_by_each(activity, candidates, chosen, tolerance) }
-    prove every at, team in teams {
-      by_team[at].invented[index] == invented_by_each(activity, lanes_of(team), chosen, tolerance)
-    }
-
-    invented.push(unseated(teams, by_team, index, count, proof_only(right)))
-  }
-
-  Scores { totals: scores, invented }
-}
-
-// Each recording starts the lanes' counts afresh. On short clips that's most of the work, and only
-// one crew's counts fit in the cache.
-fn largest_team(samples: Size, recordings: Size, watched: Size) -> Size {
-  if watched > 0 and samples / (4 * block_size) < recordings { 1 } else { 8 }
-}
-
-// Puts the teams' counts for the watched activity at this index in the order of the candidates.
-fn unseated(
-  teams: [[Crew]],
-  by_team: [Scores],
-  activity: Size,
-  count: Size,
-  right: ProofOnly<Counts>,
-) -> List<Int> {
-  spec wanted = right.by_candidate
-  proved require wanted.size == count and by_team.size == teams.size
-  proved require every index, team in teams {
-    activity < by_team[index].invented.size
-      and by_team[index].invented[activity].size == seated_in(team).size
-      and every seat, member in seated_in(team) {
-        member < count and by_team[index].invented[activity][seat] == wanted[member]
-      }
-  }
-
-  proved require every member in 0..count {
-    any team in teams { seated_in(team).has(member) }
-  }
-
-  claim result == wanted
-
-  var counts = List.filled(count, 0)
-  for index, team in teams {
-    members = team.flat_map(crew => crew.members)
-    for seat, member in members {
-      invariant counts.size == count and every other in 0..count {
-        if members[..seat].has(other)
-            or any earlier in teams[..index] { seated_in(earlier).has(other) } {
-          counts[other] == wanted[other]
-        }
-      }
-
-      counts[member] = by_team[index].invented[activity][seat]
-    }
-  }
-
-  counts
+  seats
 }
 
 // Whether each score is what the plain detector gets with those settings.
@@ -470,7 +427,7 @@ fn score_team(
   spec chosen = picked(recordings, picks)
   claim result.are_right(lanes_of(team), chosen, tolerance, watched)
 
-  size = max(picks.size.ceil_div(16), 1)
+  size = max(picks.size.ceil_div(enough_jobs), 1)
   parts = parallel.filled_by(picks.size.ceil_div(size), part => {
     play_all(
       team,

@@ -25,6 +25,20 @@ spec fn are_crews_for(crews: [Crew], candidates: [Settings]) -> Bool {
     }
 }
 
+// Whether every lane has its member's settings, and every candidate is a member of some team.
+spec fn are_teams_for(teams: [[Crew]], candidates: [Settings]) -> Bool {
+  (every team in teams {
+    every crew in team { are_seated(crew.members, crew.lanes(), candidates) }
+  })
+    and every member in 0..candidates.size {
+      any team in teams { seated_in(team).has(member) }
+    }
+}
+
+spec fn Seat.is_for(self, settings: Settings, teams: [[Crew]]) -> Bool {
+  @team < teams.size and lanes_of(teams[@team]).get(@lane) == settings
+}
+
 spec fn share_a_finder(listeners: [Size], candidates: [Settings]) -> Bool {
   every member in listeners {
     member < candidates.size
@@ -135,8 +149,6 @@ proof fn lane_hears_peaks(
       .has_peaks(cell(found, row_count, at / word_size, row.row)[probe.lane])
   }
 }
-
-spec data Counts { by_candidate: List<Int> }
 
 spec fn can_watch(watched: [Text]) -> Bool {
   watched.size <= most_labels and watched.all_distinct(activity => activity)
