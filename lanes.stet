@@ -1,8 +1,4 @@
 // Scores many candidates side by side, each in a 16-bit lane.
-//
-// A recording is read a block at a time. Rows of peak finders filter every sample, and rows of
-// rhythms then visit only the peaks. Candidates that differ only in their rhythm rules have the
-// same peaks, so they share a finder.
 part proofs/lanes
 
 import parallel
@@ -15,6 +11,7 @@ import ./owners { Marks, losers_are_invented, matches_are_right }
 import ./peaks { Finders, Probe, Words, cell, lane_count, share_peaks, tier_size, word_size }
 import ./plain
 import ./recording { Recording, Span, activity_at, samples_in, whole_samples }
+import ./seating { Crew, are_crews_for, are_served, crews_for, lanes_of, probe_of, seats_in }
 import ./rhythms { Layers, Place, Rhythms, Score, are_peaks, has_peak_at, words_of }
 
 // Returns each candidate's total score on the recordings. A new detector starts on each recording.
@@ -152,44 +149,6 @@ fn largest_team(samples: Size, recordings: Size, watched: Size) -> Size {
   if watched > 0 and samples / (4 * block_size) < recordings { 1 } else { 8 }
 }
 
-// Where a candidate runs: its team, and its place among all of that team's lanes.
-data Seat { team: Size, lane: Size }
-
-// Returns each candidate's seat, by which the teams' scores are put back in the candidates' order.
-fn seats_in(teams: [[Crew]], count: Size, candidates: ProofOnly<List<Settings>>) -> List<Seat> {
-  proved require count == candidates.size and are_teams_for(teams, candidates)
-  claim result.size == count
-    and every member, seat in result { seat.is_for(candidates[member], teams) }
-
-  var seats = List.filled(count, Seat { team: 0, lane: 0 })
-  for index, team in teams {
-    invariant seats.size == count and every member in 0..count {
-      if any earlier in teams[..index] { seated_in(earlier).has(member) } {
-        seats[member].is_for(candidates[member], teams)
-      }
-    }
-
-    members = team.flat_map(crew => crew.members)
-    prove every n in 0..team.size + 1 {
-      are_seated(seated_in(team[..n]), lanes_of(team[..n]), candidates)
-    }
-
-    prove are_seated(members, lanes_of(team), candidates)
-    for lane, member in members {
-      invariant seats.size == count and every other in 0..count {
-        if members[..lane].has(other)
-            or any earlier in teams[..index] { seated_in(earlier).has(other) } {
-          seats[other].is_for(candidates[other], teams)
-        }
-      }
-
-      seats[member] = Seat { team: index, lane }
-    }
-  }
-
-  seats
-}
-
 // Whether each score is what the plain detector gets with those settings.
 pub spec fn are_plain(
   scores: [Score],
@@ -224,194 +183,6 @@ fn plain_score(candidates: [Settings], recordings: [Recording], tolerance: Span)
 
     total
   })
-}
-
-// The candidates that share a peak finder, by their indexes.
-type Listeners = [Size]
-
-// The finders that share a lane of a Crew, and so their smoothing.
-type Stack = [Listeners]
-
-// Some rows of finders, and the rhythms that listen to them. The members are the candidates in the
-// rhythms' lanes, in order.
-type Crew { finders: Finders, rhythms: List<Rhythms>, members: List<Size> }
-
-// A crew with more candidates than this would leave other cores with nothing to do.
-const crew_size = 2048
-
-fn crews_for(candidates: [Settings]) -> List<Crew> {
-  claim are_crews_for(result, candidates)
-
-  var order = List.filled_by(candidates.size, index => Size(index))
-  prove every member in 0..candidates.size { order[member] == member }
-  order.sort_by_int(index => finder_key(candidates[index]))
-  prove every member in 0..candidates.size { order.has(member) }
-  finders = order.chunks_by(index => finder_key(candidates[index])).list()
-  prove every listeners in finders { share_a_finder(listeners, candidates) }
-  prove every member in 0..candidates.size { is_in(member, finders) }
-
-  stacks =
-    stacks_of(finders.chunks_by(listeners => candidates[listeners[0]].smoothing_weight).list())
-  prove every listeners: List<Size> { is_stacked(listeners, stacks) == finders.has(listeners) }
-  var crews = List<Crew>(), start: Size = 0, size = 0
-  for index, stack in stacks {
-    invariant start <= index and (index < stacks.size or start == index)
-    invariant every crew in crews {
-      crew.is_ready() and are_seated(crew.members, crew.lanes(), candidates)
-    }
-
-    invariant every member in 0..candidates.size {
-      if any earlier in stacks[..start] { is_in(member, earlier) } {
-        any crew in crews { crew.members.has(member) }
-      }
-    }
-
-    size += stack.sum(listeners => listeners.size)
-    if index + 1 - start == lane_count or size >= crew_size or index + 1 == stacks.size {
-      crews.push(Crew.new(candidates, stacks[start..index + 1]))
-      (start, size) = (index + 1, 0)
-    }
-  }
-
-  crews
-}
-
-// Cuts up the finders of each smoothing, and returns the stacks with the deepest first.
-fn stacks_of(take by_smoothing: List<Stack>) -> List<Stack> {
-  claim every listeners: List<Size> {
-    is_stacked(listeners, result) == is_stacked(listeners, by_smoothing)
-  }
-
-  claim are_deepest_first(result)
-
-  // Deep stacks share the most, but only pay where there are enough to fill the rows.
-  spec given = by_smoothing
-  var stacks = List<Stack>()
-  for depth in [4 * tier_size, 3 * tier_size, 2 * tier_size] {
-    invariant are_shared_out(given, stacks, by_smoothing)
-
-    var wanted = by_smoothing.sum(rest => rest.size / depth).round_down(lane_count)
-    for edit rest in by_smoothing {
-      invariant are_shared_out(given, stacks, by_smoothing)
-
-      while wanted > 0 and rest.size >= depth {
-        invariant are_shared_out(given, stacks, by_smoothing)
-
-        prove every listeners: List<Size> {
-          rest.has(listeners) == (rest[..depth].has(listeners) or rest[depth..].has(listeners))
-        }
-
-        stacks.push(rest[..depth])
-        rest = rest[depth..]
-        wanted -= 1
-      }
-    }
-  }
-
-  depth = by_smoothing.sum(rest => rest.size).ceil_div(lane_count).clamp(1, tier_size)
-  for index, rest in by_smoothing {
-    invariant are_shared_out(given, stacks, by_smoothing[index..])
-
-    more = rest.chunks(depth).list()
-    prove every listeners: List<Size> { is_stacked(listeners, more) == rest.has(listeners) }
-    stacks.append(more)
-  }
-
-  stacks.sorted_by(stack => -stack.size)
-}
-
-// Two candidates have the same key if they have the same peaks. Keys are in order of smoothing.
-fn finder_key(settings: Settings) -> Int {
-  filters =
-    (settings.smoothing_weight * 256 + settings.gravity_weight) * 256 + settings.envelope_decay
-  (filters * 256 + settings.threshold_share) * 8192 + settings.threshold_floor
-}
-
-// The stacks come deepest first.
-fn Crew.new(candidates: [Settings], stacks: [Stack]) -> Crew {
-  proved require are_deepest_first(stacks)
-  proved require every stack in stacks {
-    every listeners in stack { share_a_finder(listeners, candidates) }
-  }
-
-  claim result.is_ready() and are_seated(result.members, result.lanes(), candidates)
-  claim every stack in stacks {
-    every listeners in stack {
-      every member in listeners { result.members.has(member) }
-    }
-  }
-
-  var rows = List<List<Settings>>(), all = List<Rhythms>(), members = List<Size>()
-  for row in 0..stacks[0].size {
-    invariant rows.size == row and are_seated(members, all.flat_map(each => each.lanes), candidates)
-    invariant every each in all { each.row < row and is_wired(each, rows[each.row]) }
-    invariant every stack in stacks {
-      every depth in 0..min(row, stack.size) {
-        every member in stack[depth] { members.has(member) }
-      }
-    }
-
-    (lanes, seated, listening) = row_across(candidates, stacks, row)
-    all.append(rhythms_for(row, listening, proof_only(lanes)))
-    members.append(seated)
-    rows.push(lanes)
-  }
-
-  crew = Crew { finders: Finders.new(rows), rhythms: all, members }
-  prove every place: Place {
-    if place.start == 0 and place.marks_behind == 0 { crew.is_at(place) }
-  } by {
-    unfold crew.is_at(place)
-  }
-
-  crew
-}
-
-// Returns the finders at this depth of the stacks, the candidates that listen to them, and each of
-// those candidates' settings and lane.
-fn row_across(
-  candidates: [Settings],
-  stacks: [Stack],
-  row: Size,
-) -> (List<Settings>, List<Size>, List<(Settings, u16)>) {
-  require stacks.size <= lane_count
-  proved require are_deepest_first(stacks)
-  proved require every stack in stacks {
-    every listeners in stack { share_a_finder(listeners, candidates) }
-  }
-
-  claim are_seated(result.1, result.2.map(listener => listener.0), candidates)
-  claim every listener in result.2 { listens_to(listener.0, listener.1, result.0) }
-  claim every stack in stacks {
-    row >= stack.size or every member in stack[row] { result.1.has(member) }
-  }
-
-  var lanes = List<Settings>(), members = List<Size>(), listening = List<(Settings, u16)>()
-  for lane, stack in stacks {
-    listeners = stack.get(row) else break
-    lanes.push(candidates[listeners[0]])
-    members.extend(listeners)
-    listening.append(listeners.map(member => (candidates[member], u16(lane))))
-  }
-
-  (lanes, members, listening)
-}
-
-fn rhythms_for(
-  row: Size,
-  listening: [(Settings, u16)],
-  lanes: ProofOnly<List<Settings>>,
-) -> List<Rhythms> {
-  proved require every listener in listening { listens_to(listener.0, listener.1, lanes) }
-  claim result.flat_map(each => each.lanes) == listening.map(listener => listener.0)
-  claim every each in result { each.row == row and is_wired(each, lanes) }
-
-  var all = List<Rhythms>()
-  for start in 0..listening.size by lane_count {
-    all.push(Rhythms.new(row, listening[start..].first_items(lane_count)))
-  }
-
-  all
 }
 
 // Returns the total scores of the crews' members, in their order.
@@ -581,7 +352,7 @@ fn play(team: [Crew], recording: Recording, tolerance: Span, watched: [Text]) ->
           and each.lanes() == team[i].lanes()
       }
 
-      crew.read(block, clues, edit scratch, edit layers, place)
+      read_block(edit crew, block, clues, edit scratch, edit layers, place)
     }
 
     place = proof_only(place.next(block.marks_passed))
@@ -652,43 +423,43 @@ fn invented_by(crews: [Crew], index: Size, place: ProofOnly<Place>) -> List<Int>
   counts
 }
 
-fn Crew.read(
-  edit self,
+fn read_block(
+  edit crew: Crew,
   block: Block,
   clues: Clues?,
   edit scratch: [Words],
   edit layers: Layers,
   place: ProofOnly<Place>,
 ) {
-  proved require @is_at(place)
+  proved require crew.is_at(place)
     and place.is_start_of(block)
     and block.size > 0
     and block.has_changes(place.samples)
   proved require place.has_clues(block, clues)
-  proved require @finders.row_count() * block_words <= scratch.size
+  proved require crew.finders.row_count() * block_words <= scratch.size
   proved require layers.has_room(block.size.ceil_div(word_size))
   spec next = place.next(block.marks_passed)
   claim never panics
-  claim @finders.row_count() == (old self).finders.row_count()
+  claim crew.finders.row_count() == (old crew).finders.row_count()
   claim every words: Size { layers.has_room(words) == (old layers).has_room(words) }
-  claim @is_at(next)
-  claim @lanes() == (old self).lanes()
+  claim crew.is_at(next)
+  claim crew.lanes() == (old crew).lanes()
 
-  (words, rows) = (block.size.ceil_div(word_size), @finders.row_count())
+  (words, rows) = (block.size.ceil_div(word_size), crew.finders.row_count())
   edit found = scratch[..words * rows]
 
-  @finders.find(block.changes[..words * word_size], edit found)
-  prove every row in @rhythms {
+  crew.finders.find(block.changes[..words * word_size], edit found)
+  prove every row in crew.rhythms {
     every k in 0..row.lanes.size {
       probe_of(row, k, place).is_found(found, rows, row.row, words)
-        and @finders.follows(row.row, probe_of(row, k, place).after(words * word_size))
+        and crew.finders.follows(row.row, probe_of(row, k, place).after(words * word_size))
     }
   }
 
   spec uncut = found
   keep_first(edit found, rows, block.size)
-  prove every row in @rhythms {
-    row.can_hear(found, rows, place) and are_served(row, @finders, next)
+  prove every row in crew.rhythms {
+    row.can_hear(found, rows, place) and are_served(row, crew.finders, next)
   } by {
     prove every k, settings in row.lanes {
       are_peaks(words_of(found, rows, row.row, row.finders[k]), settings, place)
@@ -697,7 +468,7 @@ fn Crew.read(
     }
   }
 
-  for edit row in @rhythms { row.read(block, clues, found, rows, edit layers, place) }
+  for edit row in crew.rhythms { row.read(block, clues, found, rows, edit layers, place) }
 }
 
 // A recording may end partway through a word.
