@@ -7,12 +7,13 @@ part proofs/trial
 import parallel
 import ./choice { Contestant, ErrorRate, Winner }
 import ./detector { Settings }
-import ./lanes { can_pick, invented_by_each, picked }
+import ./lanes { can_pick, picked }
 import ./limits { Limit }
 import ./plain { Study, Trial, members_of }
 import ./rate { Rate }
 import ./recording { Recording, Span }
 import ./report { Report }
+import ./scores { invented_by_each }
 
 // The lowest rate that any candidate reaches for a limit's activity, whatever else it does.
 pub data LowestRate { limit: Limit, rate: Rate }

@@ -1,5 +1,5 @@
-// What's true of a Crew as it's made, and as it reads a recording.
-part of lanes
+// Why each lane hears its own peaks, and blames its invented steps on the right activity.
+part of reading
 
 // Whether `kept` is `found` with nothing after the first `size` samples.
 spec fn is_cut_short(kept: [Words], found: [Words], row_count: Int, size: Int) -> Bool {
@@ -42,10 +42,6 @@ proof fn lane_hears_peaks(
   }
 }
 
-spec fn can_watch(watched: [Text]) -> Bool {
-  watched.size <= most_labels and watched.all_distinct(activity => activity)
-}
-
 spec fn are_counts_of(counts: [Int], lanes: [Settings], label: Int, place: Place) -> Bool {
   counts.size == lanes.size and every seat, settings in lanes {
     counts[seat] == place.scene().count(label, settings.steps_in(place.samples))
@@ -69,39 +65,4 @@ proof fn label_has_its_activity(scene: Scene, index: Int, settings: Settings, to
   } by {
     unfold scene.labels.of(at)
   }
-}
-
-spec fn are_sums(sums: [Int], these: [Int], those: [Int]) -> Bool {
-  those.size <= these.size
-    and sums.size == these.size
-    and every i, more in those { sums[i] == these[i] + more }
-}
-
-spec fn Scores.is_sum_of(self, these: Scores, those: Scores) -> Bool {
-  @totals.size == these.totals.size
-    and (every seat, more in those.totals {
-      seat < @totals.size
-        and @totals[seat].counted == these.totals[seat].counted + more.counted
-        and @totals[seat].matched == these.totals[seat].matched + more.matched
-    })
-    and @invented.size == these.invented.size
-    and every index, counts in those.invented {
-      index < @invented.size and are_sums(@invented[index], these.invented[index], counts)
-    }
-}
-
-proof fn sum_is_right(
-  these: Scores,
-  those: Scores,
-  sum: Scores,
-  lanes: [Settings],
-  earlier: [Recording],
-  later: [Recording],
-  tolerance: Span,
-  watched: [Text],
-) {
-  require these.are_right(lanes, earlier, tolerance, watched),
-    those.are_right(lanes, later, tolerance, watched)
-  require sum.is_sum_of(these, those)
-  claim sum.are_right(lanes, earlier + later, tolerance, watched)
 }
