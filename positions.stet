@@ -9,3 +9,7 @@ pub spec fn are_rising(positions: [Int]) -> Bool {
 pub spec fn are_inside(positions: [Int], end: Int) -> Bool {
   are_rising(positions) and every at in positions { 0 <= at < end }
 }
+
+pub spec fn are_between(positions: [Int], start: Int, end: Int) -> Bool {
+  are_rising(positions) and every at in positions { start <= at < end }
+}

@@ -169,6 +169,39 @@ pub proof fn activity_lasts(recording: Recording, index: Int) {
   }
 }
 
+// The samples from `start` up to `end`, during which one activity goes on.
+pub data Bout { activity: Str, start: Size, end: Size }
+
+// Cuts the recording wherever the activity changes. The same activity again isn't a new one.
+internal fn Recording.bouts(self) -> List<Bout> {
+  claim are_bouts_until(@samples.size, result, self)
+
+  var bouts = List<Bout>()
+  bouts.reserve_exact(@activities.size)
+  for index, label in @activities {
+    invariant are_bouts_until(@activities.get(index)?.start else @samples.size, bouts, self)
+
+    proof activity_lasts(self, index)
+    end = @activity_end(index)
+    if edit bouts.last() is some(last) and last.activity == label.name {
+      last.end = end
+    } else {
+      bouts.push(Bout { activity: label.name, start: label.start, end })
+    }
+  }
+
+  bouts
+}
+
+// Whether they follow one another from the first sample to `end`, each under its own activity.
+spec fn are_bouts_until(end: Int, bouts: [Bout], recording: Recording) -> Bool {
+  (bouts.last()?.end else 0) == end and every i, bout in bouts {
+    bout.start == (bouts.get(i - 1)?.end else 0)
+      and bout.start < bout.end <= end
+      and every at in bout.start..bout.end { activity_at(recording, at) == bout.activity }
+  }
+}
+
 pub spec fn count_under(positions: [Int], recording: Recording, activity: Text) -> Int {
   positions.count(at => activity_at(recording, at) == activity)
 }

@@ -26,6 +26,12 @@ test "the activities have to cover the recording, in order" {
   expect recording.activity_end(0) == 99 and recording.activity_end(1) == 100
 }
 
+test "a bout lasts until another activity starts" {
+  labels = [walk_from(0), walk_from(10), Activity { name: "car", start: 20 }, walk_from(99)]
+  expect labeled([], labels).bouts().map(bout => "{bout.activity} {bout.start} to {bout.end}")
+    == ["walk 0 to 20", "car 20 to 99", "walk 99 to 100"]
+}
+
 test "a recording needs names, a rate and samples" {
   samples = jolts_at([], 9)
   expect Recording.new("day 1", " ", "slow", 50, samples, [], [walk_from(0)]) fails :blank_name

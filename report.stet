@@ -1,26 +1,23 @@
 // Runs one candidate over recordings, and says where it went wrong.
-part queries, proofs/report
+part passage, queries, proofs/report
 
 import parallel
 import unicode
 import ./abreast
 import ./detector { Settings }
-import ./matching
+import ./matching { Mistakes }
 import ./peaks { lane_count }
 import ./plain
-import ./positions { are_inside, are_rising }
+import ./positions { are_between }
 import ./rate { Rate }
 import ./recording {
-  MixedSampleRates, Recording, SampleRate, Span, activity_at, activity_lasts, check_one_rate,
-  count_under, have_one_rate, samples_in,
+  MixedSampleRates, Recording, SampleRate, Span, activity_at, check_one_rate, count_under,
+  have_one_rate, samples_in,
 }
 
 // How far a counted step may be from its mark. This is half of the slowest gap that the standard
 // grid takes, so a step anywhere in a steady walk has a mark.
 pub const default_tolerance = 800ms
-
-// Mistakes that are further apart than this are in separate stretches.
-const longest_pause_in_stretch = 3s
 
 pub data Tally { samples: Size = 0, true_steps: Size = 0, missed: Size = 0, invented: Size = 0 }
 
@@ -219,113 +216,29 @@ fn Report.add(
 
   reach = samples_in(tolerance, recording.sample_rate)
   mistakes = matching.find_mistakes(recording.marks, steps, reach)
-  prove are_inside(mistakes.missed, recording.samples.size)
-    and are_inside(mistakes.invented, recording.samples.size)
-  prove every query: Query {
-    query.before(0, query.positions(settings, recording, tolerance), recording) == 0
-  } by {
-    nothing_comes_first(query, query.positions(settings, recording, tolerance), recording)
+  var rest = Passage.whole(recording, steps, mistakes), by_activity = Map<Str, Tally>()
+  spec whole = rest
+  bouts = recording.bouts()
+  for index, bout in bouts {
+    invariant rest.is_in_order() and rest.end == recording.samples.size
+    invariant rest.start == (bouts.get(index - 1)?.end else 0)
+    invariant every query: Query {
+      done = query.of_passage(whole, recording) - query.of_passage(rest, recording)
+      (query.figure is not :mistakes(_)
+          or query.of_stretches(@stretches) == query.of_stretches(old @stretches) + done)
+        and (not query.is_tallied()
+          or query.of_activities(recording.group, by_activity.entry_list()) == done)
+    }
+
+    spec before = rest
+    passage = rest.cut_before(bout.end)
+    proof bout_adds_its_own(before, passage, rest, recording, bout.activity)
+    add_to_activity(edit by_activity, bout.activity, passage.tally())
+    @stretches.append(passage.stretches(recording, bout.activity))
   }
 
-  var next_mark: Size = 0, next_step: Size = 0, next_missed: Size = 0, next_invented: Size = 0
-  var by_activity = Map<Str, Tally>(), start: Size = 0
-  for index, activity in recording.activities {
-    invariant is_under_way(recording, index, start)
-    invariant is_cut(recording.marks, next_mark, start)
-    invariant is_cut(mistakes.missed, next_missed, start)
-      and is_cut(mistakes.invented, next_invented, start)
-    invariant every query: Query {
-      if query.figure is :mistakes(_) {
-        query.of_stretches(@stretches)
-          == query.of_stretches(old @stretches)
-            + query.before(start, query.positions(settings, recording, tolerance), recording)
-      }
-    }
-
-    invariant every query: Query {
-      if query.is_tallied() {
-        query.of_activities(recording.group, by_activity.entry_list())
-          == query.before(start, query.positions(settings, recording, tolerance), recording)
-      }
-    }
-
-    proof activity_lasts(recording, index)
-
-    // The same activity again isn't a new one, so it's all added at its last label.
-    if recording.activities.get(index + 1)?.name == activity.name { continue }
-
-    end = recording.activity_end(index)
-    marks = cut_before(recording.marks, edit next_mark, end)
-    counted = cut_before(steps, edit next_step, end)
-    missed = cut_before(mistakes.missed, edit next_missed, end)
-    invented = cut_before(mistakes.invented, edit next_invented, end)
-    tally = Tally {
-      samples: end - start,
-      true_steps: marks.size,
-      missed: missed.size,
-      invented: invented.size,
-    }
-
-    prove every query: Query {
-      positions = query.positions(settings, recording, tolerance)
-      query.before(end, positions, recording) - query.before(start, positions, recording)
-        == if query.accepts(recording.group, activity.name, recording.person, recording.name) {
-          query.among(match query.figure {
-            :samples => range_list(start, end)
-            :true_steps => marks
-            :mistakes(:missed) => missed
-            :mistakes(:invented) => invented
-          })
-        } else {
-          0
-        }
-    } by {
-      activity_adds_its_own(
-        query,
-        recording,
-        index,
-        start,
-        range_list(0, recording.samples.size),
-        start,
-        end,
-      )
-      activity_adds_its_own(
-        query,
-        recording,
-        index,
-        start,
-        recording.marks,
-        next_mark - marks.size,
-        next_mark,
-      )
-      activity_adds_its_own(
-        query,
-        recording,
-        index,
-        start,
-        mistakes.missed,
-        next_missed - missed.size,
-        next_missed,
-      )
-      activity_adds_its_own(
-        query,
-        recording,
-        index,
-        start,
-        mistakes.invented,
-        next_invented - invented.size,
-        next_invented,
-      )
-    }
-
-    add_to_activity(edit by_activity, activity.name, tally)
-    append_in_order(
-      edit @stretches,
-      stretches_of(:missed, missed, marks, recording, activity.name),
-      stretches_of(:invented, invented, counted, recording, activity.name),
-    )
-
-    start = end
+  prove every query: Query { query.of_passage(rest, recording) == 0 } by {
+    nothing_is_left(query, rest, recording)
   }
 
   @add_tallies(recording.group, by_activity)
@@ -348,24 +261,6 @@ fn add_to_activity(edit tallies: Map<Str, Tally>, activity: Str, tally: Tally) {
   }
 
   tallies.get_or_insert(activity, Tally {}).add(tally)
-}
-
-fn append_in_order(
-  edit stretches: List<Stretch>,
-  take missed: List<Stretch>,
-  take invented: List<Stretch>,
-) {
-  claim every query: Query {
-    query.of_stretches(stretches)
-      == query.of_stretches(old stretches)
-        + query.of_stretches(missed)
-        + query.of_stretches(invented)
-  }
-
-  has_both = missed.size > 0 and invented.size > 0
-  missed.append(invented)
-  if has_both { missed.sort_by(stretch => stretch.first()) }
-  stretches.append(missed)
 }
 
 // Adds one recording's tallies.
@@ -426,69 +321,6 @@ fn merge_tallies<K: Key + Copy + Owned>(edit tallies: Map<K, Tally>, later: Map<
 
     tallies.get_or_insert(name, Tally {}).add(tally)
   }
-}
-
-// Returns the positions from index `next` on that are before `end`, and moves `next` past them.
-fn cut_before(positions: [Size], edit next: Size, end: Size) -> [Size] {
-  claim old next <= next <= positions.size and result == positions[old next..next]
-  claim every i in old next..next { positions[i] < end }
-  claim next == positions.size or positions[next] >= end
-
-  start = next
-  while next < positions.size and positions[next] < end { next += 1 }
-  positions[start..next]
-}
-
-// `wrong` is some of `all`, and the rest of `all` are correct steps, which end a stretch.
-fn stretches_of(
-  kind: MistakeKind,
-  wrong: [Size],
-  all: [Size],
-  recording: Recording,
-  activity: Str,
-) -> List<Stretch> {
-  claim every query: Query {
-    is_wanted = query.figure == :mistakes(kind)
-      and query.accepts(recording.group, activity, recording.person, recording.name)
-    query.of_stretches(result) == if is_wanted { query.among(wrong) } else { 0 }
-  }
-
-  longest_pause = samples_in(longest_pause_in_stretch, recording.sample_rate)
-  var stretches = List<Stretch>(), next: Size = 0
-  for done, at in wrong {
-    invariant every stretch in stretches {
-      stretch.kind == kind
-        and stretch.person == recording.person
-        and stretch.group == recording.group
-        and stretch.recording == recording.name
-        and stretch.activity == activity
-    }
-
-    invariant every query: Query {
-      is_wanted = query.figure == :mistakes(kind)
-        and query.accepts(recording.group, activity, recording.person, recording.name)
-      query.of_stretches(stretches) == if is_wanted { query.among(wrong[..done]) } else { 0 }
-    }
-
-    correct_between = cut_before(all, edit next, at + 1).size - 1
-    if edit stretches.last() is some(stretch)
-        and at - stretch.last() <= longest_pause
-        and correct_between == 0 {
-      stretch.steps.push(at)
-      continue
-    }
-
-    stretches.push(Stretch {
-      kind,
-      person: recording.person,
-      group: recording.group,
-      recording: recording.name,
-      activity,
-      steps: [at],
-    })
-  }
-
-  stretches
 }
 
 // A table of the errors by group and by activity, with each activity's rate.

@@ -1,65 +1,92 @@
 // Why cutting a recording's positions at each activity counts every one once, under its activity.
 part of report
 
-// Whether the first `count` positions are the ones that come before `at`.
-spec fn is_cut(positions: [Int], count: Int, at: Int) -> Bool {
-  0 <= count <= positions.size
-    and every i in 0..positions.size { (i < count) == (positions[i] < at) }
+spec fn Passage.is_in_order(self) -> Bool {
+  @start <= @end
+    and are_between(@marks, @start, @end)
+    and are_between(@missed, @start, @end)
+    and are_between(@invented, @start, @end)
 }
 
-spec fn start_of(recording: Recording, index: Int) -> Int {
-  if 0 <= index < recording.activities.size {
-    recording.activities[index].start
-  } else {
-    recording.samples.size
+spec fn Passage.is_cut_into(self, first: Passage, rest: Passage) -> Bool {
+  first.is_in_order()
+    and rest.is_in_order()
+    and (first.start, first.end, rest.end) == (@start, rest.start, @end)
+    and first.marks + rest.marks == @marks
+    and first.missed + rest.missed == @missed
+    and first.invented + rest.invented == @invented
+}
+
+spec fn Query.positions_in(self, passage: Passage) -> [Int] {
+  match @figure {
+    :samples => range_list(passage.start, passage.end)
+    :true_steps => passage.marks
+    :mistakes(:missed) => passage.missed
+    :mistakes(:invented) => passage.invented
   }
 }
 
-// Whether the samples from `start` up to the label at this index already have its activity.
-spec fn is_under_way(recording: Recording, index: Int, start: Int) -> Bool {
-  0 <= start <= start_of(recording, index) and every at in start..start_of(recording, index) {
-    recording.activities.get(index)?.name == activity_at(recording, at)
-  }
+// The right answer for a passage.
+spec fn Query.of_passage(self, passage: Passage, recording: Recording) -> Int {
+  @before(recording.samples.size, @positions_in(passage), recording)
 }
 
-proof fn activity_adds_its_own(
-  query: Query,
+// The answer that a passage gives, if all of it is taken to be under this activity.
+spec fn Query.of_bout(self, passage: Passage, recording: Recording, activity: Text) -> Int {
+  is_wanted = @accepts(recording.group, activity, recording.person, recording.name)
+  if is_wanted { @among(@positions_in(passage)) } else { 0 }
+}
+
+proof fn bout_adds_its_own(
+  both: Passage,
+  first: Passage,
+  rest: Passage,
   recording: Recording,
-  index: Int,
-  start: Int,
-  positions: [Int],
-  from: Int,
-  to: Int,
+  activity: Text,
 ) {
-  require 0 <= index < recording.activities.size, is_under_way(recording, index, start)
-
-  spec end = start_of(recording, index + 1)
-
-  require is_cut(positions, from, start), is_cut(positions, to, end), from <= to
-
-  spec name = recording.activities[index].name
-  claim query.before(end, positions, recording) - query.before(start, positions, recording)
-    == if query.accepts(recording.group, name, recording.person, recording.name) {
-      query.among(positions[from..to])
-    } else {
-      0
-    }
-
-  prove every at in start..end { activity_at(recording, at) == name }
-
-  prove every n in 0..positions.size + 1 {
-    query.before(end, positions[..n], recording) - query.before(start, positions[..n], recording)
-      == if query.accepts(recording.group, name, recording.person, recording.name) {
-        query.among(positions[min(n, from)..min(n, to)])
-      } else {
-        0
-      }
+  require both.is_cut_into(first, rest), both.end == recording.samples.size
+  require every at in first.start..first.end { activity_at(recording, at) == activity }
+  claim every query: Query {
+    query.of_passage(both, recording)
+      == query.of_bout(first, recording, activity) + query.of_passage(rest, recording)
+  } by {
+    prove query.positions_in(both) == query.positions_in(first) + query.positions_in(rest)
+    positions_add_up(
+      query,
+      query.positions_in(first),
+      query.positions_in(rest),
+      recording,
+      activity,
+    )
   }
 }
 
-proof fn nothing_comes_first(query: Query, positions: [Int], recording: Recording) {
-  require every at in positions { at >= 0 }
-  claim query.before(0, positions, recording) == 0
+proof fn positions_add_up(
+  query: Query,
+  first: [Int],
+  rest: [Int],
+  recording: Recording,
+  activity: Text,
+) {
+  spec end = recording.samples.size
+
+  require every at in first { at < end and activity_at(recording, at) == activity }
+
+  spec is_wanted = query.accepts(recording.group, activity, recording.person, recording.name)
+  claim query.before(end, first + rest, recording)
+    == (if is_wanted { query.among(first) } else { 0 }) + query.before(end, rest, recording)
+
+  unfold query.before(end, first + rest, recording)
+  unfold query.before(end, rest, recording)
+}
+
+proof fn nothing_is_left(query: Query, rest: Passage, recording: Recording) {
+  require rest.is_in_order(), rest.start == rest.end
+  claim query.of_passage(rest, recording) == 0
+
+  prove query.positions_in(rest).is_empty()
+
+  unfold query.before(recording.samples.size, query.positions_in(rest), recording)
 }
 
 // How much a query's answer grew from one report to another.
