@@ -17,8 +17,8 @@
    split has two people, two groups or two activities whose names are alike.
 9. The stretches hold every missed and every invented step, and nothing else, and they add up to the
    errors that are reported.
-10. With the default tolerance, a steady walk in the standard grid's range has no errors if each step
-    is counted once, nearer to its own mark than to any other, and within 800 ms of it.
+10. With the default tolerance, a steady walk in the standard grid's range has no errors if each
+    step is counted once, nearer to its own mark than to any other, and within 800 ms of it.
 11. Repeating the label of the activity that's under way changes no score, report or choice.
 12. No score or report adds up recordings of different sample rates.
 13. No motion, however violent or long, overflows the detector.
@@ -39,13 +39,14 @@ These are the ones that neither SPEC.md nor README.md gives.
 - `score` and `Report.of` give totals of zero for an empty list of recordings.
 - In a met or exceeded limit's line, the count of invented steps takes commas. The time is rounded
   down to a second, and its hours go past 24.
-- `tune` refuses an empty list of candidates before any limit, and then the first limit that's wrong.
+- `tune` refuses an empty list of candidates before any limit, and then the first limit that's
+  wrong.
 - Names follow Unicode. An accent is reported in its composed form, and a capital Σ becomes ς at the
   end of a word and σ elsewhere. In names that are alike, the invisible characters are the default
-  ignorable ones, and the other ways to write a character are those that case folding or the composed
-  form would respell, such as ﬁ for fi. A name that has only spaces, invisible characters and control
-  characters is blank. A refusal gives the first alike pair of people, or else of groups, or else of
-  activities.
+  ignorable ones, and the other ways to write a character are those that case folding or the
+  composed form would respell, such as ﬁ for fi. A name that has only spaces, invisible characters
+  and control characters is blank. A refusal gives the first alike pair of people, or else of
+  groups, or else of activities.
 - A recording is refused if it has no samples, a blank person, group or activity, a mark outside it,
   two marks at one sample, or activities that don't start at sample 0 and go forward inside it.
 - A split is refused if a person is in two groups, a person has two recordings of one name, or
@@ -55,5 +56,5 @@ These are the ones that neither SPEC.md nor README.md gives.
 - A refusal of mixed sample rates names the first recording's rate, and the first that differs.
 - A random split leaves at least one person with marked steps on each side of each group, whatever
   the percent, and doesn't depend on the order of the recordings.
-- A split by recording name takes the names in any order, however repeated. It refuses a name that no
-  recording has before anything else.
+- A split by recording name takes the names in any order, however repeated. It refuses a name that
+  no recording has before anything else.

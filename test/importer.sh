@@ -1,5 +1,6 @@
 #!/bin/sh
-# Runs the README's examples in a new project, which mustn't have to prove this package again.
+# Runs the README's examples in a new project, which has to print what the README shows, and mustn't
+# have to prove this package again.
 set -e
 
 package=$PWD
@@ -13,6 +14,8 @@ sed -n '/^```stet$/,/^```$/{/^```/!p;}' "$package/README.md" > src/main.stet
 
 stet build
 tmp/main > printed
+shown=$(sed -n '/^```text$/,/^```$/{/^```/!p;}' "$package/README.md")
+test "$(cat printed)" = "$shown"
 grep -q '^total  *250  *0  *0  *0.0%$' printed
 grep -c '^  limit of 100 an hour on car: ' printed | grep -qx 2
 
