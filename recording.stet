@@ -181,7 +181,6 @@ internal fn Recording.bouts(self) -> List<Bout> {
   for index, label in @activities {
     invariant are_bouts_until(@activities.get(index)?.start else @samples.size, bouts, self)
 
-    proof activity_lasts(self, index)
     end = @activity_end(index)
     if edit bouts.last() is some(last) and last.activity == label.name {
       last.end = end

@@ -51,42 +51,12 @@ proof fn bout_adds_its_own(
       == query.of_bout(first, recording, activity) + query.of_passage(rest, recording)
   } by {
     prove query.positions_in(both) == query.positions_in(first) + query.positions_in(rest)
-    positions_add_up(
-      query,
-      query.positions_in(first),
-      query.positions_in(rest),
-      recording,
-      activity,
-    )
   }
-}
-
-proof fn positions_add_up(
-  query: Query,
-  first: [Int],
-  rest: [Int],
-  recording: Recording,
-  activity: Text,
-) {
-  spec end = recording.samples.size
-
-  require every at in first { at < end and activity_at(recording, at) == activity }
-
-  spec is_wanted = query.accepts(recording.group, activity, recording.person, recording.name)
-  claim query.before(end, first + rest, recording)
-    == (if is_wanted { query.among(first) } else { 0 }) + query.before(end, rest, recording)
-
-  unfold query.before(end, first + rest, recording)
-  unfold query.before(end, rest, recording)
 }
 
 proof fn nothing_is_left(query: Query, rest: Passage, recording: Recording) {
   require rest.is_in_order(), rest.start == rest.end
   claim query.of_passage(rest, recording) == 0
-
-  prove query.positions_in(rest).is_empty()
-
-  unfold query.before(recording.samples.size, query.positions_in(rest), recording)
 }
 
 // How much a query's answer grew from one report to another.
